@@ -1,0 +1,23 @@
+# Notes
+
+## Open questions about the spec
+- **How does the counter say that it lost data?** The spec doesn't say. Here the layout names a loss
+  marker, which carries no time. So the loss is taken to run from the photon before the marker to the
+  photon after it, whatever rollovers lie between. That may exclude too much time, but not too little.
+- **Can rollover markers be lost too?** We assume that they can't, or that a later marker counts them.
+  A missing one is only noticed if it makes the clock run backward.
+- **Does the counter write its words in the order of its clock?** We assume so, across all detectors,
+  and the ordered list depends on it. A word that goes back in time is refused.
+- **Should decoding go on after a bad word?** It doesn't, since that word may have been a rollover,
+  and then every later timestamp would be wrong.
+
+## Rules that must always hold
+1. My timestamps are exact: rollovers times the period, plus the clock reading, minus that detector's
+   delay. They are what a plain decoder gives.
+2. How I cut the stream into chunks, and when I collect the results, never changes them.
+3. I get every photon once, under its own detector, and no marker ever turns into a photon.
+4. Once an event is in my ordered list, no earlier one turns up.
+5. Every photon that the counter dropped falls in a reported loss interval, and no tick of such an
+   interval counts as observation time.
+6. A bad layout or a damaged stream gives me an error and not a crash, and I keep what came before
+   the damage.
