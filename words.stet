@@ -1,0 +1,116 @@
+// Checks a layout, and reads single words by it.
+import ./layout { ByteOrder, Field, Layout, Marker, SetupError }
+
+pub type WordSize = Int where 1 <= it <= 8
+pub type Period = Int where 1 <= it <= 1 << 32
+type Shift = Int where 0 <= it < 64
+
+// A field that's known to fit in 32 bits. The mask applies after the shift.
+pub data Bits { shift: Shift, mask: u32 }
+
+const no_bits = Bits { shift: 0, mask: 0 }
+
+pub inline fn Bits.of(self, word: u64) -> u32 { u32.wrap(word >> @shift) & @mask }
+
+fn Bits.in_place(self) -> u64 { u64(@mask) <<% @shift }
+
+// A marker that has been checked. It stands for `count.of(word) + extra` rollovers.
+pub data Pattern {
+  mask: u64,
+  value: u64,
+  count: Bits = no_bits,
+  extra: u32 = 0,
+  is_loss: Bool = false,
+}
+
+// Whether every word that matches `later` matches this pattern too.
+fn Pattern.hides(self, later: Pattern) -> Bool {
+  (@mask & later.mask) == @mask and (later.value & @mask) == @value
+}
+
+// A photon has a detector number and then a clock reading. An ignored marker reads as zero
+// rollovers.
+pub type Word = photon(u32, u32) | rollovers(u32) | loss
+
+// A layout that has been checked.
+pub type Format {
+  pub readonly word_size: WordSize,
+  pub readonly byte_order: ByteOrder,
+  pub readonly detector: Bits,
+  pub readonly clock: Bits,
+  pub readonly period: Period,
+  pub readonly patterns: List<Pattern>,
+}
+
+pub fn Format.new(layout: Layout) -> Format fails SetupError {
+  word_size = WordSize.of(layout.word_bytes) else fail :word_size
+  detector = checked_bits(layout.detector, word_size, 0, 16) else fail :detector_field
+  clock = checked_bits(layout.clock, word_size, 1, 32) else fail :clock_field
+  if (detector.in_place() & clock.in_place()) != 0 { fail :fields_overlap }
+
+  readings = Int(clock.mask) + 1
+  period = layout.period else readings
+  if not (1 <= period <= readings) { fail :period }
+
+  var patterns = List<Pattern>()
+  for at, marker in layout.markers {
+    pattern = checked_pattern(marker, at, word_size)
+
+    // Markers in the wrong order would silently turn rollovers or losses into something else.
+    if patterns.any(earlier => earlier.hides(pattern)) { fail :marker_hidden(at) }
+    patterns.push(pattern)
+  }
+
+  Format { word_size, byte_order: layout.byte_order, detector, clock, period, patterns }
+}
+
+fn checked_bits(field: Field, word_size: WordSize, min_width: Int, max_width: Int) -> Bits? {
+  require 0 <= min_width, max_width <= 32
+
+  if not (min_width <= field.width <= max_width) { return none }
+  if not (0 <= field.lowest_bit <= 8 * word_size - field.width) { return none }
+  if field.width == 0 { return no_bits }
+  Bits { shift: field.lowest_bit, mask: u32.max_value() >> (32 - field.width) }
+}
+
+fn checked_pattern(marker: Marker, at: Int, word_size: WordSize) -> Pattern fails SetupError {
+  mask = marker.mask
+  value = marker.value
+  if mask.bit_width() > 8 * word_size or (value & ~mask) != 0 { fail :marker_pattern(at) }
+
+  match marker.meaning {
+    :rollover => Pattern { mask, value, extra: 1 }
+    :rollovers(field) => {
+      count = checked_bits(field, word_size, 1, 32) else fail :marker_count(at)
+      Pattern { mask, value, count }
+    }
+    :loss => Pattern { mask, value, is_loss: true }
+    :ignored => Pattern { mask, value }
+  }
+}
+
+// Returns the word that starts at `at`, as a number.
+pub inline fn Format.load(self, bytes: [u8], at: Size) -> u64 {
+  require at + @word_size <= bytes.size
+
+  eight = bytes.le64(at) else bytes[at..].load_le64_padded()
+  unused_bits = 64 - 8 * @word_size
+  match @byte_order {
+    :little_endian => eight & (u64.max_value() >> unused_bits)
+    :big_endian => eight.swap_bytes() >> unused_bits
+  }
+}
+
+pub inline fn Format.read(self, word: u64) -> Word {
+  for pattern in @patterns {
+    if (word & pattern.mask) == pattern.value {
+      return if pattern.is_loss {
+        :loss
+      } else {
+        :rollovers(pattern.count.of(word) + pattern.extra)
+      }
+    }
+  }
+
+  :photon(@detector.of(word), @clock.of(word))
+}
