@@ -1,0 +1,68 @@
+// A plain decoder of a whole recording, which the package is tested against. It shares only types
+// with the package, and should stay that way.
+import timetags { Detector, Field, Layout, Problem, StreamError }
+
+pub data Decoded { lists: List<List<Int>>, error: StreamError? = none }
+
+pub fn decode(layout: Layout, detectors: [Detector], bytes: [u8]) -> Decoded {
+  period = layout.period else (1 << layout.clock.width)
+  var lists = List.filled(detectors.size, List<Int>()), error: StreamError? = none
+  var wraps = 0, previous = 0, index = 0
+  for part in bytes.chunks(layout.word_bytes) {
+    var problem: Problem? = none
+    word = word_of(part, layout)
+    if part.size < layout.word_bytes {
+      problem = :partial_word
+    } else if layout.markers.first_where(marker => (word & marker.mask) == marker.value)
+        is some(marker) {
+      more = match marker.meaning {
+        :rollover => 1
+        :rollovers(count) => value_of(count, word)
+        :loss | :ignored => 0
+      }
+
+      if (i128(wraps) + more + 1) * period > 1 << 62 {
+        problem = :time_limit
+      } else {
+        wraps += more
+      }
+    } else {
+      number = value_of(layout.detector, word)
+      clock = value_of(layout.clock, word)
+      time = wraps * period + clock
+      match detectors.find_where(detector => detector.number == number) {
+        none => problem = :unknown_detector(number)
+        some(_) if clock >= period => problem = :clock_out_of_range
+        some(_) if time < previous => problem = :clock_ran_backward
+        some(at) => {
+          lists[at].push(time - detectors[at].delay)
+          previous = time
+        }
+      }
+    }
+
+    if problem is some(found) {
+      error = StreamError { word: index, problem: found }
+      break
+    }
+
+    index += 1
+  }
+
+  Decoded { lists, error }
+}
+
+fn word_of(part: [u8], layout: Layout) -> u64 {
+  var word: u64 = 0
+  for at, byte in part {
+    place = if layout.byte_order is :little_endian { at } else { part.size - 1 - at }
+    word |= u64(byte) << (8 * place)
+  }
+
+  word
+}
+
+fn value_of(field: Field, word: u64) -> Int {
+  if field.width == 0 { return 0 }
+  Int((word >> field.lowest_bit) & ((u64(1) << field.width) - 1))
+}

@@ -1,0 +1,126 @@
+// Worked examples. tests/ compares the package with a plain decoder.
+
+// A 16-bit word, whose first hex digit is the detector and whose other three are the clock. Words
+// that begin with f are markers. The period is 1,000 ticks.
+fn small() -> Layout {
+  Layout {
+    word_bytes: 2,
+    detector: Field { lowest_bit: 12, width: 4 },
+    clock: Field { lowest_bit: 0, width: 12 },
+    period: 1000,
+    markers: [
+      Marker { mask: 0xffff, value: 0xf000, meaning: :rollover },
+      Marker {
+        mask: 0xff00,
+        value: 0xf000,
+        meaning: :rollovers(Field { lowest_bit: 0, width: 8 }),
+      },
+      Marker { mask: 0xff00, value: 0xf100, meaning: :loss },
+      Marker { mask: 0xf000, value: 0xf000, meaning: :ignored },
+    ],
+  }
+}
+
+const rollover: u16 = 0xf000
+const padding: u16 = 0xffff
+
+fn photon(number: u16, clock: u16) -> u16 { number * 0x1000 + clock }
+
+// Detector 1 has no delay, and detector 2 has the given one.
+fn pair(delay: Int) -> Unpacker {
+  Unpacker(small(), [Detector { number: 1 }, Detector { number: 2, delay }])
+}
+
+fn Unpacker.push_words(edit self, words: [u16]) {
+  var bytes = List<u8>()
+  for word in words { bytes.put_le16(word) }
+  @push(bytes)
+}
+
+test "times are widened, corrected and filed under their detectors" {
+  var unpacker = pair(30)
+  unpacker.push_words([photon(2, 5), photon(1, 999), rollover, padding, photon(2, 0)])
+  unpacker.push_words([0xf003, photon(1, 7), photon(1, 7)])
+  expect unpacker.take_by_detector() == [[999, 4007, 4007], [-25, 970]]
+  expect unpacker.take_by_detector() == [[], []]
+}
+
+test "a word may be split between chunks" {
+  var unpacker = pair(0)
+  unpacker.push([0x05])
+  unpacker.push([])
+  unpacker.push([0x10, 0x06])
+  expect unpacker.take_by_detector() == [[5], []]
+  unpacker.push([0x20])
+  unpacker.finish()
+  expect unpacker.take_by_detector() == [[], [6]]
+}
+
+test "a bad word ends the stream, and what came before it is kept" {
+  (word, problem) = each(
+    (photon(3, 600), Problem.unknown_detector(3)),
+    (photon(1, 1000), Problem.clock_out_of_range),
+    (photon(2, 499), Problem.clock_ran_backward),
+  )
+
+  error = StreamError { word: 2, problem }
+  var unpacker = pair(0)
+  expect unpacker.push_words([photon(1, 500), padding, word, photon(1, 700)]) fails error
+  expect unpacker.push_words([photon(1, 800)]) fails error
+  expect unpacker.finish() fails error
+  expect unpacker.take_by_detector() == [[500], []]
+  expect "{error}".starts_with("word 2: ")
+}
+
+test "a stream that ends inside a word is reported" {
+  var unpacker = pair(0)
+  unpacker.push([0x05, 0x10, 0x06])
+  expect unpacker.finish() fails StreamError { word: 1, problem: :partial_word }
+  expect unpacker.take_by_detector() == [[5], []]
+}
+
+test "nothing can be added to a finished stream" {
+  var unpacker = pair(0)
+  unpacker.finish()
+  expect unpacker.push_words([photon(1, 1)]) fails StreamError {
+    word: 0,
+    problem: :already_finished,
+  }
+
+  expect unpacker.finish() succeeds
+}
+
+test "detectors are checked" {
+  one = Detector { number: 1 }
+  expect Unpacker(small(), []) fails :no_detectors
+  expect Unpacker(small(), [one, Detector { number: each(-1, 16) }]) fails :detector_number(1)
+  expect Unpacker(small(), [one, one]) fails :detector_repeated(1)
+  expect pair(each(1, -1) * ((1 << 60) + 1)) fails :delay(1)
+}
+
+test "the last tick before the limit is exact, and the clock can't go past it" {
+  wide = Layout {
+    word_bytes: 8,
+    detector: Field { lowest_bit: 32, width: 1 },
+    clock: Field { lowest_bit: 0, width: 32 },
+    markers: [
+      Marker {
+        mask: 1 << 63,
+        value: 1 << 63,
+        meaning: :rollovers(Field { lowest_bit: 0, width: 32 }),
+      },
+    ],
+  }
+
+  var bytes = List<u8>()
+  bytes.put_le64((1 << 63) + (1 << 30) - 1)
+  bytes.put_le64(0x0_ffff_ffff)
+  bytes.put_le64(0x1_ffff_ffff)
+  bytes.put_le64((1 << 63) + each(1, 0xffff_ffff))
+
+  far = 1 << 60
+  var unpacker =
+    Unpacker(wide, [Detector { number: 0, delay: far }, Detector { number: 1, delay: -far }])
+  expect unpacker.push(bytes) fails StreamError { word: 3, problem: :time_limit }
+  expect unpacker.take_by_detector() == [[3 * far - 1], [5 * far - 1]]
+}
