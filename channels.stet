@@ -28,6 +28,10 @@ pub fn Channels.new(detectors: [Detector], field: Bits) -> Channels fails SetupE
   Channels { all, position_by_number }
 }
 
+pub fn Channels.shortest_delay(self) -> Delay { @delays().min() else panic("there's a detector") }
+pub fn Channels.longest_delay(self) -> Delay { @delays().max() else panic("there's a detector") }
+fn Channels.delays(self) -> List<Delay> { @all.map(channel => channel.delay) }
+
 pub inline fn Channels.position_of(self, number: u32) -> u16? {
   try @position_by_number.get(number)
 }

@@ -40,7 +40,8 @@ pub type Decoder {
 pub fn Decoder.new(layout: Layout, detectors: [Detector]) -> Decoder fails SetupError {
   format = Format(layout)
   channels = Channels(detectors, format.detector)
-  Decoder { timeline: Timeline(format.period), format, channels }
+  timeline = Timeline(format.period, channels.shortest_delay(), channels.longest_delay())
+  Decoder { format, timeline, channels }
 }
 
 // Blames the next word.
@@ -59,7 +60,7 @@ pub fn Decoder.add(edit self, bytes: [u8]) fails StreamError {
         if not @timeline.can_roll_over(count) { fail @error(:time_limit) }
         @timeline.roll_over(count)
       }
-      :loss => {}
+      :loss => @timeline.mark_loss()
     }
 
     @words_read += 1

@@ -1,4 +1,6 @@
-// Follows the counter's clock through its rollovers.
+// Follows the counter's clock through its rollovers and its losses.
+import hint
+import ./losses { Interval, LossLog, clear_ticks, covers }
 import ./words { Period }
 
 // These two limits keep every timestamp, and the distance between any two, inside an Int.
@@ -8,17 +10,29 @@ pub type Delay = Int where -(1 << 60) <= it <= 1 << 60
 // A time on the counter's own clock, before any delay is taken off.
 pub type Ticks = Int where 0 <= it < max_ticks
 
+// `window` is the span of timestamps that every detector has been heard for, and `ticks` is how
+// much of it lies outside all loss intervals.
+pub data Observation { window: Interval, ticks: Int }
+
 pub type Timeline {
   pub readonly period: Period,
+  pub readonly shortest_delay: Delay,
+  pub readonly longest_delay: Delay,
   pub readonly period_start: Ticks = 0,
   pub readonly last_photon: Ticks = 0,
+  pub readonly is_losing: Bool = false,  // Whether a loss marker has come since the last photon.
+  pub readonly has_ended: Bool = false,
+  pub readonly log: LossLog,
 }
   claim @period_start + @period <= max_ticks and @last_photon < @period_start + @period
+  claim @shortest_delay <= @longest_delay and @log.origin == -@shortest_delay
+  claim @log.latest_start <= @last_photon - @longest_delay
 
-pub fn Timeline.new(period: Period) -> Timeline {
+pub fn Timeline.new(period: Period, shortest_delay: Delay, longest_delay: Delay) -> Timeline {
+  require shortest_delay <= longest_delay
   claim result.period == period and result.now() == 0
 
-  Timeline { period }
+  Timeline { period, shortest_delay, longest_delay, log: LossLog(-shortest_delay) }
 }
 
 // The time that the counter is known to have reached.
@@ -50,6 +64,61 @@ pub inline fn Timeline.stamp(edit self, clock: u32) -> ignorable Ticks {
   claim result == @period_start + clock and result >= (old self).now()
   claim @last_photon == result and @period == old @period and @period_start == old @period_start
 
-  @last_photon = @period_start + clock
-  @last_photon
+  // After a loss marker, whatever any detector saw between the two photons is reported as lost.
+  claim if old @is_losing { @has_lost(old @last_photon, result) }
+
+  time = @period_start + clock
+  if @is_losing { @close_loss(time) }
+  @last_photon = time
+  time
+}
+
+pub fn Timeline.mark_loss(edit self) {
+  claim @is_losing
+
+  @is_losing = true
+}
+
+// A loss that no photon follows may have gone on until the rollover that never came.
+pub fn Timeline.end(edit self) {
+  claim @has_ended
+  claim if old @is_losing { @has_lost(@last_photon, @period_start + @period - 1) }
+
+  if @is_losing { @close_loss(@period_start + @period - 1) }
+  @has_ended = true
+}
+
+// Both ends are included, since a lost photon may have shared a tick with one that was kept.
+fn Timeline.close_loss(edit self, last_tick: Ticks) {
+  require last_tick >= @last_photon
+
+  hint.cold_path()
+
+  @log.add(Interval { start: @last_photon - @longest_delay, end: last_tick + 1 - @shortest_delay })
+  @is_losing = false
+}
+
+// Until the stream ends, a loss marker could still disown all the time since the last photon.
+fn Timeline.window_end(self) -> Int {
+  (if @has_ended { @now() } else { @last_photon }) - @longest_delay
+}
+
+// Takes the losses that no later one can join.
+pub fn Timeline.take_losses(edit self) -> List<Interval> {
+  @log.take_before(if @has_ended { Int.max_value() } else { @window_end() })
+}
+
+pub fn Timeline.observation(self) -> Observation {
+  claim result.ticks == clear_ticks(@log.reported(), result.window.start, result.window.end)
+
+  window = Interval { start: @log.origin, end: max(@window_end(), @log.origin) }
+  Observation { window, ticks: @log.observed_until(window.end) }
+}
+
+// Whether the report covers every timestamp that any detector could have had, from the counter's
+// tick `first` to its tick `last`.
+pub spec fn Timeline.has_lost(self, first: Int, last: Int) -> Bool {
+  every timestamp in first - @longest_delay..last - @shortest_delay + 1 {
+    covers(@log.reported(), timestamp)
+  }
 }

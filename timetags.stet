@@ -7,13 +7,17 @@ pub module
 
 import ./decoder { Decoder }
 import ./layout
+import ./losses
+import ./timeline
 
 pub type ByteOrder = layout.ByteOrder
 pub type Detector = layout.Detector
 pub type Field = layout.Field
+pub type Interval = losses.Interval
 pub type Layout = layout.Layout
 pub type Marker = layout.Marker
 pub type Meaning = layout.Meaning
+pub type Observation = timeline.Observation
 pub type Problem = decoder.Problem
 pub type SetupError = layout.SetupError
 pub type StreamError = decoder.StreamError
@@ -61,6 +65,14 @@ pub fn Unpacker.finish(edit self) fails StreamError {
 // each detector, in the order that the detectors were listed.
 pub fn Unpacker.take_by_detector(edit self) -> List<List<Int>> { @decoder.channels.take_lists() }
 
+// Takes the intervals in which any detector may have lost a photon. They're on the same scale as
+// the timestamps, ascending, and never touch. One is held back for as long as it could still grow.
+pub fn Unpacker.take_losses(edit self) -> List<Interval> { @decoder.timeline.take_losses() }
+
+// Returns the observation time so far, which leaves out every loss, taken or not. It never goes
+// down.
+pub fn Unpacker.observation(self) -> Observation { @decoder.timeline.observation() }
+
 fn Unpacker.decode(edit self, chunk: [u8]) fails StreamError {
   word_size = @decoder.format.word_size
   var rest = chunk
@@ -78,4 +90,7 @@ fn Unpacker.decode(edit self, chunk: [u8]) fails StreamError {
   @partial_word.extend(rest[whole_size..])
 }
 
-fn Unpacker.end(edit self, state: State) { @state = state }
+fn Unpacker.end(edit self, state: State) {
+  @state = state
+  @decoder.timeline.end()
+}

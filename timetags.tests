@@ -22,9 +22,12 @@ fn small() -> Layout {
 }
 
 const rollover: u16 = 0xf000
+const loss: u16 = 0xf100
 const padding: u16 = 0xffff
 
 fn photon(number: u16, clock: u16) -> u16 { number * 0x1000 + clock }
+
+fn span(start: Int, end: Int) -> Interval { Interval { start, end } }
 
 // Detector 1 has no delay, and detector 2 has the given one.
 fn pair(delay: Int) -> Unpacker {
@@ -123,4 +126,50 @@ test "the last tick before the limit is exact, and the clock can't go past it" {
     Unpacker(wide, [Detector { number: 0, delay: far }, Detector { number: 1, delay: -far }])
   expect unpacker.push(bytes) fails StreamError { word: 3, problem: :time_limit }
   expect unpacker.take_by_detector() == [[3 * far - 1], [5 * far - 1]]
+}
+
+test "a loss runs from the photon before it to the photon after, across rollovers" {
+  var unpacker = pair(0)
+  unpacker.push_words([photon(1, 900), rollover, loss, rollover, photon(2, 99), photon(1, 500)])
+  expect unpacker.take_losses() == [span(900, 2100)]
+  expect unpacker.observation() == Observation { window: span(0, 2500), ticks: 1300 }
+}
+
+test "a loss is widened to cover every detector's delay" {
+  var unpacker = pair(30)
+  unpacker.push_words([photon(1, 100), loss, photon(1, 199), photon(1, 500)])
+  expect unpacker.take_losses() == [span(70, 200)]
+  expect unpacker.observation() == Observation { window: span(0, 470), ticks: 340 }
+}
+
+test "losses that meet are reported and excluded once" {
+  var unpacker = pair(30)
+  unpacker.push_words([photon(1, 100), loss, loss, photon(1, 199), photon(1, 230)])
+  expect unpacker.take_losses().is_empty()
+  unpacker.push_words([loss, photon(1, 299), photon(1, 331)])
+  expect unpacker.take_losses() == [span(70, 300)]
+  expect unpacker.observation().ticks == 71
+}
+
+test "losses at both ends of the stream are reported" {
+  var unpacker = pair(0)
+  unpacker.push_words([loss, photon(1, 9), photon(1, 50), loss, rollover])
+  unpacker.finish()
+  expect unpacker.take_losses() == [span(0, 10), span(50, 2000)]
+  expect unpacker.observation() == Observation { window: span(0, 1000), ticks: 40 }
+}
+
+test "darkness counts as observation once no loss marker can follow it" {
+  var unpacker = pair(0)
+  unpacker.push_words([photon(1, 10), rollover, rollover])
+  expect unpacker.observation().ticks == 10
+  unpacker.finish()
+  expect unpacker.observation().ticks == 2000
+}
+
+test "a stream that's shorter than the spread of the delays observes nothing" {
+  var unpacker = pair(-500)
+  unpacker.push_words([photon(1, 10)])
+  unpacker.finish()
+  expect unpacker.observation() == Observation { window: span(500, 500), ticks: 0 }
 }

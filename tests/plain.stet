@@ -1,13 +1,20 @@
 // A plain decoder of a whole recording, which the package is tested against. It shares only types
 // with the package, and should stay that way.
-import timetags { Detector, Field, Layout, Problem, StreamError }
+import timetags { Detector, Field, Interval, Layout, Observation, Problem, StreamError }
 
-pub data Decoded { lists: List<List<Int>>, error: StreamError? = none }
+pub data Decoded {
+  lists: List<List<Int>>,
+  losses: List<Interval> = [],
+  observation: Observation? = none,
+  error: StreamError? = none,
+}
 
 pub fn decode(layout: Layout, detectors: [Detector], bytes: [u8]) -> Decoded {
   period = layout.period else (1 << layout.clock.width)
   var lists = List.filled(detectors.size, List<Int>()), error: StreamError? = none
   var wraps = 0, previous = 0, index = 0
+  var gaps = List<Interval>()  // These are on the counter's clock.
+  var is_in_gap = false
   for part in bytes.chunks(layout.word_bytes) {
     var problem: Problem? = none
     word = word_of(part, layout)
@@ -15,6 +22,7 @@ pub fn decode(layout: Layout, detectors: [Detector], bytes: [u8]) -> Decoded {
       problem = :partial_word
     } else if layout.markers.first_where(marker => (word & marker.mask) == marker.value)
         is some(marker) {
+      if marker.meaning is :loss { is_in_gap = true }
       more = match marker.meaning {
         :rollover => 1
         :rollovers(count) => value_of(count, word)
@@ -36,6 +44,8 @@ pub fn decode(layout: Layout, detectors: [Detector], bytes: [u8]) -> Decoded {
         some(_) if time < previous => problem = :clock_ran_backward
         some(at) => {
           lists[at].push(time - detectors[at].delay)
+          if is_in_gap { gaps.push(Interval { start: previous, end: time + 1 }) }
+          is_in_gap = false
           previous = time
         }
       }
@@ -49,7 +59,34 @@ pub fn decode(layout: Layout, detectors: [Detector], bytes: [u8]) -> Decoded {
     index += 1
   }
 
-  Decoded { lists, error }
+  if is_in_gap {
+    gaps.push(Interval { start: previous, end: (wraps + 1) * period })
+  }
+
+  delays = detectors.map(detector => detector.delay).sorted()
+  (shortest, longest) = (delays[0], delays[delays.size - 1])
+  losses = joined(gaps.map(gap => Interval { start: gap.start - longest, end: gap.end - shortest }))
+  window = Interval {
+    start: -shortest,
+    end: max(max(previous, wraps * period) - longest, -shortest),
+  }
+
+  lost = losses.sum(loss => max(min(loss.end, window.end) - max(loss.start, window.start), 0))
+  observation = Observation { window, ticks: window.end - window.start - lost }
+  Decoded { lists, losses, observation, error }
+}
+
+fn joined(intervals: [Interval]) -> List<Interval> {
+  var all = List<Interval>()
+  for next in intervals.sorted_by(interval => interval.start) {
+    if edit all.last() is some(last) and next.start <= last.end {
+      last.end = max(last.end, next.end)
+    } else {
+      all.push(next)
+    }
+  }
+
+  all
 }
 
 fn word_of(part: [u8], layout: Layout) -> u64 {

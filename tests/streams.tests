@@ -32,6 +32,11 @@ fn any_chunks(bytes: [u8], edit rng: Rng) -> List<[u8]> {
 
 fn collect(edit unpacker: Unpacker, edit decoded: Decoded) {
   for at, list in unpacker.take_by_detector() { decoded.lists[at].extend(list) }
+  decoded.losses.extend(unpacker.take_losses())
+
+  observation = unpacker.observation()
+  expect observation.ticks >= (decoded.observation?.ticks else 0)
+  decoded.observation = observation
 }
 
 // Cuts the stream anywhere, and takes the results after some of the chunks.
@@ -67,4 +72,15 @@ test "a damaged stream gives the plain decoder's results and its error" (seed: u
   }
 
   expect unpack(counter, bytes, edit rng) == plain.decode(counter.layout, counter.detectors, bytes)
+}
+
+test "every dropped photon falls in a reported loss" (seed: u64) {
+  var rng = random.new(seed)
+  counter = any_counter(edit rng)
+  recording = any_recording(counter, edit rng)
+  losses = unpack(counter, recording.bytes, edit rng).losses
+  for time in recording.dropped {
+    expect losses.get(losses.partition_point(loss => loss.end <= time)) is some(loss)
+      and loss.start <= time
+  }
 }
