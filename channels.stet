@@ -1,13 +1,25 @@
 // Holds each detector's timestamps until the caller takes them.
 import ./layout { Detector, SetupError }
+import ./merge { Event }
 import ./timeline { Delay }
 import ./words { Bits }
 
-pub data Channel { number: u32, delay: Delay, times: List<Int> = [] }
+pub type Channel {
+  pub readonly number: u32,
+  pub readonly delay: Delay,
+  pub times: List<Int> = [],
+  released: Size = 0,  // This many of the times have already gone into the ordered list.
+}
+
+fn Channel.drop_released(edit self) {
+  @times.remove_range(0, @released)
+  @released = 0
+}
 
 pub type Channels {
   pub all: List<Channel>,  // These are in the order that the caller listed the detectors.
   position_by_number: List<u16?>,
+  scratch: List<Event> = [],
 }
 
 pub fn Channels.new(detectors: [Detector], field: Bits) -> Channels fails SetupError {
@@ -38,6 +50,29 @@ pub inline fn Channels.position_of(self, number: u32) -> u16? {
 
 pub fn Channels.take_lists(edit self) -> List<List<Int>> {
   var lists = List<List<Int>>()
-  for edit channel in @all { lists.push(channel.times.take()) }
+  for edit channel in @all {
+    channel.drop_released()
+    lists.push(channel.times.take())
+  }
+
   lists
+}
+
+// Takes the times that are earlier than `limit`, as one ordered list.
+pub fn Channels.take_before(edit self, limit: Int) -> List<Event> {
+  var events = List<Event>(), ends = List<Size>()
+  for edit channel in @all {
+    waiting = channel.times[channel.released..]
+    ready = waiting[..waiting.partition_point(time => time < limit)]
+    if ready.is_empty() { continue }
+    for time in ready { events.push(Event { time, detector: channel.number }) }
+    ends.push(events.size)
+    channel.released += ready.size
+
+    // A long delay holds back many times, so moving them up at every call would be quadratic.
+    if 2 * channel.released >= channel.times.size { channel.drop_released() }
+  }
+
+  merge.merge_runs(edit events, ends, edit @scratch)
+  events
 }

@@ -38,6 +38,13 @@ pub fn Timeline.new(period: Period, shortest_delay: Delay, longest_delay: Delay)
 // The time that the counter is known to have reached.
 pub inline fn Timeline.now(self) -> Ticks { max(@period_start, @last_photon) }
 
+// No photon that's still to come can have a timestamp before this.
+pub fn Timeline.horizon(self) -> Int {
+  claim if not @has_ended { result == @now() - @longest_delay }
+
+  if @has_ended { Int.max_value() } else { @now() - @longest_delay }
+}
+
 // Whether the whole period after that many more rollovers is within the limit on times.
 pub inline fn Timeline.can_roll_over(self, count: u32) -> Bool {
   claim result == (@period_start + (count + 1) * @period <= max_ticks)

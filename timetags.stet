@@ -8,10 +8,12 @@ pub module
 import ./decoder { Decoder }
 import ./layout
 import ./losses
+import ./merge
 import ./timeline
 
 pub type ByteOrder = layout.ByteOrder
 pub type Detector = layout.Detector
+pub type Event = merge.Event
 pub type Field = layout.Field
 pub type Interval = losses.Interval
 pub type Layout = layout.Layout
@@ -64,6 +66,15 @@ pub fn Unpacker.finish(edit self) fails StreamError {
 // Takes all the timestamps that have been decoded and not yet taken. There's one ascending list for
 // each detector, in the order that the detectors were listed.
 pub fn Unpacker.take_by_detector(edit self) -> List<List<Int>> { @decoder.channels.take_lists() }
+
+// Takes, as one list, the events that nothing still to come can precede. They're in order of time,
+// and then in the order that the detectors were listed. Once the stream has ended, that's all of
+// them.
+//
+// A photon is handed out once, either here or by `take_by_detector`.
+pub fn Unpacker.take_ordered(edit self) -> List<Event> {
+  @decoder.channels.take_before(@decoder.timeline.horizon())
+}
 
 // Takes the intervals in which any detector may have lost a photon. They're on the same scale as
 // the timestamps, ascending, and never touch. One is held back for as long as it could still grow.

@@ -29,6 +29,8 @@ fn photon(number: u16, clock: u16) -> u16 { number * 0x1000 + clock }
 
 fn span(start: Int, end: Int) -> Interval { Interval { start, end } }
 
+fn event(time: Int, detector: Int) -> Event { Event { time, detector } }
+
 // Detector 1 has no delay, and detector 2 has the given one.
 fn pair(delay: Int) -> Unpacker {
   Unpacker(small(), [Detector { number: 1 }, Detector { number: 2, delay }])
@@ -172,4 +174,47 @@ test "a stream that's shorter than the spread of the delays observes nothing" {
   unpacker.push_words([photon(1, 10)])
   unpacker.finish()
   expect unpacker.observation() == Observation { window: span(500, 500), ticks: 0 }
+}
+
+test "an event waits until the slowest cable can't deliver an earlier one" {
+  var unpacker = pair(30)
+  unpacker.push_words([photon(1, 100), photon(2, 120)])
+  expect unpacker.take_ordered().is_empty()
+  unpacker.push_words([photon(2, 129), photon(2, 130)])
+  expect unpacker.take_ordered() == [event(90, 2), event(99, 2)]
+  unpacker.push_words([photon(1, 131)])
+  expect unpacker.take_ordered() == [event(100, 1), event(100, 2)]
+  unpacker.finish()
+  expect unpacker.take_ordered() == [event(131, 1)]
+}
+
+test "events at the same time come in the order of the detectors, and not of the stream" {
+  var unpacker = pair(0)
+  unpacker.push_words([photon(2, 7)])
+  expect unpacker.take_ordered().is_empty()
+  unpacker.push_words([photon(1, 7), photon(2, 8)])
+  expect unpacker.take_ordered() == [event(7, 1), event(7, 2)]
+}
+
+test "rollovers release events when no more photons come" {
+  var unpacker = pair(1500)
+  unpacker.push_words([photon(1, 10), rollover])
+  expect unpacker.take_ordered().is_empty()
+  unpacker.push_words([rollover])
+  expect unpacker.take_ordered() == [event(10, 1)]
+}
+
+test "a bad word releases the events that were waiting" {
+  var unpacker = pair(30)
+  expect unpacker.push_words([photon(1, 10), photon(9, 11)]) fails StreamError { .. }
+  expect unpacker.take_ordered() == [event(10, 1)]
+}
+
+test "each photon is handed out once, whichever way it's taken" {
+  var unpacker = pair(30)
+  unpacker.push_words([photon(1, 10), photon(1, 90), photon(1, 95), photon(1, 100)])
+  expect unpacker.take_ordered() == [event(10, 1)]
+  expect unpacker.take_by_detector() == [[90, 95, 100], []]
+  unpacker.finish()
+  expect unpacker.take_ordered().is_empty()
 }

@@ -1,6 +1,6 @@
 // A plain decoder of a whole recording, which the package is tested against. It shares only types
 // with the package, and should stay that way.
-import timetags { Detector, Field, Interval, Layout, Observation, Problem, StreamError }
+import timetags { Detector, Event, Field, Interval, Layout, Observation, Problem, StreamError }
 
 pub data Decoded {
   lists: List<List<Int>>,
@@ -74,6 +74,15 @@ pub fn decode(layout: Layout, detectors: [Detector], bytes: [u8]) -> Decoded {
   lost = losses.sum(loss => max(min(loss.end, window.end) - max(loss.start, window.start), 0))
   observation = Observation { window, ticks: window.end - window.start - lost }
   Decoded { lists, losses, observation, error }
+}
+
+pub fn ordered(detectors: [Detector], lists: [List<Int>]) -> List<Event> {
+  var events = List<Event>()
+  for at, times in lists {
+    for time in times { events.push(Event { time, detector: detectors[at].number }) }
+  }
+
+  events.sorted_by(event => event.time)
 }
 
 fn joined(intervals: [Interval]) -> List<Interval> {

@@ -1,6 +1,6 @@
 // Generated layouts, streams and cuts.
 import random { Rng }
-import timetags { Unpacker }
+import timetags { Event, Unpacker }
 import ./counter { Counter, Light, Recording, any_counter }
 import ./plain { Decoded }
 
@@ -83,4 +83,19 @@ test "every dropped photon falls in a reported loss" (seed: u64) {
     expect losses.get(losses.partition_point(loss => loss.end <= time)) is some(loss)
       and loss.start <= time
   }
+}
+
+test "no event is released before an earlier one, and none is left behind" (seed: u64) {
+  var rng = random.new(seed)
+  counter = any_counter(edit rng)
+  recording = any_recording(counter, edit rng)
+  var unpacker = Unpacker(counter.layout, counter.detectors), events = List<Event>()
+  for chunk in any_chunks(recording.bytes, edit rng) {
+    unpacker.push(chunk)
+    if rng.chance(0.7) { events.extend(unpacker.take_ordered()) }
+  }
+
+  unpacker.finish()
+  events.extend(unpacker.take_ordered())
+  expect events == plain.ordered(counter.detectors, recording.kept)
 }
