@@ -1,8 +1,14 @@
 // Holds each detector's timestamps until the caller takes them.
+import ./batch { Batch, Sorted }
 import ./layout { Detector, SetupError }
 import ./merge { Event }
-import ./timeline { Delay }
-import ./words { Bits }
+import ./rows { Count }
+import ./timeline { Delay, Ticks }
+import ./words { Bits, Period }
+
+// Compaction takes a pass for each detector, so with more than this it's quicker to file each
+// photon.
+const max_compacted = 16
 
 pub type Channel {
   pub readonly number: u32,
@@ -19,6 +25,10 @@ fn Channel.drop_released(edit self) {
 pub type Channels {
   pub all: List<Channel>,  // These are in the order that the caller listed the detectors.
   position_by_number: List<u16?>,
+
+  // These are only kept to save allocations.
+  sorted: Box<Sorted> = Box.of(Sorted()),
+  ends: List<Count> = [],
   scratch: List<Event> = [],
 }
 
@@ -46,6 +56,42 @@ fn Channels.delays(self) -> List<Delay> { @all.map(channel => channel.delay) }
 
 pub inline fn Channels.position_of(self, number: u32) -> u16? {
   try @position_by_number.get(number)
+}
+
+// Files a batch's photons under their detectors. Returns false, and files none, if one has no
+// detector.
+pub fn Channels.add_batch(edit self, batch: Batch, period_start: Ticks, period: Period) -> Bool {
+  if @all.size > max_compacted { return @add_each(batch, period_start, period) }
+
+  @sorted.clear()
+  @ends.clear()
+  for channel in @all {
+    @sorted.add_detector(batch, channel.number)
+    @ends.push(@sorted.size)
+  }
+
+  if @sorted.size < batch.size { return false }
+
+  var start: Count = 0
+  for at, edit channel in @all {
+    @sorted.widen(start, @ends[at], period_start - channel.delay, period, edit channel.times)
+    start = @ends[at]
+  }
+
+  true
+}
+
+fn Channels.add_each(edit self, batch: Batch, period_start: Ticks, period: Period) -> Bool {
+  numbers = batch.numbers[..batch.size]
+  if numbers.any(number => @position_of(number) is none) { return false }
+  for at, number in numbers {
+    edit channel = @all[@position_of(number) else panic("it was just found")]
+    channel.times.push(
+      period_start + Int(batch.wraps[at]) * period + batch.clocks[at] - channel.delay
+    )
+  }
+
+  true
 }
 
 pub fn Channels.take_lists(edit self) -> List<List<Int>> {

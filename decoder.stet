@@ -1,6 +1,8 @@
-// Decodes whole words.
+// Decodes whole words, in batches where it can.
+import ./batch { Batch }
 import ./channels { Channels }
 import ./layout { Detector, Layout, SetupError }
+import ./rows { Count, lanes, max_items }
 import ./timeline { Timeline }
 import ./words { Format }
 
@@ -34,6 +36,7 @@ pub type Decoder {
   pub readonly format: Format,
   pub timeline: Timeline,
   pub channels: Channels,
+  batch: Box<Batch> = Box.of(Batch()),
   words_read: Int = 0,
 }
 
@@ -53,6 +56,48 @@ pub fn Decoder.error(self, problem: Problem) -> StreamError {
 pub fn Decoder.add(edit self, bytes: [u8]) fails StreamError {
   require bytes.size % @format.word_size == 0
 
+  row_size = lanes * @format.word_size
+  in_rows = bytes.size - bytes.size % row_size
+  for part in bytes[..in_rows].chunks(max_items * @format.word_size) {
+    if not @add_batch(part) { @add_one_by_one(part) }
+  }
+
+  @add_one_by_one(bytes[in_rows..])
+}
+
+// Returns false, having decoded nothing, if the words include a bad one or a huge rollover count.
+fn Decoder.add_batch(edit self, bytes: [u8]) -> Bool {
+  if not (@batch.read(@format, bytes) and can_follow(@timeline, @batch)) { return false }
+  if not @channels.add_batch(@batch, @timeline.period_start, @timeline.period) { return false }
+  follow(edit @timeline, @batch)
+  @words_read += bytes.size / @format.word_size
+  true
+}
+
+fn can_follow(timeline: Timeline, batch: Batch) -> Bool {
+  starts_in_order = batch.size == 0 or batch.wraps[0] > 0 or timeline.is_in_order(batch.clocks[0])
+  starts_in_order and timeline.can_roll_over(batch.total_wraps)
+}
+
+// Only the photons at the ends of a run can begin or end a loss, so the timeline skips the others.
+fn follow(edit timeline: Timeline, batch: Batch) {
+  var start: Count = 0, wraps: u32 = 0
+  for run, end in batch.run_ends {
+    if run > 0 { timeline.mark_loss() }
+    if start == end { continue }
+    for photon in [start, end - 1] {
+      timeline.roll_over(batch.wraps[photon] - wraps)
+      timeline.stamp(batch.clocks[photon])
+      wraps = batch.wraps[photon]
+    }
+
+    start = end
+  }
+
+  timeline.roll_over(batch.total_wraps - wraps)
+}
+
+fn Decoder.add_one_by_one(edit self, bytes: [u8]) fails StreamError {
   for at in 0..bytes.size by @format.word_size {
     match @format.read(@format.load(bytes, at)) {
       :photon(number, clock) => @add_photon(number, clock)

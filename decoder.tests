@@ -1,0 +1,114 @@
+// Batches are compared with the same words decoded one by one.
+import ./layout { ByteOrder, Field, Marker }
+
+// The clock and the rollover count straddle the halves of a long word. The detector is above them,
+// and the highest detector numbers stand for markers.
+fn layout_of(word_bytes: Int, byte_order: ByteOrder) -> Layout {
+  top = 8 * word_bytes - 8
+  clock = Field { lowest_bit: max(top - 30, 0), width: min(top, 30) }
+  mask = u64(0xff) << top
+  Layout {
+    word_bytes,
+    byte_order,
+    detector: Field { lowest_bit: top, width: 8 },
+    clock,
+    period: 250,
+    markers: [
+      Marker { mask, value: u64(rollovers) << top, meaning: :rollovers(clock) },
+      Marker { mask, value: u64(loss) << top, meaning: :loss },
+      Marker { mask, value: u64(ignored) << top, meaning: :ignored },
+    ],
+  }
+}
+
+const rollovers = 0xff
+const loss = 0xfe
+const ignored = 0xfd
+
+// Each word is a number and a clock reading.
+fn encoded(layout: Layout, words: [(Int, Int)]) -> List<u8> {
+  var bytes = List<u8>()
+  for (number, clock) in words {
+    word = (u64(number) << layout.detector.lowest_bit) | (u64(clock) << layout.clock.lowest_bit)
+    little = word.le_bytes()[..layout.word_bytes].list()
+    bytes.extend(if layout.byte_order is :little_endian { little } else { little.reversed() })
+  }
+
+  bytes
+}
+
+fn detectors(count: Int) -> List<Detector> {
+  List.filled_by(count, number => Detector { number, delay: 3 - number })
+}
+
+fn photons(count: Int, first_clock: Int) -> List<(Int, Int)> {
+  List.filled_by(count, at => (at % 3, first_clock + 5 * at))
+}
+
+fn expect_same(take fast: Decoder, take slow: Decoder) {
+  expect fast.words_read == slow.words_read
+  expect fast.timeline.horizon() == slow.timeline.horizon()
+  fast.timeline.end()
+  slow.timeline.end()
+  expect fast.timeline.take_losses() == slow.timeline.take_losses()
+  expect fast.timeline.observation() == slow.timeline.observation()
+  expect fast.channels.take_lists() == slow.channels.take_lists()
+}
+
+test "ordinary words don't fall back to being decoded one by one" {
+  layout = layout_of(each(2..9), each(ByteOrder.all))
+  markers: List<(Int, Int)> = [(loss, 0), (rollovers, 200), (ignored, 7), (loss, 9), (rollovers, 0)]
+  bytes = encoded(layout, photons(10, 100) + markers + photons(8, 0) + [(rollovers, 1)])
+  var fast = Decoder(layout, detectors(each(3, 40)))
+  var slow = copy fast
+  for _ in 0..2 {
+    expect fast.add_batch(bytes)
+    slow.add_one_by_one(bytes)
+  }
+
+  expect_same(fast, slow)
+}
+
+test "any word, at any place in a batch, has the same effect as it does alone" {
+  layout = layout_of(4, :little_endian)
+  var words = photons(24, 100)
+  words[each(0..24)] = each(
+    (loss, 0),
+    (ignored, 0),
+    (rollovers, 1),
+    (rollovers, 0),
+    (rollovers, 0xff_ffff),
+    (99, 230),  // An unknown detector.
+    (1, 250),   // A reading that's out of range.
+    (1, 34),    // This is earlier than the last photon of the batch before.
+  )
+
+  var fast = Decoder(layout, detectors(each(3, 40)))
+  fast.add(encoded(layout, photons(8, 0)))
+  var slow = copy fast
+  bytes = encoded(layout, words)
+  expect failure_of(() => fast.add(bytes)) == failure_of(() => slow.add_one_by_one(bytes))
+  expect_same(fast, slow)
+}
+
+fn failure_of(run: fn() fails StreamError) -> StreamError? {
+  run() catch error { return error }
+  none
+}
+
+test "a full batch of rollovers can't overflow a lane" {
+  layout = layout_of(8, :little_endian)
+  count = each((1 << 22) - 1, 1 << 22, (1 << 30) - 1)
+  var decoder = Decoder(layout, detectors(1))
+  decoder.add(encoded(layout, List.filled(max_items, (rollovers, count)) + [(0, 5)]))
+  expect decoder.channels.take_lists() == [[max_items * count * 250 + 2]]
+}
+
+test "a batch stops at the limit on times" {
+  layout = layout_of(8, :little_endian)
+  var decoder = Decoder(Layout { ..layout, period: 1 << 30 }, detectors(3))
+  decoder.timeline.roll_over(u32.max_value() - 1)
+  words = photons(3, 0) + [(rollovers, 1)] + photons(2, 0) + [(rollovers, 1), (0, 0)]
+  expect decoder.add(encoded(layout, words)) fails StreamError { word: 6, problem: :time_limit }
+  expect decoder.channels.take_lists()[0] == [(1 << 62) - (1 << 31) - 3, (1 << 62) - (1 << 30) - 3]
+}
