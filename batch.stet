@@ -1,15 +1,20 @@
 // Unpacks up to 1,024 words at a time with vector instructions. A photon stays in 32-bit lanes, as
 // a clock reading and a count of rollovers, until the last step widens it to a timestamp.
-import hint
+import masks
 import ./rows { Column, Count, Row, compact, lanes, load, mask_of, max_items, row_of, store }
 import ./words { Bits, Format, Pattern, Period }
 
-// Markers get numbers that no detector can have.
-const first_marker_number: u32 = 1 << 16
-const loss_number: u32 = first_marker_number + 1
+// Each word gets a code. A photon's is its detector number, and a marker's is made of these flags
+// and its count of rollovers.
+const marker_flag: u32 = 1 << 31
+const loss_flag: u32 = 1 << 30
 
-// A batch of markers that each count fewer rollovers than this has a total that fits in a lane.
-const rollover_limit: u32 = (1 << 32) / max_items
+// This stands for any count so large that a whole batch's total might not fit in a lane.
+const too_many_flag: u32 = (1 << 32) / max_items
+
+inline fn rollovers_of(code: u32) -> u32 {
+  if code >= marker_flag { code & (too_many_flag - 1) } else { 0 }
+}
 
 const blank: Column = [0; max_items + lanes]
 
@@ -17,6 +22,7 @@ pub type Batch {
   // The halves of each word. `high` is only used for words of more than four bytes.
   low: Column = blank,
   high: Column = blank,
+  codes: Column = blank,
 
   // The photons. `wraps` counts the rollovers from the start of the batch to each one.
   pub readonly size: Count = 0,
@@ -38,7 +44,7 @@ pub fn Batch.read(edit self, format: Format, bytes: [u8]) -> Bool {
 
   words: Count = bytes.size / format.word_size
   split_words(format, bytes, words, edit @low, edit @high)
-  @remove_markers(format, words) and @clocks_are_sound(format.period)
+  @find_photons(format, words) and @clocks_are_sound(format.period)
 }
 
 simd fn split_words(
@@ -87,62 +93,78 @@ inline fn Words.differences(self, pattern: Pattern) -> Row {
   row_of(lane => low[lane] | ((@high[lane] & u32(pattern.mask >> 32)) ^ u32(pattern.value >> 32)))
 }
 
-simd fn Batch.remove_markers(edit self, format: Format, words: Count) -> Bool {
+simd fn Batch.find_photons(edit self, format: Format, count: Count) -> Bool {
   if format.word_size > 4 {
-    @keep_photons(format, words, true)
+    @assign_codes(format, count, true)
+    @remove_markers(format.clock, count, true)
   } else {
-    @keep_photons(format, words, false)
+    @assign_codes(format, count, false)
+    @remove_markers(format.clock, count, false)
   }
 }
 
-inline fn Batch.keep_photons(edit self, format: Format, count: Count, is_wide: Bool) -> Bool {
-  var size: Count = 0, wraps = [u32(0); lanes], most = [u32(0); lanes]
-  @run_ends.clear()
+inline fn Batch.words_at(self, at: Count, is_wide: Bool) -> Words {
+  Words { low: load(@low, at), high: load(@high, at), is_wide }
+}
+
+inline fn Batch.assign_codes(edit self, format: Format, count: Count, is_wide: Bool) {
+  for at in 0..count by lanes {
+    store(@words_at(at, is_wide).field(format.detector), edit @codes, at)
+  }
+
+  // The patterns go in reverse, so that the first one that matches decides.
+  for pattern in reverse format.patterns {
+    flags = marker_flag | (if pattern.is_loss { loss_flag } else { 0 }) | pattern.extra
+    for at in 0..count by lanes {
+      words = @words_at(at, is_wide)
+      differences = words.differences(pattern)
+      counts = words.field(pattern.count)
+      markers = row_of(lane => flags | min(counts[lane], too_many_flag))
+      earlier = load(@codes, at)
+      codes = row_of(lane => if differences[lane] == 0 { markers[lane] } else { earlier[lane] })
+      store(codes, edit @codes, at)
+    }
+  }
+}
+
+// Returns false if a marker has too many rollovers.
+inline fn Batch.remove_markers(edit self, clock: Bits, count: Count, is_wide: Bool) -> Bool {
+  var size: Count = 0, wraps = [u32(0); lanes], all_bits = [u32(0); lanes]
   for at in 0..count by lanes {
     invariant size <= at
 
-    words = Words { low: load(@low, at), high: load(@high, at), is_wide }
-    var numbers = words.field(format.detector), rollovers = [u32(0); lanes]
-
-    // The first pattern that matches has the last word.
-    for pattern in reverse format.patterns {
-      differences = words.differences(pattern)
-      counts = words.field(pattern.count)
-      number = first_marker_number + u32(pattern.is_loss)
-      numbers = row_of(lane => if differences[lane] == 0 { number } else { numbers[lane] })
-      rollovers = row_of(lane => if differences[lane] == 0 {
-        counts[lane] | pattern.extra
-      } else {
-        rollovers[lane]
-      })
-    }
-
-    most = row_of(lane => max(most[lane], rollovers[lane]))
-    wraps = rows.running_sums(rollovers, wraps)
-    photons = mask_of(lane => numbers[lane] < first_marker_number)
-    store(compact(numbers, photons), edit @numbers, size)
-    store(compact(words.field(format.clock), photons), edit @clocks, size)
+    codes = load(@codes, at)
+    all_bits = row_of(lane => all_bits[lane] | codes[lane])
+    wraps = rows.running_sums(row_of(lane => rollovers_of(codes[lane])), wraps)
+    photons = mask_of(lane => codes[lane] < marker_flag)
+    store(compact(codes, photons), edit @numbers, size)
+    store(compact(@words_at(at, is_wide).field(clock), photons), edit @clocks, size)
     store(compact(wraps, photons), edit @wraps, size)
-
-    losses = mask_of(lane => numbers[lane] == loss_number)
-    if losses != 0 { note_losses(losses, photons, size, edit @run_ends) }
     size += photons.count_ones()
   }
 
-  store([first_marker_number; lanes], edit @numbers, size)  // No detector claims the spare lanes.
-  @run_ends.push(size)
+  store([marker_flag; lanes], edit @numbers, size)  // No detector claims the spare lanes.
   @size = size
   @total_wraps = wraps[lanes - 1]
-  mask_of(lane => most[lane] >= rollover_limit) == 0
+  @run_ends.clear()
+  if mask_of(lane => (all_bits[lane] & loss_flag) != 0) != 0 { @find_losses(count) }
+  @run_ends.push(size)
+  mask_of(lane => (all_bits[lane] & too_many_flag) != 0) == 0
 }
 
-fn note_losses(losses: u8, photons: u8, earlier_photons: Count, edit run_ends: List<Count>) {
-  hint.cold_path()
+inline fn Batch.find_losses(edit self, count: Count) {
+  var earlier_photons = 0
+  for at in 0..count by lanes {
+    codes = load(@codes, at)
+    photons = u64(mask_of(lane => codes[lane] < marker_flag))
+    var losses = u64(mask_of(lane => (codes[lane] & loss_flag) != 0))
+    while losses != 0 {
+      earlier_lanes = (losses - 1) & ~losses
+      @run_ends.push(earlier_photons + (photons & earlier_lanes).count_ones())
+      losses = masks.clear_first_set_bit(losses)
+    }
 
-  var end = earlier_photons
-  for lane in 0..lanes {
-    if ((losses >> lane) & 1) == 1 { run_ends.push(end) }
-    end += Int((photons >> lane) & 1)
+    earlier_photons += photons.count_ones()
   }
 }
 

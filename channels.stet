@@ -8,7 +8,7 @@ import ./words { Bits, Period }
 
 // Compaction takes a pass for each detector, so with more than this it's quicker to file each
 // photon.
-const max_compacted = 16
+const max_compacted = 12
 
 pub type Channel {
   pub readonly number: u32,
@@ -98,7 +98,9 @@ pub fn Channels.take_lists(edit self) -> List<List<Int>> {
   var lists = List<List<Int>>()
   for edit channel in @all {
     channel.drop_released()
+    size = channel.times.size
     lists.push(channel.times.take())
+    channel.times.reserve(size + size / 8)  // The next list is likely to be about as long.
   }
 
   lists

@@ -1,11 +1,12 @@
-// Times the package and the plain decoder on simulated recordings, in nanoseconds a word.
+// Times the package and the plain decoder on simulated recordings, in nanoseconds a word. Given
+// arguments, it runs only the cases that have them in their names.
 import random
 import timetags { Detector, Field, Unpacker }
 import ../tests/counter { Counter, Light }
 import ../tests/plain
 
 const photons = 4_000_000
-const rounds = 5
+const rounds = 7
 
 data Case {
   name: Text,
@@ -79,6 +80,8 @@ fn timed<E>(words: Int, expected: Int, run: fn() -> Int fails E) -> Text fails E
 fn main() {
   Console.print("{"".pad_end(28)}    plain    lists  ordered")
   for case in cases {
+    if not Env.args().all(word => case.name.contains("{word}")) { continue }
+
     counter = counter_for(case)
     longest_gap = 2 * counter.period() / case.photons_per_period
     var rng = random.new(1)
