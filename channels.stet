@@ -1,7 +1,8 @@
 // Holds each detector's timestamps until the caller takes them.
 import ./batch { Batch, Sorted }
 import ./layout { Detector, SetupError }
-import ./merge { Event }
+import ./losses { Interval }
+import ./merge { Event, Merger }
 import ./rows { Count }
 import ./timeline { Delay, Ticks }
 import ./words { Bits, Period }
@@ -10,11 +11,19 @@ import ./words { Bits, Period }
 // photon.
 const max_compacted = 12
 
+// About this many of a detector's times are merged at once, so that the work stays in the cache.
+const run_size = 2048
+
 pub type Channel {
   pub readonly number: u32,
   pub readonly delay: Delay,
   pub times: List<Int> = [],
   released: Size = 0,  // This many of the times have already gone into the ordered list.
+}
+
+fn Channel.waiting_before(self, limit: Int) -> [Int] {
+  waiting = @times[@released..]
+  waiting[..waiting.partition_point(time => time < limit)]
 }
 
 fn Channel.drop_released(edit self) {
@@ -24,12 +33,13 @@ fn Channel.drop_released(edit self) {
 
 pub type Channels {
   pub all: List<Channel>,  // These are in the order that the caller listed the detectors.
+  numbers: List<u32>,
   position_by_number: List<u16?>,
 
   // These are only kept to save allocations.
   sorted: Box<Sorted> = Box.of(Sorted()),
   ends: List<Count> = [],
-  scratch: List<Event> = [],
+  merger: Merger = Merger(),
 }
 
 pub fn Channels.new(detectors: [Detector], field: Bits) -> Channels fails SetupError {
@@ -47,7 +57,7 @@ pub fn Channels.new(detectors: [Detector], field: Bits) -> Channels fails SetupE
     all.push(Channel { number: u32(number), delay })
   }
 
-  Channels { all, position_by_number }
+  Channels { numbers: all.map(channel => channel.number), all, position_by_number }
 }
 
 pub fn Channels.shortest_delay(self) -> Delay { @delays().min() else panic("there's a detector") }
@@ -108,19 +118,33 @@ pub fn Channels.take_lists(edit self) -> List<List<Int>> {
 
 // Takes the times that are earlier than `limit`, as one ordered list.
 pub fn Channels.take_before(edit self, limit: Int) -> List<Event> {
-  var events = List<Event>(), ends = List<Size>()
-  for edit channel in @all {
-    waiting = channel.times[channel.released..]
-    ready = waiting[..waiting.partition_point(time => time < limit)]
-    if ready.is_empty() { continue }
-    for time in ready { events.push(Event { time, detector: channel.number }) }
-    ends.push(events.size)
-    channel.released += ready.size
+  var events = List<Event>()
+  events.reserve(@all.sum(channel => channel.waiting_before(limit).size))
+  while @next_slice(limit) is some(slice) {
+    for position, edit channel in @all {
+      ready = channel.waiting_before(slice.end)
+      @merger.add_run(ready, slice.start, u16(position))
+      channel.released += ready.size
+    }
 
-    // A long delay holds back many times, so moving them up at every call would be quadratic.
+    @merger.drain(slice.start, @numbers, edit events)
+  }
+
+  // A long delay holds back many times, so moving them up at every call would be quadratic.
+  for edit channel in @all {
     if 2 * channel.released >= channel.times.size { channel.drop_released() }
   }
 
-  merge.merge_runs(edit events, ends, edit @scratch)
   events
+}
+
+// Returns the span of time to merge next, which starts with the earliest time that's waiting.
+fn Channels.next_slice(self, limit: Int) -> Interval? {
+  var start = limit, end = limit
+  for channel in @all {
+    if channel.times.get(channel.released) is some(first) { start = min(start, first) }
+    if channel.times.get(channel.released + run_size) is some(last) { end = min(end, last + 1) }
+  }
+
+  if start == limit { none } else { Interval { start, end: min(end, start + merge.max_span) } }
 }

@@ -218,3 +218,21 @@ test "each photon is handed out once, whichever way it's taken" {
   unpacker.finish()
   expect unpacker.take_ordered().is_empty()
 }
+
+test "a long backlog is merged in order, even if thousands of photons share a tick" {
+  per_tick = each(7, 5000)
+  var unpacker = pair(3)
+  unpacker.push_words(List.filled_by(6000, at => photon(u16(1 + at % 2), u16(at / per_tick))))
+  unpacker.finish()
+  expected = List.filled_by(6000, at => event(at / per_tick - 3 * (at % 2), 1 + at % 2))
+  expect unpacker.take_ordered() == expected.sorted_by(one => (one.time, one.detector))
+}
+
+test "events that are too far apart for one merge are still in order" {
+  delay = each(merge.max_span - 1, merge.max_span, 1 << 60)
+  var unpacker = pair(delay)
+  unpacker.push_words([photon(1, 0), photon(2, 0), photon(1, 1), photon(2, 1)])
+  unpacker.finish()
+  expect unpacker.take_ordered()
+    == [event(-delay, 2), event(1 - delay, 2), event(0, 1), event(1, 1)]
+}
