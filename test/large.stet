@@ -1,0 +1,55 @@
+// The other tests run vector code a lane at a time. This one runs the built code, on many generated
+// streams and on one long one.
+import random
+import timetags { Detector, Field }
+import ../tests/counter { Counter, Light, any_counter }
+import ../tests/plain
+import ../tests/streams
+
+fn check(is_right: Bool, what: Str, seed: Int) {
+  if not is_right { panic("wrong {what}, with seed {seed}") }
+}
+
+fn compare(counter: Counter, light: Light?, seed: Int) {
+  var rng = random.new(seed)
+  recording = match light {
+    some(given) => counter.record(given, edit rng)
+    none => streams.any_recording(counter, edit rng)
+  }
+
+  decoded = streams.unpack(counter, recording.bytes, edit rng)
+  check(decoded.lists == recording.kept, "timestamps", seed)
+  check(decoded == plain.decode(counter.layout, counter.detectors, recording.bytes), "report", seed)
+
+  events = streams.unpack_ordered(counter, recording.bytes, edit rng)
+  check(events == plain.ordered(counter.detectors, recording.kept), "order", seed)
+
+  bytes = streams.damaged(recording.bytes, edit rng)
+  expected = plain.decode(counter.layout, counter.detectors, bytes)
+  check(streams.unpack(counter, bytes, edit rng) == expected, "handling of damage", seed)
+}
+
+fn main() {
+  for seed in 0..5000 {
+    var rng = random.stream(seed, 1)
+    compare(any_counter(edit rng), none, seed)
+  }
+
+  // A second of ten million photons, in picoseconds. The last detector is behind 100 km of fiber.
+  delays = [0, 4200, -13_000, 490_000_000]
+  detectors = List.filled_by(4, number => Detector { number, delay: delays[number] })
+  lab = Counter(
+    4,
+    30,
+    Field { lowest_bit: 25, width: 5 },
+    Field { lowest_bit: 0, width: 25 },
+    detectors,
+  )
+  compare(lab, Light { photons: 10_000_000, longest_gap: 200_000, loss_chance: 0.0001 }, 0)
+
+  // The most detectors that a layout can have.
+  pixels = List.filled_by(1 << 16, number => Detector { number, delay: number % 1000 })
+  camera =
+    Counter(8, 62, Field { lowest_bit: 32, width: 16 }, Field { lowest_bit: 0, width: 32 }, pixels)
+  compare(camera, Light { photons: 3000, longest_gap: 1000 }, 0)
+}
