@@ -3,6 +3,8 @@
 // The ticks from `start` up to, but not including, `end`.
 pub data Interval { start: Int, end: Int }
 
+pub fn Interval.has(self, time: Int) -> Bool { @start <= time < @end }
+
 // Losses must be added in order. Those that overlap or touch are reported as one.
 pub type LossLog {
   pub readonly origin: Int,  // Where observation begins.

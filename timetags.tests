@@ -236,3 +236,7 @@ test "events that are too far apart for one merge are still in order" {
   expect unpacker.take_ordered()
     == [event(-delay, 2), event(1 - delay, 2), event(0, 1), event(1, 1)]
 }
+
+test "an interval has its start but not its end" {
+  expect [2, 3, 4, 5].map(time => span(3, 5).has(time)) == [false, true, true, false]
+}
