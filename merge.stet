@@ -2,7 +2,6 @@
 //
 // An event is merged as a single number, its key. That has its time since some origin in the upper
 // bits, and its detector's position in the lower ones, which settles ties.
-import hint
 
 pub data Event { time: Int, detector: Int }
 
@@ -104,8 +103,6 @@ fn Merge.finish(edit self, a: [Int], b: [Int], edit to: [Int]) {
 // both halves.
 fn merge_two(a: [Int], b: [Int], edit to: [Int]) {
   require to.size == a.size + b.size, not a.is_empty()
-
-  hint.no_inline()  // Inlined, its counters are spilled to the stack.
 
   a_middle = a.size / 2
   b_middle = b.partition_point(key => key < a[a_middle])

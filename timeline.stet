@@ -1,5 +1,4 @@
 // Follows the counter's clock through its rollovers and its losses.
-import hint
 import ./losses { Interval, LossLog, clear_ticks, covers }
 import ./words { Period }
 
@@ -98,8 +97,6 @@ pub fn Timeline.end(edit self) {
 // Both ends are included, since a lost photon may have shared a tick with one that was kept.
 fn Timeline.close_loss(edit self, last_tick: Ticks) {
   require last_tick >= @last_photon
-
-  hint.cold_path()
 
   @log.add(Interval { start: @last_photon - @longest_delay, end: last_tick + 1 - @shortest_delay })
   @is_losing = false
