@@ -27,6 +27,13 @@ pub type Timeline {
   claim @shortest_delay <= @longest_delay and @log.origin == -@shortest_delay
   claim @log.latest_start <= @last_photon - @longest_delay
 
+  // The horizon never moves back, and a loss that has been reported stays so.
+  claim every pub method {
+    @horizon() >= (old self).horizon() and every tick: Int {
+      if covers((old @log).reported(), tick) { covers(@log.reported(), tick) }
+    }
+  }
+
 pub fn Timeline.new(period: Period, shortest_delay: Delay, longest_delay: Delay) -> Timeline {
   require shortest_delay <= longest_delay
   claim result.period == period and result.now() == 0
@@ -35,7 +42,12 @@ pub fn Timeline.new(period: Period, shortest_delay: Delay, longest_delay: Delay)
 }
 
 // The time that the counter is known to have reached.
-pub inline fn Timeline.now(self) -> Ticks { max(@period_start, @last_photon) }
+pub inline fn Timeline.now(self) -> Ticks {
+  claim result >= @period_start and result >= @last_photon
+  claim result == @period_start or result == @last_photon
+
+  max(@period_start, @last_photon)
+}
 
 // No photon that's still to come can have a timestamp before this.
 pub fn Timeline.horizon(self) -> Int {
@@ -69,6 +81,11 @@ pub inline fn Timeline.stamp(edit self, clock: u32) -> ignorable Ticks {
   require clock < @period, @is_in_order(clock)
   claim result == @period_start + clock and result >= (old self).now()
   claim @last_photon == result and @period == old @period and @period_start == old @period_start
+
+  // Whichever detector it came from, it isn't earlier than any event that has been released.
+  claim every delay in @shortest_delay..@longest_delay + 1 {
+    @has_ended or result - delay >= (old self).horizon()
+  }
 
   // After a loss marker, whatever any detector saw between the two photons is reported as lost.
   claim if old @is_losing { @has_lost(old @last_photon, result) }
@@ -114,6 +131,9 @@ pub fn Timeline.take_losses(edit self) -> List<Interval> {
 
 pub fn Timeline.observation(self) -> Observation {
   claim result.ticks == clear_ticks(@log.reported(), result.window.start, result.window.end)
+  claim result.window.start == -@shortest_delay
+  claim result.window.end
+    == max((if @has_ended { @now() } else { @last_photon }) - @longest_delay, -@shortest_delay)
 
   window = Interval { start: @log.origin, end: max(@window_end(), @log.origin) }
   Observation { window, ticks: @log.observed_until(window.end) }
