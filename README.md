@@ -1,3 +1,106 @@
 # timetags
 
-A Stet package that turns a photon counter's short records and rollover markers into full timestamps.
+A Stet package that turns a photon counter's short records and rollover markers into full
+timestamps. Describe the counter's words, and push its stream in chunks of any size. You get
+delay-corrected timestamps, as a list for each detector or as one ordered list, along with the
+intervals where data was lost and the observation time that's left.
+
+Add it to a project with `stet add PATH/TO/THIS/FOLDER lab/timetags`.
+
+```stet
+import lab/timetags { Detector, Field, Layout, Marker, Unpacker }
+
+fn main() {
+  // A 16-bit word has four bits of detector above twelve bits of clock.
+  layout = Layout {
+    word_bytes: 2,
+    detector: Field { lowest_bit: 12, width: 4 },
+    clock: Field { lowest_bit: 0, width: 12 },
+    markers: [
+      Marker { mask: 0xffff, value: 0xf000, meaning: :rollover },
+      Marker { mask: 0xffff, value: 0xf001, meaning: :loss },
+    ],
+  }
+
+  var unpacker = Unpacker(layout, [Detector { number: 1 }, Detector { number: 2, delay: 30 }])
+  unpacker.push([0x64, 0x10, 0x78, 0x20, 0x00])  // Two photons, and half of a rollover.
+  unpacker.push([0xf0, 0x04, 0x10, 0x01, 0xf0, 0x68, 0x20])  // A photon, a loss, and a photon.
+  unpacker.finish()
+
+  Console.print("{unpacker.take_by_detector()}")  // [[100, 4100], [90, 4170]]
+  for loss in unpacker.take_losses() { Console.print("{loss.start}..{loss.end}") }  // 4070..4201
+  Console.print("{unpacker.observation().ticks}")  // 4070
+}
+```
+
+demo/main.stet is a fuller start, which measures a rate of entangled pairs from the ordered list.
+Build it with `stet build demo/main.stet -o tmp/demo`, and run `tmp/demo`.
+
+## Calls
+
+| Call | What it does |
+|-|-|
+| `Unpacker(layout, detectors)` | Fails with a `SetupError` if they don't make sense. |
+| `push(chunk)` | Decodes more bytes. A bad word ends the stream with a `StreamError`, which says which word it was and why. What came before it can still be taken. |
+| `take_by_detector()` | Takes every timestamp so far, with a list for each detector in the order that you listed them. |
+| `take_ordered()` | Takes the events that no earlier one can still precede, as one list of `Event { time, detector }`. Ties are in the order that you listed the detectors. |
+| `take_losses()` | Takes the loss intervals that can't grow any more. Each includes its `start` and not its `end`. |
+| `observation()` | Returns the `window` of time that every detector has been heard for, and how many of its `ticks` lie outside all losses. |
+| `finish()` | Ends the stream, which releases the last events and losses, so take them afterward. It fails if the stream ends inside a word. |
+
+A timestamp is `rollovers * period + clock reading - delay`, in the counter's ticks, so an early one
+may be negative. Each photon is handed out once, by either call, and stays in memory until then.
+
+A loss runs from the photon before a loss marker to the photon after it, and is widened to cover
+every detector's delay. Photons that did arrive are always handed out, even inside a loss or outside
+the window. So to measure a rate, leave those out, as the demo does.
+
+## Layouts
+
+- A word has 1 to 8 bytes, and is little-endian unless you give `byte_order: :big_endian`.
+- The detector field has up to 16 bits, and the clock field up to 32. If the clock wraps before its
+  field is full, give its `period`.
+- A word is the first of the `markers` for which `word & mask == value`, and otherwise a photon. A
+  marker means `:rollover`, `:rollovers(field)` if it holds a count, `:loss` or `:ignored`.
+- A photon from a detector that you didn't list is an error. To drop a detector's photons, give
+  them an `:ignored` marker.
+- The words must be in the order of the counter's clock, and no rollover may be missing.
+- The clock may run to 2^62 ticks, which is 53 days of picoseconds. A delay may be up to 2^60 ticks
+  either way.
+
+## Speed
+
+Words are decoded up to 1,024 at a time. Vector shifts extract the fields, mask compaction removes
+the markers and separates the detectors, and only then are the times widened to 64 bits. With more
+than 12 detectors, photons are filed one at a time after the markers are removed, which is quicker.
+
+These are nanoseconds a word, for 32-bit words in 64 KB chunks, on one core of an AMD EPYC with AVX2.
+To measure other cases, build bench/main.stet in the same way as the demo.
+
+| Detectors | The tests' plain decoder (lists) | `take_by_detector` | `take_ordered` |
+|-:|-:|-:|-:|
+| 2 | 10.5 | 1.5 | 3.2 |
+| 4 | 13.2 | 1.8 | 4.4 |
+| 8 | 15.0 | 2.3 | 5.7 |
+| 64 | 24.3 | 3.0 | 9.1 |
+
+## What's proved, and what's tested
+
+The proofs are about the clock and the record of losses (timeline.stet and losses.stet):
+
+- The observation time is exactly the number of ticks in the window that no reported loss covers,
+  whether or not that loss has been taken yet.
+- When a photon follows a loss marker, the report covers every timestamp that any detector could
+  have had since the photon before. A tick that has been reported as lost stays so.
+- The time before which events are released never moves back, and no photon that the clock accepts
+  is earlier than it, for any delay from the shortest to the longest.
+
+Everything that feeds the clock or uses its answers is only tested: checking layouts, reading words,
+joining chunks, the vector code, taking off delays, and choosing and merging the ordered events. The
+tests make up layouts, streams, cuts and damage, and compare the results with a simulated counter's
+true times and with a plain decoder (tests/). test/large.stet does the same with the built vector
+code, and on ten million photons. Nothing has been tried on a real counter's recordings.
+
+That no input causes a panic is also only tested. The indexes, sums and preconditions that aren't
+proved are checked at run time, apart from the vector loops' arithmetic, whose range is checked
+before each loop.
