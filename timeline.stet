@@ -34,6 +34,15 @@ pub type Timeline {
     }
   }
 
+  // Only a photon or the end of the stream closes a loss.
+  claim every pub method except [stamp, end] {
+    @last_photon == old @last_photon and (@is_losing or not old @is_losing)
+  }
+
+  claim every pub method {
+    @shortest_delay == old @shortest_delay and @longest_delay == old @longest_delay
+  }
+
 pub fn Timeline.new(period: Period, shortest_delay: Delay, longest_delay: Delay) -> Timeline {
   require shortest_delay <= longest_delay
   claim result.period == period and result.now() == 0
