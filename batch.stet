@@ -131,7 +131,7 @@ inline fn Batch.assign_codes(edit self, format: Format, count: Count, is_wide: B
 inline fn Batch.remove_markers(edit self, clock: Bits, count: Count, is_wide: Bool) -> Bool {
   var size: Count = 0, wraps = [u32(0); lanes], all_bits = [u32(0); lanes]
   for at in 0..count by lanes {
-    invariant size <= at
+    invariant size <= at  // So the stores stay inside their columns.
 
     codes = load(@codes, at)
     all_bits = row_of(lane => all_bits[lane] | codes[lane])

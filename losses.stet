@@ -37,7 +37,6 @@ pub fn LossLog.add(edit self, loss: Interval) {
       == (covers((old self).reported(), tick) or loss.start <= tick < loss.end)
   }
 
-  spec before = @taken + @waiting
   if loss.start > @latest_end { @observed_before_latest += loss.start - @latest_end }
   if edit @waiting.last() is some(last) and loss.start <= last.end {
     last.end = loss.end
@@ -45,14 +44,8 @@ pub fn LossLog.add(edit self, loss: Interval) {
     @waiting.push(loss)
   }
 
-  spec after = @taken + @waiting
-  prove every tick: Int {
-    covers(after, tick) == (covers(before, tick) or loss.start <= tick < loss.end)
-  }
-
-  proof same_ticks(before, after, @origin, @latest_end)
-  proof all_clear(after, @origin, @latest_end, max(@latest_end, loss.start))
-  proof all_lost(after, @origin, max(@latest_end, loss.start), loss.end)
+  // No loss covers the ticks between the one before and this one.
+  proof all_clear(@taken + @waiting, @origin, @latest_end, max(@latest_end, loss.start))
   (@latest_start, @latest_end) = (loss.start, loss.end)
 }
 
@@ -78,12 +71,8 @@ pub fn LossLog.observed_until(self, end: Int) -> Int {
   require end >= @latest_start
   claim result == clear_ticks(@reported(), @origin, end)
 
-  if end <= @latest_end {
-    proof all_lost(@reported(), @origin, max(end, @origin), @latest_end)
-    return @observed_before_latest
-  }
+  if end <= @latest_end { return @observed_before_latest }
 
-  proof all_clear(@reported(), @origin, @latest_end, end)
   @observed_before_latest + (end - @latest_end)
 }
 
@@ -109,26 +98,10 @@ pub spec fn clear_ticks(losses: [Interval], start: Int, end: Int) -> Int {
   clear_ticks(losses, start, end - 1) + if covers(losses, end - 1) { 0 } else { 1 }
 }
 
-proof fn same_ticks(a: [Interval], b: [Interval], start: Int, end: Int) {
-  require every tick in start..end { covers(a, tick) == covers(b, tick) }
-  claim clear_ticks(a, start, end) == clear_ticks(b, start, end)
-  decreases end - start
-
-  if end > start { same_ticks(a, b, start, end - 1) }
-}
-
 proof fn all_clear(losses: [Interval], start: Int, middle: Int, end: Int) {
   require start <= middle <= end, every tick in middle..end { not covers(losses, tick) }
   claim clear_ticks(losses, start, end) == clear_ticks(losses, start, middle) + (end - middle)
   decreases end - middle
 
   if end > middle { all_clear(losses, start, middle, end - 1) }
-}
-
-proof fn all_lost(losses: [Interval], start: Int, middle: Int, end: Int) {
-  require middle <= end, every tick in middle..end { covers(losses, tick) }
-  claim clear_ticks(losses, start, end) == clear_ticks(losses, start, middle)
-  decreases end - middle
-
-  if end > middle { all_lost(losses, start, middle, end - 1) }
 }
