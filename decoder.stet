@@ -67,6 +67,8 @@ pub fn Decoder.add(edit self, bytes: [u8]) fails StreamError {
 
 // Returns false, having decoded nothing, if the words include a bad one or a huge rollover count.
 fn Decoder.add_batch(edit self, bytes: [u8]) -> Bool {
+  require bytes.size % (lanes * @format.word_size) == 0, bytes.size <= max_items * @format.word_size
+
   if not (@batch.read(@format, bytes) and can_follow(@timeline, @batch)) { return false }
   if not @channels.add_batch(@batch, @timeline.period_start, @timeline.period) { return false }
   follow(edit @timeline, @batch)
@@ -98,6 +100,8 @@ fn follow(edit timeline: Timeline, batch: Batch) {
 }
 
 fn Decoder.add_one_by_one(edit self, bytes: [u8]) fails StreamError {
+  require bytes.size % @format.word_size == 0
+
   for at in 0..bytes.size by @format.word_size {
     match @format.read(@format.load(bytes, at)) {
       :photon(number, clock) => @add_photon(number, clock)
