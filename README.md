@@ -103,4 +103,4 @@ code, and on ten million photons. Nothing has been tried on a real counter's rec
 
 That no input causes a panic is also only tested. The indexes, sums and preconditions that aren't
 proved are checked at run time, apart from the vector loops' arithmetic, whose range is checked
-before each loop.
+once for a whole batch.
