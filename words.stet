@@ -12,7 +12,7 @@ const no_bits = Bits { shift: 0, mask: 0 }
 
 pub inline fn Bits.of(self, word: u64) -> u32 { u32.wrap(word >> @shift) & @mask }
 
-fn Bits.in_place(self) -> u64 { u64(@mask) <<% @shift }
+pub fn Bits.in_place(self) -> u64 { u64(@mask) <<% @shift }
 
 // A marker that has been checked. It stands for `count.of(word) + extra` rollovers.
 pub data Pattern {
