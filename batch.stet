@@ -1,6 +1,7 @@
 // Unpacks up to 1,024 words at a time with vector instructions. A photon stays in 32-bit lanes, as
 // a clock reading and a count of rollovers, until the last step widens it to a timestamp.
 import masks
+import ./outline { Outline, Reading }
 import ./rows { Column, Count, Row, compact, lanes, load, mask_of, max_items, row_of, store }
 import ./words { Bits, Format, Pattern, Period }
 
@@ -29,10 +30,10 @@ pub type Batch {
   pub readonly numbers: Column = blank,
   pub readonly clocks: Column = blank,
   pub readonly wraps: Column = blank,
-  pub readonly total_wraps: u32 = 0,
+  pub readonly outline: Outline = Outline(),
 
   // Loss markers cut the photons into runs. This has where each run ends, the last one included.
-  pub readonly run_ends: List<Count> = [],
+  run_ends: List<Size> = [],
 }
 
 pub fn Batch.new() -> Batch { Batch {} }
@@ -145,10 +146,10 @@ inline fn Batch.remove_markers(edit self, clock: Bits, count: Count, is_wide: Bo
 
   store([marker_flag; lanes], edit @numbers, size)  // No detector claims the spare lanes.
   @size = size
-  @total_wraps = wraps[lanes - 1]
   @run_ends.clear()
   if mask_of(lane => (all_bits[lane] & loss_flag) != 0) != 0 { @find_losses(count) }
   @run_ends.push(size)
+  @outline.set(@run_ends, wraps[lanes - 1], at => Reading { wraps: @wraps[at], clock: @clocks[at] })
   mask_of(lane => (all_bits[lane] & too_many_flag) != 0) == 0
 }
 

@@ -2,7 +2,7 @@
 import ./batch { Batch }
 import ./channels { Channels }
 import ./layout { Detector, Layout, SetupError }
-import ./rows { Count, lanes, max_items }
+import ./rows { lanes, max_items }
 import ./timeline { Timeline }
 import ./words { Format }
 
@@ -69,34 +69,11 @@ pub fn Decoder.add(edit self, bytes: [u8]) fails StreamError {
 fn Decoder.add_batch(edit self, bytes: [u8]) -> Bool {
   require bytes.size % (lanes * @format.word_size) == 0, bytes.size <= max_items * @format.word_size
 
-  if not (@batch.read(@format, bytes) and can_follow(@timeline, @batch)) { return false }
+  if not (@batch.read(@format, bytes) and @batch.outline.can_follow(@timeline)) { return false }
   if not @channels.add_batch(@batch, @timeline.period_start, @timeline.period) { return false }
-  follow(edit @timeline, @batch)
+  @batch.outline.advance(edit @timeline)
   @words_read += bytes.size / @format.word_size
   true
-}
-
-fn can_follow(timeline: Timeline, batch: Batch) -> Bool {
-  starts_in_order = batch.size == 0 or batch.wraps[0] > 0 or timeline.is_in_order(batch.clocks[0])
-  starts_in_order and timeline.can_roll_over(batch.total_wraps)
-}
-
-// Only the photons at the ends of a run can begin or end a loss, so the timeline skips the others.
-fn follow(edit timeline: Timeline, batch: Batch) {
-  var start: Count = 0, wraps: u32 = 0
-  for run, end in batch.run_ends {
-    if run > 0 { timeline.mark_loss() }
-    if start == end { continue }
-    for photon in [start, end - 1] {
-      timeline.roll_over(batch.wraps[photon] - wraps)
-      timeline.stamp(batch.clocks[photon])
-      wraps = batch.wraps[photon]
-    }
-
-    start = end
-  }
-
-  timeline.roll_over(batch.total_wraps - wraps)
 }
 
 fn Decoder.add_one_by_one(edit self, bytes: [u8]) fails StreamError {
