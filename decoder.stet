@@ -1,7 +1,11 @@
-// Decodes whole words, in batches where it can.
+// Decodes whole words in the quickest way that it can. That's as pieces of keys, or else in
+// batches, or else one by one, which is how a bad word is found.
 import ./batch { Batch }
 import ./channels { Channels }
 import ./layout { Detector, Layout, SetupError }
+import ./merge { Event }
+import ./packing { Packing }
+import ./pieces { Pieces }
 import ./rows { lanes, max_items }
 import ./timeline { Timeline }
 import ./words { Format }
@@ -32,10 +36,17 @@ StreamError is Shown {
   }
 }
 
+// Fewer words than this aren't worth making a piece of.
+const min_packed_words = 256
+
+// A long chunk is packed in rounds, of between one and two times this many words.
+const round_words = 1 << 16
+
 pub type Decoder {
   pub readonly format: Format,
   pub timeline: Timeline,
-  pub channels: Channels,
+  channels: Channels,
+  pieces: Pieces?,  // This is none if the photons don't fit in keys.
   batch: Box<Batch> = Box.of(Batch()),
   words_read: Int = 0,
 }
@@ -44,7 +55,8 @@ pub fn Decoder.new(layout: Layout, detectors: [Detector]) -> Decoder fails Setup
   format = Format(layout)
   channels = Channels(detectors, format.detector)
   timeline = Timeline(format.period, channels.shortest_delay(), channels.longest_delay())
-  Decoder { format, timeline, channels }
+  pieces = Packing.of(format, detectors).map(packing => Pieces(packing))
+  Decoder { format, timeline, channels, pieces }
 }
 
 // Blames the next word.
@@ -52,8 +64,48 @@ pub fn Decoder.error(self, problem: Problem) -> StreamError {
   StreamError { word: @words_read, problem }
 }
 
-// Decodes the words up to the first bad one.
-pub fn Decoder.add(edit self, bytes: [u8]) fails StreamError {
+// Decodes the words of `head` and then those of `body`, up to the first bad one.
+pub fn Decoder.add(edit self, head: [u8], body: [u8]) fails StreamError {
+  require head.size % @format.word_size == 0, body.size % @format.word_size == 0
+
+  words = body.size / @format.word_size
+  rounds = max(words / round_words, 1)
+  round_bytes = words.ceil_div(rounds) * @format.word_size
+  for round in 0..rounds {
+    @add_round(if round == 0 { head } else { head[..0] }, body.chunk_up_to(round, round_bytes))
+  }
+}
+
+pub fn Decoder.take_lists(edit self) -> List<List<Int>> {
+  @empty_pieces()
+  @channels.take_lists()
+}
+
+// Takes the events that nothing still to come can precede.
+pub fn Decoder.take_ordered(edit self) -> List<Event> {
+  @empty_pieces()
+  @channels.take_before(@timeline.horizon())
+}
+
+fn Decoder.add_round(edit self, head: [u8], body: [u8]) fails StreamError {
+  var packed: Size = 0
+  if edit @pieces is some(pieces) and body.size >= min_packed_words * @format.word_size {
+    packed = pieces.add(head, body, edit @timeline)
+    @words_read += packed / @format.word_size
+  }
+
+  if packed == head.size + body.size { return }
+
+  @empty_pieces()
+  if packed == 0 { @add_one_by_one(head) }
+  @add_in_batches(body[max(packed - head.size, 0)..])
+}
+
+fn Decoder.empty_pieces(edit self) {
+  if edit @pieces is some(pieces) { pieces.move_to(edit @channels.all) }
+}
+
+fn Decoder.add_in_batches(edit self, bytes: [u8]) fails StreamError {
   require bytes.size % @format.word_size == 0
 
   row_size = lanes * @format.word_size

@@ -52,7 +52,7 @@ fn expect_same(take fast: Decoder, take slow: Decoder) {
   slow.timeline.end()
   expect fast.timeline.take_losses() == slow.timeline.take_losses()
   expect fast.timeline.observation() == slow.timeline.observation()
-  expect fast.channels.take_lists() == slow.channels.take_lists()
+  expect fast.take_lists() == slow.take_lists()
 }
 
 test "ordinary words don't fall back to being decoded one by one" {
@@ -84,10 +84,10 @@ test "any word, at any place in a batch, has the same effect as it does alone" {
   )
 
   var fast = Decoder(layout, detectors(each(3, 40)))
-  fast.add(encoded(layout, photons(8, 0)))
+  fast.add([], encoded(layout, photons(8, 0)))
   var slow = copy fast
   bytes = encoded(layout, words)
-  expect failure_of(() => fast.add(bytes)) == failure_of(() => slow.add_one_by_one(bytes))
+  expect failure_of(() => fast.add([], bytes)) == failure_of(() => slow.add_one_by_one(bytes))
   expect_same(fast, slow)
 }
 
@@ -100,8 +100,8 @@ test "a full batch of rollovers can't overflow a lane" {
   layout = layout_of(8, :little_endian)
   count = each((1 << 22) - 1, 1 << 22, (1 << 30) - 1)
   var decoder = Decoder(layout, detectors(1))
-  decoder.add(encoded(layout, List.filled(max_items, (rollovers, count)) + [(0, 5)]))
-  expect decoder.channels.take_lists() == [[max_items * count * 250 + 2]]
+  decoder.add([], encoded(layout, List.filled(max_items, (rollovers, count)) + [(0, 5)]))
+  expect decoder.take_lists() == [[max_items * count * 250 + 2]]
 }
 
 test "a batch stops at the limit on times" {
@@ -109,6 +109,41 @@ test "a batch stops at the limit on times" {
   var decoder = Decoder(Layout { ..layout, period: 1 << 30 }, detectors(3))
   decoder.timeline.roll_over(u32.max_value() - 1)
   words = photons(3, 0) + [(rollovers, 1)] + photons(2, 0) + [(rollovers, 1), (0, 0)]
-  expect decoder.add(encoded(layout, words)) fails StreamError { word: 6, problem: :time_limit }
-  expect decoder.channels.take_lists()[0] == [(1 << 62) - (1 << 31) - 3, (1 << 62) - (1 << 30) - 3]
+  expect decoder.add([], encoded(layout, words)) fails StreamError { word: 6, problem: :time_limit }
+  expect decoder.take_lists()[0] == [(1 << 62) - (1 << 31) - 3, (1 << 62) - (1 << 30) - 3]
+}
+
+// Pieces need more photons than markers, and so a longer period.
+fn bright_decoder() -> (Layout, Decoder) {
+  layout = Layout { ..layout_of(4, :little_endian), period: 1 << 20 }
+  (layout, Decoder(layout, detectors(3)))
+}
+
+test "ordinary 32-bit words are kept as keys, even after a word that was split" {
+  (layout, fresh) = bright_decoder()
+  var fast = copy fresh, slow = copy fresh
+  period = photons(700, 0) + [(loss, 0), (rollovers, 2), (ignored, 0)]
+  bytes = encoded(layout, period.repeat(each(1, 13)))
+  for _ in 0..2 {
+    fast.add(bytes[..4], bytes[4..])
+    slow.add_one_by_one(bytes)
+  }
+
+  expect fast.channels.all.all(channel => channel.times.is_empty())
+  expect_same(fast, slow)
+}
+
+test "a piece has to follow the one before it, and stay within the limit on times" {
+  (layout, fresh) = bright_decoder()
+  var fast = copy fresh, slow = copy fresh
+  for _ in 0..1024 {
+    fast.timeline.roll_over(u32.max_value())
+    slow.timeline.roll_over(u32.max_value())
+  }
+
+  var words = photons(4096, 0)
+  words[each(2047, 2048, 2049)] = each((0, 5 * 2046), (rollovers, 1023), (rollovers, 1024))
+  bytes = encoded(layout, words)
+  expect failure_of(() => fast.add([], bytes)) == failure_of(() => slow.add_one_by_one(bytes))
+  expect_same(fast, slow)
 }

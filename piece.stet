@@ -125,7 +125,9 @@ inline fn Piece.add_mixed_row(edit self, packing: Packing, row: [u8], edit curso
   var left = first_lanes(row.size / word_size)
   var markers = left & ~photons.is_photon
   cursor.words += row.size / word_size
-  for _ in 0..=lanes {
+  loop {
+    decreases markers
+
     before_marker = left & (markers -% 1) & ~markers
     count = before_marker.count_ones()
     if count > 0 {

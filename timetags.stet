@@ -65,16 +65,14 @@ pub fn Unpacker.finish(edit self) fails StreamError {
 
 // Takes all the timestamps that have been decoded and not yet taken. There's one ascending list for
 // each detector, in the order that the detectors were listed.
-pub fn Unpacker.take_by_detector(edit self) -> List<List<Int>> { @decoder.channels.take_lists() }
+pub fn Unpacker.take_by_detector(edit self) -> List<List<Int>> { @decoder.take_lists() }
 
 // Takes, as one list, the events that nothing still to come can precede. They're in order of time,
 // and then in the order that the detectors were listed. Once the stream has ended, that's all of
 // them.
 //
 // A photon is handed out once, either here or by `take_by_detector`.
-pub fn Unpacker.take_ordered(edit self) -> List<Event> {
-  @decoder.channels.take_before(@decoder.timeline.horizon())
-}
+pub fn Unpacker.take_ordered(edit self) -> List<Event> { @decoder.take_ordered() }
 
 // Takes the intervals in which any detector may have lost a photon. They're on the same scale as
 // the timestamps, ascending, and never touch. One is held back for as long as it could still grow.
@@ -86,18 +84,14 @@ pub fn Unpacker.observation(self) -> Observation { @decoder.timeline.observation
 
 fn Unpacker.decode(edit self, chunk: [u8]) fails StreamError {
   word_size = @decoder.format.word_size
-  var rest = chunk
-  if not @partial_word.is_empty() {
-    head = chunk.first_items(word_size - @partial_word.size)
-    @partial_word.extend(head)
-    if @partial_word.size < word_size { return }
-    @decoder.add(@partial_word)
-    @partial_word.clear()
-    rest = chunk[head.size..]
-  }
+  missing = if @partial_word.is_empty() { 0 } else { word_size - @partial_word.size }
+  @partial_word.extend(chunk.first_items(missing))
+  if chunk.size < missing { return }
 
+  rest = chunk[missing..]
   whole_size = rest.size - rest.size % word_size
-  @decoder.add(rest[..whole_size])
+  @decoder.add(@partial_word, rest[..whole_size])
+  @partial_word.clear()
   @partial_word.extend(rest[whole_size..])
 }
 

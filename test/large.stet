@@ -2,7 +2,7 @@
 // streams and on one long one.
 import random
 import timetags { Detector, Field }
-import ../tests/counter { Counter, Light, any_counter }
+import ../tests/counter { Counter, Light, any_counter, any_lab_counter }
 import ../tests/plain
 import ../tests/streams
 
@@ -29,7 +29,21 @@ fn compare(counter: Counter, light: Light?, seed: Int) {
   check(streams.unpack(counter, bytes, edit rng) == expected, "handling of damage", seed)
 }
 
+fn compare_bright(seed: Int) {
+  var rng = random.stream(seed, 2)
+  counter = any_lab_counter(edit rng)
+  max_photons = if seed % 20 == 0 { 300_000 } else { 20_000 }
+  recording = streams.any_bright_recording(counter, max_photons, edit rng)
+  check(streams.takes_are_exact(counter, recording.bytes, edit rng), "takes", seed)
+
+  bytes = if seed % 3 == 0 { recording.bytes } else { streams.damaged(recording.bytes, edit rng) }
+  expected = plain.decode(counter.layout, counter.detectors, bytes)
+  check(streams.unpack(counter, bytes, edit rng) == expected, "report of a bright stream", seed)
+}
+
 fn main() {
+  for seed in 0..2000 { compare_bright(seed) }
+
   for seed in 0..5000 {
     var rng = random.stream(seed, 1)
     compare(any_counter(edit rng), none, seed)

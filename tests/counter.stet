@@ -31,8 +31,23 @@ pub fn Counter.new(
 }
 
 // Makes up a counter, with any word size, and with its fields anywhere in the word.
-pub fn any_counter(edit rng: Rng) -> Counter {
-  word_bytes = 1 + rng.below(8)
+pub fn any_counter(edit rng: Rng) -> Counter { any_counter_of(1 + rng.below(8), edit rng) }
+
+// Makes up a counter with 32-bit words, whose detectors are behind a few lengths of fiber.
+pub fn any_lab_counter(edit rng: Rng) -> Counter {
+  var counter = any_counter_of(4, edit rng)
+  period = counter.period()
+  fibers = 1 + rng.below(5)
+  fiber = [1, period / 100, period / 7, 2 * period][rng.below(4)]
+  cable = [0, 2, period / 500, period / 50][rng.below(4)]
+  for edit detector in counter.detectors {
+    detector.delay = rng.below(fibers) * fiber - rng.below(cable + 1)
+  }
+
+  counter
+}
+
+fn any_counter_of(word_bytes: Int, edit rng: Rng) -> Counter {
   room = 8 * word_bytes - 2
   clock_width = min(if rng.chance(0.25) { 32 } else { 1 + rng.below(32) }, room)
   detector_width = rng.below(min(room - clock_width, 16) + 1)
@@ -61,7 +76,7 @@ pub fn any_counter(edit rng: Rng) -> Counter {
 }
 
 fn any_detectors(edit rng: Rng, numbers: Int, period: Int) -> List<Detector> {
-  count = min(1 + rng.below(if rng.chance(0.8) { 6 } else { 40 }), numbers)
+  count = min(1 + rng.below([6, 6, 6, 17, 40][rng.below(5)]), numbers)
   spread = [0, 3, period / 20, 5 * period][rng.below(4)]
   var chosen = Set<Int>()
   while chosen.size < count { chosen.add(rng.below(numbers)) }

@@ -76,6 +76,13 @@ pub fn decode(layout: Layout, detectors: [Detector], bytes: [u8]) -> Decoded {
   Decoded { lists, losses, observation, error }
 }
 
+// The earliest timestamp that a photon after these bytes could have.
+pub fn horizon(layout: Layout, detectors: [Detector], bytes: [u8]) -> Int {
+  undelayed = detectors.map(detector => Detector { number: detector.number })
+  observation = decode(layout, undelayed, bytes).observation else panic("there always is one")
+  observation.window.end - detectors.map(detector => detector.delay).sorted()[detectors.size - 1]
+}
+
 pub fn ordered(detectors: [Detector], lists: [List<Int>]) -> List<Event> {
   var events = List<Event>()
   for at, times in lists {

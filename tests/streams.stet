@@ -18,6 +18,19 @@ pub fn any_recording(counter: Counter, edit rng: Rng) -> Recording {
   counter.record(light, edit rng)
 }
 
+// Photons far outnumber the markers, as they have to if they're to be packed into keys.
+pub fn any_bright_recording(counter: Counter, max_photons: Int, edit rng: Rng) -> Recording {
+  period = counter.period()
+  light = Light {
+    photons: rng.below(max_photons),
+    longest_gap: [1, period / 2000 + 1, period / 200 + 1, period / 20 + 1][rng.below(4)],
+    ignored_chance: [0.0, 0.02][rng.below(2)],
+    loss_chance: [0.0, 0.001, 0.01][rng.below(3)],
+  }
+
+  counter.record(light, edit rng)
+}
+
 // Adds a few bytes of noise, and flips a few bits.
 pub fn damaged(take bytes: List<u8>, edit rng: Rng) -> List<u8> {
   bytes.extend(rng.bytes(rng.below(10)))
@@ -73,4 +86,39 @@ pub fn unpack_ordered(counter: Counter, bytes: [u8], edit rng: Rng) -> List<Even
   unpacker.finish()
   events.extend(unpacker.take_ordered())
   events
+}
+
+// Takes the photons a few times, in either way. Returns whether each take had just what it should:
+// every photon so far that hasn't been taken, or for the ordered list, those before the horizon.
+pub fn takes_are_exact(counter: Counter, bytes: [u8], edit rng: Rng) -> Bool {
+  var unpacker = Unpacker(counter.layout, counter.detectors)
+  var taken = List.filled(counter.detectors.size, 0), start = 0
+  ordered_chance = [0.0, 0.5, 1.0][rng.below(3)]
+  for end in List.filled_by(rng.below(6), _ => rng.below(bytes.size + 1)).sorted() + [bytes.size] {
+    for chunk in any_chunks(bytes[start..end], edit rng) { unpacker.push(chunk) }
+    start = end
+
+    is_ordered = rng.chance(ordered_chance)
+    limit = if is_ordered {
+      plain.horizon(counter.layout, counter.detectors, bytes[..end])
+    } else {
+      Int.max_value()
+    }
+
+    var due = plain.decode(counter.layout, counter.detectors, bytes[..end]).lists
+    for at, edit times in due {
+      times = times[taken[at]..].filter(time => time < limit)
+      taken[at] += times.size
+    }
+
+    is_exact = if is_ordered {
+      unpacker.take_ordered() == plain.ordered(counter.detectors, due)
+    } else {
+      unpacker.take_by_detector() == due
+    }
+
+    if not is_exact { return false }
+  }
+
+  true
 }

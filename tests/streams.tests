@@ -1,4 +1,4 @@
-import ./counter { any_counter }
+import ./counter { any_counter, any_lab_counter }
 
 test "timestamps are the photons' true times, however the stream is cut" (seed: u64) {
   var rng = random.new(seed)
@@ -33,4 +33,18 @@ test "no event is released before an earlier one, and none is left behind" (seed
   recording = any_recording(counter, edit rng)
   events = unpack_ordered(counter, recording.bytes, edit rng)
   expect events == plain.ordered(counter.detectors, recording.kept)
+}
+
+test "a bright stream gives the plain decoder's results, damaged or not" (seed: u64) {
+  var rng = random.new(seed)
+  counter = any_lab_counter(edit rng)
+  recording = any_bright_recording(counter, 5000, edit rng)
+  bytes = if rng.chance(0.5) { recording.bytes } else { damaged(recording.bytes, edit rng) }
+  expect unpack(counter, bytes, edit rng) == plain.decode(counter.layout, counter.detectors, bytes)
+}
+
+test "each take has just the photons that are due, however the two ways are mixed" (seed: u64) {
+  var rng = random.new(seed)
+  counter = any_lab_counter(edit rng)
+  expect takes_are_exact(counter, any_bright_recording(counter, 3000, edit rng).bytes, edit rng)
 }

@@ -1,0 +1,120 @@
+// Holds the latest photons as keys, so that they're only widened when the caller takes them.
+//
+// They all came after the photons in the channels. So before any are added there, these have to be
+// moved.
+import cpu/simd512
+import ./channels { Channel }
+import ./packing { Packing, word_size }
+import ./piece { Piece, Segment }
+import ./separating { separate }
+import ./timeline { Ticks, Timeline }
+import ./wide { lanes }
+
+// Words are cut into this many pieces, unless those would be shorter than `min_piece_words`.
+const max_cuts = 4
+const min_piece_words = 2048
+
+// A piece, and its place in the stream.
+type Slot {
+  piece: Piece = Piece(),
+  is_read: Bool = false,
+  period_start: Ticks = 0,
+
+  // For each segment in turn, where each detector's keys end in it, once they've been separated.
+  ends: List<u32> = [],
+}
+
+pub type Pieces {
+  packing: Packing,
+  slots: List<Slot> = [],
+  count: Size = 0,  // The slots after these are only kept to save allocations.
+}
+
+pub fn Pieces.new(take packing: Packing) -> Pieces { Pieces { packing } }
+
+// Adds the words of `head` and then `body`, up to the first piece that's refused or can't follow
+// the timeline. Returns how many bytes that was.
+pub fn Pieces.add(edit self, head: [u8], body: [u8], edit timeline: Timeline) -> Size {
+  words = body.size / word_size
+  cuts = (words / min_piece_words).clamp(1, max_cuts)
+  piece_bytes = words.ceil_div(cuts) * word_size
+  @slots.grow_to(@count + cuts, Slot {})
+  edit fresh = @slots[@count..@count + cuts]
+  for at, edit slot in fresh {
+    part = body.chunk_up_to(at, piece_bytes)
+    slot.is_read = slot.piece.read(@packing, if at == 0 { head } else { head[..0] }, part)
+  }
+
+  var added: Size = 0
+  for at, edit slot in fresh {
+    if not (slot.is_read and slot.piece.outline.can_follow(timeline)) { break }
+    slot.period_start = timeline.period_start
+    slot.piece.outline.advance(edit timeline)
+    @count += 1
+    added = head.size + min((at + 1) * piece_bytes, body.size)
+  }
+
+  added
+}
+
+// Appends every photon's timestamp to its detector's channel.
+pub fn Pieces.move_to(edit self, edit channels: [Channel]) {
+  if @count == 0 { return }
+
+  for edit slot in @slots[..@count] { slot.separate(@packing) }
+  slots = @slots[..@count]
+  for position, edit channel in channels {
+    channel.times.reserve(slots.sum(slot => slot.count_of(@packing, position)))
+  }
+
+  for position, edit channel in channels {
+    for slot in slots { slot.append_times(@packing, position, edit channel.times) }
+  }
+
+  @count = 0
+}
+
+fn Slot.separate(edit self, packing: Packing) {
+  detectors = packing.detectors.size
+  longest = @piece.segments.map(segment => segment.end - segment.start).max() else 0
+  var spare = List.filled(longest + lanes, u32(0))
+  @ends.grow_to(@piece.segments.size * detectors, 0)
+  for at, segment in @piece.segments {
+    separate(
+      edit @piece.keys[segment.start..],
+      segment.end - segment.start,
+      packing.position_bits,
+      edit spare,
+      edit @ends.chunk(at, detectors),
+    )
+  }
+}
+
+// Returns one detector's keys in one segment, once they've been separated.
+inline fn Slot.keys_of(self, packing: Packing, segment: Int, position: Int) -> [u32] {
+  ends = @ends.chunk(segment, packing.detectors.size)
+  keys = @piece.keys[@piece.segments[segment].start..]
+  keys[(if position == 0 { 0 } else { ends[position - 1] })..ends[position]]
+}
+
+fn Slot.count_of(self, packing: Packing, position: Int) -> Int {
+  var count = 0
+  for at in 0..@piece.segments.size { count += @keys_of(packing, at, position).size }
+  count
+}
+
+// The timestamp that a key's time is counted from.
+type Origin = Int where -(1 << 60) <= it < 5 << 60
+
+inline fn Slot.origin_of(self, packing: Packing, segment: Segment) -> Origin {
+  @period_start + Int(segment.wraps) * packing.format.period - packing.longest_delay
+}
+
+simd fn Slot.append_times(self, packing: Packing, position: Int, edit times: List<Int>) {
+  simd512.enable()
+  bits = packing.position_bits
+  for at, segment in @piece.segments {
+    origin = @origin_of(packing, segment)
+    for key in @keys_of(packing, at, position) { times.push(origin + Int(key >> bits)) }
+  }
+}
