@@ -1,0 +1,239 @@
+// Sorts keys that are in the order in which their photons reached the counter.
+//
+// Only the delays put those out of order. So the keys of detectors whose delays are close form a
+// run that's nearly sorted, and a few exchanges between neighbors finish it. The runs are then
+// merged.
+import masks
+import cpu/simd512
+import ./packing { Packing, past_all_keys }
+import ./wide { Row, lanes, load, mask_of, row_of, select, shifted, store }
+
+// A set of detectors. It has a bit for each value of a key's lowest four bits.
+type Group = u32
+
+// Exchanging neighbors moves a run up by this many places.
+const lag = 3
+
+// Each run is followed by this many end markers, since whole rows are read.
+const padding = 3 * lanes
+
+// Each step of a merge has to wait for the one before, so this many stretches are merged at once.
+const stretches = 4
+
+// Where a run is in `spare`.
+data Span { start: Size, end: Size }
+
+pub type Sorter {
+  close: List<Group>,
+  single: List<Group>,
+  spare: List<u32> = [],
+  runs: List<Span> = [],
+}
+
+// `mean_gap` is the usual number of ticks between photons. It only affects the speed.
+pub fn Sorter.new(packing: Packing, mean_gap: Size) -> Sorter {
+  Sorter {
+    close: close_groups(packing, mean_gap + mean_gap / 2),
+    single: List.filled_by(packing.detectors.size, at => group_of(packing, other => other == at)),
+  }
+}
+
+inline fn group_of(packing: Packing, has: fn(Int) -> Bool) -> Group {
+  Group(mask_of(bits => has(bits & Int(packing.position_mask()))))
+}
+
+// Groups the detectors so that the delays in a group differ by at most `width`.
+fn close_groups(packing: Packing, width: Int) -> List<Group> {
+  var groups = List<Group>(), covered = Int.min_value()
+  for delay in packing.detectors.map(detector => detector.delay).sorted() {
+    if delay <= covered { continue }
+    covered = delay + width
+    groups.push(
+      group_of(
+        packing,
+        at => packing.detectors.get(at) is some(one) and delay <= one.delay <= covered,
+      )
+    )
+  }
+
+  groups
+}
+
+// Sorts the first `count` keys, which must be followed by a spare row. Each detector's keys must
+// already be in order.
+pub fn Sorter.sort(edit self, edit keys: [u32], count: Size) {
+  // A burst of photons can mix a group's keys too well, but a single detector's are always sorted.
+  if not sort_in_groups(@close, edit keys, count, edit @spare, edit @runs)
+      and not sort_in_groups(@single, edit keys, count, edit @spare, edit @runs) {
+    panic("a detector's keys are out of order")
+  }
+}
+
+// Returns false, having changed no keys, if a group's keys are far from sorted.
+simd fn sort_in_groups(
+  groups: [Group],
+  edit keys: [u32],
+  count: Size,
+  edit spare: List<u32>,
+  edit runs: List<Span>,
+) -> Bool {
+  require not groups.is_empty()
+
+  simd512.enable()
+  levels = max((groups.size - 1).bit_width(), 1)
+  spare.grow_to(levels * count + 2 * groups.size * (lag + padding), 0)
+  runs.clear()
+  var used: Size = 0
+  for group in groups {
+    edit run = spare[used..]
+    size = select(keys, count, edit run, 0, key => ((group >> (key & 15)) & 1) != 0)
+    pad(edit run, size)
+    exchange_neighbors(edit run, size)
+    if not finish_sorting(edit run[lag..], size) { return false }
+    runs.push(Span { start: used + lag, end: used + lag + size })
+    used += size + padding
+  }
+
+  if groups.size == 1 {
+    keys[..count].copy_from(spare[lag..lag + count])
+    return true
+  }
+
+  // Each merged run joins the back of the queue, until the last merge has all the keys.
+  for pair in 0..groups.size - 2 {
+    size = merge(spare[..used], runs[2 * pair], runs[2 * pair + 1], edit spare[used..])
+    pad(edit spare[used..], size)
+    runs.push(Span { start: used, end: used + size })
+    used += size + padding
+  }
+
+  following = load(keys, count)
+  _ = merge(spare, runs[runs.size - 2], runs[runs.size - 1], edit keys)
+  store(following, edit keys, count)
+  true
+}
+
+inline fn pad(edit run: [u32], size: Size) {
+  for at in 0..padding by lanes { store([past_all_keys; lanes], edit run, size + at) }
+}
+
+// Two rows, which are numbered as one of 32 lanes.
+data Pair { first: Row, second: Row }
+
+inline fn Pair.pick(self, lane_of: fn(Int) -> Int) -> Row {
+  var both = [u32(0); 2 * lanes]
+  for lane in 0..lanes { both[lane] = @first[lane] }
+  for lane in 0..lanes { both[lanes + lane] = @second[lane] }
+  row_of(lane => both[lane_of(lane) & 31])
+}
+
+// The first row gets the lesser key of each lane.
+inline fn in_order(a: Row, b: Row) -> Pair {
+  Pair {
+    first: row_of(lane => min(a[lane], b[lane])),
+    second: row_of(lane => max(a[lane], b[lane])),
+  }
+}
+
+// Does four rounds of an odd-even sort, in one pass. Each round after the first pairs a key with
+// its other neighbor by moving the whole run up a place, which brings in a 0 at the front.
+inline fn exchange_neighbors(edit run: [u32], size: Size) {
+  var previous = [[u32(0); lanes]; lag]
+  for at in 0..size + lag by 2 * lanes {
+    given = Pair { first: load(run, at), second: load(run, at + lanes) }
+    var pairs = in_order(given.pick(lane => 2 * lane), given.pick(lane => 2 * lane + 1))
+    for round in 0..lag {
+      earlier = shifted(previous[round], pairs.second)
+      previous[round] = pairs.second
+      pairs = in_order(earlier, pairs.first)
+    }
+
+    store(pairs.pick(lane => lane / 2 + lane % 2 * lanes), edit run, at)
+    store(pairs.pick(lane => (lanes + lane) / 2 + lane % 2 * lanes), edit run, at + lanes)
+  }
+}
+
+// An insertion sort that skips a row at a time. It gives up if there's much to do.
+inline fn finish_sorting(edit run: [u32], size: Size) -> Bool {
+  var at: Size = 1, moves_left = size / 4 + 64
+  while at < size {
+    decreases size - at
+
+    (earlier, later) = (load(run, at - 1), load(run, at))
+    descents = mask_of(lane => later[lane] < earlier[lane])
+    if descents == 0 {
+      at += lanes
+      continue
+    }
+
+    at += masks.first_set_bit(descents)
+    key = run[at]
+    var place = at
+    while place > 0 and run[place - 1] > key {
+      run[place] = run[place - 1]
+      place -= 1
+    }
+
+    run[place] = key
+    moves_left -= at - place
+    if moves_left < 0 { return false }
+    at += 1
+  }
+
+  true
+}
+
+// Merges two sorted runs into the start of `to`, and returns how many keys that is. If it's less
+// than a row, the rest of the row is overwritten.
+inline fn merge(from: [u32], a: Span, b: Span, edit to: [u32]) -> Size {
+  size = a.end - a.start + b.end - b.start
+  length = size.ceil_div(stretches * lanes) * lanes
+
+  // The last stretches may overlap, and then write the same keys.
+  var starts = [0; stretches], a_next = [0; stretches]
+  for stretch in 0..stretches {
+    starts[stretch] = min(stretch * length, max(size - length, 0))
+    a_next[stretch] =
+      a.start + share_of(from[a.start..a.end], from[b.start..b.end], starts[stretch])
+  }
+
+  for done in 0..length by lanes {
+    for stretch in 0..stretches {
+      at = starts[stretch] + done
+      a_row = load(from, a_next[stretch])
+      b_row = load(from, a.start + b.start + at - a_next[stretch])
+
+      // The least 16 keys of the two rows, which rise and then fall.
+      b_reversed = row_of(lane => b_row[lanes - 1 - lane])
+      least = row_of(lane => min(a_row[lane], b_reversed[lane]))
+      a_next[stretch] += mask_of(lane => a_row[lane] < b_reversed[lane]).count_ones()
+      store(exchanged(exchanged(exchanged(exchanged(least, 8), 4), 2), 1), edit to, at)
+    }
+  }
+
+  size
+}
+
+// Returns how many of the least `count` keys of both runs are in `a`.
+inline fn share_of(a: [u32], b: [u32], count: Int) -> Int {
+  var low = max(count - b.size, 0), choices = min(count, a.size) - low
+  while choices > 0 {
+    decreases choices
+
+    half = choices / 2
+    low += Int(a[low + half] < b[count - low - half - 1]) * (choices - half)
+    choices = half
+  }
+
+  low
+}
+
+// A stage of a bitonic sort, which orders each two lanes that are `distance` apart.
+inline fn exchanged(row: Row, distance: Int) -> Row {
+  other = row_of(lane => row[(lane ^ distance) & 15])
+  row_of(lane => if (lane & distance) == 0 {
+    min(row[lane], other[lane])
+  } else {
+    max(row[lane], other[lane])
+  })
+}
