@@ -116,6 +116,42 @@ pub fn Channels.take_lists(edit self) -> List<List<Int>> {
   lists
 }
 
+// Counts the times that haven't been taken.
+pub fn Channels.waiting(self) -> Int { @all.sum(channel => channel.times.size - channel.released) }
+
+// Holds ordered events until they're taken again. None may be earlier than a time that's waiting.
+pub fn Channels.put_back(edit self, events: [Event]) {
+  for event in events { @all[@position_for(event)].times.push(event.time) }
+}
+
+fn Channels.position_for(self, event: Event) -> u16 {
+  @position_of(u32(event.detector)) else panic("an event's detector is listed")
+}
+
+inline fn Channels.precedes(self, a: Event, b: Event) -> Bool {
+  if a.time == b.time { @position_for(a) < @position_for(b) } else { a.time < b.time }
+}
+
+// Merges the ordered events before `seam` with those from there on. It only visits the ones that
+// overlap, so it's quick if those are few.
+pub fn Channels.merge_at(self, seam: Size, edit events: [Event]) {
+  if seam == events.size { return }
+
+  var at = seam
+  while at > 0 and @precedes(events[seam], events[at - 1]) { at -= 1 }
+  displaced = events[at..seam].list()
+  var next = seam
+  for event in displaced {
+    while next < events.size and @precedes(events[next], event) {
+      events[at] = events[next]
+      (at, next) = (at + 1, next + 1)
+    }
+
+    events[at] = event
+    at += 1
+  }
+}
+
 // Takes the times that are earlier than `limit`, as one ordered list.
 pub fn Channels.take_before(edit self, limit: Int) -> List<Event> {
   var events = List<Event>()

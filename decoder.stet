@@ -83,8 +83,9 @@ pub fn Decoder.take_lists(edit self) -> List<List<Int>> {
 
 // Takes the events that nothing still to come can precede.
 pub fn Decoder.take_ordered(edit self) -> List<Event> {
-  @empty_pieces()
-  @channels.take_before(@timeline.horizon())
+  horizon = @timeline.horizon()
+  if edit @pieces is some(pieces) { return pieces.take_before(horizon, edit @channels) }
+  @channels.take_before(horizon)
 }
 
 fn Decoder.add_round(edit self, head: [u8], body: [u8]) fails StreamError {

@@ -147,3 +147,20 @@ test "a piece has to follow the one before it, and stay within the limit on time
   expect failure_of(() => fast.add([], bytes)) == failure_of(() => slow.add_one_by_one(bytes))
   expect_same(fast, slow)
 }
+
+test "ties are in the order of the detectors, across segments, pieces and takes" {
+  layout = Layout { ..layout_of(4, :little_endian), period: 300 }
+  cable = each(0, 7, 400, 3000)
+  listed = List.filled_by(3, at => Detector { number: 2 - at, delay: at * cable })
+  period = List.filled_by(900, at => (at % 3, at / 3)) + [(rollovers, 1)]
+  bytes = encoded(layout, period.repeat(7))
+  var fast = Decoder(layout, listed)
+  var slow = copy fast
+  for _ in 0..2 {
+    fast.add([], bytes)
+    slow.add_one_by_one(bytes)
+    expect fast.take_ordered() == slow.take_ordered()
+  }
+
+  expect_same(fast, slow)
+}

@@ -21,6 +21,7 @@ pub type Packing {
   pub readonly longest_delay: Int,
   pub readonly spread: Int,       // From the shortest delay to the longest.
   pub readonly max_periods: Int,  // How many periods can share an origin.
+  pub readonly numbers: Row,      // The detector for each value of a key's lowest four bits.
 
   // For each value of the seven bits that start at the detector field, four bits with a position.
   positions: Row,
@@ -62,6 +63,7 @@ pub fn Packing.of(format: Format, detectors: [Detector]) -> Packing? {
     longest_delay,
     spread,
     max_periods,
+    numbers: row_of(bits => u32(detectors.get(bits % (1 << position_bits))?.number else 0)),
     positions: list_positions(format, detectors),
     checked_bits: u32(tag_bits | format.detector.in_place()),
     photon_bits,

@@ -3,10 +3,12 @@
 // They all came after the photons in the channels. So before any are added there, these have to be
 // moved.
 import cpu/simd512
-import ./channels { Channel }
+import ./channels { Channel, Channels }
+import ./merge { Event }
 import ./packing { Packing, word_size }
 import ./piece { Piece, Segment }
 import ./separating { separate }
+import ./sorting { Sorter }
 import ./timeline { Ticks, Timeline }
 import ./wide { lanes }
 
@@ -19,6 +21,7 @@ type Slot {
   piece: Piece = Piece(),
   is_read: Bool = false,
   period_start: Ticks = 0,
+  duration: Ticks = 0,  // How far it moved the counter's clock.
 
   // For each segment in turn, where each detector's keys end in it, once they've been separated.
   ends: List<u32> = [],
@@ -49,7 +52,9 @@ pub fn Pieces.add(edit self, head: [u8], body: [u8], edit timeline: Timeline) ->
   for at, edit slot in fresh {
     if not (slot.is_read and slot.piece.outline.can_follow(timeline)) { break }
     slot.period_start = timeline.period_start
+    start = timeline.now()
     slot.piece.outline.advance(edit timeline)
+    slot.duration = timeline.now() - start
     @count += 1
     added = head.size + min((at + 1) * piece_bytes, body.size)
   }
@@ -72,6 +77,59 @@ pub fn Pieces.move_to(edit self, edit channels: [Channel]) {
   }
 
   @count = 0
+}
+
+// Takes the events that are earlier than `limit`, from the channels and the pieces, as one ordered
+// list. The later ones are left in the channels.
+pub fn Pieces.take_before(edit self, limit: Int, edit channels: Channels) -> List<Event> {
+  backlog = channels.waiting()
+  size = @slots[..@count].sum(slot => slot.piece.size)
+
+  // Joining a piece takes a step for each event that it overlaps. So that this can't become
+  // quadratic, it may only overlap its neighbor, or a backlog that's smaller than the pieces.
+  if size <= backlog or @slots[..@count - 1].any(slot => slot.duration <= @packing.spread) {
+    @move_to(edit channels.all)
+    return channels.take_before(limit)
+  }
+
+  for edit slot in @slots[..@count] { slot.sort(@packing) }
+
+  var events = channels.take_before(Int.max_value())
+  events.reserve_exact(size)
+  for slot in @slots[..@count] {
+    seam = events.size
+    slot.append_events(@packing, edit events)
+    channels.merge_at(seam, edit events)
+  }
+
+  @count = 0
+  ready = events.partition_point(event => event.time < limit)
+  channels.put_back(events[ready..])
+  events.truncate(ready)
+  events
+}
+
+// Sorts each segment, and hands the keys that may belong after the next one's origin on to it.
+fn Slot.sort(edit self, packing: Packing) {
+  var sorter = Sorter(packing, @duration / max(@piece.size, 1))
+  bits = packing.position_bits
+  edit keys = @piece.keys[..]
+  edit segments = @piece.segments[..]
+  for at in 0..segments.size {
+    Segment { start, end, wraps } = segments[at]
+    sorter.sort(edit keys[start..], end - start)
+    if at + 1 == segments.size { break }
+
+    ticks = u64(segments[at + 1].wraps - wraps) * u64(packing.format.period)
+    var kept = end
+    while kept > start and keys[kept - 1] >> bits >= ticks {
+      kept -= 1
+      keys[kept] -= u32(ticks << bits)
+    }
+
+    segments[at].end = kept
+    segments[at + 1].start = kept
+  }
 }
 
 fn Slot.separate(edit self, packing: Packing) {
@@ -116,5 +174,17 @@ simd fn Slot.append_times(self, packing: Packing, position: Int, edit times: Lis
   for at, segment in @piece.segments {
     origin = @origin_of(packing, segment)
     for key in @keys_of(packing, at, position) { times.push(origin + Int(key >> bits)) }
+  }
+}
+
+simd fn Slot.append_events(self, packing: Packing, edit events: List<Event>) {
+  simd512.enable()
+  bits = packing.position_bits
+  numbers = packing.numbers
+  for segment in @piece.segments {
+    origin = @origin_of(packing, segment)
+    for key in @piece.keys[segment.start..segment.end] {
+      events.push(Event { time: origin + Int(key >> bits), detector: numbers[key & 15] })
+    }
   }
 }

@@ -6,6 +6,7 @@
 import masks
 import cpu/simd512
 import ./packing { Packing, past_all_keys }
+import ./timeline { Ticks }
 import ./wide { Row, lanes, load, mask_of, row_of, select, shifted, store }
 
 // A set of detectors. It has a bit for each value of a key's lowest four bits.
@@ -31,7 +32,7 @@ pub type Sorter {
 }
 
 // `mean_gap` is the usual number of ticks between photons. It only affects the speed.
-pub fn Sorter.new(packing: Packing, mean_gap: Size) -> Sorter {
+pub fn Sorter.new(packing: Packing, mean_gap: Ticks) -> Sorter {
   Sorter {
     close: close_groups(packing, mean_gap + mean_gap / 2),
     single: List.filled_by(packing.detectors.size, at => group_of(packing, other => other == at)),
