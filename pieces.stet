@@ -43,10 +43,10 @@ pub fn Pieces.add(edit self, head: [u8], body: [u8], edit timeline: Timeline) ->
   piece_bytes = words.ceil_div(cuts) * word_size
   @slots.grow_to(@count + cuts, Slot {})
   edit fresh = @slots[@count..@count + cuts]
-  for at, edit slot in fresh {
+  fresh.parallel_each((at, edit slot) => {
     part = body.chunk_up_to(at, piece_bytes)
     slot.is_read = slot.piece.read(@packing, if at == 0 { head } else { head[..0] }, part)
-  }
+  })
 
   var added: Size = 0
   for at, edit slot in fresh {
@@ -66,15 +66,15 @@ pub fn Pieces.add(edit self, head: [u8], body: [u8], edit timeline: Timeline) ->
 pub fn Pieces.move_to(edit self, edit channels: [Channel]) {
   if @count == 0 { return }
 
-  for edit slot in @slots[..@count] { slot.separate(@packing) }
+  @slots[..@count].parallel_each((_, edit slot) => slot.separate(@packing))
   slots = @slots[..@count]
   for position, edit channel in channels {
     channel.times.reserve(slots.sum(slot => slot.count_of(@packing, position)))
   }
 
-  for position, edit channel in channels {
+  channels.parallel_each((position, edit channel) => {
     for slot in slots { slot.append_times(@packing, position, edit channel.times) }
-  }
+  })
 
   @count = 0
 }
@@ -92,7 +92,7 @@ pub fn Pieces.take_before(edit self, limit: Int, edit channels: Channels) -> Lis
     return channels.take_before(limit)
   }
 
-  for edit slot in @slots[..@count] { slot.sort(@packing) }
+  @slots[..@count].parallel_each((_, edit slot) => slot.sort(@packing))
 
   var events = channels.take_before(Int.max_value())
   events.reserve_exact(size)
