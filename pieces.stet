@@ -183,8 +183,14 @@ simd fn Slot.append_events(self, packing: Packing, edit events: List<Event>) {
   numbers = packing.numbers
   for segment in @piece.segments {
     origin = @origin_of(packing, segment)
-    for key in @piece.keys[segment.start..segment.end] {
-      events.push(Event { time: origin + Int(key >> bits), detector: numbers[key & 15] })
+    keys = @piece.keys[segment.start..segment.end]
+
+    // Four events fill a cache line, and the vector stores are quicker if they don't cross one.
+    lead = min((-events.size).floor_mod(4), keys.size)
+    for part in [keys[..lead], keys[lead..]] {
+      for key in part {
+        events.push(Event { time: origin + Int(key >> bits), detector: numbers[key & 15] })
+      }
     }
   }
 }

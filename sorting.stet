@@ -18,9 +18,6 @@ const lag = 3
 // Each run is followed by this many end markers, since whole rows are read.
 const padding = 3 * lanes
 
-// Each step of a merge has to wait for the one before, so this many stretches are merged at once.
-const stretches = 4
-
 // Where a run is in `spare`.
 data Span { start: Size, end: Size }
 
@@ -87,7 +84,8 @@ simd fn sort_in_groups(
   var used: Size = 0
   for group in groups {
     edit run = spare[used..]
-    size = select(keys, count, edit run, 0, key => ((group >> (key & 15)) & 1) != 0)
+    members = row_of(bits => (group >> bits) & 1)
+    size = select(keys, count, edit run, 0, key => members[key & 15] != 0)
     pad(edit run, size)
     exchange_neighbors(edit run, size)
     if not finish_sorting(edit run[lag..], size) { return false }
@@ -128,6 +126,14 @@ inline fn Pair.pick(self, lane_of: fn(Int) -> Int) -> Row {
   row_of(lane => both[lane_of(lane) & 31])
 }
 
+// Takes a lane from each row in turn.
+inline fn Pair.zipped(self) -> Pair {
+  Pair {
+    first: @pick(lane => lane / 2 + lane % 2 * lanes),
+    second: @pick(lane => (lanes + lane) / 2 + lane % 2 * lanes),
+  }
+}
+
 // The first row gets the lesser key of each lane.
 inline fn in_order(a: Row, b: Row) -> Pair {
   Pair {
@@ -149,8 +155,9 @@ inline fn exchange_neighbors(edit run: [u32], size: Size) {
       pairs = in_order(earlier, pairs.first)
     }
 
-    store(pairs.pick(lane => lane / 2 + lane % 2 * lanes), edit run, at)
-    store(pairs.pick(lane => (lanes + lane) / 2 + lane % 2 * lanes), edit run, at + lanes)
+    Pair { first, second } = pairs.zipped()
+    store(first, edit run, at)
+    store(second, edit run, at + lanes)
   }
 }
 
@@ -186,33 +193,54 @@ inline fn finish_sorting(edit run: [u32], size: Size) -> Bool {
 
 // Merges two sorted runs into the start of `to`, and returns how many keys that is. If it's less
 // than a row, the rest of the row is overwritten.
-inline fn merge(from: [u32], a: Span, b: Span, edit to: [u32]) -> Size {
+simd fn merge(from: [u32], a: Span, b: Span, edit to: [u32]) -> Size {
+  require from.size <= u32.max_value(), to.size <= u32.max_value()
+
+  simd512.enable()
   size = a.end - a.start + b.end - b.start
-  length = size.ceil_div(stretches * lanes) * lanes
 
-  // The last stretches may overlap, and then write the same keys.
-  var starts = [0; stretches], a_next = [0; stretches]
-  for stretch in 0..stretches {
-    starts[stretch] = min(stretch * length, max(size - length, 0))
-    a_next[stretch] =
-      a.start + share_of(from[a.start..a.end], from[b.start..b.end], starts[stretch])
-  }
-
-  for done in 0..length by lanes {
-    for stretch in 0..stretches {
-      at = starts[stretch] + done
-      a_row = load(from, a_next[stretch])
-      b_row = load(from, a.start + b.start + at - a_next[stretch])
-
-      // The least 16 keys of the two rows, which rise and then fall.
-      b_reversed = row_of(lane => b_row[lanes - 1 - lane])
-      least = row_of(lane => min(a_row[lane], b_reversed[lane]))
-      a_next[stretch] += mask_of(lane => a_row[lane] < b_reversed[lane]).count_ones()
-      store(exchanged(exchanged(exchanged(exchanged(least, 8), 4), 2), 1), edit to, at)
-    }
+  // Each step has to wait for the one before, so four stretches are merged at once. The last ones
+  // may overlap, and then write the same keys.
+  length = size.ceil_div(4 * lanes) * lanes
+  last_start = max(size - length, 0)
+  var first = Stretch(from, a, b, 0), second = Stretch(from, a, b, min(length, last_start))
+  var third = Stretch(from, a, b, min(2 * length, last_start))
+  var fourth = Stretch(from, a, b, last_start)
+  for _ in 0..length by lanes {
+    merge_rows(from, edit first, edit second, edit to)
+    merge_rows(from, edit third, edit fourth, edit to)
   }
 
   size
+}
+
+// A part of a merge: where it reads next in each run, and where it writes next.
+data Stretch { a: u32, b: u32, to: u32 }
+
+inline fn Stretch.new(from: [u32], a: Span, b: Span, start: Size) -> Stretch {
+  from_a = share_of(from[a.start..a.end], from[b.start..b.end], start)
+  Stretch { a: u32(a.start + from_a), b: u32(b.start + start - from_a), to: u32(start) }
+}
+
+// Takes the least 16 keys from the fronts of the two runs. They rise and then fall.
+inline fn Stretch.take_least(edit self, from: [u32]) -> Row {
+  (a, b) = (load(from, @a), load(from, @b))
+  b_reversed = row_of(lane => b[lanes - 1 - lane])
+  from_a = u32(masks.bitmask_x16(lane => a[lane] < b_reversed[lane]).count_ones())
+  @a += from_a
+  @b += lanes - from_a
+  row_of(lane => min(a[lane], b_reversed[lane]))
+}
+
+inline fn Stretch.write(edit self, row: Row, edit to: [u32]) {
+  store(row, edit to, @to)
+  @to += lanes
+}
+
+inline fn merge_rows(from: [u32], edit one: Stretch, edit other: Stretch, edit to: [u32]) {
+  rows = Pair { first: one.take_least(from), second: other.take_least(from) }.each_sorted()
+  one.write(rows.first, edit to)
+  other.write(rows.second, edit to)
 }
 
 // Returns how many of the least `count` keys of both runs are in `a`.
@@ -229,12 +257,10 @@ inline fn share_of(a: [u32], b: [u32], count: Int) -> Int {
   low
 }
 
-// A stage of a bitonic sort, which orders each two lanes that are `distance` apart.
-inline fn exchanged(row: Row, distance: Int) -> Row {
-  other = row_of(lane => row[(lane ^ distance) & 15])
-  row_of(lane => if (lane & distance) == 0 {
-    min(row[lane], other[lane])
-  } else {
-    max(row[lane], other[lane])
-  })
+// Sorts each of two rows that rise and then fall, by a bitonic sort. A zip lines up the lanes that
+// the next stage compares, and the fifth brings each key back to its own row.
+inline fn Pair.each_sorted(self) -> Pair {
+  var pair = @zipped()
+  for _ in 0..4 { pair = in_order(pair.first, pair.second).zipped() }
+  pair
 }

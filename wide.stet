@@ -24,12 +24,12 @@ pub inline fn first_lanes(count: Int) -> Mask {
   (u64(1) << count) - 1
 }
 
-pub inline fn load(items: [u32], at: Size) -> Row {
+pub inline fn load(items: [u32], at: Int) -> Row {
   part = items[at..at + lanes]
   row_of(lane => part[lane])
 }
 
-pub inline fn store(row: Row, edit items: [u32], at: Size) {
+pub inline fn store(row: Row, edit items: [u32], at: Int) {
   edit part = items[at..at + lanes]
   for lane in 0..lanes { part[lane] = row[lane] }
 }
