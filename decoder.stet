@@ -77,7 +77,7 @@ pub fn Decoder.add(edit self, head: [u8], body: [u8]) fails StreamError {
 }
 
 pub fn Decoder.take_lists(edit self) -> List<List<Int>> {
-  @empty_pieces()
+  if edit @pieces is some(pieces) { return pieces.take_lists(edit @channels) }
   @channels.take_lists()
 }
 
@@ -97,13 +97,9 @@ fn Decoder.add_round(edit self, head: [u8], body: [u8]) fails StreamError {
 
   if packed == head.size + body.size { return }
 
-  @empty_pieces()
+  if edit @pieces is some(pieces) { pieces.move_to(edit @channels.all) }
   if packed == 0 { @add_one_by_one(head) }
   @add_in_batches(body[max(packed - head.size, 0)..])
-}
-
-fn Decoder.empty_pieces(edit self) {
-  if edit @pieces is some(pieces) { pieces.move_to(edit @channels.all) }
 }
 
 fn Decoder.add_in_batches(edit self, bytes: [u8]) fails StreamError {

@@ -1,6 +1,7 @@
 // What the timeline has to know about many words that were decoded together. Only the photons at
 // the ends of a run can begin or end a loss, so the others are left out.
 import ./timeline { Timeline }
+import ./words { Period }
 
 // When a photon came, counting rollovers from the first of the words.
 pub data Reading { wraps: u32, clock: u32 }
@@ -36,6 +37,15 @@ pub inline fn Outline.set(
     start = end
   }
 }
+
+// Counts the ticks from the first photon to the last.
+pub fn Outline.duration(self, period: Period) -> u64 {
+  runs = @runs.filter_map(run => run)
+  [first, ..] = runs else return 0
+  runs[runs.size - 1].last.ticks(period) - first.first.ticks(period)
+}
+
+fn Reading.ticks(self, period: Period) -> u64 { u64(@wraps) * u64(period) + @clock }
 
 // Whether the words could come next, given that they're in order among themselves.
 pub fn Outline.can_follow(self, timeline: Timeline) -> Bool {

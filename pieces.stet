@@ -16,12 +16,15 @@ import ./wide { lanes }
 const max_cuts = 4
 const min_piece_words = 2048
 
+// The order of the keys in each of a piece's segments.
+type Order = as_read | by_detector | by_time
+
 // A piece, and its place in the stream.
 type Slot {
   piece: Piece = Piece(),
   is_read: Bool = false,
   period_start: Ticks = 0,
-  duration: Ticks = 0,  // How far it moved the counter's clock.
+  order: Order = :as_read,
 
   // For each segment in turn, where each detector's keys end in it, once they've been separated.
   ends: List<u32> = [],
@@ -31,6 +34,9 @@ pub type Pieces {
   packing: Packing,
   slots: List<Slot> = [],
   count: Size = 0,  // The slots after these are only kept to save allocations.
+
+  // What the caller last took. New pieces are put in that order while they're still in the cache.
+  expected: Order = :as_read,
 }
 
 pub fn Pieces.new(take packing: Packing) -> Pieces { Pieces { packing } }
@@ -46,15 +52,15 @@ pub fn Pieces.add(edit self, head: [u8], body: [u8], edit timeline: Timeline) ->
   fresh.parallel_each((at, edit slot) => {
     part = body.chunk_up_to(at, piece_bytes)
     slot.is_read = slot.piece.read(@packing, if at == 0 { head } else { head[..0] }, part)
+    slot.order = :as_read
+    if slot.is_read { slot.arrange(@packing, @expected) }
   })
 
   var added: Size = 0
   for at, edit slot in fresh {
     if not (slot.is_read and slot.piece.outline.can_follow(timeline)) { break }
     slot.period_start = timeline.period_start
-    start = timeline.now()
     slot.piece.outline.advance(edit timeline)
-    slot.duration = timeline.now() - start
     @count += 1
     added = head.size + min((at + 1) * piece_bytes, body.size)
   }
@@ -62,11 +68,18 @@ pub fn Pieces.add(edit self, head: [u8], body: [u8], edit timeline: Timeline) ->
   added
 }
 
+// Takes every timestamp from the channels and the pieces, as a list for each detector.
+pub fn Pieces.take_lists(edit self, edit channels: Channels) -> List<List<Int>> {
+  @expected = :by_detector
+  @move_to(edit channels.all)
+  channels.take_lists()
+}
+
 // Appends every photon's timestamp to its detector's channel.
 pub fn Pieces.move_to(edit self, edit channels: [Channel]) {
   if @count == 0 { return }
 
-  @slots[..@count].parallel_each((_, edit slot) => slot.separate(@packing))
+  @arrange(:by_detector)
   slots = @slots[..@count]
   for position, edit channel in channels {
     channel.times.reserve(slots.sum(slot => slot.count_of(@packing, position)))
@@ -82,17 +95,14 @@ pub fn Pieces.move_to(edit self, edit channels: [Channel]) {
 // Takes the events that are earlier than `limit`, from the channels and the pieces, as one ordered
 // list. The later ones are left in the channels.
 pub fn Pieces.take_before(edit self, limit: Int, edit channels: Channels) -> List<Event> {
-  backlog = channels.waiting()
+  @expected = :by_time
   size = @slots[..@count].sum(slot => slot.piece.size)
-
-  // Joining a piece takes a step for each event that it overlaps. So that this can't become
-  // quadratic, it may only overlap its neighbor, or a backlog that's smaller than the pieces.
-  if size <= backlog or @slots[..@count - 1].any(slot => slot.duration <= @packing.spread) {
+  if size <= channels.waiting() or not @can_join() {
     @move_to(edit channels.all)
     return channels.take_before(limit)
   }
 
-  @slots[..@count].parallel_each((_, edit slot) => slot.sort(@packing))
+  @arrange(:by_time)
 
   var events = channels.take_before(Int.max_value())
   events.reserve_exact(size)
@@ -109,9 +119,38 @@ pub fn Pieces.take_before(edit self, limit: Int, edit channels: Channels) -> Lis
   events
 }
 
+// Joining a piece takes a step for each event that it overlaps. So that this can't become
+// quadratic, it may only overlap its neighbor, or a backlog that's smaller than the pieces.
+fn Pieces.can_join(self) -> Bool {
+  slots = @slots[..@count]
+  slots.all(slot => slot.order is not :by_detector)
+    and slots[..@count - 1].all(slot => slot.duration(@packing) > @packing.spread)
+}
+
+fn Pieces.arrange(edit self, order: Order) {
+  edit slots = @slots[..@count]
+  if slots.any(slot => slot.order != order) {
+    slots.parallel_each((_, edit slot) => slot.arrange(@packing, order))
+  }
+}
+
+fn Slot.arrange(edit self, packing: Packing, order: Order) {
+  if order == @order { return }
+
+  match order {
+    :as_read => return
+    :by_detector => @separate(packing)
+    :by_time => @sort(packing)
+  }
+
+  @order = order
+}
+
+fn Slot.duration(self, packing: Packing) -> u64 { @piece.outline.duration(packing.format.period) }
+
 // Sorts each segment, and hands the keys that may belong after the next one's origin on to it.
 fn Slot.sort(edit self, packing: Packing) {
-  var sorter = Sorter(packing, @duration / max(@piece.size, 1))
+  var sorter = Sorter(packing, @duration(packing) / u64(max(@piece.size, 1)))
   bits = packing.position_bits
   edit keys = @piece.keys[..]
   edit segments = @piece.segments[..]

@@ -6,7 +6,6 @@
 import masks
 import cpu/simd512
 import ./packing { Packing, past_all_keys }
-import ./timeline { Ticks }
 import ./wide { Row, lanes, load, mask_of, row_of, select, shifted, store }
 
 // A set of detectors. It has a bit for each value of a key's lowest four bits.
@@ -29,9 +28,10 @@ pub type Sorter {
 }
 
 // `mean_gap` is the usual number of ticks between photons. It only affects the speed.
-pub fn Sorter.new(packing: Packing, mean_gap: Ticks) -> Sorter {
+pub fn Sorter.new(packing: Packing, mean_gap: u64) -> Sorter {
+  gap = Int(min(mean_gap, u64(packing.spread)))
   Sorter {
-    close: close_groups(packing, mean_gap + mean_gap / 2),
+    close: close_groups(packing, gap + gap / 2),
     single: List.filled_by(packing.detectors.size, at => group_of(packing, other => other == at)),
   }
 }

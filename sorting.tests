@@ -29,7 +29,7 @@ test "keys are sorted whatever gap was expected, and the row after them is kept"
   packing = packing_for(List.filled_by(1 + rng.below(16), _ => 500 * rng.below(3) + rng.below(20)))
   count = rng.below([20, 100, 1000][rng.below(3)])
   given = arrivals(packing, count, [0, 1, 10, 1000][rng.below(4)], edit rng)
-  var keys = given + following.list(), sorter = Sorter(packing, [0, 10, 1000][rng.below(3)])
+  var keys = given + following.list(), sorter = Sorter(packing, u64([0, 10, 1000][rng.below(3)]))
   sorter.sort(edit keys, count)
   expect keys == given.sorted() + following.list()
 }
