@@ -104,13 +104,14 @@ fn Channels.add_each(edit self, batch: Batch, period_start: Ticks, period: Perio
   true
 }
 
-pub fn Channels.take_lists(edit self) -> List<List<Int>> {
+// With `reserves`, it makes room for the next lists, which are likely to be about as long.
+pub fn Channels.take_lists(edit self, reserves: Bool = true) -> List<List<Int>> {
   var lists = List<List<Int>>()
   for edit channel in @all {
     channel.drop_released()
     size = channel.times.size
     lists.push(channel.times.take())
-    channel.times.reserve(size + size / 8)  // The next list is likely to be about as long.
+    if reserves { channel.times.reserve(size + size / 8) }
   }
 
   lists

@@ -12,14 +12,14 @@ import ./wide { Mask, Row, compact, first_lanes, lanes, mask_of, row_of, shifted
 const row_bytes = lanes * word_size
 
 // A segment ends at the first rollover after this many photons, so that it fits in the cache.
-const segment_size = 2048
+const segment_size = 4096
 
 // With fewer words than these for each marker or segment, the general decoder is quicker.
 const min_words_per_marker = 24
 const min_words_per_segment = 192
 
 // How many bytes ahead of the current row the input is fetched.
-const prefetch_distance = 2048
+const prefetch_distance = 4096
 
 // The keys in `start..end` share an origin, in the period that follows `wraps` rollovers.
 pub data Segment { start: Size, end: Size, wraps: u32 }

@@ -76,13 +76,13 @@ test "a segment ends when its keys are full, or when it's long" {
     + [rollovers + 3]
     + photons(200, 0)
     + [rollover, rollovers + 9]
-    + photons(2048, 0)
+    + photons(segment_size, 0)
     + [rollover]
     + photons(1, 0)
   piece = piece_of(words) else panic("it's usual")
   expect piece.events() == plain_events(words) and piece.outline.total_wraps == 14
   expect piece.segments.map(segment => (segment.end, segment.wraps))
-    == [(400, 0), (2448, 13), (2449, 14)]
+    == [(400, 0), (400 + segment_size, 13), (401 + segment_size, 14)]
 }
 
 test "runs have the photons on each side of a loss" {

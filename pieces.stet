@@ -71,8 +71,9 @@ pub fn Pieces.add(edit self, head: [u8], body: [u8], edit timeline: Timeline) ->
 // Takes every timestamp from the channels and the pieces, as a list for each detector.
 pub fn Pieces.take_lists(edit self, edit channels: Channels) -> List<List<Int>> {
   @expected = :by_detector
+  is_packing = @count > 0  // If so, the next lists will be allocated once their sizes are known.
   @move_to(edit channels.all)
-  channels.take_lists()
+  channels.take_lists(reserves: not is_packing)
 }
 
 // Appends every photon's timestamp to its detector's channel.
