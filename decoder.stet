@@ -91,7 +91,7 @@ pub fn Decoder.take_ordered(edit self) -> List<Event> {
 fn Decoder.add_round(edit self, head: [u8], body: [u8]) fails StreamError {
   var packed: Size = 0
   if edit @pieces is some(pieces) and body.size >= min_packed_words * @format.word_size {
-    packed = pieces.add(head, body, edit @timeline)
+    packed = pieces.add(head, body, @channels, edit @timeline)
     @words_read += packed / @format.word_size
   }
 

@@ -164,3 +164,28 @@ test "ties are in the order of the detectors, across segments, pieces and takes"
 
   expect_same(fast, slow)
 }
+
+test "an ordered list that was begun early is used once, and only if it's still right" {
+  (layout, fresh) = bright_decoder()
+  var fast = copy fresh, slow = copy fresh
+  bytes = encoded(layout, (photons(700, 0) + [(rollovers, 1)]).repeat(6) + photons(9, 0))
+  later = encoded(layout, [(rollovers, 1)])
+  for step in [Step.take_ordered, each(Step.all), each(Step.all)] {
+    fast.add(later, bytes)
+    slow.add_one_by_one(later + bytes)
+    match step {
+      :take_ordered => expect fast.take_ordered() == slow.take_ordered()
+      :take_lists => expect fast.take_lists() == slow.take_lists()
+      :add_a_word => {
+        fast.add([], later)
+        slow.add_one_by_one(later)
+      }
+      :wait => {}
+    }
+  }
+
+  expect fast.take_ordered() == slow.take_ordered()
+  expect_same(fast, slow)
+}
+
+type Step = take_ordered | take_lists | add_a_word | wait

@@ -28,6 +28,10 @@ type Slot {
 
   // For each segment in turn, where each detector's keys end in it, once they've been separated.
   ends: List<u32> = [],
+
+  // The first slot may have begun the next ordered list. That has blanks for the events in the
+  // channels, and then this piece's events.
+  events: List<Event> = [],
 }
 
 pub type Pieces {
@@ -43,17 +47,34 @@ pub fn Pieces.new(take packing: Packing) -> Pieces { Pieces { packing } }
 
 // Adds the words of `head` and then `body`, up to the first piece that's refused or can't follow
 // the timeline. Returns how many bytes that was.
-pub fn Pieces.add(edit self, head: [u8], body: [u8], edit timeline: Timeline) -> Size {
+pub fn Pieces.add(
+  edit self,
+  head: [u8],
+  body: [u8],
+  channels: Channels,
+  edit timeline: Timeline,
+) -> Size {
   words = body.size / word_size
   cuts = (words / min_piece_words).clamp(1, max_cuts)
   piece_bytes = words.ceil_div(cuts) * word_size
+  backlog = channels.waiting()
+
+  // Only one thread can write a list, so it starts on that while the others are still sorting.
+  begins_events = @expected is :by_time and @count == 0 and cuts > 1 and backlog < min_piece_words
+
   @slots.grow_to(@count + cuts, Slot {})
   edit fresh = @slots[@count..@count + cuts]
   fresh.parallel_each((at, edit slot) => {
     part = body.chunk_up_to(at, piece_bytes)
     slot.is_read = slot.piece.read(@packing, if at == 0 { head } else { head[..0] }, part)
     slot.order = :as_read
-    if slot.is_read { slot.arrange(@packing, @expected) }
+    if not slot.is_read { return }
+
+    slot.arrange(@packing, @expected)
+    if begins_events and at == 0 and slot.piece.outline.can_follow(timeline) {
+      slot.period_start = timeline.period_start
+      slot.begin_events(@packing, backlog, words + 1)
+    }
   })
 
   var added: Size = 0
@@ -80,15 +101,22 @@ pub fn Pieces.take_lists(edit self, edit channels: Channels) -> List<List<Int>> 
 pub fn Pieces.move_to(edit self, edit channels: [Channel]) {
   if @count == 0 { return }
 
+  @slots[0].events = []
   @arrange(:by_detector)
   slots = @slots[..@count]
   for position, edit channel in channels {
     channel.times.reserve(slots.sum(slot => slot.count_of(@packing, position)))
   }
 
-  channels.parallel_each((position, edit channel) => {
-    for slot in slots { slot.append_times(@packing, position, edit channel.times) }
-  })
+  // A single piece isn't worth sharing between threads.
+  channels.parallel_chunks(
+    if @count == 1 { channels.size } else { 1 },
+    (first, edit some_channels) => {
+      for at, edit channel in some_channels {
+        for slot in slots { slot.append_times(@packing, first + at, edit channel.times) }
+      }
+    },
+  )
 
   @count = 0
 }
@@ -98,16 +126,20 @@ pub fn Pieces.move_to(edit self, edit channels: [Channel]) {
 pub fn Pieces.take_before(edit self, limit: Int, edit channels: Channels) -> List<Event> {
   @expected = :by_time
   size = @slots[..@count].sum(slot => slot.piece.size)
-  if size <= channels.waiting() or not @can_join() {
+  backlog = channels.waiting()
+  if size <= backlog or not @can_join() {
     @move_to(edit channels.all)
     return channels.take_before(limit)
   }
 
   @arrange(:by_time)
 
-  var events = channels.take_before(Int.max_value())
-  events.reserve_exact(size)
-  for slot in @slots[..@count] {
+  if @slots[0].events.is_empty() { @slots[0].begin_events(@packing, backlog, size) }
+  var events = @slots[0].events.take()
+  events.reserve_exact(backlog + size - events.size)
+  events[..backlog].copy_from(channels.take_before(Int.max_value()))
+  channels.merge_at(backlog, edit events)
+  for slot in @slots[1..@count] {
     seam = events.size
     slot.append_events(@packing, edit events)
     channels.merge_at(seam, edit events)
@@ -215,6 +247,15 @@ simd fn Slot.append_times(self, packing: Packing, position: Int, edit times: Lis
     origin = @origin_of(packing, segment)
     for key in @keys_of(packing, at, position) { times.push(origin + Int(key >> bits)) }
   }
+}
+
+// Makes room for the channels' backlog and `size` more events, and widens this piece's.
+fn Slot.begin_events(edit self, packing: Packing, backlog: Size, size: Size) {
+  var events = List<Event>()
+  events.reserve_exact(backlog + size)
+  events.grow_by(backlog, Event { time: 0, detector: 0 })
+  @append_events(packing, edit events)
+  @events = events
 }
 
 simd fn Slot.append_events(self, packing: Packing, edit events: List<Event>) {
