@@ -189,3 +189,17 @@ test "an ordered list that was begun early is used once, and only if it's still 
 }
 
 type Step = take_ordered | take_lists | add_a_word | wait
+
+test "a stream is packed again once it's bright again" {
+  (layout, fresh) = bright_decoder()
+  var decoder = copy fresh
+  for _ in 0..40 {
+    decoder.add([], encoded(layout, List.filled(256, (rollovers, 1))))
+  }
+
+  bright = encoded(layout, photons(255, 0) + [(rollovers, 1)])
+  for _ in 0..32 { decoder.add([], bright) }
+  _ = decoder.take_lists()
+  decoder.add([], bright)
+  expect decoder.channels.waiting() == 0 and decoder.take_lists()[0].size == 85
+}

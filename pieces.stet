@@ -16,6 +16,9 @@ import ./wide { lanes }
 const max_cuts = 4
 const min_piece_words = 2048
 
+// A stream whose pieces keep being refused is left alone for up to this many calls of `add`.
+const max_pause = 32
+
 // The order of the keys in each of a piece's segments.
 type Order = as_read | by_detector | by_time
 
@@ -41,6 +44,9 @@ pub type Pieces {
 
   // What the caller last took. New pieces are put in that order while they're still in the cache.
   expected: Order = :as_read,
+
+  refusals: Size = 0,  // How many calls of `add` in a row have had a piece refused.
+  pause: Size = 0,     // How many more calls won't try.
 }
 
 pub fn Pieces.new(take packing: Packing) -> Pieces { Pieces { packing } }
@@ -48,6 +54,29 @@ pub fn Pieces.new(take packing: Packing) -> Pieces { Pieces { packing } }
 // Adds the words of `head` and then `body`, up to the first piece that's refused or can't follow
 // the timeline. Returns how many bytes that was.
 pub fn Pieces.add(
+  edit self,
+  head: [u8],
+  body: [u8],
+  channels: Channels,
+  edit timeline: Timeline,
+) -> Size {
+  if @pause > 0 {
+    @pause -= 1
+    return 0
+  }
+
+  added = @add_now(head, body, channels, edit timeline)
+  if added == head.size + body.size {
+    @refusals = 0
+  } else {
+    @pause = min(@refusals, max_pause)
+    @refusals += 1
+  }
+
+  added
+}
+
+fn Pieces.add_now(
   edit self,
   head: [u8],
   body: [u8],
@@ -118,13 +147,21 @@ pub fn Pieces.move_to(edit self, edit channels: [Channel]) {
     },
   )
 
+  @clear()
+}
+
+// It keeps enough slots for the next call of `add`, and frees any that a backlog needed.
+fn Pieces.clear(edit self) {
   @count = 0
+  @slots.truncate(max_cuts)
 }
 
 // Takes the events that are earlier than `limit`, from the channels and the pieces, as one ordered
 // list. The later ones are left in the channels.
 pub fn Pieces.take_before(edit self, limit: Int, edit channels: Channels) -> List<Event> {
   @expected = :by_time
+  if @count == 0 { return channels.take_before(limit) }
+
   size = @slots[..@count].sum(slot => slot.piece.size)
   backlog = channels.waiting()
   if size <= backlog or not @can_join() {
@@ -145,7 +182,7 @@ pub fn Pieces.take_before(edit self, limit: Int, edit channels: Channels) -> Lis
     channels.merge_at(seam, edit events)
   }
 
-  @count = 0
+  @clear()
   ready = events.partition_point(event => event.time < limit)
   channels.put_back(events[ready..])
   events.truncate(ready)

@@ -26,12 +26,18 @@ const cases: List<Case> = [
   Case { name: "16 detectors", detectors: 16 },
   Case { name: "64 detectors", detectors: 64 },
   Case { name: "a rollover for each photon", photons_per_period: 1 },
+  Case { name: "30 photons a period", photons_per_period: 30 },
+  Case { name: "30 a period, 16 detectors", photons_per_period: 30, detectors: 16 },
+  Case { name: "bursts on one tick", photons_per_period: 30_000_000, cable: 1 },
+  Case { name: "16 lengths of fiber", detectors: 16, cable: 1_000_000 },
   Case { name: "1% of photons lost", loss_chance: 0.01 },
   Case { name: "very long cables", cable: 10_000_000_000 },
   Case { name: "16-bit words", word_bytes: 2, clock_bits: 12, photons_per_period: 40, cable: 5 },
   Case { name: "48-bit words", word_bytes: 6, clock_bits: 32 },
   Case { name: "64-bit words", word_bytes: 8, clock_bits: 32 },
   Case { name: "256-byte chunks", chunk_bytes: 256 },
+  Case { name: "1100-byte chunks", chunk_bytes: 1100 },
+  Case { name: "1100 bytes, 16 detectors", chunk_bytes: 1100, detectors: 16 },
   Case { name: "one chunk", chunk_bytes: 1 << 30 },
 ]
 
