@@ -12,7 +12,7 @@ import ./wide { Mask, Row, compact, first_lanes, lanes, mask_of, row_of, shifted
 const row_bytes = lanes * word_size
 
 // A segment ends at the first rollover after this many photons, so that it fits in the cache.
-const segment_size = 4096
+pub const segment_size = 4096
 
 // With fewer words than these for each marker or segment, the general decoder is quicker.
 const min_words_per_marker = 24
@@ -32,6 +32,9 @@ pub type Piece {
 }
 
 pub fn Piece.new() -> Piece { Piece {} }
+
+// Allocates what `read` will need for that many words.
+pub fn Piece.reserve(edit self, words: Size) { @keys.reserve_exact(words + lanes - @keys.size) }
 
 // How far the reading of a piece has got.
 data Cursor {

@@ -6,7 +6,7 @@ import cpu/simd512
 import ./channels { Channel, Channels }
 import ./merge { Event }
 import ./packing { Packing, word_size }
-import ./piece { Piece, Segment }
+import ./piece { Piece, Segment, segment_size }
 import ./separating { separate }
 import ./sorting { Sorter }
 import ./timeline { Ticks, Timeline }
@@ -93,6 +93,11 @@ fn Pieces.add_now(
 
   @slots.grow_to(@count + cuts, Slot {})
   edit fresh = @slots[@count..@count + cuts]
+
+  // Each thread keeps the memory that it has used, so the large lists all come from this one.
+  for edit slot in fresh { slot.piece.reserve(piece_bytes / word_size + 1) }
+  if begins_events { fresh[0].events.reserve_exact(backlog + words + 1) }
+
   fresh.parallel_each((at, edit slot) => {
     part = body.chunk_up_to(at, piece_bytes)
     slot.is_read = slot.piece.read(@packing, if at == 0 { head } else { head[..0] }, part)
@@ -102,7 +107,7 @@ fn Pieces.add_now(
     slot.arrange(@packing, @expected)
     if begins_events and at == 0 and slot.piece.outline.can_follow(timeline) {
       slot.period_start = timeline.period_start
-      slot.begin_events(@packing, backlog, words + 1)
+      slot.begin_events(@packing, backlog)
     }
   })
 
@@ -171,9 +176,10 @@ pub fn Pieces.take_before(edit self, limit: Int, edit channels: Channels) -> Lis
 
   @arrange(:by_time)
 
-  if @slots[0].events.is_empty() { @slots[0].begin_events(@packing, backlog, size) }
-  var events = @slots[0].events.take()
-  events.reserve_exact(backlog + size - events.size)
+  edit first = @slots[0]
+  first.events.reserve_exact(backlog + size - first.events.size)
+  if first.events.is_empty() { first.begin_events(@packing, backlog) }
+  var events = first.events.take()
   events[..backlog].copy_from(channels.take_before(Int.max_value()))
   channels.merge_at(backlog, edit events)
   for slot in @slots[1..@count] {
@@ -216,11 +222,18 @@ fn Slot.arrange(edit self, packing: Packing, order: Order) {
   @order = order
 }
 
+// It has room for any usual segment. Since that's always the same size, a thread reuses one block.
+fn scratch() -> List<u32> {
+  var list = List<u32>()
+  list.reserve_exact(2 * segment_size)
+  list
+}
+
 fn Slot.duration(self, packing: Packing) -> u64 { @piece.outline.duration(packing.format.period) }
 
 // Sorts each segment, and hands the keys that may belong after the next one's origin on to it.
 fn Slot.sort(edit self, packing: Packing) {
-  var sorter = Sorter(packing, @duration(packing) / u64(max(@piece.size, 1)))
+  var sorter = Sorter(packing, @duration(packing) / u64(max(@piece.size, 1)), scratch())
   bits = packing.position_bits
   edit keys = @piece.keys[..]
   edit segments = @piece.segments[..]
@@ -244,7 +257,8 @@ fn Slot.sort(edit self, packing: Packing) {
 fn Slot.separate(edit self, packing: Packing) {
   detectors = packing.detectors.size
   longest = @piece.segments.map(segment => segment.end - segment.start).max() else 0
-  var spare = List.filled(longest + lanes, u32(0))
+  var spare = scratch()
+  spare.grow_to(longest + lanes, 0)
   @ends.grow_to(@piece.segments.size * detectors, 0)
   for at, segment in @piece.segments {
     separate(
@@ -286,10 +300,8 @@ simd fn Slot.append_times(self, packing: Packing, position: Int, edit times: Lis
   }
 }
 
-// Makes room for the channels' backlog and `size` more events, and widens this piece's.
-fn Slot.begin_events(edit self, packing: Packing, backlog: Size, size: Size) {
-  var events = List<Event>()
-  events.reserve_exact(backlog + size)
+fn Slot.begin_events(edit self, packing: Packing, backlog: Size) {
+  var events = @events.take()
   events.grow_by(backlog, Event { time: 0, detector: 0 })
   @append_events(packing, edit events)
   @events = events

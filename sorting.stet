@@ -20,19 +20,15 @@ const padding = 3 * lanes
 // Where a run is in `spare`.
 data Span { start: Size, end: Size }
 
-pub type Sorter {
-  close: List<Group>,
-  single: List<Group>,
-  spare: List<u32> = [],
-  runs: List<Span> = [],
-}
+pub type Sorter { close: List<Group>, single: List<Group>, spare: List<u32>, runs: List<Span> = [] }
 
 // `mean_gap` is the usual number of ticks between photons. It only affects the speed.
-pub fn Sorter.new(packing: Packing, mean_gap: u64) -> Sorter {
+pub fn Sorter.new(packing: Packing, mean_gap: u64, take spare: List<u32> = []) -> Sorter {
   gap = Int(min(mean_gap, u64(packing.spread)))
   Sorter {
     close: close_groups(packing, gap + gap / 2),
     single: List.filled_by(packing.detectors.size, at => group_of(packing, other => other == at)),
+    spare,
   }
 }
 
