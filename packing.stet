@@ -64,7 +64,7 @@ pub fn Packing.of(format: Format, detectors: [Detector]) -> Packing? {
     spread,
     max_periods,
     numbers: row_of(bits => u32(detectors.get(bits % (1 << position_bits))?.number else 0)),
-    positions: list_positions(format, detectors),
+    positions: try list_positions(format, detectors),
     checked_bits: u32(tag_bits | format.detector.in_place()),
     photon_bits,
     first_keys,
@@ -85,12 +85,15 @@ fn bits_of_photon(format: Format, number: Int, tag_bits: u64) -> u32? {
   none
 }
 
-// A word that gets the wrong position from this table then fails to match its `photon_bits`.
-fn list_positions(format: Format, detectors: [Detector]) -> Row {
-  var positions = [u32(0); lanes]
-  for bits in 0..128 {
-    number = bits & Int(format.detector.mask)
-    if detectors.find_where(detector => detector.number % 128 == number) is some(position) {
+// Returns none if seven bits can't tell the detectors apart. Any other word gets position 0, and
+// then fails to match its `photon_bits`.
+fn list_positions(format: Format, detectors: [Detector]) -> Row? {
+  var positions = [u32(0); lanes], is_taken = [false; 128]
+  for position, detector in detectors {
+    if replace(edit is_taken[detector.number % 128], true) { return none }
+
+    // The bits above a narrow field may be anything.
+    for bits in detector.number % 128..128 by Int(format.detector.mask) + 1 {
       positions[bits % lanes] |= u32(position) << (bits / lanes * 4)
     }
   }

@@ -39,3 +39,8 @@ test "photons aren't packed if only the clock tells them from a marker" {
   expect Packing.of(format_with([loss(0x3fff_ffff, (7 << 22) + 5)]), pair(0)) is none
   expect Packing.of(format_with([loss(0x3fff_ffff, (8 << 22) + 5)]), pair(0)) is not none
 }
+
+test "photons aren't packed if seven bits can't tell their detectors apart" {
+  detectors = [5, 0, 128].map(number => Detector { number })
+  expect Packing.of(format_with([]), detectors) is none
+}
