@@ -1,7 +1,7 @@
 // The other tests run vector code a lane at a time. This one runs the built code, on many generated
 // streams and on one long one.
 import random
-import timetags { Detector, Field }
+import timetags { Detector, Event, Field, Unpacker }
 import ../tests/counter { Counter, Light, any_counter, any_lab_counter }
 import ../tests/plain
 import ../tests/streams
@@ -41,7 +41,37 @@ fn compare_bright(seed: Int) {
   check(streams.unpack(counter, bytes, edit rng) == expected, "report of a bright stream", seed)
 }
 
+// Takes the photons after every large chunk, which keeps all the threads busy.
+fn compare_steady(count: Int) {
+  var rng = random.new(u64(count))
+  detectors = List.filled_by(count, at => {
+    Detector { number: 31 - 2 * at, delay: rng.below(90_000) + at % 2 * 5_000_000 }
+  })
+
+  counter = lab_with(detectors)
+  light = Light { photons: 2_000_000, longest_gap: 200_000, loss_chance: 0.000_01 }
+  recording = counter.record(light, edit rng)
+  var by_time = Unpacker(counter.layout, detectors), events = List<Event>()
+  var by_detector = copy by_time, lists = List.filled(count, List<Int>())
+  for chunk in recording.bytes.chunks(256 * 1024 + 3) {
+    by_time.push(chunk)
+    events.extend(by_time.take_ordered())
+    by_detector.push(chunk)
+    for at, times in by_detector.take_by_detector() { lists[at].extend(times) }
+  }
+
+  by_time.finish()
+  events.extend(by_time.take_ordered())
+  check(lists == recording.kept, "steady timestamps", count)
+  check(events == plain.ordered(detectors, recording.kept), "steady order", count)
+}
+
+fn lab_with(detectors: [Detector]) -> Counter {
+  Counter(4, 30, Field { lowest_bit: 25, width: 5 }, Field { lowest_bit: 0, width: 25 }, detectors)
+}
+
 fn main() {
+  for count in [4, 16] { compare_steady(count) }
   for seed in 0..2000 { compare_bright(seed) }
 
   for seed in 0..5000 {
@@ -52,13 +82,7 @@ fn main() {
   // A second of ten million photons, in picoseconds. The last detector is behind 100 km of fiber.
   delays = [0, 4200, -13_000, 490_000_000]
   detectors = List.filled_by(4, number => Detector { number, delay: delays[number] })
-  lab = Counter(
-    4,
-    30,
-    Field { lowest_bit: 25, width: 5 },
-    Field { lowest_bit: 0, width: 25 },
-    detectors,
-  )
+  lab = lab_with(detectors)
   compare(lab, Light { photons: 10_000_000, longest_gap: 200_000, loss_chance: 0.0001 }, 0)
 
   // The most detectors that a layout can have.
