@@ -150,10 +150,10 @@ test "a piece has to follow the one before it, and stay within the limit on time
 
 test "ties are in the order of the detectors, across segments, pieces and takes" {
   layout = Layout { ..layout_of(4, :little_endian), period: 300 }
-  cable = each(0, 7, 400, 3000)
+  cable = each(0, 7, -7, 400, 9000)
   listed = List.filled_by(3, at => Detector { number: 2 - at, delay: at * cable })
   period = List.filled_by(900, at => (at % 3, at / 3)) + [(rollovers, 1)]
-  bytes = encoded(layout, period.repeat(7))
+  bytes = encoded(layout, period.repeat(24))
   var fast = Decoder(layout, listed)
   var slow = copy fast
   for _ in 0..2 {
@@ -170,7 +170,7 @@ test "an ordered list that was begun early is used once, and only if it's still 
   var fast = copy fresh, slow = copy fresh
   bytes = encoded(layout, (photons(700, 0) + [(rollovers, 1)]).repeat(6) + photons(9, 0))
   later = encoded(layout, [(rollovers, 1)])
-  for step in [Step.take_ordered, each(Step.all), each(Step.all)] {
+  for step in [Step.take_ordered, each(Step.all), each(Step.all), :take_ordered, :wait] {
     fast.add(later, bytes)
     slow.add_one_by_one(later + bytes)
     match step {

@@ -70,6 +70,12 @@ test "a bad word is refused at any place in a row" {
   expect piece_of(words) is none
 }
 
+test "a photon is refused if it's just one tick early, at any place in a row" {
+  var words = photons(50, 100)
+  words[each(1..50)] -= 2
+  expect piece_of(words) is none
+}
+
 test "a segment ends when its keys are full, or when it's long" {
   rollover = rollovers + 1
   words = photons(200, 0)
