@@ -70,19 +70,32 @@ the window. So to measure a rate, leave those out, as the demo does.
 
 ## Speed
 
-Words are decoded up to 1,024 at a time. Vector shifts extract the fields, mask compaction removes
-the markers and separates the detectors, and only then are the times widened to 64 bits. With more
-than 12 detectors, photons are filed one at a time after the markers are removed, which is quicker.
+Vector shifts extract the fields, mask compaction removes the markers and separates the detectors,
+and only then are the times widened to 64 bits. There are two paths, which give the same answers,
+and the package chooses between them as it goes.
 
-These are nanoseconds a word, for 32-bit words in 64 KB chunks, on one core of an AMD EPYC with AVX2.
-To measure other cases, build bench/main.stet in the same way as the demo.
+- **Keys** are the quick one. Each photon is packed into 32 bits, and is sorted or separated in that
+  form. It needs 32-bit words, at most 16 detectors, chunks of at least 1 KB, and about 25 photons
+  or more for each marker. The period plus the spread of the delays must be under 2^28 ticks for 16
+  detectors, 2^29 for 8, and so on.
+- **Batches** of up to 1,024 words take everything else.
 
-| Detectors | The tests' plain decoder (lists) | `take_by_detector` | `take_ordered` |
-|-:|-:|-:|-:|
-| 2 | 10.5 | 1.5 | 3.2 |
-| 4 | 13.2 | 1.8 | 4.4 |
-| 8 | 15.0 | 2.3 | 5.7 |
-| 64 | 24.3 | 3.0 | 9.1 |
+With keys, a chunk of 16 KB or more is shared among as many as four threads. That takes less time
+but more CPU, since they spin briefly between calls. `STET_CORES=1` keeps the work on one thread.
+
+These are nanoseconds a word, for 32-bit words in 256 KB chunks, on a shared four-core Xeon whose
+times drift by a third or more. bench/load.stet measures them, and bench/main.stet has many other
+cases. Build them in the same way as the demo.
+
+| | Lists, 4 detectors | Lists, 16 | Ordered, 4 | Ordered, 16 |
+|-|-:|-:|-:|-:|
+| Keys, AVX-512, four cores | 0.5 | 0.8 | 0.9 | 0.9 |
+| Keys, AVX-512, one core | 1.1 | 1.5 | 1.5 | 1.5 |
+| Keys, AVX2, four cores | 0.9 | 1.4 | 1.6 | 1.7 |
+| Keys, AVX2, one core | 2.1 | 3.1 | 3.0 | 3.2 |
+| Batches, one core | 3.4 | 4.7 | 6.0 | 9.1 |
+
+With keys, a photon that's waiting to be taken usually needs 4 bytes, and otherwise 8.
 
 ## What's proved, and what's tested
 
@@ -96,11 +109,12 @@ The proofs are about the clock and the record of losses (timeline.stet and losse
   is earlier than it, for any delay from the shortest to the longest.
 
 Everything that feeds the clock or uses its answers is only tested: checking layouts, reading words,
-joining chunks, the vector code, taking off delays, and choosing and merging the ordered events. The
-tests make up layouts, streams, cuts and damage, and compare the results with a simulated counter's
-true times and with a plain decoder (tests/). test/large.stet does the same with the built vector
-code, and on ten million photons. Nothing has been tried on a real counter's recordings.
+joining chunks, the vector code, taking off delays, packing keys, and choosing, sorting and merging
+the ordered events. The tests make up layouts, streams, cuts and damage, and compare the results
+with a simulated counter's true times and with a plain decoder (tests/). test/large.stet does the
+same with the built vector code and its threads, and on ten million photons. Nothing has been tried
+on a real counter's recordings.
 
 That no input causes a panic is also only tested. The indexes, sums and preconditions that aren't
 proved are checked at run time, apart from the vector loops' arithmetic, whose range is checked
-once for a whole batch.
+once for a whole batch or run of keys.
