@@ -12,24 +12,28 @@ pub type LossLog {
   pub readonly latest_end: Int,  // This is the origin until there's a loss.
   observed_before_latest: Int = 0,
   waiting: List<Interval> = [],
-  taken: ProofOnly<List<Interval>> = proof_only([]),
+  pub readonly taken: ProofOnly<List<Interval>> = proof_only([]),
 }
   claim @origin <= @latest_end
   claim @observed_before_latest == clear_ticks(@taken + @waiting, @origin, @latest_end)
   claim every loss in @taken + @waiting { loss.end <= @latest_end }
   claim every tick in max(@origin, @latest_start)..@latest_end { covers(@taken + @waiting, tick) }
   claim is_in_order(@waiting)
+  claim is_in_order(@taken + @waiting)
   claim if @waiting.last() is some(last) { last.start <= @latest_start }
 
 pub fn LossLog.new(origin: Int) -> LossLog {
   claim result.origin == origin and result.reported().is_empty()
+  claim result.taken.is_empty() and result.latest_end == origin
 
   LossLog { origin, latest_end: origin }
 }
 
 pub fn LossLog.add(edit self, loss: Interval) {
   require @latest_start <= loss.start < loss.end, @latest_end <= loss.end
+  proved require every earlier in @taken { earlier.end < loss.start }
   claim @origin == old @origin and @latest_start == loss.start and @latest_end == loss.end
+  claim @taken == old @taken
 
   // The report gains exactly this loss's ticks.
   claim every tick: Int {
@@ -57,6 +61,7 @@ pub fn LossLog.take_before(edit self, limit: Int) -> List<Interval> {
     and @latest_end == old @latest_end
   claim every loss in result { loss.end < limit }
   claim every loss in @waiting { loss.end >= limit }
+  claim every loss in (old self).reported() { loss.end >= limit or @taken.has(loss) }
   claim is_in_order(result)
 
   held = @waiting.split_off(@waiting.partition_point(loss => loss.end < limit))

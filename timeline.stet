@@ -1,5 +1,6 @@
 // Follows the counter's clock through its rollovers and its losses.
 import ./losses { Interval, LossLog, clear_ticks, covers }
+import ./model { Gap, Progress, is_lost }
 import ./words { Period }
 
 // These two limits keep every timestamp, and the distance between any two, inside an Int.
@@ -22,10 +23,22 @@ pub type Timeline {
   pub readonly is_losing: Bool = false,  // Whether a loss marker has come since the last photon.
   pub readonly has_ended: Bool = false,
   pub readonly log: LossLog,
+  gaps: ProofOnly<List<Gap>> = proof_only([]),
 }
   claim @period_start + @period <= max_ticks and @last_photon < @period_start + @period
   claim @shortest_delay <= @longest_delay and @log.origin == -@shortest_delay
   claim @log.latest_start <= @last_photon - @longest_delay
+  claim @log.latest_end
+    <= (if @has_ended { @period_start + @period } else { @last_photon + 1 }) - @shortest_delay
+  claim not (@has_ended and @is_losing)
+
+  // The report covers the timestamps that the gaps could have had, and no others.
+  claim every tick: Int {
+    covers(@log.reported(), tick) == is_lost(@gaps, tick, @shortest_delay, @longest_delay)
+  }
+
+  // A loss that has been taken ends before any later one can start.
+  claim every loss in @log.taken { @has_ended or loss.end < @last_photon - @longest_delay }
 
   // The horizon never moves back, and a loss that has been reported stays so.
   claim every pub method {
@@ -43,9 +56,15 @@ pub type Timeline {
     @shortest_delay == old @shortest_delay and @longest_delay == old @longest_delay
   }
 
+  claim every pub method { @period == old @period }
+  claim every pub method except [end] { @has_ended == old @has_ended }
+  claim every pub method except [take_losses] { @log.taken == old @log.taken }
+
 pub fn Timeline.new(period: Period, shortest_delay: Delay, longest_delay: Delay) -> Timeline {
   require shortest_delay <= longest_delay
   claim result.period == period and result.now() == 0
+  claim result.shortest_delay == shortest_delay and result.longest_delay == longest_delay
+  claim result.progress() == Progress {} and not result.has_ended and result.log.taken.is_empty()
 
   Timeline { period, shortest_delay, longest_delay, log: LossLog(-shortest_delay) }
 }
@@ -76,6 +95,7 @@ pub inline fn Timeline.roll_over(edit self, count: u32) {
   require @can_roll_over(count)
   claim @period_start == old @period_start + count * @period
   claim @period == old @period and @last_photon == old @last_photon
+  claim @progress() == Progress { ..(old self).progress(), period_start: @period_start }
 
   @period_start += Int(count) * @period
 }
@@ -90,6 +110,7 @@ pub inline fn Timeline.stamp(edit self, clock: u32) -> ignorable Ticks {
   require clock < @period, @is_in_order(clock)
   claim result == @period_start + clock and result >= (old self).now()
   claim @last_photon == result and @period == old @period and @period_start == old @period_start
+  claim @progress() == (old self).progress().after_photon(result)
 
   // Whichever detector it came from, it isn't earlier than any event that has been released.
   claim every delay in @shortest_delay..@longest_delay + 1 {
@@ -100,13 +121,20 @@ pub inline fn Timeline.stamp(edit self, clock: u32) -> ignorable Ticks {
   claim if old @is_losing { @has_lost(old @last_photon, result) }
 
   time = @period_start + clock
-  if @is_losing { @close_loss(time) }
+  if @is_losing {
+    @log.add(@loss_until(time))
+    @gaps = proof_only(@gaps + [Gap { first: @last_photon, last: time }])
+    @is_losing = false
+  }
+
   @last_photon = time
   time
 }
 
 pub fn Timeline.mark_loss(edit self) {
+  require not @has_ended
   claim @is_losing
+  claim @progress() == Progress { ..(old self).progress(), is_losing: true }
 
   @is_losing = true
 }
@@ -114,18 +142,22 @@ pub fn Timeline.mark_loss(edit self) {
 // A loss that no photon follows may have gone on until the rollover that never came.
 pub fn Timeline.end(edit self) {
   claim @has_ended
+  claim @progress() == (old self).progress().at_end(@period)
   claim if old @is_losing { @has_lost(@last_photon, @period_start + @period - 1) }
 
-  if @is_losing { @close_loss(@period_start + @period - 1) }
+  if @is_losing {
+    last_tick = @period_start + @period - 1
+    @log.add(@loss_until(last_tick))
+    @gaps = proof_only(@gaps + [Gap { first: @last_photon, last: last_tick }])
+    @is_losing = false
+  }
+
   @has_ended = true
 }
 
 // Both ends are included, since a lost photon may have shared a tick with one that was kept.
-fn Timeline.close_loss(edit self, last_tick: Ticks) {
-  require last_tick >= @last_photon
-
-  @log.add(Interval { start: @last_photon - @longest_delay, end: last_tick + 1 - @shortest_delay })
-  @is_losing = false
+fn Timeline.loss_until(self, last_tick: Ticks) -> Interval {
+  Interval { start: @last_photon - @longest_delay, end: last_tick + 1 - @shortest_delay }
 }
 
 // Until the stream ends, a loss marker could still disown all the time since the last photon.
@@ -135,6 +167,12 @@ fn Timeline.window_end(self) -> Int {
 
 // Takes the losses that no later one can join.
 pub fn Timeline.take_losses(edit self) -> List<Interval> {
+  claim @log.taken == old @log.taken + result and @log.reported() == (old @log).reported()
+  claim @progress() == (old self).progress()
+  claim every loss in @log.reported() {
+    if @has_ended or loss.end < @last_photon - @longest_delay { @log.taken.has(loss) }
+  }
+
   @log.take_before(if @has_ended { Int.max_value() } else { @window_end() })
 }
 
@@ -153,5 +191,14 @@ pub fn Timeline.observation(self) -> Observation {
 pub spec fn Timeline.has_lost(self, first: Int, last: Int) -> Bool {
   every timestamp in first - @longest_delay..last - @shortest_delay + 1 {
     covers(@log.reported(), timestamp)
+  }
+}
+
+pub spec fn Timeline.progress(self) -> Progress {
+  Progress {
+    period_start: @period_start,
+    last_photon: @last_photon,
+    is_losing: @is_losing,
+    gaps: @gaps,
   }
 }
