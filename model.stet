@@ -1,5 +1,49 @@
 // What the package should do, a word at a time. Only claims use this, and none of it is compiled.
 // It shares no logic with the code that's proved against it, and should stay that way.
+import ./layout { Field, Layout, Marker }
+import ./words { Word }
+
+pub spec fn value_of(field: Field, word: u64) -> u32 {
+  if not (0 <= field.lowest_bit < 64 and 1 <= field.width <= 32) { return 0 }
+  u32((word >> field.lowest_bit) % (1 << field.width))
+}
+
+pub spec fn matches(marker: Marker, word: u64) -> Bool { (word & marker.mask) == marker.value }
+
+// A word is the first of the markers that it matches, or a photon if it matches none.
+pub spec fn meaning_of(layout: Layout, word: u64) -> Word {
+  opaque
+
+  match layout.markers.find_where(marker => matches(marker, word)) {
+    some(at) => meaning_as(layout.markers[at], word)
+    none => :photon(value_of(layout.detector, word), value_of(layout.clock, word))
+  }
+}
+
+pub spec fn meaning_as(marker: Marker, word: u64) -> Word {
+  match marker.meaning {
+    :rollover => :rollovers(1)
+    :rollovers(count) => :rollovers(value_of(count, word))
+    :loss => :loss
+    :ignored => :rollovers(0)
+  }
+}
+
+// The number that a word's bytes stand for.
+pub spec fn number_in(layout: Layout, bytes: [u8]) -> u64 {
+  opaque
+
+  number = match layout.byte_order {
+    :little_endian => little_endian(bytes)
+    :big_endian => big_endian(bytes)
+  }
+
+  if number < 1 << 64 { u64(number) } else { 0 }
+}
+
+pub spec fn period_of(layout: Layout) -> Int {
+  layout.period else (1 << max(layout.clock.width, 0))
+}
 
 // The counter may have dropped photons from its tick `first` to its tick `last`, both included.
 pub spec data Gap { first: Int, last: Int }

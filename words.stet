@@ -1,5 +1,9 @@
 // Checks a layout, and reads single words by it.
+
+part proofs/words
+
 import ./layout { ByteOrder, Field, Layout, Marker, SetupError }
+import ./model { matches, meaning_as, meaning_of, number_in, period_of, value_of }
 
 pub type WordSize = Int where 1 <= it <= 8
 pub type Period = Int where 1 <= it <= 1 << 32
@@ -40,9 +44,19 @@ pub type Format {
   pub readonly clock: Bits,
   pub readonly period: Period,
   pub readonly patterns: List<Pattern>,
+  pub readonly layout: ProofOnly<Layout>,
 }
+  claim @word_size == @layout.word_bytes and @byte_order == @layout.byte_order
+  claim @period == period_of(@layout) and @period <= @clock.mask + 1
+  claim @detector.stands_for(@layout.detector, @word_size) and @detector.mask <= 0xffff
+  claim @clock.stands_for(@layout.clock, @word_size)
+  claim (@detector.in_place() & @clock.in_place()) == 0
+  claim @patterns.size == @layout.markers.size
+  claim every at, pattern in @patterns { pattern.stands_for(@layout.markers[at], @word_size) }
 
 pub fn Format.new(layout: Layout) -> Format fails SetupError {
+  claim if succeeds { result.layout == layout }
+
   word_size = WordSize.of(layout.word_bytes) else fail :word_size
   detector = checked_bits(layout.detector, word_size, 0, 16) else fail :detector_field
   clock = checked_bits(layout.clock, word_size, 1, 32) else fail :clock_field
@@ -54,6 +68,9 @@ pub fn Format.new(layout: Layout) -> Format fails SetupError {
 
   var patterns = List<Pattern>()
   for at, marker in layout.markers {
+    invariant patterns.size == at
+    invariant every i, pattern in patterns { pattern.stands_for(layout.markers[i], word_size) }
+
     pattern = checked_pattern(marker, at, word_size)
 
     // Markers in the wrong order would silently turn rollovers or losses into something else.
@@ -61,11 +78,23 @@ pub fn Format.new(layout: Layout) -> Format fails SetupError {
     patterns.push(pattern)
   }
 
-  Format { word_size, byte_order: layout.byte_order, detector, clock, period, patterns }
+  Format {
+    word_size,
+    byte_order: layout.byte_order,
+    detector,
+    clock,
+    period,
+    patterns,
+    layout: proof_only(layout),
+  }
 }
 
 fn checked_bits(field: Field, word_size: WordSize, min_width: Int, max_width: Int) -> Bits? {
   require 0 <= min_width, max_width <= 32
+  claim (result is not none)
+    == (min_width <= field.width <= max_width
+      and 0 <= field.lowest_bit <= 8 * word_size - field.width)
+  claim if result is some(bits) { bits.stands_for(field, word_size) }
 
   if not (min_width <= field.width <= max_width) { return none }
   if not (0 <= field.lowest_bit <= 8 * word_size - field.width) { return none }
@@ -74,6 +103,8 @@ fn checked_bits(field: Field, word_size: WordSize, min_width: Int, max_width: In
 }
 
 fn checked_pattern(marker: Marker, at: Int, word_size: WordSize) -> Pattern fails SetupError {
+  claim if succeeds { result.stands_for(marker, word_size) }
+
   mask = marker.mask
   value = marker.value
   if mask.bit_width() > 8 * word_size or (value & ~mask) != 0 { fail :marker_pattern(at) }
@@ -92,8 +123,10 @@ fn checked_pattern(marker: Marker, at: Int, word_size: WordSize) -> Pattern fail
 // Returns the word that starts at `at`, as a number.
 pub inline fn Format.load(self, bytes: [u8], at: Size) -> u64 {
   require at + @word_size <= bytes.size
+  claim result == number_in(@layout, bytes[at..at + @word_size])
 
   eight = bytes.le64(at) else bytes[at..].load_le64_padded()
+  proof first_bytes_of(eight, bytes[at..at + @word_size])
   unused_bits = 64 - 8 * @word_size
   match @byte_order {
     :little_endian => eight & (u64.max_value() >> unused_bits)
@@ -102,8 +135,13 @@ pub inline fn Format.load(self, bytes: [u8], at: Size) -> u64 {
 }
 
 pub inline fn Format.read(self, word: u64) -> Word {
-  for pattern in @patterns {
+  claim result == meaning_of(@layout, word)
+
+  for at, pattern in @patterns {
+    invariant every earlier in 0..at { not matches(@layout.markers[earlier], word) }
+
     if (word & pattern.mask) == pattern.value {
+      proof reads_field(pattern.count, count_field(@layout.markers[at]), @word_size, word)
       return if pattern.is_loss {
         :loss
       } else {
@@ -112,5 +150,28 @@ pub inline fn Format.read(self, word: u64) -> Word {
     }
   }
 
+  proof reads_field(@detector, @layout.detector, @word_size, word)
+  proof reads_field(@clock, @layout.clock, @word_size, word)
   :photon(@detector.of(word), @clock.of(word))
+}
+
+pub spec fn Bits.stands_for(self, field: Field, word_size: Int) -> Bool {
+  0 <= field.width <= 32
+    and @mask == (1 << field.width) - 1
+    and @shift == (if field.width == 0 { 0 } else { field.lowest_bit })
+    and @shift + field.width <= 8 * word_size
+}
+
+pub spec fn Pattern.stands_for(self, marker: Marker, word_size: WordSize) -> Bool {
+  @mask == marker.mask
+    and @value == marker.value
+    and @mask < 1 << (8 * word_size)
+    and (@value & ~@mask) == 0
+    and @count.stands_for(count_field(marker), word_size)
+    and @extra == Int(marker.meaning is :rollover)
+    and @is_loss == (marker.meaning is :loss)
+}
+
+pub spec fn count_field(marker: Marker) -> Field {
+  if marker.meaning is :rollovers(field) { field } else { Field { lowest_bit: 0, width: 0 } }
 }
