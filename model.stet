@@ -3,6 +3,39 @@
 import ./layout { Field, Layout, Marker }
 import ./words { Word }
 
+// The layouts that README.md allows.
+pub spec fn is_valid(layout: Layout) -> Bool {
+  1 <= layout.word_bytes <= 8
+    and fits(layout.detector, layout.word_bytes, 0, 16)
+    and fits(layout.clock, layout.word_bytes, 1, 32)
+    and not overlap(layout.detector, layout.clock)
+    and 1 <= period_of(layout) <= 1 << layout.clock.width
+    and every at, marker in layout.markers {
+      is_valid_marker(marker, layout.word_bytes)
+        and every earlier in 0..at { not hides(layout.markers[earlier], marker) }
+    }
+}
+
+pub spec fn fits(field: Field, word_bytes: Int, min_width: Int, max_width: Int) -> Bool {
+  min_width <= field.width <= max_width and 0 <= field.lowest_bit <= 8 * word_bytes - field.width
+}
+
+pub spec fn overlap(a: Field, b: Field) -> Bool {
+  max(a.lowest_bit, b.lowest_bit) < min(a.lowest_bit + a.width, b.lowest_bit + b.width)
+}
+
+pub spec fn is_valid_marker(marker: Marker, word_bytes: Int) -> Bool {
+  marker.mask < 1 << (8 * max(word_bytes, 0))
+    and matches(marker, marker.value)
+    and if marker.meaning is :rollovers(count) { fits(count, word_bytes, 1, 32) } else { true }
+}
+
+pub spec fn hides(earlier: Marker, later: Marker) -> Bool {
+  opaque
+
+  every word: u64 { matches(earlier, word) or not matches(later, word) }
+}
+
 pub spec fn value_of(field: Field, word: u64) -> u32 {
   if not (0 <= field.lowest_bit < 64 and 1 <= field.width <= 32) { return 0 }
   u32((word >> field.lowest_bit) % (1 << field.width))

@@ -55,11 +55,13 @@ pub type Format {
   claim every at, pattern in @patterns { pattern.stands_for(@layout.markers[at], @word_size) }
 
 pub fn Format.new(layout: Layout) -> Format fails SetupError {
+  claim succeeds == model.is_valid(layout)
   claim if succeeds { result.layout == layout }
 
   word_size = WordSize.of(layout.word_bytes) else fail :word_size
   detector = checked_bits(layout.detector, word_size, 0, 16) else fail :detector_field
   clock = checked_bits(layout.clock, word_size, 1, 32) else fail :clock_field
+  proof overlap_by_masks(detector, layout.detector, clock, layout.clock, word_size)
   if (detector.in_place() & clock.in_place()) != 0 { fail :fields_overlap }
 
   readings = Int(clock.mask) + 1
@@ -70,8 +72,17 @@ pub fn Format.new(layout: Layout) -> Format fails SetupError {
   for at, marker in layout.markers {
     invariant patterns.size == at
     invariant every i, pattern in patterns { pattern.stands_for(layout.markers[i], word_size) }
+    invariant every i in 0..at {
+      model.is_valid_marker(layout.markers[i], word_size)
+        and every earlier in 0..i { not model.hides(layout.markers[earlier], layout.markers[i]) }
+    }
 
     pattern = checked_pattern(marker, at, word_size)
+    prove every i in 0..at {
+      patterns[i].hides(pattern) == model.hides(layout.markers[i], marker)
+    } by {
+      hides_by_masks(patterns[i], layout.markers[i], pattern, marker, word_size)
+    }
 
     // Markers in the wrong order would silently turn rollovers or losses into something else.
     if patterns.any(earlier => earlier.hides(pattern)) { fail :marker_hidden(at) }
@@ -91,9 +102,7 @@ pub fn Format.new(layout: Layout) -> Format fails SetupError {
 
 fn checked_bits(field: Field, word_size: WordSize, min_width: Int, max_width: Int) -> Bits? {
   require 0 <= min_width, max_width <= 32
-  claim (result is not none)
-    == (min_width <= field.width <= max_width
-      and 0 <= field.lowest_bit <= 8 * word_size - field.width)
+  claim (result is not none) == model.fits(field, word_size, min_width, max_width)
   claim if result is some(bits) { bits.stands_for(field, word_size) }
 
   if not (min_width <= field.width <= max_width) { return none }
@@ -103,6 +112,7 @@ fn checked_bits(field: Field, word_size: WordSize, min_width: Int, max_width: In
 }
 
 fn checked_pattern(marker: Marker, at: Int, word_size: WordSize) -> Pattern fails SetupError {
+  claim succeeds == model.is_valid_marker(marker, word_size)
   claim if succeeds { result.stands_for(marker, word_size) }
 
   mask = marker.mask

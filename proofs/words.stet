@@ -18,3 +18,27 @@ proof fn first_bytes_of(eight: u64, bytes: [u8]) {
     unfold big_endian(bytes) 9
   }
 }
+
+proof fn overlap_by_masks(a: Bits, a_field: Field, b: Bits, b_field: Field, word_size: WordSize) {
+  require a.stands_for(a_field, word_size), b.stands_for(b_field, word_size)
+  claim ((a.in_place() & b.in_place()) != 0) == model.overlap(a_field, b_field)
+}
+
+proof fn hides_by_masks(
+  a: Pattern,
+  earlier: Marker,
+  b: Pattern,
+  later: Marker,
+  word_size: WordSize,
+) {
+  require a.stands_for(earlier, word_size), b.stands_for(later, word_size)
+  claim a.hides(b) == model.hides(earlier, later)
+
+  unfold model.hides(earlier, later)
+  if a.hides(b) {
+    prove every word: u64 { matches(earlier, word) or not matches(later, word) }
+  } else {
+    prove matches(later, later.value) and matches(later, later.value | ~later.mask)
+    prove not (matches(earlier, later.value) and matches(earlier, later.value | ~later.mask))
+  }
+}
