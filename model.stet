@@ -1,6 +1,7 @@
 // What the package should do, a word at a time. Only claims use this, and none of it is compiled.
 // It shares no logic with the code that's proved against it, and should stay that way.
-import ./layout { Field, Layout, Marker }
+import ./decoder { Problem }
+import ./layout { Detector, Field, Layout, Marker }
 import ./words { Word }
 
 // The layouts that README.md allows.
@@ -93,6 +94,59 @@ pub spec data Progress {
 pub spec fn Progress.after_photon(self, ticks: Int) -> Progress {
   gaps = if @is_losing { @gaps + [Gap { first: @last_photon, last: ticks }] } else { @gaps }
   Progress { period_start: @period_start, last_photon: ticks, is_losing: false, gaps }
+}
+
+pub spec fn Progress.after(self, word: Word, period: Int) -> Progress {
+  match word {
+    :photon(_, clock) => @after_photon(@period_start + clock)
+    :rollovers(count) => Progress { ..self, period_start: @period_start + count * period }
+    :loss => Progress { ..self, is_losing: true }
+  }
+}
+
+pub spec fn Progress.after_all(self, words: [Word], period: Int) -> Progress {
+  last = words.last() else return self
+  @after_all(words[..words.size - 1], period).after(last, period)
+}
+
+// Returns what's wrong with the next word, if anything is.
+pub spec fn Progress.problem_with(
+  self,
+  word: Word,
+  period: Int,
+  detectors: [Detector],
+) -> Problem? {
+  match word {
+    :photon(number, _) if not is_listed(detectors, number) => :unknown_detector(number)
+    :photon(_, clock) if clock >= period => :clock_out_of_range
+    :photon(_, clock) if @period_start + clock < @last_photon => :clock_ran_backward
+    :rollovers(count) if @period_start + (count + 1) * period > 1 << 62 => :time_limit
+    else => none
+  }
+}
+
+pub spec fn is_listed(detectors: [Detector], number: Int) -> Bool {
+  any detector in detectors { detector.number == number }
+}
+
+// Whether nothing is wrong with any of the next words.
+pub spec fn Progress.accepts(self, words: [Word], period: Int, detectors: [Detector]) -> Bool {
+  last = words.last() else return true
+  earlier = words[..words.size - 1]
+  @accepts(earlier, period, detectors)
+    and @after_all(earlier, period).problem_with(last, period, detectors) is none
+}
+
+// The timestamps of one detector's photons among the next words.
+pub spec fn Progress.timestamps(self, words: [Word], period: Int, detector: Detector) -> [Int] {
+  last = words.last() else return []
+  earlier = words[..words.size - 1]
+  @timestamps(earlier, period, detector) + match last {
+    :photon(number, clock) if number == detector.number => [
+      @after_all(earlier, period).period_start + clock - detector.delay,
+    ]
+    else => []
+  }
 }
 
 // If no photon follows the marker, it runs to the end of the last period.
