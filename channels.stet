@@ -3,6 +3,7 @@ import ./batch { Batch, Sorted }
 import ./layout { Detector, SetupError }
 import ./losses { Interval }
 import ./merge { Event, Merger }
+import ./model { are_valid, is_listed, position_in }
 import ./rows { Count }
 import ./timeline { Delay, Ticks }
 import ./words { Bits, Period }
@@ -21,6 +22,9 @@ pub type Channel {
   released: Size = 0,  // This many of the times have already gone into the ordered list.
 }
 
+// The times that haven't been taken.
+pub spec fn Channel.held(self) -> [Int] { @times[min(@released, @times.size)..] }
+
 fn Channel.waiting_before(self, limit: Int) -> [Int] {
   waiting = @times[@released..]
   waiting[..waiting.partition_point(time => time < limit)]
@@ -35,36 +39,96 @@ pub type Channels {
   pub all: List<Channel>,  // These are in the order that the caller listed the detectors.
   numbers: List<u32>,
   position_by_number: List<u16?>,
+  pub readonly detectors: ProofOnly<List<Detector>>,
 
   // These are only kept to save allocations.
   sorted: Box<Sorted> = Box.of(Sorted()),
   ends: List<Count> = [],
   merger: Merger = Merger(),
 }
+  claim are_valid(@detectors, 0xffff) and @detectors.size <= 1 << 16
+  claim @numbers.size == @detectors.size
+  claim every at, number in @numbers { number == @detectors[at].number }
+  claim is_index(@position_by_number, @detectors)
+
+spec fn is_index(position_by_number: [u16?], detectors: [Detector]) -> Bool {
+  (every at, detector in detectors {
+    position_by_number.get(detector.number) is some(some(position)) and position == at
+  })
+    and every number, entry in position_by_number {
+      if entry is some(at) { at < detectors.size and detectors[at].number == number }
+    }
+}
+
+// Other modules add to the channels, so the type can't claim this.
+pub spec fn Channels.is_valid(self) -> Bool { belong_to(@all, @detectors) }
+
+pub spec fn belong_to(channels: [Channel], detectors: [Detector]) -> Bool {
+  channels.size == detectors.size and every at, channel in channels {
+    channel.number == detectors[at].number
+      and channel.delay == detectors[at].delay
+      and channel.released <= channel.times.size
+  }
+}
 
 pub fn Channels.new(detectors: [Detector], field: Bits) -> Channels fails SetupError {
+  require field.mask <= 0xffff
+  claim succeeds == are_valid(detectors, field.mask)
+  claim if succeeds { result.detectors == detectors and result.is_valid() }
+  claim if succeeds {
+    every channel in result.all { channel.held().is_empty() }
+  }
+
   if detectors.is_empty() { fail :no_detectors }
 
   var all = List<Channel>(), position_by_number = List<u16?>()
   for at, detector in detectors {
+    invariant at == 0 or are_valid(detectors[..at], field.mask)
+    invariant is_index(position_by_number, detectors[..at]) and belong_to(all, detectors[..at])
+    invariant every channel in all { channel.times.is_empty() }
+    invariant at <= 1 << 16
+
     number = detector.number
     if not (0 <= number <= field.mask) { fail :detector_number(at) }
     delay = Delay.of(detector.delay) else fail :delay(at)
 
     position_by_number.grow_to(number + 1, none)
     if position_by_number[number] is not none { fail :detector_repeated(at) }
+    proof pigeonhole_in_range(detectors[..at + 1], one => one.number, 0, 1 << 16)
     position_by_number[number] = u16(at)
     all.push(Channel { number: u32(number), delay })
   }
 
-  Channels { numbers: all.map(channel => channel.number), all, position_by_number }
+  Channels {
+    numbers: all.map(channel => channel.number),
+    all,
+    position_by_number,
+    detectors: proof_only(detectors),
+  }
 }
 
-pub fn Channels.shortest_delay(self) -> Delay { @delays().min() else panic("there's a detector") }
-pub fn Channels.longest_delay(self) -> Delay { @delays().max() else panic("there's a detector") }
+pub fn Channels.shortest_delay(self) -> Delay {
+  proved require @is_valid()
+  claim every detector in @detectors { result <= detector.delay }
+  claim any detector in @detectors { result == detector.delay }
+
+  @delays().min() else panic("there's a detector")
+}
+
+pub fn Channels.longest_delay(self) -> Delay {
+  proved require @is_valid()
+  claim every detector in @detectors { result >= detector.delay }
+  claim any detector in @detectors { result == detector.delay }
+
+  @delays().max() else panic("there's a detector")
+}
+
 fn Channels.delays(self) -> List<Delay> { @all.map(channel => channel.delay) }
 
 pub inline fn Channels.position_of(self, number: u32) -> u16? {
+  claim (result is not none) == is_listed(@detectors, number)
+  claim if result is some(at) { at == position_in(@detectors, number) }
+
   try @position_by_number.get(number)
 }
 

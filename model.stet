@@ -17,6 +17,15 @@ pub spec fn is_valid(layout: Layout) -> Bool {
     }
 }
 
+// The detectors that README.md allows.
+pub spec fn are_valid(detectors: [Detector], highest_number: Int) -> Bool {
+  detectors.size > 0 and every at, detector in detectors {
+    0 <= detector.number <= highest_number
+      and -(1 << 60) <= detector.delay <= 1 << 60
+      and every earlier in 0..at { detectors[earlier].number != detector.number }
+  }
+}
+
 pub spec fn fits(field: Field, word_bytes: Int, min_width: Int, max_width: Int) -> Bool {
   min_width <= field.width <= max_width and 0 <= field.lowest_bit <= 8 * word_bytes - field.width
 }
@@ -127,6 +136,17 @@ pub spec fn Progress.problem_with(
 
 pub spec fn is_listed(detectors: [Detector], number: Int) -> Bool {
   any detector in detectors { detector.number == number }
+}
+
+// Where a detector is in the list.
+pub spec fn position_in(detectors: [Detector], number: Int) -> Int {
+  opaque
+
+  claim 0 <= result <= detectors.size
+  claim result == detectors.size or detectors[result].number == number
+  claim every at in 0..result { detectors[at].number != number }
+
+  detectors.find_where(detector => detector.number == number) else detectors.size
 }
 
 // Whether nothing is wrong with any of the next words.
