@@ -1,9 +1,15 @@
 // Unpacks up to 1,024 words at a time with vector instructions. A photon stays in 32-bit lanes, as
 // a clock reading and a count of rollovers, until the last step widens it to a timestamp.
+
+part proofs/batch
+
 import masks
+import ./digest { Photon, are_sound, digest_of, one_more_word }
+import ./model { matches, meaning_of, number_at, number_in, words_in }
 import ./outline { Outline, Reading }
+import ./ranks { lanes_before, rank, rank_counts_ones }
 import ./rows { Column, Count, Row, compact, lanes, load, mask_of, max_items, row_of, store }
-import ./words { Bits, Format, Pattern, Period }
+import ./words { Bits, Format, Pattern, Period, Word }
 
 // Each word gets a code. A photon's is its detector number, and a marker's is made of these flags
 // and its count of rollovers.
@@ -36,16 +42,32 @@ pub type Batch {
   run_ends: List<Size> = [],
 }
 
+pub spec fn Batch.photons(self) -> [Photon] { digest_of(@outline.words).photons }
+
+// Whether the columns have the photons of the outline's words, and nothing else.
+pub spec fn Batch.is_valid(self) -> Bool {
+  @size == @photons().size
+    and have_photons(@numbers, @clocks, @wraps, @photons())
+    and every at in @size..@size + lanes { @numbers[at] == marker_flag }
+}
+
 pub fn Batch.new() -> Batch { Batch {} }
 
 // Finds the photons in some whole rows of words. Returns false if a marker counts too many
 // rollovers for a lane, or a clock reading is out of range or out of order.
 pub fn Batch.read(edit self, format: Format, bytes: [u8]) -> Bool {
   require bytes.size % (lanes * format.word_size) == 0
+  claim if result {
+    @outline.words == words_in(format.layout, bytes)
+      and @is_valid()
+      and @outline.is_sound(format.period)
+  }
 
   words: Count = bytes.size / format.word_size
+  prove bytes.size == words * format.word_size and words % lanes == 0 by { cases format.word_size }
   split_words(format, bytes, words, edit @low, edit @high)
-  @find_photons(format, words) and @clocks_are_sound(format.period)
+  @find_photons(format, words, proof_only(words_in(format.layout, bytes)))
+    and @clocks_are_sound(format.period)
 }
 
 simd fn split_words(
@@ -56,6 +78,13 @@ simd fn split_words(
   edit high: Column,
 ) {
   require bytes.size == words * format.word_size
+  claim every at in 0..words {
+    joined(low[at], high[at], format.word_size > 4) == number_at(format.layout, bytes, at)
+  }
+
+  prove every at in 0..words { loads_agree(format, bytes, at) } by {
+    loads_read_number(format, bytes, at)
+  }
 
   // A loop is only vectorized if its stride is a constant.
   match (format.word_size, format.byte_order) {
@@ -70,6 +99,10 @@ simd fn split_words(
       (high[at], low[at]) = (bytes.load_be32(8 * at), bytes.load_be32(8 * at + 4))
     }
     else => for at in 0..words {
+      invariant every i in 0..at {
+        joined(low[i], high[i], format.word_size > 4) == number_at(format.layout, bytes, i)
+      }
+
       word = format.load(bytes, at * format.word_size)
       (low[at], high[at]) = (u32.wrap(word), u32(word >> 32))
     }
@@ -81,6 +114,18 @@ simd fn split_words(
 data Words { low: Row, high: Row, is_wide: Bool }
 
 inline fn Words.field(self, bits: Bits) -> Row {
+  proved require @is_wide or bits.shift < 32
+  claim every lane in 0..lanes {
+    result[lane] == bits.of(joined(@low[lane], @high[lane], @is_wide))
+  }
+
+  prove every lane in 0..lanes {
+    field_of_halves(bits, @low[lane], @high[lane], @is_wide)
+      == bits.of(joined(@low[lane], @high[lane], @is_wide))
+  } by {
+    halves_give_field(bits, @low[lane], @high[lane], @is_wide)
+  }
+
   shift = bits.shift & 31
   if not @is_wide { return row_of(lane => (@low[lane] >> shift) & bits.mask) }
   if bits.shift >= 32 { return row_of(lane => (@high[lane] >> shift) & bits.mask) }
@@ -89,18 +134,47 @@ inline fn Words.field(self, bits: Bits) -> Row {
 
 // A lane is 0 if its word matches.
 inline fn Words.differences(self, pattern: Pattern) -> Row {
+  proved require @is_wide or (pattern.mask | pattern.value) <= u32.max_value()
+  claim every lane in 0..lanes {
+    (result[lane] == 0)
+      == ((joined(@low[lane], @high[lane], @is_wide) & pattern.mask) == pattern.value)
+  }
+
+  prove every lane in 0..lanes {
+    halves_match(pattern, @low[lane], @high[lane], @is_wide)
+      == ((joined(@low[lane], @high[lane], @is_wide) & pattern.mask) == pattern.value)
+  } by {
+    halves_give_match(pattern, @low[lane], @high[lane], @is_wide)
+  }
+
   low = row_of(lane => (@low[lane] & u32.wrap(pattern.mask)) ^ u32.wrap(pattern.value))
   if not @is_wide { return low }
   row_of(lane => low[lane] | ((@high[lane] & u32(pattern.mask >> 32)) ^ u32(pattern.value >> 32)))
 }
 
-simd fn Batch.find_photons(edit self, format: Format, count: Count) -> Bool {
+simd fn Batch.find_photons(
+  edit self,
+  format: Format,
+  count: Count,
+  words: ProofOnly<List<Word>>,
+) -> Bool {
+  proved require count % lanes == 0 and words.size == count
+  proved require every at, word in words {
+    word == meaning_of(format.layout, joined(@low[at], @high[at], format.word_size > 4))
+  }
+
+  claim if result {
+    @outline.words == words and @is_valid() and @outline.stands_for(digest_of(words))
+  }
+
   if format.word_size > 4 {
     @assign_codes(format, count, true)
-    @remove_markers(format.clock, count, true)
+    proof codes_agree(self, format, words)
+    @remove_markers(format.clock, count, true, words)
   } else {
     @assign_codes(format, count, false)
-    @remove_markers(format.clock, count, false)
+    proof codes_agree(self, format, words)
+    @remove_markers(format.clock, count, false, words)
   }
 }
 
@@ -109,70 +183,221 @@ inline fn Batch.words_at(self, at: Count, is_wide: Bool) -> Words {
 }
 
 inline fn Batch.assign_codes(edit self, format: Format, count: Count, is_wide: Bool) {
+  proved require count % lanes == 0 and is_wide == (format.word_size > 4)
+  claim @low == old @low and @high == old @high
+  claim every at in 0..count {
+    @codes[at] == code_from(format, 0, joined(@low[at], @high[at], is_wide))
+  }
+
   for at in 0..count by lanes {
+    invariant at % lanes == 0
+    invariant every i in 0..at {
+      @codes[i] == format.detector.of(joined(@low[i], @high[i], is_wide))
+    }
+
     store(@words_at(at, is_wide).field(format.detector), edit @codes, at)
   }
 
   // The patterns go in reverse, so that the first one that matches decides.
-  for pattern in reverse format.patterns {
+  for which, pattern in reverse format.patterns {
+    invariant every i in 0..count {
+      @codes[i] == code_from(format, which, joined(@low[i], @high[i], is_wide))
+    }
+
     flags = marker_flag | (if pattern.is_loss { loss_flag } else { 0 }) | pattern.extra
+    prove is_wide
+      or ((pattern.mask | pattern.value) <= u32.max_value() and pattern.count.shift < 32)
     for at in 0..count by lanes {
+      invariant at % lanes == 0
+      invariant every i in 0..at {
+        @codes[i] == code_from(format, which, joined(@low[i], @high[i], is_wide))
+      }
+
+      invariant every i in at..count {
+        @codes[i] == code_from(format, which + 1, joined(@low[i], @high[i], is_wide))
+      }
+
       words = @words_at(at, is_wide)
       differences = words.differences(pattern)
       counts = words.field(pattern.count)
       markers = row_of(lane => flags | min(counts[lane], too_many_flag))
       earlier = load(@codes, at)
       codes = row_of(lane => if differences[lane] == 0 { markers[lane] } else { earlier[lane] })
+      prove every lane in 0..lanes {
+        codes[lane] == code_from(format, which, joined(@low[at + lane], @high[at + lane], is_wide))
+      }
+
       store(codes, edit @codes, at)
     }
   }
 }
 
 // Returns false if a marker has too many rollovers.
-inline fn Batch.remove_markers(edit self, clock: Bits, count: Count, is_wide: Bool) -> Bool {
+inline fn Batch.remove_markers(
+  edit self,
+  clock: Bits,
+  count: Count,
+  is_wide: Bool,
+  words: ProofOnly<List<Word>>,
+) -> Bool {
+  spec seen = words.map(word => capped(word))
+  proved require count % lanes == 0 and words.size == count and (is_wide or clock.shift < 32)
+  proved require every at, word in words {
+    is_code_of(@codes[at], clock.of(joined(@low[at], @high[at], is_wide)), word)
+  }
+
+  claim @outline.words == seen and @is_valid() and @outline.stands_for(digest_of(seen))
+  claim if result { seen == words }
+
   var size: Count = 0, wraps = [u32(0); lanes], all_bits = [u32(0); lanes]
   for at in 0..count by lanes {
+    invariant at % lanes == 0
     invariant size <= at  // So the stores stay inside their columns.
+    invariant size == digest_of(seen[..at]).photons.size
+    invariant have_photons(@numbers, @clocks, @wraps, digest_of(seen[..at]).photons)
+    invariant wraps[lanes - 1] == digest_of(seen[..at]).wraps <= at * (too_many_flag - 1)
+    invariant every i in 0..at { has_flags_of(all_bits[i % lanes], @codes[i]) }
 
     codes = load(@codes, at)
+    spec earlier_bits = all_bits
     all_bits = row_of(lane => all_bits[lane] | codes[lane])
+    prove every i in 0..at + lanes { has_flags_of(all_bits[i % lanes], @codes[i]) } by {
+      flags_stay(earlier_bits[i % lanes], codes[i % lanes], @codes[i])
+    }
+
     wraps = rows.running_sums(row_of(lane => rollovers_of(codes[lane])), wraps)
     photons = mask_of(lane => codes[lane] < marker_flag)
+    clocks = @words_at(at, is_wide).field(clock)
+    prove every lane in 0..lanes { is_code_of(codes[lane], clocks[lane], words[at + lane]) }
+    prove every lane in 0..lanes {
+      wraps[lane] == digest_of(seen[..at + lane + 1]).wraps <= (at + lane + 1) * (too_many_flag - 1)
+    } by {
+      one_more_word(seen, at + lane)
+    }
+
     store(compact(codes, photons), edit @numbers, size)
-    store(compact(@words_at(at, is_wide).field(clock), photons), edit @clocks, size)
+    store(compact(clocks, photons), edit @clocks, size)
     store(compact(wraps, photons), edit @wraps, size)
+    prove every lane in 0..lanes {
+      match seen[at + lane] {
+        :photon(number, reading) => has_bit(photons, lane)
+          and @numbers[size + rank(photons, lane)] == number
+          and @clocks[size + rank(photons, lane)] == reading
+          and @wraps[size + rank(photons, lane)] == digest_of(seen[..at + lane + 1]).wraps
+        else => not has_bit(photons, lane)
+      }
+    }
+
+    proof row_is_stored(@numbers, @clocks, @wraps, seen, at, photons, lanes)
+    proof rank_counts_ones(photons, lanes)
     size += photons.count_ones()
   }
 
   store([marker_flag; lanes], edit @numbers, size)  // No detector claims the spare lanes.
   @size = size
   @run_ends.clear()
-  if mask_of(lane => (all_bits[lane] & loss_flag) != 0) != 0 { @find_losses(count) }
+  prove seen[..count] == seen
+  losses = mask_of(lane => (all_bits[lane] & loss_flag) != 0)
+  if losses != 0 {
+    find_losses(@codes, count, edit @run_ends, proof_only(seen))
+  } else {
+    prove every i, word in seen { word is not :loss } by { prove not has_bit(losses, i % lanes) }
+    proof same_losses(seen, 0, count)
+  }
+
   @run_ends.push(size)
-  @outline.set(@run_ends, wraps[lanes - 1], at => Reading { wraps: @wraps[at], clock: @clocks[at] })
-  mask_of(lane => (all_bits[lane] & too_many_flag) != 0) == 0
+  @outline.set(@run_ends, wraps[lanes - 1], proof_only(seen), at => Reading {
+    wraps: @wraps[at],
+    clock: @clocks[at],
+  })
+
+  too_many = mask_of(lane => (all_bits[lane] & too_many_flag) != 0)
+  prove every i, word in words { too_many != 0 or capped(word) == word } by {
+    prove too_many != 0 or not has_bit(too_many, i % lanes)
+  }
+
+  too_many == 0
 }
 
-inline fn Batch.find_losses(edit self, count: Count) {
+inline fn find_losses(
+  all_codes: Column,
+  count: Count,
+  edit run_ends: List<Size>,
+  words: ProofOnly<List<Word>>,
+) {
+  proved require count % lanes == 0 and words.size == count and run_ends.is_empty()
+  proved require every at, word in words {
+    (all_codes[at] < marker_flag) == (word is :photon(_, _))
+      and ((all_codes[at] & loss_flag) != 0) == (word is :loss)
+  }
+
+  claim run_ends == digest_of(words).losses
+
   var earlier_photons = 0
   for at in 0..count by lanes {
-    codes = load(@codes, at)
+    invariant at % lanes == 0
+    invariant earlier_photons == digest_of(words[..at]).photons.size
+    invariant run_ends == digest_of(words[..at]).losses
+
+    codes = load(all_codes, at)
     photons = u64(mask_of(lane => codes[lane] < marker_flag))
     var losses = u64(mask_of(lane => (codes[lane] & loss_flag) != 0))
-    while losses != 0 {
-      earlier_lanes = (losses - 1) & ~losses
-      @run_ends.push(earlier_photons + (photons & earlier_lanes).count_ones())
-      losses = masks.clear_first_set_bit(losses)
+    prove every lane in 0..lanes + 1 {
+      digest_of(words[..at + lane]).photons.size == earlier_photons + rank(photons, lane)
+    } by {
+      if lane > 0 { one_more_word(words, at + lane - 1) }
     }
 
+    spec var from = 0
+    while losses != 0 {
+      invariant 0 <= from <= lanes
+        and losses < 1 << lanes
+        and run_ends == digest_of(words[..at + from]).losses
+      invariant every lane in 0..lanes {
+        has_bit(losses, lane) == (lane >= from and words[at + lane] is :loss)
+      }
+
+      earlier_lanes = (losses - 1) & ~losses
+      spec lane = masks.first_set_bit(losses)
+      proof lanes_before(losses)
+      prove every i in at + from..at + lane { words[i] is not :loss } by {
+        prove not has_bit(losses, i - at)
+      }
+
+      proof same_losses(words, at + from, at + lane)
+      proof one_more_word(words, at + lane)
+      proof rank_counts_ones(photons, lane)
+      run_ends.push(earlier_photons + (photons & earlier_lanes).count_ones())
+      losses = masks.clear_first_set_bit(losses)
+      spec from = lane + 1
+    }
+
+    prove every i in at + from..at + lanes { words[i] is not :loss } by {
+      prove not has_bit(losses, i - at)
+    }
+
+    proof same_losses(words, at + from, at + lanes)
+    proof rank_counts_ones(photons, lanes)
     earlier_photons += photons.count_ones()
   }
+
+  prove words[..count] == words
 }
 
 simd fn Batch.clocks_are_sound(self, period: Period) -> Bool {
+  proved require @is_valid()
+  claim result == are_sound(@photons(), period)
+
   var highest: u32 = 0, backward: u32 = 0
-  for at in 0..@size { highest = max(highest, @clocks[at]) }
+  for at in 0..@size {
+    invariant (highest < period) == every i in 0..at { @clocks[i] < period }
+
+    highest = max(highest, @clocks[at])
+  }
+
   for at in 1..@size {
+    invariant (backward == 0) == every i in 1..at { @photons()[i - 1].can_precede(@photons()[i]) }
+
     backward |= u32((@wraps[at] == @wraps[at - 1]) & (@clocks[at] < @clocks[at - 1]))
   }
 

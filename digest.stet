@@ -38,6 +38,11 @@ pub spec fn digest_of(words: [Word]) -> Digest {
   digest_of(words[..words.size - 1]).after(last)
 }
 
+pub proof fn one_more_word(words: [Word], at: Int) {
+  require 0 <= at < words.size
+  claim digest_of(words[..at + 1]) == digest_of(words[..at]).after(words[at])
+}
+
 // The number of photons before a run. Each loss marker starts a new one.
 pub spec fn Digest.run_start(self, run: Int) -> Int {
   if run <= 0 { 0 } else if run <= @losses.size { @losses[run - 1] } else { @photons.size }

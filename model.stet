@@ -84,6 +84,23 @@ pub spec fn number_in(layout: Layout, bytes: [u8]) -> u64 {
   if number < 1 << 64 { u64(number) } else { 0 }
 }
 
+// The whole words in some bytes.
+pub spec fn words_in(layout: Layout, bytes: [u8]) -> [Word] {
+  opaque
+
+  require layout.word_bytes >= 1
+  claim result.size == bytes.size / layout.word_bytes
+  claim every at, word in result { word == meaning_of(layout, number_at(layout, bytes, at)) }
+
+  range_list(0, bytes.size / layout.word_bytes)
+    .map(at => meaning_of(layout, number_at(layout, bytes, at)))
+}
+
+pub spec fn number_at(layout: Layout, bytes: [u8], index: Int) -> u64 {
+  (start, end) = (index * layout.word_bytes, (index + 1) * layout.word_bytes)
+  if 0 <= start <= end <= bytes.size { number_in(layout, bytes[start..end]) } else { 0 }
+}
+
 pub spec fn period_of(layout: Layout) -> Int {
   layout.period else (1 << max(layout.clock.width, 0))
 }

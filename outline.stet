@@ -1,7 +1,8 @@
 // What the timeline has to know about many words that were decoded together. Only the photons at
 // the ends of a run can begin or end a loss, so the others are left out.
+import ./digest { Digest, Photon, are_sound, digest_of }
 import ./timeline { Timeline }
-import ./words { Period }
+import ./words { Period, Word }
 
 // When a photon came, counting rollovers from the first of the words.
 pub data Reading { wraps: u32, clock: u32 }
@@ -13,6 +14,7 @@ pub type Outline {
   // There's a loss marker between each of these and the next. One that has no photons is none.
   pub readonly runs: List<Run?> = [],
   pub readonly total_wraps: u32 = 0,
+  pub readonly words: ProofOnly<List<Word>> = proof_only([]),
 }
 
 pub fn Outline.new() -> Outline { Outline {} }
@@ -22,12 +24,36 @@ pub inline fn Outline.set(
   edit self,
   run_ends: [Size],
   total_wraps: u32,
+  words: ProofOnly<List<Word>>,
   reading_of: fn(Size) -> Reading,
 ) {
+  claim @words == words and @total_wraps == total_wraps and @runs.size == run_ends.size
+  claim every at, end in run_ends {
+    start = if at == 0 { 0 } else { run_ends[at - 1] }
+    @runs[at]
+      == if start < end {
+        Run { first: reading_of(start), last: reading_of(end - 1) }
+      } else {
+        none
+      }
+  }
+
   @total_wraps = total_wraps
+  @words = words
   @runs.clear()
   var start: Size = 0
-  for end in run_ends {
+  for at, end in run_ends {
+    invariant @runs.size == at and start == (if at == 0 { 0 } else { run_ends[at - 1] })
+    invariant every i in 0..at {
+      from = if i == 0 { 0 } else { run_ends[i - 1] }
+      @runs[i]
+        == if from < run_ends[i] {
+          Run { first: reading_of(from), last: reading_of(run_ends[i] - 1) }
+        } else {
+          none
+        }
+    }
+
     if start < end {
       @runs.push(Run { first: reading_of(start), last: reading_of(end - 1) })
     } else {
@@ -72,4 +98,25 @@ pub fn Outline.advance(self, edit timeline: Timeline) {
   }
 
   timeline.roll_over(@total_wraps - wraps)
+}
+
+pub spec fn Reading.stands_for(self, photon: Photon) -> Bool {
+  @wraps == photon.wraps and @clock == photon.clock
+}
+
+pub spec fn Outline.stands_for(self, digest: Digest) -> Bool {
+  @total_wraps == digest.wraps and @runs.size == digest.losses.size + 1 and every at, run in @runs {
+    (start, end) = (digest.run_start(at), digest.run_start(at + 1))
+    0 <= start <= end <= digest.photons.size and match run {
+      some(Run { first, last }) => start < end
+        and first.stands_for(digest.photons[start])
+        and last.stands_for(digest.photons[end - 1])
+      none => start == end
+    }
+  }
+}
+
+// Whether it's the outline of its words, and those are in order among themselves.
+pub spec fn Outline.is_sound(self, period: Int) -> Bool {
+  @stands_for(digest_of(@words)) and are_sound(digest_of(@words).photons, period)
 }

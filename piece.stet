@@ -73,7 +73,12 @@ pub simd fn Piece.read(edit self, packing: Packing, head: [u8], body: [u8]) -> B
   @end_segment(edit cursor)
   @size = cursor.size
   cursor.run_ends.push(@size)
-  @outline.set(cursor.run_ends, cursor.wraps, index => reading_of(packing, @segments, @keys, index))
+  @outline.set(
+    cursor.run_ends,
+    cursor.wraps,
+    proof_only([]),
+    index => reading_of(packing, @segments, @keys, index),
+  )
   true
 }
 
