@@ -1,5 +1,8 @@
 // What the package should do, a word at a time. Only claims use this, and none of it is compiled.
 // It shares no logic with the code that's proved against it, and should stay that way.
+
+part proofs/model
+
 import ./decoder { Problem }
 import ./layout { Detector, Field, Layout, Marker }
 import ./words { Word }

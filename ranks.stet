@@ -45,3 +45,19 @@ pub proof fn lanes_before(mask: u64) {
   claim ((mask -% 1) & ~mask) == (u64(1) << first) - 1
   claim (mask ^ (mask -% 1)) == (u64(2) << first) - 1
 }
+
+// The mask of the lanes in `start..end`.
+pub spec fn lanes_in(start: Int, end: Int) -> u64 {
+  if 0 <= start <= end <= 16 { u64((1 << end) - (1 << start)) } else { 0 }
+}
+
+pub proof fn ranks_in_range(start: Int, end: Int) {
+  require 0 <= start <= end <= 16
+  claim lanes_in(start, end).count_ones() == end - start
+  claim every lane in 0..16 { has_bit(lanes_in(start, end), lane) == (start <= lane < end) }
+  claim every lane in 0..end + 1 { rank(lanes_in(start, end), lane) == max(lane - start, 0) }
+
+  prove every lane in 0..16 { has_bit(lanes_in(start, end), lane) == (start <= lane < end) }
+  prove every lane in 0..end + 1 { rank(lanes_in(start, end), lane) == max(lane - start, 0) }
+  prove lanes_in(start, end).count_ones() == end - start by { cases start, end }
+}

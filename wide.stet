@@ -2,6 +2,7 @@
 // with AVX2.
 import masks
 import cpu/filters
+import ./ranks { is_compacted }
 
 pub const lanes = 16
 
@@ -25,11 +26,19 @@ pub inline fn first_lanes(count: Int) -> Mask {
 }
 
 pub inline fn load(items: [u32], at: Int) -> Row {
+  claim 0 <= at <= items.size - lanes
+    and every lane in 0..lanes { result[lane] == items[at + lane] }
+
   part = items[at..at + lanes]
   row_of(lane => part[lane])
 }
 
 pub inline fn store(row: Row, edit items: [u32], at: Int) {
+  claim 0 <= at <= items.size - lanes
+  claim every i, item in items {
+    item == if at <= i < at + lanes { row[i - at] } else { (old items)[i] }
+  }
+
   edit part = items[at..at + lanes]
   for lane in 0..lanes { part[lane] = row[lane] }
 }
@@ -39,11 +48,18 @@ pub inline fn look_up(table: Row, indexes: Row) -> Row { row_of(lane => table[in
 
 // Each lane gets the one before it, and the first gets the last of `previous`.
 pub inline fn shifted(previous: Row, row: Row) -> Row {
+  claim result[0] == previous[lanes - 1]
+    and every lane in 1..lanes { result[lane] == row[lane - 1] }
+
   row_of(lane => if lane == 0 { previous[lanes - 1] } else { row[(lane - 1) & 15] })
 }
 
 // Moves the lanes that the mask selects to the front of the row.
-pub inline fn compact(row: Row, mask: Mask) -> Row { filters.compress_u32(row, mask) }
+pub inline fn compact(row: Row, mask: Mask) -> Row {
+  claim is_compacted(result, row, mask)
+
+  filters.compress_u32(row, mask)
+}
 
 // Copies the wanted items among the first `count` of `from` into `to`, starting at `start`, and
 // returns where they end. Only whole rows are moved, so each list needs a spare row after its

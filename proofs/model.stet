@@ -1,0 +1,40 @@
+part of model
+
+pub proof fn words_of_part(layout: Layout, bytes: [u8], first: Int, end: Int) {
+  spec size = layout.word_bytes
+
+  require 1 <= size <= 8, 0 <= first <= end, end * size <= bytes.size
+
+  claim 0 <= first * size <= end * size and end <= bytes.size / size
+  claim words_in(layout, bytes[first * size..end * size]) == words_in(layout, bytes)[first..end]
+
+  prove 0 <= first * size <= end * size and end <= bytes.size / size by { cases size }
+  part = bytes[first * size..end * size]
+  prove part.size / size == end - first by { cases size }
+  prove every at in 0..end - first {
+    number_at(layout, part, at) == number_at(layout, bytes, first + at)
+  } by {
+    prove 0 <= at * size and (at + 1) * size <= part.size by { cases size }
+    prove part[at * size..(at + 1) * size] == bytes[(first + at) * size..(first + at + 1) * size]
+  }
+}
+
+// Bytes can be cut after any whole word.
+pub proof fn words_join(layout: Layout, a: [u8], b: [u8]) {
+  spec size = layout.word_bytes
+
+  require 1 <= size <= 8, a.size % size == 0
+
+  claim words_in(layout, a + b) == words_in(layout, a) + words_in(layout, b)
+
+  (in_a, in_b) = (a.size / size, b.size / size)
+  prove (a + b).size / size == in_a + in_b and in_a * size == a.size and in_b * size <= b.size by {
+    cases size
+  }
+
+  words_of_part(layout, a + b, 0, in_a)
+  words_of_part(layout, a + b, in_a, in_a + in_b)
+  words_of_part(layout, b, 0, in_b)
+  prove (a + b)[..in_a * size] == a
+  prove (a + b)[in_a * size..(in_a + in_b) * size] == b[..in_b * size]
+}
