@@ -3,6 +3,12 @@
 // An event is merged as a single number, its key. That has its time since some origin in the upper
 // bits, and its detector's position in the lower ones, which settles ties.
 
+part proofs/merge
+
+import ./proofs/cuts {
+  ascends, between_cuts, cut, cut_is_cut, merged, merging_sorts, one_step, only_cut,
+}
+
 pub data Event { time: Int, detector: Int }
 
 const position_bits = 16
@@ -11,12 +17,32 @@ const position_bits = 16
 pub const max_span = 1 << (63 - position_bits)
 
 // `keys` holds ascending runs, and `ends` says where each of them stops.
-pub type Merger { keys: List<Int> = [], ends: List<Size> = [], spare: List<Int> = [] }
+pub type Merger {
+  pub readonly keys: List<Int> = [],
+  ends: List<Size> = [],
+  spare: List<Int> = [],
+  pub readonly drained: ProofOnly<List<Int>> = proof_only([]),
+}
+  claim are_runs(@keys, @ends, @ends.size) and start_of(@ends, @ends.size) == @keys.size
 
-pub fn Merger.new() -> Merger { Merger {} }
+pub spec fn key_of(time: Int, origin: Int, position: Int) -> Int {
+  (time - origin) * (1 << position_bits) + position
+}
+
+pub spec fn position_of(key: Int) -> Int { key.floor_mod(1 << position_bits) }
+pub spec fn time_of(key: Int, origin: Int) -> Int { origin + key.floor_div(1 << position_bits) }
+
+pub fn Merger.new() -> Merger {
+  claim result.keys.is_empty()
+
+  Merger {}
+}
 
 // Adds one detector's times, which must be ascending.
 pub simd fn Merger.add_run(edit self, times: [Int], origin: Int, position: u16) {
+  proved require ascends(times)
+  claim @keys == old @keys + times.map(time => key_of(time, origin, position))
+
   if times.is_empty() { return }
 
   // This covers the times in between, so nothing below wraps.
@@ -27,23 +53,46 @@ pub simd fn Merger.add_run(edit self, times: [Int], origin: Int, position: u16) 
   start = @keys.size
   @keys.grow_by(times.size, 0)
   for at, edit key in @keys[start..] {
+    invariant @keys.size == start + times.size and @keys[..start] == old @keys
+    invariant every i in 0..at { @keys[start + i] == key_of(times[i], origin, position) }
+
+    proof key_fits(times[at], origin, position)
     key = ((times[at] -% origin) <<% position_bits) | Int(position)
   }
 
   @ends.push(@keys.size)
+  proof one_more_run(old @keys, @keys, old @ends, @ends, old @ends.size)
 }
 
 // Appends the events of the runs in order, and forgets them. `numbers` has each position's
 // detector.
 pub fn Merger.drain(edit self, origin: Int, numbers: [u32], edit events: List<Event>) {
+  proved require every key in @keys { position_of(key) < numbers.size }
+  claim @keys.is_empty() and events.size == old events.size + old @keys.size
+  claim events[..old events.size] == old events
+
+  // It keeps every key once, and puts them in order.
+  claim ascends(@drained) and is_permutation(@drained, old @keys)
+  claim every at, key in @drained {
+    is_event_of(events[old events.size + at], key, origin, numbers)
+  }
+
   while @ends.size > 1 {
+    invariant is_permutation(@keys, old @keys)
     decreases @ends.size
 
     @merge_pairs()
   }
 
+  prove if @ends.size == 1 { is_run(@keys, 0, @ends[0]) }
+  @drained = proof_only(@keys)
   events.reserve(@keys.size)
-  for key in @keys {
+  for at, key in @keys {
+    invariant events.size == old events.size + at and events[..old events.size] == old events
+    invariant every i in 0..at {
+      is_event_of(events[old events.size + i], @keys[i], origin, numbers)
+    }
+
     events.push(Event { time: origin + (key >> position_bits), detector: numbers[u16.wrap(key)] })
   }
 
@@ -51,18 +100,37 @@ pub fn Merger.drain(edit self, origin: Int, numbers: [u32], edit events: List<Ev
   @ends.clear()
 }
 
+pub spec fn is_event_of(event: Event, key: Int, origin: Int, numbers: [u32]) -> Bool {
+  event.time == time_of(key, origin)
+    and position_of(key) < numbers.size
+    and event.detector == numbers[position_of(key)]
+}
+
 fn Merger.merge_pairs(edit self) {
   claim @ends.size == (old @ends.size + 1) / 2
+  claim is_permutation(@keys, old @keys)
 
   @spare.grow_to(@keys.size, 0)
   @spare.truncate(@keys.size)
   var start: Size = 0
   pairs = (@ends.size + 1) / 2
   for pair in 0..pairs {
+    invariant @spare.size == @keys.size and @ends.size == old @ends.size
+    invariant every at in pair..@ends.size { @ends[at] == (old @ends)[at] }
+    invariant start == start_of(old @ends, min(2 * pair, @ends.size)) == start_of(@ends, pair)
+    invariant start <= @keys.size and are_runs(@spare, @ends, pair)
+    invariant every x: Int { @spare[..start].count_of(x) == @keys[..start].count_of(x) }
+
     middle = @ends[2 * pair]
     end = @ends.get(2 * pair + 1) else middle  // The last run may have no partner.
+    prove is_run(@keys, start, middle) and (end == middle or is_run(@keys, middle, end))
+    spec (spare, ends) = (@spare, @ends)
     merge_two(@keys[start..middle], @keys[middle..end], edit @spare[start..end])
+    proof merging_sorts(@keys[start..middle], @keys[middle..end])
     @ends[pair] = end
+    proof one_more_run(spare, @spare, ends, @ends, pair)
+    prove @spare[..end] == spare[..start] + @spare[start..end]
+    prove @keys[..end] == @keys[..start] + @keys[start..middle] + @keys[middle..end]
     start = end
   }
 
@@ -79,6 +147,16 @@ inline fn Merge.safe_steps(self) -> Int { min(@a_last - @a_first, @b_last - @b_f
 // Moves the least key and the greatest. Which run has them is a coin toss, so the choice is made by
 // arithmetic and not by a branch.
 inline fn Merge.step(edit self, a: [Int], b: [Int], edit to: [Int]) {
+  proved require ascends(a) and ascends(b) and to.size == a.size + b.size
+  proved require @is_valid(a, b) and @has_room(a, b, 1)
+  claim @is_valid(a, b) and @start() == (old self).start() + 1 and @end() == (old self).end() - 1
+  claim 0 <= @a_first - old @a_first <= 1 and 0 <= old @a_last - @a_last <= 1
+  claim every at, key in to {
+    key == if at == @start() - 1 or at == @end() { merged(a, b)[at] } else { (old to)[at] }
+  }
+
+  proof one_step(a, b, @start())
+  proof one_step_back(a, b, @a_last, @b_last)
   to[@a_first + @b_first] = min(a[@a_first], b[@b_first])
   b_leads = Int(b[@b_first] < a[@a_first])
   @a_first += 1 - b_leads
@@ -91,11 +169,52 @@ inline fn Merge.step(edit self, a: [Int], b: [Int], edit to: [Int]) {
 }
 
 fn Merge.finish(edit self, a: [Int], b: [Int], edit to: [Int]) {
-  while @safe_steps() > 0 {
-    for _ in 0..@safe_steps() { @step(a, b, edit to) }
+  spec start = (old self).start()
+  spec end = (old self).end()
+  proved require ascends(a) and ascends(b) and to.size == a.size + b.size and @is_valid(a, b)
+  claim every at, key in to {
+    key == if start <= at < end { merged(a, b)[at] } else { (old to)[at] }
   }
 
+  while @safe_steps() > 0 {
+    invariant @is_valid(a, b) and start <= @start() and @end() <= end
+    invariant every at, key in to {
+      key
+        == if start <= at < @start() or @end() <= at < end {
+          merged(a, b)[at]
+        } else {
+          (old to)[at]
+        }
+    }
+
+    decreases @end() - @start()
+
+    steps = @safe_steps()
+    spec size = @end() - @start()
+    for done in 0..steps {
+      invariant @is_valid(a, b) and start <= @start() and @end() <= end
+      invariant @has_room(a, b, steps - done) and @end() - @start() == size - 2 * done
+      invariant every at, key in to {
+        key
+          == if start <= at < @start() or @end() <= at < end {
+            merged(a, b)[at]
+          } else {
+            (old to)[at]
+          }
+      }
+
+      @step(a, b, edit to)
+    }
+  }
+
+  proof between_cuts(a, b, @start(), @end())
   rest = if @a_first <= @a_last { a[@a_first..@a_last + 1] } else { b[@b_first..@b_last + 1] }
+  prove every at in @start()..@end() { merged(a, b)[at] == rest[at - @start()] } by {
+    between_cuts(a, b, @start(), at)
+    between_cuts(a, b, at + 1, @end())
+    one_step(a, b, at)
+  }
+
   to[@a_first + @b_first..@a_last + @b_last + 2].copy_from(rest)
 }
 
@@ -103,15 +222,30 @@ fn Merge.finish(edit self, a: [Int], b: [Int], edit to: [Int]) {
 // both halves.
 fn merge_two(a: [Int], b: [Int], edit to: [Int]) {
   require to.size == a.size + b.size, not a.is_empty()
+  proved require ascends(a) and ascends(b)
+  claim to == merged(a, b)
 
   a_middle = a.size / 2
   b_middle = b.partition_point(key => key < a[a_middle])
+  proof only_cut(a, b, a_middle, b_middle)
   var lower = Merge { a_first: 0, a_last: a_middle - 1, b_first: 0, b_last: b_middle - 1 }
   var upper = Merge { a_first: a_middle, a_last: a.size - 1, b_first: b_middle, b_last: b.size - 1 }
   loop {
+    invariant lower.is_valid(a, b) and upper.is_valid(a, b) and lower.end() <= upper.start()
+    invariant every at, key in to { lower.has(at) or upper.has(at) or key == merged(a, b)[at] }
+    decreases lower.end() - lower.start()
+
+    proof between_cuts(a, b, lower.start(), lower.end())
+    proof between_cuts(a, b, upper.start(), upper.end())
     steps = min(lower.safe_steps(), upper.safe_steps())
     if steps == 0 { break }
-    for _ in 0..steps {
+    spec size = lower.end() - lower.start()
+    for done in 0..steps {
+      invariant lower.is_valid(a, b) and upper.is_valid(a, b) and lower.end() <= upper.start()
+      invariant lower.has_room(a, b, steps - done) and upper.has_room(a, b, steps - done)
+      invariant lower.end() - lower.start() == size - 2 * done
+      invariant every at, key in to { lower.has(at) or upper.has(at) or key == merged(a, b)[at] }
+
       lower.step(a, b, edit to)
       upper.step(a, b, edit to)
     }

@@ -1,0 +1,65 @@
+part of merge
+
+spec fn start_of(ends: [Size], run: Int) -> Int { ends.get(run - 1) else 0 }
+
+spec fn is_run(keys: [Int], start: Int, end: Int) -> Bool {
+  0 <= start < end <= keys.size and ascends(keys[start..end])
+}
+
+// Whether the first `count` of `ends` cut the keys into runs.
+spec fn are_runs(keys: [Int], ends: [Size], count: Int) -> Bool {
+  count <= ends.size and every at in 0..count {
+    ends[at] <= start_of(ends, count) and is_run(keys, start_of(ends, at), ends[at])
+  }
+}
+
+proof fn one_more_run(old_keys: [Int], keys: [Int], old_ends: [Size], ends: [Size], count: Int) {
+  spec start = start_of(old_ends, count)
+
+  require 0 <= count < ends.size,
+    are_runs(old_keys, old_ends, count),
+    ends[..count] == old_ends[..count]
+  require is_run(keys, start, ends[count]),
+    start <= old_keys.size,
+    keys[..start] == old_keys[..start]
+
+  claim are_runs(keys, ends, count + 1)
+
+  prove every at in 0..count { is_run(keys, start_of(ends, at), ends[at]) } by {
+    prove is_run(old_keys, start_of(old_ends, at), old_ends[at])
+    prove keys[start_of(ends, at)..ends[at]] == old_keys[start_of(ends, at)..ends[at]]
+  }
+}
+
+proof fn key_fits(time: Int, origin: Int, position: u16) {
+  require 0 <= time - origin < max_span
+  claim (((time -% origin) <<% position_bits) | Int(position)) == key_of(time, origin, position)
+}
+
+spec fn Merge.start(self) -> Int { @a_first + @b_first }
+spec fn Merge.end(self) -> Int { @a_last + @b_last + 2 }
+spec fn Merge.has(self, at: Int) -> Bool { @start() <= at < @end() }
+
+// Whether both of its ends are cuts.
+spec fn Merge.is_valid(self, a: [Int], b: [Int]) -> Bool {
+  0 <= @start() <= @end() <= a.size + b.size
+    and @a_first == cut(a, b, @start())
+    and @a_last + 1 == cut(a, b, @end())
+}
+
+spec fn Merge.has_room(self, a: [Int], b: [Int], steps: Int) -> Bool {
+  @a_first + steps <= a.size
+    and @b_first + steps <= b.size
+    and @a_last + 1 >= steps
+    and @b_last + 1 >= steps
+    and @end() - @start() >= 2 * steps
+}
+
+proof fn one_step_back(a: [Int], b: [Int], i: Int, j: Int) {
+  require ascends(a), ascends(b), 0 <= i < a.size, 0 <= j < b.size, cut(a, b, i + j + 2) == i + 1
+  claim cut(a, b, i + j + 1) == i + 1 - Int(b[j] < a[i])
+  claim merged(a, b)[i + j + 1] == max(a[i], b[j])
+
+  cut_is_cut(a, b, i + j + 1)
+  one_step(a, b, i + j + 1)
+}
