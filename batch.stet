@@ -4,7 +4,7 @@
 part proofs/batch
 
 import masks
-import ./digest { Photon, are_sound, digest_of, one_more_word }
+import ./digest { Photon, are_sound, digest_of, from_detector, one_more_word }
 import ./model { matches, meaning_of, number_at, number_in, words_in }
 import ./outline { Outline, Reading }
 import ./ranks { lanes_before, rank, rank_counts_ones }
@@ -405,27 +405,62 @@ simd fn Batch.clocks_are_sound(self, period: Period) -> Bool {
 }
 
 // A batch's photons, with each detector's after those of the one before.
-pub type Sorted { pub readonly size: Count = 0, clocks: Column = blank, wraps: Column = blank }
+pub type Sorted {
+  pub readonly size: Count = 0,
+  clocks: Column = blank,
+  wraps: Column = blank,
+  pub readonly photons: ProofOnly<List<Photon>> = proof_only([]),
+}
+  claim @photons.size == @size
+  claim every at, photon in @photons { photon.clock == @clocks[at] and photon.wraps == @wraps[at] }
 
 pub fn Sorted.new() -> Sorted { Sorted {} }
-pub fn Sorted.clear(edit self) { @size = 0 }
+
+pub fn Sorted.clear(edit self) {
+  claim @photons.is_empty()
+
+  @size = 0
+  @photons = proof_only([])
+}
 
 // Appends one detector's photons. No detector may be added twice.
 pub simd fn Sorted.add_detector(edit self, batch: Batch, number: u32) {
+  spec photons = batch.photons()
+  proved require batch.is_valid() and number < marker_flag
+  proved require @size + from_detector(photons, number).size <= max_items
+  claim @photons == old @photons + from_detector(photons, number)
+
   var size = @size
   for at in 0..batch.size by lanes {
+    spec so_far = @photons + from_detector(photons[..min(at, photons.size)], number)
+
+    invariant at % lanes == 0 and size == so_far.size and have_readings(@clocks, @wraps, so_far)
+
     numbers = load(batch.numbers, at)
     mask = mask_of(lane => numbers[lane] == number)
     store(compact(load(batch.clocks, at), mask), edit @clocks, size)
     store(compact(load(batch.wraps, at), mask), edit @wraps, size)
+    prove every lane in 0..lanes {
+      has_bit(mask, lane) == (at + lane < photons.size and photons[at + lane].number == number)
+    }
+
+    prove every lane in 0..lanes {
+      if has_bit(mask, lane) {
+        photons[at + lane].clock == @clocks[size + rank(mask, lane)]
+          and photons[at + lane].wraps == @wraps[size + rank(mask, lane)]
+      }
+    }
+
+    proof row_is_chosen(@clocks, @wraps, @photons, photons, number, at, mask, lanes)
+    proof rank_counts_ones(mask, lanes)
     size += mask.count_ones()
   }
 
   @size = size
+  @photons = proof_only(@photons + from_detector(photons, number))
 }
 
 // Appends the timestamps of the photons in `start..end`, given that of the batch's first period.
-// The caller has checked that they're within the limit on times, so nothing here wraps.
 pub simd fn Sorted.widen(
   self,
   start: Count,
@@ -436,12 +471,26 @@ pub simd fn Sorted.widen(
 ) {
   require start <= end
 
+  // So nothing here wraps.
+  proved require end <= @size and origin.abs() <= 5 << 60
+  proved require every photon in @photons[start..end] {
+    photon.ticks(period) < 1 << 62 and origin + photon.ticks(period) < 5 << 60
+  }
+
+  claim times == old times + @photons[start..end].map(photon => origin + photon.ticks(period))
+
   // A vector multiplies 32-bit numbers, and the period may be 2^32.
   last_tick = u32(period - 1)
   first = times.size
   times.grow_by(end - start, 0)
   for at, edit time in times[first..] {
+    invariant times.size == first + end - start and times[..first] == old times
+    invariant every i in 0..at {
+      times[first + i] == origin + @photons[start + i].ticks(period)
+    }
+
     wraps = u64(@wraps[start + at])
+    prove @photons[start..end][at] == @photons[start + at]
     time = origin +% Int.wrap(wraps * u64(last_tick) + wraps + u64(@clocks[start + at]))
   }
 }

@@ -1,5 +1,9 @@
 // Holds each detector's timestamps until the caller takes them.
+
+part proofs/channels
+
 import ./batch { Batch, Sorted }
+import ./digest { Photon, are_listed, from_detector, times_in }
 import ./layout { Detector, SetupError }
 import ./losses { Interval }
 import ./merge { Event, Merger }
@@ -135,20 +139,52 @@ pub inline fn Channels.position_of(self, number: u32) -> u16? {
 // Files a batch's photons under their detectors. Returns false, and files none, if one has no
 // detector.
 pub fn Channels.add_batch(edit self, batch: Batch, period_start: Ticks, period: Period) -> Bool {
+  spec photons = batch.photons()
+  proved require @is_valid() and batch.is_valid()
+  proved require every photon in photons {
+    period_start + photon.ticks(period) < timeline.max_ticks
+  }
+
+  claim result == are_listed(photons, @detectors) and (result or @all == old @all)
+  claim @is_valid() and @detectors == old @detectors
+  claim if result {
+    every at, channel in @all {
+      channel.held()
+        == (old @all)[at].held() + times_in(photons, period_start, period, @detectors[at])
+    }
+  }
+
   if @all.size > max_compacted { return @add_each(batch, period_start, period) }
 
   @sorted.clear()
   @ends.clear()
-  for channel in @all {
+  for at, channel in @all {
+    invariant @ends.size == at and @sorted.photons == by_detector(photons, @detectors[..at])
+    invariant every i, end in @ends { end == by_detector(photons, @detectors[..i + 1]).size }
+
+    proof counts_listed(photons, @detectors[..at + 1])
+    prove @detectors[..at + 1][..at] == @detectors[..at]
     @sorted.add_detector(batch, channel.number)
     @ends.push(@sorted.size)
   }
 
+  proof counts_listed(photons, @detectors)
+  prove @detectors[..@all.size] == @detectors
   if @sorted.size < batch.size { return false }
 
   var start: Count = 0
   for at, edit channel in @all {
+    invariant start == by_detector(photons, @detectors[..at]).size and @is_valid()
+    invariant every i in at..@all.size { @all[i] == (old @all)[i] }
+    invariant every i in 0..at {
+      @all[i].held()
+        == (old @all)[i].held() + times_in(photons, period_start, period, @detectors[i])
+    }
+
+    proof finds_detector(photons, @detectors, at)
     @sorted.widen(start, @ends[at], period_start - channel.delay, period, edit channel.times)
+    prove channel.times
+      == (old @all)[at].times + times_in(photons, period_start, period, @detectors[at])
     start = @ends[at]
   }
 
@@ -156,9 +192,31 @@ pub fn Channels.add_batch(edit self, batch: Batch, period_start: Ticks, period: 
 }
 
 fn Channels.add_each(edit self, batch: Batch, period_start: Ticks, period: Period) -> Bool {
+  spec photons = batch.photons()
+  proved require @is_valid() and batch.is_valid()
+  proved require every photon in photons {
+    period_start + photon.ticks(period) < timeline.max_ticks
+  }
+
+  claim result == are_listed(photons, @detectors) and (result or @all == old @all)
+  claim @is_valid() and @detectors == old @detectors
+  claim if result {
+    every at, channel in @all {
+      channel.held()
+        == (old @all)[at].held() + times_in(photons, period_start, period, @detectors[at])
+    }
+  }
+
   numbers = batch.numbers[..batch.size]
+  prove every at, photon in photons { photon.number == numbers[at] }
   if numbers.any(number => @position_of(number) is none) { return false }
   for at, number in numbers {
+    invariant @is_valid() and every i, channel in @all {
+      channel.held()
+        == (old @all)[i].held() + times_in(photons[..at], period_start, period, @detectors[i])
+    }
+
+    prove photons[..at + 1] == photons[..at] + [photons[at]]
     edit channel = @all[@position_of(number) else panic("it was just found")]
     channel.times.push(
       period_start + Int(batch.wraps[at]) * period + batch.clocks[at] - channel.delay
@@ -170,8 +228,20 @@ fn Channels.add_each(edit self, batch: Batch, period_start: Ticks, period: Perio
 
 // With `reserves`, it makes room for the next lists, which are likely to be about as long.
 pub fn Channels.take_lists(edit self, reserves: Bool = true) -> List<List<Int>> {
+  proved require @is_valid()
+  claim @is_valid() and @detectors == old @detectors and result.size == @all.size
+  claim every at, channel in @all {
+    result[at] == (old @all)[at].held() and channel.held().is_empty()
+  }
+
   var lists = List<List<Int>>()
-  for edit channel in @all {
+  for at, edit channel in @all {
+    invariant @is_valid() and lists.size == at
+    invariant every i in at..@all.size { @all[i] == (old @all)[i] }
+    invariant every i in 0..at {
+      lists[i] == (old @all)[i].held() and @all[i].held().is_empty()
+    }
+
     channel.drop_released()
     size = channel.times.size
     lists.push(channel.times.take())

@@ -169,3 +169,25 @@ pub proof fn ticks_ascend(photons: [Photon], period: Int, i: Int, j: Int) {
     }
   }
 }
+
+pub spec fn from_detector(photons: [Photon], number: Int) -> [Photon] {
+  photons.filter(photon => photon.number == number)
+}
+
+// One detector's timestamps, if the words start in the period that starts at `origin`.
+pub spec fn times_in(photons: [Photon], origin: Int, period: Int, detector: Detector) -> [Int] {
+  from_detector(photons, detector.number)
+    .map(photon => origin + photon.ticks(period) - detector.delay)
+}
+
+pub proof fn times_are_the_models(start: Progress, words: [Word], period: Int, detector: Detector) {
+  claim start.timestamps(words, period, detector)
+    == times_in(digest_of(words).photons, start.period_start, period, detector)
+  decreases words.size
+
+  if words.size > 0 {
+    times_are_the_models(start, words[..words.size - 1], period, detector)
+    clock_after(start, words[..words.size - 1], period)
+    cases words[words.size - 1]
+  }
+}

@@ -193,3 +193,52 @@ proof fn same_losses(all: [Word], start: Int, end: Int) {
     one_more_word(all, end - 1)
   }
 }
+
+spec fn have_readings(clocks: Column, wraps: Column, photons: [Photon]) -> Bool {
+  photons.size <= max_items
+    and every at, photon in photons { photon.clock == clocks[at] and photon.wraps == wraps[at] }
+}
+
+proof fn row_is_chosen(
+  clocks: Column,
+  wraps: Column,
+  earlier: [Photon],
+  photons: [Photon],
+  number: Int,
+  at: Int,
+  mask: u64,
+  count: Int,
+) {
+  spec before = earlier + from_detector(photons[..at], number)
+  spec after = earlier + from_detector(photons[..min(at + count, photons.size)], number)
+
+  require 0 <= at <= photons.size, 0 <= count <= lanes, have_readings(clocks, wraps, before)
+  require earlier.size + from_detector(photons, number).size <= max_items
+  require every lane in 0..count {
+    has_bit(mask, lane) == (at + lane < photons.size and photons[at + lane].number == number)
+  }
+
+  require every lane in 0..count {
+    if has_bit(mask, lane) {
+      photons[at + lane].clock == clocks[before.size + rank(mask, lane)]
+        and photons[at + lane].wraps == wraps[before.size + rank(mask, lane)]
+    }
+  }
+
+  claim after.size == before.size + rank(mask, count) and have_readings(clocks, wraps, after)
+
+  decreases count
+
+  if count > 0 {
+    row_is_chosen(clocks, wraps, earlier, photons, number, at, mask, count - 1)
+    if at + count <= photons.size {
+      prove photons[..at + count] == photons[..at + count - 1] + [photons[at + count - 1]]
+      prove photons == photons[..at + count] + photons[at + count..]
+      prove after.size <= max_items
+      prove after
+        == earlier
+          + from_detector(photons[..at + count - 1], number)
+          + (if has_bit(mask, count - 1) { [photons[at + count - 1]] } else { [] })
+    }
+  }
+}
