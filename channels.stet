@@ -7,7 +7,10 @@ import ./digest { Photon, are_listed, from_detector, times_in }
 import ./layout { Detector, SetupError }
 import ./losses { Interval }
 import ./merge { Event, Merger }
-import ./model { are_valid, is_listed, position_in }
+import ./model {
+  are_valid, can_precede, is_listed, is_ordered, ordered_join, position_in, times_of, times_of_join,
+}
+import ./proofs/cuts { ascends, only_one_order }
 import ./rows { Count }
 import ./timeline { Delay, Ticks }
 import ./words { Bits, Period }
@@ -30,6 +33,10 @@ pub type Channel {
 pub spec fn Channel.held(self) -> [Int] { @times[min(@released, @times.size)..] }
 
 fn Channel.waiting_before(self, limit: Int) -> [Int] {
+  proved require @released <= @times.size and ascends(@held())
+  claim result.is_prefix_of(@held())
+  claim every at, time in @held() { (time < limit) == (at < result.size) }
+
   waiting = @times[@released..]
   waiting[..waiting.partition_point(time => time < limit)]
 }
@@ -53,7 +60,7 @@ pub type Channels {
   claim are_valid(@detectors, 0xffff) and @detectors.size <= 1 << 16
   claim @numbers.size == @detectors.size
   claim every at, number in @numbers { number == @detectors[at].number }
-  claim is_index(@position_by_number, @detectors)
+  claim is_index(@position_by_number, @detectors) and @merger.keys.is_empty()
 
 spec fn is_index(position_by_number: [u16?], detectors: [Detector]) -> Bool {
   (every at, detector in detectors {
@@ -66,6 +73,10 @@ spec fn is_index(position_by_number: [u16?], detectors: [Detector]) -> Bool {
 
 // Other modules add to the channels, so the type can't claim this.
 pub spec fn Channels.is_valid(self) -> Bool { belong_to(@all, @detectors) }
+
+pub spec fn Channels.ascend(self) -> Bool {
+  every channel in @all { ascends(channel.held()) }
+}
 
 pub spec fn belong_to(channels: [Channel], detectors: [Detector]) -> Bool {
   channels.size == detectors.size and every at, channel in channels {
@@ -252,67 +263,213 @@ pub fn Channels.take_lists(edit self, reserves: Bool = true) -> List<List<Int>> 
 }
 
 // Counts the times that haven't been taken.
-pub fn Channels.waiting(self) -> Int { @all.sum(channel => channel.times.size - channel.released) }
+pub fn Channels.waiting(self) -> Int {
+  proved require @is_valid()
+  claim result == @all.sum(channel => channel.held().size) >= 0
+
+  @all.sum(channel => channel.times.size - channel.released)
+}
 
 // Holds ordered events until they're taken again. None may be earlier than a time that's waiting.
 pub fn Channels.put_back(edit self, events: [Event]) {
-  for event in events { @all[@position_for(event)].times.push(event.time) }
+  proved require @is_valid() and is_ordered(events, @detectors)
+  claim @is_valid() and @detectors == old @detectors
+  claim every at, channel in @all {
+    channel.held() == (old @all)[at].held() + times_of(events, @detectors[at].number)
+  }
+
+  for done, event in events {
+    invariant @is_valid() and every at, channel in @all {
+      channel.held() == (old @all)[at].held() + times_of(events[..done], @detectors[at].number)
+    }
+
+    prove events[..done + 1] == events[..done] + [event]
+    @all[@position_for(event)].times.push(event.time)
+  }
 }
 
 fn Channels.position_for(self, event: Event) -> u16 {
+  claim result == position_in(@detectors, event.detector)
+
   @position_of(u32(event.detector)) else panic("an event's detector is listed")
 }
 
 inline fn Channels.precedes(self, a: Event, b: Event) -> Bool {
+  claim result == not can_precede(b, a, @detectors)
+
   if a.time == b.time { @position_for(a) < @position_for(b) } else { a.time < b.time }
 }
 
 // Merges the ordered events before `seam` with those from there on. It only visits the ones that
 // overlap, so it's quick if those are few.
 pub fn Channels.merge_at(self, seam: Size, edit events: [Event]) {
+  require seam <= events.size
+  proved require is_ordered(events[..seam], @detectors) and is_ordered(events[seam..], @detectors)
+  claim is_ordered(events, @detectors) and is_permutation(events, old events)
+
   if seam == events.size { return }
 
   var at = seam
   while at > 0 and @precedes(events[seam], events[at - 1]) { at -= 1 }
   displaced = events[at..seam].list()
   var next = seam
-  for event in displaced {
+  spec given = events
+  prove given == given[..at] + displaced + given[seam..]
+  for done, event in displaced {
+    invariant seam <= next <= events.size and at + displaced.size - done == next
+    invariant every i in next..events.size { events[i] == given[i] }
+    invariant is_merging(events[..at], displaced[done..], given[next..], given, @detectors)
+
     while next < events.size and @precedes(events[next], event) {
+      invariant seam <= next <= events.size and at + displaced.size - done == next
+      invariant every i in next..events.size { events[i] == given[i] }
+      invariant is_merging(events[..at], displaced[done..], given[next..], given, @detectors)
+
+      spec out = events[..at]
+      proof takes_right(out, displaced[done..], given[next..], given, @detectors)
       events[at] = events[next]
+      prove events[..at + 1] == out + [given[next]] and given[next..][1..] == given[next + 1..]
       (at, next) = (at + 1, next + 1)
     }
 
+    spec out = events[..at]
+    proof takes_left(out, displaced[done..], given[next..], given, @detectors)
     events[at] = event
+    prove events[..at + 1] == out + [event] and displaced[done..][1..] == displaced[done + 1..]
     at += 1
   }
+
+  prove events == events[..at] + given[next..]
+  proof merging_ends(events[..at], given[next..], given, @detectors)
 }
 
 // Takes the times that are earlier than `limit`, as one ordered list.
 pub fn Channels.take_before(edit self, limit: Int) -> List<Event> {
+  proved require @is_valid() and @ascend()
+  claim @is_valid() and @detectors == old @detectors
+  claim is_ordered(result, @detectors) and every event in result { event.time < limit }
+  claim every at, channel in @all {
+    times_of(result, @detectors[at].number) + channel.held() == (old @all)[at].held()
+  }
+
+  claim every channel in @all {
+    every time in channel.held() { time >= limit }
+  }
+
   var events = List<Event>()
   events.reserve(@all.sum(channel => channel.waiting_before(limit).size))
+  spec var reached = Int.min_value()
   while @next_slice(limit) is some(slice) {
-    for position, edit channel in @all {
-      ready = channel.waiting_before(slice.end)
-      @merger.add_run(ready, slice.start, u16(position))
-      channel.released += ready.size
+    invariant @is_valid() and @ascend() and @detectors == old @detectors and @merger.keys.is_empty()
+    invariant is_ordered(events, @detectors)
+      and reached <= limit
+      and every event in events { event.time < reached }
+    invariant every channel in @all {
+      every time in channel.held() { time >= reached }
     }
 
-    @merger.drain(slice.start, @numbers, edit events)
+    invariant every at, channel in @all {
+      times_of(events, @detectors[at].number) + channel.held() == (old @all)[at].held()
+    }
+
+    spec (earlier, before) = (events, @all)
+    @take_slice(slice, edit events)
+    spec added = events[earlier.size..]
+    prove events == earlier + added
+    proof ordered_join(earlier, added, @detectors)
+    prove every at, channel in @all {
+      times_of(events, @detectors[at].number) + channel.held() == (old @all)[at].held()
+    } by {
+      times_of_join(earlier, added, @detectors[at].number)
+      prove times_of(added, @detectors[at].number) + channel.held() == before[at].held()
+    }
+
+    spec reached = slice.end
   }
 
   // A long delay holds back many times, so moving them up at every call would be quadratic.
-  for edit channel in @all {
+  spec before = @all
+  for at, edit channel in @all {
+    invariant @is_valid() and every i, one in @all { one.held() == before[i].held() }
+
     if 2 * channel.released >= channel.times.size { channel.drop_released() }
   }
 
   events
 }
 
+// Appends the times before the end of a slice. None may be earlier than its start.
+inline fn Channels.take_slice(edit self, slice: Interval, edit events: List<Event>) {
+  spec first = old events.size
+  proved require @is_valid() and @ascend()
+  proved require every channel in @all {
+    every time in channel.held() { time >= slice.start }
+  }
+
+  claim @is_valid()
+    and @ascend()
+    and @detectors == old @detectors
+    and (old events).is_prefix_of(events)
+  claim is_ordered(events[first..], @detectors)
+    and every event in events[first..] { slice.start <= event.time < slice.end }
+  claim every at, channel in @all {
+    times_of(events[first..], @detectors[at].number) + channel.held() == (old @all)[at].held()
+  }
+
+  claim every channel in @all {
+    every time in channel.held() { time >= slice.end }
+  }
+
+  spec var runs: [[Int]] = []
+  for position, edit channel in @all {
+    invariant belong_to(@all, @detectors)
+      and runs.size == position
+      and @merger.keys == keys_of(runs, slice.start)
+    invariant every i in position..@all.size { @all[i] == (old @all)[i] }
+    invariant every i, run in runs { is_split((old @all)[i].held(), run, @all[i].held(), slice) }
+
+    ready = channel.waiting_before(slice.end)
+    spec (run, held) = (ready, channel.held())
+    @merger.add_run(ready, slice.start, u16(position))
+    channel.released += ready.size
+    prove is_split(held, run, channel.held(), slice)
+    prove (runs + [run])[..position] == runs
+    spec runs = runs + [run]
+  }
+
+  proof keys_are_from_runs(runs, slice)
+  @merger.drain(slice.start, @numbers, edit events)
+  prove every at, key in @merger.drained {
+    merge.is_event_of(events[old events.size..][at], key, slice.start, @numbers)
+  }
+
+  proof drained_runs(runs, slice, @merger.drained, events[old events.size..], @numbers, @detectors)
+}
+
 // Returns the span of time to merge next, which starts with the earliest time that's waiting.
 fn Channels.next_slice(self, limit: Int) -> Interval? {
+  proved require @is_valid() and @ascend()
+  claim every channel in @all {
+    every time in channel.held() { time >= (result?.start else limit) }
+  }
+
+  claim if result is some(slice) {
+    slice.start < slice.end <= limit
+      and slice.end - slice.start <= merge.max_span
+      and any channel in @all { channel.held().first() == slice.start }
+  }
+
   var start = limit, end = limit
-  for channel in @all {
+  for at, channel in @all {
+    invariant start <= end <= limit and (start < end or start == limit)
+    invariant every earlier in @all[..at] {
+      every time in earlier.held() { time >= start }
+    }
+
+    invariant start == limit or any one in @all { one.held().first() == start }
+
+    prove ascends(channel.held()) and channel.held().first() == channel.times.get(channel.released)
+    prove channel.held().get(run_size) == channel.times.get(channel.released + run_size)
     if channel.times.get(channel.released) is some(first) { start = min(start, first) }
     if channel.times.get(channel.released + run_size) is some(last) { end = min(end, last + 1) }
   }

@@ -5,6 +5,8 @@ part proofs/model
 
 import ./decoder { Problem }
 import ./layout { Detector, Field, Layout, Marker }
+import ./merge { Event }
+import ./proofs/cuts { ascends }
 import ./words { Word }
 
 // The layouts that README.md allows.
@@ -202,5 +204,25 @@ pub spec fn Progress.at_end(self, period: Int) -> Progress {
 pub spec fn is_lost(gaps: [Gap], timestamp: Int, shortest_delay: Int, longest_delay: Int) -> Bool {
   any gap in gaps {
     gap.first - longest_delay <= timestamp <= gap.last - shortest_delay
+  }
+}
+
+// One detector's part of an ordered list.
+pub spec fn times_of(events: [Event], number: Int) -> [Int] {
+  events.filter(event => event.detector == number).map(event => event.time)
+}
+
+// Ties are in the order that the detectors were listed.
+pub spec fn can_precede(a: Event, b: Event, detectors: [Detector]) -> Bool {
+  a.time < b.time
+    or (a.time == b.time
+      and position_in(detectors, a.detector) <= position_in(detectors, b.detector))
+}
+
+// Whether the events are in order, and all from listed detectors.
+pub spec fn is_ordered(events: [Event], detectors: [Detector]) -> Bool {
+  every j, event in events {
+    position_in(detectors, event.detector) < detectors.size
+      and every i in 0..j { can_precede(events[i], event, detectors) }
   }
 }

@@ -44,3 +44,186 @@ proof fn finds_detector(photons: [Photon], detectors: [Detector], at: Int) {
     prove detectors[..at + 1] == detectors
   }
 }
+
+// Whether `out` is the start of a merge of all the `given` events, and the other two are the rest.
+spec fn is_merging(
+  out: [Event],
+  left: [Event],
+  right: [Event],
+  given: [Event],
+  detectors: [Detector],
+) -> Bool {
+  opaque
+
+  is_ordered(out, detectors)
+    and is_ordered(left, detectors)
+    and is_ordered(right, detectors)
+    and (out.is_empty() or left.is_empty() or can_precede(out[out.size - 1], left[0], detectors))
+    and (out.is_empty() or right.is_empty() or can_precede(out[out.size - 1], right[0], detectors))
+    and every x: Event {
+      out.count_of(x) + left.count_of(x) + right.count_of(x) == given.count_of(x)
+    }
+}
+
+proof fn takes_left(
+  out: [Event],
+  left: [Event],
+  right: [Event],
+  given: [Event],
+  detectors: [Detector],
+) {
+  require is_merging(out, left, right, given, detectors), left.size > 0
+  require right.is_empty() or can_precede(left[0], right[0], detectors)
+  claim is_merging(out + [left[0]], left[1..], right, given, detectors)
+
+  unfold is_merging(out, left, right, given, detectors)
+  prove left == [left[0]] + left[1..]
+  prove every x: Event {
+    left.count_of(x) == [left[0]].count_of(x) + left[1..].count_of(x)
+  }
+
+  prove is_ordered(out + [left[0]], detectors)
+  prove is_ordered(left[1..], detectors)
+  unfold is_merging(out + [left[0]], left[1..], right, given, detectors)
+}
+
+proof fn takes_right(
+  out: [Event],
+  left: [Event],
+  right: [Event],
+  given: [Event],
+  detectors: [Detector],
+) {
+  require is_merging(out, left, right, given, detectors), left.size > 0, right.size > 0
+  require can_precede(right[0], left[0], detectors)
+  claim is_merging(out + [right[0]], left, right[1..], given, detectors)
+
+  prove is_merging(out, right, left, given, detectors)
+
+  takes_left(out, right, left, given, detectors)
+}
+
+proof fn merging_ends(out: [Event], right: [Event], given: [Event], detectors: [Detector]) {
+  require is_merging(out, [], right, given, detectors)
+  claim is_ordered(out + right, detectors) and is_permutation(out + right, given)
+
+  unfold is_merging(out, [], right, given, detectors)
+  ordered_join(out, right, detectors)
+}
+
+spec fn is_in_slice(run: [Int], slice: Interval) -> Bool {
+  ascends(run) and every time in run { slice.start <= time < slice.end }
+}
+
+spec fn is_split(held: [Int], run: [Int], rest: [Int], slice: Interval) -> Bool {
+  held == run + rest
+    and is_in_slice(run, slice)
+    and ascends(rest)
+    and every time in rest { time >= slice.end }
+}
+
+// The keys of each detector's run in turn.
+spec fn keys_of(runs: [[Int]], origin: Int) -> [Int] {
+  last = runs.last() else return []
+  keys_of(runs[..runs.size - 1], origin)
+    + last.map(time => merge.key_of(time, origin, runs.size - 1))
+}
+
+spec fn times_at(keys: [Int], origin: Int, position: Int) -> [Int] {
+  keys.filter(key => merge.position_of(key) == position).map(key => merge.time_of(key, origin))
+}
+
+proof fn keys_are_from_runs(runs: [[Int]], slice: Interval) {
+  require runs.size <= 1 << 16, every run in runs { is_in_slice(run, slice) }
+  claim every key in keys_of(runs, slice.start) {
+    merge.position_of(key) < runs.size
+      and slice.start <= merge.time_of(key, slice.start) < slice.end
+  }
+
+  decreases runs.size
+
+  if runs.size > 0 { keys_are_from_runs(runs[..runs.size - 1], slice) }
+}
+
+proof fn times_of_run(run: [Int], origin: Int, own: Int, position: Int) {
+  require 0 <= own < 1 << 16
+  claim times_at(run.map(time => merge.key_of(time, origin, own)), origin, position)
+    == if own == position { run } else { [] }
+  decreases run.size
+
+  if run.size > 0 {
+    times_of_run(run[..run.size - 1], origin, own, position)
+    prove run == run[..run.size - 1] + [run[run.size - 1]]
+  }
+}
+
+proof fn run_is_in_keys(runs: [[Int]], origin: Int, position: Int) {
+  require runs.size <= 1 << 16, 0 <= position
+  claim times_at(keys_of(runs, origin), origin, position) == (runs.get(position) else [])
+  decreases runs.size
+
+  if runs.last() is some(last) {
+    run_is_in_keys(runs[..runs.size - 1], origin, position)
+    times_of_run(last, origin, runs.size - 1, position)
+  }
+}
+
+proof fn events_have_times(
+  keys: [Int],
+  events: [Event],
+  origin: Int,
+  numbers: [u32],
+  position: Int,
+) {
+  require 0 <= position < numbers.size,
+    every at, number in numbers { at == position or number != numbers[position] }
+  require events.size == keys.size,
+    every at, key in keys { merge.is_event_of(events[at], key, origin, numbers) }
+  claim times_of(events, numbers[position]) == times_at(keys, origin, position)
+  decreases keys.size
+
+  if keys.size > 0 {
+    last = keys.size - 1
+    events_have_times(keys[..last], events[..last], origin, numbers, position)
+    prove keys == keys[..last] + [keys[last]] and events == events[..last] + [events[last]]
+  }
+}
+
+proof fn drained_runs(
+  runs: [[Int]],
+  slice: Interval,
+  keys: [Int],
+  events: [Event],
+  numbers: [u32],
+  detectors: [Detector],
+) {
+  require are_valid(detectors, 0xffff),
+    runs.size == numbers.size == detectors.size,
+    runs.size <= 1 << 16
+  require every at, number in numbers { number == detectors[at].number }
+  require every run in runs { is_in_slice(run, slice) }
+  require ascends(keys), is_permutation(keys, keys_of(runs, slice.start))
+  require events.size == keys.size,
+    every at, key in keys { merge.is_event_of(events[at], key, slice.start, numbers) }
+  claim is_ordered(events, detectors)
+    and every event in events { slice.start <= event.time < slice.end }
+  claim every at, run in runs { times_of(events, detectors[at].number) == run }
+
+  keys_are_from_runs(runs, slice)
+  prove every at, event in events {
+    position_in(detectors, event.detector) == merge.position_of(keys[at])
+  }
+
+  prove is_ordered(events, detectors)
+  prove every key in keys { slice.start <= merge.time_of(key, slice.start) < slice.end }
+  prove every at, run in runs { times_of(events, detectors[at].number) == run } by {
+    events_have_times(keys, events, slice.start, numbers, at)
+    run_is_in_keys(runs, slice.start, at)
+    model.ordered_times_ascend(events, detectors, numbers[at])
+    prove is_permutation(
+      times_at(keys, slice.start, at),
+      times_at(keys_of(runs, slice.start), slice.start, at),
+    )
+    only_one_order(times_of(events, numbers[at]), run)
+  }
+}

@@ -119,3 +119,10 @@ pub proof fn neighbors_are_enough(items: [Int]) {
   require every at in 1..items.size { items[at - 1] <= items[at] }
   claim ascends(items)
 }
+
+pub proof fn only_one_order(a: [Int], b: [Int]) {
+  require ascends(a), ascends(b), is_permutation(a, b)
+  claim a == b
+
+  permutation_sorted(a, b, (x, y) => x < y)
+}

@@ -38,3 +38,31 @@ pub proof fn words_join(layout: Layout, a: [u8], b: [u8]) {
   prove (a + b)[..in_a * size] == a
   prove (a + b)[in_a * size..(in_a + in_b) * size] == b[..in_b * size]
 }
+
+pub proof fn times_of_join(a: [Event], b: [Event], number: Int) {
+  claim times_of(a + b, number) == times_of(a, number) + times_of(b, number)
+}
+
+pub proof fn ordered_times_ascend(events: [Event], detectors: [Detector], number: Int) {
+  require is_ordered(events, detectors)
+  claim ascends(times_of(events, number))
+  claim every time in times_of(events, number) { time <= events[events.size - 1].time }
+  decreases events.size
+
+  if events.size > 0 {
+    (earlier, last) = (events[..events.size - 1], events[events.size - 1])
+    ordered_times_ascend(earlier, detectors, number)
+    prove events == earlier + [last]
+    prove times_of(events, number)
+      == times_of(earlier, number) + if last.detector == number { [last.time] } else { [] }
+  }
+}
+
+pub proof fn ordered_join(a: [Event], b: [Event], detectors: [Detector]) {
+  require is_ordered(a, detectors), is_ordered(b, detectors)
+  require every x in a {
+    every y in b { can_precede(x, y, detectors) }
+  }
+
+  claim is_ordered(a + b, detectors)
+}
