@@ -2,7 +2,7 @@
 // with AVX2.
 import masks
 import cpu/filters
-import ./ranks { is_compacted }
+import ./ranks { is_compacted, rank, rank_counts_ones }
 
 pub const lanes = 16
 
@@ -71,14 +71,66 @@ pub inline fn select(
   start: Size,
   is_wanted: fn(u32) -> Bool,
 ) -> Size {
+  claim count + lanes - count % lanes <= from.size and start <= result <= to.size
+  claim to[start..result] == from[..count].filter(is_wanted)
+  claim every at, item in to { start <= at < result + lanes or item == (old to)[at] }
+
   var end = start
   in_rows = count - count % lanes
   for at in 0..in_rows by lanes {
+    invariant at % lanes == 0 and at <= from.size and start <= end and (end <= to.size or at == 0)
+    invariant if at == 0 { end == start } else { to[start..end] == from[..at].filter(is_wanted) }
+    invariant every i, item in to { start <= i < end + lanes or item == (old to)[i] }
+
     row = load(from, at)
-    end = filters.append_selected_u32(row, mask_of(lane => is_wanted(row[lane])), edit to, end)
+    mask = mask_of(lane => is_wanted(row[lane]))
+    spec (earlier, seam) = (to, end)
+    end = append_selected(row, mask, edit to, end)
+    proof compacting_filters(to[seam..seam + lanes], row, mask, lanes, is_wanted)
+    prove from[..at + lanes] == from[..at] + row[..lanes]
+    prove to[start..end] == earlier[start..seam] + to[seam..seam + lanes][..end - seam]
   }
 
   last = load(from, in_rows)
   mask = mask_of(lane => is_wanted(last[lane])) & first_lanes(count % lanes)
-  filters.append_selected_u32(last, mask, edit to, end)
+  prove every lane in 0..lanes {
+    has_bit(mask, lane) == (lane < count % lanes and is_wanted(last[lane]))
+  }
+
+  spec (earlier, seam) = (to, end)
+  end = append_selected(last, mask, edit to, end)
+  proof compacting_filters(to[seam..seam + lanes], last, mask, count % lanes, is_wanted)
+  prove every lane in count % lanes..lanes + 1 { rank(mask, lane) == rank(mask, count % lanes) }
+  prove from[..count] == from[..in_rows] + last[..count % lanes]
+  prove to[start..end] == earlier[start..seam] + to[seam..seam + lanes][..end - seam]
+  end
+}
+
+// Stores a compacted row at `at`, and returns where the selected lanes end.
+inline fn append_selected(row: Row, mask: Mask, edit to: [u32], at: Size) -> Size {
+  proved require mask < 1 << lanes
+  claim at + lanes <= to.size and result == at + rank(mask, lanes)
+  claim is_compacted(to[at..at + lanes], row, mask)
+  claim every i, item in to { at <= i < at + lanes or item == (old to)[i] }
+
+  proof rank_counts_ones(mask, lanes)
+  filters.append_selected_u32(row, mask, edit to, at)
+}
+
+proof fn compacting_filters(
+  front: [u32],
+  row: Row,
+  mask: Mask,
+  count: Int,
+  is_wanted: fn(u32) -> Bool,
+) {
+  require 0 <= count <= lanes, is_compacted(front, row, mask)
+  require every lane in 0..count { has_bit(mask, lane) == is_wanted(row[lane]) }
+  claim front[..rank(mask, count)] == row[..count].filter(is_wanted)
+  decreases count
+
+  if count > 0 {
+    compacting_filters(front, row, mask, count - 1, is_wanted)
+    prove row[..count] == row[..count - 1] + [row[count - 1]]
+  }
 }
