@@ -3,9 +3,16 @@
 // Only the delays put those out of order. So the keys of detectors whose delays are close form a
 // run that's nearly sorted, and a few exchanges between neighbors finish it. The runs are then
 // merged.
+
+part proofs/bitonic
+
 import masks
 import cpu/simd512
 import ./packing { Packing, past_all_keys }
+import ./proofs/cuts {
+  ascends, between_cuts, cut, cut_is_cut, is_cut, merged, merging_sorts, only_cut,
+}
+import ./ranks { lanes_in, rank, rank_counts_ones, ranks_in_range }
 import ./wide { Row, lanes, load, mask_of, row_of, select, shifted, store }
 
 // A set of detectors. It has a bit for each value of a key's lowest four bits.
@@ -115,7 +122,11 @@ inline fn pad(edit run: [u32], size: Size) {
 // Two rows, which are numbered as one of 32 lanes.
 data Pair { first: Row, second: Row }
 
+spec fn Pair.key(self, lane: Int) -> u32 { @first.get(lane) else @second.get(lane - lanes) else 0 }
+
 inline fn Pair.pick(self, lane_of: fn(Int) -> Int) -> Row {
+  claim every lane in 0..lanes { result[lane] == @key(lane_of(lane) & 31) }
+
   var both = [u32(0); 2 * lanes]
   for lane in 0..lanes { both[lane] = @first[lane] }
   for lane in 0..lanes { both[lanes + lane] = @second[lane] }
@@ -124,6 +135,10 @@ inline fn Pair.pick(self, lane_of: fn(Int) -> Int) -> Row {
 
 // Takes a lane from each row in turn.
 inline fn Pair.zipped(self) -> Pair {
+  claim every lane in 0..lanes {
+    result.key(2 * lane) == @first[lane] and result.key(2 * lane + 1) == @second[lane]
+  }
+
   Pair {
     first: @pick(lane => lane / 2 + lane % 2 * lanes),
     second: @pick(lane => (lanes + lane) / 2 + lane % 2 * lanes),
@@ -132,6 +147,10 @@ inline fn Pair.zipped(self) -> Pair {
 
 // The first row gets the lesser key of each lane.
 inline fn in_order(a: Row, b: Row) -> Pair {
+  claim every lane in 0..lanes {
+    result.first[lane] == min(a[lane], b[lane]) and result.second[lane] == max(a[lane], b[lane])
+  }
+
   Pair {
     first: row_of(lane => min(a[lane], b[lane])),
     second: row_of(lane => max(a[lane], b[lane])),
@@ -191,22 +210,42 @@ inline fn finish_sorting(edit run: [u32], size: Size) -> Bool {
 // than a row, the rest of the row is overwritten.
 simd fn merge(from: [u32], a: Span, b: Span, edit to: [u32]) -> Size {
   require from.size <= u32.max_value(), to.size <= u32.max_value()
+  proved require a.is_run_in(from) and b.is_run_in(from)
+  claim result == a.size() + b.size() and result <= to.size
+  claim to[..result] == merged(b.keys_in(from), a.keys_in(from))
+  claim every at in max(result, lanes)..to.size { to[at] == (old to)[at] }
 
   simd512.enable()
   size = a.end - a.start + b.end - b.start
+  spec all = padded_merge(from, a, b)
 
   // Each step has to wait for the one before, so four stretches are merged at once. The last ones
   // may overlap, and then write the same keys.
   length = size.ceil_div(4 * lanes) * lanes
   last_start = max(size - length, 0)
+  spec (second_start, third_start) = (min(length, last_start), min(2 * length, last_start))
   var first = Stretch(from, a, b, 0), second = Stretch(from, a, b, min(length, last_start))
   var third = Stretch(from, a, b, min(2 * length, last_start))
   var fourth = Stretch(from, a, b, last_start)
-  for _ in 0..length by lanes {
-    merge_rows(from, edit first, edit second, edit to)
-    merge_rows(from, edit third, edit fourth, edit to)
+  for done in 0..length by lanes {
+    invariant done % lanes == 0 and (done == 0 or last_start + done <= to.size)
+    invariant first.is_at(from, a, b, done) and second.is_at(from, a, b, second_start + done)
+    invariant third.is_at(from, a, b, third_start + done)
+      and fourth.is_at(from, a, b, last_start + done)
+    invariant every at, key in to {
+      is_done = at < done
+        or second_start <= at < second_start + done
+        or third_start <= at < third_start + done
+        or last_start <= at < last_start + done
+      if is_done { all.get(at) == key } else { key == (old to)[at] }
+    }
+
+    merge_rows(from, proof_only(a), proof_only(b), edit first, edit second, edit to)
+    merge_rows(from, proof_only(a), proof_only(b), edit third, edit fourth, edit to)
   }
 
+  proof padding_comes_last(from, a, b)
+  prove size <= to.size and every at in 0..size { to[at] == all[at] }
   size
 }
 
@@ -214,18 +253,37 @@ simd fn merge(from: [u32], a: Span, b: Span, edit to: [u32]) -> Size {
 data Stretch { a: u32, b: u32, to: u32 }
 
 inline fn Stretch.new(from: [u32], a: Span, b: Span, start: Size) -> Stretch {
+  proved require a.is_run_in(from) and b.is_run_in(from) and start <= a.size() + b.size()
+  claim result.is_at(from, a, b, start)
+
   from_a = share_of(from[a.start..a.end], from[b.start..b.end], start)
+  proof only_cut(b.keys_in(from), a.keys_in(from), start - from_a, from_a)
+  proof same_cut(from, a, b, start)
   Stretch { a: u32(a.start + from_a), b: u32(b.start + start - from_a), to: u32(start) }
 }
 
 // Takes the least 16 keys from the fronts of the two runs. They rise and then fall.
-inline fn Stretch.take_least(edit self, from: [u32]) -> Row {
+inline fn Stretch.take_least(
+  edit self,
+  from: [u32],
+  a_run: ProofOnly<Span>,
+  b_run: ProofOnly<Span>,
+) -> Row {
+  proved require a_run.is_run_in(from) and b_run.is_run_in(from)
+  proved require @is_at(from, a_run, b_run, @to) and @to <= a_run.size() + b_run.size()
+  claim @to == old @to and @reads_at(from, a_run, b_run, @to + lanes)
+  claim sorts_to(result, padded_merge(from, a_run, b_run)[@to..@to + lanes])
+
+  proof same_cut(from, a_run, b_run, @to)
   (a, b) = (load(from, @a), load(from, @b))
   b_reversed = row_of(lane => b[lanes - 1 - lane])
-  from_a = u32(masks.bitmask_x16(lane => a[lane] < b_reversed[lane]).count_ones())
+  a_is_less = masks.bitmask_x16(lane => a[lane] < b_reversed[lane])
+  least = row_of(lane => min(a[lane], b_reversed[lane]))
+  proof takes_least(a_run.padded_in(from), b_run.padded_in(from), @to, a, b, a_is_less, least)
+  from_a = u32(a_is_less.count_ones())
   @a += from_a
   @b += lanes - from_a
-  row_of(lane => min(a[lane], b_reversed[lane]))
+  least
 }
 
 inline fn Stretch.write(edit self, row: Row, edit to: [u32]) {
@@ -233,16 +291,43 @@ inline fn Stretch.write(edit self, row: Row, edit to: [u32]) {
   @to += lanes
 }
 
-inline fn merge_rows(from: [u32], edit one: Stretch, edit other: Stretch, edit to: [u32]) {
-  rows = Pair { first: one.take_least(from), second: other.take_least(from) }.each_sorted()
+inline fn merge_rows(
+  from: [u32],
+  a: ProofOnly<Span>,
+  b: ProofOnly<Span>,
+  edit one: Stretch,
+  edit other: Stretch,
+  edit to: [u32],
+) {
+  proved require a.is_run_in(from)
+    and b.is_run_in(from)
+    and max(one.to, other.to) <= a.size() + b.size()
+  proved require one.is_at(from, a, b, one.to) and other.is_at(from, a, b, other.to)
+  claim one.is_at(from, a, b, old one.to + lanes) and other.is_at(from, a, b, old other.to + lanes)
+  claim max(one.to, other.to) <= to.size
+  claim every at, key in to {
+    is_written = old one.to <= at < one.to or old other.to <= at < other.to
+    if is_written { padded_merge(from, a, b).get(at) == key } else { key == (old to)[at] }
+  }
+
+  rows =
+    Pair { first: one.take_least(from, a, b), second: other.take_least(from, a, b) }.each_sorted()
+  prove rows.first == padded_merge(from, a, b)[one.to..one.to + lanes]
+  prove rows.second == padded_merge(from, a, b)[other.to..other.to + lanes]
   one.write(rows.first, edit to)
   other.write(rows.second, edit to)
 }
 
 // Returns how many of the least `count` keys of both runs are in `a`.
 inline fn share_of(a: [u32], b: [u32], count: Int) -> Int {
+  proved require ascends(a) and ascends(b) and 0 <= count <= a.size + b.size
+  claim is_cut(b, a, count - result, result)
+
   var low = max(count - b.size, 0), choices = min(count, a.size) - low
+  spec share = count - cut(b, a, count)
+  proof cut_is_cut(b, a, count)
   while choices > 0 {
+    invariant max(count - b.size, 0) <= low <= share <= low + choices <= min(count, a.size)
     decreases choices
 
     half = choices / 2
@@ -256,7 +341,17 @@ inline fn share_of(a: [u32], b: [u32], count: Int) -> Int {
 // Sorts each of two rows that rise and then fall, by a bitonic sort. A zip lines up the lanes that
 // the next stage compares, and the fifth brings each key back to its own row.
 inline fn Pair.each_sorted(self) -> Pair {
+  claim result.first == bitonic_sort(@first) and result.second == bitonic_sort(@second)
+
   var pair = @zipped()
-  for _ in 0..4 { pair = in_order(pair.first, pair.second).zipped() }
+  for stage in 0..4 {
+    invariant is_laid_out(pair, after_stages(@first, stage), after_stages(@second, stage), stage)
+
+    spec before = pair
+    pair = in_order(pair.first, pair.second).zipped()
+    proof one_stage(before, pair, after_stages(@first, stage), after_stages(@second, stage), stage)
+  }
+
+  proof back_in_rows(pair, bitonic_sort(@first), bitonic_sort(@second))
   pair
 }
