@@ -4,7 +4,7 @@
 // run that's nearly sorted, and a few exchanges between neighbors finish it. The runs are then
 // merged.
 
-part proofs/bitonic
+part proofs/bitonic, proofs/exchanges
 
 import masks
 import cpu/simd512
@@ -116,7 +116,19 @@ simd fn sort_in_groups(
 }
 
 inline fn pad(edit run: [u32], size: Size) {
-  for at in 0..padding by lanes { store([past_all_keys; lanes], edit run, size + at) }
+  claim size + padding <= run.size
+  claim every at, key in run {
+    key == if size <= at < size + padding { past_all_keys } else { (old run)[at] }
+  }
+
+  for at in 0..padding by lanes {
+    invariant at % lanes == 0 and (at == 0 or size + at <= run.size)
+    invariant every i, key in run {
+      key == if size <= i < size + at { past_all_keys } else { (old run)[i] }
+    }
+
+    store([past_all_keys; lanes], edit run, size + at)
+  }
 }
 
 // Two rows, which are numbered as one of 32 lanes.
@@ -160,49 +172,106 @@ inline fn in_order(a: Row, b: Row) -> Pair {
 // Does four rounds of an odd-even sort, in one pass. Each round after the first pairs a key with
 // its other neighbor by moving the whole run up a place, which brings in a 0 at the front.
 inline fn exchange_neighbors(edit run: [u32], size: Size) {
+  spec given = (old run)[..size]
+  proved require is_padded(run, size, padding)
+  claim is_permutation(run[lag..lag + size], given) and is_padded(run[lag..], size, padding - lag)
+  claim if ascends(given) { run[lag..lag + size] == given }
+
   var previous = [[u32(0); lanes]; lag]
   for at in 0..size + lag by 2 * lanes {
-    given = Pair { first: load(run, at), second: load(run, at + lanes) }
-    var pairs = in_order(given.pick(lane => 2 * lane), given.pick(lane => 2 * lane + 1))
-    for round in 0..lag {
-      earlier = shifted(previous[round], pairs.second)
-      previous[round] = pairs.second
-      pairs = in_order(earlier, pairs.first)
+    invariant at % (2 * lanes) == 0 and at <= size + padding
+    invariant every i in 0..at { run[i] == key_at(after_rounds(given, lag + 1), i - lag) }
+    invariant every i in at..run.size { run[i] == (old run)[i] }
+    invariant every round in 0..lag {
+      previous[round][lanes - 1] == key_at(after_rounds(given, round + 1), at - round - 1)
     }
 
-    Pair { first, second } = pairs.zipped()
-    store(first, edit run, at)
-    store(second, edit run, at + lanes)
+    loaded = Pair { first: load(run, at), second: load(run, at + lanes) }
+    prove every lane in 0..2 * lanes { loaded.key(lane) == key_at(given, at + lane) }
+    (evens, odds) = (loaded.pick(lane => 2 * lane), loaded.pick(lane => 2 * lane + 1))
+    var pairs = in_order(evens, odds)
+    proof one_round(given, 0, at, evens, odds, pairs)
+    for round in 0..lag {
+      invariant are_pairs_of(pairs.first, pairs.second, after_rounds(given, round + 1), at - round)
+      invariant every other in 0..lag {
+        previous[other][lanes - 1] == key_at(
+          after_rounds(given, other + 1),
+          at - other - 1 + if other < round { 2 * lanes } else { 0 },
+        )
+      }
+
+      earlier = shifted(previous[round], pairs.second)
+      previous[round] = pairs.second
+      spec later = pairs.first
+      pairs = in_order(earlier, pairs.first)
+      proof one_round(given, round + 1, at - round - 1, earlier, later, pairs)
+    }
+
+    zipped = pairs.zipped()
+    prove every lane in 0..2 * lanes {
+      zipped.key(lane) == key_at(after_rounds(given, lag + 1), at + lane - lag)
+    } by {
+      prove zipped.key(2 * (lane / 2)) == pairs.first[lane / 2]
+        and zipped.key(2 * (lane / 2) + 1) == pairs.second[lane / 2]
+    }
+
+    store(zipped.first, edit run, at)
+    store(zipped.second, edit run, at + lanes)
+    prove every i in at..at + 2 * lanes { run[i] == zipped.key(i - at) }
   }
+
+  prove run[lag..lag + size] == after_rounds(given, lag + 1)
+  proof rounds_keep_keys(given, lag + 1)
 }
 
 // An insertion sort that skips a row at a time. It gives up if there's much to do.
 inline fn finish_sorting(edit run: [u32], size: Size) -> Bool {
+  proved require is_padded(run, size, lanes)
+  claim is_permutation(run[..size], (old run)[..size])
+    and every at in size..run.size { run[at] == (old run)[at] }
+  claim if result { ascends(run[..size]) } else { not ascends((old run)[..size]) }
+
   var at: Size = 1, moves_left = size / 4 + 64
   while at < size {
+    invariant at >= 1 and every i in 1..min(at, size) { run[i - 1] <= run[i] }
+    invariant is_permutation(run[..size], (old run)[..size])
+      and every i in size..run.size { run[i] == (old run)[i] }
+    invariant run == old run or not ascends((old run)[..size])
     decreases size - at
 
     (earlier, later) = (load(run, at - 1), load(run, at))
     descents = mask_of(lane => later[lane] < earlier[lane])
+    prove every i in at..at + lanes { has_bit(descents, i - at) == (run[i] < run[i - 1]) }
     if descents == 0 {
       at += lanes
       continue
     }
 
+    proof ranks.lanes_before(descents)
     at += masks.first_set_bit(descents)
+    prove at < size and run[at] < run[at - 1] and every i in 1..at { run[i - 1] <= run[i] }
+    prove not ascends(run[..size])
+    spec before = run
     key = run[at]
     var place = at
     while place > 0 and run[place - 1] > key {
+      invariant 0 <= place <= at and (place == at or before[place] > key)
+      invariant every i, item in run {
+        item == if place < i <= at { before[i - 1] } else { before[i] }
+      }
+
       run[place] = run[place - 1]
       place -= 1
     }
 
     run[place] = key
+    proof inserting_keeps_keys(before[..size], run[..size], place, at)
     moves_left -= at - place
     if moves_left < 0 { return false }
     at += 1
   }
 
+  proof cuts.neighbors_are_enough(run[..size])
   true
 }
 
