@@ -4,7 +4,7 @@
 // run that's nearly sorted, and a few exchanges between neighbors finish it. The runs are then
 // merged.
 
-part proofs/bitonic, proofs/exchanges
+part proofs/bitonic, proofs/exchanges, proofs/groups
 
 import masks
 import cpu/simd512
@@ -27,27 +27,94 @@ const padding = 3 * lanes
 // Where a run is in `spare`.
 data Span { start: Size, end: Size }
 
-pub type Sorter { close: List<Group>, single: List<Group>, spare: List<u32>, runs: List<Span> = [] }
+pub type Sorter {
+  close: List<Group>,
+  single: List<Group>,
+  spare: List<u32>,
+  runs: List<Span> = [],
+  pub readonly packing: ProofOnly<Packing>,
+}
+  claim share_out(@close, @packing) and share_out(@single, @packing)
+  claim @single.size == @packing.detectors.size and every at, group in @single {
+    every bits in 0..lanes {
+      has_bit(group, bits) == (bits % (1 << @packing.position_bits) == at)
+    }
+  }
 
 // `mean_gap` is the usual number of ticks between photons. It only affects the speed.
 pub fn Sorter.new(packing: Packing, mean_gap: u64, take spare: List<u32> = []) -> Sorter {
+  claim result.packing == packing
+
   gap = Int(min(mean_gap, u64(packing.spread)))
   Sorter {
     close: close_groups(packing, gap + gap / 2),
-    single: List.filled_by(packing.detectors.size, at => group_of(packing, other => other == at)),
+    single: single_groups(packing),
     spare,
+    packing: proof_only(packing),
   }
 }
 
 inline fn group_of(packing: Packing, has: fn(Int) -> Bool) -> Group {
+  claim every bits in 0..lanes {
+    has_bit(result, bits) == has(bits % (1 << packing.position_bits))
+  }
+
+  prove every bits in 0..lanes {
+    (bits & Int(packing.position_mask())) == bits % (1 << packing.position_bits)
+  } by {
+    cases packing.position_bits
+  }
+
   Group(mask_of(bits => has(bits & Int(packing.position_mask()))))
 }
 
+fn single_groups(packing: Packing) -> List<Group> {
+  claim share_out(result, packing) and result.size == packing.detectors.size
+  claim every at, group in result {
+    every bits in 0..lanes {
+      has_bit(group, bits) == (bits % (1 << packing.position_bits) == at)
+    }
+  }
+
+  var groups = List<Group>()
+  for at in 0..packing.detectors.size {
+    invariant groups.size == at and every i, group in groups {
+      every bits in 0..lanes {
+        has_bit(group, bits) == (bits % (1 << packing.position_bits) == i)
+      }
+    }
+
+    invariant every bits in 0..lanes {
+      groups_with(groups, bits) == Int(bits % (1 << packing.position_bits) < at)
+    }
+
+    groups.push(group_of(packing, other => other == at))
+  }
+
+  groups
+}
+
 // Groups the detectors so that the delays in a group differ by at most `width`.
-fn close_groups(packing: Packing, width: Int) -> List<Group> {
+fn close_groups(packing: Packing, width: Size) -> List<Group> {
+  claim share_out(result, packing)
+
   var groups = List<Group>(), covered = Int.min_value()
-  for delay in packing.detectors.map(detector => detector.delay).sorted() {
+  delays = packing.detectors.map(detector => detector.delay).sorted()
+  prove every detector in packing.detectors { delays.has(detector.delay) }
+  for done, delay in delays {
+    invariant groups.size <= done and (groups.size > 0 or covered == Int.min_value())
+    invariant every i in 0..done { delays[i] <= covered }
+    invariant every bits in 0..lanes {
+      if packing.detectors.get(bits % (1 << packing.position_bits)) is some(one) {
+        groups_with(groups, bits) == Int(one.delay <= covered)
+      }
+    }
+
     if delay <= covered { continue }
+    prove every detector in packing.detectors {
+      detector.delay <= covered or detector.delay >= delay
+    }
+
     covered = delay + width
     groups.push(
       group_of(
@@ -57,12 +124,27 @@ fn close_groups(packing: Packing, width: Int) -> List<Group> {
     )
   }
 
+  prove every detector in packing.detectors { detector.delay <= covered }
   groups
 }
 
 // Sorts the first `count` keys, which must be followed by a spare row. Each detector's keys must
 // already be in order.
 pub fn Sorter.sort(edit self, edit keys: [u32], count: Size) {
+  proved require count + lanes <= keys.size
+  proved require every key in keys[..count] {
+    key < past_all_keys and @packing.position_of(key) < @packing.detectors.size
+  }
+
+  claim ascends(keys[..count]) and is_permutation(keys[..count], (old keys)[..count])
+  claim @packing == old @packing and every at in count..keys.size { keys[at] == (old keys)[at] }
+
+  prove every key in keys[..count] {
+    groups_with(@close, key & 15) == 1 and groups_with(@single, key & 15) == 1
+  } by {
+    low_bits_have_position(@packing, key)
+  }
+
   // A burst of photons can mix a group's keys too well, but a single detector's are always sorted.
   if not sort_in_groups(@close, edit keys, count, edit @spare, edit @runs)
       and not sort_in_groups(@single, edit keys, count, edit @spare, edit @runs) {
@@ -78,41 +160,138 @@ simd fn sort_in_groups(
   edit spare: List<u32>,
   edit runs: List<Span>,
 ) -> Bool {
+  spec given = (old keys)[..count]
   require not groups.is_empty()
+  proved require count + lanes <= keys.size
+  proved require every key in keys[..count] {
+    key < past_all_keys and groups_with(groups, key & 15) == 1
+  }
+
+  claim if result {
+    ascends(keys[..count]) and is_permutation(keys[..count], given)
+  } else {
+    keys == old keys
+  }
+
+  claim every at in count..keys.size { keys[at] == (old keys)[at] }
+  claim result or any group in groups { not ascends(members_of(given, group)) }
 
   simd512.enable()
   levels = max((groups.size - 1).bit_width(), 1)
   spare.grow_to(levels * count + 2 * groups.size * (lag + padding), 0)
   runs.clear()
   var used: Size = 0
-  for group in groups {
-    edit run = spare[used..]
-    members = row_of(bits => (group >> bits) & 1)
-    size = select(keys, count, edit run, 0, key => members[key & 15] != 0)
-    pad(edit run, size)
-    exchange_neighbors(edit run, size)
-    if not finish_sorting(edit run[lag..], size) { return false }
+  spec var lists: [[u32]] = []
+  for at, group in groups {
+    invariant runs.size == at
+      and are_runs(spare, used, runs, lists)
+      and (at == 0 or runs[0].start == lag)
+      and (at > 0 or used == 0)
+    invariant every key: u32 {
+      copies_in(lists, key) == given.count_of(key) * groups_with(groups[..at], key & 15)
+    }
+
+    spec earlier = spare
+    size = sort_group(group, keys, count, edit spare[used..]) else return false
+    spec list = spare[used..][lag..lag + size]
+    proof one_more_run(
+      earlier,
+      spare,
+      used,
+      runs,
+      lists,
+      Span { start: used + lag, end: used + lag + size },
+      list,
+      used + size + padding,
+    )
+    proof one_more_group(given, groups, at, lists, list)
     runs.push(Span { start: used + lag, end: used + lag + size })
     used += size + padding
+    spec lists = lists + [list]
+  }
+
+  prove every key: u32 { copies_in(lists, key) == given.count_of(key) } by {
+    prove groups[..groups.size] == groups
   }
 
   if groups.size == 1 {
+    prove is_permutation(lists[0], given)
+    proof permutation_size(lists[0], given)
+    proof run_is_there(spare, used, runs, lists, 0)
     keys[..count].copy_from(spare[lag..lag + count])
+    prove keys[..count] == lists[0]
     return true
   }
 
   // Each merged run joins the back of the queue, until the last merge has all the keys.
   for pair in 0..groups.size - 2 {
+    invariant runs.size == groups.size + pair and are_runs(spare, used, runs, lists)
+    invariant every key: u32 { copies_in(lists[2 * pair..], key) == given.count_of(key) }
+
+    proof run_is_there(spare, used, runs, lists, 2 * pair)
+    proof run_is_there(spare, used, runs, lists, 2 * pair + 1)
+    spec earlier = spare
     size = merge(spare[..used], runs[2 * pair], runs[2 * pair + 1], edit spare[used..])
+    spec list = spare[used..][..size]
+    prove list == merged(lists[2 * pair + 1], lists[2 * pair])
+    proof merging_keeps_keys(lists[2 * pair + 1], lists[2 * pair], list)
     pad(edit spare[used..], size)
+    proof one_more_run(
+      earlier,
+      spare,
+      used,
+      runs,
+      lists,
+      Span { start: used, end: used + size },
+      list,
+      used + size + padding,
+    )
+    proof one_more_merge(lists, 2 * pair, list)
     runs.push(Span { start: used, end: used + size })
     used += size + padding
+    spec lists = lists + [list]
   }
 
+  spec (a, b) = (lists[runs.size - 2], lists[runs.size - 1])
+  proof run_is_there(spare, used, runs, lists, runs.size - 2)
+  proof run_is_there(spare, used, runs, lists, runs.size - 1)
+  prove lists[runs.size - 2..] == [a, b]
+  prove is_permutation(a + b, given)
+  proof permutation_size(a + b, given)
   following = load(keys, count)
   _ = merge(spare, runs[runs.size - 2], runs[runs.size - 1], edit keys)
   store(following, edit keys, count)
+  prove keys[..count] == merged(b, a)
+  proof merging_keeps_keys(b, a, keys[..count])
   true
+}
+
+// Makes a sorted run of one group's keys, which starts at `lag`. Returns its size, or none if
+// they're far from sorted.
+inline fn sort_group(group: Group, keys: [u32], count: Size, edit run: [u32]) -> Size? {
+  spec given = members_of(keys[..count], group)
+  proved require count + lanes <= keys.size and every key in keys[..count] { key < past_all_keys }
+  claim if result is some(size) {
+    is_padded(run, lag + size, padding - lag)
+      and is_sorted_run(run[lag..lag + size])
+      and is_permutation(run[lag..lag + size], given)
+  } else {
+    not ascends(given)
+  }
+
+  members = row_of(bits => (group >> bits) & 1)
+  size = select(keys, count, edit run, 0, key => members[key & 15] != 0)
+  prove every key in keys[..count] { (members[key & 15] != 0) == has_bit(group, key & 15) }
+  prove run[..size] == given
+  pad(edit run, size)
+  prove run[..size] == given
+  exchange_neighbors(edit run, size)
+  spec exchanged_keys = run[lag..lag + size]
+  prove run[lag..][..size] == exchanged_keys
+  if not finish_sorting(edit run[lag..], size) { return none }
+  prove run[lag..][..size] == run[lag..lag + size]
+  proof permutation_transitive(run[lag..lag + size], exchanged_keys, given)
+  size
 }
 
 inline fn pad(edit run: [u32], size: Size) {

@@ -1,0 +1,125 @@
+// Why the groups, and then the queue of runs, hold every key once.
+
+part of sorting
+
+// How many of the groups have a key whose lowest four bits are these.
+spec fn groups_with(groups: [Group], bits: Int) -> Int {
+  groups.count(group => has_bit(group, bits))
+}
+
+// Whether each detector is in just one group.
+spec fn share_out(groups: [Group], packing: Packing) -> Bool {
+  0 < groups.size <= lanes and every bits in 0..lanes {
+    if bits % (1 << packing.position_bits) < packing.detectors.size {
+      groups_with(groups, bits) == 1
+    }
+  }
+}
+
+proof fn low_bits_have_position(packing: Packing, key: u32) {
+  claim (key & 15) % (1 << packing.position_bits) == packing.position_of(key) by {
+    cases packing.position_bits
+  }
+}
+
+spec fn members_of(keys: [u32], group: Group) -> [u32] {
+  keys.filter(key => has_bit(group, key & 15))
+}
+
+spec fn copies_in(lists: [[u32]], key: u32) -> Int { lists.sum(list => list.count_of(key)) }
+
+spec fn is_sorted_run(keys: [u32]) -> Bool {
+  ascends(keys) and every key in keys { key < past_all_keys }
+}
+
+spec fn has_run(spare: [u32], used: Int, run: Span, list: [u32]) -> Bool {
+  run.start <= run.end <= used - lanes
+    and is_padded(spare, run.end, lanes)
+    and spare[run.start..run.end] == list
+    and is_sorted_run(list)
+}
+
+// Whether the first `used` keys of `spare` have each list, where its run says.
+spec fn are_runs(spare: [u32], used: Int, runs: [Span], lists: [[u32]]) -> Bool {
+  runs.size == lists.size
+    and 0 <= used <= spare.size
+    and every at, run in runs { has_run(spare, used, run, lists[at]) }
+}
+
+proof fn run_is_there(spare: [u32], used: Int, runs: [Span], lists: [[u32]], at: Int) {
+  require are_runs(spare, used, runs, lists), 0 <= at < runs.size
+  claim runs[at].is_run_in(spare) and runs[at].keys_in(spare) == lists[at]
+  claim runs[at].is_run_in(spare[..used]) and runs[at].keys_in(spare[..used]) == lists[at]
+  claim is_sorted_run(lists[at])
+
+  run = runs[at]
+  prove has_run(spare, used, run, lists[at])
+  prove spare[..used][run.start..run.end] == lists[at]
+  prove every i in run.start..run.end { spare[i] == lists[at][i - run.start] }
+}
+
+proof fn one_more_run(
+  earlier: [u32],
+  spare: [u32],
+  used: Int,
+  runs: [Span],
+  lists: [[u32]],
+  run: Span,
+  list: [u32],
+  now_used: Int,
+) {
+  require are_runs(earlier, used, runs, lists), used <= now_used <= spare.size
+  require every at in 0..used { spare[at] == earlier[at] }
+  require has_run(spare, now_used, run, list)
+  claim are_runs(spare, now_used, runs + [run], lists + [list])
+
+  prove every at, one in runs { has_run(spare, now_used, one, lists[at]) } by {
+    prove has_run(earlier, used, one, lists[at])
+    prove spare[one.start..one.end] == earlier[one.start..one.end]
+  }
+}
+
+proof fn one_more_group(given: [u32], groups: [Group], at: Int, lists: [[u32]], list: [u32]) {
+  require 0 <= at < groups.size, is_permutation(list, members_of(given, groups[at]))
+  require every key: u32 {
+    copies_in(lists, key) == given.count_of(key) * groups_with(groups[..at], key & 15)
+  }
+
+  claim every key: u32 {
+    copies_in(lists + [list], key) == given.count_of(key) * groups_with(groups[..at + 1], key & 15)
+  } by {
+    permutation_count_of(list, members_of(given, groups[at]), key)
+    copies_of_member(given, groups[at], key)
+    prove groups[..at + 1] == groups[..at] + [groups[at]]
+    cases has_bit(groups[at], key & 15)
+  }
+}
+
+proof fn copies_of_member(keys: [u32], group: Group, key: u32) {
+  claim members_of(keys, group).count_of(key)
+    == if has_bit(group, key & 15) { keys.count_of(key) } else { 0 }
+}
+
+proof fn merging_keeps_keys(a: [u32], b: [u32], both: [u32]) {
+  require is_sorted_run(a), is_sorted_run(b), both == merged(a, b)
+  claim is_sorted_run(both)
+    and every key: u32 { both.count_of(key) == a.count_of(key) + b.count_of(key) }
+
+  merging_sorts(a, b)
+  prove every key: u32 { both.count_of(key) == a.count_of(key) + b.count_of(key) }
+  prove is_permutation(both, a + b)
+}
+
+proof fn one_more_merge(lists: [[u32]], first: Int, list: [u32]) {
+  require 0 <= first, first + 2 <= lists.size
+  require every key: u32 {
+    list.count_of(key) == lists[first].count_of(key) + lists[first + 1].count_of(key)
+  }
+
+  claim every key: u32 {
+    copies_in((lists + [list])[first + 2..], key) == copies_in(lists[first..], key)
+  }
+
+  prove lists[first..] == [lists[first], lists[first + 1]] + lists[first + 2..]
+  prove (lists + [list])[first + 2..] == lists[first + 2..] + [list]
+}
