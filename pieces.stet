@@ -3,13 +3,16 @@
 // They all came after the photons in the channels. So before any are added there, these have to be
 // moved.
 
-part slot
+part slot, proofs/slot
 
 import cpu/simd512
 import ./channels { Channel, Channels }
+import ./digest { digest_of, times_in }
+import ./model { is_ordered, position_in, times_of }
 import ./merge { Event }
-import ./packing { Packing, word_size }
-import ./piece { Piece, Segment, segment_size }
+import ./packing { Packing, Stamp, keys_compare_as_events, past_all_keys, word_size }
+import ./piece { Piece, Segment, segment_size, stand_for, tile }
+import ./proofs/cuts { ascends, only_one_order }
 import ./separating { separate }
 import ./sorting { Sorter }
 import ./timeline { Ticks, Timeline }

@@ -18,9 +18,21 @@ type Slot {
   // The first slot may have begun the next ordered list. That has blanks for the events in the
   // channels, and then this piece's events.
   events: List<Event> = [],
+
+  // What the keys stand for, in their own order until they're separated.
+  stamps: ProofOnly<List<Stamp>> = proof_only([]),
+}
+
+// One detector's timestamps.
+spec fn Slot.times(self, position: Int) -> [Int] {
+  after(@period_start, times_at(@stamps, position))
 }
 
 fn Slot.arrange(edit self, packing: Packing, order: Order) {
+  proved require @is_valid(packing) and not (@order is :by_detector and order is :by_time)
+  claim @is_valid(packing) and @has_photons_of(old self)
+  claim @order == if order is :as_read { old @order } else { order }
+
   if order == @order { return }
 
   match order {
@@ -28,8 +40,6 @@ fn Slot.arrange(edit self, packing: Packing, order: Order) {
     :by_detector => @separate(packing)
     :by_time => @sort(packing)
   }
-
-  @order = order
 }
 
 // It has room for any usual segment. Since that's always the same size, a thread reuses one block.
@@ -43,34 +53,101 @@ fn Slot.duration(self, packing: Packing) -> u64 { @piece.outline.duration(packin
 
 // Sorts each segment, and hands the keys that may belong after the next one's origin on to it.
 fn Slot.sort(edit self, packing: Packing) {
-  var sorter = Sorter(packing, @duration(packing) / u64(max(@piece.size, 1)), scratch())
-  bits = packing.position_bits
-  edit keys = @piece.keys[..]
-  edit segments = @piece.segments[..]
-  for at in 0..segments.size {
-    Segment { start, end, wraps } = segments[at]
-    sorter.sort(edit keys[start..], end - start)
-    if at + 1 == segments.size { break }
+  proved require @is_valid(packing) and @order is not :by_detector
+  claim @is_valid(packing) and @has_photons_of(old self) and @order is :by_time
 
-    ticks = u64(segments[at + 1].wraps - wraps) * u64(packing.format.period)
-    var kept = end
-    while kept > start and keys[kept - 1] >> bits >= ticks {
-      kept -= 1
-      keys[kept] -= u32(ticks << bits)
+  proof valid_means(self, packing)
+  var sorter = Sorter(packing, @duration(packing) / u64(max(@piece.size, 1)), scratch())
+  spec var stamps = @stamps
+  for at in 0..@piece.segments.size {
+    invariant sorter.packing == packing and same_wraps(@piece.segments, old @piece.segments)
+    invariant is_sorted_until(packing, @piece.segments, @piece.keys, stamps, at)
+    invariant stamps.size == @stamps.size
+      and every position: Int { times_at(stamps, position) == times_at(@stamps, position) }
+    invariant are_in_range(stamps, packing)
+
+    Segment { start, end, wraps } = @piece.segments[at]
+    spec (unsorted, earlier) = (@piece.keys, stamps)
+    proof segment_has_stamps(packing, @piece.segments, unsorted, stamps, at)
+    prove @piece.keys[start..][..end - start] == unsorted[start..end]
+    sorter.sort(edit @piece.keys[start..], end - start)
+    prove @piece.keys[start..][..end - start] == @piece.keys[start..end]
+    prove every i, key in @piece.keys { start <= i < end or key == unsorted[i] }
+    spec stamps = stamps[..start] + widened(packing, @piece.keys[start..end], wraps) + stamps[end..]
+    proof segment_is_sorted(packing, @piece.segments, at, unsorted, @piece.keys, earlier, stamps)
+    if at + 1 < @piece.segments.size {
+      hand_on(packing, at, edit @piece.segments, edit @piece.keys, proof_only(stamps))
+    }
+  }
+
+  @stamps = proof_only(stamps)
+  @order = :by_time
+  proof unfold @is_valid(packing)
+}
+
+// Moves the keys of a sorted segment that aren't before the next one's origin into that one.
+inline fn hand_on(
+  packing: Packing,
+  at: Int,
+  edit segments: [Segment],
+  edit keys: [u32],
+  stamps: ProofOnly<List<Stamp>>,
+) {
+  proved require 0 <= at < segments.size - 1
+    and is_sorted_until(packing, segments, keys, stamps, at)
+  proved require are_sorted(stamps[..segments[at].end])
+  claim same_wraps(segments, old segments)
+    and is_sorted_until(packing, segments, keys, stamps, at + 1)
+
+  Segment { start, end, wraps } = segments[at]
+  bits = packing.position_bits
+  ticks = u64(segments[at + 1].wraps - wraps) * u64(packing.format.period)
+  var kept = end
+  while kept > start and keys[kept - 1] >> bits >= ticks {
+    invariant start <= kept <= end and every i, key in keys {
+      if kept <= i < end {
+        key < past_all_keys and packing.stamp_of(key, segments[at + 1].wraps) == stamps[i]
+      } else {
+        key == (old keys)[i]
+      }
     }
 
-    segments[at].end = kept
-    segments[at + 1].start = kept
+    kept -= 1
+    proof origin_moves(packing, keys[kept], wraps, segments[at + 1].wraps)
+    keys[kept] -= u32(ticks << bits)
   }
+
+  segments[at].end = kept
+  segments[at + 1].start = kept
+  proof keys_are_handed_on(packing, old segments, segments, old keys, keys, stamps, at)
 }
 
 fn Slot.separate(edit self, packing: Packing) {
+  proved require @is_valid(packing) and @order is not :by_detector
+  claim @is_valid(packing) and @has_photons_of(old self) and @order is :by_detector
+
+  proof valid_means(self, packing)
   detectors = packing.detectors.size
   longest = @piece.segments.map(segment => segment.end - segment.start).max() else 0
   var spare = scratch()
   spare.grow_to(longest + lanes, 0)
   @ends.grow_to(@piece.segments.size * detectors, 0)
   for at, segment in @piece.segments {
+    invariant @piece.keys.size == old @piece.keys.size
+      and @ends.size >= @piece.segments.size * detectors
+    invariant every i in (if at == 0 { 0 } else { @piece.segments[at - 1].end })..@piece.keys.size {
+      @piece.keys[i] == (old @piece.keys)[i]
+    }
+
+    invariant every i in 0..at {
+      is_separated(packing, @piece.segments[i], @piece.keys, ends_of(@ends, i, detectors), @stamps)
+    }
+
+    spec (keys, ends) = (@piece.keys, @ends)
+    spec given = (old @piece.keys)[segment.start..segment.end]
+    proof segment_has_stamps(packing, @piece.segments, old @piece.keys, @stamps, at)
+    proof mul_monotonic(at + 1, @piece.segments.size, detectors)
+    prove keys[segment.start..][..segment.end - segment.start] == given
     separate(
       edit @piece.keys[segment.start..],
       segment.end - segment.start,
@@ -78,17 +155,68 @@ fn Slot.separate(edit self, packing: Packing) {
       edit spare,
       edit @ends.chunk(at, detectors),
     )
+    prove every i, key in @piece.keys { segment.start <= i < segment.end or key == keys[i] }
+    proof segment_is_separated(
+      packing,
+      segment,
+      given,
+      @piece.keys,
+      ends_of(@ends, at, detectors),
+      @stamps,
+    )
+    prove every i in 0..at {
+      is_separated(packing, @piece.segments[i], @piece.keys, ends_of(@ends, i, detectors), @stamps)
+    } by {
+      mul_monotonic(i + 1, at, detectors)
+      prove ends_of(@ends, i, detectors) == ends_of(ends, i, detectors)
+      stays_separated(
+        packing,
+        @piece.segments[i],
+        keys,
+        @piece.keys,
+        ends_of(ends, i, detectors),
+        @stamps,
+      )
+    }
   }
+
+  @order = :by_detector
+  proof unfold @is_valid(packing)
 }
 
 // Returns one detector's keys in one segment, once they've been separated.
 inline fn Slot.keys_of(self, packing: Packing, segment: Int, position: Int) -> [u32] {
+  proved require @is_valid(packing) and @order is :by_detector
+  proved require 0 <= segment < @piece.segments.size and 0 <= position < packing.detectors.size
+  claim has_times(packing, @piece.segments[segment], result, @stamps, position)
+
+  proof valid_means(self, packing)
+  proof mul_monotonic(segment + 1, @piece.segments.size, packing.detectors.size)
+  proof unfold is_separated(
+    packing,
+    @piece.segments[segment],
+    @piece.keys,
+    ends_of(@ends, segment, packing.detectors.size),
+    @stamps,
+  )
   ends = @ends.chunk(segment, packing.detectors.size)
+  prove ends == ends_of(@ends, segment, packing.detectors.size)
   keys = @piece.keys[@piece.segments[segment].start..]
+  prove has_times(
+    packing,
+    @piece.segments[segment],
+    part_of(keys, ends, position),
+    @stamps,
+    position,
+  )
   keys[(if position == 0 { 0 } else { ends[position - 1] })..ends[position]]
 }
 
 fn Slot.count_of(self, packing: Packing, position: Int) -> Int {
+  proved require @is_valid(packing)
+    and @order is :by_detector
+    and 0 <= position < packing.detectors.size
+
   var count = 0
   for at in 0..@piece.segments.size { count += @keys_of(packing, at, position).size }
   count
@@ -102,35 +230,92 @@ inline fn Slot.origin_of(self, packing: Packing, segment: Segment) -> Origin {
 }
 
 simd fn Slot.append_times(self, packing: Packing, position: Int, edit times: List<Int>) {
+  proved require @is_valid(packing)
+    and @order is :by_detector
+    and 0 <= position < packing.detectors.size
+  claim times == old times + @times(position)
+
   simd512.enable()
+  proof valid_means(self, packing)
   bits = packing.position_bits
   for at, segment in @piece.segments {
+    spec done = if at == 0 { 0 } else { @piece.segments[at - 1].end }
+
+    invariant times == old times + after(@period_start, times_at(@stamps[..done], position))
+
     origin = @origin_of(packing, segment)
-    for key in @keys_of(packing, at, position) { times.push(origin + Int(key >> bits)) }
+    keys = @keys_of(packing, at, position)
+    spec earlier = times
+    for i, key in keys {
+      invariant times == earlier + keys[..i].map(one => origin + (one >> bits))
+
+      times.push(origin + Int(key >> bits))
+    }
+
+    prove times
+      == earlier + after(@period_start, times_at(@stamps[segment.start..segment.end], position))
+    prove @stamps[..segment.end] == @stamps[..segment.start] + @stamps[segment.start..segment.end]
+    proof times_at_join(@stamps[..segment.start], @stamps[segment.start..segment.end], position)
   }
+
+  prove @stamps[..@stamps.size] == @stamps
 }
 
 fn Slot.begin_events(edit self, packing: Packing, backlog: Size) {
+  proved require @is_valid(packing) and @order is :by_time
+  claim self == Slot { ..old self, events: @events } and @has_begun(packing, backlog)
+
   var events = @events.take()
+  events.clear()
   events.grow_by(backlog, Event { time: 0, detector: 0 })
+  proof events_are_apart(old self, self, packing)
   @append_events(packing, edit events)
   @events = events
 }
 
 simd fn Slot.append_events(self, packing: Packing, edit events: List<Event>) {
+  spec first = old events.size
+  proved require @is_valid(packing) and @order is :by_time
+  claim (old events).is_prefix_of(events) and @are_events(packing, events[first..])
+
   simd512.enable()
+  proof valid_means(self, packing)
   bits = packing.position_bits
   numbers = packing.numbers
-  for segment in @piece.segments {
+  for at, segment in @piece.segments {
+    invariant events.size == first + if at == 0 { 0 } else { @piece.segments[at - 1].end }
+    invariant events[..first] == old events and every i in first..events.size {
+      is_event_of(packing, events[i], @period_start, @stamps[i - first])
+    }
+
     origin = @origin_of(packing, segment)
     keys = @piece.keys[segment.start..segment.end]
 
     // Four events fill a cache line, and the vector stores are quicker if they don't cross one.
     lead = min((-events.size).floor_mod(4), keys.size)
-    for part in [keys[..lead], keys[lead..]] {
-      for key in part {
+    for which, part in [keys[..lead], keys[lead..]] {
+      invariant events.size
+        == first
+          + segment.start
+          + if which == 0 { 0 } else if which == 1 { lead } else { keys.size }
+      invariant events[..first] == old events and every i in first..events.size {
+        is_event_of(packing, events[i], @period_start, @stamps[i - first])
+      }
+
+      spec start = events.size - first
+      for done, key in part {
+        invariant events.size == first + start + done
+        invariant events[..first] == old events and every i in first..events.size {
+          is_event_of(packing, events[i], @period_start, @stamps[i - first])
+        }
+
+        prove key == @piece.keys[start + done]
+          and packing.stamp_of(key, segment.wraps) == @stamps[start + done]
+        prove (key & 15) % (1 << bits) == packing.position_of(key) by { cases bits }
         events.push(Event { time: origin + Int(key >> bits), detector: numbers[key & 15] })
       }
     }
   }
+
+  proof events_of_stamps(self, packing, events[first..])
 }

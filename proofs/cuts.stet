@@ -126,3 +126,10 @@ pub proof fn only_one_order(a: [Int], b: [Int]) {
 
   permutation_sorted(a, b, (x, y) => x < y)
 }
+
+pub proof fn part_ascends(a: [Int], b: [Int], c: [Int]) {
+  require ascends(a + b + c)
+  claim ascends(b)
+
+  prove every at, item in b { item == (a + b + c)[a.size + at] }
+}
