@@ -1,6 +1,7 @@
 // What the timeline has to know about many words that were decoded together. Only the photons at
 // the ends of a run can begin or end a loss, so the others are left out.
-import ./digest { Digest, Photon, are_sound, digest_of }
+import ./digest { Digest, Photon, after_losses, after_run, are_sound, digest_of, ends_are_enough }
+import ./model { Progress }
 import ./timeline { Timeline }
 import ./words { Period, Word }
 
@@ -75,8 +76,15 @@ fn Reading.ticks(self, period: Period) -> u64 { u64(@wraps) * u64(period) + @clo
 
 // Whether the words could come next, given that they're in order among themselves.
 pub fn Outline.can_follow(self, timeline: Timeline) -> Bool {
-  for run in @runs {
+  spec digest = digest_of(@words)
+  proved require @is_sound(timeline.period)
+  claim result == digest.can_follow(timeline.progress(), timeline.period)
+
+  for at, run in @runs {
+    invariant digest.run_start(at) == 0
+
     some(Run { first, .. }) = run else continue
+    proof if first.wraps > 0 { mul_monotonic(1, first.wraps, timeline.period) }
     if first.wraps == 0 and not timeline.is_in_order(first.clock) { return false }
     break
   }
@@ -86,18 +94,60 @@ pub fn Outline.can_follow(self, timeline: Timeline) -> Bool {
 
 // Moves the timeline past the words.
 pub fn Outline.advance(self, edit timeline: Timeline) {
+  spec digest = digest_of(@words)
+  spec period = old timeline.period
+  spec start = (old timeline).progress()
+  proved require @is_sound(period)
+  proved require digest.can_follow(start, period) and not timeline.has_ended
+
+  // It ends up just where every word in turn would have left it.
+  claim timeline.progress() == start.after_all(@words, period)
+  claim timeline.continues(old timeline)
+
   var wraps: u32 = 0
   for at, run in @runs {
-    if at > 0 { timeline.mark_loss() }
-    some(Run { first, last }) = run else continue
-    for photon in [first, last] {
-      timeline.roll_over(photon.wraps - wraps)
-      timeline.stamp(photon.clock)
-      wraps = photon.wraps
+    invariant timeline.continues(old timeline)
+    invariant timeline.progress() == Progress {
+      ..after_runs(start, digest, at, period),
+      period_start: start.period_start + wraps * period,
     }
+
+    invariant wraps
+      == if digest.run_start(at) == 0 { 0 } else { digest.photons[digest.run_start(at) - 1].wraps }
+    invariant timeline.last_photon
+      == if digest.run_start(at) == 0 {
+        start.last_photon
+      } else {
+        start.period_start + digest.photons[digest.run_start(at) - 1].ticks(period)
+      }
+
+    if at > 0 { timeline.mark_loss() }
+    prove timeline.progress() == Progress {
+      ..after_losses(start, digest.photons, digest.losses[..at], period),
+      period_start: start.period_start + wraps * period,
+    }
+
+    some(Run { first, last }) = run else continue
+    first.advance(wraps, edit timeline)
+    last.advance(first.wraps, edit timeline)
+    wraps = last.wraps
   }
 
   timeline.roll_over(@total_wraps - wraps)
+  proof ends_are_enough(start, @words, period)
+}
+
+// Moves the timeline to this photon, given the rollovers that it has already been told of.
+inline fn Reading.advance(self, wraps: u32, edit timeline: Timeline) {
+  timeline.roll_over(@wraps - wraps)
+  timeline.stamp(@clock)
+}
+
+spec fn after_runs(start: Progress, digest: Digest, count: Int, period: Int) -> Progress {
+  if not (1 <= count <= digest.losses.size + 1) { return start }
+
+  before = after_losses(start, digest.photons, digest.losses[..count - 1], period)
+  after_run(before, digest.photons, digest.run_start(count - 1), digest.run_start(count), period)
 }
 
 pub spec fn Reading.stands_for(self, photon: Photon) -> Bool {

@@ -202,3 +202,12 @@ pub spec fn Timeline.progress(self) -> Progress {
     gaps: @gaps,
   }
 }
+
+// Whether it's the same as an earlier timeline, apart from its progress.
+pub spec fn Timeline.continues(self, earlier: Timeline) -> Bool {
+  @period == earlier.period
+    and @shortest_delay == earlier.shortest_delay
+    and @longest_delay == earlier.longest_delay
+    and @has_ended == earlier.has_ended
+    and @log.taken == earlier.log.taken
+}
