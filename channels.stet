@@ -32,6 +32,13 @@ pub type Channel {
 // The times that haven't been taken.
 pub spec fn Channel.held(self) -> [Int] { @times[min(@released, @times.size)..] }
 
+pub spec fn Channel.has_gained(self, earlier: Channel, times: [Int]) -> Bool {
+  @times == earlier.times + times
+    and @number == earlier.number
+    and @delay == earlier.delay
+    and @released == earlier.released
+}
+
 fn Channel.waiting_before(self, limit: Int) -> [Int] {
   proved require @released <= @times.size and ascends(@held())
   claim result.is_prefix_of(@held())
@@ -78,7 +85,18 @@ pub spec fn Channels.ascend(self) -> Bool {
   every channel in @all { ascends(channel.held()) }
 }
 
-pub spec fn belong_to(channels: [Channel], detectors: [Detector]) -> Bool {
+pub spec fn Channels.backlog(self) -> Int {
+  claim result >= 0
+
+  @all.sum(channel => channel.held().size)
+}
+
+// Whether they could be one detector's timestamps.
+pub spec fn are_times(times: [Int]) -> Bool {
+  ascends(times) and every time in times { -(1 << 60) <= time < 5 << 60 }
+}
+
+spec fn belong_to(channels: [Channel], detectors: [Detector]) -> Bool {
   channels.size == detectors.size and every at, channel in channels {
     channel.number == detectors[at].number
       and channel.delay == detectors[at].delay
@@ -265,7 +283,7 @@ pub fn Channels.take_lists(edit self, reserves: Bool = true) -> List<List<Int>> 
 // Counts the times that haven't been taken.
 pub fn Channels.waiting(self) -> Int {
   proved require @is_valid()
-  claim result == @all.sum(channel => channel.held().size) >= 0
+  claim result == @backlog()
 
   @all.sum(channel => channel.times.size - channel.released)
 }

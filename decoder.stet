@@ -97,7 +97,7 @@ fn Decoder.add_round(edit self, head: [u8], body: [u8]) fails StreamError {
 
   if packed == head.size + body.size { return }
 
-  if edit @pieces is some(pieces) { pieces.move_to(edit @channels.all) }
+  if edit @pieces is some(pieces) { pieces.move_to(edit @channels) }
   if packed == 0 { @add_one_by_one(head) }
   @add_in_batches(body[max(packed - head.size, 0)..])
 }

@@ -3,12 +3,15 @@
 // They all came after the photons in the channels. So before any are added there, these have to be
 // moved.
 
-part slot, proofs/slot
+part slot, proofs/slot, proofs/pieces
 
 import cpu/simd512
-import ./channels { Channel, Channels }
+import ./channels { Channel, Channels, are_times }
 import ./digest { digest_of, times_in }
-import ./model { is_ordered, position_in, times_of }
+import ./layout { Detector }
+import ./model {
+  Progress, is_ordered, position_in, stream_join, times_of, times_of_join, words_in, words_of_part,
+}
 import ./merge { Event }
 import ./packing { Packing, Stamp, keys_compare_as_events, past_all_keys, word_size }
 import ./piece { Piece, Segment, segment_size, stand_for, tile }
@@ -17,6 +20,7 @@ import ./separating { separate }
 import ./sorting { Sorter }
 import ./timeline { Ticks, Timeline }
 import ./wide { lanes }
+import ./words { Word }
 
 // Words are cut into this many pieces, unless those would be shorter than `min_piece_words`.
 const max_cuts = 4
@@ -26,7 +30,7 @@ const min_piece_words = 2048
 const max_pause = 32
 
 pub type Pieces {
-  packing: Packing,
+  pub readonly packing: Packing,
   slots: List<Slot> = [],
   count: Size = 0,  // The slots after these are only kept to save allocations.
 
@@ -37,7 +41,33 @@ pub type Pieces {
   pause: Size = 0,     // How many more calls won't try.
 }
 
-pub fn Pieces.new(take packing: Packing) -> Pieces { Pieces { packing } }
+// One detector's timestamps.
+pub spec fn Pieces.times(self, position: Int) -> [Int] {
+  times_of_all(@slots[..min(@count, @slots.size)], position)
+}
+
+// `backlog` counts the times in the channels, which the next ordered list has left room for.
+pub spec fn Pieces.is_valid(self, backlog: Int) -> Bool {
+  @count <= @slots.size
+    and (every slot in @slots[..@count] { slot.is_placed(@packing) })
+    and (@slots.is_empty()
+      or @slots[0].events.is_empty()
+      or (@count > 0 and @slots[0].has_begun(@packing, backlog)))
+}
+
+pub spec fn Pieces.is_empty(self) -> Bool {
+  @count == 0 and (@slots.is_empty() or @slots[0].events.is_empty())
+}
+
+pub spec fn Pieces.go_with(self, channels: Channels) -> Bool {
+  channels.is_valid() and channels.detectors == @packing.detectors and @is_valid(channels.backlog())
+}
+
+pub fn Pieces.new(take packing: Packing) -> Pieces {
+  claim result.packing == packing and result.is_empty()
+
+  Pieces { packing }
+}
 
 // Adds the words of `head` and then `body`, up to the first piece that's refused or can't follow
 // the timeline. Returns how many bytes that was.
@@ -48,6 +78,17 @@ pub fn Pieces.add(
   channels: Channels,
   edit timeline: Timeline,
 ) -> Size {
+  proved require head.size % word_size == 0 and body.size % word_size == 0 and @go_with(channels)
+  proved require timeline.period == @packing.format.period and not timeline.has_ended
+  claim result % word_size == 0 and (result == 0 or head.size <= result <= head.size + body.size)
+  claim @go_with(channels) and @packing == old @packing and timeline.continues(old timeline)
+  claim @have_added(
+    old self,
+    words_in(@packing.format.layout, head + body)[..result / word_size],
+    (old timeline).progress(),
+    timeline.progress(),
+  )
+
   if @pause > 0 {
     @pause -= 1
     return 0
@@ -64,6 +105,22 @@ pub fn Pieces.add(
   added
 }
 
+// Whether the words were all good, and have done just what the model says.
+pub spec fn Pieces.have_added(
+  self,
+  earlier: Pieces,
+  words: [Word],
+  start: Progress,
+  end: Progress,
+) -> Bool {
+  period = @packing.format.period
+  start.accepts(words, period, @packing.detectors)
+    and end == start.after_all(words, period)
+    and every at, detector in @packing.detectors {
+      @times(at) == earlier.times(at) + start.timestamps(words, period, detector)
+    }
+}
+
 fn Pieces.add_now(
   edit self,
   head: [u8],
@@ -71,40 +128,80 @@ fn Pieces.add_now(
   channels: Channels,
   edit timeline: Timeline,
 ) -> Size {
+  spec all = words_in(old @packing.format.layout, head + body)
+  spec start = (old timeline).progress()
+  proved require head.size % word_size == 0 and body.size % word_size == 0 and @go_with(channels)
+  proved require timeline.period == @packing.format.period and not timeline.has_ended
+  claim result % word_size == 0 and (result == 0 or head.size <= result <= head.size + body.size)
+  claim @go_with(channels) and @packing == old @packing and timeline.continues(old timeline)
+  claim @have_added(old self, all[..result / word_size], start, timeline.progress())
+
   words = body.size / word_size
   cuts = (words / min_piece_words).clamp(1, max_cuts)
   piece_bytes = words.ceil_div(cuts) * word_size
+  prove (cuts - 1) * piece_bytes <= body.size by { cases cuts }
   backlog = channels.waiting()
 
   // Only one thread can write a list, so it starts on that while the others are still sorting.
   begins_events = @expected is :by_time and @count == 0 and cuts > 1 and backlog < min_piece_words
 
   @slots.grow_to(@count + cuts, Slot {})
+  spec grown = @slots
   edit fresh = @slots[@count..@count + cuts]
 
   // Each thread keeps the memory that it has used, so the large lists all come from this one.
-  for edit slot in fresh { slot.piece.reserve(piece_bytes / word_size + 1) }
+  for edit slot in fresh {
+    invariant fresh[0].events == grown[@count].events
+
+    slot.piece.reserve(piece_bytes / word_size + 1)
+  }
+
   if begins_events { fresh[0].events.reserve_exact(backlog + words + 1) }
 
   fresh.parallel_each((at, edit slot) => {
-    part = body.chunk_up_to(at, piece_bytes)
-    slot.is_read = slot.piece.read(@packing, if at == 0 { head } else { head[..0] }, part)
-    slot.order = :as_read
-    if not slot.is_read { return }
-
-    slot.arrange(@packing, @expected)
-    if begins_events and at == 0 and slot.piece.outline.can_follow(timeline) {
-      slot.period_start = timeline.period_start
-      slot.begin_events(@packing, backlog)
+    invariant every i in 0..at {
+      fresh[i].is_filled(@packing, piece_of(head, body, piece_bytes, i))
     }
+
+    invariant fresh[0].events == grown[@count].events
+      or (at > 0 and begins_events and fresh[0].is_ahead(@packing, start, backlog))
+
+    part = body.chunk_up_to(at, piece_bytes)
+    slot.fill(@packing, if at == 0 { head } else { head[..0] }, part, @expected)
+    if begins_events and at == 0 { slot.get_ahead(@packing, timeline, backlog) }
   })
 
+  spec filled = @slots
+  prove filled[..@count] == old @slots[..@count]
   var added: Size = 0
-  for at, edit slot in fresh {
-    if not (slot.is_read and slot.piece.outline.can_follow(timeline)) { break }
-    slot.period_start = timeline.period_start
-    slot.piece.outline.advance(edit timeline)
+  for at in 0..cuts {
+    invariant @count == old @count + at
+      and @slots.size == filled.size
+      and timeline.continues(old timeline)
+    invariant added == end_of(head, body, piece_bytes, at) and added % word_size == 0
+    invariant @have_added(old self, all[..added / word_size], start, timeline.progress())
+    invariant every slot in @slots[..@count] { slot.is_placed(@packing) }
+    invariant every i in @count..@slots.size { @slots[i] == filled[i] }
+    invariant @slots[0] == filled[0]
+      or (old @count == 0 and @slots[0] == Slot { ..filled[0], period_start: start.period_start })
+
+    prove @slots[@count].is_filled(@packing, piece_of(head, body, piece_bytes, at))
+    if not @slots[@count].can_follow(@packing, timeline) { break }
+
+    spec (earlier, middle) = (self, timeline.progress())
+    spec end = end_of(head, body, piece_bytes, at + 1)
+    spec more = all[added / word_size..end / word_size]
+    proof words_of_piece(@packing, head, body, piece_bytes, at)
+    @slots[@count].place(proof_only(@packing), edit timeline)
     @count += 1
+    proof stream_join(start, all[..added / word_size], more, timeline.period, @packing.detectors)
+    prove all[..end / word_size] == all[..added / word_size] + more
+    prove @slots[..@count][..@count - 1] == earlier.slots[..earlier.count]
+    prove every position, detector in @packing.detectors {
+      @times(position)
+        == earlier.times(position) + middle.timestamps(more, timeline.period, detector)
+    }
+
     added = head.size + min((at + 1) * piece_bytes, body.size)
   }
 
@@ -113,34 +210,86 @@ fn Pieces.add_now(
 
 // Takes every timestamp from the channels and the pieces, as a list for each detector.
 pub fn Pieces.take_lists(edit self, edit channels: Channels) -> List<List<Int>> {
+  proved require @go_with(channels)
+  claim @is_empty() and @packing == old @packing
+  claim channels.is_valid()
+    and channels.detectors == old channels.detectors
+    and result.size == channels.all.size
+  claim every at, channel in channels.all {
+    result[at] == (old channels.all)[at].held() + (old self).times(at) and channel.held().is_empty()
+  }
+
   @expected = :by_detector
   is_packing = @count > 0  // If so, the next lists will be allocated once their sizes are known.
-  @move_to(edit channels.all)
+  @move_to(edit channels)
   channels.take_lists(reserves: not is_packing)
 }
 
 // Appends every photon's timestamp to its detector's channel.
-pub fn Pieces.move_to(edit self, edit channels: [Channel]) {
+pub fn Pieces.move_to(edit self, edit channels: Channels) {
+  proved require @go_with(channels)
+  claim @is_empty() and @packing == old @packing
+  claim channels.is_valid() and channels.detectors == old channels.detectors
+  claim every at, channel in channels.all {
+    channel.held() == (old channels.all)[at].held() + (old self).times(at)
+  }
+
   if @count == 0 { return }
 
   @slots[0].events = []
+  proof events_are_apart((old @slots)[0], @slots[0], @packing)
+  proof same_times(old @slots[..@count], @slots[..@count])
   @arrange(:by_detector)
   slots = @slots[..@count]
-  for position, edit channel in channels {
+  edit all = channels.all[..]
+  for position, edit channel in all {
+    invariant all == old channels.all
+
     channel.times.reserve(slots.sum(slot => slot.count_of(@packing, position)))
   }
 
   // A single piece isn't worth sharing between threads.
-  channels.parallel_chunks(
-    if @count == 1 { channels.size } else { 1 },
-    (first, edit some_channels) => {
-      for at, edit channel in some_channels {
-        for slot in slots { slot.append_times(@packing, first + at, edit channel.times) }
-      }
-    },
-  )
+  all.parallel_chunks(if @count == 1 { all.size } else { 1 }, (first, edit some_channels) => {
+    invariant every at, channel in all {
+      channel.has_gained(
+        (old channels.all)[at],
+        if at < first { times_of_all(slots, at) } else { [] },
+      )
+    }
+
+    append_to_channels(slots, @packing, first, edit some_channels)
+  })
 
   @clear()
+}
+
+// Appends the slots' timestamps to the channels from position `first` on.
+inline fn append_to_channels(
+  slots: [Slot],
+  packing: Packing,
+  first: Int,
+  edit channels: [Channel],
+) {
+  proved require every slot in slots { slot.is_placed(packing) and slot.order is :by_detector }
+  proved require 0 <= first and first + channels.size <= packing.detectors.size
+  claim every at, channel in channels {
+    channel.has_gained((old channels)[at], times_of_all(slots, first + at))
+  }
+
+  for at, edit channel in channels {
+    invariant every i in 0..at {
+      channels[i].has_gained((old channels)[i], times_of_all(slots, first + i))
+    }
+
+    invariant every i in at..channels.size { channels[i] == (old channels)[i] }
+
+    for done, slot in slots {
+      invariant channel.has_gained((old channels)[at], times_of_all(slots[..done], first + at))
+
+      prove slots[..done + 1][..done] == slots[..done]
+      slot.append_times(packing, first + at, edit channel.times)
+    }
+  }
 }
 
 // It keeps enough slots for the next call of `add`, and frees any that a backlog needed.
@@ -152,34 +301,111 @@ fn Pieces.clear(edit self) {
 // Takes the events that are earlier than `limit`, from the channels and the pieces, as one ordered
 // list. The later ones are left in the channels.
 pub fn Pieces.take_before(edit self, limit: Int, edit channels: Channels) -> List<Event> {
+  proved require @go_with(channels)
+  proved require every at, channel in channels.all { are_times(channel.held() + @times(at)) }
+  claim @is_empty() and @packing == old @packing
+  claim channels.is_valid() and channels.detectors == old channels.detectors
+  claim is_ordered(result, channels.detectors) and every event in result { event.time < limit }
+  claim every at, channel in channels.all {
+    times_of(result, channels.detectors[at].number) + channel.held()
+      == (old channels.all)[at].held() + (old self).times(at)
+  }
+
+  claim every channel in channels.all {
+    every time in channel.held() { time >= limit }
+  }
+
   @expected = :by_time
   if @count == 0 { return channels.take_before(limit) }
 
   size = @slots[..@count].sum(slot => slot.piece.size)
   backlog = channels.waiting()
   if size <= backlog or not @can_join() {
-    @move_to(edit channels.all)
+    @move_to(edit channels)
     return channels.take_before(limit)
   }
 
   @arrange(:by_time)
+  var events = @join(backlog, size, edit channels)
+  @clear()
+  ready = events.partition_point(event => event.time < limit)
+  proof splits_at_limit(events, channels.detectors, limit, ready)
+  channels.put_back(events[ready..])
+  events.truncate(ready)
+  events
+}
+
+// Takes every event from the channels, which have `backlog`, and from the sorted pieces, which have
+// `size`. The slots still have to be cleared.
+inline fn Pieces.join(
+  edit self,
+  backlog: Size,
+  size: Size,
+  edit channels: Channels,
+) -> List<Event> {
+  spec detectors = old @packing.detectors
+  proved require @go_with(channels) and @count > 0 and backlog == channels.backlog()
+  proved require every slot in @slots[..@count] { slot.order is :by_time }
+  proved require every at, channel in channels.all { are_times(channel.held() + @times(at)) }
+  claim @packing == old @packing and @slots.size > 0 and @slots[0].events.is_empty()
+  claim channels.is_valid()
+    and channels.detectors == detectors
+    and every channel in channels.all { channel.held().is_empty() }
+  claim is_ordered(result, detectors) and every at, detector in detectors {
+    times_of(result, detector.number) == (old channels.all)[at].held() + (old self).times(at)
+  }
+
+  spec slots = @slots[..@count]
+  spec all = channels.all
+  prove every at, channel in all { are_times(channel.held()) } by {
+    start_has_times(channel.held(), @times(at))
+  }
 
   edit first = @slots[0]
   first.events.reserve_exact(backlog + size - first.events.size)
+  prove first == slots[0]
   if first.events.is_empty() { first.begin_events(@packing, backlog) }
   var events = first.events.take()
-  events[..backlog].copy_from(channels.take_before(Int.max_value()))
-  channels.merge_at(backlog, edit events)
-  for slot in @slots[1..@count] {
-    seam = events.size
-    slot.append_events(@packing, edit events)
-    channels.merge_at(seam, edit events)
+  spec begun = events[backlog..]
+  prove slots[0].are_events(@packing, begun)
+  waiting = channels.take_before(Int.max_value())
+  prove every at, channel in channels.all { channel.held().is_empty() } by {
+    if channel.held().size > 0 {
+      prove channel.held()[0] == all[at].held()[times_of(waiting, detectors[at].number).size]
+    }
   }
 
-  @clear()
-  ready = events.partition_point(event => event.time < limit)
-  channels.put_back(events[ready..])
-  events.truncate(ready)
+  events[..backlog].copy_from(waiting)
+  prove events == waiting + begun and events[..backlog] == waiting and events[backlog..] == begun
+  channels.merge_at(backlog, edit events)
+  prove every at, detector in detectors {
+    times_of(events, detector.number) == all[at].held() + times_of_all(slots[..1], at)
+  } by {
+    one_more_slot(@packing, all[at].held(), slots, 0, waiting, begun, events, at)
+  }
+
+  for at in 1..@count {
+    invariant is_ordered(events, detectors) and every position, detector in detectors {
+      times_of(events, detector.number)
+        == all[position].held() + times_of_all(slots[..at], position)
+    }
+
+    seam = events.size
+    spec earlier = events
+    prove @slots[at] == slots[at]
+    @slots[at].append_events(@packing, edit events)
+    spec more = events[seam..]
+    prove events == earlier + more and events[..seam] == earlier
+    channels.merge_at(seam, edit events)
+    prove every position, detector in detectors {
+      times_of(events, detector.number)
+        == all[position].held() + times_of_all(slots[..at + 1], position)
+    } by {
+      one_more_slot(@packing, all[position].held(), slots, at, earlier, more, events, position)
+    }
+  }
+
+  prove slots[..@count] == slots
   events
 }
 
@@ -192,8 +418,30 @@ fn Pieces.can_join(self) -> Bool {
 }
 
 fn Pieces.arrange(edit self, order: Order) {
+  proved require @count <= @slots.size and order is not :as_read
+  proved require every slot in @slots[..@count] {
+    slot.is_placed(@packing) and not (slot.order is :by_detector and order is :by_time)
+  }
+
+  claim self == Pieces { ..old self, slots: @slots } and @slots.size == old @slots.size
+  claim every at, slot in @slots[..@count] {
+    slot.is_placed(@packing) and slot.order == order and slot.has_photons_of((old @slots)[at])
+  }
+
+  claim every position: Int { @times(position) == (old self).times(position) }
+
   edit slots = @slots[..@count]
   if slots.any(slot => slot.order != order) {
-    slots.parallel_each((_, edit slot) => slot.arrange(@packing, order))
+    slots.parallel_each((at, edit slot) => {
+      invariant every i in 0..at {
+        slots[i].is_placed(@packing)
+          and slots[i].order == order
+          and slots[i].has_photons_of((old @slots)[i])
+      }
+
+      slot.arrange(@packing, order)
+    })
   }
+
+  proof same_times(old @slots[..@count], @slots[..@count])
 }

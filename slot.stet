@@ -28,6 +28,75 @@ spec fn Slot.times(self, position: Int) -> [Int] {
   after(@period_start, times_at(@stamps, position))
 }
 
+// Reads the words of `head` and then `body`, unless it refuses them, and puts them in that order.
+fn Slot.fill(edit self, packing: Packing, head: [u8], body: [u8], order: Order) {
+  require head.size % word_size == 0, body.size % word_size == 0
+  claim @is_filled(packing, head + body) and @events == old @events
+  claim if @is_read { @order == order }
+
+  @is_read = @piece.read(packing, head, body)
+  @order = :as_read
+  if not @is_read { return }
+
+  @stamps = proof_only(piece.stamps_of(packing, digest_of(@piece.outline.words).photons))
+  proof reading_is_valid(self, packing)
+  @arrange(packing, order)
+}
+
+inline fn Slot.can_follow(self, packing: Packing, timeline: Timeline) -> Bool {
+  proved require timeline.period == packing.format.period and (@is_valid(packing) or not @is_read)
+  claim result
+    == (@is_read
+      and digest_of(@piece.outline.words).can_follow(timeline.progress(), timeline.period))
+
+  proof if @is_read { valid_means(self, packing) }
+  @is_read and @piece.outline.can_follow(timeline)
+}
+
+// Begins the next ordered list, if the piece is going to be placed next.
+inline fn Slot.get_ahead(edit self, packing: Packing, timeline: Timeline, backlog: Size) {
+  proved require timeline.period == packing.format.period
+  proved require not @is_read or (@is_valid(packing) and @order is :by_time)
+  claim self == Slot { ..old self, period_start: @period_start, events: @events }
+    and (not @is_read or @is_valid(packing))
+  claim self == old self or @is_ahead(packing, timeline.progress(), backlog)
+
+  if not @can_follow(packing, timeline) { return }
+
+  @period_start = timeline.period_start
+  proof events_are_apart(old self, self, packing)
+  @begin_events(packing, backlog)
+  proof events_are_apart(old self, self, packing)
+}
+
+// Makes the piece the next part of the stream, and moves the timeline past it.
+inline fn Slot.place(edit self, packing: ProofOnly<Packing>, edit timeline: Timeline) {
+  spec words = old @piece.outline.words
+  spec start = (old timeline).progress()
+  spec period = packing.format.period
+  proved require @has_its_words(packing) and digest_of(words).can_follow(start, period)
+  proved require timeline.period == period and not timeline.has_ended
+  claim self == Slot { ..old self, period_start: old timeline.period_start } and @is_placed(packing)
+  claim timeline.continues(old timeline) and timeline.progress() == start.after_all(words, period)
+  claim start.accepts(words, period, packing.detectors)
+  claim every at, detector in packing.detectors {
+    @times(at) == start.timestamps(words, period, detector)
+  }
+
+  proof valid_means(self, packing)
+  proof digest.checks_are_enough(start, words, period, packing.detectors)
+  @period_start = timeline.period_start
+  proof events_are_apart(old self, self, packing)
+  prove every at, detector in packing.detectors {
+    @times(at) == start.timestamps(words, period, detector)
+  } by {
+    digest.times_are_the_models(start, words, period, detector)
+    stamps_have_times(packing, digest_of(words).photons, start.period_start, at)
+  }
+
+  @piece.outline.advance(edit timeline)
+}
+
 fn Slot.arrange(edit self, packing: Packing, order: Order) {
   proved require @is_valid(packing) and not (@order is :by_detector and order is :by_time)
   claim @is_valid(packing) and @has_photons_of(old self)

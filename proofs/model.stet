@@ -66,3 +66,30 @@ pub proof fn ordered_join(a: [Event], b: [Event], detectors: [Detector]) {
 
   claim is_ordered(a + b, detectors)
 }
+
+// Words can be decoded in two goes.
+pub proof fn stream_join(
+  start: Progress,
+  a: [Word],
+  b: [Word],
+  period: Int,
+  detectors: [Detector],
+) {
+  spec middle = start.after_all(a, period)
+  claim start.after_all(a + b, period) == middle.after_all(b, period)
+  claim start.accepts(a + b, period, detectors)
+    == (start.accepts(a, period, detectors) and middle.accepts(b, period, detectors))
+  claim every detector in detectors {
+    start.timestamps(a + b, period, detector)
+      == start.timestamps(a, period, detector) + middle.timestamps(b, period, detector)
+  }
+
+  decreases b.size
+
+  if b.size > 0 {
+    stream_join(start, a, b[..b.size - 1], period, detectors)
+    prove (a + b)[..a.size + b.size - 1] == a + b[..b.size - 1]
+  } else {
+    prove a + b == a
+  }
+}

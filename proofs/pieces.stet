@@ -1,0 +1,210 @@
+// Why the slots together hold each detector's timestamps, in order.
+
+part of pieces
+
+spec fn times_of_all(slots: [Slot], position: Int) -> [Int] {
+  last = slots.last() else return []
+  times_of_all(slots[..slots.size - 1], position) + last.times(position)
+}
+
+// Whether it's valid, and all its periods are within the limit on times.
+spec fn Slot.is_placed(self, packing: Packing) -> Bool {
+  @is_valid(packing)
+    and @period_start + (@piece.outline.total_wraps + 1) * packing.format.period
+      <= timeline.max_ticks
+}
+
+spec fn Slot.has_its_words(self, packing: Packing) -> Bool {
+  photons = digest_of(@piece.outline.words).photons
+  @is_valid(packing)
+    and digest.are_listed(photons, packing.detectors)
+    and every position in 0..packing.detectors.size {
+      times_at(@stamps, position) == times_at(piece.stamps_of(packing, photons), position)
+    }
+}
+
+spec fn Slot.is_filled(self, packing: Packing, bytes: [u8]) -> Bool {
+  not @is_read
+    or (@has_its_words(packing) and @piece.outline.words == words_in(packing.format.layout, bytes))
+}
+
+spec fn Slot.is_ahead(self, packing: Packing, start: Progress, backlog: Int) -> Bool {
+  @is_read
+    and digest_of(@piece.outline.words).can_follow(start, packing.format.period)
+    and @period_start == start.period_start
+    and @has_begun(packing, backlog)
+}
+
+// How many bytes the first `pieces` pieces have.
+spec fn end_of(head: [u8], body: [u8], piece_bytes: Int, pieces: Int) -> Int {
+  if pieces <= 0 { 0 } else { head.size + min(pieces * piece_bytes, body.size) }
+}
+
+spec fn piece_of(head: [u8], body: [u8], piece_bytes: Int, at: Int) -> [u8] {
+  (start, end) = (at * piece_bytes, min((at + 1) * piece_bytes, body.size))
+  (if at == 0 { head } else { head[..0] }) + if 0 <= start <= end { body[start..end] } else { [] }
+}
+
+proof fn words_of_piece(packing: Packing, head: [u8], body: [u8], piece_bytes: Int, at: Int) {
+  spec start = end_of(head, body, piece_bytes, at)
+  spec end = end_of(head, body, piece_bytes, at + 1)
+  spec layout = packing.format.layout
+
+  require head.size % word_size == 0, body.size % word_size == 0, piece_bytes % word_size == 0
+  require 0 <= at < max_cuts, 0 <= piece_bytes, at * piece_bytes <= body.size
+
+  claim 0 <= start <= end <= head.size + body.size and end % word_size == 0
+  claim words_in(layout, piece_of(head, body, piece_bytes, at))
+    == words_in(layout, head + body)[start / word_size..end / word_size]
+
+  prove start % word_size == 0 and end % word_size == 0 and 0 <= start <= end by { cases at }
+  prove piece_of(head, body, piece_bytes, at)
+      == (head + body)[start / word_size * word_size..end / word_size * word_size] by {
+    cases at
+  }
+
+  words_of_part(layout, head + body, start / word_size, end / word_size)
+}
+
+proof fn stamps_have_times(packing: Packing, photons: [digest.Photon], origin: Int, position: Int) {
+  require 0 <= position < packing.detectors.size
+  claim after(origin, times_at(piece.stamps_of(packing, photons), position))
+    == times_in(photons, origin, packing.format.period, packing.detectors[position])
+  decreases photons.size
+
+  if photons.last() is some(last) {
+    stamps_have_times(packing, photons[..photons.size - 1], origin, position)
+    prove photons == photons[..photons.size - 1] + [last]
+    prove (position_in(packing.detectors, last.number) == position)
+      == (last.number == packing.detectors[position].number)
+  }
+}
+
+proof fn sound_times_ascend(packing: Packing, photons: [digest.Photon], position: Int) {
+  spec times = times_at(piece.stamps_of(packing, photons), position)
+
+  require digest.are_sound(photons, packing.format.period), 0 <= position < packing.detectors.size
+
+  claim ascends(times)
+  claim every time in times {
+    time
+      <= photons[photons.size - 1].ticks(packing.format.period) - packing.detectors[position].delay
+  }
+
+  decreases photons.size
+
+  if photons.last() is some(last) {
+    earlier = photons[..photons.size - 1]
+    stamp = piece.stamp_for(packing, last)
+    sound_times_ascend(packing, earlier, position)
+    if earlier.size > 0 {
+      digest.ticks_ascend(photons, packing.format.period, earlier.size - 1, earlier.size)
+    }
+
+    prove photons == earlier + [last]
+    prove times
+      == times_at(piece.stamps_of(packing, earlier), position)
+        + if stamp.position == position { [stamp.time] } else { [] }
+  }
+}
+
+proof fn reading_is_valid(slot: Slot, packing: Packing) {
+  spec photons = digest_of(slot.piece.outline.words).photons
+
+  require slot.piece.is_as_read(packing),
+    slot.order is :as_read,
+    slot.stamps == piece.stamps_of(packing, photons)
+
+  claim slot.is_valid(packing)
+
+  prove every position in 0..packing.detectors.size {
+    ascends(times_at(slot.stamps, position))
+  } by {
+    sound_times_ascend(packing, photons, position)
+  }
+
+  prove are_in_range(slot.stamps, packing)
+  unfold slot.is_valid(packing)
+}
+
+proof fn same_times(a: [Slot], b: [Slot]) {
+  require a.size == b.size
+  require every at, slot in b {
+    every position: Int { slot.times(position) == a[at].times(position) }
+  }
+
+  claim every position: Int { times_of_all(b, position) == times_of_all(a, position) }
+  decreases a.size
+
+  if a.size > 0 { same_times(a[..a.size - 1], b[..b.size - 1]) }
+}
+
+proof fn start_has_times(start: [Int], rest: [Int]) {
+  require are_times(start + rest)
+  claim are_times(start)
+
+  prove every at, time in start { time == (start + rest)[at] }
+}
+
+proof fn earlier_slots_come_first(slots: [Slot], count: Int, position: Int) {
+  require 0 <= count <= slots.size
+  claim times_of_all(slots[..count], position).is_prefix_of(times_of_all(slots, position))
+  decreases slots.size
+
+  if count < slots.size {
+    earlier_slots_come_first(slots[..slots.size - 1], count, position)
+    prove slots[..slots.size - 1][..count] == slots[..count]
+  } else {
+    prove slots[..count] == slots
+  }
+}
+
+proof fn one_more_slot(
+  packing: Packing,
+  held: [Int],
+  slots: [Slot],
+  at: Int,
+  earlier: [Event],
+  more: [Event],
+  events: [Event],
+  position: Int,
+) {
+  spec number = packing.detectors[position].number
+
+  require 0 <= at < slots.size,
+    0 <= position < packing.detectors.size,
+    are_times(held + times_of_all(slots, position))
+  require times_of(earlier, number) == held + times_of_all(slots[..at], position),
+    slots[at].are_events(packing, more)
+  require is_ordered(events, packing.detectors), is_permutation(events, earlier + more)
+
+  claim times_of(events, number) == held + times_of_all(slots[..at + 1], position)
+
+  so_far = times_of_all(slots[..at + 1], position)
+  prove slots[..at + 1][..at] == slots[..at]
+  times_of_join(earlier, more, number)
+  prove times_of(earlier + more, number) == held + so_far
+  earlier_slots_come_first(slots, at + 1, position)
+  prove held + times_of_all(slots, position)
+    == (held + so_far) + times_of_all(slots, position)[so_far.size..]
+  start_has_times(held + so_far, times_of_all(slots, position)[so_far.size..])
+  model.ordered_times_ascend(events, packing.detectors, number)
+  prove is_permutation(times_of(events, number), times_of(earlier + more, number))
+  only_one_order(times_of(events, number), held + so_far)
+}
+
+proof fn splits_at_limit(events: [Event], detectors: [Detector], limit: Int, ready: Int) {
+  require is_ordered(events, detectors), 0 <= ready <= events.size
+  require ready == 0 or events[ready - 1].time < limit,
+    ready == events.size or events[ready].time >= limit
+  claim is_ordered(events[..ready], detectors) and is_ordered(events[ready..], detectors)
+  claim every event in events[..ready] { event.time < limit }
+  claim every detector in detectors {
+    times_of(events[..ready], detector.number) + times_of(events[ready..], detector.number)
+        == times_of(events, detector.number)
+      and every time in times_of(events[ready..], detector.number) { time >= limit }
+  }
+
+  prove events == events[..ready] + events[ready..]
+  prove every event in events[ready..] { event.time >= limit }
+}
