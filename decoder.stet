@@ -42,6 +42,8 @@ const min_packed_words = 256
 // A long chunk is packed in rounds, of between one and two times this many words.
 const round_words = 1 << 16
 
+type RoundWords = Int where 1 <= it <= round_words
+
 pub type Decoder {
   pub readonly format: Format,
   pub timeline: Timeline,
@@ -65,14 +67,19 @@ pub fn Decoder.error(self, problem: Problem) -> StreamError {
 }
 
 // Decodes the words of `head` and then those of `body`, up to the first bad one.
-pub fn Decoder.add(edit self, head: [u8], body: [u8]) fails StreamError {
+pub fn Decoder.add(edit self, head: [u8], body: [u8], round: RoundWords = round_words)
+    fails StreamError {
   require head.size % @format.word_size == 0, body.size % @format.word_size == 0
 
-  words = body.size / @format.word_size
-  rounds = max(words / round_words, 1)
-  round_bytes = words.ceil_div(rounds) * @format.word_size
-  for round in 0..rounds {
-    @add_round(if round == 0 { head } else { head[..0] }, body.chunk_up_to(round, round_bytes))
+  round_bytes = round * @format.word_size
+  var at: Size = 0
+  loop {
+    decreases body.size - at
+
+    end = if body.size - at < 2 * round_bytes { body.size } else { at + round_bytes }
+    @add_round(if at == 0 { head } else { head[..0] }, body[at..end])
+    if end == body.size { return }
+    at = end
   }
 }
 

@@ -113,6 +113,16 @@ test "a batch stops at the limit on times" {
   expect decoder.take_lists()[0] == [(1 << 62) - (1 << 31) - 3, (1 << 62) - (1 << 30) - 3]
 }
 
+test "a chunk may have more rounds than a round has words" {
+  layout = layout_of(2, :little_endian)
+  bytes = encoded(layout, photons(each(1..40), 0))
+  var fast = Decoder(layout, detectors(3))
+  var slow = copy fast
+  fast.add(bytes[..2], bytes[2..], round: each(1, 2, 3))
+  slow.add_one_by_one(bytes)
+  expect_same(fast, slow)
+}
+
 // Pieces need more photons than markers, and so a longer period.
 fn bright_decoder() -> (Layout, Decoder) {
   layout = Layout { ..layout_of(4, :little_endian), period: 1 << 20 }
