@@ -1,14 +1,23 @@
 // Decodes whole words in the quickest way that it can. That's as pieces of keys, or else in
 // batches, or else one by one, which is how a bad word is found.
+
+part proofs/decoder
+
 import ./batch { Batch }
-import ./channels { Channels }
+import ./channels { Channels, are_times }
+import ./digest { digest_of }
 import ./layout { Detector, Layout, SetupError }
+import ./losses { Interval }
 import ./merge { Event }
+import ./model {
+  Progress, is_ordered, longest_delay, shortest_delay, stream_join, times_of, words_in, words_join,
+  words_of_part,
+}
 import ./packing { Packing }
 import ./pieces { Pieces }
 import ./rows { lanes, max_items }
 import ./timeline { Timeline }
-import ./words { Format }
+import ./words { Format, Word }
 
 pub type Problem =
   | unknown_detector(Int)  // A photon came from a detector that wasn't listed.
@@ -46,14 +55,92 @@ type RoundWords = Int where 1 <= it <= round_words
 
 pub type Decoder {
   pub readonly format: Format,
-  pub timeline: Timeline,
+  pub readonly timeline: Timeline,
   channels: Channels,
   pieces: Pieces?,  // This is none if the photons don't fit in keys.
   batch: Box<Batch> = Box.of(Batch()),
   words_read: Int = 0,
+  pub readonly words: ProofOnly<List<Word>> = proof_only([]),
+}
+
+pub spec fn Decoder.detectors(self) -> [Detector] { @channels.detectors }
+
+// Where the model is, after the words so far.
+pub spec fn Decoder.progress(self) -> Progress { Progress {}.after_all(@words, @format.period) }
+
+// The model's timestamps for one detector.
+pub spec fn Decoder.timestamps(self, position: Int) -> [Int] {
+  detector = @detectors().get(position) else return []
+  Progress {}.timestamps(@words, @format.period, detector)
+}
+
+// One detector's timestamps that haven't been taken.
+pub spec fn Decoder.held(self, position: Int) -> [Int] {
+  channel = @channels.all.get(position) else return []
+  channel.held() + if @pieces is some(pieces) { pieces.times(position) } else { [] }
+}
+
+pub spec fn Decoder.taken(self, position: Int) -> Int {
+  @timestamps(position).size - @held(position).size
+}
+
+// Whether it agrees with the model, on the words so far.
+pub spec fn Decoder.is_valid(self) -> Bool {
+  @is_set_up()
+    and @words_read == @words.size
+    and Progress {}.accepts(@words, @format.period, @detectors())
+    and @timeline.progress()
+      == (if @timeline.has_ended { @progress().at_end(@format.period) } else { @progress() })
+    and every at in 0..@detectors().size {
+      @taken(at) >= 0 and @held(at) == @timestamps(at)[@taken(at)..]
+    }
+}
+
+pub spec fn Decoder.is_set_up(self) -> Bool {
+  @channels.is_valid()
+    and @timeline.period == @format.period
+    and @timeline.shortest_delay == shortest_delay(@detectors())
+    and @timeline.longest_delay == longest_delay(@detectors())
+    and if @pieces is some(pieces) {
+      pieces.packing.format == @format and pieces.go_with(@channels)
+    } else {
+      true
+    }
+}
+
+pub spec fn Decoder.is_like(self, earlier: Decoder) -> Bool {
+  @format == earlier.format and @detectors() == earlier.detectors()
+}
+
+// Whether it's valid, and has done nothing since an earlier state but decode words.
+pub spec fn Decoder.continues(self, earlier: Decoder) -> Bool {
+  @is_valid()
+    and @is_like(earlier)
+    and @timeline.continues(earlier.timeline)
+    and earlier.words.is_prefix_of(@words)
+    and every at in 0..@detectors().size { @taken(at) == earlier.taken(at) }
+}
+
+// Whether it has decoded all of `words` up to one that has this error.
+pub spec fn Decoder.stopped_in(self, words: [Word], error: StreamError) -> Bool {
+  @words.is_prefix_of(words)
+    and error.word == @words.size
+    and words.get(@words.size) is some(word)
+    and @progress().problem_with(word, @format.period, @detectors()) == error.problem
 }
 
 pub fn Decoder.new(layout: Layout, detectors: [Detector]) -> Decoder fails SetupError {
+  claim succeeds
+    == (model.is_valid(layout) and model.are_valid(detectors, (1 << layout.detector.width) - 1))
+  claim if succeeds {
+    result.is_valid()
+      and result.format.layout == layout
+      and result.detectors() == detectors
+      and result.words.is_empty()
+      and not result.timeline.has_ended
+      and result.timeline.log.taken.is_empty()
+  }
+
   format = Format(layout)
   channels = Channels(detectors, format.detector)
   timeline = Timeline(format.period, channels.shortest_delay(), channels.longest_delay())
@@ -69,91 +156,254 @@ pub fn Decoder.error(self, problem: Problem) -> StreamError {
 // Decodes the words of `head` and then those of `body`, up to the first bad one.
 pub fn Decoder.add(edit self, head: [u8], body: [u8], round: RoundWords = round_words)
     fails StreamError {
+  spec layout = old @format.layout
+  spec all = old @words + words_in(layout, head + body)
   require head.size % @format.word_size == 0, body.size % @format.word_size == 0
+  proved require @is_valid() and not @timeline.has_ended
+  claim @continues(old self)
+  claim if fails error { @stopped_in(all, error) } else { @words == all }
 
   round_bytes = round * @format.word_size
   var at: Size = 0
   loop {
+    invariant at <= body.size and at % @format.word_size == 0 and @continues(old self)
+    invariant @words == old @words + if at == 0 { [] } else { words_in(layout, head + body[..at]) }
     decreases body.size - at
 
     end = if body.size - at < 2 * round_bytes { body.size } else { at + round_bytes }
+    proof one_more_round(@format, head, body, at, round, end)
     @add_round(if at == 0 { head } else { head[..0] }, body[at..end])
     if end == body.size { return }
     at = end
   }
 }
 
+// Says that no more words will come.
+pub fn Decoder.end(edit self) {
+  proved require @is_valid()
+  claim @is_valid() and self == Decoder { ..old self, timeline: @timeline }
+  claim @timeline.has_ended and @timeline.log.taken == old @timeline.log.taken
+
+  @timeline.end()
+}
+
+pub fn Decoder.take_losses(edit self) -> List<Interval> {
+  proved require @is_valid()
+  claim @is_valid() and self == Decoder { ..old self, timeline: @timeline }
+  claim @timeline.has_ended == old @timeline.has_ended
+    and @timeline.has_taken(old @timeline, result)
+
+  @timeline.take_losses()
+}
+
 pub fn Decoder.take_lists(edit self) -> List<List<Int>> {
+  proved require @is_valid()
+  claim @is_valid() and @is_like(old self) and @words == old @words and @timeline == old @timeline
+  claim result.size == @detectors().size
+    and every at, times in result { times == (old self).held(at) and @held(at).is_empty() }
+
   if edit @pieces is some(pieces) { return pieces.take_lists(edit @channels) }
   @channels.take_lists()
 }
 
 // Takes the events that nothing still to come can precede.
 pub fn Decoder.take_ordered(edit self) -> List<Event> {
+  spec limit = (old @timeline).horizon()
+  proved require @is_valid()
+  claim @is_valid() and @is_like(old self) and @words == old @words and @timeline == old @timeline
+  claim is_ordered(result, @detectors()) and every event in result { event.time < limit }
+  claim every at, detector in @detectors() {
+    times_of(result, detector.number) + @held(at) == (old self).held(at)
+      and every time in @held(at) { time >= limit }
+  }
+
+  prove every at in 0..@detectors().size { are_times(@held(at)) } by { holds_times(self, at) }
   horizon = @timeline.horizon()
-  if edit @pieces is some(pieces) { return pieces.take_before(horizon, edit @channels) }
-  @channels.take_before(horizon)
+  events = if edit @pieces is some(pieces) {
+    pieces.take_before(horizon, edit @channels)
+  } else {
+    @channels.take_before(horizon)
+  }
+
+  prove every at, detector in @detectors() {
+    times_of(events, detector.number) + @held(at) == (old self).held(at)
+  }
+
+  prove every at, detector in @detectors() {
+    @taken(at) >= 0 and @held(at) == @timestamps(at)[@taken(at)..]
+  } by {
+    still_the_end(@timestamps(at), times_of(events, detector.number), @held(at))
+  }
+
+  events
 }
 
 fn Decoder.add_round(edit self, head: [u8], body: [u8]) fails StreamError {
-  var packed: Size = 0
-  if edit @pieces is some(pieces) and body.size >= min_packed_words * @format.word_size {
-    packed = pieces.add(head, body, @channels, edit @timeline)
-    @words_read += packed / @format.word_size
-  }
+  spec layout = old @format.layout
+  spec all = old @words + words_in(layout, head + body)
+  proved require head.size % @format.word_size == 0 and body.size % @format.word_size == 0
+  proved require @is_valid() and not @timeline.has_ended
+  claim @continues(old self)
+  claim if fails error { @stopped_in(all, error) } else { @words == all }
 
+  packed = @add_as_keys(head, body)
   if packed == head.size + body.size { return }
 
-  if edit @pieces is some(pieces) { pieces.move_to(edit @channels) }
+  @unpack_keys()
+  rest = body[max(packed - head.size, 0)..]
+  proof rest_of_round(@format, head, body, packed)
   if packed == 0 { @add_one_by_one(head) }
-  @add_in_batches(body[max(packed - head.size, 0)..])
+  prove all == @words + words_in(layout, rest)
+  @add_in_batches(rest)
+}
+
+// Returns how many of the bytes it could pack.
+fn Decoder.add_as_keys(edit self, head: [u8], body: [u8]) -> Size {
+  spec all = words_in(old @format.layout, head + body)
+  proved require head.size % @format.word_size == 0 and body.size % @format.word_size == 0
+  proved require @is_valid() and not @timeline.has_ended
+  claim result % @format.word_size == 0
+    and (result == 0 or head.size <= result <= head.size + body.size)
+  claim @continues(old self)
+    and result / @format.word_size <= all.size
+    and @words == old @words + all[..result / @format.word_size]
+
+  if body.size < min_packed_words * @format.word_size { return 0 }
+  edit pieces = @pieces else return 0
+  packed = pieces.add(head, body, @channels, edit @timeline)
+  spec more = all[..packed / packing.word_size]
+  @words_read += packed / @format.word_size
+  @words = proof_only(@words + more)
+  proof has_decoded(old self, self, more)
+  packed
+}
+
+// Moves the photons that are held as keys to the channels, so that others can follow them there.
+fn Decoder.unpack_keys(edit self) {
+  proved require @is_valid()
+  claim @continues(old self) and @words == old @words and @has_no_keys()
+
+  if edit @pieces is some(pieces) { pieces.move_to(edit @channels) }
+  prove every at in 0..@detectors().size { @held(at) == (old self).held(at) }
 }
 
 fn Decoder.add_in_batches(edit self, bytes: [u8]) fails StreamError {
+  spec layout = old @format.layout
+  spec all = old @words + words_in(layout, bytes)
   require bytes.size % @format.word_size == 0
+  proved require @is_valid() and @has_no_keys() and not @timeline.has_ended
+  claim @continues(old self)
+  claim if fails error { @stopped_in(all, error) } else { @words == all }
 
-  row_size = lanes * @format.word_size
-  in_rows = bytes.size - bytes.size % row_size
-  for part in bytes[..in_rows].chunks(max_items * @format.word_size) {
+  size = @format.word_size
+  count = bytes.size / size
+  in_rows = count - count % lanes
+  prove count * size == bytes.size
+  for first in 0..in_rows by max_items {
+    invariant first % max_items == 0 and @continues(old self) and @has_no_keys()
+    invariant @words == old @words + words_in(layout, bytes)[..min(first, in_rows)]
+
+    end = min(first + max_items, in_rows)
+    proof whole_words(@format, bytes, first, end)
+    part = bytes[first * size..end * size]
+    prove all == @words + words_in(layout, part) + words_in(layout, bytes)[end..]
     if not @add_batch(part) { @add_one_by_one(part) }
   }
 
-  @add_one_by_one(bytes[in_rows..])
+  proof whole_words(@format, bytes, in_rows, count)
+  prove all == @words + words_in(layout, bytes[in_rows * size..count * size])
+  @add_one_by_one(bytes[in_rows * size..count * size])
 }
 
 // Returns false, having decoded nothing, if the words include a bad one or a huge rollover count.
 fn Decoder.add_batch(edit self, bytes: [u8]) -> Bool {
+  spec more = words_in(old @format.layout, bytes)
+  spec start = (old @timeline).progress()
   require bytes.size % (lanes * @format.word_size) == 0, bytes.size <= max_items * @format.word_size
+  proved require @is_valid() and @has_no_keys() and not @timeline.has_ended
+  claim @continues(old self)
+    and @has_no_keys()
+    and @words == old @words + if result { more } else { [] }
 
   if not (@batch.read(@format, bytes) and @batch.outline.can_follow(@timeline)) { return false }
+  prove every photon in @batch.photons() {
+    start.period_start + photon.ticks(@format.period) < timeline.max_ticks
+  } by {
+    mul_monotonic(photon.wraps, digest_of(more).wraps, @format.period)
+  }
+
   if not @channels.add_batch(@batch, @timeline.period_start, @timeline.period) { return false }
   @batch.outline.advance(edit @timeline)
   @words_read += bytes.size / @format.word_size
+  @words = proof_only(@words + more)
+  proof digest.checks_are_enough(start, more, @format.period, @detectors())
+  prove every at, detector in @detectors() {
+    @held(at) == (old self).held(at) + start.timestamps(more, @format.period, detector)
+  } by {
+    digest.times_are_the_models(start, more, @format.period, detector)
+  }
+
+  proof has_decoded(old self, self, more)
   true
 }
 
 fn Decoder.add_one_by_one(edit self, bytes: [u8]) fails StreamError {
+  spec more = words_in(old @format.layout, bytes)
   require bytes.size % @format.word_size == 0
+  proved require @is_valid() and @has_no_keys() and not @timeline.has_ended
+  claim @continues(old self) and @has_no_keys()
+  claim if fails error {
+    @stopped_in(old @words + more, error)
+  } else {
+    @words == old @words + more
+  }
 
-  for at in 0..bytes.size by @format.word_size {
-    match @format.read(@format.load(bytes, at)) {
-      :photon(number, clock) => @add_photon(number, clock)
-      :rollovers(count) => {
-        if not @timeline.can_roll_over(count) { fail @error(:time_limit) }
-        @timeline.roll_over(count)
-      }
-      :loss => @timeline.mark_loss()
-    }
+  size = @format.word_size
+  for at in 0..bytes.size / size {
+    invariant @continues(old self) and @has_no_keys() and @words == old @words + more[..at]
 
-    @words_read += 1
+    prove (at + 1) * size <= bytes.size by { cases size }
+    word = @format.read(@format.load(bytes, at * size))
+    prove word == more[at]
+    @add_word(word)
   }
 }
 
-inline fn Decoder.add_photon(edit self, number: u32, clock: u32) fails StreamError {
-  position = @channels.position_of(number) else fail @error(:unknown_detector(number))
-  if clock >= @timeline.period { fail @error(:clock_out_of_range) }
-  if not @timeline.is_in_order(clock) { fail @error(:clock_ran_backward) }
+inline fn Decoder.add_word(edit self, word: Word) fails StreamError {
+  spec start = (old @timeline).progress()
+  proved require @is_valid() and @has_no_keys() and not @timeline.has_ended
+  claim @continues(old self) and @has_no_keys()
+  claim if fails error {
+    self == old self
+      and error.word == @words.size
+      and start.problem_with(word, @format.period, @detectors()) == error.problem
+  } else {
+    @words == old @words + [word]
+  }
 
-  edit channel = @channels.all[position]
-  channel.times.push(@timeline.stamp(clock) - channel.delay)
+  match word {
+    :photon(number, clock) => {
+      position = @channels.position_of(number) else fail @error(:unknown_detector(number))
+      if clock >= @timeline.period { fail @error(:clock_out_of_range) }
+      if not @timeline.is_in_order(clock) { fail @error(:clock_ran_backward) }
+
+      edit channel = @channels.all[position]
+      channel.times.push(@timeline.stamp(clock) - channel.delay)
+    }
+    :rollovers(count) => {
+      if not @timeline.can_roll_over(count) { fail @error(:time_limit) }
+      @timeline.roll_over(count)
+    }
+    :loss => @timeline.mark_loss()
+  }
+
+  @words_read += 1
+  @words = proof_only(@words + [word])
+  prove @timeline.progress() == start.after_all([word], @format.period)
+    and start.accepts([word], @format.period, @detectors())
+  prove every at, detector in @detectors() {
+    @held(at) == (old self).held(at) + start.timestamps([word], @format.period, detector)
+  }
+
+  proof has_decoded(old self, self, [word])
 }

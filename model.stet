@@ -160,6 +160,30 @@ pub spec fn is_listed(detectors: [Detector], number: Int) -> Bool {
   any detector in detectors { detector.number == number }
 }
 
+pub spec fn shortest_delay(detectors: [Detector]) -> Int {
+  claim every detector in detectors { result <= detector.delay }
+  claim detectors.is_empty() or any detector in detectors { result == detector.delay }
+
+  last = detectors.last() else return 0
+  if detectors.size == 1 {
+    last.delay
+  } else {
+    min(shortest_delay(detectors[..detectors.size - 1]), last.delay)
+  }
+}
+
+pub spec fn longest_delay(detectors: [Detector]) -> Int {
+  claim every detector in detectors { result >= detector.delay }
+  claim detectors.is_empty() or any detector in detectors { result == detector.delay }
+
+  last = detectors.last() else return 0
+  if detectors.size == 1 {
+    last.delay
+  } else {
+    max(longest_delay(detectors[..detectors.size - 1]), last.delay)
+  }
+}
+
 // Where a detector is in the list.
 pub spec fn position_in(detectors: [Detector], number: Int) -> Int {
   opaque
@@ -201,10 +225,8 @@ pub spec fn Progress.at_end(self, period: Int) -> Progress {
 
 // Whether a photon that was dropped in a gap could have had this timestamp, for some delay from the
 // shortest to the longest.
-pub spec fn is_lost(gaps: [Gap], timestamp: Int, shortest_delay: Int, longest_delay: Int) -> Bool {
-  any gap in gaps {
-    gap.first - longest_delay <= timestamp <= gap.last - shortest_delay
-  }
+pub spec fn is_lost(gaps: [Gap], timestamp: Int, shortest: Int, longest: Int) -> Bool {
+  any gap in gaps { gap.first - longest <= timestamp <= gap.last - shortest }
 }
 
 // One detector's part of an ordered list.

@@ -167,11 +167,7 @@ fn Timeline.window_end(self) -> Int {
 
 // Takes the losses that no later one can join.
 pub fn Timeline.take_losses(edit self) -> List<Interval> {
-  claim @log.taken == old @log.taken + result and @log.reported() == (old @log).reported()
-  claim @progress() == (old self).progress()
-  claim every loss in @log.reported() {
-    if @has_ended or loss.end < @last_photon - @longest_delay { @log.taken.has(loss) }
-  }
+  claim @has_taken(old self, result)
 
   @log.take_before(if @has_ended { Int.max_value() } else { @window_end() })
 }
@@ -210,4 +206,15 @@ pub spec fn Timeline.continues(self, earlier: Timeline) -> Bool {
     and @longest_delay == earlier.longest_delay
     and @has_ended == earlier.has_ended
     and @log.taken == earlier.log.taken
+}
+
+// Whether it has handed out these losses since an earlier state, and holds back only those that
+// could still grow.
+pub spec fn Timeline.has_taken(self, earlier: Timeline, losses: [Interval]) -> Bool {
+  @log.taken == earlier.log.taken + losses
+    and @log.reported() == earlier.log.reported()
+    and @progress() == earlier.progress()
+    and every loss in @log.reported() {
+      if @has_ended or loss.end < @last_photon - @longest_delay { @log.taken.has(loss) }
+    }
 }

@@ -76,7 +76,7 @@ pub fn Unpacker.take_ordered(edit self) -> List<Event> { @decoder.take_ordered()
 
 // Takes the intervals in which any detector may have lost a photon. They're on the same scale as
 // the timestamps, ascending, and never touch. One is held back for as long as it could still grow.
-pub fn Unpacker.take_losses(edit self) -> List<Interval> { @decoder.timeline.take_losses() }
+pub fn Unpacker.take_losses(edit self) -> List<Interval> { @decoder.take_losses() }
 
 // Returns the observation time so far, which leaves out every loss, taken or not. It never goes
 // down.
@@ -97,5 +97,5 @@ fn Unpacker.decode(edit self, chunk: [u8]) fails StreamError {
 
 fn Unpacker.end(edit self, state: State) {
   @state = state
-  @decoder.timeline.end()
+  @decoder.end()
 }

@@ -93,3 +93,33 @@ pub proof fn stream_join(
     prove a + b == a
   }
 }
+
+// Good words never take the clock back, or past its limit, so each detector's timestamps ascend.
+pub proof fn good_times_ascend(
+  start: Progress,
+  words: [Word],
+  period: Int,
+  detectors: [Detector],
+  detector: Detector,
+) {
+  spec end = start.after_all(words, period)
+  spec times = start.timestamps(words, period, detector)
+
+  require period >= 1,
+    start.accepts(words, period, detectors),
+    start.period_start + period <= 1 << 62
+
+  claim end.period_start >= start.period_start and end.last_photon >= start.last_photon
+  claim end.period_start + period <= 1 << 62
+  claim ascends(times) and every time in times {
+    max(start.period_start, start.last_photon) <= time + detector.delay <= end.last_photon
+      and time + detector.delay < 1 << 62
+  }
+
+  decreases words.size
+
+  if words.size > 0 {
+    good_times_ascend(start, words[..words.size - 1], period, detectors, detector)
+    cases words[words.size - 1]
+  }
+}

@@ -1,0 +1,121 @@
+part of decoder
+
+spec fn Decoder.has_no_keys(self) -> Bool {
+  if @pieces is some(pieces) { pieces.is_empty() } else { true }
+}
+
+// Every way of decoding words ends with this.
+proof fn has_decoded(earlier: Decoder, decoder: Decoder, more: [Word]) {
+  spec start = earlier.timeline.progress()
+  spec period = earlier.format.period
+
+  require earlier.is_valid(), not earlier.timeline.has_ended
+  require decoder.is_set_up(),
+    decoder.is_like(earlier),
+    decoder.timeline.continues(earlier.timeline)
+  require decoder.words == earlier.words + more, decoder.words_read == decoder.words.size
+  require start.accepts(more, period, earlier.detectors()),
+    decoder.timeline.progress() == start.after_all(more, period)
+  require every at, detector in earlier.detectors() {
+    decoder.held(at) == earlier.held(at) + start.timestamps(more, period, detector)
+  }
+
+  claim decoder.continues(earlier)
+
+  stream_join(Progress {}, earlier.words, more, period, earlier.detectors())
+  prove every at, detector in earlier.detectors() {
+    decoder.timestamps(at) == earlier.timestamps(at) + start.timestamps(more, period, detector)
+  }
+
+  prove every at in 0..earlier.detectors().size { decoder.taken(at) == earlier.taken(at) }
+  prove every at in 0..earlier.detectors().size {
+    decoder.taken(at) >= 0 and decoder.held(at) == decoder.timestamps(at)[decoder.taken(at)..]
+  }
+}
+
+proof fn holds_times(decoder: Decoder, at: Int) {
+  require decoder.is_valid(), 0 <= at < decoder.detectors().size
+  claim are_times(decoder.held(at))
+
+  model.good_times_ascend(
+    Progress {},
+    decoder.words,
+    decoder.format.period,
+    decoder.detectors(),
+    decoder.detectors()[at],
+  )
+  prove are_times(decoder.timestamps(at))
+}
+
+proof fn still_the_end(all: [Int], taken: [Int], rest: [Int]) {
+  require taken.size + rest.size <= all.size,
+    taken + rest == all[all.size - taken.size - rest.size..]
+  claim rest == all[all.size - rest.size..]
+
+  prove rest == (taken + rest)[taken.size..]
+}
+
+proof fn one_more_round(format: Format, head: [u8], body: [u8], at: Int, round: Int, end: Int) {
+  spec layout = format.layout
+  spec size = format.word_size
+
+  require head.size % size == 0, body.size % size == 0, at % size == 0, 0 <= at <= end <= body.size
+  require end == body.size or end == at + round * size
+
+  claim end % size == 0 and (end - at) % size == 0
+  claim words_in(layout, head + body[..end]).is_prefix_of(words_in(layout, head + body))
+  claim words_in(layout, head + body[..end])
+    == (if at == 0 { [] } else { words_in(layout, head + body[..at]) })
+      + words_in(layout, (if at == 0 { head } else { head[..0] }) + body[at..end])
+
+  prove end % size == 0
+      and (end - at) % size == 0
+      and (head.size + at) % size == 0
+      and (head.size + end) % size == 0 by {
+    cases size
+  }
+
+  words_join(layout, head + body[..at], body[at..end])
+  words_join(layout, head + body[..end], body[end..])
+  prove head + body[..at] + body[at..end] == head + body[..end]
+    and head + body[..end] + body[end..] == head + body
+  prove head[..0] + body[at..end] == body[at..end]
+}
+
+proof fn rest_of_round(format: Format, head: [u8], body: [u8], packed: Int) {
+  spec layout = format.layout
+  spec size = format.word_size
+  spec all = words_in(layout, head + body)
+  spec rest = body[max(packed - head.size, 0)..]
+
+  require head.size % size == 0, body.size % size == 0, packed % size == 0
+  require packed == 0 or head.size <= packed <= head.size + body.size
+
+  claim rest.size % size == 0 and packed / size <= all.size
+  claim all
+    == (if packed == 0 { words_in(layout, head) } else { all[..packed / size] })
+      + words_in(layout, rest)
+
+  prove rest.size % size == 0 and packed / size <= all.size by { cases size }
+  words_join(layout, head, body)
+  if packed > 0 {
+    words_join(layout, (head + body)[..packed], rest)
+    prove (head + body)[..packed] + rest == head + body
+  }
+}
+
+proof fn whole_words(format: Format, bytes: [u8], first: Int, end: Int) {
+  spec size = format.word_size
+
+  require 0 <= first <= end <= bytes.size / size
+
+  claim 0 <= first * size <= end * size <= bytes.size and (end * size - first * size) % size == 0
+  claim if (end - first) % lanes == 0 { (end * size - first * size) % (lanes * size) == 0 }
+  claim if end - first <= max_items { end * size - first * size <= max_items * size }
+  claim words_in(format.layout, bytes[first * size..end * size])
+    == words_in(format.layout, bytes)[first..end]
+
+  prove end * size <= bytes.size by { cases size }
+  words_of_part(format.layout, bytes, first, end)
+  cases size
+}
