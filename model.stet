@@ -121,6 +121,8 @@ pub spec data Progress {
   gaps: List<Gap> = [],
 }
 
+pub spec fn Progress.now(self) -> Int { max(@period_start, @last_photon) }
+
 // A gap runs from the photon before a loss marker to the photon after it.
 pub spec fn Progress.after_photon(self, ticks: Int) -> Progress {
   gaps = if @is_losing { @gaps + [Gap { first: @last_photon, last: ticks }] } else { @gaps }
@@ -247,4 +249,67 @@ pub spec fn is_ordered(events: [Event], detectors: [Detector]) -> Bool {
     position_in(detectors, event.detector) < detectors.size
       and every i in 0..j { can_precede(events[i], event, detectors) }
   }
+}
+
+// All that an Unpacker has been given. It doesn't record where the chunks were cut, or when results
+// were taken, so nothing that's worked out from it can depend on those.
+pub spec data Stream {
+  layout: Layout,
+  detectors: List<Detector>,
+  bytes: List<u8> = [],
+  is_finished: Bool = false,
+}
+
+pub spec fn Stream.period(self) -> Int { period_of(@layout) }
+
+pub spec fn Stream.words(self) -> [Word] {
+  if @layout.word_bytes < 1 { [] } else { words_in(@layout, @bytes) }
+}
+
+// The words before the first bad one.
+pub spec fn Stream.good_words(self) -> [Word] { good_start(@words(), @period(), @detectors) }
+
+pub spec fn good_start(words: [Word], period: Int, detectors: [Detector]) -> [Word] {
+  opaque
+
+  if words.is_empty() or Progress {}.accepts(words, period, detectors) { return words }
+  good_start(words[..words.size - 1], period, detectors)
+}
+
+// What's wrong with the word after the good ones, if anything is.
+pub spec fn Stream.problem(self) -> Problem? {
+  good = @good_words()
+  if @words().get(good.size) is some(word) {
+    return Progress {}.after_all(good, @period()).problem_with(word, @period(), @detectors)
+  }
+
+  if @is_finished and @bytes.size > good.size * @layout.word_bytes { :partial_word } else { none }
+}
+
+pub spec fn Stream.has_ended(self) -> Bool { @is_finished or @problem() is not none }
+
+pub spec fn Stream.progress(self) -> Progress {
+  progress = Progress {}.after_all(@good_words(), @period())
+  if @has_ended() { progress.at_end(@period()) } else { progress }
+}
+
+// The timestamps of the detector at this position in the list.
+pub spec fn Stream.timestamps(self, position: Int) -> [Int] {
+  detector = @detectors.get(position) else return []
+  Progress {}.timestamps(@good_words(), @period(), detector)
+}
+
+// Whether no photon that's still to come could be as early as this.
+pub spec fn Stream.is_settled(self, timestamp: Int) -> Bool {
+  @has_ended() or timestamp < @progress().now() - longest_delay(@detectors)
+}
+
+pub spec fn Stream.is_lost(self, timestamp: Int) -> Bool {
+  is_lost(@progress().gaps, timestamp, shortest_delay(@detectors), longest_delay(@detectors))
+}
+
+// Until the stream ends, a loss marker could still disown all the time since the last photon.
+pub spec fn Stream.heard_until(self) -> Int {
+  (if @has_ended() { @progress().now() } else { @progress().last_photon })
+    - longest_delay(@detectors)
 }

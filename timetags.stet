@@ -5,11 +5,24 @@
 
 pub module
 
+part proofs/timetags
+
 import ./decoder { Decoder }
 import ./layout
-import ./losses
+import ./losses { clear_ticks, covers, is_in_order }
 import ./merge
+import ./model { is_ordered, longest_delay, shortest_delay, times_of, words_in }
+import ./proofs/cuts { ascends }
 import ./timeline
+import ./words
+
+pub type Gap = model.Gap
+
+pub type Progress = model.Progress
+
+pub type Word = words.Word
+
+pub type Stream = model.Stream
 
 pub type ByteOrder = layout.ByteOrder
 pub type Detector = layout.Detector
@@ -30,10 +43,52 @@ pub type Unpacker {
   decoder: Decoder,
   partial_word: List<u8> = [],  // The start of a word that the next chunk will complete.
   state: State = :open,
+  pub readonly stream: ProofOnly<Stream>,
+
+  // Every event that `take_ordered` has handed out, in turn.
+  pub readonly released: ProofOnly<List<Event>> = proof_only([]),
 }
+  claim is_in_step(@decoder, @partial_word, @state, @stream)
+  claim come_first(@released, @decoder)
+
+  // Once an event is in the ordered list, no earlier one turns up.
+  claim is_ordered(@released, @stream.detectors)
+
+  // The losses cover just the timestamps that a dropped photon could have had. They ascend and
+  // never touch, even across takes.
+  claim every tick: Int { covers(@losses(), tick) == @stream.is_lost(tick) }
+  claim is_in_order(@losses()) and @taken_losses().is_prefix_of(@losses())
+
+  // Nothing comes or goes except by the call that's meant for it.
+  claim every pub method except [push, finish] { @stream == old @stream }
+  claim every pub method except [take_ordered] { @released == old @released }
+  claim every pub method except [take_losses] { @taken_losses() == (old self).taken_losses() }
+  claim every pub method except [take_by_detector, take_ordered] {
+    every at in 0..@stream.detectors.size { @taken(at) == (old self).taken(at) }
+  }
+
+// How many timestamps have been handed out, for the detector at this position in the list.
+pub spec fn Unpacker.taken(self, position: Int) -> Int { @decoder.taken(position) }
+
+// The losses that have been taken, and then those that are waiting to be.
+pub spec fn Unpacker.losses(self) -> [Interval] { @decoder.timeline.log.reported() }
+pub spec fn Unpacker.taken_losses(self) -> [Interval] { @decoder.timeline.log.taken }
 
 pub fn Unpacker.new(word_layout: Layout, detectors: [Detector]) -> Unpacker fails SetupError {
-  Unpacker { decoder: Decoder(word_layout, detectors) }
+  claim succeeds
+    == (model.is_valid(word_layout)
+      and model.are_valid(detectors, (1 << word_layout.detector.width) - 1))
+  claim if succeeds {
+    result.stream == Stream { layout: word_layout, detectors }
+      and result.released.is_empty()
+      and result.taken_losses().is_empty()
+      and every at in 0..detectors.size { result.taken(at) == 0 }
+  }
+
+  decoder = Decoder(word_layout, detectors)
+  spec stream = Stream { layout: word_layout, detectors }
+  proof agrees_with_stream(decoder, [], :open, stream)
+  Unpacker { decoder, stream: proof_only(stream) }
 }
 
 // Decodes the next part of the stream, which may start or end inside a word.
@@ -41,61 +96,178 @@ pub fn Unpacker.new(word_layout: Layout, detectors: [Detector]) -> Unpacker fail
 // A bad word ends the stream. All that came before it can still be taken, and each later `push` or
 // `finish` fails in the same way.
 pub fn Unpacker.push(edit self, chunk: [u8]) fails StreamError {
+  spec before = old @stream
+  claim @stream
+    == if before.is_finished { before } else { Stream { ..before, bytes: before.bytes + chunk } }
+  claim fails == @stream.has_ended()
+  claim if fails error {
+    error.word == @stream.good_words().size
+      and error.problem == (@stream.problem() else :already_finished)
+  }
+
+  @stream = proof_only(
+    if before.is_finished { before } else { Stream { ..before, bytes: before.bytes + chunk } }
+  )
+  proof model.words_stay(before.layout, before.bytes, chunk)
+  if @state is :open {
+    decode(chunk, proof_only(before.bytes), edit @partial_word, edit @decoder) catch error {
+      @state = :failed(error)
+    }
+
+    proof stay_first(@released, old @decoder, @decoder)
+    if @state is not :open { @decoder.end() }
+  }
+
+  proof agrees_with_stream(@decoder, @partial_word, @state, @stream)
   match @state {
     :open => {}
     :finished => fail @decoder.error(:already_finished)
     :failed(error) => fail error
-  }
-
-  @decode(chunk) catch error {
-    @end(:failed(error))
-    fail error
   }
 }
 
 // Says that no more of the stream will come. It fails if the stream ends inside a word, but the
 // results can be taken either way.
 pub fn Unpacker.finish(edit self) fails StreamError {
-  if @state is :open {
-    @end(if @partial_word.is_empty() { :finished } else { :failed(@decoder.error(:partial_word)) })
+  claim @stream == Stream { ..old @stream, is_finished: true }
+  claim fails == (@stream.problem() is not none)
+  claim if fails error {
+    error.word == @stream.good_words().size and error.problem == @stream.problem()
   }
 
+  @stream = proof_only(Stream { ..@stream, is_finished: true })
+  if @state is :open {
+    @state = if @partial_word.is_empty() {
+      :finished
+    } else {
+      :failed(@decoder.error(:partial_word))
+    }
+
+    @decoder.end()
+  }
+
+  proof agrees_with_stream(@decoder, @partial_word, @state, @stream)
   if @state is :failed(error) { fail error }
 }
 
 // Takes all the timestamps that have been decoded and not yet taken. There's one ascending list for
 // each detector, in the order that the detectors were listed.
-pub fn Unpacker.take_by_detector(edit self) -> List<List<Int>> { @decoder.take_lists() }
+pub fn Unpacker.take_by_detector(edit self) -> List<List<Int>> {
+  claim result.size == @stream.detectors.size
+  claim every at, times in result {
+    times == @stream.timestamps(at)[(old self).taken(at)..]
+      and @taken(at) == @stream.timestamps(at).size
+      and ascends(times)
+  }
+
+  prove every at in 0..@stream.detectors.size { ascends(@decoder.held(at)) } by {
+    decoder.holds_times(@decoder, at)
+  }
+
+  lists = @decoder.take_lists()
+  proof agrees_with_stream(@decoder, @partial_word, @state, @stream)
+  lists
+}
 
 // Takes, as one list, the events that nothing still to come can precede. They're in order of time,
 // and then in the order that the detectors were listed. Once the stream has ended, that's all of
 // them.
 //
 // A photon is handed out once, either here or by `take_by_detector`.
-pub fn Unpacker.take_ordered(edit self) -> List<Event> { @decoder.take_ordered() }
+pub fn Unpacker.take_ordered(edit self) -> List<Event> {
+  claim @released == old @released + result and is_ordered(result, @stream.detectors)
+  claim every at, detector in @stream.detectors {
+    times_of(result, detector.number) == @stream.timestamps(at)[(old self).taken(at)..@taken(at)]
+  }
+
+  // It takes all the events that are settled, and no others.
+  claim every event in result { @stream.is_settled(event.time) }
+  claim every at in 0..@stream.detectors.size {
+    every time in @stream.timestamps(at)[@taken(at)..] { not @stream.is_settled(time) }
+  }
+
+  events = @decoder.take_ordered()
+  proof come_next(@released, events, old @decoder, @decoder)
+  @released = proof_only(@released + events)
+  proof agrees_with_stream(@decoder, @partial_word, @state, @stream)
+  prove every at, detector in @stream.detectors {
+    times_of(events, detector.number)
+      == @decoder.timestamps(at)[(old @decoder).taken(at)..@decoder.taken(at)]
+  } by {
+    prove times_of(events, detector.number)
+      == (old @decoder).held(at)[..times_of(events, detector.number).size]
+  }
+
+  prove every at in 0..@stream.detectors.size {
+    every time in @decoder.held(at) { not @stream.is_settled(time) }
+  } by {
+    decoder.holds_times(@decoder, at)
+  }
+
+  events
+}
 
 // Takes the intervals in which any detector may have lost a photon. They're on the same scale as
 // the timestamps, ascending, and never touch. One is held back for as long as it could still grow.
-pub fn Unpacker.take_losses(edit self) -> List<Interval> { @decoder.take_losses() }
+pub fn Unpacker.take_losses(edit self) -> List<Interval> {
+  claim @taken_losses() == (old self).taken_losses() + result and @losses() == (old self).losses()
+  claim every loss in @losses() {
+    @taken_losses().has(loss) == (@stream.has_ended() or loss.end < @stream.heard_until())
+  }
+
+  ready = @decoder.take_losses()
+  proof agrees_with_stream(@decoder, @partial_word, @state, @stream)
+  ready
+}
 
 // Returns the observation time so far, which leaves out every loss, taken or not. It never goes
 // down.
-pub fn Unpacker.observation(self) -> Observation { @decoder.timeline.observation() }
+pub fn Unpacker.observation(self) -> Observation {
+  claim result.window.start == -shortest_delay(@stream.detectors)
+  claim result.window.end == max(@stream.heard_until(), result.window.start)
+  claim result.ticks == clear_ticks(@losses(), result.window.start, result.window.end)
 
-fn Unpacker.decode(edit self, chunk: [u8]) fails StreamError {
-  word_size = @decoder.format.word_size
-  missing = if @partial_word.is_empty() { 0 } else { word_size - @partial_word.size }
-  @partial_word.extend(chunk.first_items(missing))
-  if chunk.size < missing { return }
+  proof agrees_with_stream(@decoder, @partial_word, @state, @stream)
+  @decoder.timeline.observation()
+}
+
+// Decodes the whole words that a chunk completes. `earlier` is the bytes that came before it.
+fn decode(
+  chunk: [u8],
+  earlier: ProofOnly<List<u8>>,
+  edit partial_word: List<u8>,
+  edit decoder: Decoder,
+) fails StreamError {
+  spec format = old decoder.format
+  proved require decoder.is_valid()
+    and not decoder.timeline.has_ended
+    and has_decoded(decoder, partial_word, earlier)
+  claim decoder.continues(old decoder)
+  claim if fails error {
+    decoder.stopped_in(words_in(format.layout, earlier + chunk), error)
+  } else {
+    has_decoded(decoder, partial_word, earlier + chunk)
+  }
+
+  word_size = decoder.format.word_size
+  missing = if partial_word.is_empty() { 0 } else { word_size - partial_word.size }
+  partial_word.extend(chunk.first_items(missing))
+  if chunk.size < missing {
+    proof word_is_still_partial(format.layout, earlier, chunk)
+    return
+  }
 
   rest = chunk[missing..]
   whole_size = rest.size - rest.size % word_size
-  @decoder.add(@partial_word, rest[..whole_size])
-  @partial_word.clear()
-  @partial_word.extend(rest[whole_size..])
-}
-
-fn Unpacker.end(edit self, state: State) {
-  @state = state
-  @decoder.end()
+  proof chunk_has_words(
+    format.layout,
+    earlier,
+    chunk,
+    partial_word,
+    rest[..whole_size],
+    rest[whole_size..],
+  )
+  decoder.add(partial_word, rest[..whole_size])
+  partial_word.clear()
+  partial_word.extend(rest[whole_size..])
 }

@@ -33,7 +33,7 @@ proof fn has_decoded(earlier: Decoder, decoder: Decoder, more: [Word]) {
   }
 }
 
-proof fn holds_times(decoder: Decoder, at: Int) {
+pub proof fn holds_times(decoder: Decoder, at: Int) {
   require decoder.is_valid(), 0 <= at < decoder.detectors().size
   claim are_times(decoder.held(at))
 

@@ -123,3 +123,39 @@ pub proof fn good_times_ascend(
     cases words[words.size - 1]
   }
 }
+
+pub proof fn finds_good_start(words: [Word], good: [Word], period: Int, detectors: [Detector]) {
+  require good.is_prefix_of(words), Progress {}.accepts(good, period, detectors)
+  require if words.get(good.size) is some(word) {
+    Progress {}.after_all(good, period).problem_with(word, period, detectors) is not none
+  } else {
+    true
+  }
+
+  claim good_start(words, period, detectors) == good
+  claim good.size == words.size or not Progress {}.accepts(words, period, detectors)
+  decreases words.size
+
+  unfold good_start(words, period, detectors)
+  if good.size < words.size {
+    finds_good_start(words[..words.size - 1], good, period, detectors)
+    if good.size == words.size - 1 { prove words[..words.size - 1] == good }
+  } else {
+    prove words == good
+  }
+}
+
+// More bytes never change the words that are already whole.
+pub proof fn words_stay(layout: Layout, bytes: [u8], more: [u8]) {
+  spec size = layout.word_bytes
+
+  require 1 <= size <= 8
+
+  claim words_in(layout, bytes).is_prefix_of(words_in(layout, bytes + more))
+
+  count = bytes.size / size
+  prove count * size <= bytes.size
+  words_of_part(layout, bytes, 0, count)
+  words_of_part(layout, bytes + more, 0, count)
+  prove (bytes + more)[..count * size] == bytes[..count * size]
+}

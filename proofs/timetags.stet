@@ -1,0 +1,152 @@
+// Why an Unpacker agrees with the model of its stream.
+
+part of timetags
+
+// The bytes after the last whole word.
+spec fn left_over(bytes: [u8], word_size: Int) -> [u8] {
+  require word_size >= 1
+
+  bytes[bytes.size - bytes.size % word_size..]
+}
+
+spec fn has_decoded(decoder: Decoder, partial_word: [u8], bytes: [u8]) -> Bool {
+  decoder.words == words_in(decoder.format.layout, bytes)
+    and partial_word == left_over(bytes, decoder.format.word_size)
+}
+
+spec fn is_in_step(decoder: Decoder, partial_word: [u8], state: State, stream: Stream) -> Bool {
+  decoder.is_valid()
+    and decoder.format.layout == stream.layout
+    and decoder.detectors() == stream.detectors
+    and decoder.timeline.has_ended == (state is not :open)
+    and match state {
+      :open => not stream.is_finished and has_decoded(decoder, partial_word, stream.bytes)
+      :finished => stream.is_finished and has_decoded(decoder, [], stream.bytes)
+      :failed(error) => decoder.stopped_in(stream.words(), error)
+        or (stream.is_finished
+          and has_decoded(decoder, partial_word, stream.bytes)
+          and not partial_word.is_empty()
+          and error.word == decoder.words.size
+          and error.problem is :partial_word)
+    }
+}
+
+proof fn agrees_with_stream(decoder: Decoder, partial_word: [u8], state: State, stream: Stream) {
+  require is_in_step(decoder, partial_word, state, stream)
+  claim stream.good_words() == decoder.words
+  claim stream.problem() == if state is :failed(error) { error.problem } else { none }
+  claim stream.has_ended() == decoder.timeline.has_ended
+    and stream.progress() == decoder.timeline.progress()
+  claim every at in 0..stream.detectors.size { stream.timestamps(at) == decoder.timestamps(at) }
+  claim every tick: Int {
+    covers(decoder.timeline.log.reported(), tick) == stream.is_lost(tick)
+  }
+
+  model.finds_good_start(stream.words(), decoder.words, stream.period(), stream.detectors)
+}
+
+// Whether the events are earlier than every photon that's waiting, or is still to come.
+spec fn come_first(events: [Event], decoder: Decoder) -> Bool {
+  every event in events {
+    event.time < decoder.timeline.horizon() and every at in 0..decoder.detectors().size {
+      every time in decoder.held(at) { event.time < time }
+    }
+  }
+}
+
+proof fn stay_first(events: [Event], earlier: Decoder, decoder: Decoder) {
+  require earlier.is_valid(),
+    not earlier.timeline.has_ended,
+    come_first(events, earlier),
+    decoder.continues(earlier)
+  claim come_first(events, decoder)
+
+  more = decoder.words[earlier.words.size..]
+  period = decoder.format.period
+  start = earlier.progress()
+  prove decoder.words == earlier.words + more
+  model.stream_join(model.Progress {}, earlier.words, more, period, decoder.detectors())
+  model.good_times_ascend(start, more, period, decoder.detectors(), decoder.detectors()[0])
+  prove decoder.timeline.horizon() >= earlier.timeline.horizon()
+  prove every at in 0..decoder.detectors().size {
+    every time in decoder.held(at) {
+      earlier.held(at).has(time) or time >= earlier.timeline.horizon()
+    }
+  } by {
+    detector = decoder.detectors()[at]
+    model.good_times_ascend(start, more, period, decoder.detectors(), detector)
+    prove decoder.held(at) == earlier.held(at) + start.timestamps(more, period, detector)
+  }
+}
+
+proof fn come_next(released: [Event], events: [Event], earlier: Decoder, decoder: Decoder) {
+  spec detectors = earlier.detectors()
+  spec limit = earlier.timeline.horizon()
+
+  require come_first(released, earlier),
+    is_ordered(released, detectors),
+    is_ordered(events, detectors)
+  require decoder.is_like(earlier),
+    decoder.timeline == earlier.timeline,
+    every event in events { event.time < limit }
+  require every at, detector in detectors {
+    times_of(events, detector.number) + decoder.held(at) == earlier.held(at)
+      and every time in decoder.held(at) { time >= limit }
+  }
+
+  claim is_ordered(released + events, detectors) and come_first(released + events, decoder)
+
+  prove every event in events {
+    earlier.held(model.position_in(detectors, event.detector)).has(event.time)
+  } by {
+    prove times_of(events, event.detector).has(event.time)
+  }
+
+  model.ordered_join(released, events, detectors)
+}
+
+proof fn word_is_still_partial(layout: Layout, earlier: [u8], chunk: [u8]) {
+  spec size = layout.word_bytes
+
+  require 1 <= size <= 8, earlier.size % size + chunk.size < size
+
+  claim words_in(layout, earlier + chunk) == words_in(layout, earlier)
+  claim left_over(earlier + chunk, size) == left_over(earlier, size) + chunk
+
+  model.words_stay(layout, earlier, chunk)
+  prove (earlier.size + chunk.size) / size == earlier.size / size
+      and (earlier.size + chunk.size) % size == earlier.size % size + chunk.size by {
+    cases size
+  }
+}
+
+proof fn chunk_has_words(
+  layout: Layout,
+  earlier: [u8],
+  chunk: [u8],
+  head: [u8],
+  body: [u8],
+  tail: [u8],
+) {
+  spec size = layout.word_bytes
+
+  require 1 <= size <= 8, left_over(earlier, size) + chunk == head + body + tail
+  require head.size % size == 0, body.size % size == 0, tail.size < size
+
+  claim words_in(layout, earlier + chunk)
+    == words_in(layout, earlier) + words_in(layout, head + body)
+  claim left_over(earlier + chunk, size) == tail
+
+  whole = earlier[..earlier.size - earlier.size % size]
+  prove earlier == whole + left_over(earlier, size)
+  prove earlier + chunk == whole + (head + body) + tail
+  prove whole.size % size == 0
+      and (whole.size + head.size + body.size) % size == 0
+      and (earlier.size + chunk.size) % size == tail.size by {
+    cases size
+  }
+
+  word_is_still_partial(layout, whole, left_over(earlier, size))
+  word_is_still_partial(layout, whole + (head + body), tail)
+  model.words_join(layout, whole, head + body)
+}
