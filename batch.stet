@@ -56,7 +56,7 @@ pub fn Batch.new() -> Batch { Batch {} }
 // Finds the photons in some whole rows of words. Returns false if a marker counts too many
 // rollovers for a lane, or a clock reading is out of range or out of order.
 pub fn Batch.read(edit self, format: Format, bytes: [u8]) -> Bool {
-  require bytes.size % (lanes * format.word_size) == 0
+  require bytes.size % (lanes * format.word_size) == 0, bytes.size <= max_items * format.word_size
   claim if result {
     @outline.words == words_in(format.layout, bytes)
       and @is_valid()
@@ -307,8 +307,8 @@ inline fn Batch.remove_markers(
 
   @run_ends.push(size)
   @outline.set(@run_ends, wraps[lanes - 1], proof_only(seen), at => Reading {
-    wraps: @wraps[at],
-    clock: @clocks[at],
+    wraps: try @wraps.get(at),
+    clock: try @clocks.get(at),
   })
 
   too_many = mask_of(lane => (all_bits[lane] & too_many_flag) != 0)

@@ -3,6 +3,7 @@
 part proofs/channels
 
 import ./batch { Batch, Sorted }
+import ./counts
 import ./digest { Photon, are_listed, from_detector, times_in }
 import ./layout { Detector, SetupError }
 import ./losses { Interval }
@@ -49,6 +50,8 @@ fn Channel.waiting_before(self, limit: Int) -> [Int] {
 }
 
 fn Channel.drop_released(edit self) {
+  proved require @released <= @times.size
+
   @times.remove_range(0, @released)
   @released = 0
 }
@@ -81,8 +84,8 @@ spec fn is_index(position_by_number: [u16?], detectors: [Detector]) -> Bool {
 // Other modules add to the channels, so the type can't claim this.
 pub spec fn Channels.is_valid(self) -> Bool { belong_to(@all, @detectors) }
 
-pub spec fn Channels.ascend(self) -> Bool {
-  every channel in @all { ascends(channel.held()) }
+pub spec fn Channels.hold_times(self) -> Bool {
+  every channel in @all { are_times(channel.held()) }
 }
 
 pub spec fn Channels.backlog(self) -> Int {
@@ -281,11 +284,11 @@ pub fn Channels.take_lists(edit self, reserves: Bool = true) -> List<List<Int>> 
 }
 
 // Counts the times that haven't been taken.
-pub fn Channels.waiting(self) -> Int {
+pub fn Channels.waiting(self) -> Size {
   proved require @is_valid()
   claim result == @backlog()
 
-  @all.sum(channel => channel.times.size - channel.released)
+  counts.size_of(@all.sum(channel => i128(channel.times.size - channel.released)))
 }
 
 // Holds ordered events until they're taken again. None may be earlier than a time that's waiting.
@@ -307,12 +310,15 @@ pub fn Channels.put_back(edit self, events: [Event]) {
 }
 
 fn Channels.position_for(self, event: Event) -> u16 {
+  proved require position_in(@detectors, event.detector) < @detectors.size
   claim result == position_in(@detectors, event.detector)
 
   @position_of(u32(event.detector)) else panic("an event's detector is listed")
 }
 
 inline fn Channels.precedes(self, a: Event, b: Event) -> Bool {
+  proved require max(position_in(@detectors, a.detector), position_in(@detectors, b.detector))
+    < @detectors.size
   claim result == not can_precede(b, a, @detectors)
 
   if a.time == b.time { @position_for(a) < @position_for(b) } else { a.time < b.time }
@@ -363,7 +369,7 @@ pub fn Channels.merge_at(self, seam: Size, edit events: [Event]) {
 
 // Takes the times that are earlier than `limit`, as one ordered list.
 pub fn Channels.take_before(edit self, limit: Int) -> List<Event> {
-  proved require @is_valid() and @ascend()
+  proved require @is_valid() and @hold_times()
   claim @is_valid() and @detectors == old @detectors
   claim is_ordered(result, @detectors) and every event in result { event.time < limit }
   claim every at, channel in @all {
@@ -375,10 +381,13 @@ pub fn Channels.take_before(edit self, limit: Int) -> List<Event> {
   }
 
   var events = List<Event>()
-  events.reserve(@all.sum(channel => channel.waiting_before(limit).size))
+  events.reserve(counts.size_of(@all.sum(channel => i128(channel.waiting_before(limit).size))))
   spec var reached = Int.min_value()
   while @next_slice(limit) is some(slice) {
-    invariant @is_valid() and @ascend() and @detectors == old @detectors and @merger.keys.is_empty()
+    invariant @is_valid()
+      and @hold_times()
+      and @detectors == old @detectors
+      and @merger.keys.is_empty()
     invariant is_ordered(events, @detectors)
       and reached <= limit
       and every event in events { event.time < reached }
@@ -389,6 +398,8 @@ pub fn Channels.take_before(edit self, limit: Int) -> List<Event> {
     invariant every at, channel in @all {
       times_of(events, @detectors[at].number) + channel.held() == (old @all)[at].held()
     }
+
+    decreases limit - reached
 
     spec (earlier, before) = (events, @all)
     @take_slice(slice, edit events)
@@ -419,13 +430,14 @@ pub fn Channels.take_before(edit self, limit: Int) -> List<Event> {
 // Appends the times before the end of a slice. None may be earlier than its start.
 inline fn Channels.take_slice(edit self, slice: Interval, edit events: List<Event>) {
   spec first = old events.size
-  proved require @is_valid() and @ascend()
+  proved require @is_valid() and @hold_times()
+  proved require slice.start.abs() <= 5 << 60 and slice.end - slice.start <= merge.max_span
   proved require every channel in @all {
     every time in channel.held() { time >= slice.start }
   }
 
   claim @is_valid()
-    and @ascend()
+    and @hold_times()
     and @detectors == old @detectors
     and (old events).is_prefix_of(events)
   claim is_ordered(events[first..], @detectors)
@@ -466,7 +478,7 @@ inline fn Channels.take_slice(edit self, slice: Interval, edit events: List<Even
 
 // Returns the span of time to merge next, which starts with the earliest time that's waiting.
 fn Channels.next_slice(self, limit: Int) -> Interval? {
-  proved require @is_valid() and @ascend()
+  proved require @is_valid() and @hold_times()
   claim every channel in @all {
     every time in channel.held() { time >= (result?.start else limit) }
   }
@@ -474,11 +486,13 @@ fn Channels.next_slice(self, limit: Int) -> Interval? {
   claim if result is some(slice) {
     slice.start < slice.end <= limit
       and slice.end - slice.start <= merge.max_span
+      and slice.start.abs() <= 5 << 60
       and any channel in @all { channel.held().first() == slice.start }
   }
 
   var start = limit, end = limit
   for at, channel in @all {
+    invariant start == limit or start.abs() <= 5 << 60
     invariant start <= end <= limit and (start < end or start == limit)
     invariant every earlier in @all[..at] {
       every time in earlier.held() { time >= start }
@@ -486,7 +500,8 @@ fn Channels.next_slice(self, limit: Int) -> Interval? {
 
     invariant start == limit or any one in @all { one.held().first() == start }
 
-    prove ascends(channel.held()) and channel.held().first() == channel.times.get(channel.released)
+    prove are_times(channel.held())
+      and channel.held().first() == channel.times.get(channel.released)
     prove channel.held().get(run_size) == channel.times.get(channel.released + run_size)
     if channel.times.get(channel.released) is some(first) { start = min(start, first) }
     if channel.times.get(channel.released + run_size) is some(last) { end = min(end, last + 1) }

@@ -5,6 +5,7 @@ part proofs/decoder
 
 import ./batch { Batch }
 import ./channels { Channels, are_times }
+import ./counts
 import ./digest { digest_of }
 import ./layout { Detector, Layout, SetupError }
 import ./losses { Interval }
@@ -14,6 +15,7 @@ import ./model {
   words_of_part,
 }
 import ./packing { Packing }
+import ./piece
 import ./pieces { Pieces }
 import ./rows { lanes, max_items }
 import ./timeline { Timeline }
@@ -153,12 +155,12 @@ pub fn Decoder.error(self, problem: Problem) -> StreamError {
   StreamError { word: @words_read, problem }
 }
 
-// Decodes the words of `head` and then those of `body`, up to the first bad one.
+// Decodes the word in `head`, if there is one, and then those of `body`, up to the first bad one.
 pub fn Decoder.add(edit self, head: [u8], body: [u8], round: RoundWords = round_words)
     fails StreamError {
   spec layout = old @format.layout
   spec all = old @words + words_in(layout, head + body)
-  require head.size % @format.word_size == 0, body.size % @format.word_size == 0
+  require head.size == 0 or head.size == @format.word_size, body.size % @format.word_size == 0
   proved require @is_valid() and not @timeline.has_ended
   claim @continues(old self)
   claim if fails error { @stopped_in(all, error) } else { @words == all }
@@ -242,6 +244,7 @@ fn Decoder.add_round(edit self, head: [u8], body: [u8]) fails StreamError {
   spec layout = old @format.layout
   spec all = old @words + words_in(layout, head + body)
   proved require head.size % @format.word_size == 0 and body.size % @format.word_size == 0
+  proved require head.size + body.size <= piece.max_words * @format.word_size
   proved require @is_valid() and not @timeline.has_ended
   claim @continues(old self)
   claim if fails error { @stopped_in(all, error) } else { @words == all }
@@ -261,6 +264,7 @@ fn Decoder.add_round(edit self, head: [u8], body: [u8]) fails StreamError {
 fn Decoder.add_as_keys(edit self, head: [u8], body: [u8]) -> Size {
   spec all = words_in(old @format.layout, head + body)
   proved require head.size % @format.word_size == 0 and body.size % @format.word_size == 0
+  proved require head.size + body.size <= piece.max_words * @format.word_size
   proved require @is_valid() and not @timeline.has_ended
   claim result % @format.word_size == 0
     and (result == 0 or head.size <= result <= head.size + body.size)
@@ -272,7 +276,7 @@ fn Decoder.add_as_keys(edit self, head: [u8], body: [u8]) -> Size {
   edit pieces = @pieces else return 0
   packed = pieces.add(head, body, @channels, edit @timeline)
   spec more = all[..packed / packing.word_size]
-  @words_read += packed / @format.word_size
+  counts.add_to(edit @words_read, packed / @format.word_size)
   @words = proof_only(@words + more)
   proof has_decoded(old self, self, more)
   packed
@@ -334,7 +338,7 @@ fn Decoder.add_batch(edit self, bytes: [u8]) -> Bool {
 
   if not @channels.add_batch(@batch, @timeline.period_start, @timeline.period) { return false }
   @batch.outline.advance(edit @timeline)
-  @words_read += bytes.size / @format.word_size
+  counts.add_to(edit @words_read, bytes.size / @format.word_size)
   @words = proof_only(@words + more)
   proof digest.checks_are_enough(start, more, @format.period, @detectors())
   prove every at, detector in @detectors() {
@@ -397,7 +401,7 @@ inline fn Decoder.add_word(edit self, word: Word) fails StreamError {
     :loss => @timeline.mark_loss()
   }
 
-  @words_read += 1
+  counts.add_to(edit @words_read, 1)
   @words = proof_only(@words + [word])
   prove @timeline.progress() == start.after_all([word], @format.period)
     and start.accepts([word], @format.period, @detectors())

@@ -5,6 +5,9 @@ pub data Interval { start: Int, end: Int }
 
 pub fn Interval.has(self, time: Int) -> Bool { @start <= time < @end }
 
+// The limits on the clock and the delays keep every loss before this.
+const max_end = 5 << 60
+
 // Losses must be added in order. Those that overlap or touch are reported as one.
 pub type LossLog {
   pub readonly origin: Int,  // Where observation begins.
@@ -14,7 +17,8 @@ pub type LossLog {
   waiting: List<Interval> = [],
   pub readonly taken: ProofOnly<List<Interval>> = proof_only([]),
 }
-  claim @origin <= @latest_end
+  claim -(1 << 60) <= @origin <= @latest_end <= max_end
+  claim 0 <= @observed_before_latest <= @latest_end - @origin
   claim @observed_before_latest == clear_ticks(@taken + @waiting, @origin, @latest_end)
   claim every loss in @taken + @waiting { loss.end <= @latest_end }
   claim every tick in max(@origin, @latest_start)..@latest_end { covers(@taken + @waiting, tick) }
@@ -23,6 +27,7 @@ pub type LossLog {
   claim if @waiting.last() is some(last) { last.start <= @latest_start }
 
 pub fn LossLog.new(origin: Int) -> LossLog {
+  require origin.abs() <= 1 << 60
   claim result.origin == origin and result.reported().is_empty()
   claim result.taken.is_empty() and result.latest_end == origin
 
@@ -30,7 +35,7 @@ pub fn LossLog.new(origin: Int) -> LossLog {
 }
 
 pub fn LossLog.add(edit self, loss: Interval) {
-  require @latest_start <= loss.start < loss.end, @latest_end <= loss.end
+  require @latest_start <= loss.start < loss.end, @latest_end <= loss.end <= max_end
   proved require every earlier in @taken { earlier.end < loss.start }
   claim @origin == old @origin and @latest_start == loss.start and @latest_end == loss.end
   claim @taken == old @taken
@@ -73,7 +78,7 @@ pub fn LossLog.take_before(edit self, limit: Int) -> List<Interval> {
 // Counts the ticks from the origin to `end` that aren't in any loss, whether or not it has been
 // taken.
 pub fn LossLog.observed_until(self, end: Int) -> Int {
-  require end >= @latest_start
+  require @latest_start <= end <= max_end
   claim result == clear_ticks(@reported(), @origin, end)
 
   if end <= @latest_end { return @observed_before_latest }

@@ -1,6 +1,8 @@
 // What the timeline has to know about many words that were decoded together. Only the photons at
 // the ends of a run can begin or end a loss, so the others are left out.
-import ./digest { Digest, Photon, after_losses, after_run, are_sound, digest_of, ends_are_enough }
+import ./digest {
+  Digest, Photon, after_losses, after_run, are_sound, digest_of, ends_are_enough, ticks_ascend,
+}
 import ./model { Progress }
 import ./timeline { Timeline }
 import ./words { Period, Word }
@@ -26,37 +28,27 @@ pub inline fn Outline.set(
   run_ends: [Size],
   total_wraps: u32,
   words: ProofOnly<List<Word>>,
-  reading_of: fn(Size) -> Reading,
+  reading_of: fn(Size) -> Reading?,
 ) {
-  claim @words == words and @total_wraps == total_wraps and @runs.size == run_ends.size
-  claim every at, end in run_ends {
-    start = if at == 0 { 0 } else { run_ends[at - 1] }
-    @runs[at]
-      == if start < end {
-        Run { first: reading_of(start), last: reading_of(end - 1) }
-      } else {
-        none
-      }
+  spec digest = digest_of(words)
+  proved require run_ends == digest.losses + [digest.photons.size] and total_wraps == digest.wraps
+  proved require digest.photons.size <= 1 << 56 and every at, photon in digest.photons {
+    reading_of(at) is some(reading) and reading.stands_for(photon)
   }
+
+  claim @words == words and @stands_for(digest)
 
   @total_wraps = total_wraps
   @words = words
   @runs.clear()
   var start: Size = 0
   for at, end in run_ends {
-    invariant @runs.size == at and start == (if at == 0 { 0 } else { run_ends[at - 1] })
-    invariant every i in 0..at {
-      from = if i == 0 { 0 } else { run_ends[i - 1] }
-      @runs[i]
-        == if from < run_ends[i] {
-          Run { first: reading_of(from), last: reading_of(run_ends[i] - 1) }
-        } else {
-          none
-        }
-    }
+    invariant @runs.size == at and start == digest.run_start(at)
+    invariant every i, run in @runs { is_run_of(run, digest, i) }
 
+    prove end == digest.run_start(at + 1) and start <= end <= digest.photons.size
     if start < end {
-      @runs.push(Run { first: reading_of(start), last: reading_of(end - 1) })
+      @runs.push(Run { first: reading_of(start) else never, last: reading_of(end - 1) else never })
     } else {
       @runs.push(none)
     }
@@ -67,9 +59,33 @@ pub inline fn Outline.set(
 
 // Counts the ticks from the first photon to the last.
 pub fn Outline.duration(self, period: Period) -> u64 {
-  runs = @runs.filter_map(run => run)
-  [first, ..] = runs else return 0
-  runs[runs.size - 1].last.ticks(period) - first.first.ticks(period)
+  spec digest = digest_of(@words)
+  proved require @is_sound(period)
+
+  first = @runs.find_where(run => run is not none) else return 0
+  last = @runs.find_last_where(run => run is not none) else never
+  (start, end) = ((@runs[first] else never).first, (@runs[last] else never).last)
+  prove is_run_of(@runs[first], digest, first) and is_run_of(@runs[last], digest, last)
+  proof runs_ascend(self, digest, first, last)
+  proof ticks_ascend(
+    digest.photons,
+    period,
+    digest.run_start(first),
+    digest.run_start(last + 1) - 1,
+  )
+  prove start.wraps * period + start.clock <= end.wraps * period + end.clock
+  end.ticks(period) - start.ticks(period)
+}
+
+proof fn runs_ascend(outline: Outline, digest: Digest, first: Int, last: Int) {
+  require outline.stands_for(digest), 0 <= first <= last <= outline.runs.size
+  claim digest.run_start(first) <= digest.run_start(last)
+  decreases last - first
+
+  if first < last {
+    runs_ascend(outline, digest, first, last - 1)
+    prove is_run_of(outline.runs[last - 1], digest, last - 1)
+  }
 }
 
 fn Reading.ticks(self, period: Period) -> u64 { u64(@wraps) * u64(period) + @clock }
@@ -155,14 +171,18 @@ pub spec fn Reading.stands_for(self, photon: Photon) -> Bool {
 }
 
 pub spec fn Outline.stands_for(self, digest: Digest) -> Bool {
-  @total_wraps == digest.wraps and @runs.size == digest.losses.size + 1 and every at, run in @runs {
-    (start, end) = (digest.run_start(at), digest.run_start(at + 1))
-    0 <= start <= end <= digest.photons.size and match run {
-      some(Run { first, last }) => start < end
-        and first.stands_for(digest.photons[start])
-        and last.stands_for(digest.photons[end - 1])
-      none => start == end
-    }
+  @total_wraps == digest.wraps
+    and @runs.size == digest.losses.size + 1
+    and every at, run in @runs { is_run_of(run, digest, at) }
+}
+
+spec fn is_run_of(run: Run?, digest: Digest, at: Int) -> Bool {
+  (start, end) = (digest.run_start(at), digest.run_start(at + 1))
+  0 <= start <= end <= digest.photons.size and match run {
+    some(Run { first, last }) => start < end
+      and first.stands_for(digest.photons[start])
+      and last.stands_for(digest.photons[end - 1])
+    none => start == end
   }
 }
 

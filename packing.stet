@@ -131,12 +131,35 @@ pub fn Packing.of(format: Format, detectors: [Detector]) -> Packing? {
     longest_delay,
     spread,
     max_periods,
-    numbers: row_of(bits => u32(detectors.get(bits % (1 << position_bits))?.number else 0)),
+    numbers: list_numbers(detectors, position_bits),
     positions: try list_positions(format, detectors),
     checked_bits,
     photon_bits,
     first_keys,
   }
+}
+
+// No key has a position that's past the last detector, so the number for one doesn't matter.
+fn list_numbers(detectors: [Detector], position_bits: PositionBits) -> Row {
+  proved require are_valid(detectors, 0xffff)
+  claim every bits, number in result {
+    if detectors.get(bits % (1 << position_bits)) is some(detector) { number == detector.number }
+  }
+
+  var numbers = [u32(0); lanes]
+  for bits in 0..lanes {
+    invariant every earlier in 0..bits {
+      if detectors.get(earlier % (1 << position_bits)) is some(detector) {
+        numbers[earlier] == detector.number
+      }
+    }
+
+    if detectors.get(bits % (1 << position_bits)) is some(detector) {
+      numbers[bits] = u32(detector.number)
+    }
+  }
+
+  numbers
 }
 
 // The bits that some marker looks at, outside the detector and clock fields.
@@ -185,6 +208,8 @@ fn bits_of_photon(format: Format, number: Int, tag_bits: u64) -> u32? {
 // Returns none if seven bits can't tell the detectors apart. Any other word gets position 0, and
 // then fails to match its `photon_bits`.
 fn list_positions(format: Format, detectors: [Detector]) -> Row? {
+  proved require detectors.size <= lanes and every detector in detectors { detector.number >= 0 }
+
   var positions = [u32(0); lanes], is_taken = [false; 128]
   for position, detector in detectors {
     if replace(edit is_taken[detector.number % 128], true) { return none }
@@ -259,11 +284,14 @@ pub inline fn Packing.key_step(self, periods: Int) -> u32 {
 
 pub inline fn Packing.position_mask(self) -> u32 { (u32(1) << @position_bits) - 1 }
 
-// Returns the counter's ticks from the start of the origin's period to a key's photon.
-pub fn Packing.ticks_of(self, key: u32) -> u32 {
-  claim if @position_of(key) < @detectors.size { @key_of(@position_of(key), result) == key }
+// Returns the counter's ticks from the start of the origin's period to a key's photon, or none
+// if no photon could have that key.
+pub fn Packing.ticks_of(self, key: u32) -> u32? {
+  claim if @position_of(key) < @detectors.size and key >= @key_of(@position_of(key), 0) {
+    result is some(ticks) and @key_of(@position_of(key), ticks) == key
+  }
 
-  (key - @first_keys[key & @position_mask()]) >> @position_bits
+  (try key.checked_sub(@first_keys[key & @position_mask()])) >> @position_bits
 }
 
 // A photon's key fits, isn't the end marker, and widens to the photon's exact timestamp.

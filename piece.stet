@@ -23,6 +23,9 @@ const row_bytes = lanes * word_size
 // A segment ends at the first rollover after this many photons, so that it fits in the cache.
 pub const segment_size = 4096
 
+// No piece has more words than this, so its indexes fit in a lane.
+pub const max_words = 1 << 18
+
 // With fewer words than these for each marker or segment, the general decoder is quicker.
 const min_words_per_marker = 24
 const min_words_per_segment = 192
@@ -147,18 +150,19 @@ pub simd fn Piece.read(edit self, packing: Packing, head: [u8], body: [u8]) -> B
   prove have_keys(packing, @segments, @keys, photons, cursor.size)
   @size = cursor.size
   cursor.run_ends.push(@size)
+  prove every index in 0..@size {
+    reading_of(packing, @segments, @keys, index) is some(reading)
+      and reading.stands_for(photons[index])
+  } by {
+    reading_is_right(packing, @segments, @keys, photons, index)
+  }
+
   @outline.set(
     cursor.run_ends,
     cursor.wraps,
     cursor.seen,
     index => reading_of(packing, @segments, @keys, index),
   )
-  prove every index in 0..@size {
-    reading_of(packing, @segments, @keys, index).stands_for(photons[index])
-  } by {
-    reading_is_right(packing, @segments, @keys, photons, index)
-  }
-
   prove @outline.stands_for(digest_of(cursor.seen))
   proof keys_stand_for_photons(packing, @segments, @keys, photons)
   true
@@ -408,9 +412,9 @@ inline fn Piece.end_segment(edit self, edit cursor: Cursor) {
   (cursor.segment_start, cursor.segment_wraps) = (cursor.size, cursor.wraps)
 }
 
-fn reading_of(packing: Packing, segments: [Segment], keys: [u32], index: Size) -> Reading {
-  segment = segments[segments.partition_point(one => one.end <= index)]
-  ticks = Int(packing.ticks_of(keys[index]))
+fn reading_of(packing: Packing, segments: [Segment], keys: [u32], index: Size) -> Reading? {
+  segment = try segments.get(segments.partition_point(one => one.end <= index))
+  ticks = Int(try packing.ticks_of(try keys.get(index)))
   period = packing.format.period
-  Reading { wraps: u32(segment.wraps + ticks / period), clock: u32(ticks % period) }
+  Reading { wraps: try u32.of(segment.wraps + ticks / period), clock: u32(ticks % period) }
 }

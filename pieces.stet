@@ -6,7 +6,8 @@
 part slot, proofs/slot, proofs/pieces
 
 import cpu/simd512
-import ./channels { Channel, Channels, are_times }
+import ./channels { Channel, Channels, are_times, backlog_is_taken }
+import ./counts
 import ./digest { digest_of, times_in }
 import ./layout { Detector }
 import ./model {
@@ -37,8 +38,9 @@ pub type Pieces {
   // What the caller last took. New pieces are put in that order while they're still in the cache.
   expected: Order = :as_read,
 
-  refusals: Size = 0,  // How many calls of `add` in a row have had a piece refused.
-  pause: Size = 0,     // How many more calls won't try.
+  // How many calls of `add` in a row have had a piece refused, up to just past `max_pause`.
+  refusals: Size = 0,
+  pause: Size = 0,  // How many more calls won't try.
 }
 
 // One detector's timestamps.
@@ -79,6 +81,7 @@ pub fn Pieces.add(
   edit timeline: Timeline,
 ) -> Size {
   proved require head.size % word_size == 0 and body.size % word_size == 0 and @go_with(channels)
+  proved require head.size + body.size <= piece.max_words * word_size
   proved require timeline.period == @packing.format.period and not timeline.has_ended
   claim result % word_size == 0 and (result == 0 or head.size <= result <= head.size + body.size)
   claim @go_with(channels) and @packing == old @packing and timeline.continues(old timeline)
@@ -99,7 +102,7 @@ pub fn Pieces.add(
     @refusals = 0
   } else {
     @pause = min(@refusals, max_pause)
-    @refusals += 1
+    @refusals = @pause + 1
   }
 
   added
@@ -131,6 +134,7 @@ fn Pieces.add_now(
   spec all = words_in(old @packing.format.layout, head + body)
   spec start = (old timeline).progress()
   proved require head.size % word_size == 0 and body.size % word_size == 0 and @go_with(channels)
+  proved require head.size + body.size <= piece.max_words * word_size
   proved require timeline.period == @packing.format.period and not timeline.has_ended
   claim result % word_size == 0 and (result == 0 or head.size <= result <= head.size + body.size)
   claim @go_with(channels) and @packing == old @packing and timeline.continues(old timeline)
@@ -245,7 +249,9 @@ pub fn Pieces.move_to(edit self, edit channels: Channels) {
   for position, edit channel in all {
     invariant all == old channels.all
 
-    channel.times.reserve(slots.sum(slot => slot.count_of(@packing, position)))
+    channel.times.reserve(
+      counts.size_of(slots.sum(slot => i128(slot.count_of(@packing, position))))
+    )
   }
 
   // A single piece isn't worth sharing between threads.
@@ -318,7 +324,7 @@ pub fn Pieces.take_before(edit self, limit: Int, edit channels: Channels) -> Lis
   @expected = :by_time
   if @count == 0 { return channels.take_before(limit) }
 
-  size = @slots[..@count].sum(slot => slot.piece.size)
+  size = counts.size_of(@slots[..@count].sum(slot => i128(slot.piece.size)))
   backlog = channels.waiting()
   if size <= backlog or not @can_join() {
     @move_to(edit channels)
@@ -375,6 +381,7 @@ inline fn Pieces.join(
     }
   }
 
+  proof backlog_is_taken(old channels, waiting)
   events[..backlog].copy_from(waiting)
   prove events == waiting + begun and events[..backlog] == waiting and events[backlog..] == begun
   channels.merge_at(backlog, edit events)
@@ -412,6 +419,9 @@ inline fn Pieces.join(
 // Joining a piece takes a step for each event that it overlaps. So that this can't become
 // quadratic, it may only overlap its neighbor, or a backlog that's smaller than the pieces.
 fn Pieces.can_join(self) -> Bool {
+  proved require 0 < @count <= @slots.size
+    and every slot in @slots[..@count] { slot.is_valid(@packing) }
+
   slots = @slots[..@count]
   slots.all(slot => slot.order is not :by_detector)
     and slots[..@count - 1].all(slot => slot.duration(@packing) > @packing.spread)

@@ -19,6 +19,7 @@ pub simd fn separate(
   edit ends: [u32],
 ) {
   spec given = (old keys)[..count]
+  proved require count <= u32.max_value() and count + lanes <= spare.size
   proved require count + lanes <= keys.size and 0 < ends.size <= 1 << position_bits
   proved require every key in keys[..count] { key % (1 << position_bits) < ends.size }
   claim are_separated(keys, ends, given, position_bits, ends.size)
@@ -28,6 +29,7 @@ pub simd fn separate(
   family_size = 1 << (position_bits / 2)
   all_bits = (u32(1) << position_bits) - 1
   family_bits = all_bits & ~u32(family_size - 1)
+  prove ends.size <= 16
   prove family_size == 1 or family_size == 2 or family_size == 4
   var end: Size = 0
   for first in 0..ends.size by family_size {
@@ -41,7 +43,8 @@ pub simd fn separate(
     }
 
     spec earlier_spare = spare
-    end = select(keys, count, edit spare, end, key => (key & family_bits) == u32(first))
+    wanted = u32(first)
+    end = select(keys, count, edit spare, end, key => (key & family_bits) == wanted)
     proof picks_family(given, position_bits, first)
     proof counts_add_up(given, position_bits, first, first + family_size)
     prove has_family(spare, given, position_bits, first, first + family_size)
@@ -95,7 +98,8 @@ pub simd fn separate(
       invariant every at in count + lanes..keys.size { keys[at] == (old keys)[at] }
 
       spec earlier_keys = keys
-      end = select(family, size, edit keys, end, key => (key & all_bits) == u32(position))
+      wanted = u32(position)
+      end = select(family, size, edit keys, end, key => (key & all_bits) == wanted)
       proof picks_position(given, position_bits, first, first + family_size, position)
       proof counts_add_up(given, position_bits, position, position + 1)
       prove has_family(keys, given, position_bits, position, position + 1)

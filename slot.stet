@@ -31,6 +31,7 @@ spec fn Slot.times(self, position: Int) -> [Int] {
 // Reads the words of `head` and then `body`, unless it refuses them, and puts them in that order.
 fn Slot.fill(edit self, packing: Packing, head: [u8], body: [u8], order: Order) {
   require head.size % word_size == 0, body.size % word_size == 0
+  proved require head.size + body.size <= piece.max_words * word_size
   claim @is_filled(packing, head + body) and @events == old @events
   claim if @is_read { @order == order }
 
@@ -65,6 +66,7 @@ inline fn Slot.get_ahead(edit self, packing: Packing, timeline: Timeline, backlo
 
   @period_start = timeline.period_start
   proof events_are_apart(old self, self, packing)
+  proof valid_means(self, packing)
   @begin_events(packing, backlog)
   proof events_are_apart(old self, self, packing)
 }
@@ -118,7 +120,12 @@ fn scratch() -> List<u32> {
   list
 }
 
-fn Slot.duration(self, packing: Packing) -> u64 { @piece.outline.duration(packing.format.period) }
+fn Slot.duration(self, packing: Packing) -> u64 {
+  proved require @is_valid(packing)
+
+  proof valid_means(self, packing)
+  @piece.outline.duration(packing.format.period)
+}
 
 // Sorts each segment, and hands the keys that may belong after the next one's origin on to it.
 fn Slot.sort(edit self, packing: Packing) {
@@ -281,13 +288,19 @@ inline fn Slot.keys_of(self, packing: Packing, segment: Int, position: Int) -> [
   keys[(if position == 0 { 0 } else { ends[position - 1] })..ends[position]]
 }
 
-fn Slot.count_of(self, packing: Packing, position: Int) -> Int {
+fn Slot.count_of(self, packing: Packing, position: Int) -> Size {
   proved require @is_valid(packing)
     and @order is :by_detector
     and 0 <= position < packing.detectors.size
 
-  var count = 0
-  for at in 0..@piece.segments.size { count += @keys_of(packing, at, position).size }
+  proof valid_means(self, packing)
+  var count: Size = 0
+  for at in 0..@piece.segments.size {
+    invariant count <= if at == 0 { 0 } else { @piece.segments[at - 1].end }
+
+    count += @keys_of(packing, at, position).size
+  }
+
   count
 }
 
@@ -295,11 +308,15 @@ fn Slot.count_of(self, packing: Packing, position: Int) -> Int {
 type Origin = Int where -(1 << 60) <= it < 5 << 60
 
 inline fn Slot.origin_of(self, packing: Packing, segment: Segment) -> Origin {
+  proved require @is_placed(packing) and segment.wraps <= @piece.outline.total_wraps
+  claim result == @period_start + origin_after(packing, segment.wraps)
+
+  proof mul_monotonic(segment.wraps, @piece.outline.total_wraps, packing.format.period)
   @period_start + Int(segment.wraps) * packing.format.period - packing.longest_delay
 }
 
 simd fn Slot.append_times(self, packing: Packing, position: Int, edit times: List<Int>) {
-  proved require @is_valid(packing)
+  proved require @is_placed(packing)
     and @order is :by_detector
     and 0 <= position < packing.detectors.size
   claim times == old times + @times(position)
@@ -331,7 +348,7 @@ simd fn Slot.append_times(self, packing: Packing, position: Int, edit times: Lis
 }
 
 fn Slot.begin_events(edit self, packing: Packing, backlog: Size) {
-  proved require @is_valid(packing) and @order is :by_time
+  proved require @is_placed(packing) and @order is :by_time
   claim self == Slot { ..old self, events: @events } and @has_begun(packing, backlog)
 
   var events = @events.take()
@@ -344,7 +361,7 @@ fn Slot.begin_events(edit self, packing: Packing, backlog: Size) {
 
 simd fn Slot.append_events(self, packing: Packing, edit events: List<Event>) {
   spec first = old events.size
-  proved require @is_valid(packing) and @order is :by_time
+  proved require @is_placed(packing) and @order is :by_time
   claim (old events).is_prefix_of(events) and @are_events(packing, events[first..])
 
   simd512.enable()

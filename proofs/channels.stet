@@ -118,7 +118,7 @@ spec fn is_in_slice(run: [Int], slice: Interval) -> Bool {
 spec fn is_split(held: [Int], run: [Int], rest: [Int], slice: Interval) -> Bool {
   held == run + rest
     and is_in_slice(run, slice)
-    and ascends(rest)
+    and are_times(rest)
     and every time in rest { time >= slice.end }
 }
 
@@ -226,4 +226,37 @@ proof fn drained_runs(
     )
     only_one_order(times_of(events, numbers[at]), run)
   }
+}
+
+proof fn counts_events(events: [Event], channels: [Channel], detectors: [Detector]) {
+  require channels.size == detectors.size,
+    every at, detector in detectors {
+      times_of(events, detector.number).size == channels[at].held().size
+        and every earlier in 0..at { detectors[earlier].number != detector.number }
+    }
+
+  claim channels.sum(channel => channel.held().size)
+    == events.count(event => is_listed(detectors, event.detector))
+  decreases detectors.size
+
+  if detectors.last() is some(last) {
+    earlier = detectors[..detectors.size - 1]
+    counts_events(events, channels[..earlier.size], earlier)
+    prove every event in events {
+      Int(is_listed(detectors, event.detector))
+        == Int(is_listed(earlier, event.detector)) + Int(event.detector == last.number)
+    }
+  }
+}
+
+pub proof fn backlog_is_taken(channels: Channels, events: [Event]) {
+  require channels.is_valid(), is_ordered(events, channels.detectors)
+  require every at, detector in channels.detectors {
+    times_of(events, detector.number) == channels.all[at].held()
+  }
+
+  claim events.size == channels.backlog()
+
+  counts_events(events, channels.all, channels.detectors)
+  prove every event in events { is_listed(channels.detectors, event.detector) }
 }

@@ -325,8 +325,9 @@ proof fn next_marker(is_photon: Mask, from: Int, size: Int) {
 proof fn key_is_right(packing: Packing, key: u32, photon: Photon, wraps: Int) {
   require is_key_of(packing, key, photon, wraps)
   claim key < past_all_keys and packing.stamp_of(key, wraps) == stamp_for(packing, photon)
-  claim packing.ticks_of(key) / packing.format.period == photon.wraps - wraps
-  claim packing.ticks_of(key) % packing.format.period == photon.clock
+  claim packing.ticks_of(key) is some(found)
+    and found / packing.format.period == photon.wraps - wraps
+    and found % packing.format.period == photon.clock
   claim photon.wraps <= u32.max_value()
 
   unfold is_key_of(packing, key, photon, wraps)
@@ -335,7 +336,7 @@ proof fn key_is_right(packing: Packing, key: u32, photon: Photon, wraps: Int) {
   mul_monotonic(periods + 1, packing.max_periods, packing.format.period)
   index_splits(periods, photon.clock, packing.format.period)
   key_is_exact(packing, position_in(packing.detectors, photon.number), ticks, wraps)
-  prove packing.ticks_of(key) == ticks by { cases packing.position_bits }
+  prove packing.ticks_of(key) is some(found) and found == ticks by { cases packing.position_bits }
 }
 
 proof fn reading_is_right(
@@ -346,7 +347,8 @@ proof fn reading_is_right(
   index: Size,
 ) {
   require have_keys(packing, segments, keys, photons, photons.size), index < photons.size
-  claim reading_of(packing, segments, keys, index).stands_for(photons[index])
+  claim reading_of(packing, segments, keys, index) is some(reading)
+    and reading.stands_for(photons[index])
 
   at = segments.partition_point(one => one.end <= index)
   prove at < segments.size and segments[at].start <= index < segments[at].end

@@ -115,6 +115,8 @@ proof fn reading_is_valid(slot: Slot, packing: Packing) {
     slot.order is :as_read,
     slot.stamps == piece.stamps_of(packing, photons)
 
+  require slot.piece.outline.words.size <= piece.max_words
+
   claim slot.is_valid(packing)
 
   prove every position in 0..packing.detectors.size {

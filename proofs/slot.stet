@@ -34,6 +34,7 @@ spec fn Slot.is_well_formed(self, packing: Packing) -> Bool {
   detectors = packing.detectors.size
   @piece.outline.is_sound(packing.format.period)
     and @piece.size == @stamps.size
+    and @piece.size <= piece.max_words
     and are_in_range(@stamps, packing)
     and tile(@piece.segments, @stamps.size)
     and (every segment in @piece.segments { segment.wraps <= @piece.outline.total_wraps })
