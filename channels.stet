@@ -148,7 +148,7 @@ pub fn Channels.shortest_delay(self) -> Delay {
   claim every detector in @detectors { result <= detector.delay }
   claim any detector in @detectors { result == detector.delay }
 
-  @delays().min() else panic("there's a detector")
+  @delays().min() else never
 }
 
 pub fn Channels.longest_delay(self) -> Delay {
@@ -156,7 +156,7 @@ pub fn Channels.longest_delay(self) -> Delay {
   claim every detector in @detectors { result >= detector.delay }
   claim any detector in @detectors { result == detector.delay }
 
-  @delays().max() else panic("there's a detector")
+  @delays().max() else never
 }
 
 fn Channels.delays(self) -> List<Delay> { @all.map(channel => channel.delay) }
@@ -249,7 +249,7 @@ fn Channels.add_each(edit self, batch: Batch, period_start: Ticks, period: Perio
     }
 
     prove photons[..at + 1] == photons[..at] + [photons[at]]
-    edit channel = @all[@position_of(number) else panic("it was just found")]
+    edit channel = @all[@position_of(number) else never]
     channel.times.push(
       period_start + Int(batch.wraps[at]) * period + batch.clocks[at] - channel.delay
     )
@@ -313,7 +313,7 @@ fn Channels.position_for(self, event: Event) -> u16 {
   proved require position_in(@detectors, event.detector) < @detectors.size
   claim result == position_in(@detectors, event.detector)
 
-  @position_of(u32(event.detector)) else panic("an event's detector is listed")
+  @position_of(u32(event.detector)) else never
 }
 
 inline fn Channels.precedes(self, a: Event, b: Event) -> Bool {

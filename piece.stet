@@ -133,6 +133,7 @@ pub simd fn Piece.read(edit self, packing: Packing, head: [u8], body: [u8]) -> B
 
       proof words_of_part(layout, bytes, at / word_size, bytes.size / word_size)
       prove bytes[at / word_size * word_size..bytes.size / word_size * word_size] == bytes[at..]
+      proof tracked_means(packing, cursor, @segments, @keys)
       at += add_photon_rows(packing, bytes[at..], proof_only(@segments), edit cursor, edit @keys)
       prove cursor.seen == before + words_in(layout, bytes)[..at / word_size]
       row = bytes[at..].first_items(row_bytes)
@@ -208,6 +209,7 @@ inline fn add_photon_rows(
 ) -> Size {
   spec all = words_in(packing.format.layout, bytes)
   proved require is_tracked(packing, cursor, segments, keys)
+  proved require cursor.size + bytes.size / word_size <= keys.size
   claim result <= bytes.size and result % word_size == 0
   claim cursor.seen == old cursor.seen + all[..result / word_size]
   claim is_tracked(packing, cursor, segments, keys)
@@ -272,6 +274,7 @@ inline fn Piece.add_mixed_row(edit self, packing: Packing, row: [u8], edit curso
   spec all = words_in(packing.format.layout, row)
   require row.size <= row_bytes
   proved require is_tracked(packing, cursor, @segments, @keys)
+  proved require cursor.seen.size + row.size / word_size + lanes <= @keys.size
   claim @keys.size == old @keys.size
   claim if result {
     cursor.seen == old cursor.seen + all and is_tracked(packing, cursor, @segments, @keys)
@@ -313,6 +316,7 @@ inline fn Piece.add_mixed_row(edit self, packing: Packing, row: [u8], edit curso
       }
 
       spec (earlier, earlier_keys) = (cursor, @keys)
+      proof tracked_means(packing, cursor, @segments, @keys)
       store(row_of(lane => keys[lane] +% cursor.key_step), edit @keys, cursor.size)
       proof row_is_packed(
         packing,

@@ -43,10 +43,10 @@ pub simd fn separate(
     }
 
     spec earlier_spare = spare
-    wanted = u32(first)
-    end = select(keys, count, edit spare, end, key => (key & family_bits) == wanted)
     proof picks_family(given, position_bits, first)
     proof counts_add_up(given, position_bits, first, first + family_size)
+    wanted = u32(first)
+    end = select(keys, count, edit spare, end, key => (key & family_bits) == wanted)
     prove has_family(spare, given, position_bits, first, first + family_size)
     prove every earlier in 0..first {
       if earlier % family_size == 0 {
@@ -98,10 +98,10 @@ pub simd fn separate(
       invariant every at in count + lanes..keys.size { keys[at] == (old keys)[at] }
 
       spec earlier_keys = keys
-      wanted = u32(position)
-      end = select(family, size, edit keys, end, key => (key & all_bits) == wanted)
       proof picks_position(given, position_bits, first, first + family_size, position)
       proof counts_add_up(given, position_bits, position, position + 1)
+      wanted = u32(position)
+      end = select(family, size, edit keys, end, key => (key & all_bits) == wanted)
       prove has_family(keys, given, position_bits, position, position + 1)
       prove every earlier in 0..position {
         has_family(keys, given, position_bits, earlier, earlier + 1)

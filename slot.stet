@@ -145,9 +145,17 @@ fn Slot.sort(edit self, packing: Packing) {
     Segment { start, end, wraps } = @piece.segments[at]
     spec (unsorted, earlier) = (@piece.keys, stamps)
     proof segment_has_stamps(packing, @piece.segments, unsorted, stamps, at)
-    prove @piece.keys[start..][..end - start] == unsorted[start..end]
-    sorter.sort(edit @piece.keys[start..], end - start)
-    prove @piece.keys[start..][..end - start] == @piece.keys[start..end]
+    prove @piece.keys[start..end + lanes][..end - start] == unsorted[start..end]
+    prove every position in 0..packing.detectors.size {
+      ascends(
+        separating.between(unsorted[start..end], packing.position_bits, position, position + 1)
+      )
+    } by {
+      keys_of_detector_ascend(packing, unsorted[start..end], wraps, stamps, start, position)
+    }
+
+    sorter.sort(edit @piece.keys[start..end + lanes], end - start)
+    prove @piece.keys[start..end + lanes][..end - start] == @piece.keys[start..end]
     prove every i, key in @piece.keys { start <= i < end or key == unsorted[i] }
     spec stamps = stamps[..start] + widened(packing, @piece.keys[start..end], wraps) + stamps[end..]
     proof segment_is_sorted(packing, @piece.segments, at, unsorted, @piece.keys, earlier, stamps)

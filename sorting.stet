@@ -9,10 +9,12 @@ part proofs/bitonic, proofs/exchanges, proofs/groups
 import masks
 import cpu/simd512
 import ./packing { Packing, past_all_keys }
+import ./piece
 import ./proofs/cuts {
   ascends, between_cuts, cut, cut_is_cut, is_cut, merged, merging_sorts, only_cut,
 }
 import ./ranks { lanes_in, rank, rank_counts_ones, ranks_in_range }
+import ./separating { between }
 import ./wide { Row, lanes, load, mask_of, row_of, select, shifted, store }
 
 // A set of detectors. It has a bit for each value of a key's lowest four bits.
@@ -24,6 +26,9 @@ const lag = 3
 // Each run is followed by this many end markers, since whole rows are read.
 const padding = 3 * lanes
 
+// No sort needs more spare keys than this, so their indexes fit in 32 bits.
+const max_spare = 8 * piece.max_words
+
 // Where a run is in `spare`.
 data Span { start: Size, end: Size }
 
@@ -34,7 +39,7 @@ pub type Sorter {
   runs: List<Span> = [],
   pub readonly packing: ProofOnly<Packing>,
 }
-  claim share_out(@close, @packing) and share_out(@single, @packing)
+  claim share_out(@close, @packing) and share_out(@single, @packing) and @spare.size <= max_spare
   claim @single.size == @packing.detectors.size and every at, group in @single {
     every bits in 0..lanes {
       has_bit(group, bits) == (bits % (1 << @packing.position_bits) == at)
@@ -43,6 +48,7 @@ pub type Sorter {
 
 // `mean_gap` is the usual number of ticks between photons. It only affects the speed.
 pub fn Sorter.new(packing: Packing, mean_gap: u64, take spare: List<u32> = []) -> Sorter {
+  proved require spare.is_empty()
   claim result.packing == packing
 
   gap = Int(min(mean_gap, u64(packing.spread)))
@@ -131,9 +137,13 @@ fn close_groups(packing: Packing, width: Size) -> List<Group> {
 // Sorts the first `count` keys, which must be followed by a spare row. Each detector's keys must
 // already be in order.
 pub fn Sorter.sort(edit self, edit keys: [u32], count: Size) {
-  proved require count + lanes <= keys.size
+  proved require count <= piece.max_words and keys.size == count + lanes
   proved require every key in keys[..count] {
     key < past_all_keys and @packing.position_of(key) < @packing.detectors.size
+  }
+
+  proved require every at in 0..@packing.detectors.size {
+    ascends(between(keys[..count], @packing.position_bits, at, at + 1))
   }
 
   claim ascends(keys[..count]) and is_permutation(keys[..count], (old keys)[..count])
@@ -145,10 +155,14 @@ pub fn Sorter.sort(edit self, edit keys: [u32], count: Size) {
     low_bits_have_position(@packing, key)
   }
 
+  prove every at, group in @single { ascends(members_of(keys[..count], group)) } by {
+    single_group_is_detector(@packing, keys[..count], group, at)
+  }
+
   // A burst of photons can mix a group's keys too well, but a single detector's are always sorted.
   if not sort_in_groups(@close, edit keys, count, edit @spare, edit @runs)
       and not sort_in_groups(@single, edit keys, count, edit @spare, edit @runs) {
-    panic("a detector's keys are out of order")
+    never
   }
 }
 
@@ -162,7 +176,8 @@ simd fn sort_in_groups(
 ) -> Bool {
   spec given = (old keys)[..count]
   require not groups.is_empty()
-  proved require count + lanes <= keys.size
+  proved require groups.size <= lanes and spare.size <= max_spare
+  proved require count <= piece.max_words and keys.size == count + lanes
   proved require every key in keys[..count] {
     key < past_all_keys and groups_with(groups, key & 15) == 1
   }
@@ -174,11 +189,16 @@ simd fn sort_in_groups(
   }
 
   claim every at in count..keys.size { keys[at] == (old keys)[at] }
+  claim spare.size <= max_spare
   claim result or any group in groups { not ascends(members_of(given, group)) }
 
   simd512.enable()
   levels = max((groups.size - 1).bit_width(), 1)
+  proof enough_levels(groups.size, count)
   spare.grow_to(levels * count + 2 * groups.size * (lag + padding), 0)
+  spec capacity = spare.size
+  prove capacity <= max_spare
+    and capacity >= room_for(groups.size, 2, count) + 2 * groups.size * padding
   runs.clear()
   var used: Size = 0
   spec var lists: [[u32]] = []
@@ -191,6 +211,10 @@ simd fn sort_in_groups(
       copies_in(lists, key) == given.count_of(key) * groups_with(groups[..at], key & 15)
     }
 
+    invariant spare.size == capacity and used == total_size(lists) + at * padding
+    invariant total_size(lists) == given.sum(key => groups_with(groups[..at], key & 15))
+
+    proof groups_fit(given, groups, at)
     spec earlier = spare
     size = sort_group(group, keys, count, edit spare[used..]) else return false
     spec list = spare[used..][lag..lag + size]
@@ -204,6 +228,7 @@ simd fn sort_in_groups(
       list,
       used + size + padding,
     )
+    proof permutation_size(list, members_of(given, group))
     proof one_more_group(given, groups, at, lists, list)
     runs.push(Span { start: used + lag, end: used + lag + size })
     used += size + padding
@@ -214,6 +239,9 @@ simd fn sort_in_groups(
     prove groups[..groups.size] == groups
   }
 
+  prove groups[..groups.size] == groups
+  prove total_size(lists) == count
+  proof queue_starts(lists, count)
   if groups.size == 1 {
     prove is_permutation(lists[0], given)
     proof permutation_size(lists[0], given)
@@ -227,7 +255,10 @@ simd fn sort_in_groups(
   for pair in 0..groups.size - 2 {
     invariant runs.size == groups.size + pair and are_runs(spare, used, runs, lists)
     invariant every key: u32 { copies_in(lists[2 * pair..], key) == given.count_of(key) }
+    invariant spare.size == capacity and used == total_size(lists) + runs.size * padding
+    invariant queue_fits(lists, groups.size, count)
 
+    proof next_run_fits(lists, groups.size, count)
     proof run_is_there(spare, used, runs, lists, 2 * pair)
     proof run_is_there(spare, used, runs, lists, 2 * pair + 1)
     spec earlier = spare
@@ -246,6 +277,7 @@ simd fn sort_in_groups(
       list,
       used + size + padding,
     )
+    proof queue_grows(lists, groups.size, count, list)
     proof one_more_merge(lists, 2 * pair, list)
     runs.push(Span { start: used, end: used + size })
     used += size + padding
@@ -271,6 +303,7 @@ simd fn sort_in_groups(
 inline fn sort_group(group: Group, keys: [u32], count: Size, edit run: [u32]) -> Size? {
   spec given = members_of(keys[..count], group)
   proved require count + lanes <= keys.size and every key in keys[..count] { key < past_all_keys }
+  proved require members_of(keys[..count], group).size + padding <= run.size
   claim if result is some(size) {
     is_padded(run, lag + size, padding - lag)
       and is_sorted_run(run[lag..lag + size])
@@ -280,8 +313,8 @@ inline fn sort_group(group: Group, keys: [u32], count: Size, edit run: [u32]) ->
   }
 
   members = row_of(bits => (group >> bits) & 1)
-  size = select(keys, count, edit run, 0, key => members[key & 15] != 0)
   prove every key in keys[..count] { (members[key & 15] != 0) == has_bit(group, key & 15) }
+  size = select(keys, count, edit run, 0, key => members[key & 15] != 0)
   prove run[..size] == given
   pad(edit run, size)
   prove run[..size] == given
@@ -295,7 +328,7 @@ inline fn sort_group(group: Group, keys: [u32], count: Size, edit run: [u32]) ->
 }
 
 inline fn pad(edit run: [u32], size: Size) {
-  claim size + padding <= run.size
+  proved require size + padding <= run.size
   claim every at, key in run {
     key == if size <= at < size + padding { past_all_keys } else { (old run)[at] }
   }
@@ -459,7 +492,8 @@ inline fn finish_sorting(edit run: [u32], size: Size) -> Bool {
 simd fn merge(from: [u32], a: Span, b: Span, edit to: [u32]) -> Size {
   require from.size <= u32.max_value(), to.size <= u32.max_value()
   proved require a.is_run_in(from) and b.is_run_in(from)
-  claim result == a.size() + b.size() and result <= to.size
+  proved require max(a.size() + b.size(), lanes) <= to.size
+  claim result == a.size() + b.size()
   claim to[..result] == merged(b.keys_in(from), a.keys_in(from))
   claim every at in max(result, lanes)..to.size { to[at] == (old to)[at] }
 
@@ -476,7 +510,7 @@ simd fn merge(from: [u32], a: Span, b: Span, edit to: [u32]) -> Size {
   var third = Stretch(from, a, b, min(2 * length, last_start))
   var fourth = Stretch(from, a, b, last_start)
   for done in 0..length by lanes {
-    invariant done % lanes == 0 and (done == 0 or last_start + done <= to.size)
+    invariant done % lanes == 0
     invariant first.is_at(from, a, b, done) and second.is_at(from, a, b, second_start + done)
     invariant third.is_at(from, a, b, third_start + done)
       and fourth.is_at(from, a, b, last_start + done)
@@ -502,6 +536,7 @@ data Stretch { a: u32, b: u32, to: u32 }
 
 inline fn Stretch.new(from: [u32], a: Span, b: Span, start: Size) -> Stretch {
   proved require a.is_run_in(from) and b.is_run_in(from) and start <= a.size() + b.size()
+  proved require max(from.size, start) <= u32.max_value()
   claim result.is_at(from, a, b, start)
 
   from_a = share_of(from[a.start..a.end], from[b.start..b.end], start)
@@ -517,7 +552,7 @@ inline fn Stretch.take_least(
   a_run: ProofOnly<Span>,
   b_run: ProofOnly<Span>,
 ) -> Row {
-  proved require a_run.is_run_in(from) and b_run.is_run_in(from)
+  proved require from.size <= u32.max_value() and a_run.is_run_in(from) and b_run.is_run_in(from)
   proved require @is_at(from, a_run, b_run, @to) and @to <= a_run.size() + b_run.size()
   claim @to == old @to and @reads_at(from, a_run, b_run, @to + lanes)
   claim sorts_to(result, padded_merge(from, a_run, b_run)[@to..@to + lanes])
@@ -550,9 +585,10 @@ inline fn merge_rows(
   proved require a.is_run_in(from)
     and b.is_run_in(from)
     and max(one.to, other.to) <= a.size() + b.size()
+  proved require max(one.to, other.to) + lanes <= to.size <= u32.max_value()
+    and from.size <= u32.max_value()
   proved require one.is_at(from, a, b, one.to) and other.is_at(from, a, b, other.to)
   claim one.is_at(from, a, b, old one.to + lanes) and other.is_at(from, a, b, old other.to + lanes)
-  claim max(one.to, other.to) <= to.size
   claim every at, key in to {
     is_written = old one.to <= at < one.to or old other.to <= at < other.to
     if is_written { padded_merge(from, a, b).get(at) == key } else { key == (old to)[at] }

@@ -5,6 +5,8 @@
 
 pub module
 
+must only panic explicitly
+
 part proofs/timetags
 
 import ./decoder { Decoder }

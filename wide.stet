@@ -26,15 +26,15 @@ pub inline fn first_lanes(count: Int) -> Mask {
 }
 
 pub inline fn load(items: [u32], at: Int) -> Row {
-  claim 0 <= at <= items.size - lanes
-    and every lane in 0..lanes { result[lane] == items[at + lane] }
+  proved require 0 <= at <= items.size - lanes
+  claim every lane in 0..lanes { result[lane] == items[at + lane] }
 
   part = items[at..at + lanes]
   row_of(lane => part[lane])
 }
 
 pub inline fn store(row: Row, edit items: [u32], at: Int) {
-  claim 0 <= at <= items.size - lanes
+  proved require 0 <= at <= items.size - lanes
   claim every i, item in items {
     item == if at <= i < at + lanes { row[i - at] } else { (old items)[i] }
   }
@@ -71,7 +71,9 @@ pub inline fn select(
   start: Size,
   is_wanted: fn(u32) -> Bool,
 ) -> Size {
-  claim count + lanes - count % lanes <= from.size and start <= result <= to.size
+  proved require count + lanes <= from.size
+  proved require start + from[..count].count(is_wanted) + lanes <= to.size
+  claim start <= result <= to.size
   claim to[start..result] == from[..count].filter(is_wanted)
   claim every at, item in to { start <= at < result + lanes or item == (old to)[at] }
 
@@ -84,6 +86,7 @@ pub inline fn select(
 
     row = load(from, at)
     mask = mask_of(lane => is_wanted(row[lane]))
+    prove from[..count] == from[..at] + from[at..count]
     spec (earlier, seam) = (to, end)
     end = append_selected(row, mask, edit to, end)
     proof compacting_filters(to[seam..seam + lanes], row, mask, lanes, is_wanted)
@@ -97,6 +100,7 @@ pub inline fn select(
     has_bit(mask, lane) == (lane < count % lanes and is_wanted(last[lane]))
   }
 
+  prove from[..count] == from[..in_rows] + from[in_rows..count]
   spec (earlier, seam) = (to, end)
   end = append_selected(last, mask, edit to, end)
   proof compacting_filters(to[seam..seam + lanes], last, mask, count % lanes, is_wanted)
@@ -108,8 +112,8 @@ pub inline fn select(
 
 // Stores a compacted row at `at`, and returns where the selected lanes end.
 inline fn append_selected(row: Row, mask: Mask, edit to: [u32], at: Size) -> Size {
-  proved require mask < 1 << lanes
-  claim at + lanes <= to.size and result == at + rank(mask, lanes)
+  proved require mask < 1 << lanes and at + lanes <= to.size
+  claim result == at + rank(mask, lanes)
   claim is_compacted(to[at..at + lanes], row, mask)
   claim every i, item in to { at <= i < at + lanes or item == (old to)[i] }
 

@@ -123,3 +123,99 @@ proof fn one_more_merge(lists: [[u32]], first: Int, list: [u32]) {
   prove lists[first..] == [lists[first], lists[first + 1]] + lists[first + 2..]
   prove (lists + [list])[first + 2..] == lists[first + 2..] + [list]
 }
+
+proof fn single_group_is_detector(packing: Packing, keys: [u32], group: Group, position: Int) {
+  require every bits in 0..lanes {
+    has_bit(group, bits) == (bits % (1 << packing.position_bits) == position)
+  }
+
+  claim members_of(keys, group) == between(keys, packing.position_bits, position, position + 1)
+
+  prove every key in keys {
+    has_bit(group, key & 15) == (packing.position_of(key) == position)
+  } by {
+    low_bits_have_position(packing, key)
+  }
+}
+
+spec fn total_size(lists: [[u32]]) -> Int { lists.sum(list => list.size) }
+
+proof fn groups_fit(given: [u32], groups: [Group], at: Int) {
+  spec so_far = given.sum(key => groups_with(groups[..at + 1], key & 15))
+
+  require 0 <= at < groups.size, every key in given { groups_with(groups, key & 15) == 1 }
+
+  claim so_far
+    == given.sum(key => groups_with(groups[..at], key & 15)) + members_of(given, groups[at]).size
+  claim so_far <= given.size
+
+  prove groups[..at + 1] == groups[..at] + [groups[at]]
+    and groups == groups[..at + 1] + groups[at + 1..]
+  prove every key in given {
+    groups_with(groups[..at + 1], key & 15)
+        == groups_with(groups[..at], key & 15) + Int(has_bit(groups[at], key & 15))
+      and groups_with(groups[..at + 1], key & 15) <= 1
+  }
+}
+
+// The most keys that the runs can have in all, when there are `missing` fewer than two for each
+// group. Every key is copied once more each time that the queue halves.
+spec fn room_for(groups: Int, missing: Int, count: Int) -> Int {
+  if missing >= groups {
+    count
+  } else if 2 * missing >= groups {
+    2 * count
+  } else if 4 * missing >= groups {
+    3 * count
+  } else {
+    4 * count
+  }
+}
+
+proof fn enough_levels(groups: Int, count: Int) {
+  require 1 <= groups <= lanes
+  claim max((groups - 1).bit_width(), 1) * count == room_for(groups, 2, count) by { cases groups }
+}
+
+spec fn queue_fits(lists: [[u32]], groups: Int, count: Int) -> Bool {
+  groups <= lists.size <= 2 * groups
+    and total_size(lists) == count + total_size(lists[..2 * (lists.size - groups)])
+    and every size in 0..lists.size + 1 {
+      total_size(lists[..size]) <= room_for(groups, 2 * groups - size, count)
+    }
+}
+
+proof fn queue_starts(lists: [[u32]], count: Int) {
+  require total_size(lists) == count
+  claim queue_fits(lists, lists.size, count)
+
+  prove every size in 0..lists.size + 1 { total_size(lists[..size]) <= count } by {
+    prove lists == lists[..size] + lists[size..]
+  }
+}
+
+proof fn next_run_fits(lists: [[u32]], groups: Int, count: Int) {
+  spec first = 2 * (lists.size - groups)
+  spec total = total_size(lists) + lists[first].size + lists[first + 1].size
+
+  require queue_fits(lists, groups, count), groups <= lanes, lists.size < 2 * groups - 2, count >= 0
+
+  claim total == count + total_size(lists[..first + 2])
+  claim total <= room_for(groups, 2 * groups - lists.size - 1, count) <= room_for(groups, 2, count)
+
+  prove lists[..first + 2] == lists[..first] + [lists[first], lists[first + 1]]
+  prove total_size(lists[..first + 2]) <= room_for(groups, 2 * groups - first - 2, count)
+}
+
+proof fn queue_grows(lists: [[u32]], groups: Int, count: Int, list: [u32]) {
+  spec first = 2 * (lists.size - groups)
+
+  require queue_fits(lists, groups, count), groups <= lanes, lists.size < 2 * groups - 2, count >= 0
+  require list.size == lists[first].size + lists[first + 1].size
+
+  claim queue_fits(lists + [list], groups, count)
+
+  next_run_fits(lists, groups, count)
+  prove every size in 0..lists.size + 1 { (lists + [list])[..size] == lists[..size] }
+  prove (lists + [list])[..lists.size + 1] == lists + [list]
+}

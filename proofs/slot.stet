@@ -486,3 +486,33 @@ proof fn events_of_stamps(slot: Slot, packing: Packing, events: [Event]) {
     events_have_times(packing, events, slot.period_start, slot.stamps, at)
   }
 }
+
+proof fn keys_of_detector_ascend(
+  packing: Packing,
+  keys: [u32],
+  wraps: Int,
+  stamps: [Stamp],
+  start: Int,
+  position: Int,
+) {
+  spec end = start + keys.size
+  spec own = separating.between(keys, packing.position_bits, position, position + 1)
+
+  require 0 <= start,
+    end <= stamps.size,
+    stamps[start..end] == widened(packing, keys, wraps),
+    ascends(times_at(stamps, position))
+
+  claim ascends(own)
+
+  prove stamps == stamps[..start] + stamps[start..end] + stamps[end..]
+  part_ascends(stamps[..start], stamps[start..end], stamps[end..], position)
+  position_has_times(packing, keys, wraps, position)
+  times = times_at(stamps[start..end], position)
+  prove every j in 0..own.size {
+    every i in 0..j { own[i] <= own[j] }
+  } by {
+    prove times[i] <= times[j] and packing.position_of(own[i]) == packing.position_of(own[j])
+    keys_compare_as_events(packing, own[i], own[j], wraps)
+  }
+}
