@@ -119,6 +119,7 @@ pub simd fn Piece.read(edit self, packing: Packing, head: [u8], body: [u8]) -> B
   for which, bytes in [head, body] {
     invariant is_tracked(packing, cursor, @segments, @keys)
     invariant @keys.size >= (head.size + body.size) / word_size + lanes
+      and cursor.words == cursor.seen.size
     invariant cursor.seen
       == (if which > 0 { words_in(layout, head) } else { [] })
         + (if which > 1 { words_in(layout, body) } else { [] })
@@ -128,6 +129,7 @@ pub simd fn Piece.read(edit self, packing: Packing, head: [u8], body: [u8]) -> B
     while at < bytes.size {
       invariant is_tracked(packing, cursor, @segments, @keys) and at % word_size == 0
       invariant @keys.size >= (head.size + body.size) / word_size + lanes
+        and cursor.words == cursor.seen.size
       invariant cursor.seen == before + words_in(layout, bytes)[..min(at, bytes.size) / word_size]
       decreases bytes.size - at
 
@@ -209,7 +211,8 @@ inline fn add_photon_rows(
 ) -> Size {
   spec all = words_in(packing.format.layout, bytes)
   proved require is_tracked(packing, cursor, segments, keys)
-  proved require cursor.size + bytes.size / word_size <= keys.size
+  proved require cursor.size <= cursor.words and cursor.words + bytes.size / word_size <= keys.size
+  claim cursor.words == old cursor.words + result / word_size
   claim result <= bytes.size and result % word_size == 0
   claim cursor.seen == old cursor.seen + all[..result / word_size]
   claim is_tracked(packing, cursor, segments, keys)
@@ -274,7 +277,9 @@ inline fn Piece.add_mixed_row(edit self, packing: Packing, row: [u8], edit curso
   spec all = words_in(packing.format.layout, row)
   require row.size <= row_bytes
   proved require is_tracked(packing, cursor, @segments, @keys)
-  proved require cursor.seen.size + row.size / word_size + lanes <= @keys.size
+  proved require cursor.words == cursor.seen.size
+    and cursor.words + row.size / word_size + lanes <= @keys.size
+  claim cursor.words == old cursor.words + row.size / word_size
   claim @keys.size == old @keys.size
   claim if result {
     cursor.seen == old cursor.seen + all and is_tracked(packing, cursor, @segments, @keys)
@@ -294,7 +299,7 @@ inline fn Piece.add_mixed_row(edit self, packing: Packing, row: [u8], edit curso
       and markers == left & ~photons.is_photon
     invariant cursor.seen == old cursor.seen + all[..from]
       and is_tracked(packing, cursor, @segments, @keys)
-    invariant @keys.size == old @keys.size
+    invariant @keys.size == old @keys.size and cursor.words == old cursor.words + all.size
     decreases markers
 
     spec next = min(masks.first_set_bit(markers), all.size)
@@ -373,7 +378,8 @@ inline fn padded_words(packing: Packing, row: [u8]) -> Row {
 
 inline fn Piece.add_marker(edit self, packing: Packing, word: u32, edit cursor: Cursor) -> Bool {
   proved require is_tracked(packing, cursor, @segments, @keys)
-  claim @keys == old @keys
+  proved require cursor.seen.size < cursor.words
+  claim @keys == old @keys and cursor.words == old cursor.words
   claim if result {
     cursor.seen == old cursor.seen + [meaning_of(packing.format.layout, word)]
   }

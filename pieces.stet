@@ -97,7 +97,7 @@ pub fn Pieces.add(
     return 0
   }
 
-  added = @add_now(head, body, channels, edit timeline)
+  added = @add_now(head, body, channels.waiting(), edit timeline)
   if added == head.size + body.size {
     @refusals = 0
   } else {
@@ -128,23 +128,22 @@ fn Pieces.add_now(
   edit self,
   head: [u8],
   body: [u8],
-  channels: Channels,
+  backlog: Size,
   edit timeline: Timeline,
 ) -> Size {
   spec all = words_in(old @packing.format.layout, head + body)
   spec start = (old timeline).progress()
-  proved require head.size % word_size == 0 and body.size % word_size == 0 and @go_with(channels)
+  proved require head.size % word_size == 0 and body.size % word_size == 0 and @is_valid(backlog)
   proved require head.size + body.size <= piece.max_words * word_size
   proved require timeline.period == @packing.format.period and not timeline.has_ended
   claim result % word_size == 0 and (result == 0 or head.size <= result <= head.size + body.size)
-  claim @go_with(channels) and @packing == old @packing and timeline.continues(old timeline)
+  claim @is_valid(backlog) and @packing == old @packing and timeline.continues(old timeline)
   claim @have_added(old self, all[..result / word_size], start, timeline.progress())
 
   words = body.size / word_size
   cuts = (words / min_piece_words).clamp(1, max_cuts)
   piece_bytes = words.ceil_div(cuts) * word_size
   prove (cuts - 1) * piece_bytes <= body.size by { cases cuts }
-  backlog = channels.waiting()
 
   // Only one thread can write a list, so it starts on that while the others are still sorting.
   begins_events = @expected is :by_time and @count == 0 and cuts > 1 and backlog < min_piece_words
@@ -254,19 +253,31 @@ pub fn Pieces.move_to(edit self, edit channels: Channels) {
     )
   }
 
-  // A single piece isn't worth sharing between threads.
-  all.parallel_chunks(if @count == 1 { all.size } else { 1 }, (first, edit some_channels) => {
-    invariant every at, channel in all {
-      channel.has_gained(
-        (old channels.all)[at],
-        if at < first { times_of_all(slots, at) } else { [] },
-      )
-    }
-
-    append_to_channels(slots, @packing, first, edit some_channels)
-  })
-
+  append_to_all(slots, @packing, edit all)
   @clear()
+}
+
+fn append_to_all(slots: [Slot], packing: Packing, edit channels: [Channel]) {
+  proved require every slot in slots { slot.is_placed(packing) and slot.order is :by_detector }
+  proved require channels.size == packing.detectors.size
+  claim every at, channel in channels {
+    channel.has_gained((old channels)[at], times_of_all(slots, at))
+  }
+
+  // A single piece isn't worth sharing between threads.
+  channels.parallel_chunks(
+    if slots.size == 1 { channels.size } else { 1 },
+    (first, edit some_channels) => {
+      invariant every at, channel in channels {
+        channel.has_gained(
+          (old channels)[at],
+          if at < first { times_of_all(slots, at) } else { [] },
+        )
+      }
+
+      append_to_channels(slots, packing, first, edit some_channels)
+    },
+  )
 }
 
 // Appends the slots' timestamps to the channels from position `first` on.

@@ -9,6 +9,7 @@ must only panic explicitly
 
 part proofs/timetags
 
+import ./counts
 import ./decoder { Decoder }
 import ./layout
 import ./losses { clear_ticks, covers, is_in_order }
@@ -77,6 +78,8 @@ pub spec fn Unpacker.losses(self) -> [Interval] { @decoder.timeline.log.reported
 pub spec fn Unpacker.taken_losses(self) -> [Interval] { @decoder.timeline.log.taken }
 
 pub fn Unpacker.new(word_layout: Layout, detectors: [Detector]) -> Unpacker fails SetupError {
+  claim never panics
+  claim terminates
   claim succeeds
     == (model.is_valid(word_layout)
       and model.are_valid(detectors, (1 << word_layout.detector.width) - 1))
@@ -99,6 +102,8 @@ pub fn Unpacker.new(word_layout: Layout, detectors: [Detector]) -> Unpacker fail
 // `finish` fails in the same way.
 pub fn Unpacker.push(edit self, chunk: [u8]) fails StreamError {
   spec before = old @stream
+  claim never panics except [counts.too_many]
+  claim terminates
   claim @stream
     == if before.is_finished { before } else { Stream { ..before, bytes: before.bytes + chunk } }
   claim fails == @stream.has_ended()
@@ -131,6 +136,8 @@ pub fn Unpacker.push(edit self, chunk: [u8]) fails StreamError {
 // Says that no more of the stream will come. It fails if the stream ends inside a word, but the
 // results can be taken either way.
 pub fn Unpacker.finish(edit self) fails StreamError {
+  claim never panics
+  claim terminates
   claim @stream == Stream { ..old @stream, is_finished: true }
   claim fails == (@stream.problem() is not none)
   claim if fails error {
@@ -155,6 +162,8 @@ pub fn Unpacker.finish(edit self) fails StreamError {
 // Takes all the timestamps that have been decoded and not yet taken. There's one ascending list for
 // each detector, in the order that the detectors were listed.
 pub fn Unpacker.take_by_detector(edit self) -> List<List<Int>> {
+  claim never panics except [counts.too_many]
+  claim terminates
   claim result.size == @stream.detectors.size
   claim every at, times in result {
     times == @stream.timestamps(at)[(old self).taken(at)..]
@@ -177,6 +186,8 @@ pub fn Unpacker.take_by_detector(edit self) -> List<List<Int>> {
 //
 // A photon is handed out once, either here or by `take_by_detector`.
 pub fn Unpacker.take_ordered(edit self) -> List<Event> {
+  claim never panics except [counts.too_many]
+  claim terminates
   claim @released == old @released + result and is_ordered(result, @stream.detectors)
   claim every at, detector in @stream.detectors {
     times_of(result, detector.number) == @stream.timestamps(at)[(old self).taken(at)..@taken(at)]
@@ -212,6 +223,8 @@ pub fn Unpacker.take_ordered(edit self) -> List<Event> {
 // Takes the intervals in which any detector may have lost a photon. They're on the same scale as
 // the timestamps, ascending, and never touch. One is held back for as long as it could still grow.
 pub fn Unpacker.take_losses(edit self) -> List<Interval> {
+  claim never panics
+  claim terminates
   claim @taken_losses() == (old self).taken_losses() + result and @losses() == (old self).losses()
   claim every loss in @losses() {
     @taken_losses().has(loss) == (@stream.has_ended() or loss.end < @stream.heard_until())
@@ -225,6 +238,8 @@ pub fn Unpacker.take_losses(edit self) -> List<Interval> {
 // Returns the observation time so far, which leaves out every loss, taken or not. It never goes
 // down.
 pub fn Unpacker.observation(self) -> Observation {
+  claim never panics
+  claim terminates
   claim result.window.start == -shortest_delay(@stream.detectors)
   claim result.window.end == max(@stream.heard_until(), result.window.start)
   claim result.ticks == clear_ticks(@losses(), result.window.start, result.window.end)

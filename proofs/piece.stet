@@ -11,6 +11,7 @@ spec fn counts_agree(packing: Packing, cursor: Cursor) -> Bool {
   digest = digest_of(cursor.seen)
   periods = cursor.wraps - cursor.segment_wraps
   cursor.size == digest.photons.size
+    and cursor.markers <= cursor.seen.size
     and cursor.wraps == digest.wraps
     and cursor.run_ends == digest.losses
     and are_sound(digest.photons, packing.format.period)
