@@ -84,6 +84,6 @@ pub inline fn running_sums(row: Row, previous: Row) -> Row {
   row_of(lane => sums[lane] +% previous[lanes - 1])
 }
 
-inline fn plus_earlier(row: Row, distance: Int) -> Row {
+inline fn plus_earlier(row: Row, distance: Size) -> Row {
   row_of(lane => row[lane] +% (if lane >= distance { row[(lane - distance) & 7] } else { 0 }))
 }

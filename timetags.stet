@@ -62,6 +62,9 @@ pub type Unpacker {
   claim every tick: Int { covers(@losses(), tick) == @stream.is_lost(tick) }
   claim is_in_order(@losses()) and @taken_losses().is_prefix_of(@losses())
 
+  // A tick that has counted as observed is never reported as lost later.
+  claim every pub method { keeps_its_past(@stream, old @stream) }
+
   // Nothing comes or goes except by the call that's meant for it.
   claim every pub method except [push, finish] { @stream == old @stream }
   claim every pub method except [take_ordered] { @released == old @released }
@@ -69,6 +72,12 @@ pub type Unpacker {
   claim every pub method except [take_by_detector, take_ordered] {
     every at in 0..@stream.detectors.size { @taken(at) == (old self).taken(at) }
   }
+
+spec fn keeps_its_past(stream: Stream, earlier: Stream) -> Bool {
+  stream.heard_until() >= earlier.heard_until() and every tick: Int {
+    if tick < earlier.heard_until() { stream.is_lost(tick) == earlier.is_lost(tick) }
+  }
+}
 
 // How many timestamps have been handed out, for the detector at this position in the list.
 pub spec fn Unpacker.taken(self, position: Int) -> Int { @decoder.taken(position) }
@@ -112,6 +121,7 @@ pub fn Unpacker.push(edit self, chunk: [u8]) fails StreamError {
       and error.problem == (@stream.problem() else :already_finished)
   }
 
+  proof agrees_with_stream(@decoder, @partial_word, @state, @stream)
   @stream = proof_only(
     if before.is_finished { before } else { Stream { ..before, bytes: before.bytes + chunk } }
   )
@@ -122,6 +132,7 @@ pub fn Unpacker.push(edit self, chunk: [u8]) fails StreamError {
     }
 
     proof stay_first(@released, old @decoder, @decoder)
+    proof losses_come_later(old @decoder, @decoder)
     if @state is not :open { @decoder.end() }
   }
 
@@ -144,6 +155,7 @@ pub fn Unpacker.finish(edit self) fails StreamError {
     error.word == @stream.good_words().size and error.problem == @stream.problem()
   }
 
+  proof agrees_with_stream(@decoder, @partial_word, @state, @stream)
   @stream = proof_only(Stream { ..@stream, is_finished: true })
   if @state is :open {
     @state = if @partial_word.is_empty() {

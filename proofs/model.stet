@@ -159,3 +159,20 @@ pub proof fn words_stay(layout: Layout, bytes: [u8], more: [u8]) {
   words_of_part(layout, bytes + more, 0, count)
   prove (bytes + more)[..count * size] == bytes[..count * size]
 }
+
+// No gap starts before the photon that the counter had already got to.
+pub proof fn gaps_come_later(start: Progress, words: [Word], period: Int, detectors: [Detector]) {
+  spec end = start.after_all(words, period)
+
+  require start.accepts(words, period, detectors)
+
+  claim end.last_photon >= start.last_photon and start.gaps.is_prefix_of(end.gaps)
+  claim every at in start.gaps.size..end.gaps.size { end.gaps[at].first >= start.last_photon }
+
+  decreases words.size
+
+  if words.size > 0 {
+    gaps_come_later(start, words[..words.size - 1], period, detectors)
+    cases words[words.size - 1]
+  }
+}

@@ -79,6 +79,33 @@ proof fn stay_first(events: [Event], earlier: Decoder, decoder: Decoder) {
   }
 }
 
+proof fn losses_come_later(earlier: Decoder, decoder: Decoder) {
+  spec before = earlier.timeline.progress()
+  spec after = decoder.timeline.progress()
+  spec shortest = shortest_delay(earlier.detectors())
+  spec longest = longest_delay(earlier.detectors())
+
+  require earlier.is_valid(), not earlier.timeline.has_ended, decoder.continues(earlier)
+
+  claim after.last_photon >= before.last_photon and every tick: Int {
+    if tick < before.last_photon - longest {
+      model.is_lost(after.gaps, tick, shortest, longest)
+        == model.is_lost(before.gaps, tick, shortest, longest)
+    }
+  }
+
+  more = decoder.words[earlier.words.size..]
+  prove decoder.words == earlier.words + more
+  model.stream_join(
+    model.Progress {},
+    earlier.words,
+    more,
+    decoder.format.period,
+    decoder.detectors(),
+  )
+  model.gaps_come_later(before, more, decoder.format.period, decoder.detectors())
+}
+
 proof fn come_next(released: [Event], events: [Event], earlier: Decoder, decoder: Decoder) {
   spec detectors = earlier.detectors()
   spec limit = earlier.timeline.horizon()
