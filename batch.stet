@@ -424,7 +424,7 @@ pub fn Sorted.clear(edit self) {
 }
 
 // Appends one detector's photons. No detector may be added twice.
-pub simd fn Sorted.add_detector(edit self, batch: Batch, number: u32) {
+internal simd fn Sorted.add_detector(edit self, batch: Batch, number: u32) {
   spec photons = batch.photons()
   proved require batch.is_valid() and number < marker_flag
   proved require @size + from_detector(photons, number).size <= max_items
@@ -461,7 +461,7 @@ pub simd fn Sorted.add_detector(edit self, batch: Batch, number: u32) {
 }
 
 // Appends the timestamps of the photons in `start..end`, given that of the batch's first period.
-pub simd fn Sorted.widen(
+internal simd fn Sorted.widen(
   self,
   start: Count,
   end: Count,

@@ -143,7 +143,7 @@ pub fn Channels.new(detectors: [Detector], field: Bits) -> Channels fails SetupE
   }
 }
 
-pub fn Channels.shortest_delay(self) -> Delay {
+internal fn Channels.shortest_delay(self) -> Delay {
   proved require @is_valid()
   claim every detector in @detectors { result <= detector.delay }
   claim any detector in @detectors { result == detector.delay }
@@ -151,7 +151,7 @@ pub fn Channels.shortest_delay(self) -> Delay {
   @delays().min() else never
 }
 
-pub fn Channels.longest_delay(self) -> Delay {
+internal fn Channels.longest_delay(self) -> Delay {
   proved require @is_valid()
   claim every detector in @detectors { result >= detector.delay }
   claim any detector in @detectors { result == detector.delay }
@@ -170,7 +170,12 @@ pub inline fn Channels.position_of(self, number: u32) -> u16? {
 
 // Files a batch's photons under their detectors. Returns false, and files none, if one has no
 // detector.
-pub fn Channels.add_batch(edit self, batch: Batch, period_start: Ticks, period: Period) -> Bool {
+internal fn Channels.add_batch(
+  edit self,
+  batch: Batch,
+  period_start: Ticks,
+  period: Period,
+) -> Bool {
   spec photons = batch.photons()
   proved require @is_valid() and batch.is_valid()
   proved require every photon in photons {
@@ -259,7 +264,7 @@ fn Channels.add_each(edit self, batch: Batch, period_start: Ticks, period: Perio
 }
 
 // With `reserves`, it makes room for the next lists, which are likely to be about as long.
-pub fn Channels.take_lists(edit self, reserves: Bool = true) -> List<List<Int>> {
+internal fn Channels.take_lists(edit self, reserves: Bool = true) -> List<List<Int>> {
   proved require @is_valid()
   claim @is_valid() and @detectors == old @detectors and result.size == @all.size
   claim every at, channel in @all {
@@ -284,7 +289,7 @@ pub fn Channels.take_lists(edit self, reserves: Bool = true) -> List<List<Int>> 
 }
 
 // Counts the times that haven't been taken.
-pub fn Channels.waiting(self) -> Size {
+internal fn Channels.waiting(self) -> Size {
   proved require @is_valid()
   claim result == @backlog()
 
@@ -292,7 +297,7 @@ pub fn Channels.waiting(self) -> Size {
 }
 
 // Holds ordered events until they're taken again. None may be earlier than a time that's waiting.
-pub fn Channels.put_back(edit self, events: [Event]) {
+internal fn Channels.put_back(edit self, events: [Event]) {
   proved require @is_valid() and is_ordered(events, @detectors)
   claim @is_valid() and @detectors == old @detectors
   claim every at, channel in @all {
@@ -326,7 +331,7 @@ inline fn Channels.precedes(self, a: Event, b: Event) -> Bool {
 
 // Merges the ordered events before `seam` with those from there on. It only visits the ones that
 // overlap, so it's quick if those are few.
-pub fn Channels.merge_at(self, seam: Size, edit events: [Event]) {
+internal fn Channels.merge_at(self, seam: Size, edit events: [Event]) {
   require seam <= events.size
   proved require is_ordered(events[..seam], @detectors) and is_ordered(events[seam..], @detectors)
   claim is_ordered(events, @detectors) and is_permutation(events, old events)
@@ -368,7 +373,7 @@ pub fn Channels.merge_at(self, seam: Size, edit events: [Event]) {
 }
 
 // Takes the times that are earlier than `limit`, as one ordered list.
-pub fn Channels.take_before(edit self, limit: Int) -> List<Event> {
+internal fn Channels.take_before(edit self, limit: Int) -> List<Event> {
   proved require @is_valid() and @hold_times()
   claim @is_valid() and @detectors == old @detectors
   claim is_ordered(result, @detectors) and every event in result { event.time < limit }

@@ -156,7 +156,7 @@ pub fn Decoder.error(self, problem: Problem) -> StreamError {
 }
 
 // Decodes the word in `head`, if there is one, and then those of `body`, up to the first bad one.
-pub fn Decoder.add(edit self, head: [u8], body: [u8], round: RoundWords = round_words)
+internal fn Decoder.add(edit self, head: [u8], body: [u8], round: RoundWords = round_words)
     fails StreamError {
   spec layout = old @format.layout
   spec all = old @words + words_in(layout, head + body)
@@ -181,7 +181,7 @@ pub fn Decoder.add(edit self, head: [u8], body: [u8], round: RoundWords = round_
 }
 
 // Says that no more words will come.
-pub fn Decoder.end(edit self) {
+internal fn Decoder.end(edit self) {
   proved require @is_valid()
   claim @is_valid() and self == Decoder { ..old self, timeline: @timeline }
   claim @timeline.has_ended and @timeline.log.taken == old @timeline.log.taken
@@ -189,7 +189,7 @@ pub fn Decoder.end(edit self) {
   @timeline.end()
 }
 
-pub fn Decoder.take_losses(edit self) -> List<Interval> {
+internal fn Decoder.take_losses(edit self) -> List<Interval> {
   proved require @is_valid()
   claim @is_valid() and self == Decoder { ..old self, timeline: @timeline }
   claim @timeline.has_ended == old @timeline.has_ended
@@ -198,7 +198,7 @@ pub fn Decoder.take_losses(edit self) -> List<Interval> {
   @timeline.take_losses()
 }
 
-pub fn Decoder.take_lists(edit self) -> List<List<Int>> {
+internal fn Decoder.take_lists(edit self) -> List<List<Int>> {
   proved require @is_valid()
   claim @is_valid() and @is_like(old self) and @words == old @words and @timeline == old @timeline
   claim result.size == @detectors().size
@@ -209,7 +209,7 @@ pub fn Decoder.take_lists(edit self) -> List<List<Int>> {
 }
 
 // Takes the events that nothing still to come can precede.
-pub fn Decoder.take_ordered(edit self) -> List<Event> {
+internal fn Decoder.take_ordered(edit self) -> List<Event> {
   spec limit = (old @timeline).horizon()
   proved require @is_valid()
   claim @is_valid() and @is_like(old self) and @words == old @words and @timeline == old @timeline

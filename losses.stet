@@ -34,7 +34,7 @@ pub fn LossLog.new(origin: Int) -> LossLog {
   LossLog { origin, latest_end: origin }
 }
 
-pub fn LossLog.add(edit self, loss: Interval) {
+internal fn LossLog.add(edit self, loss: Interval) {
   require @latest_start <= loss.start < loss.end, @latest_end <= loss.end <= max_end
   proved require every earlier in @taken { earlier.end < loss.start }
   claim @origin == old @origin and @latest_start == loss.start and @latest_end == loss.end

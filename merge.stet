@@ -39,7 +39,7 @@ pub fn Merger.new() -> Merger {
 }
 
 // Adds one detector's times, which must be ascending.
-pub simd fn Merger.add_run(edit self, times: [Int], origin: Int, position: u16) {
+internal simd fn Merger.add_run(edit self, times: [Int], origin: Int, position: u16) {
   proved require ascends(times) and origin.abs() <= 5 << 60
   proved require every time in times { 0 <= time - origin < max_span }  // So nothing below wraps.
   claim @keys == old @keys + times.map(time => key_of(time, origin, position))
@@ -62,7 +62,7 @@ pub simd fn Merger.add_run(edit self, times: [Int], origin: Int, position: u16) 
 
 // Appends the events of the runs in order, and forgets them. `numbers` has each position's
 // detector.
-pub fn Merger.drain(edit self, origin: Int, numbers: [u32], edit events: List<Event>) {
+internal fn Merger.drain(edit self, origin: Int, numbers: [u32], edit events: List<Event>) {
   proved require origin.abs() <= 5 << 60
   proved require every key in @keys { position_of(key) < numbers.size }
   claim @keys.is_empty() and events.size == old events.size + old @keys.size

@@ -23,7 +23,7 @@ pub type Outline {
 pub fn Outline.new() -> Outline { Outline {} }
 
 // `run_ends` has the number of photons before each loss marker, and then the number in all.
-pub inline fn Outline.set(
+internal inline fn Outline.set(
   edit self,
   run_ends: [Size],
   total_wraps: u32,
@@ -58,7 +58,7 @@ pub inline fn Outline.set(
 }
 
 // Counts the ticks from the first photon to the last.
-pub fn Outline.duration(self, period: Period) -> u64 {
+internal fn Outline.duration(self, period: Period) -> u64 {
   spec digest = digest_of(@words)
   proved require @is_sound(period)
 
@@ -91,7 +91,7 @@ proof fn runs_ascend(outline: Outline, digest: Digest, first: Int, last: Int) {
 fn Reading.ticks(self, period: Period) -> u64 { u64(@wraps) * u64(period) + @clock }
 
 // Whether the words could come next, given that they're in order among themselves.
-pub fn Outline.can_follow(self, timeline: Timeline) -> Bool {
+internal fn Outline.can_follow(self, timeline: Timeline) -> Bool {
   spec digest = digest_of(@words)
   proved require @is_sound(timeline.period)
   claim result == digest.can_follow(timeline.progress(), timeline.period)
@@ -109,7 +109,7 @@ pub fn Outline.can_follow(self, timeline: Timeline) -> Bool {
 }
 
 // Moves the timeline past the words.
-pub fn Outline.advance(self, edit timeline: Timeline) {
+internal fn Outline.advance(self, edit timeline: Timeline) {
   spec digest = digest_of(@words)
   spec period = old timeline.period
   spec start = (old timeline).progress()

@@ -95,7 +95,7 @@ pub spec fn marks_photon(format: Format, checked_bits: u32, bits: u32, number: I
 }
 
 // Returns none if the counter's photons can't be packed. The detectors must have been checked.
-pub fn Packing.of(format: Format, detectors: [Detector]) -> Packing? {
+internal fn Packing.of(format: Format, detectors: [Detector]) -> Packing? {
   proved require are_valid(detectors, format.detector.mask)
   claim if result is some(packing) { packing.format == format and packing.detectors == detectors }
 

@@ -73,7 +73,7 @@ pub fn Pieces.new(take packing: Packing) -> Pieces {
 
 // Adds the words of `head` and then `body`, up to the first piece that's refused or can't follow
 // the timeline. Returns how many bytes that was.
-pub fn Pieces.add(
+internal fn Pieces.add(
   edit self,
   head: [u8],
   body: [u8],
@@ -212,7 +212,7 @@ fn Pieces.add_now(
 }
 
 // Takes every timestamp from the channels and the pieces, as a list for each detector.
-pub fn Pieces.take_lists(edit self, edit channels: Channels) -> List<List<Int>> {
+internal fn Pieces.take_lists(edit self, edit channels: Channels) -> List<List<Int>> {
   proved require @go_with(channels)
   claim @is_empty() and @packing == old @packing
   claim channels.is_valid()
@@ -229,7 +229,7 @@ pub fn Pieces.take_lists(edit self, edit channels: Channels) -> List<List<Int>> 
 }
 
 // Appends every photon's timestamp to its detector's channel.
-pub fn Pieces.move_to(edit self, edit channels: Channels) {
+internal fn Pieces.move_to(edit self, edit channels: Channels) {
   proved require @go_with(channels)
   claim @is_empty() and @packing == old @packing
   claim channels.is_valid() and channels.detectors == old channels.detectors
@@ -317,7 +317,7 @@ fn Pieces.clear(edit self) {
 
 // Takes the events that are earlier than `limit`, from the channels and the pieces, as one ordered
 // list. The later ones are left in the channels.
-pub fn Pieces.take_before(edit self, limit: Int, edit channels: Channels) -> List<Event> {
+internal fn Pieces.take_before(edit self, limit: Int, edit channels: Channels) -> List<Event> {
   proved require @go_with(channels)
   proved require every at, channel in channels.all { are_times(channel.held() + @times(at)) }
   claim @is_empty() and @packing == old @packing

@@ -11,7 +11,7 @@ import ./wide { lanes, load, select, store }
 //
 // A pass picks out one value, so going by half of the bits at a time takes 8 passes over the keys
 // for 16 detectors, and not 16.
-pub simd fn separate(
+internal simd fn separate(
   edit keys: [u32],
   count: Size,
   position_bits: PositionBits,

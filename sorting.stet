@@ -47,7 +47,7 @@ pub type Sorter {
   }
 
 // `mean_gap` is the usual number of ticks between photons. It only affects the speed.
-pub fn Sorter.new(packing: Packing, mean_gap: u64, take spare: List<u32> = []) -> Sorter {
+internal fn Sorter.new(packing: Packing, mean_gap: u64, take spare: List<u32> = []) -> Sorter {
   proved require spare.is_empty()
   claim result.packing == packing
 
@@ -136,7 +136,7 @@ fn close_groups(packing: Packing, width: Size) -> List<Group> {
 
 // Sorts the first `count` keys, which must be followed by a spare row. Each detector's keys must
 // already be in order.
-pub fn Sorter.sort(edit self, edit keys: [u32], count: Size) {
+internal fn Sorter.sort(edit self, edit keys: [u32], count: Size) {
   proved require count <= piece.max_words and keys.size == count + lanes
   proved require every key in keys[..count] {
     key < past_all_keys and @packing.position_of(key) < @packing.detectors.size

@@ -25,7 +25,7 @@ pub inline fn first_lanes(count: Int) -> Mask {
   (u64(1) << count) - 1
 }
 
-pub inline fn load(items: [u32], at: Int) -> Row {
+internal inline fn load(items: [u32], at: Int) -> Row {
   proved require 0 <= at <= items.size - lanes
   claim every lane in 0..lanes { result[lane] == items[at + lane] }
 
@@ -33,7 +33,7 @@ pub inline fn load(items: [u32], at: Int) -> Row {
   row_of(lane => part[lane])
 }
 
-pub inline fn store(row: Row, edit items: [u32], at: Int) {
+internal inline fn store(row: Row, edit items: [u32], at: Int) {
   proved require 0 <= at <= items.size - lanes
   claim every i, item in items {
     item == if at <= i < at + lanes { row[i - at] } else { (old items)[i] }
@@ -64,7 +64,7 @@ pub inline fn compact(row: Row, mask: Mask) -> Row {
 // Copies the wanted items among the first `count` of `from` into `to`, starting at `start`, and
 // returns where they end. Only whole rows are moved, so each list needs a spare row after its
 // items, and the one in `to` is overwritten.
-pub inline fn select(
+internal inline fn select(
   from: [u32],
   count: Size,
   edit to: [u32],

@@ -115,6 +115,15 @@ pub proof fn merging_sorts(a: [Int], b: [Int]) {
   neighbors_are_enough(merged(a, b))
 }
 
+pub spec fn copies(items: [Int], item: Int) -> Int { items.count_of(item) }
+
+pub proof fn merging_keeps(a: [Int], b: [Int], item: u32) {
+  require ascends(a), ascends(b)
+  claim copies(merged(a, b), item) == copies(a, item) + copies(b, item)
+
+  merging_sorts(a, b)
+}
+
 pub proof fn neighbors_are_enough(items: [Int]) {
   require every at in 1..items.size { items[at - 1] <= items[at] }
   claim ascends(items)

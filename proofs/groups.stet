@@ -100,13 +100,23 @@ proof fn copies_of_member(keys: [u32], group: Group, key: u32) {
     == if has_bit(group, key & 15) { keys.count_of(key) } else { 0 }
 }
 
+proof fn same_copies(keys: [u32], key: u32) { claim cuts.copies(keys, key) == keys.count_of(key) }
+
 proof fn merging_keeps_keys(a: [u32], b: [u32], both: [u32]) {
   require is_sorted_run(a), is_sorted_run(b), both == merged(a, b)
   claim is_sorted_run(both)
     and every key: u32 { both.count_of(key) == a.count_of(key) + b.count_of(key) }
 
   merging_sorts(a, b)
-  prove every key: u32 { both.count_of(key) == a.count_of(key) + b.count_of(key) }
+  prove every key: u32 { both.count_of(key) == a.count_of(key) + b.count_of(key) } by {
+    cuts.merging_keeps(a, b, key)
+
+    // The keys are counted alike as u32s and as Ints.
+    same_copies(a, key)
+    same_copies(b, key)
+    same_copies(both, key)
+  }
+
   prove is_permutation(both, a + b)
 }
 

@@ -348,6 +348,7 @@ proof fn reading_is_right(
   index: Size,
 ) {
   require have_keys(packing, segments, keys, photons, photons.size), index < photons.size
+  require keys.size <= Size.max_items(), segments.size <= Size.max_items()
   claim reading_of(packing, segments, keys, index) is some(reading)
     and reading.stands_for(photons[index])
 

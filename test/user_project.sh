@@ -1,0 +1,24 @@
+#!/bin/sh
+# Adds the package to a new project, as a user would, and runs the README's example there.
+#
+# That project shouldn't have to prove the package's claims again, which takes minutes. It would if
+# a function with a `proved require` were `pub`, so those are `internal`.
+set -eu
+package=$(pwd)
+project=$(mktemp -d)
+trap 'rm -rf "$project"' EXIT
+cd "$project"
+
+stet new . tool empty > /dev/null
+rm -f src/*.tests
+stet add "$package" lab/timetags > /dev/null
+sed -n '/^```stet$/,/^```$/p' "$package/README.md" | grep -v '^```' > src/main.stet
+
+stet prove > proved.txt 2>&1 || { cat proved.txt; exit 1; }
+if grep '^Proved' proved.txt; then
+  echo "A user has to prove the package's claims." >&2
+  exit 1
+fi
+
+stet run src/main.stet > printed.txt
+printf '%s\n' '[[100, 4100], [90, 4170]]' '4070..4201' '4070' | diff - printed.txt
