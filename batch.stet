@@ -4,10 +4,10 @@
 part proofs/batch
 
 import masks
-import ./digest { Photon, are_sound, digest_of, from_detector, one_more_word }
 import ./model { matches, meaning_of, number_at, number_in, words_in }
 import ./outline { Outline, Reading }
-import ./ranks { lanes_before, rank, rank_counts_ones }
+import ./proofs/digest { Photon, are_sound, digest_of, from_detector, one_more_word }
+import ./proofs/ranks { lanes_before, rank, rank_counts_ones }
 import ./rows { Column, Count, Row, compact, lanes, load, mask_of, max_items, row_of, store }
 import ./words { Bits, Format, Pattern, Period, Word }
 

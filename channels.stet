@@ -4,7 +4,6 @@ part proofs/channels
 
 import ./batch { Batch, Sorted }
 import ./counts
-import ./digest { Photon, are_listed, from_detector, times_in }
 import ./layout { Detector, SetupError }
 import ./losses { Interval }
 import ./merge { Event, Merger }
@@ -12,6 +11,7 @@ import ./model {
   are_valid, can_precede, is_listed, is_ordered, ordered_join, position_in, times_of, times_of_join,
 }
 import ./proofs/cuts { ascends, only_one_order }
+import ./proofs/digest { Photon, are_listed, from_detector, times_in }
 import ./rows { Count }
 import ./timeline { Delay, Ticks }
 import ./words { Bits, Period }

@@ -6,7 +6,6 @@ part proofs/decoder
 import ./batch { Batch }
 import ./channels { Channels, are_times }
 import ./counts
-import ./digest { digest_of }
 import ./layout { Detector, Layout, SetupError }
 import ./losses { Interval }
 import ./merge { Event }
@@ -17,6 +16,7 @@ import ./model {
 import ./packing { Packing }
 import ./piece
 import ./pieces { Pieces }
+import ./proofs/digest { digest_of }
 import ./rows { lanes, max_items }
 import ./timeline { Timeline }
 import ./words { Format, Word }

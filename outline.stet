@@ -1,9 +1,9 @@
 // What the timeline has to know about many words that were decoded together. Only the photons at
 // the ends of a run can begin or end a loss, so the others are left out.
-import ./digest {
+import ./model { Progress }
+import ./proofs/digest {
   Digest, Photon, after_losses, after_run, are_sound, digest_of, ends_are_enough, ticks_ascend,
 }
-import ./model { Progress }
 import ./timeline { Timeline }
 import ./words { Period, Word }
 
@@ -61,12 +61,19 @@ internal inline fn Outline.set(
 internal fn Outline.duration(self, period: Period) -> u64 {
   spec digest = digest_of(@words)
   proved require @is_sound(period)
+  claim result
+    == if digest.photons.last() is some(last) {
+      last.ticks(period) - digest.photons[0].ticks(period)
+    } else {
+      0
+    }
 
+  proof empty_runs(self, digest, 0, @runs.find_where(run => run is not none) else @runs.size)
   first = @runs.find_where(run => run is not none) else return 0
   last = @runs.find_last_where(run => run is not none) else never
   (start, end) = ((@runs[first] else never).first, (@runs[last] else never).last)
   prove is_run_of(@runs[first], digest, first) and is_run_of(@runs[last], digest, last)
-  proof runs_ascend(self, digest, first, last)
+  proof empty_runs(self, digest, last + 1, @runs.size)
   proof ticks_ascend(
     digest.photons,
     period,
@@ -77,14 +84,15 @@ internal fn Outline.duration(self, period: Period) -> u64 {
   end.ticks(period) - start.ticks(period)
 }
 
-proof fn runs_ascend(outline: Outline, digest: Digest, first: Int, last: Int) {
-  require outline.stands_for(digest), 0 <= first <= last <= outline.runs.size
-  claim digest.run_start(first) <= digest.run_start(last)
-  decreases last - first
+proof fn empty_runs(outline: Outline, digest: Digest, first: Int, end: Int) {
+  require outline.stands_for(digest), 0 <= first <= end <= outline.runs.size
+  require every at in first..end { outline.runs[at] is none }
+  claim digest.run_start(first) == digest.run_start(end)
+  decreases end - first
 
-  if first < last {
-    runs_ascend(outline, digest, first, last - 1)
-    prove is_run_of(outline.runs[last - 1], digest, last - 1)
+  if first < end {
+    empty_runs(outline, digest, first, end - 1)
+    prove is_run_of(outline.runs[end - 1], digest, end - 1)
   }
 }
 

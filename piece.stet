@@ -8,13 +8,13 @@ part proofs/piece
 
 import masks
 import cpu/simd512
-import ./digest { Photon, are_listed, are_sound, digest_of }
 import ./model {
   is_listed, meaning_of, number_at, position_in, words_in, words_join, words_of_part,
 }
 import ./outline { Outline, Reading }
 import ./packing { Packing, Stamp, key_is_exact, past_all_keys, word_size }
-import ./ranks { lanes_in, ranks_in_range }
+import ./proofs/digest { Photon, are_listed, are_sound, digest_of }
+import ./proofs/ranks { lanes_in, ranks_in_range }
 import ./wide { Mask, Row, compact, first_lanes, lanes, mask_of, row_of, shifted, store }
 import ./words { Word }
 

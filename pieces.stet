@@ -8,15 +8,15 @@ part slot, proofs/slot, proofs/pieces
 import cpu/simd512
 import ./channels { Channel, Channels, are_times, backlog_is_taken }
 import ./counts
-import ./digest { digest_of, times_in }
 import ./layout { Detector }
+import ./merge { Event }
 import ./model {
   Progress, is_ordered, position_in, stream_join, times_of, times_of_join, words_in, words_of_part,
 }
-import ./merge { Event }
 import ./packing { Packing, Stamp, keys_compare_as_events, past_all_keys, word_size }
 import ./piece { Piece, Segment, segment_size, stand_for, tile }
 import ./proofs/cuts { ascends, only_one_order }
+import ./proofs/digest { digest_of, times_in }
 import ./separating { separate }
 import ./sorting { Sorter }
 import ./timeline { Ticks, Timeline }

@@ -1,5 +1,5 @@
 // Operations on a row of eight numbers, which is one vector inside a `simd fn`.
-import ./ranks { is_compacted, rank }
+import ./proofs/ranks { is_compacted, rank }
 
 pub const lanes = 8
 pub const max_items = 1024

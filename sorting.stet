@@ -13,7 +13,7 @@ import ./piece
 import ./proofs/cuts {
   ascends, between_cuts, cut, cut_is_cut, is_cut, merged, merging_sorts, only_cut,
 }
-import ./ranks { lanes_in, rank, rank_counts_ones, ranks_in_range }
+import ./proofs/ranks { lanes_in, rank, rank_counts_ones, ranks_in_range }
 import ./separating { between }
 import ./wide { Row, lanes, load, mask_of, row_of, select, shifted, store }
 

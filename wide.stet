@@ -2,7 +2,7 @@
 // with AVX2.
 import masks
 import cpu/filters
-import ./ranks { is_compacted, rank, rank_counts_ones }
+import ./proofs/ranks { is_compacted, rank, rank_counts_ones }
 
 pub const lanes = 16
 

@@ -1,8 +1,8 @@
 // What batches and pieces work out about many words, without knowing what came before them. Only
 // proofs use this. Its lemmas show that it's enough to give what the model gives.
-import ./layout { Detector }
-import ./model { Progress, is_listed }
-import ./words { Word }
+import ../layout { Detector }
+import ../model { Progress, is_listed }
+import ../words { Word }
 
 // `wraps` counts the rollovers since the first of the words.
 pub spec data Photon { number: Int, wraps: Int, clock: Int }
