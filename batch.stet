@@ -64,7 +64,6 @@ pub fn Batch.read(edit self, format: Format, bytes: [u8]) -> Bool {
   }
 
   words: Count = bytes.size / format.word_size
-  prove bytes.size == words * format.word_size and words % lanes == 0 by { cases format.word_size }
   split_words(format, bytes, words, edit @low, edit @high)
   @find_photons(format, words, proof_only(words_in(format.layout, bytes)))
     and @clocks_are_sound(format.period)
@@ -99,10 +98,6 @@ simd fn split_words(
       (high[at], low[at]) = (bytes.load_be32(8 * at), bytes.load_be32(8 * at + 4))
     }
     else => for at in 0..words {
-      invariant every i in 0..at {
-        joined(low[i], high[i], format.word_size > 4) == number_at(format.layout, bytes, i)
-      }
-
       word = format.load(bytes, at * format.word_size)
       (low[at], high[at]) = (u32.wrap(word), u32(word >> 32))
     }
@@ -173,7 +168,6 @@ simd fn Batch.find_photons(
     @remove_markers(format.clock, count, true, words)
   } else {
     @assign_codes(format, count, false)
-    proof codes_agree(self, format, words)
     @remove_markers(format.clock, count, false, words)
   }
 }
@@ -190,7 +184,6 @@ inline fn Batch.assign_codes(edit self, format: Format, count: Count, is_wide: B
   }
 
   for at in 0..count by lanes {
-    invariant at % lanes == 0
     invariant every i in 0..at {
       @codes[i] == format.detector.of(joined(@low[i], @high[i], is_wide))
     }
@@ -452,7 +445,6 @@ internal simd fn Sorted.add_detector(edit self, batch: Batch, number: u32) {
     }
 
     proof row_is_chosen(@clocks, @wraps, @photons, photons, number, at, mask, lanes)
-    proof rank_counts_ones(mask, lanes)
     size += mask.count_ones()
   }
 
@@ -484,13 +476,7 @@ internal simd fn Sorted.widen(
   first = times.size
   times.grow_by(end - start, 0)
   for at, edit time in times[first..] {
-    invariant times.size == first + end - start and times[..first] == old times
-    invariant every i in 0..at {
-      times[first + i] == origin + @photons[start + i].ticks(period)
-    }
-
     wraps = u64(@wraps[start + at])
-    prove @photons[start..end][at] == @photons[start + at]
     time = origin +% Int.wrap(wraps * u64(last_tick) + wraps + u64(@clocks[start + at]))
   }
 }

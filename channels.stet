@@ -119,10 +119,7 @@ pub fn Channels.new(detectors: [Detector], field: Bits) -> Channels fails SetupE
 
   var all = List<Channel>(), position_by_number = List<u16?>()
   for at, detector in detectors {
-    invariant at == 0 or are_valid(detectors[..at], field.mask)
     invariant is_index(position_by_number, detectors[..at]) and belong_to(all, detectors[..at])
-    invariant every channel in all { channel.times.is_empty() }
-    invariant at <= 1 << 16
 
     number = detector.number
     if not (0 <= number <= field.mask) { fail :detector_number(at) }
@@ -200,7 +197,6 @@ internal fn Channels.add_batch(
     invariant every i, end in @ends { end == by_detector(photons, @detectors[..i + 1]).size }
 
     proof counts_listed(photons, @detectors[..at + 1])
-    prove @detectors[..at + 1][..at] == @detectors[..at]
     @sorted.add_detector(batch, channel.number)
     @ends.push(@sorted.size)
   }
@@ -212,11 +208,6 @@ internal fn Channels.add_batch(
   var start: Count = 0
   for at, edit channel in @all {
     invariant start == by_detector(photons, @detectors[..at]).size and @is_valid()
-    invariant every i in at..@all.size { @all[i] == (old @all)[i] }
-    invariant every i in 0..at {
-      @all[i].held()
-        == (old @all)[i].held() + times_in(photons, period_start, period, @detectors[i])
-    }
 
     proof finds_detector(photons, @detectors, at)
     @sorted.widen(start, @ends[at], period_start - channel.delay, period, edit channel.times)
@@ -272,13 +263,7 @@ internal fn Channels.take_lists(edit self, reserves: Bool = true) -> List<List<I
   }
 
   var lists = List<List<Int>>()
-  for at, edit channel in @all {
-    invariant @is_valid() and lists.size == at
-    invariant every i in at..@all.size { @all[i] == (old @all)[i] }
-    invariant every i in 0..at {
-      lists[i] == (old @all)[i].held() and @all[i].held().is_empty()
-    }
-
+  for edit channel in @all {
     channel.drop_released()
     size = channel.times.size
     lists.push(channel.times.take())
@@ -309,7 +294,6 @@ internal fn Channels.put_back(edit self, events: [Event]) {
       channel.held() == (old @all)[at].held() + times_of(events[..done], @detectors[at].number)
     }
 
-    prove events[..done + 1] == events[..done] + [event]
     @all[@position_for(event)].times.push(event.time)
   }
 }
@@ -343,16 +327,13 @@ internal fn Channels.merge_at(self, seam: Size, edit events: [Event]) {
   displaced = events[at..seam].list()
   var next = seam
   spec given = events
-  prove given == given[..at] + displaced + given[seam..]
   for done, event in displaced {
     invariant seam <= next <= events.size and at + displaced.size - done == next
     invariant every i in next..events.size { events[i] == given[i] }
     invariant is_merging(events[..at], displaced[done..], given[next..], given, @detectors)
 
     while next < events.size and @precedes(events[next], event) {
-      invariant seam <= next <= events.size and at + displaced.size - done == next
       invariant every i in next..events.size { events[i] == given[i] }
-      invariant is_merging(events[..at], displaced[done..], given[next..], given, @detectors)
 
       spec out = events[..at]
       proof takes_right(out, displaced[done..], given[next..], given, @detectors)
@@ -364,7 +345,6 @@ internal fn Channels.merge_at(self, seam: Size, edit events: [Event]) {
     spec out = events[..at]
     proof takes_left(out, displaced[done..], given[next..], given, @detectors)
     events[at] = event
-    prove events[..at + 1] == out + [event] and displaced[done..][1..] == displaced[done + 1..]
     at += 1
   }
 
@@ -389,10 +369,6 @@ internal fn Channels.take_before(edit self, limit: Int) -> List<Event> {
   events.reserve(counts.size_of(@all.sum(channel => i128(channel.waiting_before(limit).size))))
   spec var reached = Int.min_value()
   while @next_slice(limit) is some(slice) {
-    invariant @is_valid()
-      and @hold_times()
-      and @detectors == old @detectors
-      and @merger.keys.is_empty()
     invariant is_ordered(events, @detectors)
       and reached <= limit
       and every event in events { event.time < reached }
@@ -400,32 +376,14 @@ internal fn Channels.take_before(edit self, limit: Int) -> List<Event> {
       every time in channel.held() { time >= reached }
     }
 
-    invariant every at, channel in @all {
-      times_of(events, @detectors[at].number) + channel.held() == (old @all)[at].held()
-    }
-
     decreases limit - reached
 
-    spec (earlier, before) = (events, @all)
     @take_slice(slice, edit events)
-    spec added = events[earlier.size..]
-    prove events == earlier + added
-    proof ordered_join(earlier, added, @detectors)
-    prove every at, channel in @all {
-      times_of(events, @detectors[at].number) + channel.held() == (old @all)[at].held()
-    } by {
-      times_of_join(earlier, added, @detectors[at].number)
-      prove times_of(added, @detectors[at].number) + channel.held() == before[at].held()
-    }
 
     spec reached = slice.end
   }
 
-  // A long delay holds back many times, so moving them up at every call would be quadratic.
-  spec before = @all
   for at, edit channel in @all {
-    invariant @is_valid() and every i, one in @all { one.held() == before[i].held() }
-
     if 2 * channel.released >= channel.times.size { channel.drop_released() }
   }
 
@@ -460,23 +418,16 @@ inline fn Channels.take_slice(edit self, slice: Interval, edit events: List<Even
     invariant belong_to(@all, @detectors)
       and runs.size == position
       and @merger.keys == keys_of(runs, slice.start)
-    invariant every i in position..@all.size { @all[i] == (old @all)[i] }
-    invariant every i, run in runs { is_split((old @all)[i].held(), run, @all[i].held(), slice) }
 
     ready = channel.waiting_before(slice.end)
     spec (run, held) = (ready, channel.held())
     @merger.add_run(ready, slice.start, u16(position))
     channel.released += ready.size
-    prove is_split(held, run, channel.held(), slice)
-    prove (runs + [run])[..position] == runs
     spec runs = runs + [run]
   }
 
   proof keys_are_from_runs(runs, slice)
   @merger.drain(slice.start, @numbers, edit events)
-  prove every at, key in @merger.drained {
-    merge.is_event_of(events[old events.size..][at], key, slice.start, @numbers)
-  }
 
   proof drained_runs(runs, slice, @merger.drained, events[old events.size..], @numbers, @detectors)
 }
@@ -496,18 +447,10 @@ fn Channels.next_slice(self, limit: Int) -> Interval? {
   }
 
   var start = limit, end = limit
-  for at, channel in @all {
+  for channel in @all {
     invariant start == limit or start.abs() <= 5 << 60
     invariant start <= end <= limit and (start < end or start == limit)
-    invariant every earlier in @all[..at] {
-      every time in earlier.held() { time >= start }
-    }
 
-    invariant start == limit or any one in @all { one.held().first() == start }
-
-    prove are_times(channel.held())
-      and channel.held().first() == channel.times.get(channel.released)
-    prove channel.held().get(run_size) == channel.times.get(channel.released + run_size)
     if channel.times.get(channel.released) is some(first) { start = min(start, first) }
     if channel.times.get(channel.released + run_size) is some(last) { end = min(end, last + 1) }
   }

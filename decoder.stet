@@ -302,7 +302,6 @@ fn Decoder.add_in_batches(edit self, bytes: [u8]) fails StreamError {
   size = @format.word_size
   count = bytes.size / size
   in_rows = count - count % lanes
-  prove count * size == bytes.size
   for first in 0..in_rows by max_items {
     invariant first % max_items == 0 and @continues(old self) and @has_no_keys()
     invariant @words == old @words + words_in(layout, bytes)[..min(first, in_rows)]

@@ -49,10 +49,8 @@ internal simd fn Merger.add_run(edit self, times: [Int], origin: Int, position: 
   start = @keys.size
   @keys.grow_by(times.size, 0)
   for at, edit key in @keys[start..] {
-    invariant @keys.size == start + times.size and @keys[..start] == old @keys
     invariant every i in 0..at { @keys[start + i] == key_of(times[i], origin, position) }
 
-    proof key_fits(times[at], origin, position)
     key = ((times[at] -% origin) <<% position_bits) | Int(position)
   }
 
@@ -81,7 +79,6 @@ internal fn Merger.drain(edit self, origin: Int, numbers: [u32], edit events: Li
     @merge_pairs()
   }
 
-  prove if @ends.size == 1 { is_run(@keys, 0, @ends[0]) }
   @drained = proof_only(@keys)
   events.reserve(@keys.size)
   for at, key in @keys {
@@ -152,7 +149,6 @@ inline fn Merge.step(edit self, a: [Int], b: [Int], edit to: [Int]) {
     key == if at == @start() - 1 or at == @end() { merged(a, b)[at] } else { (old to)[at] }
   }
 
-  proof one_step(a, b, @start())
   proof one_step_back(a, b, @a_last, @b_last)
   to[@a_first + @b_first] = min(a[@a_first], b[@b_first])
   b_leads = Int(b[@b_first] < a[@a_first])
@@ -175,14 +171,6 @@ fn Merge.finish(edit self, a: [Int], b: [Int], edit to: [Int]) {
 
   while @safe_steps() > 0 {
     invariant @is_valid(a, b) and start <= @start() and @end() <= end
-    invariant every at, key in to {
-      key
-        == if start <= at < @start() or @end() <= at < end {
-          merged(a, b)[at]
-        } else {
-          (old to)[at]
-        }
-    }
 
     decreases @end() - @start()
 

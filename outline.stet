@@ -44,9 +44,7 @@ internal inline fn Outline.set(
   var start: Size = 0
   for at, end in run_ends {
     invariant @runs.size == at and start == digest.run_start(at)
-    invariant every i, run in @runs { is_run_of(run, digest, i) }
 
-    prove end == digest.run_start(at + 1) and start <= end <= digest.photons.size
     if start < end {
       @runs.push(Run { first: reading_of(start) else never, last: reading_of(end - 1) else never })
     } else {
@@ -90,10 +88,7 @@ proof fn empty_runs(outline: Outline, digest: Digest, first: Int, end: Int) {
   claim digest.run_start(first) == digest.run_start(end)
   decreases end - first
 
-  if first < end {
-    empty_runs(outline, digest, first, end - 1)
-    prove is_run_of(outline.runs[end - 1], digest, end - 1)
-  }
+  if first < end { empty_runs(outline, digest, first, end - 1) }
 }
 
 fn Reading.ticks(self, period: Period) -> u64 { u64(@wraps) * u64(period) + @clock }
@@ -108,7 +103,6 @@ internal fn Outline.can_follow(self, timeline: Timeline) -> Bool {
     invariant digest.run_start(at) == 0
 
     some(Run { first, .. }) = run else continue
-    proof if first.wraps > 0 { mul_monotonic(1, first.wraps, timeline.period) }
     if first.wraps == 0 and not timeline.is_in_order(first.clock) { return false }
     break
   }

@@ -148,12 +148,6 @@ fn list_numbers(detectors: [Detector], position_bits: PositionBits) -> Row {
 
   var numbers = [u32(0); lanes]
   for bits in 0..lanes {
-    invariant every earlier in 0..bits {
-      if detectors.get(earlier % (1 << position_bits)) is some(detector) {
-        numbers[earlier] == detector.number
-      }
-    }
-
     if detectors.get(bits % (1 << position_bits)) is some(detector) {
       numbers[bits] = u32(detector.number)
     }
@@ -168,9 +162,8 @@ fn tag_bits_of(format: Format) -> u64 {
   claim are_tag_bits(format, result)
 
   var bits: u64 = 0
-  for at, pattern in format.patterns {
+  for pattern in format.patterns {
     invariant bits <= u32.max_value()
-    invariant every earlier in format.patterns[..at] { (earlier.mask & ~bits) == 0 }
 
     bits |= pattern.mask
   }
@@ -306,13 +299,9 @@ pub proof fn key_is_exact(packing: Packing, position: Int, ticks: Int, wraps: In
     time: wraps * packing.format.period + ticks - packing.detectors[position].delay,
     position,
   }
-
-  cases packing.position_bits
 }
 
 // Keys that share an origin compare as their events do, ties included.
 pub proof fn keys_compare_as_events(packing: Packing, a: u32, b: u32, wraps: Int) {
   claim (a <= b) == packing.stamp_of(a, wraps).can_precede(packing.stamp_of(b, wraps))
-
-  cases packing.position_bits
 }

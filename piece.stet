@@ -177,8 +177,6 @@ inline fn words_of(packing: Packing, row: [u8]) -> Row {
 
   prove every lane in 0..lanes {
     number_at(packing.format.layout, row, lane) == word_at(packing, row, lane)
-  } by {
-    loads_read_number(packing, row, lane)
   }
 
   match packing.format.byte_order {
@@ -366,12 +364,6 @@ inline fn padded_words(packing: Packing, row: [u8]) -> Row {
 
   var padded = [u8(0); row_bytes]
   padded[..row.size].copy_from(row)
-  prove every lane in 0..row.size / word_size {
-    number_at(packing.format.layout, padded, lane) == number_at(packing.format.layout, row, lane)
-  } by {
-    prove padded[lane * word_size..(lane + 1) * word_size]
-      == row[lane * word_size..(lane + 1) * word_size]
-  }
 
   words_of(packing, padded)
 }
@@ -408,7 +400,6 @@ inline fn Piece.add_marker(edit self, packing: Packing, word: u32, edit cursor: 
 
   // A piece may start with a few of each, wherever it was cut.
   cursor.markers += 1
-  proof unfold is_tracked(packing, cursor, @segments, @keys)
   (cursor.markers - 8) * min_words_per_marker <= cursor.words
     and (@segments.size - 2) * min_words_per_segment <= cursor.words
 }

@@ -143,7 +143,6 @@ fn Pieces.add_now(
   words = body.size / word_size
   cuts = (words / min_piece_words).clamp(1, max_cuts)
   piece_bytes = words.ceil_div(cuts) * word_size
-  prove (cuts - 1) * piece_bytes <= body.size by { cases cuts }
 
   // Only one thread can write a list, so it starts on that while the others are still sorting.
   begins_events = @expected is :by_time and @count == 0 and cuts > 1 and backlog < min_piece_words
@@ -153,11 +152,7 @@ fn Pieces.add_now(
   edit fresh = @slots[@count..@count + cuts]
 
   // Each thread keeps the memory that it has used, so the large lists all come from this one.
-  for edit slot in fresh {
-    invariant fresh[0].events == grown[@count].events
-
-    slot.piece.reserve(piece_bytes / word_size + 1)
-  }
+  for edit slot in fresh { slot.piece.reserve(piece_bytes / word_size + 1) }
 
   if begins_events { fresh[0].events.reserve_exact(backlog + words + 1) }
 
@@ -184,7 +179,6 @@ fn Pieces.add_now(
     invariant added == end_of(head, body, piece_bytes, at) and added % word_size == 0
     invariant @have_added(old self, all[..added / word_size], start, timeline.progress())
     invariant every slot in @slots[..@count] { slot.is_placed(@packing) }
-    invariant every i in @count..@slots.size { @slots[i] == filled[i] }
     invariant @slots[0] == filled[0]
       or (old @count == 0 and @slots[0] == Slot { ..filled[0], period_start: start.period_start })
 
@@ -199,7 +193,6 @@ fn Pieces.add_now(
     @count += 1
     proof stream_join(start, all[..added / word_size], more, timeline.period, @packing.detectors)
     prove all[..end / word_size] == all[..added / word_size] + more
-    prove @slots[..@count][..@count - 1] == earlier.slots[..earlier.count]
     prove every position, detector in @packing.detectors {
       @times(position)
         == earlier.times(position) + middle.timestamps(more, timeline.period, detector)
@@ -240,14 +233,11 @@ internal fn Pieces.move_to(edit self, edit channels: Channels) {
   if @count == 0 { return }
 
   @slots[0].events = []
-  proof events_are_apart((old @slots)[0], @slots[0], @packing)
   proof same_times(old @slots[..@count], @slots[..@count])
   @arrange(:by_detector)
   slots = @slots[..@count]
   edit all = channels.all[..]
   for position, edit channel in all {
-    invariant all == old channels.all
-
     channel.times.reserve(
       counts.size_of(slots.sum(slot => i128(slot.count_of(@packing, position))))
     )
@@ -294,16 +284,9 @@ inline fn append_to_channels(
   }
 
   for at, edit channel in channels {
-    invariant every i in 0..at {
-      channels[i].has_gained((old channels)[i], times_of_all(slots, first + i))
-    }
-
-    invariant every i in at..channels.size { channels[i] == (old channels)[i] }
-
     for done, slot in slots {
       invariant channel.has_gained((old channels)[at], times_of_all(slots[..done], first + at))
 
-      prove slots[..done + 1][..done] == slots[..done]
       slot.append_times(packing, first + at, edit channel.times)
     }
   }
@@ -374,17 +357,12 @@ inline fn Pieces.join(
 
   spec slots = @slots[..@count]
   spec all = channels.all
-  prove every at, channel in all { are_times(channel.held()) } by {
-    start_has_times(channel.held(), @times(at))
-  }
 
   edit first = @slots[0]
   first.events.reserve_exact(backlog + size - first.events.size)
-  prove first == slots[0]
   if first.events.is_empty() { first.begin_events(@packing, backlog) }
   var events = first.events.take()
   spec begun = events[backlog..]
-  prove slots[0].are_events(@packing, begun)
   waiting = channels.take_before(Int.max_value())
   prove every at, channel in channels.all { channel.held().is_empty() } by {
     if channel.held().size > 0 {
@@ -394,7 +372,6 @@ inline fn Pieces.join(
 
   proof backlog_is_taken(old channels, waiting)
   events[..backlog].copy_from(waiting)
-  prove events == waiting + begun and events[..backlog] == waiting and events[backlog..] == begun
   channels.merge_at(backlog, edit events)
   prove every at, detector in detectors {
     times_of(events, detector.number) == all[at].held() + times_of_all(slots[..1], at)
@@ -403,14 +380,8 @@ inline fn Pieces.join(
   }
 
   for at in 1..@count {
-    invariant is_ordered(events, detectors) and every position, detector in detectors {
-      times_of(events, detector.number)
-        == all[position].held() + times_of_all(slots[..at], position)
-    }
-
     seam = events.size
     spec earlier = events
-    prove @slots[at] == slots[at]
     @slots[at].append_events(@packing, edit events)
     spec more = events[seam..]
     prove events == earlier + more and events[..seam] == earlier
@@ -423,7 +394,6 @@ inline fn Pieces.join(
     }
   }
 
-  prove slots[..@count] == slots
   events
 }
 
@@ -453,16 +423,6 @@ fn Pieces.arrange(edit self, order: Order) {
 
   edit slots = @slots[..@count]
   if slots.any(slot => slot.order != order) {
-    slots.parallel_each((at, edit slot) => {
-      invariant every i in 0..at {
-        slots[i].is_placed(@packing)
-          and slots[i].order == order
-          and slots[i].has_photons_of((old @slots)[i])
-      }
-
-      slot.arrange(@packing, order)
-    })
+    slots.parallel_each((at, edit slot) => { slot.arrange(@packing, order) })
   }
-
-  proof same_times(old @slots[..@count], @slots[..@count])
 }

@@ -66,10 +66,10 @@ pub inline fn compact(row: Row, mask: u8) -> Row {
   claim is_compacted(result, row, mask)
 
   order = selected_lanes[mask]
+
+  // This is proved of the table that the build works out, so `list_selected_lanes` needs no claim.
   prove every lane in 0..lanes {
     if has_bit(mask, lane) { order[rank(mask, lane)] == lane }
-  } by {
-    cases mask
   }
 
   row_of(lane => row[order[lane] & 7])

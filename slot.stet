@@ -50,7 +50,6 @@ inline fn Slot.can_follow(self, packing: Packing, timeline: Timeline) -> Bool {
     == (@is_read
       and digest_of(@piece.outline.words).can_follow(timeline.progress(), timeline.period))
 
-  proof if @is_read { valid_means(self, packing) }
   @is_read and @piece.outline.can_follow(timeline)
 }
 
@@ -65,10 +64,7 @@ inline fn Slot.get_ahead(edit self, packing: Packing, timeline: Timeline, backlo
   if not @can_follow(packing, timeline) { return }
 
   @period_start = timeline.period_start
-  proof events_are_apart(old self, self, packing)
-  proof valid_means(self, packing)
   @begin_events(packing, backlog)
-  proof events_are_apart(old self, self, packing)
 }
 
 // Makes the piece the next part of the stream, and moves the timeline past it.
@@ -85,10 +81,8 @@ inline fn Slot.place(edit self, packing: ProofOnly<Packing>, edit timeline: Time
     @times(at) == start.timestamps(words, period, detector)
   }
 
-  proof valid_means(self, packing)
   proof digest.checks_are_enough(start, words, period, packing.detectors)
   @period_start = timeline.period_start
-  proof events_are_apart(old self, self, packing)
   prove every at, detector in packing.detectors {
     @times(at) == start.timestamps(words, period, detector)
   } by {
@@ -123,7 +117,6 @@ fn scratch() -> List<u32> {
 fn Slot.duration(self, packing: Packing) -> u64 {
   proved require @is_valid(packing)
 
-  proof valid_means(self, packing)
   @piece.outline.duration(packing.format.period)
 }
 
@@ -136,16 +129,13 @@ fn Slot.sort(edit self, packing: Packing) {
   var sorter = Sorter(packing, @duration(packing) / u64(max(@piece.size, 1)), scratch())
   spec var stamps = @stamps
   for at in 0..@piece.segments.size {
-    invariant sorter.packing == packing and same_wraps(@piece.segments, old @piece.segments)
     invariant is_sorted_until(packing, @piece.segments, @piece.keys, stamps, at)
     invariant stamps.size == @stamps.size
       and every position: Int { times_at(stamps, position) == times_at(@stamps, position) }
-    invariant are_in_range(stamps, packing)
 
     Segment { start, end, wraps } = @piece.segments[at]
     spec (unsorted, earlier) = (@piece.keys, stamps)
     proof segment_has_stamps(packing, @piece.segments, unsorted, stamps, at)
-    prove @piece.keys[start..end + lanes][..end - start] == unsorted[start..end]
     prove every position in 0..packing.detectors.size {
       ascends(
         separating.between(unsorted[start..end], packing.position_bits, position, position + 1)
@@ -155,7 +145,6 @@ fn Slot.sort(edit self, packing: Packing) {
     }
 
     sorter.sort(edit @piece.keys[start..end + lanes], end - start)
-    prove @piece.keys[start..end + lanes][..end - start] == @piece.keys[start..end]
     prove every i, key in @piece.keys { start <= i < end or key == unsorted[i] }
     spec stamps = stamps[..start] + widened(packing, @piece.keys[start..end], wraps) + stamps[end..]
     proof segment_is_sorted(packing, @piece.segments, at, unsorted, @piece.keys, earlier, stamps)
@@ -166,7 +155,6 @@ fn Slot.sort(edit self, packing: Packing) {
 
   @stamps = proof_only(stamps)
   @order = :by_time
-  proof unfold @is_valid(packing)
 }
 
 // Moves the keys of a sorted segment that aren't before the next one's origin into that one.
@@ -188,14 +176,6 @@ inline fn hand_on(
   ticks = u64(segments[at + 1].wraps - wraps) * u64(packing.format.period)
   var kept = end
   while kept > start and keys[kept - 1] >> bits >= ticks {
-    invariant start <= kept <= end and every i, key in keys {
-      if kept <= i < end {
-        key < past_all_keys and packing.stamp_of(key, segments[at + 1].wraps) == stamps[i]
-      } else {
-        key == (old keys)[i]
-      }
-    }
-
     kept -= 1
     proof origin_moves(packing, keys[kept], wraps, segments[at + 1].wraps)
     keys[kept] -= u32(ticks << bits)
@@ -217,21 +197,13 @@ fn Slot.separate(edit self, packing: Packing) {
   spare.grow_to(longest + lanes, 0)
   @ends.grow_to(@piece.segments.size * detectors, 0)
   for at, segment in @piece.segments {
-    invariant @piece.keys.size == old @piece.keys.size
-      and @ends.size >= @piece.segments.size * detectors
     invariant every i in (if at == 0 { 0 } else { @piece.segments[at - 1].end })..@piece.keys.size {
       @piece.keys[i] == (old @piece.keys)[i]
-    }
-
-    invariant every i in 0..at {
-      is_separated(packing, @piece.segments[i], @piece.keys, ends_of(@ends, i, detectors), @stamps)
     }
 
     spec (keys, ends) = (@piece.keys, @ends)
     spec given = (old @piece.keys)[segment.start..segment.end]
     proof segment_has_stamps(packing, @piece.segments, old @piece.keys, @stamps, at)
-    proof mul_monotonic(at + 1, @piece.segments.size, detectors)
-    prove keys[segment.start..][..segment.end - segment.start] == given
     separate(
       edit @piece.keys[segment.start..],
       segment.end - segment.start,
@@ -239,7 +211,6 @@ fn Slot.separate(edit self, packing: Packing) {
       edit spare,
       edit @ends.chunk(at, detectors),
     )
-    prove every i, key in @piece.keys { segment.start <= i < segment.end or key == keys[i] }
     proof segment_is_separated(
       packing,
       segment,
@@ -251,7 +222,6 @@ fn Slot.separate(edit self, packing: Packing) {
     prove every i in 0..at {
       is_separated(packing, @piece.segments[i], @piece.keys, ends_of(@ends, i, detectors), @stamps)
     } by {
-      mul_monotonic(i + 1, at, detectors)
       prove ends_of(@ends, i, detectors) == ends_of(ends, i, detectors)
       stays_separated(
         packing,
@@ -265,7 +235,6 @@ fn Slot.separate(edit self, packing: Packing) {
   }
 
   @order = :by_detector
-  proof unfold @is_valid(packing)
 }
 
 // Returns one detector's keys in one segment, once they've been separated.
@@ -275,7 +244,6 @@ inline fn Slot.keys_of(self, packing: Packing, segment: Int, position: Int) -> [
   claim has_times(packing, @piece.segments[segment], result, @stamps, position)
 
   proof valid_means(self, packing)
-  proof mul_monotonic(segment + 1, @piece.segments.size, packing.detectors.size)
   proof unfold is_separated(
     packing,
     @piece.segments[segment],
@@ -284,15 +252,7 @@ inline fn Slot.keys_of(self, packing: Packing, segment: Int, position: Int) -> [
     @stamps,
   )
   ends = @ends.chunk(segment, packing.detectors.size)
-  prove ends == ends_of(@ends, segment, packing.detectors.size)
   keys = @piece.keys[@piece.segments[segment].start..]
-  prove has_times(
-    packing,
-    @piece.segments[segment],
-    part_of(keys, ends, position),
-    @stamps,
-    position,
-  )
   keys[(if position == 0 { 0 } else { ends[position - 1] })..ends[position]]
 }
 
@@ -301,7 +261,6 @@ fn Slot.count_of(self, packing: Packing, position: Int) -> Size {
     and @order is :by_detector
     and 0 <= position < packing.detectors.size
 
-  proof valid_means(self, packing)
   var count: Size = 0
   for at in 0..@piece.segments.size {
     invariant count <= if at == 0 { 0 } else { @piece.segments[at - 1].end }
@@ -319,7 +278,6 @@ inline fn Slot.origin_of(self, packing: Packing, segment: Segment) -> Origin {
   proved require @is_placed(packing) and segment.wraps <= @piece.outline.total_wraps
   claim result == @period_start + origin_after(packing, segment.wraps)
 
-  proof mul_monotonic(segment.wraps, @piece.outline.total_wraps, packing.format.period)
   @period_start + Int(segment.wraps) * packing.format.period - packing.longest_delay
 }
 
@@ -348,11 +306,8 @@ simd fn Slot.append_times(self, packing: Packing, position: Int, edit times: Lis
 
     prove times
       == earlier + after(@period_start, times_at(@stamps[segment.start..segment.end], position))
-    prove @stamps[..segment.end] == @stamps[..segment.start] + @stamps[segment.start..segment.end]
     proof times_at_join(@stamps[..segment.start], @stamps[segment.start..segment.end], position)
   }
-
-  prove @stamps[..@stamps.size] == @stamps
 }
 
 fn Slot.begin_events(edit self, packing: Packing, backlog: Size) {
@@ -362,7 +317,6 @@ fn Slot.begin_events(edit self, packing: Packing, backlog: Size) {
   var events = @events.take()
   events.clear()
   events.grow_by(backlog, Event { time: 0, detector: 0 })
-  proof events_are_apart(old self, self, packing)
   @append_events(packing, edit events)
   @events = events
 }
@@ -392,9 +346,6 @@ simd fn Slot.append_events(self, packing: Packing, edit events: List<Event>) {
         == first
           + segment.start
           + if which == 0 { 0 } else if which == 1 { lead } else { keys.size }
-      invariant events[..first] == old events and every i in first..events.size {
-        is_event_of(packing, events[i], @period_start, @stamps[i - first])
-      }
 
       spec start = events.size - first
       for done, key in part {
@@ -405,7 +356,7 @@ simd fn Slot.append_events(self, packing: Packing, edit events: List<Event>) {
 
         prove key == @piece.keys[start + done]
           and packing.stamp_of(key, segment.wraps) == @stamps[start + done]
-        prove (key & 15) % (1 << bits) == packing.position_of(key) by { cases bits }
+        prove (key & 15) % (1 << bits) == packing.position_of(key)
         events.push(Event { time: origin + Int(key >> bits), detector: numbers[key & 15] })
       }
     }

@@ -65,12 +65,6 @@ inline fn group_of(packing: Packing, has: fn(Int) -> Bool) -> Group {
     has_bit(result, bits) == has(bits % (1 << packing.position_bits))
   }
 
-  prove every bits in 0..lanes {
-    (bits & Int(packing.position_mask())) == bits % (1 << packing.position_bits)
-  } by {
-    cases packing.position_bits
-  }
-
   Group(mask_of(bits => has(bits & Int(packing.position_mask()))))
 }
 
@@ -84,12 +78,6 @@ fn single_groups(packing: Packing) -> List<Group> {
 
   var groups = List<Group>()
   for at in 0..packing.detectors.size {
-    invariant groups.size == at and every i, group in groups {
-      every bits in 0..lanes {
-        has_bit(group, bits) == (bits % (1 << packing.position_bits) == i)
-      }
-    }
-
     invariant every bits in 0..lanes {
       groups_with(groups, bits) == Int(bits % (1 << packing.position_bits) < at)
     }
@@ -106,9 +94,7 @@ fn close_groups(packing: Packing, width: Size) -> List<Group> {
 
   var groups = List<Group>(), covered = Int.min_value()
   delays = packing.detectors.map(detector => detector.delay).sorted()
-  prove every detector in packing.detectors { delays.has(detector.delay) }
   for done, delay in delays {
-    invariant groups.size <= done and (groups.size > 0 or covered == Int.min_value())
     invariant every i in 0..done { delays[i] <= covered }
     invariant every bits in 0..lanes {
       if packing.detectors.get(bits % (1 << packing.position_bits)) is some(one) {
@@ -117,9 +103,6 @@ fn close_groups(packing: Packing, width: Size) -> List<Group> {
     }
 
     if delay <= covered { continue }
-    prove every detector in packing.detectors {
-      detector.delay <= covered or detector.delay >= delay
-    }
 
     covered = delay + width
     groups.push(
@@ -313,16 +296,13 @@ inline fn sort_group(group: Group, keys: [u32], count: Size, edit run: [u32]) ->
   }
 
   members = row_of(bits => (group >> bits) & 1)
-  prove every key in keys[..count] { (members[key & 15] != 0) == has_bit(group, key & 15) }
   size = select(keys, count, edit run, 0, key => members[key & 15] != 0)
   prove run[..size] == given
   pad(edit run, size)
   prove run[..size] == given
   exchange_neighbors(edit run, size)
   spec exchanged_keys = run[lag..lag + size]
-  prove run[lag..][..size] == exchanged_keys
   if not finish_sorting(edit run[lag..], size) { return none }
-  prove run[lag..][..size] == run[lag..lag + size]
   proof permutation_transitive(run[lag..lag + size], exchanged_keys, given)
   size
 }
@@ -394,15 +374,10 @@ inline fn exchange_neighbors(edit run: [u32], size: Size) {
     invariant at % (2 * lanes) == 0 and at <= size + padding
     invariant every i in 0..at { run[i] == key_at(after_rounds(given, lag + 1), i - lag) }
     invariant every i in at..run.size { run[i] == (old run)[i] }
-    invariant every round in 0..lag {
-      previous[round][lanes - 1] == key_at(after_rounds(given, round + 1), at - round - 1)
-    }
 
     loaded = Pair { first: load(run, at), second: load(run, at + lanes) }
-    prove every lane in 0..2 * lanes { loaded.key(lane) == key_at(given, at + lane) }
     (evens, odds) = (loaded.pick(lane => 2 * lane), loaded.pick(lane => 2 * lane + 1))
     var pairs = in_order(evens, odds)
-    proof one_round(given, 0, at, evens, odds, pairs)
     for round in 0..lag {
       invariant are_pairs_of(pairs.first, pairs.second, after_rounds(given, round + 1), at - round)
       invariant every other in 0..lag {
@@ -422,14 +397,10 @@ inline fn exchange_neighbors(edit run: [u32], size: Size) {
     zipped = pairs.zipped()
     prove every lane in 0..2 * lanes {
       zipped.key(lane) == key_at(after_rounds(given, lag + 1), at + lane - lag)
-    } by {
-      prove zipped.key(2 * (lane / 2)) == pairs.first[lane / 2]
-        and zipped.key(2 * (lane / 2) + 1) == pairs.second[lane / 2]
     }
 
     store(zipped.first, edit run, at)
     store(zipped.second, edit run, at + lanes)
-    prove every i in at..at + 2 * lanes { run[i] == zipped.key(i - at) }
   }
 
   prove run[lag..lag + size] == after_rounds(given, lag + 1)
@@ -453,24 +424,18 @@ inline fn finish_sorting(edit run: [u32], size: Size) -> Bool {
 
     (earlier, later) = (load(run, at - 1), load(run, at))
     descents = mask_of(lane => later[lane] < earlier[lane])
-    prove every i in at..at + lanes { has_bit(descents, i - at) == (run[i] < run[i - 1]) }
     if descents == 0 {
       at += lanes
       continue
     }
 
-    proof ranks.lanes_before(descents)
     at += masks.first_set_bit(descents)
     prove at < size and run[at] < run[at - 1] and every i in 1..at { run[i - 1] <= run[i] }
-    prove not ascends(run[..size])
     spec before = run
     key = run[at]
     var place = at
     while place > 0 and run[place - 1] > key {
       invariant 0 <= place <= at and (place == at or before[place] > key)
-      invariant every i, item in run {
-        item == if place < i <= at { before[i - 1] } else { before[i] }
-      }
 
       run[place] = run[place - 1]
       place -= 1
@@ -483,7 +448,6 @@ inline fn finish_sorting(edit run: [u32], size: Size) -> Bool {
     at += 1
   }
 
-  proof cuts.neighbors_are_enough(run[..size])
   true
 }
 
@@ -527,7 +491,6 @@ simd fn merge(from: [u32], a: Span, b: Span, edit to: [u32]) -> Size {
   }
 
   proof padding_comes_last(from, a, b)
-  prove size <= to.size and every at in 0..size { to[at] == all[at] }
   size
 }
 
@@ -541,7 +504,6 @@ inline fn Stretch.new(from: [u32], a: Span, b: Span, start: Size) -> Stretch {
 
   from_a = share_of(from[a.start..a.end], from[b.start..b.end], start)
   proof only_cut(b.keys_in(from), a.keys_in(from), start - from_a, from_a)
-  proof same_cut(from, a, b, start)
   Stretch { a: u32(a.start + from_a), b: u32(b.start + start - from_a), to: u32(start) }
 }
 
@@ -596,8 +558,6 @@ inline fn merge_rows(
 
   rows =
     Pair { first: one.take_least(from, a, b), second: other.take_least(from, a, b) }.each_sorted()
-  prove rows.first == padded_merge(from, a, b)[one.to..one.to + lanes]
-  prove rows.second == padded_merge(from, a, b)[other.to..other.to + lanes]
   one.write(rows.first, edit to)
   other.write(rows.second, edit to)
 }
@@ -629,13 +589,10 @@ inline fn Pair.each_sorted(self) -> Pair {
 
   var pair = @zipped()
   for stage in 0..4 {
-    invariant is_laid_out(pair, after_stages(@first, stage), after_stages(@second, stage), stage)
-
     spec before = pair
     pair = in_order(pair.first, pair.second).zipped()
     proof one_stage(before, pair, after_stages(@first, stage), after_stages(@second, stage), stage)
   }
 
-  proof back_in_rows(pair, bitonic_sort(@first), bitonic_sort(@second))
   pair
 }

@@ -218,9 +218,6 @@ pub fn Unpacker.take_ordered(edit self) -> List<Event> {
   prove every at, detector in @stream.detectors {
     times_of(events, detector.number)
       == @decoder.timestamps(at)[(old @decoder).taken(at)..@decoder.taken(at)]
-  } by {
-    prove times_of(events, detector.number)
-      == (old @decoder).held(at)[..times_of(events, detector.number).size]
   }
 
   prove every at in 0..@stream.detectors.size {

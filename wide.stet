@@ -86,7 +86,6 @@ internal inline fn select(
 
     row = load(from, at)
     mask = mask_of(lane => is_wanted(row[lane]))
-    prove from[..count] == from[..at] + from[at..count]
     spec (earlier, seam) = (to, end)
     end = append_selected(row, mask, edit to, end)
     proof compacting_filters(to[seam..seam + lanes], row, mask, lanes, is_wanted)
@@ -133,8 +132,5 @@ proof fn compacting_filters(
   claim front[..rank(mask, count)] == row[..count].filter(is_wanted)
   decreases count
 
-  if count > 0 {
-    compacting_filters(front, row, mask, count - 1, is_wanted)
-    prove row[..count] == row[..count - 1] + [row[count - 1]]
-  }
+  if count > 0 { compacting_filters(front, row, mask, count - 1, is_wanted) }
 }

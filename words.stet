@@ -71,7 +71,6 @@ pub fn Format.new(layout: Layout) -> Format fails SetupError {
   var patterns = List<Pattern>()
   for at, marker in layout.markers {
     invariant patterns.size == at
-    invariant every i, pattern in patterns { pattern.stands_for(layout.markers[i], word_size) }
     invariant every i in 0..at {
       model.is_valid_marker(layout.markers[i], word_size)
         and every earlier in 0..i { not model.hides(layout.markers[earlier], layout.markers[i]) }
@@ -160,8 +159,6 @@ pub inline fn Format.read(self, word: u64) -> Word {
     }
   }
 
-  proof reads_field(@detector, @layout.detector, @word_size, word)
-  proof reads_field(@clock, @layout.clock, @word_size, word)
   :photon(@detector.of(word), @clock.of(word))
 }
 

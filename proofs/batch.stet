@@ -25,12 +25,6 @@ spec fn loads_agree(format: Format, bytes: [u8], at: Int) -> Bool {
 proof fn loads_read_number(format: Format, bytes: [u8], at: Int) {
   require 0 <= at, (at + 1) * format.word_size <= bytes.size
   claim loads_agree(format, bytes, at)
-
-  word = bytes[at * format.word_size..(at + 1) * format.word_size]
-  unfold number_in(format.layout, word)
-  unfold little_endian(word) 9
-  unfold big_endian(word) 9
-  cases format.word_size, format.byte_order
 }
 
 spec fn field_of_halves(bits: Bits, low: u32, high: u32, is_wide: Bool) -> u32 {
@@ -42,9 +36,7 @@ spec fn field_of_halves(bits: Bits, low: u32, high: u32, is_wide: Bool) -> u32 {
 
 proof fn halves_give_field(bits: Bits, low: u32, high: u32, is_wide: Bool) {
   require is_wide or bits.shift < 32
-  claim field_of_halves(bits, low, high, is_wide) == bits.of(joined(low, high, is_wide)) by {
-    cases bits.shift
-  }
+  claim field_of_halves(bits, low, high, is_wide) == bits.of(joined(low, high, is_wide))
 }
 
 spec fn halves_match(pattern: Pattern, low: u32, high: u32, is_wide: Bool) -> Bool {
@@ -94,12 +86,7 @@ proof fn code_agrees(format: Format, first: Int, word: u64) {
   )
   decreases format.patterns.size - first
 
-  unfold meaning_of(format.layout, word)
-  if first == format.patterns.size {
-    words.reads_field(format.detector, format.layout.detector, format.word_size, word)
-    words.reads_field(format.clock, format.layout.clock, format.word_size, word)
-    prove format.detector.of(word) <= 0xffff
-  } else if matches(format.layout.markers[first], word) {
+  if first == format.patterns.size {} else if matches(format.layout.markers[first], word) {
     marker = format.layout.markers[first]
     words.reads_field(
       format.patterns[first].count,
@@ -108,7 +95,6 @@ proof fn code_agrees(format: Format, first: Int, word: u64) {
       word,
     )
     prove meaning_of(format.layout, word) == model.meaning_as(marker, word)
-    cases marker.meaning
   } else {
     code_agrees(format, first + 1, word)
   }
@@ -178,8 +164,6 @@ proof fn row_is_stored(
 
   if count > 0 {
     row_is_stored(numbers, clocks, wraps, all, at, mask, count - 1)
-    one_more_word(all, at + count - 1)
-    cases all[at + count - 1]
   }
 }
 
@@ -188,10 +172,7 @@ proof fn same_losses(all: [Word], start: Int, end: Int) {
   claim digest_of(all[..end]).losses == digest_of(all[..start]).losses
   decreases end - start
 
-  if start < end {
-    same_losses(all, start, end - 1)
-    one_more_word(all, end - 1)
-  }
+  if start < end { same_losses(all, start, end - 1) }
 }
 
 spec fn have_readings(clocks: Column, wraps: Column, photons: [Photon]) -> Bool {
@@ -232,13 +213,7 @@ proof fn row_is_chosen(
   if count > 0 {
     row_is_chosen(clocks, wraps, earlier, photons, number, at, mask, count - 1)
     if at + count <= photons.size {
-      prove photons[..at + count] == photons[..at + count - 1] + [photons[at + count - 1]]
       prove photons == photons[..at + count] + photons[at + count..]
-      prove after.size <= max_items
-      prove after
-        == earlier
-          + from_detector(photons[..at + count - 1], number)
-          + (if has_bit(mask, count - 1) { [photons[at + count - 1]] } else { [] })
     }
   }
 }

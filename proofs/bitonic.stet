@@ -40,11 +40,6 @@ proof fn same_cut(from: [u32], a: Span, b: Span, at: Int) {
   require a.is_run_in(from), b.is_run_in(from), 0 <= at <= a.size() + b.size()
   claim ascends(a.padded_in(from)) and ascends(b.padded_in(from))
   claim cut(b.padded_in(from), a.padded_in(from), at) == cut(b.keys_in(from), a.keys_in(from), at)
-
-  from_b = cut(b.keys_in(from), a.keys_in(from), at)
-  cut_is_cut(b.keys_in(from), a.keys_in(from), at)
-  prove ascends(a.padded_in(from)) and ascends(b.padded_in(from))
-  only_cut(b.padded_in(from), a.padded_in(from), from_b, at - from_b)
 }
 
 proof fn padding_comes_last(from: [u32], a: Span, b: Span) {
@@ -53,8 +48,6 @@ proof fn padding_comes_last(from: [u32], a: Span, b: Span) {
     key == padded_merge(from, a, b)[at]
   } by {
     same_cut(from, a, b, at)
-    cuts.one_step(b.keys_in(from), a.keys_in(from), at)
-    cuts.one_step(b.padded_in(from), a.padded_in(from), at)
   }
 }
 
@@ -149,12 +142,9 @@ proof fn stage_of_lane(before: Pair, after: Pair, row: [Int], stage: Int, offset
 
   distance = lanes >> (stage + 1)
   place = place_after(stage + 1, offset + lane)
-  at = place % lanes
   places_line_up(stage, offset, lane)
   prove before.key(place) == row[lane]
     and before.key(place_after(stage + 1, offset + (lane ^ distance))) == row[lane ^ distance]
-  prove after.key(2 * at) == min(before.first[at], before.second[at])
-    and after.key(2 * at + 1) == max(before.first[at], before.second[at])
 }
 
 proof fn places_line_up(stage: Int, offset: Int, lane: Int) {
@@ -168,13 +158,6 @@ proof fn places_line_up(stage: Int, offset: Int, lane: Int) {
     and (place < lanes) == ((lane & distance) == 0)
   claim place_after(stage + 1, offset + (lane ^ distance)) == (place + lanes) % 32
   claim place_after(stage + 2, offset + lane) == 2 * (place % lanes) + place / lanes
-
-  cases stage, lane
-}
-
-proof fn back_in_rows(pair: Pair, first: [Int], second: [Int]) {
-  require is_laid_out(pair, first, second, 4)
-  claim pair.first == first and pair.second == second
 }
 
 // A network sorts a row if, for each limit, it moves the keys that are below it to the front. Which
@@ -218,8 +201,6 @@ proof fn bit_of_staged_mask(mask: u64, distance: Int, lane: Int) {
   claim 0 <= (lane ^ distance) < lanes
   claim has_bit(staged_mask(mask, distance), lane)
     == if (lane & distance) == 0 { own or other } else { own and other }
-
-  cases lane, distance
 }
 
 proof fn ends_move_to_front(row: Row, limit: Int, front: Int, back: Int) {
@@ -231,13 +212,9 @@ proof fn ends_move_to_front(row: Row, limit: Int, front: Int, back: Int) {
   claim every lane in 0..lanes { (bitonic_sort(row)[lane] < limit) == (lane < front + back) }
 
   mask = lanes_in(0, front) | lanes_in(lanes - back, lanes)
-  prove every lane in 0..lanes {
-    has_bit(mask, lane) == (lane < front or lane >= lanes - back)
-  }
 
   stage_moves_mask(row, limit, mask, 8)
   stage_moves_mask(after_stages(row, 1), limit, staged_mask(mask, 8), 4)
-  stage_moves_mask(after_stages(row, 2), limit, staged_mask(staged_mask(mask, 8), 4), 2)
   stage_moves_mask(
     after_stages(row, 3),
     limit,
@@ -245,11 +222,7 @@ proof fn ends_move_to_front(row: Row, limit: Int, front: Int, back: Int) {
     1,
   )
   prove staged_mask(staged_mask(staged_mask(staged_mask(mask, 8), 4), 2), 1)
-      == lanes_in(0, front + back) by {
-    cases front, back
-  }
-
-  ranks_in_range(0, front + back)
+    == lanes_in(0, front + back)
 }
 
 spec fn below(keys: [Int], limit: Int) -> Int { keys.count(key => key < limit) }
@@ -290,7 +263,6 @@ proof fn same_side_of(limit: Int, row: Row, a: [Int], b: [Int], sorted: [Int], l
   below_come_first(a, limit)
   below_come_first(b, limit)
   below_come_first(sorted, limit)
-  prove below(sorted, limit) == below(a, limit) + below(b, limit)
   ends_move_to_front(row, limit, below(a, limit), below(b, limit))
 }
 

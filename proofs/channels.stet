@@ -17,10 +17,6 @@ proof fn counts_listed(photons: [Photon], detectors: [Detector]) {
   if detectors.last() is some(last) {
     earlier = detectors[..detectors.size - 1]
     counts_listed(photons, earlier)
-    prove every photon in photons {
-      Int(is_listed(detectors, photon.number))
-        == Int(is_listed(earlier, photon.number)) + Int(photon.number == last.number)
-    }
   }
 }
 
@@ -36,13 +32,7 @@ proof fn finds_detector(photons: [Photon], detectors: [Detector], at: Int) {
   decreases detectors.size
 
   earlier = detectors[..detectors.size - 1]
-  prove earlier[..at] == detectors[..at]
-  if at < earlier.size {
-    finds_detector(photons, earlier, at)
-    prove earlier[..at + 1] == detectors[..at + 1]
-  } else {
-    prove detectors[..at + 1] == detectors
-  }
+  if at < earlier.size { finds_detector(photons, earlier, at) }
 }
 
 // Whether `out` is the start of a merge of all the `given` events, and the other two are the rest.
@@ -75,16 +65,6 @@ proof fn takes_left(
   require is_merging(out, left, right, given, detectors), left.size > 0
   require right.is_empty() or can_precede(left[0], right[0], detectors)
   claim is_merging(out + [left[0]], left[1..], right, given, detectors)
-
-  unfold is_merging(out, left, right, given, detectors)
-  prove left == [left[0]] + left[1..]
-  prove every x: Event {
-    left.count_of(x) == [left[0]].count_of(x) + left[1..].count_of(x)
-  }
-
-  prove is_ordered(out + [left[0]], detectors)
-  prove is_ordered(left[1..], detectors)
-  unfold is_merging(out + [left[0]], left[1..], right, given, detectors)
 }
 
 proof fn takes_right(
@@ -97,29 +77,15 @@ proof fn takes_right(
   require is_merging(out, left, right, given, detectors), left.size > 0, right.size > 0
   require can_precede(right[0], left[0], detectors)
   claim is_merging(out + [right[0]], left, right[1..], given, detectors)
-
-  prove is_merging(out, right, left, given, detectors)
-
-  takes_left(out, right, left, given, detectors)
 }
 
 proof fn merging_ends(out: [Event], right: [Event], given: [Event], detectors: [Detector]) {
   require is_merging(out, [], right, given, detectors)
   claim is_ordered(out + right, detectors) and is_permutation(out + right, given)
-
-  unfold is_merging(out, [], right, given, detectors)
-  ordered_join(out, right, detectors)
 }
 
 spec fn is_in_slice(run: [Int], slice: Interval) -> Bool {
   ascends(run) and every time in run { slice.start <= time < slice.end }
-}
-
-spec fn is_split(held: [Int], run: [Int], rest: [Int], slice: Interval) -> Bool {
-  held == run + rest
-    and is_in_slice(run, slice)
-    and are_times(rest)
-    and every time in rest { time >= slice.end }
 }
 
 // The keys of each detector's run in turn.
@@ -151,10 +117,7 @@ proof fn times_of_run(run: [Int], origin: Int, own: Int, position: Int) {
     == if own == position { run } else { [] }
   decreases run.size
 
-  if run.size > 0 {
-    times_of_run(run[..run.size - 1], origin, own, position)
-    prove run == run[..run.size - 1] + [run[run.size - 1]]
-  }
+  if run.size > 0 { times_of_run(run[..run.size - 1], origin, own, position) }
 }
 
 proof fn run_is_in_keys(runs: [[Int]], origin: Int, position: Int) {
@@ -185,7 +148,6 @@ proof fn events_have_times(
   if keys.size > 0 {
     last = keys.size - 1
     events_have_times(keys[..last], events[..last], origin, numbers, position)
-    prove keys == keys[..last] + [keys[last]] and events == events[..last] + [events[last]]
   }
 }
 
@@ -210,20 +172,11 @@ proof fn drained_runs(
   claim every at, run in runs { times_of(events, detectors[at].number) == run }
 
   keys_are_from_runs(runs, slice)
-  prove every at, event in events {
-    position_in(detectors, event.detector) == merge.position_of(keys[at])
-  }
 
-  prove is_ordered(events, detectors)
-  prove every key in keys { slice.start <= merge.time_of(key, slice.start) < slice.end }
   prove every at, run in runs { times_of(events, detectors[at].number) == run } by {
     events_have_times(keys, events, slice.start, numbers, at)
     run_is_in_keys(runs, slice.start, at)
     model.ordered_times_ascend(events, detectors, numbers[at])
-    prove is_permutation(
-      times_at(keys, slice.start, at),
-      times_at(keys_of(runs, slice.start), slice.start, at),
-    )
     only_one_order(times_of(events, numbers[at]), run)
   }
 }
@@ -242,10 +195,6 @@ proof fn counts_events(events: [Event], channels: [Channel], detectors: [Detecto
   if detectors.last() is some(last) {
     earlier = detectors[..detectors.size - 1]
     counts_events(events, channels[..earlier.size], earlier)
-    prove every event in events {
-      Int(is_listed(detectors, event.detector))
-        == Int(is_listed(earlier, event.detector)) + Int(event.detector == last.number)
-    }
   }
 }
 
@@ -258,5 +207,4 @@ pub proof fn backlog_is_taken(channels: Channels, events: [Event]) {
   claim events.size == channels.backlog()
 
   counts_events(events, channels.all, channels.detectors)
-  prove every event in events { is_listed(channels.detectors, event.detector) }
 }

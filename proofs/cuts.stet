@@ -49,9 +49,6 @@ pub proof fn one_step(a: [Int], b: [Int], at: Int) {
 
   claim cut(a, b, at + 1) == i + Int(a_leads(a, b, i, at - i))
   claim merged(a, b)[at] == item_after(a, b, i, at - i)
-
-  unfold cut(a, b, at + 1)
-  unfold merged(a, b)
 }
 
 pub proof fn cut_is_cut(a: [Int], b: [Int], count: Int) {
@@ -59,17 +56,12 @@ pub proof fn cut_is_cut(a: [Int], b: [Int], count: Int) {
   claim is_cut(a, b, cut(a, b, count), count - cut(a, b, count))
   decreases count
 
-  if count > 0 {
-    cut_is_cut(a, b, count - 1)
-    one_step(a, b, count - 1)
-  }
+  if count > 0 { cut_is_cut(a, b, count - 1) }
 }
 
 pub proof fn only_cut(a: [Int], b: [Int], i: Int, j: Int) {
   require ascends(a), ascends(b), is_cut(a, b, i, j)
   claim cut(a, b, i + j) == i
-
-  cut_is_cut(a, b, i + j)
 }
 
 // What comes between two cuts is what each list has between them.
@@ -90,13 +82,6 @@ pub proof fn between_cuts(a: [Int], b: [Int], start: Int, end: Int) {
   if start < end {
     between_cuts(a, b, start, end - 1)
     one_step(a, b, end - 1)
-    k = cut(a, b, end - 1)
-    prove merged(a, b)[start..end] == merged(a, b)[start..end - 1] + [merged(a, b)[end - 1]]
-    if a_leads(a, b, k, end - 1 - k) {
-      prove a[i..last_i] == a[i..k] + [a[k]]
-    } else {
-      prove b[start - i..end - last_i] == b[start - i..end - 1 - k] + [b[end - 1 - k]]
-    }
   }
 }
 
@@ -108,11 +93,7 @@ pub proof fn merging_sorts(a: [Int], b: [Int]) {
   between_cuts(a, b, 0, a.size + b.size)
   prove every at in 1..a.size + b.size { merged(a, b)[at - 1] <= merged(a, b)[at] } by {
     cut_is_cut(a, b, at - 1)
-    one_step(a, b, at - 1)
-    one_step(a, b, at)
   }
-
-  neighbors_are_enough(merged(a, b))
 }
 
 pub spec fn copies(items: [Int], item: Int) -> Int { items.count_of(item) }
@@ -139,6 +120,4 @@ pub proof fn only_one_order(a: [Int], b: [Int]) {
 pub proof fn part_ascends(a: [Int], b: [Int], c: [Int]) {
   require ascends(a + b + c)
   claim ascends(b)
-
-  prove every at, item in b { item == (a + b + c)[a.size + at] }
 }

@@ -26,11 +26,6 @@ proof fn has_decoded(earlier: Decoder, decoder: Decoder, more: [Word]) {
   prove every at, detector in earlier.detectors() {
     decoder.timestamps(at) == earlier.timestamps(at) + start.timestamps(more, period, detector)
   }
-
-  prove every at in 0..earlier.detectors().size { decoder.taken(at) == earlier.taken(at) }
-  prove every at in 0..earlier.detectors().size {
-    decoder.taken(at) >= 0 and decoder.held(at) == decoder.timestamps(at)[decoder.taken(at)..]
-  }
 }
 
 pub proof fn holds_times(decoder: Decoder, at: Int) {
@@ -44,15 +39,12 @@ pub proof fn holds_times(decoder: Decoder, at: Int) {
     decoder.detectors(),
     decoder.detectors()[at],
   )
-  prove are_times(decoder.timestamps(at))
 }
 
 proof fn still_the_end(all: [Int], taken: [Int], rest: [Int]) {
   require taken.size + rest.size <= all.size,
     taken + rest == all[all.size - taken.size - rest.size..]
   claim rest == all[all.size - rest.size..]
-
-  prove rest == (taken + rest)[taken.size..]
 }
 
 proof fn one_more_round(format: Format, head: [u8], body: [u8], at: Int, round: Int, end: Int) {
@@ -68,18 +60,8 @@ proof fn one_more_round(format: Format, head: [u8], body: [u8], at: Int, round: 
     == (if at == 0 { [] } else { words_in(layout, head + body[..at]) })
       + words_in(layout, (if at == 0 { head } else { head[..0] }) + body[at..end])
 
-  prove end % size == 0
-      and (end - at) % size == 0
-      and (head.size + at) % size == 0
-      and (head.size + end) % size == 0 by {
-    cases size
-  }
-
   words_join(layout, head + body[..at], body[at..end])
   words_join(layout, head + body[..end], body[end..])
-  prove head + body[..at] + body[at..end] == head + body[..end]
-    and head + body[..end] + body[end..] == head + body
-  prove head[..0] + body[at..end] == body[at..end]
 }
 
 proof fn rest_of_round(format: Format, head: [u8], body: [u8], packed: Int) {
@@ -96,12 +78,8 @@ proof fn rest_of_round(format: Format, head: [u8], body: [u8], packed: Int) {
     == (if packed == 0 { words_in(layout, head) } else { all[..packed / size] })
       + words_in(layout, rest)
 
-  prove rest.size % size == 0 and packed / size <= all.size by { cases size }
-  words_join(layout, head, body)
-  if packed > 0 {
-    words_join(layout, (head + body)[..packed], rest)
-    prove (head + body)[..packed] + rest == head + body
-  }
+  prove rest.size % size == 0 and packed / size <= all.size
+  if packed > 0 { words_join(layout, (head + body)[..packed], rest) }
 }
 
 proof fn whole_words(format: Format, bytes: [u8], first: Int, end: Int) {
@@ -115,7 +93,5 @@ proof fn whole_words(format: Format, bytes: [u8], first: Int, end: Int) {
   claim words_in(format.layout, bytes[first * size..end * size])
     == words_in(format.layout, bytes)[first..end]
 
-  prove end * size <= bytes.size by { cases size }
-  words_of_part(format.layout, bytes, first, end)
-  cases size
+  prove end * size <= bytes.size
 }

@@ -104,7 +104,6 @@ pub proof fn ends_are_enough(start: Progress, words: [Word], period: Int) {
     earlier = digest_of(words[..words.size - 1])
     ends_are_enough(start, words[..words.size - 1], period)
     later_photons_are_ignored(start, earlier.photons, digest.photons, earlier.losses, period)
-    cases words[words.size - 1]
   }
 }
 
@@ -144,14 +143,8 @@ pub proof fn checks_are_enough(start: Progress, words: [Word], period: Int, dete
 
   if words.size > 0 {
     earlier = words[..words.size - 1]
-    mul_monotonic(digest_of(earlier).wraps + 1, digest.wraps + 1, period)
     checks_are_enough(start, earlier, period, detectors)
     clock_after(start, earlier, period)
-    if digest.photons.size >= 2 {
-      ticks_ascend(digest.photons, period, digest.photons.size - 2, digest.photons.size - 1)
-    }
-
-    cases words[words.size - 1]
   }
 }
 
@@ -161,13 +154,7 @@ pub proof fn ticks_ascend(photons: [Photon], period: Int, i: Int, j: Int) {
     and photons[i].ticks(period) <= photons[j].ticks(period)
   decreases j - i
 
-  if i < j {
-    ticks_ascend(photons, period, i, j - 1)
-    prove photons[j - 1].can_precede(photons[j])
-    if photons[j - 1].wraps < photons[j].wraps {
-      mul_monotonic(photons[j - 1].wraps + 1, photons[j].wraps, period)
-    }
-  }
+  if i < j { ticks_ascend(photons, period, i, j - 1) }
 }
 
 pub spec fn from_detector(photons: [Photon], number: Int) -> [Photon] {
@@ -188,6 +175,5 @@ pub proof fn times_are_the_models(start: Progress, words: [Word], period: Int, d
   if words.size > 0 {
     times_are_the_models(start, words[..words.size - 1], period, detector)
     clock_after(start, words[..words.size - 1], period)
-    cases words[words.size - 1]
   }
 }

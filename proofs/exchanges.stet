@@ -56,12 +56,6 @@ proof fn one_round(given: [u32], round: Int, start: Int, first: Row, second: Row
   }
 
   claim are_pairs_of(pairs.first, pairs.second, after_rounds(given, round + 1), start)
-
-  keys = after_rounds(given, round)
-  unfold after_rounds(given, round + 1)
-  prove every at in start..start + 2 * lanes {
-    key_at(exchanged(keys, round), at) == exchanged_key(keys, round, at)
-  }
 }
 
 proof fn round_keeps_keys(keys: [u32], round: Int, end: Int) {
@@ -72,16 +66,11 @@ proof fn round_keeps_keys(keys: [u32], round: Int, end: Int) {
 
   decreases end
 
-  after = exchanged(keys, round)
   if end >= 2 and (end + round).floor_mod(2) == 0 {
     round_keeps_keys(keys, round, end - 2)
-    prove keys[..end] == keys[..end - 2] + [keys[end - 2], keys[end - 1]]
-    prove after[..end]
-      == after[..end - 2] + [min(keys[end - 2], keys[end - 1]), max(keys[end - 2], keys[end - 1])]
   } else if end >= 1 {
     round_keeps_keys(keys, round, end - 1)
     prove keys[..end] == keys[..end - 1] + [keys[end - 1]]
-    prove after[..end] == after[..end - 1] + [keys[end - 1]]
   }
 }
 
@@ -105,6 +94,5 @@ proof fn inserting_keeps_keys(before: [u32], after: [u32], place: Int, at: Int) 
 
   claim is_permutation(after, before)
 
-  prove before == before[..place] + before[place..at] + [before[at]] + before[at + 1..]
   prove after == before[..place] + [before[at]] + before[place..at] + before[at + 1..]
 }

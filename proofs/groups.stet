@@ -17,9 +17,7 @@ spec fn share_out(groups: [Group], packing: Packing) -> Bool {
 }
 
 proof fn low_bits_have_position(packing: Packing, key: u32) {
-  claim (key & 15) % (1 << packing.position_bits) == packing.position_of(key) by {
-    cases packing.position_bits
-  }
+  claim (key & 15) % (1 << packing.position_bits) == packing.position_of(key)
 }
 
 spec fn members_of(keys: [u32], group: Group) -> [u32] {
@@ -51,11 +49,6 @@ proof fn run_is_there(spare: [u32], used: Int, runs: [Span], lists: [[u32]], at:
   claim runs[at].is_run_in(spare) and runs[at].keys_in(spare) == lists[at]
   claim runs[at].is_run_in(spare[..used]) and runs[at].keys_in(spare[..used]) == lists[at]
   claim is_sorted_run(lists[at])
-
-  run = runs[at]
-  prove has_run(spare, used, run, lists[at])
-  prove spare[..used][run.start..run.end] == lists[at]
-  prove every i in run.start..run.end { spare[i] == lists[at][i - run.start] }
 }
 
 proof fn one_more_run(
@@ -72,11 +65,6 @@ proof fn one_more_run(
   require every at in 0..used { spare[at] == earlier[at] }
   require has_run(spare, now_used, run, list)
   claim are_runs(spare, now_used, runs + [run], lists + [list])
-
-  prove every at, one in runs { has_run(spare, now_used, one, lists[at]) } by {
-    prove has_run(earlier, used, one, lists[at])
-    prove spare[one.start..one.end] == earlier[one.start..one.end]
-  }
 }
 
 proof fn one_more_group(given: [u32], groups: [Group], at: Int, lists: [[u32]], list: [u32]) {
@@ -87,17 +75,7 @@ proof fn one_more_group(given: [u32], groups: [Group], at: Int, lists: [[u32]], 
 
   claim every key: u32 {
     copies_in(lists + [list], key) == given.count_of(key) * groups_with(groups[..at + 1], key & 15)
-  } by {
-    permutation_count_of(list, members_of(given, groups[at]), key)
-    copies_of_member(given, groups[at], key)
-    prove groups[..at + 1] == groups[..at] + [groups[at]]
-    cases has_bit(groups[at], key & 15)
   }
-}
-
-proof fn copies_of_member(keys: [u32], group: Group, key: u32) {
-  claim members_of(keys, group).count_of(key)
-    == if has_bit(group, key & 15) { keys.count_of(key) } else { 0 }
 }
 
 proof fn same_copies(keys: [u32], key: u32) { claim cuts.copies(keys, key) == keys.count_of(key) }
@@ -109,15 +87,10 @@ proof fn merging_keeps_keys(a: [u32], b: [u32], both: [u32]) {
 
   merging_sorts(a, b)
   prove every key: u32 { both.count_of(key) == a.count_of(key) + b.count_of(key) } by {
-    cuts.merging_keeps(a, b, key)
-
     // The keys are counted alike as u32s and as Ints.
     same_copies(a, key)
     same_copies(b, key)
-    same_copies(both, key)
   }
-
-  prove is_permutation(both, a + b)
 }
 
 proof fn one_more_merge(lists: [[u32]], first: Int, list: [u32]) {
@@ -129,9 +102,6 @@ proof fn one_more_merge(lists: [[u32]], first: Int, list: [u32]) {
   claim every key: u32 {
     copies_in((lists + [list])[first + 2..], key) == copies_in(lists[first..], key)
   }
-
-  prove lists[first..] == [lists[first], lists[first + 1]] + lists[first + 2..]
-  prove (lists + [list])[first + 2..] == lists[first + 2..] + [list]
 }
 
 proof fn single_group_is_detector(packing: Packing, keys: [u32], group: Group, position: Int) {
@@ -140,12 +110,6 @@ proof fn single_group_is_detector(packing: Packing, keys: [u32], group: Group, p
   }
 
   claim members_of(keys, group) == between(keys, packing.position_bits, position, position + 1)
-
-  prove every key in keys {
-    has_bit(group, key & 15) == (packing.position_of(key) == position)
-  } by {
-    low_bits_have_position(packing, key)
-  }
 }
 
 spec fn total_size(lists: [[u32]]) -> Int { lists.sum(list => list.size) }
@@ -159,8 +123,6 @@ proof fn groups_fit(given: [u32], groups: [Group], at: Int) {
     == given.sum(key => groups_with(groups[..at], key & 15)) + members_of(given, groups[at]).size
   claim so_far <= given.size
 
-  prove groups[..at + 1] == groups[..at] + [groups[at]]
-    and groups == groups[..at + 1] + groups[at + 1..]
   prove every key in given {
     groups_with(groups[..at + 1], key & 15)
         == groups_with(groups[..at], key & 15) + Int(has_bit(groups[at], key & 15))
@@ -184,7 +146,7 @@ spec fn room_for(groups: Int, missing: Int, count: Int) -> Int {
 
 proof fn enough_levels(groups: Int, count: Int) {
   require 1 <= groups <= lanes
-  claim max((groups - 1).bit_width(), 1) * count == room_for(groups, 2, count) by { cases groups }
+  claim max((groups - 1).bit_width(), 1) * count == room_for(groups, 2, count)
 }
 
 spec fn queue_fits(lists: [[u32]], groups: Int, count: Int) -> Bool {
@@ -198,10 +160,6 @@ spec fn queue_fits(lists: [[u32]], groups: Int, count: Int) -> Bool {
 proof fn queue_starts(lists: [[u32]], count: Int) {
   require total_size(lists) == count
   claim queue_fits(lists, lists.size, count)
-
-  prove every size in 0..lists.size + 1 { total_size(lists[..size]) <= count } by {
-    prove lists == lists[..size] + lists[size..]
-  }
 }
 
 proof fn next_run_fits(lists: [[u32]], groups: Int, count: Int) {
@@ -213,7 +171,6 @@ proof fn next_run_fits(lists: [[u32]], groups: Int, count: Int) {
   claim total == count + total_size(lists[..first + 2])
   claim total <= room_for(groups, 2 * groups - lists.size - 1, count) <= room_for(groups, 2, count)
 
-  prove lists[..first + 2] == lists[..first] + [lists[first], lists[first + 1]]
   prove total_size(lists[..first + 2]) <= room_for(groups, 2 * groups - first - 2, count)
 }
 
@@ -226,6 +183,4 @@ proof fn queue_grows(lists: [[u32]], groups: Int, count: Int, list: [u32]) {
   claim queue_fits(lists + [list], groups, count)
 
   next_run_fits(lists, groups, count)
-  prove every size in 0..lists.size + 1 { (lists + [list])[..size] == lists[..size] }
-  prove (lists + [list])[..lists.size + 1] == lists + [list]
 }

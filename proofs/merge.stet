@@ -24,16 +24,6 @@ proof fn one_more_run(old_keys: [Int], keys: [Int], old_ends: [Size], ends: [Siz
     keys[..start] == old_keys[..start]
 
   claim are_runs(keys, ends, count + 1)
-
-  prove every at in 0..count { is_run(keys, start_of(ends, at), ends[at]) } by {
-    prove is_run(old_keys, start_of(old_ends, at), old_ends[at])
-    prove keys[start_of(ends, at)..ends[at]] == old_keys[start_of(ends, at)..ends[at]]
-  }
-}
-
-proof fn key_fits(time: Int, origin: Int, position: u16) {
-  require 0 <= time - origin < max_span
-  claim (((time -% origin) <<% position_bits) | Int(position)) == key_of(time, origin, position)
 }
 
 spec fn Merge.start(self) -> Int { @a_first + @b_first }
@@ -59,7 +49,4 @@ proof fn one_step_back(a: [Int], b: [Int], i: Int, j: Int) {
   require ascends(a), ascends(b), 0 <= i < a.size, 0 <= j < b.size, cut(a, b, i + j + 2) == i + 1
   claim cut(a, b, i + j + 1) == i + 1 - Int(b[j] < a[i])
   claim merged(a, b)[i + j + 1] == max(a[i], b[j])
-
-  cut_is_cut(a, b, i + j + 1)
-  one_step(a, b, i + j + 1)
 }

@@ -7,16 +7,6 @@ pub proof fn words_of_part(layout: Layout, bytes: [u8], first: Int, end: Int) {
 
   claim 0 <= first * size <= end * size and end <= bytes.size / size
   claim words_in(layout, bytes[first * size..end * size]) == words_in(layout, bytes)[first..end]
-
-  prove 0 <= first * size <= end * size and end <= bytes.size / size by { cases size }
-  part = bytes[first * size..end * size]
-  prove part.size / size == end - first by { cases size }
-  prove every at in 0..end - first {
-    number_at(layout, part, at) == number_at(layout, bytes, first + at)
-  } by {
-    prove 0 <= at * size and (at + 1) * size <= part.size by { cases size }
-    prove part[at * size..(at + 1) * size] == bytes[(first + at) * size..(first + at + 1) * size]
-  }
 }
 
 // Bytes can be cut after any whole word.
@@ -26,17 +16,6 @@ pub proof fn words_join(layout: Layout, a: [u8], b: [u8]) {
   require 1 <= size <= 8, a.size % size == 0
 
   claim words_in(layout, a + b) == words_in(layout, a) + words_in(layout, b)
-
-  (in_a, in_b) = (a.size / size, b.size / size)
-  prove (a + b).size / size == in_a + in_b and in_a * size == a.size and in_b * size <= b.size by {
-    cases size
-  }
-
-  words_of_part(layout, a + b, 0, in_a)
-  words_of_part(layout, a + b, in_a, in_a + in_b)
-  words_of_part(layout, b, 0, in_b)
-  prove (a + b)[..in_a * size] == a
-  prove (a + b)[in_a * size..(in_a + in_b) * size] == b[..in_b * size]
 }
 
 pub proof fn times_of_join(a: [Event], b: [Event], number: Int) {
@@ -52,7 +31,6 @@ pub proof fn ordered_times_ascend(events: [Event], detectors: [Detector], number
   if events.size > 0 {
     (earlier, last) = (events[..events.size - 1], events[events.size - 1])
     ordered_times_ascend(earlier, detectors, number)
-    prove events == earlier + [last]
     prove times_of(events, number)
       == times_of(earlier, number) + if last.detector == number { [last.time] } else { [] }
   }
@@ -86,12 +64,7 @@ pub proof fn stream_join(
 
   decreases b.size
 
-  if b.size > 0 {
-    stream_join(start, a, b[..b.size - 1], period, detectors)
-    prove (a + b)[..a.size + b.size - 1] == a + b[..b.size - 1]
-  } else {
-    prove a + b == a
-  }
+  if b.size > 0 { stream_join(start, a, b[..b.size - 1], period, detectors) }
 }
 
 // Good words never take the clock back, or past its limit, so each detector's timestamps ascend.
@@ -120,7 +93,6 @@ pub proof fn good_times_ascend(
 
   if words.size > 0 {
     good_times_ascend(start, words[..words.size - 1], period, detectors, detector)
-    cases words[words.size - 1]
   }
 }
 
@@ -136,12 +108,8 @@ pub proof fn finds_good_start(words: [Word], good: [Word], period: Int, detector
   claim good.size == words.size or not Progress {}.accepts(words, period, detectors)
   decreases words.size
 
-  unfold good_start(words, period, detectors)
   if good.size < words.size {
     finds_good_start(words[..words.size - 1], good, period, detectors)
-    if good.size == words.size - 1 { prove words[..words.size - 1] == good }
-  } else {
-    prove words == good
   }
 }
 
@@ -152,12 +120,6 @@ pub proof fn words_stay(layout: Layout, bytes: [u8], more: [u8]) {
   require 1 <= size <= 8
 
   claim words_in(layout, bytes).is_prefix_of(words_in(layout, bytes + more))
-
-  count = bytes.size / size
-  prove count * size <= bytes.size
-  words_of_part(layout, bytes, 0, count)
-  words_of_part(layout, bytes + more, 0, count)
-  prove (bytes + more)[..count * size] == bytes[..count * size]
 }
 
 // No gap starts before the photon that the counter had already got to.
@@ -173,6 +135,5 @@ pub proof fn gaps_come_later(start: Progress, words: [Word], period: Int, detect
 
   if words.size > 0 {
     gaps_come_later(start, words[..words.size - 1], period, detectors)
-    cases words[words.size - 1]
   }
 }

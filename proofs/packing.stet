@@ -27,7 +27,6 @@ proof fn no_marker_matches(format: Format, number: Int, tag_bits: u64, tag: u64,
     }
   } by {
     if (word & u32.wrap(checked)) == u32(bits) {
-      prove (u64(word) & checked) == bits
       prove every at, pattern in format.patterns {
         (u64(word) & pattern.mask) != pattern.value
       } by {
@@ -42,15 +41,10 @@ proof fn no_marker_matches(format: Format, number: Int, tag_bits: u64, tag: u64,
         )
       }
 
-      prove every at in 0..format.patterns.size { not matches(format.layout.markers[at], word) }
       field_has_number(format.detector, word, number, tag, tag_bits)
       words.reads_field(format.detector, format.layout.detector, word_size, word)
-      words.reads_field(format.clock, format.layout.clock, word_size, word)
-      unfold meaning_of(format.layout, word)
     }
   }
-
-  unfold marks_photon(format, u32.wrap(checked), u32(bits), number)
 }
 
 proof fn lane_is_read(packing: Packing, word: u32, lane: Int, clock: u32, key: u32) {
@@ -59,18 +53,9 @@ proof fn lane_is_read(packing: Packing, word: u32, lane: Int, clock: u32, key: u
   require key == (clock <<% packing.position_bits) +% packing.first_keys[lane]
   claim packing.reads(word, clock, key)
 
-  position = min(lane, packing.detectors.size - 1)
-  number = packing.detectors[position].number
-  unfold marks_photon(packing.format, packing.checked_bits, packing.photon_bits[lane], number)
   prove clock == packing.format.clock.of(word)
-  prove model.position_in(packing.detectors, number) == position
-  if clock < packing.format.period {
-    mul_monotonic(1, packing.max_periods, packing.format.period)
-    key_is_exact(packing, position, clock, 0)
-    prove key == packing.key_of(position, clock) by { cases packing.position_bits }
-  }
 
-  unfold packing.reads(word, clock, key)
+  if clock < packing.format.period { mul_monotonic(1, packing.max_periods, packing.format.period) }
 }
 
 proof fn stays_inside(mask: u64, bits: u64, more: u64) {
@@ -98,5 +83,5 @@ proof fn field_has_number(field: Bits, word: u64, number: Int, tag: u64, tag_bit
     (field.mask & (field.mask +% 1)) == 0
   require (tag & field.in_place()) == 0
   require (word & (tag_bits | field.in_place())) == (u64(number) <<% field.shift) | tag
-  claim field.of(word) == number by { cases field.shift }
+  claim field.of(word) == number
 }

@@ -72,8 +72,6 @@ proof fn tracked_means(packing: Packing, cursor: Cursor, segments: [Segment], ke
 proof fn nothing_is_tracked(packing: Packing, cursor: Cursor, keys: [u32]) {
   require cursor == Cursor {}
   claim is_tracked(packing, cursor, [], keys)
-
-  unfold is_tracked(packing, cursor, [], keys)
 }
 
 spec fn word_at(packing: Packing, bytes: [u8], at: Int) -> u32 {
@@ -83,16 +81,6 @@ spec fn word_at(packing: Packing, bytes: [u8], at: Int) -> u32 {
     :little_endian => bytes.load_le32(word_size * at)
     :big_endian => bytes.load_be32(word_size * at)
   }
-}
-
-proof fn loads_read_number(packing: Packing, bytes: [u8], at: Int) {
-  require 0 <= at, (at + 1) * word_size <= bytes.size
-  claim number_at(packing.format.layout, bytes, at) == word_at(packing, bytes, at)
-
-  word = bytes[at * word_size..(at + 1) * word_size]
-  unfold model.number_in(packing.format.layout, word)
-  unfold little_endian(word) 5
-  unfold big_endian(word) 5
 }
 
 spec fn last_reading(run: [Word], otherwise: u32) -> u32 {
@@ -141,15 +129,6 @@ proof fn row_is_packed(
 
   claim are_packed(packing, run, stored, last_clock, key_step)
   claim last_reading(run, last_clock) == clocks[run.size - 1]
-
-  prove every lane, word in run {
-    word is :photon(number, clock)
-      and clock == clocks[lane]
-      and is_listed(packing.detectors, number)
-      and keys[lane] == packing.key_of(position_in(packing.detectors, number), clock)
-  } by {
-    unfold packing.reads(row[lane], clocks[lane], keys[lane])
-  }
 }
 
 proof fn packed_join(
@@ -170,28 +149,6 @@ proof fn packed_join(
     key_step,
   )
   claim are_packed(packing, run, keys, last_clock, key_step)
-
-  prove every at, word in run {
-    is_packed(packing, word, keys[at], last_reading(run[..at], last_clock), key_step)
-  } by {
-    if at < seam {
-      prove is_packed(
-        packing,
-        run[..seam][at],
-        keys[..seam][at],
-        last_reading(run[..seam][..at], last_clock),
-        key_step,
-      )
-    } else {
-      prove is_packed(
-        packing,
-        run[seam..][at - seam],
-        keys[seam..][at - seam],
-        last_reading(run[seam..][..at - seam], last_reading(run[..seam], last_clock)),
-        key_step,
-      )
-    }
-  }
 }
 
 spec fn photon_of(word: Word, wraps: Int) -> Photon {
@@ -213,28 +170,7 @@ proof fn digest_of_run(seen: [Word], run: [Word]) {
 
   decreases run.size
 
-  if run.size > 0 {
-    digest_of_run(seen, run[..run.size - 1])
-    prove (seen + run)[..seen.size + run.size - 1] == seen + run[..run.size - 1]
-  }
-}
-
-proof fn key_is_stepped(packing: Packing, word: Word, key: u32, last_clock: u32, cursor: Cursor) {
-  require is_packed(packing, word, key, last_clock, cursor.key_step), counts_agree(packing, cursor)
-  claim is_key_of(packing, key, photon_of(word, cursor.wraps), cursor.segment_wraps)
-
-  photon = photon_of(word, cursor.wraps)
-  periods = cursor.wraps - cursor.segment_wraps
-  position = position_in(packing.detectors, photon.number)
-  ticks = periods * packing.format.period + photon.clock
-  mul_monotonic(periods + 1, packing.max_periods, packing.format.period)
-  key_is_exact(packing, position, ticks, 0)
-  prove packing.key_of(position, ticks)
-      == packing.key_of(position, photon.clock) + cursor.key_step by {
-    cases packing.position_bits
-  }
-
-  unfold is_key_of(packing, key, photon, cursor.segment_wraps)
+  if run.size > 0 { digest_of_run(seen, run[..run.size - 1]) }
 }
 
 proof fn photons_are_tracked(
@@ -286,22 +222,10 @@ proof fn photons_are_tracked(
 
   prove every at in before.size..after.size {
     is_key_of(packing, keys[at], photons[at], before.segment_wraps)
-  } by {
-    key_is_stepped(
-      packing,
-      run[at - before.size],
-      keys[at],
-      last_reading(run[..at - before.size], before.last_clock),
-      before,
-    )
   }
 
-  prove every at in 0..before.size { photons[at] == digest_of(before.seen).photons[at] }
   prove are_sound(photons, packing.format.period)
-  prove are_listed(photons, packing.detectors)
   prove counts_agree(packing, after)
-  prove keys_agree(packing, after, segments, keys)
-  unfold is_tracked(packing, after, segments, keys)
 }
 
 // Which lanes come before the next marker, and which are left after it.
@@ -319,8 +243,6 @@ proof fn next_marker(is_photon: Mask, from: Int, size: Int) {
     (left & ~(markers ^ (markers -% 1))) == lanes_in(next + 1, size)
       and masks.clear_first_set_bit(markers) == lanes_in(next + 1, size) & ~is_photon
   }
-
-  cases from, size
 }
 
 proof fn key_is_right(packing: Packing, key: u32, photon: Photon, wraps: Int) {
@@ -334,8 +256,6 @@ proof fn key_is_right(packing: Packing, key: u32, photon: Photon, wraps: Int) {
   unfold is_key_of(packing, key, photon, wraps)
   periods = photon.wraps - wraps
   ticks = periods * packing.format.period + photon.clock
-  mul_monotonic(periods + 1, packing.max_periods, packing.format.period)
-  index_splits(periods, photon.clock, packing.format.period)
   key_is_exact(packing, position_in(packing.detectors, photon.number), ticks, wraps)
   prove packing.ticks_of(key) is some(found) and found == ticks by { cases packing.position_bits }
 }
@@ -353,7 +273,6 @@ proof fn reading_is_right(
     and reading.stands_for(photons[index])
 
   at = segments.partition_point(one => one.end <= index)
-  prove at < segments.size and segments[at].start <= index < segments[at].end
   key_is_right(packing, keys[index], photons[index], segments[at].wraps)
 }
 

@@ -97,11 +97,7 @@ proof fn sound_times_ascend(packing: Packing, photons: [digest.Photon], position
     earlier = photons[..photons.size - 1]
     stamp = piece.stamp_for(packing, last)
     sound_times_ascend(packing, earlier, position)
-    if earlier.size > 0 {
-      digest.ticks_ascend(photons, packing.format.period, earlier.size - 1, earlier.size)
-    }
 
-    prove photons == earlier + [last]
     prove times
       == times_at(piece.stamps_of(packing, earlier), position)
         + if stamp.position == position { [stamp.time] } else { [] }
@@ -124,9 +120,6 @@ proof fn reading_is_valid(slot: Slot, packing: Packing) {
   } by {
     sound_times_ascend(packing, photons, position)
   }
-
-  prove are_in_range(slot.stamps, packing)
-  unfold slot.is_valid(packing)
 }
 
 proof fn same_times(a: [Slot], b: [Slot]) {
@@ -141,13 +134,6 @@ proof fn same_times(a: [Slot], b: [Slot]) {
   if a.size > 0 { same_times(a[..a.size - 1], b[..b.size - 1]) }
 }
 
-proof fn start_has_times(start: [Int], rest: [Int]) {
-  require are_times(start + rest)
-  claim are_times(start)
-
-  prove every at, time in start { time == (start + rest)[at] }
-}
-
 proof fn earlier_slots_come_first(slots: [Slot], count: Int, position: Int) {
   require 0 <= count <= slots.size
   claim times_of_all(slots[..count], position).is_prefix_of(times_of_all(slots, position))
@@ -155,9 +141,6 @@ proof fn earlier_slots_come_first(slots: [Slot], count: Int, position: Int) {
 
   if count < slots.size {
     earlier_slots_come_first(slots[..slots.size - 1], count, position)
-    prove slots[..slots.size - 1][..count] == slots[..count]
-  } else {
-    prove slots[..count] == slots
   }
 }
 
@@ -183,15 +166,9 @@ proof fn one_more_slot(
   claim times_of(events, number) == held + times_of_all(slots[..at + 1], position)
 
   so_far = times_of_all(slots[..at + 1], position)
-  prove slots[..at + 1][..at] == slots[..at]
-  times_of_join(earlier, more, number)
   prove times_of(earlier + more, number) == held + so_far
   earlier_slots_come_first(slots, at + 1, position)
-  prove held + times_of_all(slots, position)
-    == (held + so_far) + times_of_all(slots, position)[so_far.size..]
-  start_has_times(held + so_far, times_of_all(slots, position)[so_far.size..])
   model.ordered_times_ascend(events, packing.detectors, number)
-  prove is_permutation(times_of(events, number), times_of(earlier + more, number))
   only_one_order(times_of(events, number), held + so_far)
 }
 
@@ -208,5 +185,4 @@ proof fn splits_at_limit(events: [Event], detectors: [Detector], limit: Int, rea
   }
 
   prove events == events[..ready] + events[ready..]
-  prove every event in events[ready..] { event.time >= limit }
 }

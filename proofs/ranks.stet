@@ -30,9 +30,7 @@ pub proof fn rank_counts_ones(mask: u64, lane: Int) {
 proof fn one_more_bit(mask: u64, lane: Int) {
   require 0 <= lane < 16
   claim (mask & ((u64(1) << (lane + 1)) - 1)).count_ones()
-      == (mask & ((u64(1) << lane) - 1)).count_ones() + Int(has_bit(mask, lane)) by {
-    cases lane
-  }
+    == (mask & ((u64(1) << lane) - 1)).count_ones() + Int(has_bit(mask, lane))
 }
 
 // The lanes before the first one that a mask selects.

@@ -3,9 +3,6 @@ part of separating
 proof fn counts_add_up(keys: [u32], bits: PositionBits, first: Int, end: Int) {
   require first <= end
   claim before(keys, bits, end) == before(keys, bits, first) + between(keys, bits, first, end).size
-
-  unfold before(keys, bits, end)
-  unfold before(keys, bits, first)
 }
 
 proof fn picks_family(keys: [u32], bits: PositionBits, first: Int) {
@@ -18,8 +15,6 @@ proof fn picks_family(keys: [u32], bits: PositionBits, first: Int) {
 
   prove every key in keys {
     ((key & mask) == u32(first)) == (first <= key % (1 << bits) < first + size)
-  } by {
-    cases bits
   }
 }
 
@@ -35,8 +30,7 @@ proof fn picks_position(keys: [u32], bits: PositionBits, first: Int, end: Int, p
 
   if keys.last() is some(last) {
     picks_position(keys[..keys.size - 1], bits, first, end, position)
-    prove (last & mask) == last % (1 << bits) by { cases bits }
-    prove keys == keys[..keys.size - 1] + [last]
+    prove (last & mask) == last % (1 << bits)
   }
 }
 
@@ -52,8 +46,4 @@ proof fn family_stays(
   require has_family(earlier, given, bits, first, end), end <= limit, keys.size == earlier.size
   require every at in 0..min(before(given, bits, limit), keys.size) { keys[at] == earlier[at] }
   claim has_family(keys, given, bits, first, end)
-
-  counts_add_up(given, bits, end, limit)
-  (start, stop) = (before(given, bits, first), before(given, bits, end))
-  prove keys[start..stop] == earlier[start..stop]
 }

@@ -53,15 +53,6 @@ proof fn valid_means(slot: Slot, packing: Packing) {
   claim slot.is_well_formed(packing)
 }
 
-proof fn events_are_apart(earlier: Slot, slot: Slot, packing: Packing) {
-  require earlier.is_valid(packing), slot.piece == earlier.piece, slot.order == earlier.order
-  require slot.ends == earlier.ends, slot.stamps == earlier.stamps
-  claim slot.is_valid(packing)
-
-  unfold earlier.is_valid(packing)
-  unfold slot.is_valid(packing)
-}
-
 // Whether it's only another arrangement of an earlier slot.
 spec fn Slot.has_photons_of(self, earlier: Slot) -> Bool {
   @piece.outline == earlier.piece.outline
@@ -87,9 +78,6 @@ proof fn sorted_times_ascend(stamps: [Stamp], position: Int) {
   if stamps.last() is some(last) {
     earlier = stamps[..stamps.size - 1]
     sorted_times_ascend(earlier, position)
-    prove stamps == earlier + [last]
-    prove times_at(stamps, position)
-      == times_at(earlier, position) + if last.position == position { [last.time] } else { [] }
   }
 }
 
@@ -135,18 +123,12 @@ proof fn segment_has_stamps(
   claim every key in keys[segment.start..segment.end] {
     key < past_all_keys and packing.position_of(key) < packing.detectors.size
   }
-
-  prove every i in segment.start..segment.end {
-    keys[i] < past_all_keys and packing.stamp_of(keys[i], segment.wraps) == stamps[i]
-  }
 }
 
 proof fn part_ascends(a: [Stamp], b: [Stamp], c: [Stamp], position: Int) {
   require ascends(times_at(a + b + c, position))
   claim ascends(times_at(b, position))
 
-  times_at_join(a + b, c, position)
-  times_at_join(a, b, position)
   cuts.part_ascends(times_at(a, position), times_at(b, position), times_at(c, position))
 }
 
@@ -164,7 +146,6 @@ proof fn sorting_keeps_times(
 
   part_ascends(a, given, c, position)
   sorted_times_ascend(sorted, position)
-  prove is_permutation(times_at(sorted, position), times_at(given, position))
   only_one_order(times_at(sorted, position), times_at(given, position))
 }
 
@@ -197,9 +178,6 @@ proof fn segment_is_sorted(
 
   sorted = widened(packing, keys[start..end], wraps)
   segment_has_stamps(packing, segments, unsorted, earlier, at)
-  prove every key in keys[start..end] {
-    key < past_all_keys and packing.position_of(key) < packing.detectors.size
-  }
 
   prove every i, stamp in stamps {
     stamp == if start <= i < end { packing.stamp_of(keys[i], wraps) } else { earlier[i] }
@@ -211,24 +189,8 @@ proof fn segment_is_sorted(
 
   prove every j in start..end {
     every i in start..j { stamps[i].can_precede(stamps[j]) }
-  } by {
-    prove keys[start..end][i - start] <= keys[start..end][j - start]
-    keys_compare_as_events(packing, keys[i], keys[j], wraps)
   }
 
-  prove every i in start..end { stamps[i].time >= origin_after(packing, wraps) }
-  prove are_sorted(stamps[..end])
-  prove are_sorted(sorted)
-  prove every other, segment in segments {
-    every i in segment.start..segment.end {
-      keys[i] < past_all_keys and packing.stamp_of(keys[i], segment.wraps) == stamps[i]
-    }
-  } by {
-    prove (other == at) == (start <= i < end)
-  }
-
-  prove is_permutation(sorted, earlier[start..end])
-  prove earlier == earlier[..start] + earlier[start..end] + earlier[end..]
   prove every position: Int { times_at(stamps, position) == times_at(earlier, position) } by {
     prove ascends(times_at(earlier, position))
     sorting_keeps_times(earlier[..start], earlier[start..end], sorted, earlier[end..], position)
@@ -288,24 +250,6 @@ proof fn keys_are_handed_on(
   claim is_sorted_until(packing, segments, keys, stamps, at + 1)
 
   prove tile(segments, stamps.size)
-  prove every other, segment in segments {
-    every i in segment.start..segment.end {
-      keys[i] < past_all_keys and packing.stamp_of(keys[i], segment.wraps) == stamps[i]
-    }
-  } by {
-    prove kept <= i < from.end and other == at + 1
-      or before[other].start <= i < before[other].end and not (kept <= i < from.end)
-  }
-
-  mul_monotonic(from.wraps, next.wraps, packing.format.period)
-  if kept > from.start {
-    prove packing.stamp_of(old_keys[kept - 1], from.wraps) == stamps[kept - 1]
-    prove every i in 0..kept {
-      stamps[..from.end][i].can_precede(stamps[..from.end][kept - 1])
-    }
-  }
-
-  prove every i in 0..kept { stamps[i].time < origin_after(packing, next.wraps) }
 }
 
 spec fn ends_of(ends: [u32], segment: Int, detectors: Int) -> [u32] {
@@ -363,7 +307,6 @@ proof fn position_has_times(packing: Packing, keys: [u32], wraps: Int, position:
 
   if keys.last() is some(last) {
     position_has_times(packing, keys[..keys.size - 1], wraps, position)
-    prove keys == keys[..keys.size - 1] + [last]
   }
 }
 
@@ -398,13 +341,8 @@ proof fn segment_is_separated(
         position,
       )
   } by {
-    prove start_in(ends, position) == separating.before(given, packing.position_bits, position)
-    prove part_of(keys[segment.start..], ends, position)
-      == separating.between(given, packing.position_bits, position, position + 1)
     position_has_times(packing, given, segment.wraps, position)
   }
-
-  unfold is_separated(packing, segment, keys, ends, stamps)
 }
 
 proof fn stays_separated(
@@ -420,12 +358,6 @@ proof fn stays_separated(
   claim is_separated(packing, segment, keys, ends, stamps)
 
   unfold is_separated(packing, segment, earlier, ends, stamps)
-  prove every position in 0..ends.size {
-    part_of(keys[segment.start..], ends, position)
-      == part_of(earlier[segment.start..], ends, position)
-  }
-
-  unfold is_separated(packing, segment, keys, ends, stamps)
 }
 
 spec fn is_event_of(packing: Packing, event: Event, origin: Int, stamp: Stamp) -> Bool {
@@ -461,7 +393,6 @@ proof fn events_have_times(
   if events.size > 0 {
     last = events.size - 1
     events_have_times(packing, events[..last], origin, stamps[..last], position)
-    prove events == events[..last] + [events[last]] and stamps == stamps[..last] + [stamps[last]]
     prove (events[last].detector == packing.detectors[position].number)
       == (stamps[last].position == position)
   }
@@ -475,11 +406,6 @@ proof fn events_of_stamps(slot: Slot, packing: Packing, events: [Event]) {
 
   claim slot.are_events(packing, events)
 
-  prove every at, event in events {
-    position_in(packing.detectors, event.detector) == slot.stamps[at].position
-  }
-
-  prove is_ordered(events, packing.detectors)
   prove every at, detector in packing.detectors {
     times_of(events, detector.number) == slot.times(at)
   } by {
@@ -505,14 +431,6 @@ proof fn keys_of_detector_ascend(
 
   claim ascends(own)
 
-  prove stamps == stamps[..start] + stamps[start..end] + stamps[end..]
   part_ascends(stamps[..start], stamps[start..end], stamps[end..], position)
   position_has_times(packing, keys, wraps, position)
-  times = times_at(stamps[start..end], position)
-  prove every j in 0..own.size {
-    every i in 0..j { own[i] <= own[j] }
-  } by {
-    prove times[i] <= times[j] and packing.position_of(own[i]) == packing.position_of(own[j])
-    keys_compare_as_events(packing, own[i], own[j], wraps)
-  }
 }

@@ -95,7 +95,6 @@ proof fn losses_come_later(earlier: Decoder, decoder: Decoder) {
   }
 
   more = decoder.words[earlier.words.size..]
-  prove decoder.words == earlier.words + more
   model.stream_join(
     model.Progress {},
     earlier.words,
@@ -125,11 +124,7 @@ proof fn come_next(released: [Event], events: [Event], earlier: Decoder, decoder
 
   prove every event in events {
     earlier.held(model.position_in(detectors, event.detector)).has(event.time)
-  } by {
-    prove times_of(events, event.detector).has(event.time)
   }
-
-  model.ordered_join(released, events, detectors)
 }
 
 proof fn word_is_still_partial(layout: Layout, earlier: [u8], chunk: [u8]) {
@@ -139,12 +134,6 @@ proof fn word_is_still_partial(layout: Layout, earlier: [u8], chunk: [u8]) {
 
   claim words_in(layout, earlier + chunk) == words_in(layout, earlier)
   claim left_over(earlier + chunk, size) == left_over(earlier, size) + chunk
-
-  model.words_stay(layout, earlier, chunk)
-  prove (earlier.size + chunk.size) / size == earlier.size / size
-      and (earlier.size + chunk.size) % size == earlier.size % size + chunk.size by {
-    cases size
-  }
 }
 
 proof fn chunk_has_words(
@@ -165,13 +154,10 @@ proof fn chunk_has_words(
   claim left_over(earlier + chunk, size) == tail
 
   whole = earlier[..earlier.size - earlier.size % size]
-  prove earlier == whole + left_over(earlier, size)
   prove earlier + chunk == whole + (head + body) + tail
   prove whole.size % size == 0
-      and (whole.size + head.size + body.size) % size == 0
-      and (earlier.size + chunk.size) % size == tail.size by {
-    cases size
-  }
+    and (whole.size + head.size + body.size) % size == 0
+    and (earlier.size + chunk.size) % size == tail.size
 
   word_is_still_partial(layout, whole, left_over(earlier, size))
   word_is_still_partial(layout, whole + (head + body), tail)

@@ -2,21 +2,15 @@ part of words
 
 pub proof fn reads_field(bits: Bits, field: Field, word_size: WordSize, word: u64) {
   require bits.stands_for(field, word_size)
-  claim bits.of(word) == value_of(field, word) by { cases field.width }
+  claim bits.of(word) == value_of(field, word)
 }
 
 // A word can be cut out of the eight bytes that start with it.
 proof fn first_bytes_of(eight: u64, bytes: [u8]) {
   require 1 <= bytes.size <= 8, every k, byte in bytes { u8.wrap(eight >> (8 * k)) == byte }
-  claim eight & (u64.max_value() >> (64 - 8 * bytes.size)) == little_endian(bytes) by {
-    cases bytes.size
-    unfold little_endian(bytes) 9
-  }
+  claim eight & (u64.max_value() >> (64 - 8 * bytes.size)) == little_endian(bytes)
 
-  claim eight.swap_bytes() >> (64 - 8 * bytes.size) == big_endian(bytes) by {
-    cases bytes.size
-    unfold big_endian(bytes) 9
-  }
+  claim eight.swap_bytes() >> (64 - 8 * bytes.size) == big_endian(bytes)
 }
 
 proof fn overlap_by_masks(a: Bits, a_field: Field, b: Bits, b_field: Field, word_size: WordSize) {
@@ -34,11 +28,7 @@ proof fn hides_by_masks(
   require a.stands_for(earlier, word_size), b.stands_for(later, word_size)
   claim a.hides(b) == model.hides(earlier, later)
 
-  unfold model.hides(earlier, later)
-  if a.hides(b) {
-    prove every word: u64 { matches(earlier, word) or not matches(later, word) }
-  } else {
+  if a.hides(b) {} else {
     prove matches(later, later.value) and matches(later, later.value | ~later.mask)
-    prove not (matches(earlier, later.value) and matches(earlier, later.value | ~later.mask))
   }
 }
