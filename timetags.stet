@@ -14,18 +14,9 @@ import ./decoder { Decoder }
 import ./layout
 import ./losses { clear_ticks, covers, is_in_order }
 import ./merge
-import ./model { is_ordered, longest_delay, shortest_delay, times_of, words_in }
+import ./model { Stream, is_ordered, longest_delay, shortest_delay, times_of, words_in }
 import ./proofs/cuts { ascends }
 import ./timeline
-import ./words
-
-pub type Gap = model.Gap
-
-pub type Progress = model.Progress
-
-pub type Word = words.Word
-
-pub type Stream = model.Stream
 
 pub type ByteOrder = layout.ByteOrder
 pub type Detector = layout.Detector
@@ -46,10 +37,12 @@ pub type Unpacker {
   decoder: Decoder,
   partial_word: List<u8> = [],  // The start of a word that the next chunk will complete.
   state: State = :open,
-  pub readonly stream: ProofOnly<Stream>,
+
+  // All that it has been given. The claims compare its results with what model.stet makes of that.
+  stream: ProofOnly<Stream>,
 
   // Every event that `take_ordered` has handed out, in turn.
-  pub readonly released: ProofOnly<List<Event>> = proof_only([]),
+  released: ProofOnly<List<Event>> = proof_only([]),
 }
   claim is_in_step(@decoder, @partial_word, @state, @stream)
   claim come_first(@released, @decoder)
@@ -80,11 +73,11 @@ spec fn keeps_its_past(stream: Stream, earlier: Stream) -> Bool {
 }
 
 // How many timestamps have been handed out, for the detector at this position in the list.
-pub spec fn Unpacker.taken(self, position: Int) -> Int { @decoder.taken(position) }
+spec fn Unpacker.taken(self, position: Int) -> Int { @decoder.taken(position) }
 
 // The losses that have been taken, and then those that are waiting to be.
-pub spec fn Unpacker.losses(self) -> [Interval] { @decoder.timeline.log.reported() }
-pub spec fn Unpacker.taken_losses(self) -> [Interval] { @decoder.timeline.log.taken }
+spec fn Unpacker.losses(self) -> [Interval] { @decoder.timeline.log.reported() }
+spec fn Unpacker.taken_losses(self) -> [Interval] { @decoder.timeline.log.taken }
 
 pub fn Unpacker.new(word_layout: Layout, detectors: [Detector]) -> Unpacker fails SetupError {
   claim never panics
