@@ -1,8 +1,9 @@
 #!/bin/sh
-# Adds the package to a new project, as a user would, and runs the README's example there.
+# Adds the package to a new project, as a user would, and runs the README's example there. That
+# project shouldn't have to prove the package's claims again.
 #
-# That project shouldn't have to prove the package's claims again, which takes minutes. It would if
-# a function with a `proved require` were `pub`, so those are `internal`.
+# Run it from the package's folder. `stet add` takes over a minute the first time, since it proves
+# the guards, so the gate leaves this out.
 set -eu
 package=$(pwd)
 project=$(mktemp -d)
