@@ -71,7 +71,7 @@ internal inline fn select(
   start: Size,
   is_wanted: fn(u32) -> Bool,
 ) -> Size {
-  proved require count + lanes <= from.size
+  require count + lanes <= from.size  // Testing this once takes a guard out of the loop.
   proved require start + from[..count].count(is_wanted) + lanes <= to.size
   claim start <= result <= to.size
   claim to[start..result] == from[..count].filter(is_wanted)
@@ -110,8 +110,8 @@ internal inline fn select(
 }
 
 // Stores a compacted row at `at`, and returns where the selected lanes end.
-inline fn append_selected(row: Row, mask: Mask, edit to: [u32], at: Size) -> Size {
-  proved require mask < 1 << lanes and at + lanes <= to.size
+inline fn append_selected(row: Row, mask: Mask, edit to: [u32], at: Int) -> Int {
+  proved require mask < 1 << lanes and 0 <= at <= to.size - lanes
   claim result == at + rank(mask, lanes)
   claim is_compacted(to[at..at + lanes], row, mask)
   claim every i, item in to { at <= i < at + lanes or item == (old to)[i] }
