@@ -3,6 +3,9 @@ import ./layout { Detector, Field, Layout }
 import ./words { Format }
 
 fn packing_for(delays: [Int]) -> Packing {
+  // An Unpacker refuses any others, before it makes a Packing.
+  require not delays.is_empty(), delays.all(delay => -(1 << 60) <= delay <= 1 << 60)
+
   detector = Field { lowest_bit: 24, width: 4 }
   clock = Field { lowest_bit: 0, width: 24 }
   format = Format(Layout { word_bytes: 4, detector, clock, markers: [] })
