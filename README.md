@@ -64,6 +64,8 @@ the window. So to measure a rate, leave those out, as the demo does.
   marker means `:rollover`, `:rollovers(field)` if it holds a count, `:loss` or `:ignored`.
 - A photon from a detector that you didn't list is an error. To drop a detector's photons, give
   them an `:ignored` marker.
+- A marker's mask must lie inside the word, and its value inside its mask. A count has 1 to 32 bits.
+- The detector and clock fields mustn't overlap, and no detector may be listed twice.
 - The words must be in the order of the counter's clock, and no rollover may be missing.
 - The clock may run to 2^62 ticks, which is 53 days of picoseconds. A delay may be up to 2^60 ticks
   either way.
@@ -99,22 +101,49 @@ With keys, a photon that's waiting to be taken usually needs 4 bytes, and otherw
 
 ## What's proved, and what's tested
 
-The proofs are about the clock and the record of losses (timeline.stet and losses.stet):
+model.stet says what the package should do, as a plain decoder that takes one word at a time. The
+claims in timetags.stet compare an `Unpacker` with it, so those two files are the ones to review.
+They're proved for every layout, stream and order of calls, and for keys, batches and single words
+alike, vector code included:
 
-- The observation time is exactly the number of ticks in the window that no reported loss covers,
-  whether or not that loss has been taken yet.
-- When a photon follows a loss marker, the report covers every timestamp that any detector could
-  have had since the photon before. A tick that has been reported as lost stays so.
-- The time before which events are released never moves back, and no photon that the clock accepts
-  is earlier than it, for any delay from the shortest to the longest.
+- A layout and its detectors are accepted just when they're valid, and each word is read as that
+  layout says.
+- Each timestamp is rollovers times the period, plus the clock reading, minus its detector's delay.
+  Every photon before the first bad word is handed out once, in order, under its own detector.
+  Nothing else is handed out.
+- The results depend only on the bytes so far, and on whether `finish` has been called. Cutting the
+  stream elsewhere changes nothing, and taking results at other times only changes which call
+  returns them.
+- The ordered list is in order, ties included, even across takes. Each take has all the waiting
+  events that are earlier than any photon still to come could be, and no others.
+- The losses cover just the timestamps that any delay, from the shortest to the longest, could give
+  a photon that was dropped where a loss marker is. They never touch, so one that has been taken is
+  final. Once the stream has ended, all of them can be taken.
+- The observation time is the number of ticks in the window that no loss covers, taken or not. The
+  window never shrinks, and a tick in it never becomes lost later.
+- A bad word, or a stream that ends inside a word, gives an error that names the first such word and
+  what's wrong with it. A good stream gives none, unless it's pushed after `finish`.
+- Every call ends, and none panics, unless a stream reaches 2^63 words or more than 2^56 photons are
+  waiting.
 
-Everything that feeds the clock or uses its answers is only tested: checking layouts, reading words,
-joining chunks, the vector code, taking off delays, packing keys, and choosing, sorting and merging
-the ordered events. The tests make up layouts, streams, cuts and damage, and compare the results
-with a simulated counter's true times and with a plain decoder (tests/). test/large.stet does the
-same with the built vector code and its threads, and on ten million photons. Nothing has been tried
-on a real counter's recordings.
+The proofs stop there:
 
-That no input causes a panic is also only tested. The indexes, sums and preconditions that aren't
-proved are checked at run time, apart from the vector loops' arithmetic, whose range is checked
-once for a whole batch or run of keys.
+- They take the model's word for what the counter means. The assumptions at the top of NOTES.md
+  can't be proved, and nothing has been tried on a real counter's recordings.
+- They say nothing about time or memory, or about running out of it. That ordinary streams take the
+  quick paths is only tested.
+- Which `SetupError` a bad layout gets, and the text of each error, are only tested.
+- They're about the source, and rely on the compiler, on std's claims for its vector operations, and
+  on parallel loops giving a plain loop's result. test/large.stet runs the built vector code and its
+  threads, on many streams and on ten million photons.
+
+The tests check the model too. They make up layouts, streams, cuts and damage, and compare the
+results with a simulated counter's true times and with a second plain decoder (tests/), which shares
+no logic with the model. slow/ has two checks that are too slow for the gate, to run by hand.
+
+`stet add` proves the package's guards, which takes a minute or two the first time. It then lists
+one `panic`, which is for the counts above. It also lists one guard and three loops, although the
+claims show that an `Unpacker` fails no guard and that its calls end. A project that adds the
+package doesn't have to prove those claims again.
+
+The lemmas are in proofs/. To read a module without its proof steps, run `stet doc FILE --code`.

@@ -88,6 +88,7 @@ pub spec fn Channels.hold_times(self) -> Bool {
   every channel in @all { are_times(channel.held()) }
 }
 
+// How many times haven't been taken.
 pub spec fn Channels.backlog(self) -> Int {
   claim result >= 0
 

@@ -1,6 +1,6 @@
 // Counts of words and photons, which only the size of a machine keeps in range.
 
-// It would take 2^63 words, or more waiting photons than 2^56 bytes could hold.
+// It would take 2^63 words in one stream, or more than 2^56 photons waiting to be taken.
 pub fn too_many() -> never { panic("a count of words or photons is too large") }
 
 pub inline fn size_of(total: i128) -> Size {

@@ -21,6 +21,8 @@ pub type Merger {
   pub readonly keys: List<Int> = [],
   ends: List<Size> = [],
   spare: List<Int> = [],
+
+  // The keys that `drain` last made events of, in order.
   pub readonly drained: ProofOnly<List<Int>> = proof_only([]),
 }
   claim are_runs(@keys, @ends, @ends.size) and start_of(@ends, @ends.size) == @keys.size

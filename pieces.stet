@@ -61,6 +61,7 @@ pub spec fn Pieces.is_empty(self) -> Bool {
   @count == 0 and (@slots.is_empty() or @slots[0].events.is_empty())
 }
 
+// Whether it's valid beside these channels.
 pub spec fn Pieces.go_with(self, channels: Channels) -> Bool {
   channels.is_valid() and channels.detectors == @packing.detectors and @is_valid(channels.backlog())
 }
