@@ -169,6 +169,18 @@ test "darkness counts as observation once no loss marker can follow it" {
   expect unpacker.observation().ticks == 2000
 }
 
+test "darkness before damage isn't observation, since the damage may hide a loss marker" {
+  var unpacker = pair(0)
+  unpacker.push_words([photon(1, 10), rollover, rollover])
+
+  // The counter dropped photons in that darkness. Its marker is cut off, has a flipped bit, or
+  // follows a bad word.
+  rest: List<u8> = each([0x00], [0x00, 0x71], [0x00, 0x90, 0x00, 0xf1])
+  unpacker.push(rest) catch _ {}
+  expect unpacker.finish() fails StreamError { word: 3, .. }
+  expect unpacker.observation() == Observation { window: span(0, 10), ticks: 10 }
+}
+
 test "a stream that's shorter than the spread of the delays observes nothing" {
   var unpacker = pair(-500)
   unpacker.push_words([photon(1, 10)])
