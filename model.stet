@@ -308,6 +308,20 @@ pub spec fn Stream.is_lost(self, timestamp: Int) -> Bool {
   is_lost(@progress().gaps, timestamp, shortest_delay(@detectors), longest_delay(@detectors))
 }
 
+// Whether it holds all that the counter wrote.
+pub spec fn Stream.is_complete(self) -> Bool { @is_finished and @problem() is none }
+
+// Whether the counter could have gone on to write these after the good words.
+pub spec fn Stream.could_go_on_with(self, more: [Word]) -> Bool {
+  (more.is_empty() or not @is_complete())
+    and Progress {}.accepts(@good_words() + more, @period(), @detectors)
+}
+
+pub spec fn Stream.would_be_lost(self, more: [Word], timestamp: Int) -> Bool {
+  gaps = Progress {}.after_all(@good_words() + more, @period()).at_end(@period()).gaps
+  is_lost(gaps, timestamp, shortest_delay(@detectors), longest_delay(@detectors))
+}
+
 // Until the stream ends, a loss marker could still disown all the time since the last photon.
 pub spec fn Stream.heard_until(self) -> Int {
   (if @has_ended() { @progress().now() } else { @progress().last_photon })

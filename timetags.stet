@@ -17,6 +17,7 @@ import ./merge
 import ./model { Stream, is_ordered, longest_delay, shortest_delay, times_of, words_in }
 import ./proofs/cuts { ascends }
 import ./timeline
+import ./words { Word }
 
 pub type ByteOrder = layout.ByteOrder
 pub type Detector = layout.Detector
@@ -245,6 +246,13 @@ pub fn Unpacker.observation(self) -> Observation {
   claim result.window.start == -shortest_delay(@stream.detectors)
   claim result.window.end == max(@stream.heard_until(), result.window.start)
   claim result.ticks == clear_ticks(@losses(), result.window.start, result.window.end)
+
+  // No photon was dropped in observed time, whatever is still to come or was hidden by damage.
+  claim every tick in result.window.start..result.window.end {
+    covers(@losses(), tick) or every more: List<Word> {
+      not (@stream.could_go_on_with(more) and @stream.would_be_lost(more, tick))
+    }
+  }
 
   proof agrees_with_stream(@decoder, @partial_word, @state, @stream)
   @decoder.timeline.observation()

@@ -1,4 +1,9 @@
+import timetags { Interval }
 import ./counter { any_counter, any_lab_counter }
+
+fn is_in_any(losses: [Interval], time: Int) -> Bool {
+  losses.get(losses.partition_point(loss => loss.end <= time)) is some(loss) and loss.start <= time
+}
 
 test "timestamps are the photons' true times, however the stream is cut" (seed: u64) {
   var rng = random.new(seed)
@@ -21,9 +26,19 @@ test "every dropped photon falls in a reported loss" (seed: u64) {
   counter = any_counter(edit rng)
   recording = any_recording(counter, edit rng)
   losses = unpack(counter, recording.bytes, edit rng).losses
+  for time in recording.dropped { expect is_in_any(losses, time) }
+}
+
+test "no photon was dropped in observed time, wherever the stream is cut off" (seed: u64) {
+  var rng = random.new(seed)
+  counter = any_counter(edit rng)
+  recording = any_recording(counter, edit rng)
+  decoded = unpack(counter, recording.bytes[..rng.below(recording.bytes.size + 1)], edit rng)
+  if decoded.error is none { return }  // A cut between words looks like the counter's own end.
+
+  observation = decoded.observation else panic("there always is one")
   for time in recording.dropped {
-    expect losses.get(losses.partition_point(loss => loss.end <= time)) is some(loss)
-      and loss.start <= time
+    expect not observation.window.has(time) or is_in_any(decoded.losses, time)
   }
 }
 
