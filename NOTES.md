@@ -18,7 +18,7 @@
 3. I get every photon once, under its own detector, and no marker ever turns into a photon.
 4. Once an event is in my ordered list, no earlier one turns up.
 5. Every photon that the counter dropped falls in a reported loss interval, and no tick of such an
-   interval counts as observation time.
+   interval counts as observation time. If damage hides a loss, that loss lies after the window.
 6. A bad layout or a damaged stream gives me an error and not a crash, and I keep what came before
    the damage.
 
@@ -27,10 +27,10 @@
   a loss to the end of the last period, once the stream has ended.
 - Losses that overlap or touch are reported as one. They aren't cut to the observation window.
 - The window starts at minus the shortest delay. It ends at the last photon, less the longest delay,
-  since a loss marker could still follow. Once the stream has ended, the last rollover counts too.
+  since a loss marker could still follow. After a clean `finish`, the last rollover counts too.
 - A rollover marker whose count is 0 counts no rollovers. If a counter means 1 by it, list a
   `:rollover` marker for that word first.
 - A marker that an earlier one hides completely is refused.
-- A bad word ends the stream as `finish` does, and each later `push` or `finish` fails with the same
-  error. After a clean `finish`, a `push` fails with `:already_finished`.
+- A bad word releases the last events and losses, as `finish` does, and each later `push` or `finish`
+  fails with the same error. After a clean `finish`, a `push` fails with `:already_finished`.
 - A rollover is refused if any tick of the period that it starts would reach 2^62.

@@ -120,7 +120,8 @@ alike, vector code included:
   a photon that was dropped where a loss marker is. They never touch, so one that has been taken is
   final. Once the stream has ended, all of them can be taken.
 - The observation time is the number of ticks in the window that no loss covers, taken or not. The
-  window never shrinks, and a tick in it never becomes lost later.
+  window never shrinks, and a tick in it never becomes lost later. Nor would it be lost if the
+  stream were mended from its first bad word on, whatever the counter really wrote there.
 - A bad word, or a stream that ends inside a word, gives an error that names the first such word and
   what's wrong with it. A good stream gives none, unless it's pushed after `finish`.
 - Every call ends, and none panics, unless a stream reaches 2^63 words or more than 2^56 photons are

@@ -51,7 +51,7 @@ fn expect_same(take fast: Decoder, take slow: Decoder) {
   fast.timeline.end()
   slow.timeline.end()
   expect fast.timeline.take_losses() == slow.timeline.take_losses()
-  expect fast.timeline.observation() == slow.timeline.observation()
+  expect fast.timeline.observation(true) == slow.timeline.observation(true)
   expect fast.take_lists() == slow.take_lists()
 }
 

@@ -322,8 +322,8 @@ pub spec fn Stream.would_be_lost(self, more: [Word], timestamp: Int) -> Bool {
   is_lost(gaps, timestamp, shortest_delay(@detectors), longest_delay(@detectors))
 }
 
-// Until the stream ends, a loss marker could still disown all the time since the last photon.
+// Unless the stream is complete, a loss marker could disown all the time since the last photon.
 pub spec fn Stream.heard_until(self) -> Int {
-  (if @has_ended() { @progress().now() } else { @progress().last_photon })
+  (if @is_complete() { @progress().now() } else { @progress().last_photon })
     - longest_delay(@detectors)
 }

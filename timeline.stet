@@ -160,25 +160,26 @@ fn Timeline.loss_until(self, last_tick: Ticks) -> Interval {
   Interval { start: @last_photon - @longest_delay, end: last_tick + 1 - @shortest_delay }
 }
 
-// Until the stream ends, a loss marker could still disown all the time since the last photon.
-fn Timeline.window_end(self) -> Int {
-  (if @has_ended { @now() } else { @last_photon }) - @longest_delay
+// Unless the stream is complete, a loss marker could disown all the time since the last photon.
+fn Timeline.window_end(self, is_complete: Bool) -> Int {
+  (if is_complete { @now() } else { @last_photon }) - @longest_delay
 }
 
 // Takes the losses that no later one can join.
 pub fn Timeline.take_losses(edit self) -> List<Interval> {
   claim @has_taken(old self, result)
 
-  @log.take_before(if @has_ended { Int.max_value() } else { @window_end() })
+  @log.take_before(if @has_ended { Int.max_value() } else { @window_end(is_complete: false) })
 }
 
-pub fn Timeline.observation(self) -> Observation {
+// `is_complete` says that the counter wrote no more words. Damage ends a stream without that.
+pub fn Timeline.observation(self, is_complete: Bool) -> Observation {
   claim result.ticks == clear_ticks(@log.reported(), result.window.start, result.window.end)
   claim result.window.start == -@shortest_delay
   claim result.window.end
-    == max((if @has_ended { @now() } else { @last_photon }) - @longest_delay, -@shortest_delay)
+    == max((if is_complete { @now() } else { @last_photon }) - @longest_delay, -@shortest_delay)
 
-  window = Interval { start: @log.origin, end: max(@window_end(), @log.origin) }
+  window = Interval { start: @log.origin, end: max(@window_end(is_complete), @log.origin) }
   Observation { window, ticks: @log.observed_until(window.end) }
 }
 

@@ -255,7 +255,16 @@ pub fn Unpacker.observation(self) -> Observation {
   }
 
   proof agrees_with_stream(@decoder, @partial_word, @state, @stream)
-  @decoder.timeline.observation()
+  prove every more: List<Word> {
+    every tick in -shortest_delay(@stream.detectors)..@stream.heard_until() {
+      @stream.is_lost(tick)
+        or not (@stream.could_go_on_with(more) and @stream.would_be_lost(more, tick))
+    }
+  } by {
+    model.heard_time_is_final(@stream, more)
+  }
+
+  @decoder.timeline.observation(is_complete: @state is :finished)
 }
 
 // Decodes the whole words that a chunk completes. `earlier` is the bytes that came before it.

@@ -137,3 +137,18 @@ pub proof fn gaps_come_later(start: Progress, words: [Word], period: Int, detect
     gaps_come_later(start, words[..words.size - 1], period, detectors)
   }
 }
+
+// No words that could follow would add a loss to the time that has been heard.
+pub proof fn heard_time_is_final(stream: Stream, more: [Word]) {
+  claim every tick: Int {
+    if tick < stream.heard_until() and stream.could_go_on_with(more) {
+      stream.would_be_lost(more, tick) == stream.is_lost(tick)
+    }
+  }
+
+  (good, period) = (stream.good_words(), stream.period())
+  stream_join(Progress {}, good, more, period, stream.detectors)
+  if stream.could_go_on_with(more) {
+    gaps_come_later(Progress {}.after_all(good, period), more, period, stream.detectors)
+  }
+}

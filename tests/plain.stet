@@ -66,10 +66,8 @@ pub fn decode(layout: Layout, detectors: [Detector], bytes: [u8]) -> Decoded {
   delays = detectors.map(detector => detector.delay).sorted()
   (shortest, longest) = (delays[0], delays[delays.size - 1])
   losses = joined(gaps.map(gap => Interval { start: gap.start - longest, end: gap.end - shortest }))
-  window = Interval {
-    start: -shortest,
-    end: max(max(previous, wraps * period) - longest, -shortest),
-  }
+  heard = if error is none { max(previous, wraps * period) } else { previous }
+  window = Interval { start: -shortest, end: max(heard - longest, -shortest) }
 
   lost = losses.sum(loss => max(min(loss.end, window.end) - max(loss.start, window.start), 0))
   observation = Observation { window, ticks: window.end - window.start - lost }
@@ -79,7 +77,8 @@ pub fn decode(layout: Layout, detectors: [Detector], bytes: [u8]) -> Decoded {
 // The earliest timestamp that a photon after these bytes could have.
 pub fn horizon(layout: Layout, detectors: [Detector], bytes: [u8]) -> Int {
   undelayed = detectors.map(detector => Detector { number: detector.number })
-  observation = decode(layout, undelayed, bytes).observation else panic("there always is one")
+  whole_words = bytes[..bytes.size - bytes.size % layout.word_bytes]
+  observation = decode(layout, undelayed, whole_words).observation else panic("there always is one")
   observation.window.end - detectors.map(detector => detector.delay).sorted()[detectors.size - 1]
 }
 
