@@ -124,8 +124,8 @@ alike, vector code included:
   stream were mended from its first bad word on, whatever the counter really wrote there.
 - A bad word, or a stream that ends inside a word, gives an error that names the first such word and
   what's wrong with it. A good stream gives none, unless it's pushed after `finish`.
-- Every call ends, and none panics, unless a stream reaches 2^63 words or more than 2^56 photons are
-  waiting.
+- Every call ends, and none panics in a stream's first 2^56 words, which is over 200 years at ten
+  million a second.
 
 The proofs stop there:
 
@@ -143,8 +143,8 @@ results with a simulated counter's true times and with a second plain decoder (t
 no logic with the model. slow/ has two checks that are too slow for the gate, to run by hand.
 
 `stet add` proves the package's guards, which takes a minute or two the first time. It then lists
-one `panic`, which is for the counts above. It also lists one guard and three loops, although the
-claims show that an `Unpacker` fails no guard and that its calls end. A project that adds the
-package doesn't have to prove those claims again.
+one `panic`, which is for streams of more than 2^56 words. It also lists one guard and three loops,
+although the claims show that an `Unpacker` fails no guard and that its calls end. A project that
+adds the package doesn't have to prove those claims again.
 
 The lemmas are in proofs/. To read a module without its proof steps, run `stet doc FILE --code`.

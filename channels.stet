@@ -278,6 +278,7 @@ internal fn Channels.take_lists(edit self, reserves: Bool = true) -> List<List<I
 internal fn Channels.waiting(self) -> Size {
   proved require @is_valid()
   claim result == @backlog()
+  claim if @backlog() <= counts.max_size { counts.too_many never called }
 
   counts.size_of(@all.sum(channel => i128(channel.times.size - channel.released)))
 }
@@ -362,12 +363,16 @@ internal fn Channels.take_before(edit self, limit: Int) -> List<Event> {
     times_of(result, @detectors[at].number) + channel.held() == (old @all)[at].held()
   }
 
+  claim if (old self).backlog() <= counts.max_size { counts.too_many never called }
+
   claim every channel in @all {
     every time in channel.held() { time >= limit }
   }
 
+  ready = @all.sum(channel => i128(channel.waiting_before(limit).size))
+  prove ready <= @backlog()
   var events = List<Event>()
-  events.reserve(counts.size_of(@all.sum(channel => i128(channel.waiting_before(limit).size))))
+  events.reserve(counts.size_of(ready))
   spec var reached = Int.min_value()
   while @next_slice(limit) is some(slice) {
     invariant is_ordered(events, @detectors)

@@ -164,6 +164,7 @@ internal fn Decoder.add(edit self, head: [u8], body: [u8], round: RoundWords = r
   proved require @is_valid() and not @timeline.has_ended
   claim @continues(old self)
   claim if fails error { @stopped_in(all, error) } else { @words == all }
+  claim if all.size <= counts.max_size { counts.too_many never called }
 
   round_bytes = round * @format.word_size
   var at: Size = 0
@@ -203,7 +204,9 @@ internal fn Decoder.take_lists(edit self) -> List<List<Int>> {
   claim @is_valid() and @is_like(old self) and @words == old @words and @timeline == old @timeline
   claim result.size == @detectors().size
     and every at, times in result { times == (old self).held(at) and @held(at).is_empty() }
+  claim if old @words.size <= counts.max_size { counts.too_many never called }
 
+  proof holds_few(self)
   if edit @pieces is some(pieces) { return pieces.take_lists(edit @channels) }
   @channels.take_lists()
 }
@@ -219,7 +222,10 @@ internal fn Decoder.take_ordered(edit self) -> List<Event> {
       and every time in @held(at) { time >= limit }
   }
 
+  claim if old @words.size <= counts.max_size { counts.too_many never called }
+
   prove every at in 0..@detectors().size { are_times(@held(at)) } by { holds_times(self, at) }
+  proof holds_few(self)
   horizon = @timeline.horizon()
   events = if edit @pieces is some(pieces) {
     pieces.take_before(horizon, edit @channels)
@@ -248,6 +254,7 @@ fn Decoder.add_round(edit self, head: [u8], body: [u8]) fails StreamError {
   proved require @is_valid() and not @timeline.has_ended
   claim @continues(old self)
   claim if fails error { @stopped_in(all, error) } else { @words == all }
+  claim if all.size <= counts.max_size { counts.too_many never called }
 
   packed = @add_as_keys(head, body)
   if packed == head.size + body.size { return }
@@ -271,8 +278,10 @@ fn Decoder.add_as_keys(edit self, head: [u8], body: [u8]) -> Size {
   claim @continues(old self)
     and result / @format.word_size <= all.size
     and @words == old @words + all[..result / @format.word_size]
+  claim if old @words.size + all.size <= counts.max_size { counts.too_many never called }
 
   if body.size < min_packed_words * @format.word_size { return 0 }
+  proof holds_few(self)
   edit pieces = @pieces else return 0
   packed = pieces.add(head, body, @channels, edit @timeline)
   spec more = all[..packed / packing.word_size]
@@ -286,7 +295,9 @@ fn Decoder.add_as_keys(edit self, head: [u8], body: [u8]) -> Size {
 fn Decoder.unpack_keys(edit self) {
   proved require @is_valid()
   claim @continues(old self) and @words == old @words and @has_no_keys()
+  claim if old @words.size <= counts.max_size { counts.too_many never called }
 
+  proof holds_few(self)
   if edit @pieces is some(pieces) { pieces.move_to(edit @channels) }
   prove every at in 0..@detectors().size { @held(at) == (old self).held(at) }
 }
@@ -298,6 +309,7 @@ fn Decoder.add_in_batches(edit self, bytes: [u8]) fails StreamError {
   proved require @is_valid() and @has_no_keys() and not @timeline.has_ended
   claim @continues(old self)
   claim if fails error { @stopped_in(all, error) } else { @words == all }
+  claim if all.size <= counts.max_size { counts.too_many never called }
 
   size = @format.word_size
   count = bytes.size / size
@@ -327,6 +339,7 @@ fn Decoder.add_batch(edit self, bytes: [u8]) -> Bool {
   claim @continues(old self)
     and @has_no_keys()
     and @words == old @words + if result { more } else { [] }
+  claim if old @words.size + more.size <= counts.max_size { counts.too_many never called }
 
   if not (@batch.read(@format, bytes) and @batch.outline.can_follow(@timeline)) { return false }
   prove every photon in @batch.photons() {
@@ -361,6 +374,8 @@ fn Decoder.add_one_by_one(edit self, bytes: [u8]) fails StreamError {
     @words == old @words + more
   }
 
+  claim if old @words.size + more.size <= counts.max_size { counts.too_many never called }
+
   size = @format.word_size
   for at in 0..bytes.size / size {
     invariant @continues(old self) and @has_no_keys() and @words == old @words + more[..at]
@@ -383,6 +398,8 @@ inline fn Decoder.add_word(edit self, word: Word) fails StreamError {
   } else {
     @words == old @words + [word]
   }
+
+  claim if old @words.size + 1 <= counts.max_size { counts.too_many never called }
 
   match word {
     :photon(number, clock) => {

@@ -266,6 +266,9 @@ pub spec fn Stream.words(self) -> [Word] {
   if @layout.word_bytes < 1 { [] } else { words_in(@layout, @bytes) }
 }
 
+// At ten million words a second, it takes over 200 years to outgrow this.
+pub spec fn Stream.is_countable(self) -> Bool { @words().size <= 1 << 56 }
+
 // The words before the first bad one.
 pub spec fn Stream.good_words(self) -> [Word] { good_start(@words(), @period(), @detectors) }
 

@@ -48,6 +48,13 @@ pub spec fn Pieces.times(self, position: Int) -> [Int] {
   times_of_all(@slots[..min(@count, @slots.size)], position)
 }
 
+// How many photons it holds.
+pub spec fn Pieces.size(self) -> Int {
+  claim result >= 0
+
+  @slots[..min(@count, @slots.size)].sum(slot => slot.piece.size)
+}
+
 // `backlog` counts the times in the channels, which the next ordered list has left room for.
 pub spec fn Pieces.is_valid(self, backlog: Int) -> Bool {
   @count <= @slots.size
@@ -92,6 +99,7 @@ internal fn Pieces.add(
     (old timeline).progress(),
     timeline.progress(),
   )
+  claim if channels.backlog() <= counts.max_size { counts.too_many never called }
 
   if @pause > 0 {
     @pause -= 1
@@ -216,6 +224,8 @@ internal fn Pieces.take_lists(edit self, edit channels: Channels) -> List<List<I
     result[at] == (old channels.all)[at].held() + (old self).times(at) and channel.held().is_empty()
   }
 
+  claim if (old self).size() <= counts.max_size { counts.too_many never called }
+
   @expected = :by_detector
   is_packing = @count > 0  // If so, the next lists will be allocated once their sizes are known.
   @move_to(edit channels)
@@ -231,17 +241,20 @@ internal fn Pieces.move_to(edit self, edit channels: Channels) {
     channel.held() == (old channels.all)[at].held() + (old self).times(at)
   }
 
+  claim if (old self).size() <= counts.max_size { counts.too_many never called }
+
   if @count == 0 { return }
 
   @slots[0].events = []
   proof same_times(old @slots[..@count], @slots[..@count])
   @arrange(:by_detector)
+  prove @size() == (old self).size()
   slots = @slots[..@count]
   edit all = channels.all[..]
   for position, edit channel in all {
-    channel.times.reserve(
-      counts.size_of(slots.sum(slot => i128(slot.count_of(@packing, position))))
-    )
+    more = slots.sum(slot => i128(slot.count_of(@packing, position)))
+    prove more <= slots.sum(slot => slot.piece.size)
+    channel.times.reserve(counts.size_of(more))
   }
 
   append_to_all(slots, @packing, edit all)
@@ -312,6 +325,10 @@ internal fn Pieces.take_before(edit self, limit: Int, edit channels: Channels) -
       == (old channels.all)[at].held() + (old self).times(at)
   }
 
+  claim if (old channels).backlog() + (old self).size() <= counts.max_size {
+    counts.too_many never called
+  }
+
   claim every channel in channels.all {
     every time in channel.held() { time >= limit }
   }
@@ -322,7 +339,9 @@ internal fn Pieces.take_before(edit self, limit: Int, edit channels: Channels) -
   size = counts.size_of(@slots[..@count].sum(slot => i128(slot.piece.size)))
   backlog = channels.waiting()
   if size <= backlog or not @can_join() {
+    proof counts_held(self, channels)
     @move_to(edit channels)
+    proof counts_held(self, channels)
     return channels.take_before(limit)
   }
 
@@ -355,6 +374,8 @@ inline fn Pieces.join(
   claim is_ordered(result, detectors) and every at, detector in detectors {
     times_of(result, detector.number) == (old channels.all)[at].held() + (old self).times(at)
   }
+
+  claim if backlog <= counts.max_size { counts.too_many never called }
 
   spec slots = @slots[..@count]
   spec all = channels.all

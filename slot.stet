@@ -260,7 +260,10 @@ fn Slot.count_of(self, packing: Packing, position: Int) -> Size {
   proved require @is_valid(packing)
     and @order is :by_detector
     and 0 <= position < packing.detectors.size
+  claim never panics
+  claim result <= @piece.size
 
+  proof valid_means(self, packing)
   var count: Size = 0
   for at in 0..@piece.segments.size {
     invariant count <= if at == 0 { 0 } else { @piece.segments[at - 1].end }

@@ -106,6 +106,10 @@ pub fn Unpacker.new(word_layout: Layout, detectors: [Detector]) -> Unpacker fail
 pub fn Unpacker.push(edit self, chunk: [u8]) fails StreamError {
   spec before = old @stream
   claim never panics except [counts.too_many]
+  claim if Stream { ..before, bytes: before.bytes + chunk }.is_countable() {
+    counts.too_many never called
+  }
+
   claim terminates
   claim @stream
     == if before.is_finished { before } else { Stream { ..before, bytes: before.bytes + chunk } }
@@ -169,6 +173,7 @@ pub fn Unpacker.finish(edit self) fails StreamError {
 // each detector, in the order that the detectors were listed.
 pub fn Unpacker.take_by_detector(edit self) -> List<List<Int>> {
   claim never panics except [counts.too_many]
+  claim if (old @stream).is_countable() { counts.too_many never called }
   claim terminates
   claim result.size == @stream.detectors.size
   claim every at, times in result {
@@ -193,6 +198,7 @@ pub fn Unpacker.take_by_detector(edit self) -> List<List<Int>> {
 // A photon is handed out once, either here or by `take_by_detector`.
 pub fn Unpacker.take_ordered(edit self) -> List<Event> {
   claim never panics except [counts.too_many]
+  claim if (old @stream).is_countable() { counts.too_many never called }
   claim terminates
   claim @released == old @released + result and is_ordered(result, @stream.detectors)
   claim every at, detector in @stream.detectors {
@@ -283,6 +289,10 @@ fn decode(
     decoder.stopped_in(words_in(format.layout, earlier + chunk), error)
   } else {
     has_decoded(decoder, partial_word, earlier + chunk)
+  }
+
+  claim if words_in(format.layout, earlier + chunk).size <= counts.max_size {
+    counts.too_many never called
   }
 
   word_size = decoder.format.word_size

@@ -95,3 +95,20 @@ proof fn whole_words(format: Format, bytes: [u8], first: Int, end: Int) {
 
   prove end * size <= bytes.size
 }
+
+// It can't hold more photons than it has had words.
+proof fn holds_few(decoder: Decoder) {
+  require decoder.is_valid()
+  claim decoder.channels.backlog() + (decoder.pieces?.size() else 0) <= decoder.words.size
+
+  positions = range_list(0, decoder.detectors().size)
+  sum_le(positions, at => decoder.held(at).size, at => decoder.timestamps(at).size)
+  prove positions.sum(at => decoder.timestamps(at).size) <= decoder.words.size by {
+    model.counts_all_timestamps(decoder.words, decoder.format.period, decoder.detectors())
+  }
+
+  prove decoder.channels.backlog() + (decoder.pieces?.size() else 0)
+      == positions.sum(at => decoder.held(at).size) by {
+    if decoder.pieces is some(keys) { pieces.counts_held(keys, decoder.channels) }
+  }
+}

@@ -152,3 +152,32 @@ pub proof fn heard_time_is_final(stream: Stream, more: [Word]) {
     gaps_come_later(Progress {}.after_all(good, period), more, period, stream.detectors)
   }
 }
+
+spec fn is_photon_from(word: Word, detectors: [Detector]) -> Bool {
+  word is :photon(number, _) and is_listed(detectors, number)
+}
+
+proof fn counts_timestamps(words: [Word], period: Int, detector: Detector) {
+  claim Progress {}.timestamps(words, period, detector).size
+    == words.count(word => word is :photon(number, _) and number == detector.number)
+  decreases words.size
+
+  if words.size > 0 { counts_timestamps(words[..words.size - 1], period, detector) }
+}
+
+// No word gives two detectors a timestamp.
+pub proof fn counts_all_timestamps(words: [Word], period: Int, detectors: [Detector]) {
+  require every at, detector in detectors {
+    every earlier in 0..at { detectors[earlier].number != detector.number }
+  }
+
+  claim range_list(0, detectors.size).sum(
+    at => Progress {}.timestamps(words, period, detectors.get(at) else Detector { number: 0 }).size
+  ) == words.count(word => is_photon_from(word, detectors))
+  decreases detectors.size
+
+  if detectors.last() is some(last) {
+    counts_all_timestamps(words, period, detectors[..detectors.size - 1])
+    counts_timestamps(words, period, last)
+  }
+}

@@ -186,3 +186,39 @@ proof fn splits_at_limit(events: [Event], detectors: [Detector], limit: Int, rea
 
   prove events == events[..ready] + events[ready..]
 }
+
+// How many timestamps the slots have for the first detectors.
+spec fn count_in(slots: [Slot], detectors: Int) -> Int {
+  range_list(0, detectors).sum(at => times_of_all(slots, at).size)
+}
+
+proof fn counts_last_slot(slots: [Slot], detectors: Int) {
+  require detectors >= 0 and slots.size > 0
+  claim count_in(slots, detectors)
+    == count_in(slots[..slots.size - 1], detectors)
+      + slots[slots.size - 1].stamps.count(stamp => 0 <= stamp.position < detectors)
+  decreases detectors
+
+  if detectors > 0 { counts_last_slot(slots, detectors - 1) }
+}
+
+proof fn counts_slots(slots: [Slot], packing: Packing) {
+  require every slot in slots { slot.is_valid(packing) }
+  claim count_in(slots, packing.detectors.size) == slots.sum(slot => slot.piece.size)
+  decreases slots.size
+
+  if slots.last() is some(last) {
+    counts_slots(slots[..slots.size - 1], packing)
+    valid_means(last, packing)
+    counts_last_slot(slots, packing.detectors.size)
+  }
+}
+
+// Each photon that's held is one detector's timestamp.
+pub proof fn counts_held(pieces: Pieces, channels: Channels) {
+  require pieces.go_with(channels)
+  claim channels.backlog() + pieces.size() == range_list(0, channels.all.size)
+    .sum(at => (channels.all.get(at)?.held().size else 0) + pieces.times(at).size)
+
+  counts_slots(pieces.slots[..pieces.count], pieces.packing)
+}
