@@ -106,8 +106,8 @@ claims in timetags.stet compare an `Unpacker` with it, so those two files are th
 They're proved for every layout, stream and order of calls, and for keys, batches and single words
 alike, vector code included:
 
-- A layout and its detectors are accepted just when they're valid, and each word is read as that
-  layout says.
+- A layout and its detectors are accepted just when they're valid. Otherwise the `SetupError` names
+  something that's really wrong with them. Each word is read as that layout says.
 - Each timestamp is rollovers times the period, plus the clock reading, minus its detector's delay.
   Every photon before the first bad word is handed out once, in order, under its own detector.
   Nothing else is handed out.
@@ -133,7 +133,7 @@ The proofs stop there:
   can't be proved, and nothing has been tried on a real counter's recordings.
 - They say nothing about time or memory, or about running out of it. That ordinary streams take the
   quick paths is only tested.
-- Which `SetupError` a bad layout gets, and the text of each error, are only tested.
+- They say nothing about the wording of an error's text.
 - They're about the source, and rely on the compiler, on std's claims for its vector operations, and
   on parallel loops giving a plain loop's result. test/large.stet runs the built vector code and its
   threads, on many streams and on ten million photons.

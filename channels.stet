@@ -111,6 +111,7 @@ spec fn belong_to(channels: [Channel], detectors: [Detector]) -> Bool {
 pub fn Channels.new(detectors: [Detector], field: Bits) -> Channels fails SetupError {
   require field.mask <= 0xffff
   claim succeeds == are_valid(detectors, field.mask)
+  claim if fails error { model.is_wrong_with_detectors(error, detectors, field.mask) }
   claim if succeeds { result.detectors == detectors and result.is_valid() }
   claim if succeeds {
     every channel in result.all { channel.held().is_empty() }

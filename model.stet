@@ -4,7 +4,7 @@
 part proofs/model
 
 import ./decoder { Problem }
-import ./layout { Detector, Field, Layout, Marker }
+import ./layout { Detector, Field, Layout, Marker, SetupError }
 import ./merge { Event }
 import ./proofs/cuts { ascends }
 import ./words { Word }
@@ -31,6 +31,42 @@ pub spec fn are_valid(detectors: [Detector], highest_number: Int) -> Bool {
   }
 }
 
+// Whether the error names something that's really wrong with the layout.
+pub spec fn is_wrong_with_layout(error: SetupError, layout: Layout) -> Bool {
+  bytes = layout.word_bytes
+  match error {
+    :word_size => not (1 <= bytes <= 8)
+    :detector_field => not fits(layout.detector, bytes, 0, 16)
+    :clock_field => not fits(layout.clock, bytes, 1, 32)
+    :fields_overlap => overlap(layout.detector, layout.clock)
+    :period => not (1 <= period_of(layout) <= 1 << max(layout.clock.width, 0))
+    :marker_pattern(at) =>
+      layout.markers.get(at) is some(marker) and not has_valid_pattern(marker, bytes)
+    :marker_count(at) =>
+      layout.markers.get(at) is some(marker) and not has_valid_count(marker, bytes)
+    :marker_hidden(at) => layout.markers.get(at) is some(marker)
+      and any earlier in layout.markers[..at] { hides(earlier, marker) }
+    else => false
+  }
+}
+
+// Whether the error names something that's really wrong with the detectors.
+pub spec fn is_wrong_with_detectors(
+  error: SetupError,
+  detectors: [Detector],
+  highest_number: Int,
+) -> Bool {
+  match error {
+    :no_detectors => detectors.is_empty()
+    :detector_number(at) =>
+      detectors.get(at) is some(one) and not (0 <= one.number <= highest_number)
+    :detector_repeated(at) =>
+      detectors.get(at) is some(one) and is_listed(detectors[..at], one.number)
+    :delay(at) => detectors.get(at) is some(one) and one.delay.abs() > 1 << 60
+    else => false
+  }
+}
+
 pub spec fn fits(field: Field, word_bytes: Int, min_width: Int, max_width: Int) -> Bool {
   min_width <= field.width <= max_width and 0 <= field.lowest_bit <= 8 * word_bytes - field.width
 }
@@ -40,9 +76,15 @@ pub spec fn overlap(a: Field, b: Field) -> Bool {
 }
 
 pub spec fn is_valid_marker(marker: Marker, word_bytes: Int) -> Bool {
-  marker.mask < 1 << (8 * max(word_bytes, 0))
-    and matches(marker, marker.value)
-    and if marker.meaning is :rollovers(count) { fits(count, word_bytes, 1, 32) } else { true }
+  has_valid_pattern(marker, word_bytes) and has_valid_count(marker, word_bytes)
+}
+
+pub spec fn has_valid_pattern(marker: Marker, word_bytes: Int) -> Bool {
+  marker.mask < 1 << (8 * max(word_bytes, 0)) and matches(marker, marker.value)
+}
+
+pub spec fn has_valid_count(marker: Marker, word_bytes: Int) -> Bool {
+  if marker.meaning is :rollovers(count) { fits(count, word_bytes, 1, 32) } else { true }
 }
 
 pub spec fn hides(earlier: Marker, later: Marker) -> Bool {

@@ -86,6 +86,14 @@ pub fn Unpacker.new(word_layout: Layout, detectors: [Detector]) -> Unpacker fail
   claim succeeds
     == (model.is_valid(word_layout)
       and model.are_valid(detectors, (1 << word_layout.detector.width) - 1))
+  claim if fails error {
+    if model.is_valid(word_layout) {
+      model.is_wrong_with_detectors(error, detectors, (1 << word_layout.detector.width) - 1)
+    } else {
+      model.is_wrong_with_layout(error, word_layout)
+    }
+  }
+
   claim if succeeds {
     result.stream == Stream { layout: word_layout, detectors }
       and result.released.is_empty()

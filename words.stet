@@ -57,6 +57,7 @@ pub type Format {
 pub fn Format.new(layout: Layout) -> Format fails SetupError {
   claim succeeds == model.is_valid(layout)
   claim if succeeds { result.layout == layout }
+  claim if fails error { model.is_wrong_with_layout(error, layout) }
 
   word_size = WordSize.of(layout.word_bytes) else fail :word_size
   detector = checked_bits(layout.detector, word_size, 0, 16) else fail :detector_field
@@ -113,6 +114,13 @@ fn checked_bits(field: Field, word_size: WordSize, min_width: Int, max_width: In
 fn checked_pattern(marker: Marker, at: Int, word_size: WordSize) -> Pattern fails SetupError {
   claim succeeds == model.is_valid_marker(marker, word_size)
   claim if succeeds { result.stands_for(marker, word_size) }
+  claim if fails error {
+    if model.has_valid_pattern(marker, word_size) {
+      error == :marker_count(at)
+    } else {
+      error == :marker_pattern(at)
+    }
+  }
 
   mask = marker.mask
   value = marker.value
