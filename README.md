@@ -143,8 +143,8 @@ results with a simulated counter's true times and with a second plain decoder (t
 no logic with the model. slow/ has two checks that are too slow for the gate, to run by hand.
 
 `stet add` proves the package's guards, which takes a minute or two the first time. It then lists
-one `panic`, which is for streams of more than 2^56 words. It also lists one guard and three loops,
-although the claims show that an `Unpacker` fails no guard and that its calls end. A project that
-adds the package doesn't have to prove those claims again.
+one `panic`, which is for streams of more than 2^56 words. It also lists three loops, although the
+claims show that an `Unpacker`'s calls end. A project that adds the package doesn't have to prove
+those claims again.
 
 The lemmas are in proofs/. To read a module without its proof steps, run `stet doc FILE --code`.

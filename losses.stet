@@ -27,7 +27,7 @@ pub type LossLog {
   claim if @waiting.last() is some(last) { last.start <= @latest_start }
 
 pub fn LossLog.new(origin: Int) -> LossLog {
-  require origin.abs() <= 1 << 60
+  require -(1 << 60) <= origin <= 1 << 60
   claim result.origin == origin and result.reported().is_empty()
   claim result.taken.is_empty() and result.latest_end == origin
 
