@@ -102,8 +102,9 @@ With keys, a photon that's waiting to be taken usually needs 4 bytes, and otherw
 ## What's proved, and what's tested
 
 model.stet says what the package should do, as a plain decoder that takes one word at a time. The
-claims in timetags.stet compare an `Unpacker` with it, so those two files are the ones to review.
-They're proved for every layout, stream and order of calls, and for keys, batches and single words
+claims in timetags.stet compare an `Unpacker` with it. So those two files are the ones to review,
+along with the definitions of `covers`, `is_in_order` and `clear_ticks` in losses.stet. The claims
+are proved for every layout, stream and order of calls, and for keys, batches and single words
 alike, vector code included:
 
 - A layout and its detectors are accepted just when they're valid. Otherwise the `SetupError` names

@@ -3,7 +3,12 @@
 // The ticks from `start` up to, but not including, `end`.
 pub data Interval { start: Int, end: Int }
 
-pub fn Interval.has(self, time: Int) -> Bool { @start <= time < @end }
+pub fn Interval.has(self, time: Int) -> Bool {
+  // What a caller leaves out of a rate is what the observation time leaves out.
+  claim result == covers([self], time)
+
+  @start <= time < @end
+}
 
 // The limits on the clock and the delays keep every loss before this.
 const max_end = 5 << 60
