@@ -10,6 +10,13 @@
   and the ordered list depends on it. A word that goes back in time is refused.
 - **Should decoding go on after a bad word?** It doesn't, since that word may have been a rollover,
   and then every later timestamp would be wrong.
+- **Does the counter write its last loss marker before it stops?** We assume so, and count the time
+  from the last photon to the last rollover as darkness after a clean `finish`. If a recording can
+  stop between two words in the middle of a loss, that time is wrongly observed. The alternative is
+  to end every window at the last photon, and then a stream with no photons would observe nothing.
+- **Is a rate needed while the stream is running?** The window may end inside a loss that can't be
+  taken yet, so a caller can't tell which of the latest photons to leave out. The alternative is to
+  end the window where that loss starts, which would leave its `ticks` as they are.
 
 ## Rules that must always hold
 1. My timestamps are exact: rollovers times the period, plus the clock reading, minus that detector's
@@ -19,8 +26,7 @@
 4. Once an event is in my ordered list, no earlier one turns up.
 5. Every photon that the counter dropped falls in a reported loss interval, and no tick of such an
    interval counts as observation time. If damage hides a loss, that loss lies after the window.
-6. A bad layout or a damaged stream gives me an error and not a crash, and I keep what came before
-   the damage.
+6. A bad layout or a bad word gives me an error and not a crash, and I keep what came before it.
 
 ## Other rules
 - A loss marker before the first photon reports a loss from tick 0. One after the last photon reports
@@ -30,7 +36,9 @@
   since a loss marker could still follow. After a clean `finish`, the last rollover counts too.
 - A rollover marker whose count is 0 counts no rollovers. If a counter means 1 by it, list a
   `:rollover` marker for that word first.
-- A marker that an earlier one hides completely is refused.
+- A marker that an earlier one hides completely is refused. A listed detector that a marker hides
+  isn't, and just has no photons.
+- Words have no checksum, so damage that leaves a valid word isn't noticed.
 - A bad word releases the last events and losses, as `finish` does, and each later `push` or `finish`
   fails with the same error. After a clean `finish`, a `push` fails with `:already_finished`.
 - A rollover is refused if any tick of the period that it starts would reach 2^62.

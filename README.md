@@ -43,7 +43,7 @@ Build it with `stet build demo/main.stet -o tmp/demo`, and run `tmp/demo`.
 | `Unpacker(layout, detectors)` | Fails with a `SetupError` if they don't make sense. |
 | `push(chunk)` | Decodes more bytes. A bad word ends the stream with a `StreamError`, which says which word it was and why. What came before it can still be taken. |
 | `take_by_detector()` | Takes every timestamp so far, with a list for each detector in the order that you listed them. |
-| `take_ordered()` | Takes the events that no earlier one can still precede, as one list of `Event { time, detector }`. Ties are in the order that you listed the detectors. |
+| `take_ordered()` | Takes the events that no earlier one can still precede, as one list of `Event { time, detector }`. `detector` is its number. Ties are in the order that you listed the detectors. |
 | `take_losses()` | Takes the loss intervals that can't grow any more. Each includes its `start` and not its `end`. |
 | `observation()` | Returns the `window` of time that every detector has been heard for, and how many of its `ticks` lie outside all losses. |
 | `finish()` | Ends the stream, which releases the last events and losses, so take them afterward. It fails if the stream ends inside a word. |
@@ -53,7 +53,9 @@ may be negative. Each photon is handed out once, by either call, and stays in me
 
 A loss runs from the photon before a loss marker to the photon after it, and is widened to cover
 every detector's delay. Photons that did arrive are always handed out, even inside a loss or outside
-the window. So to measure a rate, leave those out, as the demo does.
+the window. So to measure a rate, leave those out, as the demo does. Do that once the stream has
+ended. Until then, the window may end inside a loss that `take_losses` is still holding back, and
+counting that loss's photons would make the rate too high.
 
 ## Layouts
 
@@ -77,10 +79,16 @@ and only then are the times widened to 64 bits. There are two paths, which give 
 and the package chooses between them as it goes.
 
 - **Keys** are the quick one. Each photon is packed into 32 bits, and is sorted or separated in that
-  form. It needs 32-bit words, at most 16 detectors, chunks of at least 1 KB, and about 25 photons
-  or more for each marker. The period plus the spread of the delays must be under 2^28 ticks for 16
-  detectors, 2^29 for 8, and so on.
-- **Batches** of up to 1,024 words take everything else.
+  form. It needs all of these:
+  - The words have 32 bits, and each chunk holds at least 256 whole ones.
+  - There are at most 16 detectors, whose numbers differ in their lowest seven bits.
+  - In a photon, the bits that markers look at outside its two fields are all clear, or all set if
+    clear ones could be a marker.
+  - The period plus the spread of the delays is under 2^28 ticks for 16 detectors, 2^29 for 8, and
+    so on. As many periods as fit in that limit with the spread hold about 200 photons or more.
+  - There are about 25 photons or more for each marker.
+- **Batches** of up to 1,024 words take everything else. With more than 12 detectors, they file each
+  photon by itself, which is then quicker than compaction.
 
 With keys, a chunk of 16 KB or more is shared among as many as four threads. That takes less time
 but more CPU, since they spin briefly between calls. `STET_CORES=1` keeps the work on one thread.
@@ -97,7 +105,8 @@ cases. Build them in the same way as the demo.
 | Keys, AVX2, one core | 2.1 | 3.1 | 3.0 | 3.2 |
 | Batches, one core | 3.4 | 4.7 | 6.0 | 9.1 |
 
-With keys, a photon that's waiting to be taken usually needs 4 bytes, and otherwise 8.
+With keys, a photon that's waiting to be taken usually needs 4 bytes, and otherwise 8. Each take
+visits every detector, so with thousands of them, take less often: with 65,536 it costs up to 2 ms.
 
 ## What's proved, and what's tested
 
@@ -137,7 +146,8 @@ The proofs stop there:
 - They say nothing about the wording of an error's text.
 - They're about the source, and rely on the compiler, on std's claims for its vector operations, and
   on parallel loops giving a plain loop's result. test/large.stet runs the built vector code and its
-  threads, on many streams and on ten million photons.
+  threads, on many streams and on ten million photons. It only runs the widest vectors that the
+  machine has, so on one with AVX-512, also build it with `--no-avx512` and run that.
 
 The tests check the model too. They make up layouts, streams, cuts and damage, and compare the
 results with a simulated counter's true times and with a second plain decoder (tests/), which shares

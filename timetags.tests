@@ -153,6 +153,14 @@ test "losses that meet are reported and excluded once" {
   expect unpacker.observation().ticks == 71
 }
 
+test "a loss that's held back is already in the window, and left out of its ticks" {
+  var unpacker = pair(30)
+  unpacker.push_words([photon(1, 100), loss, photon(1, 120), photon(1, 140), loss, photon(1, 200)])
+  expect unpacker.take_losses().is_empty()
+  expect unpacker.take_ordered() == [event(100, 1), event(120, 1), event(140, 1)]
+  expect unpacker.observation() == Observation { window: span(0, 170), ticks: 70 }
+}
+
 test "losses at both ends of the stream are reported" {
   var unpacker = pair(0)
   unpacker.push_words([loss, photon(1, 9), photon(1, 50), loss, rollover])
