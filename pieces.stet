@@ -339,9 +339,11 @@ internal fn Pieces.take_before(edit self, limit: Int, edit channels: Channels) -
   size = counts.size_of(@slots[..@count].sum(slot => i128(slot.piece.size)))
   backlog = channels.waiting()
   if size <= backlog or not @can_join() {
-    proof counts_held(self, channels)
+    spec (earlier, earlier_channels) = (self, channels)
     @move_to(edit channels)
-    proof counts_held(self, channels)
+
+    // Moving the photons doesn't change how many there are.
+    proof counts_moved(earlier, earlier_channels, channels)
     return channels.take_before(limit)
   }
 

@@ -222,3 +222,14 @@ pub proof fn counts_held(pieces: Pieces, channels: Channels) {
 
   counts_slots(pieces.slots[..pieces.count], pieces.packing)
 }
+
+proof fn counts_moved(pieces: Pieces, earlier: Channels, channels: Channels) {
+  require pieces.go_with(earlier), channels.all.size == earlier.all.size
+  require every at, channel in channels.all {
+    channel.held() == earlier.all[at].held() + pieces.times(at)
+  }
+
+  claim channels.backlog() == earlier.backlog() + pieces.size()
+
+  counts_held(pieces, earlier)
+}
