@@ -341,7 +341,6 @@ internal fn Channels.merge_at(self, seam: Size, edit events: [Event]) {
       spec out = events[..at]
       proof takes_right(out, displaced[done..], given[next..], given, @detectors)
       events[at] = events[next]
-      prove events[..at + 1] == out + [given[next]] and given[next..][1..] == given[next + 1..]
       (at, next) = (at + 1, next + 1)
     }
 
@@ -433,7 +432,6 @@ inline fn Channels.take_slice(edit self, slice: Interval, edit events: List<Even
     spec runs = runs + [run]
   }
 
-  proof keys_are_from_runs(runs, slice)
   @merger.drain(slice.start, @numbers, edit events)
 
   proof drained_runs(runs, slice, @merger.drained, events[old events.size..], @numbers, @detectors)
@@ -455,7 +453,6 @@ fn Channels.next_slice(self, limit: Int) -> Interval? {
 
   var start = limit, end = limit
   for channel in @all {
-    invariant start == limit or start.abs() <= 5 << 60
     invariant start <= end <= limit and (start < end or start == limit)
 
     if channel.times.get(channel.released) is some(first) { start = min(start, first) }

@@ -248,7 +248,7 @@ internal fn Pieces.move_to(edit self, edit channels: Channels) {
   @slots[0].events = []
   proof same_times(old @slots[..@count], @slots[..@count])
   @arrange(:by_detector)
-  prove @size() == (old self).size()
+  prove @size() == (old self).size()  // So the counts below are within the size that it began with.
   slots = @slots[..@count]
   edit all = channels.all[..]
   for position, edit channel in all {
@@ -408,7 +408,6 @@ inline fn Pieces.join(
     spec earlier = events
     @slots[at].append_events(@packing, edit events)
     spec more = events[seam..]
-    prove events == earlier + more and events[..seam] == earlier
     channels.merge_at(seam, edit events)
     prove every position, detector in detectors {
       times_of(events, detector.number)

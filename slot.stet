@@ -263,7 +263,6 @@ fn Slot.count_of(self, packing: Packing, position: Int) -> Size {
   claim never panics
   claim result <= @piece.size
 
-  proof valid_means(self, packing)
   var count: Size = 0
   for at in 0..@piece.segments.size {
     invariant count <= if at == 0 { 0 } else { @piece.segments[at - 1].end }
@@ -335,9 +334,6 @@ simd fn Slot.append_events(self, packing: Packing, edit events: List<Event>) {
   numbers = packing.numbers
   for at, segment in @piece.segments {
     invariant events.size == first + if at == 0 { 0 } else { @piece.segments[at - 1].end }
-    invariant events[..first] == old events and every i in first..events.size {
-      is_event_of(packing, events[i], @period_start, @stamps[i - first])
-    }
 
     origin = @origin_of(packing, segment)
     keys = @piece.keys[segment.start..segment.end]

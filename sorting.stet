@@ -297,7 +297,6 @@ inline fn sort_group(group: Group, keys: [u32], count: Size, edit run: [u32]) ->
 
   members = row_of(bits => (group >> bits) & 1)
   size = select(keys, count, edit run, 0, key => members[key & 15] != 0)
-  prove run[..size] == given
   pad(edit run, size)
   prove run[..size] == given
   exchange_neighbors(edit run, size)

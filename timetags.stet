@@ -223,10 +223,6 @@ pub fn Unpacker.take_ordered(edit self) -> List<Event> {
   proof come_next(@released, events, old @decoder, @decoder)
   @released = proof_only(@released + events)
   proof agrees_with_stream(@decoder, @partial_word, @state, @stream)
-  prove every at, detector in @stream.detectors {
-    times_of(events, detector.number)
-      == @decoder.timestamps(at)[(old @decoder).taken(at)..@decoder.taken(at)]
-  }
 
   prove every at in 0..@stream.detectors.size {
     every time in @decoder.held(at) { not @stream.is_settled(time) }

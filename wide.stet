@@ -90,21 +90,16 @@ internal inline fn select(
     end = append_selected(row, mask, edit to, end)
     proof compacting_filters(to[seam..seam + lanes], row, mask, lanes, is_wanted)
     prove from[..at + lanes] == from[..at] + row[..lanes]
-    prove to[start..end] == earlier[start..seam] + to[seam..seam + lanes][..end - seam]
   }
 
   last = load(from, in_rows)
   mask = mask_of(lane => is_wanted(last[lane])) & first_lanes(count % lanes)
-  prove every lane in 0..lanes {
-    has_bit(mask, lane) == (lane < count % lanes and is_wanted(last[lane]))
-  }
 
   prove from[..count] == from[..in_rows] + from[in_rows..count]
   spec (earlier, seam) = (to, end)
   end = append_selected(last, mask, edit to, end)
   proof compacting_filters(to[seam..seam + lanes], last, mask, count % lanes, is_wanted)
   prove every lane in count % lanes..lanes + 1 { rank(mask, lane) == rank(mask, count % lanes) }
-  prove from[..count] == from[..in_rows] + last[..count % lanes]
   prove to[start..end] == earlier[start..seam] + to[seam..seam + lanes][..end - seam]
   end
 }

@@ -212,8 +212,5 @@ proof fn row_is_chosen(
 
   if count > 0 {
     row_is_chosen(clocks, wraps, earlier, photons, number, at, mask, count - 1)
-    if at + count <= photons.size {
-      prove photons == photons[..at + count] + photons[at + count..]
-    }
   }
 }

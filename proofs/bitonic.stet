@@ -140,11 +140,7 @@ proof fn stage_of_lane(before: Pair, after: Pair, row: [Int], stage: Int, offset
   claim after.key(place_after(stage + 2, offset + lane))
     == staged_key(row, lanes >> (stage + 1), lane)
 
-  distance = lanes >> (stage + 1)
-  place = place_after(stage + 1, offset + lane)
   places_line_up(stage, offset, lane)
-  prove before.key(place) == row[lane]
-    and before.key(place_after(stage + 1, offset + (lane ^ distance))) == row[lane ^ distance]
 }
 
 proof fn places_line_up(stage: Int, offset: Int, lane: Int) {

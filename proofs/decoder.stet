@@ -79,7 +79,6 @@ proof fn rest_of_round(format: Format, head: [u8], body: [u8], packed: Int) {
       + words_in(layout, rest)
 
   prove rest.size % size == 0 and packed / size <= all.size
-  if packed > 0 { words_join(layout, (head + body)[..packed], rest) }
 }
 
 proof fn whole_words(format: Format, bytes: [u8], first: Int, end: Int) {

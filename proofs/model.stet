@@ -29,10 +29,7 @@ pub proof fn ordered_times_ascend(events: [Event], detectors: [Detector], number
   decreases events.size
 
   if events.size > 0 {
-    (earlier, last) = (events[..events.size - 1], events[events.size - 1])
-    ordered_times_ascend(earlier, detectors, number)
-    prove times_of(events, number)
-      == times_of(earlier, number) + if last.detector == number { [last.time] } else { [] }
+    ordered_times_ascend(events[..events.size - 1], detectors, number)
   }
 }
 

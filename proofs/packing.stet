@@ -27,6 +27,7 @@ proof fn no_marker_matches(format: Format, number: Int, tag_bits: u64, tag: u64,
     }
   } by {
     if (word & u32.wrap(checked)) == u32(bits) {
+      // The word differs from each marker in a bit that isn't the clock's.
       prove every at, pattern in format.patterns {
         (u64(word) & pattern.mask) != pattern.value
       } by {

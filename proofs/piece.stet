@@ -224,7 +224,6 @@ proof fn photons_are_tracked(
     is_key_of(packing, keys[at], photons[at], before.segment_wraps)
   }
 
-  prove are_sound(photons, packing.format.period)
   prove counts_agree(packing, after)
 }
 
@@ -257,7 +256,7 @@ proof fn key_is_right(packing: Packing, key: u32, photon: Photon, wraps: Int) {
   periods = photon.wraps - wraps
   ticks = periods * packing.format.period + photon.clock
   key_is_exact(packing, position_in(packing.detectors, photon.number), ticks, wraps)
-  prove packing.ticks_of(key) is some(found) and found == ticks by { cases packing.position_bits }
+  prove packing.ticks_of(key) is some(found) and found == ticks
 }
 
 proof fn reading_is_right(

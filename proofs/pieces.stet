@@ -209,7 +209,6 @@ proof fn counts_slots(slots: [Slot], packing: Packing) {
 
   if slots.last() is some(last) {
     counts_slots(slots[..slots.size - 1], packing)
-    valid_means(last, packing)
     counts_last_slot(slots, packing.detectors.size)
   }
 }

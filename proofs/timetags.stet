@@ -154,7 +154,6 @@ proof fn chunk_has_words(
   claim left_over(earlier + chunk, size) == tail
 
   whole = earlier[..earlier.size - earlier.size % size]
-  prove earlier + chunk == whole + (head + body) + tail
   prove whole.size % size == 0
     and (whole.size + head.size + body.size) % size == 0
     and (earlier.size + chunk.size) % size == tail.size
