@@ -1,22 +1,7 @@
 # Notes
 
 ## Open questions about the spec
-- **How does the counter say that it lost data?** The spec doesn't say. Here the layout names a loss
-  marker, which carries no time. So the loss is taken to run from the photon before the marker to the
-  photon after it, whatever rollovers lie between. That may exclude too much time, but not too little.
-- **Can rollover markers be lost too?** We assume that they can't, or that a later marker counts them.
-  A missing one is only noticed if it makes the clock run backward.
-- **Does the counter write its words in the order of its clock?** We assume so, across all detectors,
-  and the ordered list depends on it. A word that goes back in time is refused.
-- **Should decoding go on after a bad word?** It doesn't, since that word may have been a rollover,
-  and then every later timestamp would be wrong.
-- **Does the counter write its last loss marker before it stops?** We assume so, and count the time
-  from the last photon to the last rollover as darkness after a clean `finish`. If a recording can
-  stop between two words in the middle of a loss, that time is wrongly observed. The alternative is
-  to end every window at the last photon, and then a stream with no photons would observe nothing.
-- **Is a rate needed while the stream is running?** The window may end inside a loss that can't be
-  taken yet, so a caller can't tell which of the latest photons to leave out. The alternative is to
-  end the window where that loss starts, which would leave its `ticks` as they are.
+None. README.md gives what's assumed of the counter, under Limits.
 
 ## Rules that must always hold
 1. My timestamps are exact: rollovers times the period, plus the clock reading, minus that detector's
@@ -27,6 +12,11 @@
 5. Every photon that the counter dropped falls in a reported loss interval, and no tick of such an
    interval counts as observation time. If damage hides a loss, that loss lies after the window.
 6. A bad layout or a bad word gives me an error and not a crash, and I keep what came before it.
+7. My tallies depend only on the stream so far, never on how I cut it or when I take or read anything.
+8. No figure of a tally ever goes down, and a photon that the counter dropped could never have changed
+   what was counted in usable time.
+9. Tallies don't affect each other or my lists, and they see every photon, taken or not.
+10. If I keep taking my photons and losses, memory doesn't grow with the length of the run.
 
 ## Other rules
 - A loss marker before the first photon reports a loss from tick 0. One after the last photon reports
@@ -42,3 +32,5 @@
 - A bad word releases the last events and losses, as `finish` does, and each later `push` or `finish`
   fails with the same error. After a clean `finish`, a `push` fails with `:already_finished`.
 - A rollover is refused if any tick of the period that it starts would reach 2^62.
+- If several tallies are wrong, the error names the first. It blames that one's detectors first, from
+  the herald on, and then its width, its bins, its first offset and its last.

@@ -68,9 +68,24 @@ counting that loss's photons would make the rate too high.
   them an `:ignored` marker.
 - A marker's mask must lie inside the word, and its value inside its mask. A count has 1 to 32 bits.
 - The detector and clock fields mustn't overlap, and no detector may be listed twice.
-- The words must be in the order of the counter's clock, and no rollover may be missing.
 - The clock may run to 2^62 ticks, which is 53 days of picoseconds. A delay may be up to 2^60 ticks
   either way.
+
+## Limits
+
+The package takes these for granted, and can't tell you much if your counter differs.
+
+- **A loss marker carries no time.** So a loss runs from the photon before the marker to the photon
+  after it, whatever rollovers lie between. That may exclude too much time, but not too little.
+- **No rollover is lost,** unless a later marker counts it. A missing one is only noticed if it makes
+  the clock run backward. Otherwise it shifts every later timestamp.
+- **The counter writes its words in the order of its clock,** across all detectors. A word that goes
+  back in time is refused.
+- **Nothing after a bad word can be trusted,** since that word may have been a rollover. So decoding
+  stops there.
+- **A clean `finish` means that no loss marker is missing.** The time from the last photon to the last
+  rollover then counts as darkness. If a recording stops between two words in the middle of a loss,
+  that time is wrongly observed.
 
 ## Speed
 
@@ -139,7 +154,7 @@ alike, vector code included:
 
 The proofs stop there:
 
-- They take the model's word for what the counter means. The assumptions at the top of NOTES.md
+- They take the model's word for what the counter means. The assumptions under Limits
   can't be proved, and nothing has been tried on a real counter's recordings.
 - They say nothing about time or memory, or about running out of it. That ordinary streams take the
   quick paths is only tested.
