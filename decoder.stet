@@ -158,6 +158,11 @@ pub fn Decoder.new(layout: Layout, detectors: [Detector]) -> Decoder fails Setup
   Decoder { format, timeline, channels, pieces }
 }
 
+pub fn Decoder.detector_count(self) -> Size { @channels.all.size }
+
+// Where the detector with this number is in the list.
+pub fn Decoder.position_of(self, number: Int) -> u16? { @channels.position_of(try u32.of(number)) }
+
 // Blames the next word.
 pub fn Decoder.error(self, problem: Problem) -> StreamError {
   StreamError { word: @words_read, problem }

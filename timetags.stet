@@ -16,6 +16,7 @@ import ./losses { clear_ticks, covers, is_in_order }
 import ./merge
 import ./model { Stream, is_ordered, longest_delay, shortest_delay, times_of, words_in }
 import ./proofs/cuts { ascends }
+import ./tally { Plan }
 import ./timeline
 import ./words { Word }
 
@@ -31,6 +32,9 @@ pub type Observation = timeline.Observation
 pub type Problem = decoder.Problem
 pub type SetupError = layout.SetupError
 pub type StreamError = decoder.StreamError
+pub type Tally = tally.Tally
+pub type TallyError = tally.TallyError
+pub type TallyProblem = tally.TallyProblem
 
 type State = open | finished | failed(StreamError)
 
@@ -38,6 +42,7 @@ pub type Unpacker {
   decoder: Decoder,
   partial_word: List<u8> = [],  // The start of a word that the next chunk will complete.
   state: State = :open,
+  plans: List<Plan> = [],
 
   // All that it has been given. The claims compare its results with what model.stet makes of that.
   stream: ProofOnly<Stream>,
@@ -105,6 +110,23 @@ pub fn Unpacker.new(word_layout: Layout, detectors: [Detector]) -> Unpacker fail
   spec stream = Stream { layout: word_layout, detectors }
   proof agrees_with_stream(decoder, [], :open, stream)
   Unpacker { decoder, stream: proof_only(stream) }
+}
+
+// Sets up an Unpacker that also counts coincidences.
+//
+// It's apart from `new` so that a program with no tallies has no TallyError to handle.
+pub fn Unpacker.with_tallies(
+  word_layout: Layout,
+  detectors: [Detector],
+  tallies: [Tally],
+) -> Unpacker fails SetupError | TallyError {
+  var unpacker = Unpacker(word_layout, detectors)
+  for at, one in tallies {
+    plan = Plan(one, unpacker.decoder) catch problem { fail TallyError { tally: at, problem } }
+    unpacker.plans.push(plan)
+  }
+
+  unpacker
 }
 
 // Decodes the next part of the stream, which may start or end inside a word.

@@ -1,0 +1,62 @@
+// How a caller describes a tally, and the checks on it.
+
+import ./decoder { Decoder }
+
+// An offset is a partner's timestamp minus the herald's. Bin k holds the `width` offsets from
+// `first_offset + k * width` on. `herald` and `partners` are detectors' numbers.
+pub data Tally { herald: Int, partners: List<Int> = [], first_offset: Int, width: Int, bins: Int }
+
+pub type TallyProblem =
+  | unknown_detector(Int)   // It names this detector, which wasn't listed.
+  | repeated_detector(Int)  // It names this detector twice.
+  | width
+  | bins
+  | first_offset
+  | last_offset
+
+// `tally` is its position in the list, counting from 0.
+pub data TallyError { tally: Int, problem: TallyProblem }
+
+TallyError is Shown {
+  fn text(self) -> Text {
+    reason = match @problem {
+      :unknown_detector(number) => "detector {number} isn't one of those listed"
+      :repeated_detector(number) => "detector {number} is named twice"
+      :width => "the width must be at least 1"
+      :bins => "there must be 1 to 65,536 bins"
+      :first_offset => "the first offset is more than 2^60 ticks either way"
+      :last_offset => "the last offset is more than 2^60 ticks either way"
+    }
+
+    "tallies[{@tally}]: {reason}"
+  }
+}
+
+type Offset = Int where -(1 << 60) <= it <= 1 << 60
+pub type Width = Int where 1 <= it <= (1 << 61) + 1
+pub type BinCount = Int where 1 <= it <= 1 << 16
+
+// A tally that has been checked. Its detectors are given by their positions in the list.
+pub type Plan {
+  pub readonly positions: List<Size>,  // The herald is first.
+  pub readonly first_offset: Offset,
+  pub readonly last_offset: Offset,
+  pub readonly width: Width,
+  pub readonly bins: BinCount,
+}
+
+pub fn Plan.new(tally: Tally, decoder: Decoder) -> Plan fails TallyProblem {
+  var positions = List<Size>(), is_named = List.filled(decoder.detector_count(), false)
+  for number in [tally.herald] + tally.partners {
+    position = decoder.position_of(number) else fail :unknown_detector(number)
+    if is_named[position] { fail :repeated_detector(number) }
+    is_named[position] = true
+    positions.push(position)
+  }
+
+  if tally.width < 1 { fail :width }
+  bins = BinCount.of(tally.bins) else fail :bins
+  first_offset = Offset.of(tally.first_offset) else fail :first_offset
+  last_offset = Offset.of(first_offset + i128(bins) * tally.width - 1) else fail :last_offset
+  Plan { positions, first_offset, last_offset, width: tally.width, bins }
+}
