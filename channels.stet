@@ -40,6 +40,8 @@ pub spec fn Channel.has_gained(self, earlier: Channel, times: [Int]) -> Bool {
     and @released == earlier.released
 }
 
+internal fn Channel.peek(self) -> [Int] { @times[@released..] }
+
 fn Channel.waiting_before(self, limit: Int) -> [Int] {
   proved require @released <= @times.size and ascends(@held())
   claim result.is_prefix_of(@held())

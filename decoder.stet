@@ -203,6 +203,9 @@ internal fn Decoder.end(edit self) {
   @timeline.end()
 }
 
+// One detector's timestamps that haven't been taken. No photons may be held as keys.
+internal fn Decoder.peek(self, position: Int) -> [Int] { @channels.all[position].peek() }
+
 internal fn Decoder.take_losses(edit self) -> List<Interval> {
   proved require @is_valid()
   claim @is_valid() and self == Decoder { ..old self, timeline: @timeline }
@@ -305,7 +308,7 @@ fn Decoder.add_as_keys(edit self, head: [u8], body: [u8]) -> Size {
 }
 
 // Moves the photons that are held as keys to the channels, so that others can follow them there.
-fn Decoder.unpack_keys(edit self) {
+internal fn Decoder.unpack_keys(edit self) {
   proved require @is_valid()
   claim @continues(old self) and @words == old @words and @has_no_keys()
   claim if old @words.size <= counts.max_size { counts.too_many never called }

@@ -80,6 +80,11 @@ pub fn LossLog.take_before(edit self, limit: Int) -> List<Interval> {
   ready
 }
 
+// The losses that end after this tick. None that has been taken may do so.
+internal fn LossLog.ending_after(self, tick: Int) -> [Interval] {
+  @waiting[@waiting.partition_point(loss => loss.end <= tick)..]
+}
+
 // Counts the ticks from the origin to `end` that aren't in any loss, whether or not it has been
 // taken.
 pub fn LossLog.observed_until(self, end: Int) -> Int {

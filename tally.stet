@@ -6,6 +6,10 @@ import ./decoder { Decoder }
 // `first_offset + k * width` on. `herald` and `partners` are detectors' numbers.
 pub data Tally { herald: Int, partners: List<Int> = [], first_offset: Int, width: Int, bins: Int }
 
+// `ticks` is how many ticks are usable, and `heralds` is how many of the herald's photons are at
+// one.
+pub data Totals { ticks: Int, heralds: Int }
+
 pub type TallyProblem =
   | unknown_detector(Int)   // It names this detector, which wasn't listed.
   | repeated_detector(Int)  // It names this detector twice.
@@ -60,3 +64,7 @@ pub fn Plan.new(tally: Tally, decoder: Decoder) -> Plan fails TallyProblem {
   last_offset = Offset.of(first_offset + i128(bins) * tally.width - 1) else fail :last_offset
   Plan { positions, first_offset, last_offset, width: tally.width, bins }
 }
+
+// A tick is usable if it's observed, along with this many before it and this many after it.
+pub inline fn Plan.reach_back(self) -> Int { -min(@first_offset, 0) }
+pub inline fn Plan.reach_ahead(self) -> Int { max(@last_offset, 0) }

@@ -16,6 +16,7 @@ import ./losses { clear_ticks, covers, is_in_order }
 import ./merge
 import ./model { Stream, is_ordered, longest_delay, shortest_delay, times_of, words_in }
 import ./proofs/cuts { ascends }
+import ./tallier { Tallier }
 import ./tally { Plan }
 import ./timeline
 import ./words { Word }
@@ -35,6 +36,7 @@ pub type StreamError = decoder.StreamError
 pub type Tally = tally.Tally
 pub type TallyError = tally.TallyError
 pub type TallyProblem = tally.TallyProblem
+pub type Totals = tally.Totals
 
 type State = open | finished | failed(StreamError)
 
@@ -42,7 +44,7 @@ pub type Unpacker {
   decoder: Decoder,
   partial_word: List<u8> = [],  // The start of a word that the next chunk will complete.
   state: State = :open,
-  plans: List<Plan> = [],
+  talliers: List<Tallier> = [],
 
   // All that it has been given. The claims compare its results with what model.stet makes of that.
   stream: ProofOnly<Stream>,
@@ -121,9 +123,10 @@ pub fn Unpacker.with_tallies(
   tallies: [Tally],
 ) -> Unpacker fails SetupError | TallyError {
   var unpacker = Unpacker(word_layout, detectors)
+  window_start = unpacker.observation().window.start
   for at, one in tallies {
     plan = Plan(one, unpacker.decoder) catch problem { fail TallyError { tally: at, problem } }
-    unpacker.plans.push(plan)
+    unpacker.talliers.push(Tallier(plan, window_start))
   }
 
   unpacker
@@ -155,6 +158,7 @@ pub fn Unpacker.push(edit self, chunk: [u8]) fails StreamError {
   )
   proof model.words_stay(before.layout, before.bytes, chunk)
   if @state is :open {
+    marks = marks_of(@talliers, @decoder)
     decode(chunk, proof_only(before.bytes), edit @partial_word, edit @decoder) catch error {
       @state = :failed(error)
     }
@@ -162,6 +166,8 @@ pub fn Unpacker.push(edit self, chunk: [u8]) fails StreamError {
     proof stay_first(@released, old @decoder, @decoder)
     proof losses_come_later(old @decoder, @decoder)
     if @state is not :open { @decoder.end() }
+    if not @talliers.is_empty() { @decoder.unpack_keys() }
+    catch_up(edit @talliers, @decoder, marks, @state)
   }
 
   proof agrees_with_stream(@decoder, @partial_word, @state, @stream)
@@ -193,6 +199,7 @@ pub fn Unpacker.finish(edit self) fails StreamError {
     }
 
     @decoder.end()
+    catch_up(edit @talliers, @decoder, marks_of(@talliers, @decoder), @state)
   }
 
   proof agrees_with_stream(@decoder, @partial_word, @state, @stream)
@@ -297,6 +304,21 @@ pub fn Unpacker.observation(self) -> Observation {
   }
 
   @decoder.timeline.observation(is_complete: @state is :finished)
+}
+
+// Returns each tally's totals since the stream began, in the order that the tallies were listed.
+pub fn Unpacker.tallies(self) -> List<Totals> { @talliers.map(one => one.totals()) }
+
+// Notes where the decoder's lists end, so that the talliers can tell which timestamps are new.
+fn marks_of(talliers: [Tallier], decoder: Decoder) -> List<List<Size>> {
+  talliers.map(one => one.marks(decoder))
+}
+
+fn catch_up(edit talliers: [Tallier], decoder: Decoder, marks: [List<Size>], state: State) {
+  for at, edit one in talliers {
+    end = decoder.timeline.observation(is_complete: state is :finished).window.end
+    one.catch_up(decoder, marks[at], end)
+  }
 }
 
 // Decodes the whole words that a chunk completes. `earlier` is the bytes that came before it.

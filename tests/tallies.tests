@@ -1,5 +1,8 @@
 // Worked examples of tallies.
-import timetags { Detector, Field, Layout, Marker, Tally, TallyError, TallyProblem, Unpacker }
+import timetags {
+  Detector, Field, Interval, Layout, Marker, StreamError, Tally, TallyError, TallyProblem, Totals,
+  Unpacker,
+}
 
 // This is the layout in README.md, whose period is 4,096 ticks.
 const layout = Layout {
@@ -17,6 +20,23 @@ const pair = Tally { herald: 1, partners: [2], first_offset: -5, width: 11, bins
 const far = 1 << 60
 
 fn counting(tallies: [Tally]) -> Unpacker { Unpacker.with_tallies(layout, detectors, tallies) }
+
+// `2@125` is a photon on detector 2 with clock reading 125, `R` is a rollover, and `L` is a loss.
+fn bytes_of(script: Str) -> List<u8> {
+  var bytes = List<u8>()
+  for word in script.words() {
+    bytes.put_le16(match word.cut('@') {
+      (number, some(clock)) => u16(number_in(number) * 0x1000 + number_in(clock))
+      (marker, none) => if marker == "R" { 0xf000 } else { 0xf001 }
+    })
+  }
+
+  bytes
+}
+
+fn number_in(digits: Str) -> Int { digits.to_int() else panic("not a number") }
+
+fn totals(ticks: Int, heralds: Int) -> Totals { Totals { ticks, heralds } }
 
 fn refusal_of(tallies: [Tally]) -> TallyError? {
   _ = counting(tallies) catch TallyError(error) { return error }
@@ -57,4 +77,45 @@ test "an error in the layout or the detectors comes before one in a tally" {
     wrong,
   ) fails :word_size
   expect Unpacker.with_tallies(layout, [], wrong) fails :no_detectors
+}
+
+test "a herald is only usable if no tick of its offsets is lost" {
+  var unpacker = counting([pair])
+  unpacker.push(bytes_of("1@164 1@165 2@194 2@200 L 2@300 1@305 1@306 2@336 R"))
+  unpacker.finish()
+  expect unpacker.take_losses() == [Interval { start: 170, end: 301 }]
+  expect unpacker.tallies() == [totals(3915, 2)]
+}
+
+test "a loss that's held back is already left out" {
+  var unpacker = counting([pair])
+  unpacker.push(bytes_of("1@20 2@50 1@100 L 1@120 1@140 2@170 L 1@200"))
+  expect unpacker.take_losses() == [Interval { start: 70, end: 121 }]  // The next starts at 140.
+  expect unpacker.observation().window.end == 170
+  expect unpacker.tallies() == [totals(69, 1)]
+  unpacker.push(bytes_of("1@300 2@330 1@335"))
+  expect unpacker.tallies() == [totals(163, 1)]
+  unpacker.push(bytes_of("1@336"))
+  expect unpacker.tallies() == [totals(164, 2)]
+}
+
+test "the darkness at the end is usable after a clean finish" {
+  var unpacker = counting([pair])
+  unpacker.push(bytes_of("1@100 2@130 1@200 2@230 R R"))
+  unpacker.finish()
+  expect unpacker.tallies() == [totals(8152, 2)]
+}
+
+test "the totals outlast damage, and leave out the darkness before it" {
+  var unpacker = counting([pair])
+  damage: List<u8> = each(bytes_of("9@0"), [0x00])
+  unpacker.push(bytes_of("1@100 2@130 1@200 2@230 R R") + damage) catch _ {}
+  expect unpacker.tallies() == [totals(190, 1)]
+  expect unpacker.finish() fails StreamError { word: 6, .. }
+  expect unpacker.push(bytes_of("1@300 1@400")) fails StreamError { word: 6, .. }
+  expect unpacker.tallies() == [totals(190, 1)]
+}
+
+test "an Unpacker with no tallies has no totals" {
+  expect Unpacker(layout, detectors).tallies().is_empty() and counting([]).tallies().is_empty()
 }
