@@ -4,22 +4,39 @@
 // once the window has passed its last offset, and is never looked at again.
 
 import ./decoder { Decoder }
+import ./histogram { Histogram }
+import ./losses { Interval }
+import ./matches { allowed_by, append }
 import ./tally { Plan, Totals }
 
 pub type Tallier {
   plan: Plan,
-  heard: Int,                    // Where the window ended when it last caught up.
-  next: Int,                     // The earliest tick that may be usable and hasn't been counted.
-  herald_times: List<Int> = [],  // This has all of those from `next` on.
+  heard: Int,  // Where the window ended when it last caught up.
+  next: Int,   // The earliest tick that may be usable and hasn't been counted.
+
+  // These are the latest of their kinds, and go back at least as far as they can still matter.
+  herald_times: List<Int> = [],
+  partner_times: List<List<Int>>,
+  matches: List<Interval> = [],
+
   ticks: Int = 0,
   heralds: Int = 0,
+  histogram: Histogram,
 }
 
 pub fn Tallier.new(take plan: Plan, window_start: Int) -> Tallier {
-  Tallier { heard: window_start, next: window_start + plan.reach_back(), plan }
+  Tallier {
+    heard: window_start,
+    next: window_start + plan.reach_back(),
+    partner_times: List.filled(plan.positions.size - 1, List<Int>()),
+    histogram: Histogram(plan.bins),
+    plan,
+  }
 }
 
-pub fn Tallier.totals(self) -> Totals { Totals { ticks: @ticks, heralds: @heralds } }
+pub fn Tallier.totals(self) -> Totals {
+  Totals { ticks: @ticks, heralds: @heralds, counts: @histogram.totals() }
+}
 
 // How many timestamps the decoder holds for each of the tally's detectors.
 internal fn Tallier.marks(self, decoder: Decoder) -> List<Size> {
@@ -29,6 +46,11 @@ internal fn Tallier.marks(self, decoder: Decoder) -> List<Size> {
 // Takes in what has been decoded since the marks were made, and counts on to the window's new end.
 internal fn Tallier.catch_up(edit self, decoder: Decoder, marks: [Size], end: Int) {
   @herald_times.extend(decoder.peek(@plan.positions[0])[marks[0]..])
+  for at, edit times in @partner_times {
+    times.extend(decoder.peek(@plan.positions[at + 1])[marks[at + 1]..])
+  }
+
+  @match_until(end)
   for loss in decoder.timeline.log.ending_after(@heard) {
     if loss.start >= end { break }
 
@@ -39,6 +61,23 @@ internal fn Tallier.catch_up(edit self, decoder: Decoder, marks: [Size], end: In
   @count_until(end)
   @heard = end
   forget(@herald_times.partition_point(time => time < @next), edit @herald_times)
+  forget(@first_match_for(@next), edit @matches)
+}
+
+// Adds the matches from the window's old end to its new one.
+fn Tallier.match_until(edit self, end: Int) {
+  var found: List<Interval> = if @heard < end { [Interval { start: @heard, end }] } else { [] }
+  for edit times in @partner_times {
+    found = allowed_by(times[latest_before(@heard, times)..], @plan.width, found)
+    forget(latest_before(end, times), edit times)
+  }
+
+  for interval in found { append(interval, edit @matches) }
+}
+
+// No earlier photon than this one allows a tick from `limit` on that this one doesn't.
+fn latest_before(limit: Int, times: [Int]) -> Int {
+  max(times.partition_point(time => time < limit) - 1, 0)
 }
 
 // Counts the ticks and heralds that are usable, given that there's no loss before `clear_end`.
@@ -48,9 +87,27 @@ fn Tallier.count_until(edit self, clear_end: Int) {
 
   first = @herald_times.partition_point(time => time < @next)
   end = @herald_times.partition_point(time => time < limit)
+  var at = @first_match_for(@next)
+  for time in @herald_times[first..end] {
+    while at < @matches.size and @matches[at].end < time + @plan.first_offset + @plan.width {
+      at += 1
+    }
+
+    for interval in @matches[at..] {
+      if interval.start > time + @plan.last_offset { break }
+
+      @histogram.add(@plan.bins_below(interval.start - time), @plan.bins_below(interval.end - time))
+    }
+  }
+
   @heralds += end - first
   @ticks += limit - @next
   @next = limit
+}
+
+// The matches before this one are too early for a herald at this time, or any later one.
+fn Tallier.first_match_for(self, time: Int) -> Int {
+  @matches.partition_point(interval => interval.end < time + @plan.first_offset + @plan.width)
 }
 
 // Drops the first items, but only once they're half of the list, so that the copying stays linear.

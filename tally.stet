@@ -8,7 +8,8 @@ pub data Tally { herald: Int, partners: List<Int> = [], first_offset: Int, width
 
 // `ticks` is how many ticks are usable, and `heralds` is how many of the herald's photons are at
 // one.
-pub data Totals { ticks: Int, heralds: Int }
+// `counts` says, for each bin, how many of those heralds have a photon from every partner in it.
+pub data Totals { ticks: Int, heralds: Int, counts: List<Int> }
 
 pub type TallyProblem =
   | unknown_detector(Int)   // It names this detector, which wasn't listed.
@@ -68,3 +69,10 @@ pub fn Plan.new(tally: Tally, decoder: Decoder) -> Plan fails TallyProblem {
 // A tick is usable if it's observed, along with this many before it and this many after it.
 pub inline fn Plan.reach_back(self) -> Int { -min(@first_offset, 0) }
 pub inline fn Plan.reach_ahead(self) -> Int { max(@last_offset, 0) }
+
+// How many bins hold only offsets below this one.
+pub inline fn Plan.bins_below(self, offset: Int) -> Int {
+  if offset > @last_offset { return @bins }
+  if offset < @first_offset + @width { return 0 }
+  (offset - @first_offset) / @width
+}

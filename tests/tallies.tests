@@ -36,7 +36,7 @@ fn bytes_of(script: Str) -> List<u8> {
 
 fn number_in(digits: Str) -> Int { digits.to_int() else panic("not a number") }
 
-fn totals(ticks: Int, heralds: Int) -> Totals { Totals { ticks, heralds } }
+fn totals(ticks: Int, heralds: Int, counts: [Int]) -> Totals { Totals { ticks, heralds, counts } }
 
 fn refusal_of(tallies: [Tally]) -> TallyError? {
   _ = counting(tallies) catch TallyError(error) { return error }
@@ -79,12 +79,70 @@ test "an error in the layout or the detectors comes before one in a tally" {
   expect Unpacker.with_tallies(layout, [], wrong) fails :no_detectors
 }
 
+const pairs_script = "1@100 2@125 1@200 2@235 1@300 2@336 1@400 2@428 2@432 R"
+
+// A pair tally, a histogram, and a window that's shifted by the time between two heralds.
+const three: List<Tally> = [
+  pair,
+  Tally { ..pair, first_offset: -6, width: 4, bins: 4 },
+  Tally { ..pair, first_offset: 100 },
+]
+
+const three_live = [totals(392, 3, [2]), totals(387, 3, [1, 0, 1, 1]), totals(292, 2, [2])]
+const three_final = [totals(4056, 4, [3]), totals(4051, 4, [1, 1, 2, 1]), totals(3956, 4, [3])]
+
+test "tallies count while the stream runs, and a herald counts once in a bin" {
+  var unpacker = counting(three)
+  unpacker.push(bytes_of(pairs_script))
+  expect unpacker.tallies() == three_live
+  unpacker.finish()
+  expect unpacker.tallies() == three_final
+}
+
+test "cutting and taking don't change the tallies, and tallies don't change what's taken" {
+  ordered_turn = each(0, 1)
+  var unpacker = counting(three), without = Unpacker(layout, detectors)
+  for at, byte in bytes_of(pairs_script) {
+    unpacker.push([byte])
+    without.push([byte])
+    expect unpacker.tallies() == unpacker.tallies()
+    if at % 2 == ordered_turn {
+      expect unpacker.take_ordered() == without.take_ordered()
+    } else {
+      expect unpacker.take_by_detector() == without.take_by_detector()
+    }
+  }
+
+  expect unpacker.tallies() == three_live
+  unpacker.finish()
+  expect unpacker.tallies() == three_final
+}
+
+test "a herald needs every partner, and with none it always counts" {
+  triple = Tally { ..pair, partners: [2, 3] }
+  singles = Tally { herald: 2, first_offset: 0, width: 1, bins: 1 }
+  undelayed = [1, 2, 3].map(number => Detector { number })
+  var unpacker = Unpacker.with_tallies(layout, undelayed, [triple, singles])
+  unpacker.push(bytes_of("1@2 2@2 3@2 1@100 1@100 2@101 3@103 1@200 2@200 1@4094 R 2@1 3@3 R"))
+  unpacker.finish()
+  expect unpacker.tallies() == [totals(8182, 4, [3]), totals(8192, 4, [4])]
+}
+
+test "the largest tally is accepted, and has nothing usable in a short stream" {
+  var unpacker = counting([Tally { ..pair, first_offset: -far, width: 1 << 45, bins: 65_536 }])
+  nothing = totals(0, 0, List.filled(65_536, 0))
+  expect unpacker.tallies() == [nothing]
+  unpacker.push(bytes_of(pairs_script))
+  unpacker.finish()
+  expect unpacker.tallies() == [nothing]
+}
+
 test "a herald is only usable if no tick of its offsets is lost" {
   var unpacker = counting([pair])
   unpacker.push(bytes_of("1@164 1@165 2@194 2@200 L 2@300 1@305 1@306 2@336 R"))
   unpacker.finish()
   expect unpacker.take_losses() == [Interval { start: 170, end: 301 }]
-  expect unpacker.tallies() == [totals(3915, 2)]
+  expect unpacker.tallies() == [totals(3915, 2, [2])]
 }
 
 test "a loss that's held back is already left out" {
@@ -92,28 +150,28 @@ test "a loss that's held back is already left out" {
   unpacker.push(bytes_of("1@20 2@50 1@100 L 1@120 1@140 2@170 L 1@200"))
   expect unpacker.take_losses() == [Interval { start: 70, end: 121 }]  // The next starts at 140.
   expect unpacker.observation().window.end == 170
-  expect unpacker.tallies() == [totals(69, 1)]
+  expect unpacker.tallies() == [totals(69, 1, [1])]
   unpacker.push(bytes_of("1@300 2@330 1@335"))
-  expect unpacker.tallies() == [totals(163, 1)]
+  expect unpacker.tallies() == [totals(163, 1, [1])]
   unpacker.push(bytes_of("1@336"))
-  expect unpacker.tallies() == [totals(164, 2)]
+  expect unpacker.tallies() == [totals(164, 2, [2])]
 }
 
 test "the darkness at the end is usable after a clean finish" {
   var unpacker = counting([pair])
   unpacker.push(bytes_of("1@100 2@130 1@200 2@230 R R"))
   unpacker.finish()
-  expect unpacker.tallies() == [totals(8152, 2)]
+  expect unpacker.tallies() == [totals(8152, 2, [2])]
 }
 
 test "the totals outlast damage, and leave out the darkness before it" {
   var unpacker = counting([pair])
   damage: List<u8> = each(bytes_of("9@0"), [0x00])
   unpacker.push(bytes_of("1@100 2@130 1@200 2@230 R R") + damage) catch _ {}
-  expect unpacker.tallies() == [totals(190, 1)]
+  expect unpacker.tallies() == [totals(190, 1, [1])]
   expect unpacker.finish() fails StreamError { word: 6, .. }
   expect unpacker.push(bytes_of("1@300 1@400")) fails StreamError { word: 6, .. }
-  expect unpacker.tallies() == [totals(190, 1)]
+  expect unpacker.tallies() == [totals(190, 1, [1])]
 }
 
 test "an Unpacker with no tallies has no totals" {
