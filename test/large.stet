@@ -2,9 +2,10 @@
 // streams and on one long one.
 import random
 import timetags { Detector, Event, Field, Unpacker }
-import ../tests/counter { Counter, Light, any_counter, any_lab_counter }
+import ../tests/counter { Counter, Light, Recording, any_counter, any_lab_counter }
 import ../tests/plain
 import ../tests/streams
+import ../tests/tallying
 
 fn check(is_right: Bool, what: Str, seed: Int) {
   if not is_right { panic("wrong {what}, with seed {seed}") }
@@ -27,6 +28,8 @@ fn compare(counter: Counter, light: Light?, seed: Int) {
   bytes = streams.damaged(recording.bytes, edit rng)
   expected = plain.decode(counter.layout, counter.detectors, bytes)
   check(streams.unpack(counter, bytes, edit rng) == expected, "handling of damage", seed)
+
+  if light is none { compare_tallies(counter, recording, bytes, seed) }
 }
 
 fn compare_bright(seed: Int) {
@@ -39,6 +42,14 @@ fn compare_bright(seed: Int) {
   bytes = if seed % 3 == 0 { recording.bytes } else { streams.damaged(recording.bytes, edit rng) }
   expected = plain.decode(counter.layout, counter.detectors, bytes)
   check(streams.unpack(counter, bytes, edit rng) == expected, "report of a bright stream", seed)
+  if seed % 3 != 2 { compare_tallies(counter, recording, bytes, seed) }
+}
+
+fn compare_tallies(counter: Counter, recording: Recording, damaged: [u8], seed: Int) {
+  var rng = random.stream(seed, 3)
+  tallies = tallying.any_tallies(counter, recording, edit rng)
+  bytes = if rng.chance(0.3) { damaged } else { recording.bytes[..] }
+  check(tallying.tallies_are_exact(counter, tallies, bytes, edit rng), "tallies", seed)
 }
 
 // Takes the photons after every large chunk, which keeps all the threads busy.
