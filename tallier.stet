@@ -9,6 +9,9 @@ import ./losses { Interval }
 import ./matches { allowed_by, append }
 import ./tally { Plan, Totals }
 
+// A chunk that's smaller than this isn't worth sharing between threads.
+const min_shared_bytes = 16 * 1024
+
 pub type Tallier {
   plan: Plan,
   heard: Int,  // Where the window ended when it last caught up.
@@ -38,13 +41,33 @@ pub fn Tallier.totals(self) -> Totals {
   Totals { ticks: @ticks, heralds: @heralds, counts: @histogram.totals() }
 }
 
-// How many timestamps the decoder holds for each of the tally's detectors.
-internal fn Tallier.marks(self, decoder: Decoder) -> List<Size> {
-  @plan.positions.map(position => decoder.peek(position).size)
+// Notes how many timestamps the decoder holds for each tally's detectors, so that the talliers can
+// tell later which ones are new.
+internal fn marks_of(talliers: [Tallier], decoder: Decoder) -> List<List<Size>> {
+  talliers.map(one => one.plan.positions.map(position => decoder.peek(position).size))
 }
 
-// Takes in what has been decoded since the marks were made, and counts on to the window's new end.
-internal fn Tallier.catch_up(edit self, decoder: Decoder, marks: [Size], end: Int) {
+// Takes in the `bytes` that have been decoded since the marks were made, and counts on to the
+// window's new end.
+internal fn catch_up(
+  edit talliers: [Tallier],
+  decoder: Decoder,
+  marks: [List<Size>],
+  is_complete: Bool,
+  bytes: Size,
+) {
+  if talliers.is_empty() { return }
+
+  end = decoder.timeline.observation(is_complete).window.end
+  talliers.parallel_chunks(
+    if bytes < min_shared_bytes { talliers.size } else { 1 },
+    (first, edit share) => {
+      for at, edit one in share { one.catch_up(decoder, marks[first + at], end) }
+    },
+  )
+}
+
+fn Tallier.catch_up(edit self, decoder: Decoder, marks: [Size], end: Int) {
   @herald_times.extend(decoder.peek(@plan.positions[0])[marks[0]..])
   for at, edit times in @partner_times {
     times.extend(decoder.peek(@plan.positions[at + 1])[marks[at + 1]..])
@@ -87,22 +110,28 @@ fn Tallier.count_until(edit self, clear_end: Int) {
 
   first = @herald_times.partition_point(time => time < @next)
   end = @herald_times.partition_point(time => time < limit)
-  var at = @first_match_for(@next)
-  for time in @herald_times[first..end] {
-    while at < @matches.size and @matches[at].end < time + @plan.first_offset + @plan.width {
-      at += 1
-    }
-
-    for interval in @matches[at..] {
-      if interval.start > time + @plan.last_offset { break }
-
-      @histogram.add(@plan.bins_below(interval.start - time), @plan.bins_below(interval.end - time))
-    }
-  }
-
+  count_matches(
+    @plan,
+    @herald_times[first..end],
+    @matches[@first_match_for(@next)..],
+    edit @histogram,
+  )
   @heralds += end - first
   @ticks += limit - @next
   @next = limit
+}
+
+// Adds each herald to the bins that end with a match.
+fn count_matches(plan: Plan, heralds: [Int], matches: [Interval], edit histogram: Histogram) {
+  var at = 0
+  for time in heralds {
+    while at < matches.size and matches[at].end < time + plan.first_offset + plan.width { at += 1 }
+    for interval in matches[at..] {
+      if interval.start > time + plan.last_offset { break }
+
+      histogram.add(plan.bins_below(interval.start - time), plan.bins_below(interval.end - time))
+    }
+  }
 }
 
 // The matches before this one are too early for a herald at this time, or any later one.

@@ -158,7 +158,7 @@ pub fn Unpacker.push(edit self, chunk: [u8]) fails StreamError {
   )
   proof model.words_stay(before.layout, before.bytes, chunk)
   if @state is :open {
-    marks = marks_of(@talliers, @decoder)
+    marks = tallier.marks_of(@talliers, @decoder)
     decode(chunk, proof_only(before.bytes), edit @partial_word, edit @decoder) catch error {
       @state = :failed(error)
     }
@@ -167,7 +167,7 @@ pub fn Unpacker.push(edit self, chunk: [u8]) fails StreamError {
     proof losses_come_later(old @decoder, @decoder)
     if @state is not :open { @decoder.end() }
     if not @talliers.is_empty() { @decoder.unpack_keys() }
-    catch_up(edit @talliers, @decoder, marks, @state)
+    tallier.catch_up(edit @talliers, @decoder, marks, is_complete: false, bytes: chunk.size)
   }
 
   proof agrees_with_stream(@decoder, @partial_word, @state, @stream)
@@ -199,7 +199,8 @@ pub fn Unpacker.finish(edit self) fails StreamError {
     }
 
     @decoder.end()
-    catch_up(edit @talliers, @decoder, marks_of(@talliers, @decoder), @state)
+    marks = tallier.marks_of(@talliers, @decoder)
+    tallier.catch_up(edit @talliers, @decoder, marks, is_complete: @state is :finished, bytes: 0)
   }
 
   proof agrees_with_stream(@decoder, @partial_word, @state, @stream)
@@ -308,18 +309,6 @@ pub fn Unpacker.observation(self) -> Observation {
 
 // Returns each tally's totals since the stream began, in the order that the tallies were listed.
 pub fn Unpacker.tallies(self) -> List<Totals> { @talliers.map(one => one.totals()) }
-
-// Notes where the decoder's lists end, so that the talliers can tell which timestamps are new.
-fn marks_of(talliers: [Tallier], decoder: Decoder) -> List<List<Size>> {
-  talliers.map(one => one.marks(decoder))
-}
-
-fn catch_up(edit talliers: [Tallier], decoder: Decoder, marks: [List<Size>], state: State) {
-  for at, edit one in talliers {
-    end = decoder.timeline.observation(is_complete: state is :finished).window.end
-    one.catch_up(decoder, marks[at], end)
-  }
-}
 
 // Decodes the whole words that a chunk completes. `earlier` is the bytes that came before it.
 fn decode(
