@@ -33,7 +33,7 @@ fn main() {
 }
 ```
 
-demo/main.stet is a fuller start, which measures a rate of entangled pairs from the ordered list.
+demo/main.stet is a fuller start, which prints a live rate of entangled pairs from a tally.
 Build it with `stet build demo/main.stet -o tmp/demo`, and run `tmp/demo`.
 
 ## Calls

@@ -1,6 +1,6 @@
 // Measures the rate of entangled pairs. To use a real counter, change the layout and the detectors,
 // and push its bytes in place of the simulated ones.
-import timetags { Detector, Event, Field, Layout, Marker, Unpacker }
+import timetags { Detector, Field, Layout, Marker, Tally, Totals, Unpacker }
 import ./simulated
 
 // A word has a marker bit, then six bits of detector, then 25 bits of picoseconds.
@@ -20,45 +20,49 @@ const layout = Layout {
 const alice = Detector { number: 0, delay: 12_000 }
 const bob = Detector { number: 1, delay: 4_900_000 }  // Bob is behind a kilometer of fiber.
 
-// Photons at the two detectors are a pair if they're at most this many picoseconds apart.
-const pair_window = 200
-
-data Pairs { previous: Event? = none, times: List<Int> = [] }
-
-fn Pairs.add(edit self, events: [Event]) {
-  for event in events {
-    if @previous is some(other)
-        and other.detector != event.detector
-        and event.time - other.time <= pair_window {
-      @times.push(event.time)
-    }
-
-    @previous = event
-  }
+// A pair is a photon of Alice's that has one of Bob's at most 200 picoseconds away.
+const pairs = Tally {
+  herald: alice.number,
+  partners: [bob.number],
+  first_offset: -200,
+  width: 401,
+  bins: 1,
 }
+
+// The rate is printed whenever this many more picoseconds have been usable.
+const report_interval = 20_000_000_000
 
 fn milliseconds(picoseconds: Int) -> Text { "{(F64(picoseconds) / 1e9).to_fixed(3)} ms" }
 
+fn print_rate(totals: Totals) {
+  count = totals.counts[0]
+  rate = (F64(count) * 1e12 / F64(totals.ticks)).to_fixed(0)
+  Console.print("{count} pairs in {milliseconds(totals.ticks)}: {rate} pairs a second")
+}
+
+// Photons and losses stay in memory until they're taken.
+fn drain(edit unpacker: Unpacker) {
+  _ = unpacker.take_by_detector()
+  for loss in unpacker.take_losses() {
+    Console.print("lost {milliseconds(loss.start)} to {milliseconds(loss.end)}")
+  }
+}
+
 fn main() {
-  var unpacker = Unpacker(layout, [alice, bob]), pairs = Pairs {}
+  var unpacker = Unpacker.with_tallies(layout, [alice, bob], [pairs]), reported = 0
   stream = simulated.stream(alice.delay, bob.delay)
   for chunk in stream.chunks(4093) {  // A chunk doesn't have to hold whole words.
     unpacker.push(chunk)
-    pairs.add(unpacker.take_ordered())
+    drain(edit unpacker)
+
+    totals = unpacker.tallies()[0]
+    if totals.ticks - reported >= report_interval {
+      print_rate(totals)
+      reported = totals.ticks
+    }
   }
 
   unpacker.finish()
-  pairs.add(unpacker.take_ordered())
-
-  losses = unpacker.take_losses()
-  for loss in losses {
-    Console.print("lost {milliseconds(loss.start)} to {milliseconds(loss.end)}")
-  }
-
-  // A rate should count only what happened during the time that it's divided by.
-  observed = unpacker.observation()
-  count =
-    pairs.times.count(time => observed.window.has(time) and not losses.any(loss => loss.has(time)))
-  Console.print("{count} pairs in {milliseconds(observed.ticks)} of observation")
-  Console.print("{(F64(count) * 1e12 / F64(observed.ticks)).to_fixed(0)} pairs a second")
+  drain(edit unpacker)
+  print_rate(unpacker.tallies()[0])
 }
