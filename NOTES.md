@@ -1,7 +1,10 @@
 # Notes
 
 ## Open questions about the spec
-None. README.md gives what's assumed of the counter, under Limits.
+- **Does "a wide bin mustn't cost much more than a narrow one" cover a whole histogram of any width?**
+  We take it to mean that a bin's cost mustn't grow with the photons in it. If there are many bins
+  and each holds about one photon, a herald counts in hundreds of them, scattered, and that does cost
+  more: about 17 times as much for 1,000 bins of 400 ns, at ten million photons a second.
 
 ## Rules that must always hold
 1. My timestamps are exact: rollovers times the period, plus the clock reading, minus that detector's
@@ -16,7 +19,8 @@ None. README.md gives what's assumed of the counter, under Limits.
 8. No figure of a tally ever goes down, and a photon that the counter dropped could never have changed
    what was counted in usable time.
 9. Tallies don't affect each other or my lists, and they see every photon, taken or not.
-10. If I keep taking my photons and losses, memory doesn't grow with the length of the run.
+10. If I keep taking my photons and losses, memory doesn't grow with the length of the run, once that's
+    longer than my tallies' offsets reach.
 
 ## Other rules
 - A loss marker before the first photon reports a loss from tick 0. One after the last photon reports

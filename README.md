@@ -3,7 +3,8 @@
 A Stet package that turns a photon counter's short records and rollover markers into full
 timestamps. Describe the counter's words, and push its stream in chunks of any size. You get
 delay-corrected timestamps, as a list for each detector or as one ordered list, along with the
-intervals where data was lost and the observation time that's left.
+intervals where data was lost and the observation time that's left. It can also count coincidences
+while the stream runs.
 
 Add it to a project with `stet add PATH/TO/THIS/FOLDER lab/timetags`.
 
@@ -41,11 +42,13 @@ Build it with `stet build demo/main.stet -o tmp/demo`, and run `tmp/demo`.
 | Call | What it does |
 |-|-|
 | `Unpacker(layout, detectors)` | Fails with a `SetupError` if they don't make sense. |
+| `Unpacker.with_tallies(layout, detectors, tallies)` | Does the same, and then fails with a `TallyError` if a tally is wrong, which says which one and why. |
 | `push(chunk)` | Decodes more bytes. A bad word ends the stream with a `StreamError`, which says which word it was and why. What came before it can still be taken. |
 | `take_by_detector()` | Takes every timestamp so far, with a list for each detector in the order that you listed them. |
 | `take_ordered()` | Takes the events that no earlier one can still precede, as one list of `Event { time, detector }`. `detector` is its number. Ties are in the order that you listed the detectors. |
 | `take_losses()` | Takes the loss intervals that can't grow any more. Each includes its `start` and not its `end`. |
 | `observation()` | Returns the `window` of time that every detector has been heard for, and how many of its `ticks` lie outside all losses. |
+| `tallies()` | Returns each tally's `Totals { ticks, heralds, counts }` so far, in the order that you listed them. It changes nothing. |
 | `finish()` | Ends the stream, which releases the last events and losses, so take them afterward. It fails if the stream ends inside a word. |
 
 A timestamp is `rollovers * period + clock reading - delay`, in the counter's ticks, so an early one
@@ -53,9 +56,69 @@ may be negative. Each photon is handed out once, by either call, and stays in me
 
 A loss runs from the photon before a loss marker to the photon after it, and is widened to cover
 every detector's delay. Photons that did arrive are always handed out, even inside a loss or outside
-the window. So to measure a rate, leave those out, as the demo does. Do that once the stream has
-ended. Until then, the window may end inside a loss that `take_losses` is still holding back, and
-counting that loss's photons would make the rate too high.
+the window. So measure a rate with a tally, which leaves those out at any time. If you count by hand,
+wait until the stream has ended. Until then, the window may end inside a loss that `take_losses` is
+still holding back, and counting that loss's photons would make the rate too high.
+
+## Tallies
+
+A `Tally` names a `herald` detector and any number of `partners`. An offset is a partner's timestamp
+minus the herald's, and bin k holds the `width` offsets from `first_offset + k * width` on. There may
+be 1 to 65,536 `bins`, whose offsets may reach 2^60 ticks either way.
+
+A tick is *usable* if it's in the observation window and in no loss, and the same goes for every tick
+out to the farthest offset on either side of it. A tally's totals run from the start of the stream:
+
+- `ticks` is how many ticks are usable.
+- `heralds` is how many of the herald's photons have a usable timestamp.
+- `counts` says, for each bin, how many of those heralds have a photon from every partner in it.
+
+So a count divided by `ticks` is a rate, and with no partners it's a singles rate. No figure ever
+goes down, so for a recent rate, subtract an earlier reading. Tallies see every photon, taken or not,
+and remove none. Each has its own `ticks`, so compare two by their rates and not by their counts.
+
+```stet
+import lab/timetags { Detector, Field, Layout, Marker, Tally, Totals, Unpacker }
+
+const layout = Layout {
+  word_bytes: 2,
+  detector: Field { lowest_bit: 12, width: 4 },
+  clock: Field { lowest_bit: 0, width: 12 },
+  markers: [
+    Marker { mask: 0xffff, value: 0xf000, meaning: :rollover },
+    Marker { mask: 0xffff, value: 0xf001, meaning: :loss },
+  ],
+}
+
+// Counts in a million ticks. There's no rate until a tick is usable.
+fn rate(totals: Totals) -> F64 { 1e6 * F64(totals.counts[0]) / F64(totals.ticks) }
+
+fn main() {
+  cable = 30  // This is a guess at detector 2's delay.
+  pairs = Tally { herald: 1, partners: [2], first_offset: -5, width: 11, bins: 1 }
+
+  // For accidentals, move the same bin to where no true pair can be.
+  accidentals = Tally { ..pairs, first_offset: 1000 }
+
+  // For a cable's delay, spread narrow bins over the offsets that it might have.
+  scan = Tally { ..pairs, first_offset: -50, width: 1, bins: 101 }
+
+  detectors = [Detector { number: 1 }, Detector { number: 2, delay: cable }]
+  var unpacker = Unpacker.with_tallies(layout, detectors, [pairs, accidentals, scan])
+
+  // Three pairs, a stray photon and a rollover.
+  words: [u16] = [0x1064, 0x2085, 0x10c8, 0x20e9, 0x112c, 0x214d, 0x2532, 0xf000]
+  for word in words { unpacker.push(word.le_bytes()) }
+  unpacker.finish()
+
+  totals = unpacker.tallies()
+  Console.print("{(rate(totals[0]) - rate(totals[1])).to_fixed(0)} true pairs")  // 412 true pairs
+
+  // The peak's offset is what's missing from the partner's delay.
+  peak = totals[2].counts.find_max_by(count => count) else panic("there's always a bin")
+  Console.print("delay {cable + scan.first_offset + peak * scan.width}")  // delay 33
+}
+```
 
 ## Layouts
 
@@ -122,6 +185,24 @@ cases. Build them in the same way as the demo.
 
 With keys, a photon that's waiting to be taken usually needs 4 bytes, and otherwise 8. Each take
 visits every detector, so with thousands of them, take less often: with 65,536 it costs up to 2 ms.
+
+Tallies are counted during `push`, and are shared among threads if the chunk has 16 KB or more. On
+four detectors, eight one-bin tallies and one of 1,000 bins, each spanning 100 ns, take these
+nanoseconds a photon, decoding included. Ten million photons a second allow 100. bench/tallies.stet
+measures them.
+
+| | Four cores | One core |
+|-|-:|-:|
+| One partner each | 23 | 50 |
+| Three partners each | 28 | 67 |
+| One partner each, with all the photons on two detectors | 39 | 105 |
+
+- A bin costs no more for holding many photons. But a herald takes a step for each separate run of
+  bins that it counts in. That's worst with many bins that each hold about one photon: 1,000 bins of
+  400 ns take 400 ns a photon at that rate, and narrower or wider ones take less.
+- A tally keeps its own copy of the photons that it still needs. Those go back as far as its offsets
+  reach, plus the spread of the delays, however long the run is.
+- With any tally, photons wait in 8 bytes, and the ordered list is merged as it is for batches.
 
 ## What's proved, and what's tested
 
