@@ -161,7 +161,12 @@ pub fn Decoder.new(layout: Layout, detectors: [Detector]) -> Decoder fails Setup
 pub fn Decoder.detector_count(self) -> Size { @channels.all.size }
 
 // Where the detector with this number is in the list.
-pub fn Decoder.position_of(self, number: Int) -> u16? { @channels.position_of(try u32.of(number)) }
+pub fn Decoder.position_of(self, number: Int) -> u16? {
+  claim (result is not none) == model.is_listed(@detectors(), number)
+  claim if result is some(at) { at == model.position_in(@detectors(), number) }
+
+  @channels.position_of(try u32.of(number))
+}
 
 // Blames the next word.
 pub fn Decoder.error(self, problem: Problem) -> StreamError {

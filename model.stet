@@ -7,6 +7,7 @@ import ./decoder { Problem }
 import ./layout { Detector, Field, Layout, Marker, SetupError }
 import ./merge { Event }
 import ./proofs/cuts { ascends }
+import ./tally { Tally, TallyProblem, Totals }
 import ./words { Word }
 
 // The layouts that README.md allows.
@@ -371,4 +372,106 @@ pub spec fn Stream.would_be_lost(self, more: [Word], timestamp: Int) -> Bool {
 pub spec fn Stream.heard_until(self) -> Int {
   (if @is_complete() { @progress().now() } else { @progress().last_photon })
     - longest_delay(@detectors)
+}
+
+pub spec fn named_in(tally: Tally) -> [Int] { [tally.herald] + tally.partners }
+
+pub spec fn last_offset(tally: Tally) -> Int { tally.first_offset + tally.bins * tally.width - 1 }
+
+// The tallies that README.md allows.
+pub spec fn is_valid_tally(tally: Tally, detectors: [Detector]) -> Bool {
+  tally.width >= 1
+    and 1 <= tally.bins <= 65_536
+    and tally.first_offset.abs() <= 1 << 60
+    and last_offset(tally).abs() <= 1 << 60
+    and every at, number in named_in(tally) {
+      is_listed(detectors, number) and not named_in(tally)[..at].has(number)
+    }
+}
+
+// Whether the problem is something that's really wrong with the tally.
+pub spec fn is_wrong_with_tally(
+  problem: TallyProblem,
+  tally: Tally,
+  detectors: [Detector],
+) -> Bool {
+  named = named_in(tally)
+  match problem {
+    :unknown_detector(number) => named.has(number) and not is_listed(detectors, number)
+    :repeated_detector(number) => any at, one in named { one == number and named[..at].has(number) }
+    :width => tally.width < 1
+    :bins => not (1 <= tally.bins <= 65_536)
+    :first_offset => tally.first_offset.abs() > 1 << 60
+    :last_offset => last_offset(tally).abs() > 1 << 60
+  }
+}
+
+// All that tallies are worked out from. The observation window is `start..end`.
+pub spec data History {
+  detectors: List<Detector>,
+  timestamps: List<List<Int>>,
+  gaps: List<Gap>,
+  start: Int,
+  end: Int,
+}
+
+pub spec fn Stream.history(self) -> History {
+  start = -shortest_delay(@detectors)
+  History {
+    detectors: @detectors,
+    timestamps: range_list(0, @detectors.size).map(at => @timestamps(at)),
+    gaps: @progress().gaps,
+    start,
+    end: max(@heard_until(), start),
+  }
+}
+
+// The timestamps of the detector with this number.
+pub spec fn History.photons(self, number: Int) -> [Int] {
+  @timestamps.get(position_in(@detectors, number)) else []
+}
+
+pub spec fn History.is_observed(self, tick: Int) -> Bool {
+  opaque
+
+  claim if result { @start <= tick < @end }
+
+  @start <= tick < @end
+    and not is_lost(@gaps, tick, shortest_delay(@detectors), longest_delay(@detectors))
+}
+
+pub spec fn History.is_usable(self, tally: Tally, time: Int) -> Bool {
+  every tick in time + min(0, tally.first_offset)..time + max(0, last_offset(tally)) + 1 {
+    @is_observed(tick)
+  }
+}
+
+pub spec fn is_in_bin(tally: Tally, bin: Int, offset: Int) -> Bool {
+  tally.first_offset + bin * tally.width <= offset < tally.first_offset + (bin + 1) * tally.width
+}
+
+// Whether a herald at this time has a photon from every partner in the bin.
+pub spec fn History.coincides(self, tally: Tally, bin: Int, time: Int) -> Bool {
+  every partner in tally.partners {
+    any other in @photons(partner) { is_in_bin(tally, bin, other - time) }
+  }
+}
+
+pub spec fn History.ticks(self, tally: Tally) -> Int {
+  range_list(@start, @end).count(time => @is_usable(tally, time))
+}
+
+pub spec fn History.heralds(self, tally: Tally) -> [Int] {
+  @photons(tally.herald).filter(time => @is_usable(tally, time))
+}
+
+pub spec fn History.coincidences(self, tally: Tally, bin: Int) -> Int {
+  @heralds(tally).count(time => @coincides(tally, bin, time))
+}
+
+pub spec fn History.has_totals(self, tally: Tally, totals: Totals) -> Bool {
+  totals.ticks == @ticks(tally)
+    and totals.heralds == @heralds(tally).size
+    and totals.counts.size == tally.bins
+    and every bin, count in totals.counts { count == @coincidences(tally, bin) }
 }

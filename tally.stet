@@ -1,6 +1,8 @@
 // How a caller describes a tally, and the checks on it.
 
 import ./decoder { Decoder }
+import ./layout { Detector }
+import ./model { is_listed, is_valid_tally, is_wrong_with_tally, named_in, position_in }
 
 // An offset is a partner's timestamp minus the herald's. Bin k holds the `width` offsets from
 // `first_offset + k * width` on. `herald` and `partners` are detectors' numbers.
@@ -48,11 +50,37 @@ pub type Plan {
   pub readonly last_offset: Offset,
   pub readonly width: Width,
   pub readonly bins: BinCount,
+  pub readonly tally: ProofOnly<Tally>,
+}
+  claim @first_offset == @tally.first_offset and @width == @tally.width and @bins == @tally.bins
+  claim @last_offset == model.last_offset(@tally) and @first_offset + @width - 1 <= @last_offset
+  claim @positions.size == 1 + @tally.partners.size
+
+pub spec fn Plan.is_for(self, detectors: [Detector]) -> Bool {
+  every at, position in @positions {
+    position < detectors.size and position == position_in(detectors, named_in(@tally)[at])
+  }
 }
 
-pub fn Plan.new(tally: Tally, decoder: Decoder) -> Plan fails TallyProblem {
+internal fn Plan.new(tally: Tally, decoder: Decoder) -> Plan fails TallyProblem {
+  spec detectors = decoder.detectors()
+  proved require decoder.is_set_up()
+  claim succeeds == is_valid_tally(tally, detectors)
+  claim if fails problem { is_wrong_with_tally(problem, tally, detectors) }
+  claim if succeeds { result.tally == tally and result.is_for(detectors) }
+
   var positions = List<Size>(), is_named = List.filled(decoder.detector_count(), false)
-  for number in [tally.herald] + tally.partners {
+  named = [tally.herald] + tally.partners
+  for at, number in named {
+    invariant positions.size == at and is_named.size == detectors.size
+    invariant every i in 0..at {
+      positions[i] == position_in(detectors, named[i])
+        and is_listed(detectors, named[i])
+        and not named[..i].has(named[i])
+    }
+
+    invariant every i, detector in detectors { is_named[i] == named[..at].has(detector.number) }
+
     position = decoder.position_of(number) else fail :unknown_detector(number)
     if is_named[position] { fail :repeated_detector(number) }
     is_named[position] = true
@@ -63,7 +91,7 @@ pub fn Plan.new(tally: Tally, decoder: Decoder) -> Plan fails TallyProblem {
   bins = BinCount.of(tally.bins) else fail :bins
   first_offset = Offset.of(tally.first_offset) else fail :first_offset
   last_offset = Offset.of(first_offset + i128(bins) * tally.width - 1) else fail :last_offset
-  Plan { positions, first_offset, last_offset, width: tally.width, bins }
+  Plan { positions, first_offset, last_offset, width: tally.width, bins, tally: proof_only(tally) }
 }
 
 // A tick is usable if it's observed, along with this many before it and this many after it.
@@ -72,7 +100,19 @@ pub inline fn Plan.reach_ahead(self) -> Int { max(@last_offset, 0) }
 
 // How many bins hold only offsets below this one.
 pub inline fn Plan.bins_below(self, offset: Int) -> Int {
+  claim 0 <= result <= @bins
+  claim every bin in 0..@bins { (bin < result) == (@top_of(bin) < offset) }
+
   if offset > @last_offset { return @bins }
   if offset < @first_offset + @width { return 0 }
   (offset - @first_offset) / @width
+}
+
+// The last offset in a bin.
+pub spec fn Plan.top_of(self, bin: Int) -> Int {
+  opaque
+
+  claim if 0 <= bin < @bins { @first_offset + @width - 1 <= result <= @last_offset }
+
+  @first_offset + (bin + 1) * @width - 1
 }

@@ -48,7 +48,7 @@ fn compare_bright(seed: Int) {
 fn compare_tallies(counter: Counter, recording: Recording, damaged: [u8], seed: Int) {
   var rng = random.stream(seed, 3)
   tallies = tallying.any_tallies(counter, recording, edit rng)
-  bytes = if rng.chance(0.3) { damaged } else { recording.bytes[..] }
+  bytes = if rng.chance(0.3) { damaged[..] } else { recording.bytes[..] }
   check(tallying.tallies_are_exact(counter, tallies, bytes, edit rng), "tallies", seed)
 }
 
