@@ -14,7 +14,7 @@ const min_shared_bytes = 16 * 1024
 
 pub type Tallier {
   plan: Plan,
-  heard: Int,  // Where the window ended when it last caught up.
+  heard: Int,  // How far through the window it has got.
   next: Int,   // The earliest tick that may be usable and hasn't been counted.
 
   // These are the latest of their kinds, and go back at least as far as they can still matter.
@@ -68,23 +68,22 @@ internal fn catch_up(
 }
 
 fn Tallier.catch_up(edit self, decoder: Decoder, marks: [Size], end: Int) {
+  @add_photons(decoder, marks)
+  @match_until(end)
+  for loss in decoder.timeline.log.ending_after(@heard) {
+    @observe_until(min(loss.start, end))
+    @skip_until(min(loss.end, end))
+  }
+
+  @observe_until(end)
+  @forget_counted()
+}
+
+fn Tallier.add_photons(edit self, decoder: Decoder, marks: [Size]) {
   @herald_times.extend(decoder.peek(@plan.positions[0])[marks[0]..])
   for at, edit times in @partner_times {
     times.extend(decoder.peek(@plan.positions[at + 1])[marks[at + 1]..])
   }
-
-  @match_until(end)
-  for loss in decoder.timeline.log.ending_after(@heard) {
-    if loss.start >= end { break }
-
-    @count_until(loss.start)
-    @next = min(loss.end, end) + @plan.reach_back()
-  }
-
-  @count_until(end)
-  @heard = end
-  forget(@herald_times.partition_point(time => time < @next), edit @herald_times)
-  forget(@first_match_for(@next), edit @matches)
 }
 
 // Adds the matches from the window's old end to its new one.
@@ -99,45 +98,57 @@ fn Tallier.match_until(edit self, end: Int) {
 }
 
 // No earlier photon than this one allows a tick from `limit` on that this one doesn't.
-fn latest_before(limit: Int, times: [Int]) -> Int {
-  max(times.partition_point(time => time < limit) - 1, 0)
-}
+fn latest_before(limit: Int, times: [Int]) -> Int { max(count_before(limit, times) - 1, 0) }
 
-// Counts the ticks and heralds that are usable, given that there's no loss before `clear_end`.
-fn Tallier.count_until(edit self, clear_end: Int) {
-  limit = clear_end - @plan.reach_ahead()
+// Moves on over observed time, and counts the ticks and heralds that it makes usable.
+fn Tallier.observe_until(edit self, tick: Int) {
+  @heard = max(@heard, tick)
+  limit = @heard - @plan.reach_ahead()
   if limit <= @next { return }
 
-  first = @herald_times.partition_point(time => time < @next)
-  end = @herald_times.partition_point(time => time < limit)
-  count_matches(
-    @plan,
-    @herald_times[first..end],
-    @matches[@first_match_for(@next)..],
-    edit @histogram,
-  )
-  @heralds += end - first
+  heralds = @herald_times[count_before(@next, @herald_times)..count_before(limit, @herald_times)]
+  count_heralds(@plan, heralds, @matches[@first_match()..], edit @histogram)
+  @heralds += heralds.size
   @ticks += limit - @next
   @next = limit
 }
 
-// Adds each herald to the bins that end with a match.
-fn count_matches(plan: Plan, heralds: [Int], matches: [Interval], edit histogram: Histogram) {
+// Moves on over lost time, and past every tick that reaches into it.
+fn Tallier.skip_until(edit self, tick: Int) {
+  if tick <= @heard { return }
+
+  @heard = tick
+  @next = tick + @plan.reach_back()
+}
+
+fn Tallier.forget_counted(edit self) {
+  forget(count_before(@next, @herald_times), edit @herald_times)
+  forget(@first_match(), edit @matches)
+}
+
+fn count_heralds(plan: Plan, heralds: [Int], matches: [Interval], edit histogram: Histogram) {
   var at = 0
   for time in heralds {
-    while at < matches.size and matches[at].end < time + plan.first_offset + plan.width { at += 1 }
-    for interval in matches[at..] {
-      if interval.start > time + plan.last_offset { break }
-
-      histogram.add(plan.bins_below(interval.start - time), plan.bins_below(interval.end - time))
-    }
+    while at < matches.size and matches[at].end <= time + plan.first_top() { at += 1 }
+    count_herald(plan, time, matches[at..], edit histogram)
   }
 }
 
-// The matches before this one are too early for a herald at this time, or any later one.
-fn Tallier.first_match_for(self, time: Int) -> Int {
-  @matches.partition_point(interval => interval.end < time + @plan.first_offset + @plan.width)
+// Adds a herald to the bins that end with a match.
+inline fn count_herald(plan: Plan, time: Int, matches: [Interval], edit histogram: Histogram) {
+  for interval in matches {
+    if interval.start > time + plan.last_offset { break }
+
+    histogram.add(plan.bins_below(interval.start - time), plan.bins_below(interval.end - time))
+  }
 }
+
+// The matches before this one are too early for any herald that's still to be counted.
+fn Tallier.first_match(self) -> Int {
+  @matches.partition_point(interval => interval.end <= @next + @plan.first_top())
+}
+
+fn count_before(limit: Int, times: [Int]) -> Int { times.partition_point(time => time < limit) }
 
 // Drops the first items, but only once they're half of the list, so that the copying stays linear.
 fn forget<T>(count: Int, edit items: List<T>) {

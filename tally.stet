@@ -98,13 +98,16 @@ internal fn Plan.new(tally: Tally, decoder: Decoder) -> Plan fails TallyProblem 
 pub inline fn Plan.reach_back(self) -> Int { -min(@first_offset, 0) }
 pub inline fn Plan.reach_ahead(self) -> Int { max(@last_offset, 0) }
 
+// The last offset in the first bin.
+pub inline fn Plan.first_top(self) -> Int { @first_offset + @width - 1 }
+
 // How many bins hold only offsets below this one.
 pub inline fn Plan.bins_below(self, offset: Int) -> Int {
   claim 0 <= result <= @bins
   claim every bin in 0..@bins { (bin < result) == (@top_of(bin) < offset) }
 
   if offset > @last_offset { return @bins }
-  if offset < @first_offset + @width { return 0 }
+  if offset <= @first_top() { return 0 }
   (offset - @first_offset) / @width
 }
 
@@ -112,7 +115,7 @@ pub inline fn Plan.bins_below(self, offset: Int) -> Int {
 pub spec fn Plan.top_of(self, bin: Int) -> Int {
   opaque
 
-  claim if 0 <= bin < @bins { @first_offset + @width - 1 <= result <= @last_offset }
+  claim if 0 <= bin < @bins { @first_top() <= result <= @last_offset }
 
   @first_offset + (bin + 1) * @width - 1
 }
