@@ -40,7 +40,12 @@ pub spec fn Channel.has_gained(self, earlier: Channel, times: [Int]) -> Bool {
     and @released == earlier.released
 }
 
-internal fn Channel.peek(self) -> [Int] { @times[@released..] }
+internal fn Channel.peek(self) -> [Int] {
+  proved require @released <= @times.size
+  claim result == @held()
+
+  @times[@released..]
+}
 
 fn Channel.waiting_before(self, limit: Int) -> [Int] {
   proved require @released <= @times.size and ascends(@held())

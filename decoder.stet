@@ -208,8 +208,13 @@ internal fn Decoder.end(edit self) {
   @timeline.end()
 }
 
-// One detector's timestamps that haven't been taken. No photons may be held as keys.
-internal fn Decoder.peek(self, position: Int) -> [Int] { @channels.all[position].peek() }
+// One detector's timestamps that haven't been taken.
+internal fn Decoder.peek(self, position: Int) -> [Int] {
+  proved require @is_valid() and @has_no_keys() and 0 <= position < @detectors().size
+  claim result == @held(position)
+
+  @channels.all[position].peek()
+}
 
 internal fn Decoder.take_losses(edit self) -> List<Interval> {
   proved require @is_valid()
@@ -225,6 +230,7 @@ internal fn Decoder.take_lists(edit self) -> List<List<Int>> {
   claim @is_valid() and @is_like(old self) and @words == old @words and @timeline == old @timeline
   claim result.size == @detectors().size
     and every at, times in result { times == (old self).held(at) and @held(at).is_empty() }
+  claim @has_no_keys()
   claim if old @words.size <= counts.max_size { counts.too_many never called }
 
   proof holds_few(self)
@@ -238,6 +244,7 @@ internal fn Decoder.take_ordered(edit self) -> List<Event> {
   proved require @is_valid()
   claim @is_valid() and @is_like(old self) and @words == old @words and @timeline == old @timeline
   claim is_ordered(result, @detectors()) and every event in result { event.time < limit }
+  claim @has_no_keys()
   claim every at, detector in @detectors() {
     times_of(result, detector.number) + @held(at) == (old self).held(at)
       and every time in @held(at) { time >= limit }
@@ -316,6 +323,7 @@ fn Decoder.add_as_keys(edit self, head: [u8], body: [u8]) -> Size {
 internal fn Decoder.unpack_keys(edit self) {
   proved require @is_valid()
   claim @continues(old self) and @words == old @words and @has_no_keys()
+  claim @timeline == old @timeline
   claim if old @words.size <= counts.max_size { counts.too_many never called }
 
   proof holds_few(self)

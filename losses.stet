@@ -80,8 +80,14 @@ pub fn LossLog.take_before(edit self, limit: Int) -> List<Interval> {
   ready
 }
 
-// The losses that end after this tick. None that has been taken may do so.
+// The losses that end after this tick.
 internal fn LossLog.ending_after(self, tick: Int) -> [Interval] {
+  proved require every loss in @taken { loss.end <= tick }
+  claim is_in_order(result)
+  claim every later: Int {
+    if later >= tick { covers(result, later) == covers(@reported(), later) }
+  }
+
   @waiting[@waiting.partition_point(loss => loss.end <= tick)..]
 }
 

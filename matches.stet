@@ -51,7 +51,7 @@ internal fn allowed_by(times: [Int], width: Width, intervals: [Interval]) -> Lis
 
 // Adds an interval that neither starts nor ends before the last one, and merges the two if they
 // meet.
-internal inline fn append(interval: Interval, edit intervals: List<Interval>) {
+inline fn append(interval: Interval, edit intervals: List<Interval>) {
   proved require is_in_order(intervals) and interval.start < interval.end
   proved require if intervals.last() is some(last) {
     last.start <= interval.start and last.end <= interval.end
@@ -68,5 +68,27 @@ internal inline fn append(interval: Interval, edit intervals: List<Interval>) {
     last.end = interval.end
   } else {
     intervals.push(interval)
+  }
+}
+
+// Adds intervals that start at `seam` or later, to those that end there or earlier.
+internal fn append_all(more: [Interval], edit intervals: List<Interval>, seam: ProofOnly<Int>) {
+  proved require is_in_order(intervals) and every one in intervals { one.end <= seam }
+  proved require is_in_order(more) and every one in more { seam <= one.start }
+  claim is_in_order(intervals)
+  claim every tick: Int {
+    covers(intervals, tick) == (covers(old intervals, tick) or covers(more, tick))
+  }
+
+  for done, interval in more {
+    invariant is_in_order(intervals) and every tick: Int {
+      covers(intervals, tick) == (covers(old intervals, tick) or covers(more[..done], tick))
+    }
+
+    invariant if intervals.last() is some(last) {
+      last.end <= if done == 0 { seam } else { more[done - 1].end }
+    }
+
+    append(interval, edit intervals)
   }
 }

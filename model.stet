@@ -416,6 +416,8 @@ pub spec data History {
 }
 
 pub spec fn Stream.history(self) -> History {
+  opaque
+
   start = -shortest_delay(@detectors)
   History {
     detectors: @detectors,

@@ -3,17 +3,23 @@
 // All the photons and losses before the window's end are known, and final. So a herald is counted
 // once the window has passed its last offset, and is never looked at again.
 
+part proofs/tallier
+
+import ./channels { are_times }
 import ./decoder { Decoder }
 import ./histogram { Histogram }
-import ./losses { Interval }
-import ./matches { allowed_by, append }
-import ./tally { Plan, Totals }
+import ./losses { Interval, covers, is_in_order }
+import ./matches { allowed_by, allows, append_all, lie_in }
+import ./model { History, Progress, named_in }
+import ./proofs/cuts { ascends }
+import ./proofs/history { goes_on, heralds_before, hits, is_match, is_next, is_sound, ticks_before }
+import ./tally { Plan, Tally, Totals }
 
 // A chunk that's smaller than this isn't worth sharing between threads.
 const min_shared_bytes = 16 * 1024
 
 pub type Tallier {
-  plan: Plan,
+  pub readonly plan: Plan,
   heard: Int,  // How far through the window it has got.
   next: Int,   // The earliest tick that may be usable and hasn't been counted.
 
@@ -25,25 +31,46 @@ pub type Tallier {
   ticks: Int = 0,
   heralds: Int = 0,
   histogram: Histogram,
+  pub readonly history: ProofOnly<History>,
 }
 
-pub fn Tallier.new(take plan: Plan, window_start: Int) -> Tallier {
+// The decoder mustn't have had any words yet.
+internal fn Tallier.new(take plan: Plan, decoder: Decoder) -> Tallier {
+  spec seen = history_of(decoder, false)
+  proved require decoder.is_valid() and plan.is_for(decoder.detectors())
+  proved require decoder.words.is_empty()
+  claim result.is_valid() and result.plan.tally == plan.tally and result.history == seen
+
+  window_start = decoder.timeline.observation(is_complete: false).window.start
+  proof history_is_sound(decoder, false)
+  prove seen.end == seen.start and every number: Int { seen.photons(number).is_empty() }
+  proof history.nothing_yet(seen, plan.tally)
   Tallier {
     heard: window_start,
     next: window_start + plan.reach_back(),
     partner_times: List.filled(plan.positions.size - 1, List<Int>()),
     histogram: Histogram(plan.bins),
     plan,
+    history: proof_only(seen),
   }
 }
 
-pub fn Tallier.totals(self) -> Totals {
+internal fn Tallier.totals(self) -> Totals {
+  proved require @is_valid()
+  claim @history.has_totals(@plan.tally, result)
+
+  proof history.all_counted(@history, @plan.tally, @next)
   Totals { ticks: @ticks, heralds: @heralds, counts: @histogram.totals() }
 }
 
 // Notes how many timestamps the decoder holds for each tally's detectors, so that the talliers can
 // tell later which ones are new.
 internal fn marks_of(talliers: [Tallier], decoder: Decoder) -> List<List<Size>> {
+  proved require decoder.is_valid() and (talliers.is_empty() or decoder.has_no_keys())
+  proved require every one in talliers { one.plan.is_for(decoder.detectors()) }
+  claim result.size == talliers.size
+    and every at, one in talliers { one.has_marks(result[at], decoder) }
+
   talliers.map(one => one.plan.positions.map(position => decoder.peek(position).size))
 }
 
@@ -55,22 +82,55 @@ internal fn catch_up(
   marks: [List<Size>],
   is_complete: Bool,
   bytes: Size,
+  earlier: ProofOnly<Decoder>,
 ) {
+  spec later = history_of(decoder, is_complete)
+  proved require follows(decoder, earlier) and (talliers.is_empty() or decoder.has_no_keys())
+  proved require marks.size == talliers.size and every at, one in talliers {
+    one.is_valid()
+      and one.history == history_of(earlier, false)
+      and one.has_marks(marks[at], earlier)
+  }
+
+  claim every at, one in talliers { one.has_caught_up((old talliers)[at], later) }
+
   if talliers.is_empty() { return }
 
+  proof history_is_sound(decoder, is_complete)
+  proof history_goes_on(earlier, decoder, is_complete)
+  proof losses_go_on(earlier, decoder, is_complete)
+  prove every at, one in talliers { one.can_catch_up(decoder, marks[at], later) } by {
+    marks_are_enough(one, marks[at], earlier, decoder, is_complete)
+  }
+
   end = decoder.timeline.observation(is_complete).window.end
-  talliers.parallel_chunks(
-    if bytes < min_shared_bytes { talliers.size } else { 1 },
-    (first, edit share) => {
-      for at, edit one in share { one.catch_up(decoder, marks[first + at], end) }
-    },
-  )
+  seen: ProofOnly<History> = proof_only(later)
+  if bytes < min_shared_bytes {
+    for at, edit one in talliers { one.catch_up(decoder, marks[at], end, seen) }
+  } else {
+    talliers.parallel_each((at, edit one) => one.catch_up(decoder, marks[at], end, seen))
+  }
 }
 
-fn Tallier.catch_up(edit self, decoder: Decoder, marks: [Size], end: Int) {
-  @add_photons(decoder, marks)
+fn Tallier.catch_up(
+  edit self,
+  decoder: Decoder,
+  marks: [Size],
+  end: Int,
+  later: ProofOnly<History>,
+) {
+  proved require end == later.end and @can_catch_up(decoder, marks, later)
+  claim @has_caught_up(old self, later)
+
+  losses = decoder.timeline.log.ending_after(@heard)
+  @add_photons(decoder, marks, later)
   @match_until(end)
-  for loss in decoder.timeline.log.ending_after(@heard) {
+  for done, loss in losses {
+    invariant @is_under_way(old self, later)
+    invariant every tick in @heard..end {
+      later.is_observed(tick) == not covers(losses[done..], tick)
+    }
+
     @observe_until(min(loss.start, end))
     @skip_until(min(loss.end, end))
   }
@@ -79,35 +139,96 @@ fn Tallier.catch_up(edit self, decoder: Decoder, marks: [Size], end: Int) {
   @forget_counted()
 }
 
-fn Tallier.add_photons(edit self, decoder: Decoder, marks: [Size]) {
+fn Tallier.add_photons(edit self, decoder: Decoder, marks: [Size], later: ProofOnly<History>) {
+  proved require @can_catch_up(decoder, marks, later)
+  claim @has_counted() and @has_partners(@heard) and @has_matches(@heard)
+  claim @plan == old @plan and @history == later and @heard == old @heard
+
+  proof history.counted_stays(@history, later, @plan.tally, @next)
+  proof matches_stay(@matches, @history, later, @plan.tally, @next + @plan.first_top())
   @herald_times.extend(decoder.peek(@plan.positions[0])[marks[0]..])
   for at, edit times in @partner_times {
     times.extend(decoder.peek(@plan.positions[at + 1])[marks[at + 1]..])
+    prove keeps_latest(@heard, times, later.photons(@plan.tally.partners[at]))
   }
+
+  @history = later
 }
 
 // Adds the matches from the window's old end to its new one.
 fn Tallier.match_until(edit self, end: Int) {
+  spec partners = old @plan.tally.partners
+  proved require is_sound(@history) and @history.start <= @heard <= end and end == @history.end
+  proved require @has_partners(@heard) and @has_matches(@heard)
+  claim self == Tallier { ..old self, partner_times: @partner_times, matches: @matches }
+  claim @has_partners(end) and @has_matches(end)
+
   var found: List<Interval> = if @heard < end { [Interval { start: @heard, end }] } else { [] }
-  for edit times in @partner_times {
-    found = allowed_by(times[latest_before(@heard, times)..], @plan.width, found)
+  for at, edit times in @partner_times {
+    invariant is_in_order(found) and every tick: Int {
+      covers(found, tick)
+        == (@heard <= tick < end and every partner in partners[..at] {
+          allows(@history.photons(partner), @plan.width, tick)
+        })
+    }
+
+    invariant every i, kept in @partner_times {
+      keeps_latest(if i < at { end } else { @heard }, kept, @history.photons(partners[i]))
+    }
+
+    spec all = @history.photons(partners[at])
+    proof history.photons_are_times(@history, partners[at])
+    proof tail_has_times(times, all)
+    recent = times[latest_before(@heard, times)..]
+    proof tail_has_times(recent, all)
+    proof latest_is_enough(@heard, recent, all, @plan.width)
+    found = allowed_by(recent, @plan.width, found)
     forget(latest_before(end, times), edit times)
   }
 
-  for interval in found { append(interval, edit @matches) }
+  proof covered_lie_in(found, @heard, end)
+  append_all(found, edit @matches, proof_only(@heard))
+  proof covered_lie_in(@matches, @history.start, end)
 }
 
 // No earlier photon than this one allows a tick from `limit` on that this one doesn't.
-fn latest_before(limit: Int, times: [Int]) -> Int { max(count_before(limit, times) - 1, 0) }
+fn latest_before(limit: Int, times: [Int]) -> Int {
+  proved require ascends(times)
+  claim result == 0 or (0 < result < times.size and times[result] < limit)
+  claim every at in 0..result { times[at] < limit }
+
+  max(count_before(limit, times) - 1, 0)
+}
 
 // Moves on over observed time, and counts the ticks and heralds that it makes usable.
 fn Tallier.observe_until(edit self, tick: Int) {
+  spec tally = old @plan.tally
+  spec all = old @history.photons(tally.herald)
+  proved require @is_under_way(self, @history) and tick <= @history.end
+  proved require every one in @heard..tick { @history.is_observed(one) }
+  claim @is_under_way(old self, old @history) and @heard == max(old @heard, tick)
+
   @heard = max(@heard, tick)
   limit = @heard - @plan.reach_ahead()
   if limit <= @next { return }
 
-  heralds = @herald_times[count_before(@next, @herald_times)..count_before(limit, @herald_times)]
-  count_heralds(@plan, heralds, @matches[@first_match()..], edit @histogram)
+  proof history.photons_are_times(@history, tally.herald)
+  proof tail_has_times(@herald_times, all)
+  (first, end) = (count_before(@next, @herald_times), count_before(limit, @herald_times))
+  spec dropped = all.size - @herald_times.size
+  proof history.all_usable(@history, tally, @next, limit, dropped + first, dropped + end)
+  heralds = @herald_times[first..end]
+  prove heralds == all[dropped + first..dropped + end]
+  matches = @matches[@first_match()..]
+  count_heralds(
+    @plan,
+    heralds,
+    matches,
+    edit @histogram,
+    @history,
+    proof_only(heralds_before(@history, tally, @next)),
+    proof_only(@next),
+  )
   @heralds += heralds.size
   @ticks += limit - @next
   @next = limit
@@ -115,28 +236,103 @@ fn Tallier.observe_until(edit self, tick: Int) {
 
 // Moves on over lost time, and past every tick that reaches into it.
 fn Tallier.skip_until(edit self, tick: Int) {
+  proved require @is_under_way(self, @history) and tick <= @history.end
+  proved require every one in @heard..tick { not @history.is_observed(one) }
+  claim @is_under_way(old self, old @history) and @heard == max(old @heard, tick)
+
   if tick <= @heard { return }
 
+  prove every time in @next..tick + @plan.reach_back() {
+    not @history.is_usable(@plan.tally, time)
+  } by {
+    prove not @history.is_observed(max(@heard, time - @plan.reach_back()))
+  }
+
+  proof history.none_usable(@history, @plan.tally, @next, tick + @plan.reach_back())
   @heard = tick
   @next = tick + @plan.reach_back()
 }
 
 fn Tallier.forget_counted(edit self) {
+  proved require @is_valid()
+  claim @has_caught_up(old self, old @history)
+
+  proof history.photons_are_times(@history, @plan.tally.herald)
+  proof tail_has_times(@herald_times, @history.photons(@plan.tally.herald))
   forget(count_before(@next, @herald_times), edit @herald_times)
   forget(@first_match(), edit @matches)
+  spec start = @next + @plan.first_top()
+  proof later_matches(
+    old @matches,
+    @history,
+    @plan.tally,
+    start,
+    start,
+    @heard,
+    old @matches.size - @matches.size,
+  )
 }
 
-fn count_heralds(plan: Plan, heralds: [Int], matches: [Interval], edit histogram: Histogram) {
+// `counted` is the heralds that the histogram already has, and none of these is before `from`.
+fn count_heralds(
+  plan: Plan,
+  heralds: [Int],
+  matches: [Interval],
+  edit histogram: Histogram,
+  seen: ProofOnly<History>,
+  counted: ProofOnly<List<Int>>,
+  from: ProofOnly<Int>,
+) {
+  proved require are_times(heralds) and counted.size + heralds.size <= Int.max_value()
+  proved require every time in heralds { from <= time < seen.end - plan.last_offset }
+  proved require lie_in(matches, -(1 << 60), 5 << 60)
+    and are_matches(matches, seen, plan.tally, from + plan.first_top(), seen.end)
+  proved require has_hits(histogram.counts, counted, seen, plan.tally)
+  claim has_hits(histogram.counts, counted + heralds, seen, plan.tally)
+
   var at = 0
-  for time in heralds {
-    while at < matches.size and matches[at].end <= time + plan.first_top() { at += 1 }
+  for done, time in heralds {
+    invariant has_hits(histogram.counts, counted + heralds[..done], seen, plan.tally)
+    invariant 0 <= at <= matches.size and every i in 0..at {
+      done > 0 and matches[i].end <= heralds[done - 1] + plan.first_top()
+    }
+
+    while at < matches.size and matches[at].end <= time + plan.first_top() {
+      invariant 0 <= at <= matches.size
+        and every i in 0..at { matches[i].end <= time + plan.first_top() }
+
+      at += 1
+    }
+
+    proof later_matches(
+      matches,
+      seen,
+      plan.tally,
+      from + plan.first_top(),
+      time + plan.first_top(),
+      seen.end,
+      at,
+    )
+    proof bins_end_with_matches(plan, matches[at..], seen, time)
+    prove counted + heralds[..done + 1] == counted + heralds[..done] + [time]
     count_herald(plan, time, matches[at..], edit histogram)
   }
 }
 
 // Adds a herald to the bins that end with a match.
 inline fn count_herald(plan: Plan, time: Int, matches: [Interval], edit histogram: Histogram) {
-  for interval in matches {
+  proved require -(1 << 60) <= time < 5 << 60 and lie_in(matches, -(1 << 60), 5 << 60)
+  proved require histogram.counts.size == plan.bins
+    and every count in histogram.counts { count < Int.max_value() }
+  claim histogram.counts.size == plan.bins and every bin, count in histogram.counts {
+    count == (old histogram.counts)[bin] + Int(covers(matches, time + plan.top_of(bin)))
+  }
+
+  for done, interval in matches {
+    invariant histogram.counts.size == plan.bins and every bin, count in histogram.counts {
+      count == (old histogram.counts)[bin] + Int(covers(matches[..done], time + plan.top_of(bin)))
+    }
+
     if interval.start > time + plan.last_offset { break }
 
     histogram.add(plan.bins_below(interval.start - time), plan.bins_below(interval.end - time))
@@ -145,12 +341,24 @@ inline fn count_herald(plan: Plan, time: Int, matches: [Interval], edit histogra
 
 // The matches before this one are too early for any herald that's still to be counted.
 fn Tallier.first_match(self) -> Int {
+  proved require is_in_order(@matches) and -(1 << 60) <= @next <= 6 << 60
+  claim 0 <= result <= @matches.size
+  claim every at in 0..result { @matches[at].end <= @next + @plan.first_top() }
+
   @matches.partition_point(interval => interval.end <= @next + @plan.first_top())
 }
 
-fn count_before(limit: Int, times: [Int]) -> Int { times.partition_point(time => time < limit) }
+fn count_before(limit: Int, times: [Int]) -> Int {
+  proved require ascends(times)
+  claim 0 <= result <= times.size and every at, time in times { (time < limit) == (at < result) }
+
+  times.partition_point(time => time < limit)
+}
 
 // Drops the first items, but only once they're half of the list, so that the copying stays linear.
 fn forget<T>(count: Int, edit items: List<T>) {
+  proved require 0 <= count <= items.size
+  claim identical(items, old items) or identical(items[..], (old items)[count..])
+
   if count > 0 and count >= items.size - count { items = items.split_off(count) }
 }

@@ -1,5 +1,4 @@
 import ./layout { Detector, Field, Layout, Marker }
-import ./tally { Tally }
 
 const word_layout = Layout {
   word_bytes: 2,
@@ -36,11 +35,19 @@ test "what a tallier holds doesn't grow with the run, even if a detector is dark
   bytes.put_le16(0xf000)
 
   var decoder = Decoder(word_layout, [Detector { number: 1 }, Detector { number: 2, delay: 30 }])
-  var talliers = [Tallier(Plan(given, decoder), 0)]
+  var talliers = [Tallier(Plan(given, decoder), decoder)]
   for _ in 0..50 {
     marks = marks_of(talliers, decoder)
+    earlier = copy decoder
     decoder.add([], bytes)
-    catch_up(edit talliers, decoder, marks, is_complete: false, bytes: bytes.size)
+    catch_up(
+      edit talliers,
+      decoder,
+      marks,
+      is_complete: false,
+      bytes: bytes.size,
+      earlier: proof_only(earlier),
+    )
     expect talliers[0].held() <= 20
   }
 }

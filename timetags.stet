@@ -16,7 +16,7 @@ import ./losses { clear_ticks, covers, is_in_order }
 import ./merge
 import ./model { Stream, is_ordered, longest_delay, shortest_delay, times_of, words_in }
 import ./proofs/cuts { ascends }
-import ./tallier { Tallier }
+import ./tallier { Tallier, history_of }
 import ./tally { Plan }
 import ./timeline
 import ./words { Word }
@@ -54,6 +54,7 @@ pub type Unpacker {
 }
   claim is_in_step(@decoder, @partial_word, @state, @stream)
   claim come_first(@released, @decoder)
+  claim are_up_to_date(@talliers, @decoder, @stream)
 
   // Once an event is in the ordered list, no earlier one turns up.
   claim is_ordered(@released, @stream.detectors)
@@ -67,6 +68,7 @@ pub type Unpacker {
   claim every pub method { keeps_its_past(@stream, old @stream) }
 
   // Nothing comes or goes except by the call that's meant for it.
+  claim every pub method { @given_tallies() == (old self).given_tallies() }
   claim every pub method except [push, finish] { @stream == old @stream }
   claim every pub method except [take_ordered] { @released == old @released }
   claim every pub method except [take_losses] { @taken_losses() == (old self).taken_losses() }
@@ -87,6 +89,8 @@ spec fn Unpacker.taken(self, position: Int) -> Int { @decoder.taken(position) }
 spec fn Unpacker.losses(self) -> [Interval] { @decoder.timeline.log.reported() }
 spec fn Unpacker.taken_losses(self) -> [Interval] { @decoder.timeline.log.taken }
 
+spec fn Unpacker.given_tallies(self) -> [Tally] { @talliers.map(one => one.plan.tally) }
+
 pub fn Unpacker.new(word_layout: Layout, detectors: [Detector]) -> Unpacker fails SetupError {
   claim never panics
   claim terminates
@@ -104,6 +108,7 @@ pub fn Unpacker.new(word_layout: Layout, detectors: [Detector]) -> Unpacker fail
   claim if succeeds {
     result.stream == Stream { layout: word_layout, detectors }
       and result.released.is_empty()
+      and result.given_tallies().is_empty()
       and result.taken_losses().is_empty()
       and every at in 0..detectors.size { result.taken(at) == 0 }
   }
@@ -122,14 +127,54 @@ pub fn Unpacker.with_tallies(
   detectors: [Detector],
   tallies: [Tally],
 ) -> Unpacker fails SetupError | TallyError {
-  var unpacker = Unpacker(word_layout, detectors)
-  window_start = unpacker.observation().window.start
-  for at, one in tallies {
-    plan = Plan(one, unpacker.decoder) catch problem { fail TallyError { tally: at, problem } }
-    unpacker.talliers.push(Tallier(plan, window_start))
+  spec has_valid_counter = model.is_valid(word_layout)
+    and model.are_valid(detectors, (1 << word_layout.detector.width) - 1)
+  claim never panics
+  claim terminates
+  claim succeeds
+    == (has_valid_counter and every one in tallies { model.is_valid_tally(one, detectors) })
+  claim (fails SetupError) == not has_valid_counter
+  claim if fails SetupError(error) {
+    if model.is_valid(word_layout) {
+      model.is_wrong_with_detectors(error, detectors, (1 << word_layout.detector.width) - 1)
+    } else {
+      model.is_wrong_with_layout(error, word_layout)
+    }
   }
 
-  unpacker
+  claim if fails TallyError(error) {
+    tallies.get(error.tally) is some(wrong)
+      and model.is_wrong_with_tally(error.problem, wrong, detectors)
+      and every one in tallies[..error.tally] { model.is_valid_tally(one, detectors) }
+  }
+
+  claim if succeeds {
+    result.stream == Stream { layout: word_layout, detectors }
+      and result.released.is_empty()
+      and result.given_tallies() == tallies
+      and result.taken_losses().is_empty()
+      and every at in 0..detectors.size { result.taken(at) == 0 }
+  }
+
+  decoder = Decoder(word_layout, detectors)
+  var talliers = List<Tallier>()
+  for at, one in tallies {
+    invariant talliers.size == at and every i, made in talliers {
+      made.is_valid()
+        and made.plan.tally == tallies[i]
+        and made.history == history_of(decoder, false)
+    }
+
+    invariant every earlier in tallies[..at] { model.is_valid_tally(earlier, detectors) }
+
+    plan = Plan(one, decoder) catch problem { fail TallyError { tally: at, problem } }
+    talliers.push(Tallier(plan, decoder))
+  }
+
+  spec stream = Stream { layout: word_layout, detectors }
+  proof agrees_with_stream(decoder, [], :open, stream)
+  proof has_its_history(decoder, [], :open, stream)
+  Unpacker { decoder, talliers, stream: proof_only(stream) }
 }
 
 // Decodes the next part of the stream, which may start or end inside a word.
@@ -153,6 +198,7 @@ pub fn Unpacker.push(edit self, chunk: [u8]) fails StreamError {
   }
 
   proof agrees_with_stream(@decoder, @partial_word, @state, @stream)
+  proof has_its_history(@decoder, @partial_word, @state, @stream)
   @stream = proof_only(
     if before.is_finished { before } else { Stream { ..before, bytes: before.bytes + chunk } }
   )
@@ -167,10 +213,18 @@ pub fn Unpacker.push(edit self, chunk: [u8]) fails StreamError {
     proof losses_come_later(old @decoder, @decoder)
     if @state is not :open { @decoder.end() }
     if not @talliers.is_empty() { @decoder.unpack_keys() }
-    tallier.catch_up(edit @talliers, @decoder, marks, is_complete: false, bytes: chunk.size)
+    tallier.catch_up(
+      edit @talliers,
+      @decoder,
+      marks,
+      is_complete: false,
+      bytes: chunk.size,
+      earlier: proof_only(old @decoder),
+    )
   }
 
   proof agrees_with_stream(@decoder, @partial_word, @state, @stream)
+  proof has_its_history(@decoder, @partial_word, @state, @stream)
   match @state {
     :open => {}
     :finished => fail @decoder.error(:already_finished)
@@ -190,6 +244,7 @@ pub fn Unpacker.finish(edit self) fails StreamError {
   }
 
   proof agrees_with_stream(@decoder, @partial_word, @state, @stream)
+  proof has_its_history(@decoder, @partial_word, @state, @stream)
   @stream = proof_only(Stream { ..@stream, is_finished: true })
   if @state is :open {
     @state = if @partial_word.is_empty() {
@@ -200,10 +255,18 @@ pub fn Unpacker.finish(edit self) fails StreamError {
 
     @decoder.end()
     marks = tallier.marks_of(@talliers, @decoder)
-    tallier.catch_up(edit @talliers, @decoder, marks, is_complete: @state is :finished, bytes: 0)
+    tallier.catch_up(
+      edit @talliers,
+      @decoder,
+      marks,
+      is_complete: @state is :finished,
+      bytes: 0,
+      earlier: proof_only(old @decoder),
+    )
   }
 
   proof agrees_with_stream(@decoder, @partial_word, @state, @stream)
+  proof has_its_history(@decoder, @partial_word, @state, @stream)
   if @state is :failed(error) { fail error }
 }
 
@@ -308,7 +371,14 @@ pub fn Unpacker.observation(self) -> Observation {
 }
 
 // Returns each tally's totals since the stream began, in the order that the tallies were listed.
-pub fn Unpacker.tallies(self) -> List<Totals> { @talliers.map(one => one.totals()) }
+pub fn Unpacker.tallies(self) -> List<Totals> {
+  claim never panics
+  claim terminates
+  claim result.size == @given_tallies().size
+  claim every at, one in @given_tallies() { @stream.history().has_totals(one, result[at]) }
+
+  @talliers.map(one => one.totals())
+}
 
 // Decodes the whole words that a chunk completes. `earlier` is the bytes that came before it.
 fn decode(

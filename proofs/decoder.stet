@@ -1,6 +1,6 @@
 part of decoder
 
-spec fn Decoder.has_no_keys(self) -> Bool {
+pub spec fn Decoder.has_no_keys(self) -> Bool {
   if @pieces is some(pieces) { pieces.is_empty() } else { true }
 }
 

@@ -154,7 +154,7 @@ spec fn is_photon_from(word: Word, detectors: [Detector]) -> Bool {
   word is :photon(number, _) and is_listed(detectors, number)
 }
 
-proof fn counts_timestamps(words: [Word], period: Int, detector: Detector) {
+pub proof fn counts_timestamps(words: [Word], period: Int, detector: Detector) {
   claim Progress {}.timestamps(words, period, detector).size
     == words.count(word => word is :photon(number, _) and number == detector.number)
   decreases words.size

@@ -45,6 +45,19 @@ proof fn agrees_with_stream(decoder: Decoder, partial_word: [u8], state: State, 
   model.finds_good_start(stream.words(), decoder.words, stream.period(), stream.detectors)
 }
 
+spec fn are_up_to_date(talliers: [Tallier], decoder: Decoder, stream: Stream) -> Bool {
+  (talliers.is_empty() or decoder.has_no_keys())
+    and every one in talliers { one.is_valid() and one.history == stream.history() }
+}
+
+proof fn has_its_history(decoder: Decoder, partial_word: [u8], state: State, stream: Stream) {
+  require is_in_step(decoder, partial_word, state, stream)
+  claim stream.history() == history_of(decoder, state is :finished)
+
+  agrees_with_stream(decoder, partial_word, state, stream)
+  prove stream.history().timestamps == history_of(decoder, state is :finished).timestamps
+}
+
 // Whether the events are earlier than every photon that's waiting, or is still to come.
 spec fn come_first(events: [Event], decoder: Decoder) -> Bool {
   every event in events {

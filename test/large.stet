@@ -39,7 +39,12 @@ fn compare_bright(seed: Int) {
   recording = streams.any_bright_recording(counter, max_photons, edit rng)
   check(streams.takes_are_exact(counter, recording.bytes, edit rng), "takes", seed)
 
-  bytes = if seed % 3 == 0 { recording.bytes } else { streams.damaged(recording.bytes, edit rng) }
+  bytes = if seed % 3 == 0 {
+    copy recording.bytes
+  } else {
+    streams.damaged(recording.bytes, edit rng)
+  }
+
   expected = plain.decode(counter.layout, counter.detectors, bytes)
   check(streams.unpack(counter, bytes, edit rng) == expected, "report of a bright stream", seed)
   if seed % 3 != 2 { compare_tallies(counter, recording, bytes, seed) }
@@ -48,7 +53,7 @@ fn compare_bright(seed: Int) {
 fn compare_tallies(counter: Counter, recording: Recording, damaged: [u8], seed: Int) {
   var rng = random.stream(seed, 3)
   tallies = tallying.any_tallies(counter, recording, edit rng)
-  bytes = if rng.chance(0.3) { damaged[..] } else { recording.bytes[..] }
+  bytes: [u8] = if rng.chance(0.3) { damaged } else { recording.bytes }
   check(tallying.tallies_are_exact(counter, tallies, bytes, edit rng), "tallies", seed)
 }
 
