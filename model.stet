@@ -374,6 +374,13 @@ pub spec fn Stream.heard_until(self) -> Int {
     - longest_delay(@detectors)
 }
 
+// Whether the counter did drop, or might yet turn out to have dropped, a photon with this
+// timestamp.
+pub spec fn Stream.may_have_dropped(self, timestamp: Int) -> Bool {
+  @is_lost(timestamp)
+    or any more: List<Word> { @could_go_on_with(more) and @would_be_lost(more, timestamp) }
+}
+
 pub spec fn named_in(tally: Tally) -> [Int] { [tally.herald] + tally.partners }
 
 pub spec fn last_offset(tally: Tally) -> Int { tally.first_offset + tally.bins * tally.width - 1 }

@@ -14,8 +14,9 @@ import ./decoder { Decoder }
 import ./layout
 import ./losses { clear_ticks, covers, is_in_order }
 import ./merge
-import ./model { Stream, is_ordered, longest_delay, shortest_delay, times_of, words_in }
+import ./model { History, Stream, is_ordered, longest_delay, shortest_delay, times_of, words_in }
 import ./proofs/cuts { ascends }
+import ./proofs/history
 import ./tallier { Tallier, history_of }
 import ./tally { Plan }
 import ./timeline
@@ -67,6 +68,11 @@ pub type Unpacker {
   // A tick that has counted as observed is never reported as lost later.
   claim every pub method { keeps_its_past(@stream, old @stream) }
 
+  // No figure of a tally ever goes down.
+  claim every pub method {
+    every one in @given_tallies() { is_no_lower(one, @stream.history(), (old @stream).history()) }
+  }
+
   // Nothing comes or goes except by the call that's meant for it.
   claim every pub method { @given_tallies() == (old self).given_tallies() }
   claim every pub method except [push, finish] { @stream == old @stream }
@@ -80,6 +86,12 @@ spec fn keeps_its_past(stream: Stream, earlier: Stream) -> Bool {
   stream.heard_until() >= earlier.heard_until() and every tick: Int {
     if tick < earlier.heard_until() { stream.is_lost(tick) == earlier.is_lost(tick) }
   }
+}
+
+spec fn is_no_lower(one: Tally, now: History, earlier: History) -> Bool {
+  now.ticks(one) >= earlier.ticks(one)
+    and now.heralds(one).size >= earlier.heralds(one).size
+    and every bin in 0..one.bins { now.coincidences(one, bin) >= earlier.coincidences(one, bin) }
 }
 
 // How many timestamps have been handed out, for the detector at this position in the list.
@@ -225,6 +237,7 @@ pub fn Unpacker.push(edit self, chunk: [u8]) fails StreamError {
 
   proof agrees_with_stream(@decoder, @partial_word, @state, @stream)
   proof has_its_history(@decoder, @partial_word, @state, @stream)
+  proof totals_only_grow(@talliers, old @decoder, @decoder, old @state, @state)
   match @state {
     :open => {}
     :finished => fail @decoder.error(:already_finished)
@@ -267,6 +280,7 @@ pub fn Unpacker.finish(edit self) fails StreamError {
 
   proof agrees_with_stream(@decoder, @partial_word, @state, @stream)
   proof has_its_history(@decoder, @partial_word, @state, @stream)
+  proof totals_only_grow(@talliers, old @decoder, @decoder, old @state, @state)
   if @state is :failed(error) { fail error }
 }
 
@@ -377,7 +391,31 @@ pub fn Unpacker.tallies(self) -> List<Totals> {
   claim result.size == @given_tallies().size
   claim every at, one in @given_tallies() { @stream.history().has_totals(one, result[at]) }
 
+  // A dropped photon could never have been a usable herald, or fallen in a bin of one, whatever is
+  // still to come or was hidden by damage.
+  claim every one in @given_tallies() {
+    every time: Int {
+      if @stream.history().is_usable(one, time) { misses_nothing(one, time, @stream) }
+    }
+  }
+
+  prove every one in @given_tallies() {
+    every time: Int {
+      if @stream.history().is_usable(one, time) { misses_nothing(one, time, @stream) }
+    }
+  } by {
+    usable_time_is_safe(@stream, one, time)
+  }
+
   @talliers.map(one => one.totals())
+}
+
+spec fn misses_nothing(one: Tally, time: Int, stream: Stream) -> Bool {
+  not stream.may_have_dropped(time) and every bin in 0..one.bins {
+    every tick: Int {
+      if model.is_in_bin(one, bin, tick - time) { not stream.may_have_dropped(tick) }
+    }
+  }
 }
 
 // Decodes the whole words that a chunk completes. `earlier` is the bytes that came before it.

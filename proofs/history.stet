@@ -245,3 +245,48 @@ pub proof fn nothing_yet(history: History, tally: Tally) {
     usable_means(history, tally, time)
   }
 }
+
+pub proof fn nothing_falls(earlier: History, later: History, tally: Tally) {
+  require goes_on(earlier, later), earlier.start <= earlier.end, tally.width >= 1
+  claim later.ticks(tally) >= earlier.ticks(tally)
+  claim later.heralds(tally).size >= earlier.heralds(tally).size
+  claim every bin in 0..tally.bins {
+    later.coincidences(tally, bin) >= earlier.coincidences(tally, bin)
+  }
+
+  window = range_list(earlier.start, earlier.end)
+  prove every time in window {
+    if earlier.is_usable(tally, time) { later.is_usable(tally, time) }
+  } by {
+    stays_usable(earlier, later, tally, time)
+  }
+
+  prove window.count(time => later.is_usable(tally, time)) >= earlier.ticks(tally)
+  photons_go_on(earlier, later, tally.herald)
+  (known, all) = (earlier.photons(tally.herald), later.photons(tally.herald))
+  prove all == known + all[known.size..]
+  prove every time in known {
+    if earlier.is_usable(tally, time) { later.is_usable(tally, time) }
+  } by {
+    stays_usable(earlier, later, tally, time)
+  }
+
+  prove every bin in 0..tally.bins {
+    later.coincidences(tally, bin) >= earlier.coincidences(tally, bin)
+  } by {
+    hits_only_grow(known, earlier, later, tally, bin)
+  }
+}
+
+proof fn hits_only_grow(times: [Int], earlier: History, later: History, tally: Tally, bin: Int) {
+  require goes_on(earlier, later), 0 <= bin < tally.bins, tally.width >= 1
+  claim hits(times.filter(time => later.is_usable(tally, time)), later, tally, bin)
+    >= hits(times.filter(time => earlier.is_usable(tally, time)), earlier, tally, bin)
+  decreases times.size
+
+  if times.last() is some(last) {
+    hits_only_grow(times[..times.size - 1], earlier, later, tally, bin)
+    stays_usable(earlier, later, tally, last)
+    if earlier.is_usable(tally, last) { still_coincides(earlier, later, tally, bin, last) }
+  }
+}

@@ -58,6 +58,57 @@ proof fn has_its_history(decoder: Decoder, partial_word: [u8], state: State, str
   prove stream.history().timestamps == history_of(decoder, state is :finished).timestamps
 }
 
+proof fn totals_only_grow(
+  talliers: [Tallier],
+  earlier: Decoder,
+  decoder: Decoder,
+  was: State,
+  state: State,
+) {
+  spec (before, after) =
+    (history_of(earlier, was is :finished), history_of(decoder, state is :finished))
+
+  require before == after or (was is :open and tallier.follows(decoder, earlier))
+
+  claim every one in talliers { is_no_lower(one.plan.tally, after, before) }
+
+  if before != after {
+    tallier.history_goes_on(earlier, decoder, state is :finished)
+    prove every one in talliers { is_no_lower(one.plan.tally, after, before) } by {
+      history.nothing_falls(before, after, one.plan.tally)
+    }
+  }
+}
+
+proof fn observed_time_is_safe(stream: Stream, tick: Int) {
+  require stream.history().is_observed(tick), Int.min_value() <= tick <= Int.max_value()
+  claim not stream.may_have_dropped(tick)
+
+  prove tick < stream.heard_until() and not stream.is_lost(tick)
+  prove every more: List<Word> {
+    not (stream.could_go_on_with(more) and stream.would_be_lost(more, tick))
+  } by {
+    model.heard_time_is_final(stream, more)
+  }
+}
+
+proof fn usable_time_is_safe(stream: Stream, one: Tally, time: Int) {
+  require one.width >= 1, Int.min_value() <= time <= Int.max_value()
+  claim if stream.history().is_usable(one, time) { misses_nothing(one, time, stream) }
+
+  if stream.history().is_usable(one, time) {
+    observed_time_is_safe(stream, time)
+    prove every bin in 0..one.bins {
+      every tick: Int {
+        if model.is_in_bin(one, bin, tick - time) { not stream.may_have_dropped(tick) }
+      }
+    } by {
+      prove one.first_offset <= tick - time <= model.last_offset(one)
+      observed_time_is_safe(stream, tick)
+    }
+  }
+}
+
 // Whether the events are earlier than every photon that's waiting, or is still to come.
 spec fn come_first(events: [Event], decoder: Decoder) -> Bool {
   every event in events {
