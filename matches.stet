@@ -26,7 +26,6 @@ internal fn allowed_by(times: [Int], width: Width, intervals: [Interval]) -> Lis
 
   var allowed = List<Interval>(), at = 0, photon = 0
   while at < intervals.size and photon < times.size {
-    invariant 0 <= at <= intervals.size and 0 <= photon <= times.size and is_in_order(allowed)
     invariant if allowed.last() is some(last) and at < intervals.size and photon < times.size {
       last.start <= max(intervals[at].start, times[photon])
         and last.end <= min(intervals[at].end, times[photon] + width)
@@ -80,15 +79,5 @@ internal fn append_all(more: [Interval], edit intervals: List<Interval>, seam: P
     covers(intervals, tick) == (covers(old intervals, tick) or covers(more, tick))
   }
 
-  for done, interval in more {
-    invariant is_in_order(intervals) and every tick: Int {
-      covers(intervals, tick) == (covers(old intervals, tick) or covers(more[..done], tick))
-    }
-
-    invariant if intervals.last() is some(last) {
-      last.end <= if done == 0 { seam } else { more[done - 1].end }
-    }
-
-    append(interval, edit intervals)
-  }
+  for interval in more { append(interval, edit intervals) }
 }

@@ -126,7 +126,6 @@ fn Tallier.catch_up(
   @add_photons(decoder, marks, later)
   @match_until(end)
   for done, loss in losses {
-    invariant @is_under_way(old self, later)
     invariant every tick in @heard..end {
       later.is_observed(tick) == not covers(losses[done..], tick)
     }
@@ -176,19 +175,13 @@ fn Tallier.match_until(edit self, end: Int) {
       keeps_latest(if i < at { end } else { @heard }, kept, @history.photons(partners[i]))
     }
 
-    spec all = @history.photons(partners[at])
-    proof history.photons_are_times(@history, partners[at])
-    proof tail_has_times(times, all)
     recent = times[latest_before(@heard, times)..]
-    proof tail_has_times(recent, all)
-    proof latest_is_enough(@heard, recent, all, @plan.width)
     found = allowed_by(recent, @plan.width, found)
     forget(latest_before(end, times), edit times)
   }
 
   proof covered_lie_in(found, @heard, end)
   append_all(found, edit @matches, proof_only(@heard))
-  proof covered_lie_in(@matches, @history.start, end)
 }
 
 // No earlier photon than this one allows a tick from `limit` on that this one doesn't.
@@ -212,13 +205,11 @@ fn Tallier.observe_until(edit self, tick: Int) {
   limit = @heard - @plan.reach_ahead()
   if limit <= @next { return }
 
-  proof history.photons_are_times(@history, tally.herald)
   proof tail_has_times(@herald_times, all)
   (first, end) = (count_before(@next, @herald_times), count_before(limit, @herald_times))
   spec dropped = all.size - @herald_times.size
   proof history.all_usable(@history, tally, @next, limit, dropped + first, dropped + end)
   heralds = @herald_times[first..end]
-  prove heralds == all[dropped + first..dropped + end]
   matches = @matches[@first_match()..]
   count_heralds(
     @plan,
@@ -242,12 +233,8 @@ fn Tallier.skip_until(edit self, tick: Int) {
 
   if tick <= @heard { return }
 
-  prove every time in @next..tick + @plan.reach_back() {
-    not @history.is_usable(@plan.tally, time)
-  } by {
-    prove not @history.is_observed(max(@heard, time - @plan.reach_back()))
-  }
-
+  // Each of these ticks has a lost one within its reach.
+  prove every time in @next..tick + @plan.reach_back() { not @history.is_usable(@plan.tally, time) }
   proof history.none_usable(@history, @plan.tally, @next, tick + @plan.reach_back())
   @heard = tick
   @next = tick + @plan.reach_back()
@@ -257,20 +244,8 @@ fn Tallier.forget_counted(edit self) {
   proved require @is_valid()
   claim @has_caught_up(old self, old @history)
 
-  proof history.photons_are_times(@history, @plan.tally.herald)
-  proof tail_has_times(@herald_times, @history.photons(@plan.tally.herald))
   forget(count_before(@next, @herald_times), edit @herald_times)
   forget(@first_match(), edit @matches)
-  spec start = @next + @plan.first_top()
-  proof later_matches(
-    old @matches,
-    @history,
-    @plan.tally,
-    start,
-    start,
-    @heard,
-    old @matches.size - @matches.size,
-  )
 }
 
 // `counted` is the heralds that the histogram already has, and none of these is before `from`.
@@ -293,28 +268,10 @@ fn count_heralds(
   var at = 0
   for done, time in heralds {
     invariant has_hits(histogram.counts, counted + heralds[..done], seen, plan.tally)
-    invariant 0 <= at <= matches.size and every i in 0..at {
-      done > 0 and matches[i].end <= heralds[done - 1] + plan.first_top()
-    }
 
-    while at < matches.size and matches[at].end <= time + plan.first_top() {
-      invariant 0 <= at <= matches.size
-        and every i in 0..at { matches[i].end <= time + plan.first_top() }
+    while at < matches.size and matches[at].end <= time + plan.first_top() { at += 1 }
 
-      at += 1
-    }
-
-    proof later_matches(
-      matches,
-      seen,
-      plan.tally,
-      from + plan.first_top(),
-      time + plan.first_top(),
-      seen.end,
-      at,
-    )
     proof bins_end_with_matches(plan, matches[at..], seen, time)
-    prove counted + heralds[..done + 1] == counted + heralds[..done] + [time]
     count_herald(plan, time, matches[at..], edit histogram)
   }
 }

@@ -61,69 +61,15 @@ pub spec fn is_next(history: History, tally: Tally, heard: Int, next: Int) -> Bo
     and (next + ahead(tally) == heard or not history.is_observed(next - back(tally) - 1))
 }
 
-pub proof fn photons_go_on(earlier: History, later: History, number: Int) {
-  require goes_on(earlier, later)
-  claim adds_later(earlier.photons(number), later.photons(number), earlier)
-}
-
-pub proof fn photons_are_times(history: History, number: Int) {
-  require is_sound(history)
-  claim are_times(history.photons(number)) and history.photons(number).size <= Int.max_value()
-}
-
-pub proof fn usable_means(history: History, tally: Tally, time: Int) {
-  claim if history.is_usable(tally, time) {
-    history.start <= time - back(tally) and time + ahead(tally) < history.end
-  }
-
-  prove if history.is_usable(tally, time) {
-    history.is_observed(time - back(tally)) and history.is_observed(time + ahead(tally))
-  }
-}
-
-pub proof fn stays_usable(earlier: History, later: History, tally: Tally, time: Int) {
-  require goes_on(earlier, later)
-  claim if earlier.is_usable(tally, time) { later.is_usable(tally, time) }
-}
-
 pub proof fn is_settled(earlier: History, later: History, tally: Tally, next: Int, time: Int) {
   require goes_on(earlier, later), is_next(earlier, tally, earlier.end, next), time < next
   claim later.is_usable(tally, time) == earlier.is_usable(tally, time)
-
-  if time + ahead(tally) >= earlier.end {
-    prove not later.is_observed(next - back(tally) - 1)
-    prove not earlier.is_usable(tally, time) and not later.is_usable(tally, time)
-  }
 }
 
 pub proof fn still_coincides(earlier: History, later: History, tally: Tally, bin: Int, time: Int) {
   require goes_on(earlier, later), earlier.is_usable(tally, time)
   require 0 <= bin < tally.bins, tally.width >= 1
   claim later.coincides(tally, bin, time) == earlier.coincides(tally, bin, time)
-
-  usable_means(earlier, tally, time)
-  top = tally.first_offset + (bin + 1) * tally.width - 1
-  prove top <= last_offset(tally)
-  coincides_at_match(earlier, tally, bin, time)
-  coincides_at_match(later, tally, bin, time)
-  still_matches(earlier, later, tally, time + top)
-}
-
-pub proof fn coincides_at_match(history: History, tally: Tally, bin: Int, time: Int) {
-  claim history.coincides(tally, bin, time)
-    == is_match(history, tally, time + tally.first_offset + (bin + 1) * tally.width - 1)
-}
-
-pub proof fn still_matches(earlier: History, later: History, tally: Tally, tick: Int) {
-  require goes_on(earlier, later), earlier.start < earlier.end, tick < earlier.end
-  claim is_match(later, tally, tick) == is_match(earlier, tally, tick)
-
-  prove every partner in tally.partners {
-    allows(later.photons(partner), tally.width, tick)
-      == allows(earlier.photons(partner), tally.width, tick)
-  } by {
-    photons_go_on(earlier, later, partner)
-  }
 }
 
 pub proof fn counted_stays(earlier: History, later: History, tally: Tally, next: Int) {
@@ -138,28 +84,10 @@ pub proof fn counted_stays(earlier: History, later: History, tally: Tally, next:
     hits(heralds, later, tally, bin) == hits(heralds, earlier, tally, bin)
   }
 
-  prove every time in range_list(earlier.start, next) {
-    later.is_usable(tally, time) == earlier.is_usable(tally, time)
-  } by {
-    is_settled(earlier, later, tally, next, time)
-  }
-
   (known, all) = (earlier.photons(tally.herald), later.photons(tally.herald))
-  photons_go_on(earlier, later, tally.herald)
-  prove every time in all {
-    if time < next {
-      later.is_usable(tally, time) == earlier.is_usable(tally, time)
-    }
-  } by {
-    is_settled(earlier, later, tally, next, time)
-  }
 
-  prove every time in all[known.size..] { not earlier.is_usable(tally, time) } by {
-    usable_means(earlier, tally, time)
-  }
+  prove every time in all[known.size..] { not earlier.is_usable(tally, time) }
 
-  prove all == known + all[known.size..]
-  prove usable_before(all[known.size..], earlier, tally, next).is_empty()
   prove usable_before(all, later, tally, next) == usable_before(all, earlier, tally, next)
   prove every bin in 0..tally.bins {
     hits(heralds, later, tally, bin) == hits(heralds, earlier, tally, bin)
@@ -175,8 +103,6 @@ pub proof fn hits_stay(heralds: [Int], earlier: History, later: History, tally: 
 
   prove every time in heralds {
     later.coincides(tally, bin, time) == earlier.coincides(tally, bin, time)
-  } by {
-    still_coincides(earlier, later, tally, bin, time)
   }
 }
 
@@ -205,7 +131,6 @@ pub proof fn all_usable(history: History, tally: Tally, from: Int, to: Int, firs
   claim heralds_before(history, tally, to)
     == heralds_before(history, tally, from) + times[first..end]
 
-  prove times == times[..first] + times[first..end] + times[end..]
   prove usable_before(times[..first], history, tally, to)
     == usable_before(times[..first], history, tally, from)
   prove usable_before(times[first..end], history, tally, to) == times[first..end]
@@ -222,14 +147,9 @@ pub proof fn all_counted(history: History, tally: Tally, next: Int) {
 
   prove every time in history.photons(tally.herald) {
     time < next or not history.is_usable(tally, time)
-  } by {
-    usable_means(history, tally, time)
   }
 
   (low, high) = (min(next, history.end), max(next, history.end))
-  prove every time in low..high { not history.is_usable(tally, time) } by {
-    usable_means(history, tally, time)
-  }
 
   none_usable(history, tally, low, high)
 }
@@ -240,10 +160,6 @@ pub proof fn nothing_yet(history: History, tally: Tally) {
   require history.end == history.start
 
   claim is_next(history, tally, history.start, next) and ticks_before(history, tally, next) == 0
-
-  prove every time in history.start..next { not history.is_usable(tally, time) } by {
-    usable_means(history, tally, time)
-  }
 }
 
 pub proof fn nothing_falls(earlier: History, later: History, tally: Tally) {
@@ -257,18 +173,13 @@ pub proof fn nothing_falls(earlier: History, later: History, tally: Tally) {
   window = range_list(earlier.start, earlier.end)
   prove every time in window {
     if earlier.is_usable(tally, time) { later.is_usable(tally, time) }
-  } by {
-    stays_usable(earlier, later, tally, time)
   }
 
   prove window.count(time => later.is_usable(tally, time)) >= earlier.ticks(tally)
-  photons_go_on(earlier, later, tally.herald)
   (known, all) = (earlier.photons(tally.herald), later.photons(tally.herald))
   prove all == known + all[known.size..]
   prove every time in known {
     if earlier.is_usable(tally, time) { later.is_usable(tally, time) }
-  } by {
-    stays_usable(earlier, later, tally, time)
   }
 
   prove every bin in 0..tally.bins {
@@ -286,7 +197,6 @@ proof fn hits_only_grow(times: [Int], earlier: History, later: History, tally: T
 
   if times.last() is some(last) {
     hits_only_grow(times[..times.size - 1], earlier, later, tally, bin)
-    stays_usable(earlier, later, tally, last)
     if earlier.is_usable(tally, last) { still_coincides(earlier, later, tally, bin, last) }
   }
 }

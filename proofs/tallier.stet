@@ -107,13 +107,6 @@ proof fn tail_has_times(kept: [Int], all: [Int]) {
   claim are_times(kept)
 }
 
-proof fn latest_is_enough(limit: Int, kept: [Int], all: [Int], width: Int) {
-  require keeps_latest(limit, kept, all), ascends(all)
-  claim every tick: Int {
-    if tick >= limit { allows(kept, width, tick) == allows(all, width, tick) }
-  }
-}
-
 proof fn covered_lie_in(intervals: [Interval], start: Int, end: Int) {
   require is_in_order(intervals)
   require every tick: Int {
@@ -137,28 +130,6 @@ proof fn matches_stay(
   require goes_on(earlier, later), earlier.start <= start
   require are_matches(matches, earlier, tally, start, earlier.end)
   claim are_matches(matches, later, tally, start, earlier.end)
-
-  prove every tick in start..earlier.end {
-    is_match(later, tally, tick) == is_match(earlier, tally, tick)
-  } by {
-    history.still_matches(earlier, later, tally, tick)
-  }
-}
-
-proof fn later_matches(
-  matches: [Interval],
-  history: History,
-  tally: Tally,
-  start: Int,
-  from: Int,
-  end: Int,
-  first: Int,
-) {
-  require are_matches(matches, history, tally, start, end), start <= from
-  require 0 <= first <= matches.size, every at in 0..first { matches[at].end <= from }
-  claim are_matches(matches[first..], history, tally, from, end)
-
-  prove every tick in from..end { covers(matches[first..], tick) == covers(matches, tick) }
 }
 
 // A herald counts in just the bins that end with a match.
@@ -167,13 +138,6 @@ proof fn bins_end_with_matches(plan: Plan, matches: [Interval], seen: History, t
   require time + plan.last_offset < seen.end
   claim every bin in 0..plan.bins {
     seen.coincides(plan.tally, bin, time) == covers(matches, time + plan.top_of(bin))
-  }
-
-  prove every bin in 0..plan.bins {
-    seen.coincides(plan.tally, bin, time) == is_match(seen, plan.tally, time + plan.top_of(bin))
-  } by {
-    history.coincides_at_match(seen, plan.tally, bin, time)
-    prove plan.top_of(bin) == plan.first_offset + (bin + 1) * plan.width - 1
   }
 }
 

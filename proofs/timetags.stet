@@ -84,7 +84,6 @@ proof fn observed_time_is_safe(stream: Stream, tick: Int) {
   require stream.history().is_observed(tick), Int.min_value() <= tick <= Int.max_value()
   claim not stream.may_have_dropped(tick)
 
-  prove tick < stream.heard_until() and not stream.is_lost(tick)
   prove every more: List<Word> {
     not (stream.could_go_on_with(more) and stream.would_be_lost(more, tick))
   } by {
@@ -103,7 +102,6 @@ proof fn usable_time_is_safe(stream: Stream, one: Tally, time: Int) {
         if model.is_in_bin(one, bin, tick - time) { not stream.may_have_dropped(tick) }
       }
     } by {
-      prove one.first_offset <= tick - time <= model.last_offset(one)
       observed_time_is_safe(stream, tick)
     }
   }
