@@ -435,6 +435,17 @@ pub spec fn Stream.history(self) -> History {
   }
 }
 
+// Whether its photons differ from the stream's only where the counter may have dropped some.
+pub spec fn Stream.could_have_come_from(self, truth: History) -> Bool {
+  truth == History { ..@history(), timestamps: truth.timestamps } and every number: Int {
+    @surely_kept(truth.photons(number)) == @surely_kept(@history().photons(number))
+  }
+}
+
+pub spec fn Stream.surely_kept(self, times: [Int]) -> [Int] {
+  times.filter(time => not @may_have_dropped(time))
+}
+
 // The timestamps of the detector with this number.
 pub spec fn History.photons(self, number: Int) -> [Int] {
   @timestamps.get(position_in(@detectors, number)) else []

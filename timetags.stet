@@ -391,31 +391,24 @@ pub fn Unpacker.tallies(self) -> List<Totals> {
   claim result.size == @given_tallies().size
   claim every at, one in @given_tallies() { @stream.history().has_totals(one, result[at]) }
 
-  // A dropped photon could never have been a usable herald, or fallen in a bin of one, whatever is
-  // still to come or was hidden by damage.
-  claim every one in @given_tallies() {
-    every time: Int {
-      if @stream.history().is_usable(one, time) { misses_nothing(one, time, @stream) }
+  // They'd be the same with every dropped photon put back, whatever is still to come or was hidden
+  // by damage.
+  claim every truth: History {
+    every at, one in @given_tallies() {
+      if @stream.could_have_come_from(truth) { truth.has_totals(one, result[at]) }
     }
   }
 
-  prove every one in @given_tallies() {
-    every time: Int {
-      if @stream.history().is_usable(one, time) { misses_nothing(one, time, @stream) }
+  all = @talliers.map(one => one.totals())
+  prove every truth: History {
+    every at, one in @given_tallies() {
+      if @stream.could_have_come_from(truth) { truth.has_totals(one, all[at]) }
     }
   } by {
-    usable_time_is_safe(@stream, one, time)
+    drops_change_nothing(@stream, truth, one, all[at])
   }
 
-  @talliers.map(one => one.totals())
-}
-
-spec fn misses_nothing(one: Tally, time: Int, stream: Stream) -> Bool {
-  not stream.may_have_dropped(time) and every bin in 0..one.bins {
-    every tick: Int {
-      if model.is_in_bin(one, bin, tick - time) { not stream.may_have_dropped(tick) }
-    }
-  }
+  all
 }
 
 // Decodes the whole words that a chunk completes. `earlier` is the bytes that came before it.

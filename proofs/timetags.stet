@@ -91,20 +91,42 @@ proof fn observed_time_is_safe(stream: Stream, tick: Int) {
   }
 }
 
-proof fn usable_time_is_safe(stream: Stream, one: Tally, time: Int) {
-  require one.width >= 1, Int.min_value() <= time <= Int.max_value()
-  claim if stream.history().is_usable(one, time) { misses_nothing(one, time, stream) }
+proof fn drops_change_nothing(stream: Stream, truth: History, one: Tally, totals: Totals) {
+  spec seen = stream.history()
 
-  if stream.history().is_usable(one, time) {
-    observed_time_is_safe(stream, time)
-    prove every bin in 0..one.bins {
-      every tick: Int {
-        if model.is_in_bin(one, bin, tick - time) { not stream.may_have_dropped(tick) }
-      }
-    } by {
-      observed_time_is_safe(stream, tick)
-    }
+  require stream.could_have_come_from(truth), seen.has_totals(one, totals), one.width >= 1
+  require history.is_sound(seen)
+
+  claim truth.has_totals(one, totals)
+
+  prove every tick in seen.start..seen.end {
+    if seen.is_observed(tick) { not stream.may_have_dropped(tick) }
+  } by {
+    observed_time_is_safe(stream, tick)
   }
+
+  prove every number in model.named_in(one) {
+    history.observed(truth.photons(number), seen) == history.observed(seen.photons(number), seen)
+  } by {
+    observed_are_kept(stream, truth.photons(number))
+    observed_are_kept(stream, seen.photons(number))
+  }
+
+  history.only_observed_count(seen, truth, one)
+}
+
+proof fn observed_are_kept(stream: Stream, times: [Int]) {
+  spec seen = stream.history()
+
+  require every tick in seen.start..seen.end {
+    if seen.is_observed(tick) { not stream.may_have_dropped(tick) }
+  }
+
+  claim history.observed(times, seen) == history.observed(stream.surely_kept(times), seen)
+
+  decreases times.size
+
+  if times.size > 0 { observed_are_kept(stream, times[..times.size - 1]) }
 }
 
 // Whether the events are earlier than every photon that's waiting, or is still to come.
