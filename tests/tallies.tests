@@ -177,3 +177,29 @@ test "the totals outlast damage, and leave out the darkness before it" {
 test "an Unpacker with no tallies has no totals" {
   expect Unpacker(layout, detectors).tallies().is_empty() and counting([]).tallies().is_empty()
 }
+
+test "offsets of 2^60 are exact, with timestamps near both limits" {
+  count = Field { lowest_bit: 0, width: 32 }
+  wide = Layout {
+    word_bytes: 8,
+    detector: Field { lowest_bit: 32, width: 2 },
+    clock: count,
+    markers: [Marker { mask: 1 << 63, value: 1 << 63, meaning: :rollovers(count) }],
+  }
+
+  // After each photon but the last, the clock moves on by 2^60 ticks.
+  var bytes = List<u8>()
+  for at, number in [2, 1, 2, 1] {
+    if at > 0 { bytes.put_le64((1 << 63) + (1 << 28)) }
+    bytes.put_le64((u64(number) << 32) + u64(at / 3))
+  }
+
+  delay = each(-far, far)
+  whole = Tally { ..pair, first_offset: -far, width: 2 * far + 1 }
+  split = Tally { ..pair, first_offset: -far, width: 1 << 45, bins: 65_536 }
+  shifted = [1, 2].map(number => Detector { number, delay })
+  var unpacker = Unpacker.with_tallies(wide, shifted, [whole, split])
+  unpacker.push(bytes)
+  only_first = List.filled_by(65_536, bin => Int(bin == 0))
+  expect unpacker.tallies() == [totals(far + 1, 1, [1]), totals(far + 2, 1, only_first)]
+}
