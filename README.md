@@ -228,6 +228,11 @@ alike, vector code included:
 - The observation time is the number of ticks in the window that no loss covers, taken or not. The
   window never shrinks, and a tick in it never becomes lost later. Nor would it be lost if the
   stream were mended from its first bad word on, whatever the counter really wrote there.
+- Tallies are accepted just when they're valid. Otherwise the `TallyError` names the first wrong one
+  and something that's really wrong with it, unless there's a `SetupError`, which comes first.
+- Each tally's ticks, heralds and counts are just those defined above, for that tally alone and the
+  stream so far, whatever was taken. No figure ever goes down. They'd all be the same with every
+  dropped photon put back, even one whose loss marker is still to come or was hidden by damage.
 - A bad word, or a stream that ends inside a word, gives an error that names the first such word and
   what's wrong with it. A good stream gives none, unless it's pushed after `finish`.
 - Every call ends, and none panics in a stream's first 2^56 words, which is over 200 years at ten
@@ -238,7 +243,7 @@ The proofs stop there:
 - They take the model's word for what the counter means. The assumptions under Limits
   can't be proved, and nothing has been tried on a real counter's recordings.
 - They say nothing about time or memory, or about running out of it. That ordinary streams take the
-  quick paths is only tested.
+  quick paths is only tested, and so is that a tally's memory doesn't grow with the run.
 - They say nothing about the wording of an error's text.
 - They're about the source, and rely on the compiler, on std's claims for its vector operations, and
   on parallel loops giving a plain loop's result. test/large.stet runs the built vector code and its
@@ -246,8 +251,8 @@ The proofs stop there:
   machine has, so on one with AVX-512, also build it with `--no-avx512` and run that.
 
 The tests check the model too. They make up layouts, streams, cuts and damage, and compare the
-results with a simulated counter's true times and with a second plain decoder (tests/), which shares
-no logic with the model. slow/ has two checks that are too slow for the gate, to run by hand.
+results with a simulated counter's true times and with a second plain decoder and plain tallies
+(tests/), which share no logic with the model. slow/ has two checks that are too slow for the gate, to run by hand.
 
 `stet add` proves the package's guards, which takes a minute or two the first time. It then lists
 one `panic`, which is for streams of more than 2^56 words. It also lists three loops, although the
