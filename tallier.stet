@@ -171,10 +171,6 @@ fn Tallier.match_until(edit self, end: Int) {
         })
     }
 
-    invariant every i, kept in @partner_times {
-      keeps_latest(if i < at { end } else { @heard }, kept, @history.photons(partners[i]))
-    }
-
     recent = times[latest_before(@heard, times)..]
     found = allowed_by(recent, @plan.width, found)
     forget(latest_before(end, times), edit times)

@@ -217,15 +217,8 @@ pub proof fn only_observed_count(a: History, b: History, tally: Tally) {
 
   same_usable(range_list(a.start, a.end), a, b, tally)
   same_usable(b.photons(tally.herald), a, b, tally)
-  prove named_in(tally)[0] == tally.herald
 
   usable_are_observed(a.photons(tally.herald), a, tally)
-  usable_are_observed(b.photons(tally.herald), a, tally)
-  prove every at, partner in tally.partners {
-    observed(b.photons(partner), a) == observed(a.photons(partner), a)
-  } by {
-    prove named_in(tally)[at + 1] == partner
-  }
 
   prove every bin in 0..tally.bins {
     hits(a.heralds(tally), b, tally, bin) == hits(a.heralds(tally), a, tally, bin)
@@ -241,11 +234,7 @@ proof fn same_usable(times: [Int], a: History, b: History, tally: Tally) {
   claim times.count(time => b.is_usable(tally, time))
     == times.count(time => a.is_usable(tally, time))
 
-  prove every tick in a.start..a.end { b.is_observed(tick) == a.is_observed(tick) }
-  prove every time in times { b.is_usable(tally, time) == a.is_usable(tally, time) }
-
   filter_same(times, time => b.is_usable(tally, time), time => a.is_usable(tally, time))
-  count_same(times, time => b.is_usable(tally, time), time => a.is_usable(tally, time))
 }
 
 proof fn usable_are_observed(times: [Int], history: History, tally: Tally) {
@@ -267,23 +256,5 @@ proof fn same_hits(heralds: [Int], a: History, b: History, tally: Tally, bin: In
 
   prove every time in heralds {
     b.coincides(tally, bin, time) == a.coincides(tally, bin, time)
-  } by {
-    prove every partner in tally.partners {
-      has_in_bin(b.photons(partner), tally, bin, time)
-        == has_in_bin(a.photons(partner), tally, bin, time)
-    } by {
-      bin_is_observed(a.photons(partner), a, tally, bin, time)
-      bin_is_observed(b.photons(partner), a, tally, bin, time)
-    }
   }
-}
-
-spec fn has_in_bin(times: [Int], tally: Tally, bin: Int, time: Int) -> Bool {
-  any other in times { model.is_in_bin(tally, bin, other - time) }
-}
-
-proof fn bin_is_observed(times: [Int], history: History, tally: Tally, bin: Int, time: Int) {
-  require 0 <= bin < tally.bins, tally.width >= 1, history.is_usable(tally, time)
-  claim has_in_bin(times, tally, bin, time)
-    == has_in_bin(observed(times, history), tally, bin, time)
 }

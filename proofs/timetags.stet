@@ -109,7 +109,6 @@ proof fn drops_change_nothing(stream: Stream, truth: History, one: Tally, totals
     history.observed(truth.photons(number), seen) == history.observed(seen.photons(number), seen)
   } by {
     observed_are_kept(stream, truth.photons(number))
-    observed_are_kept(stream, seen.photons(number))
   }
 
   history.only_observed_count(seen, truth, one)
