@@ -71,7 +71,18 @@ internal fn marks_of(talliers: [Tallier], decoder: Decoder) -> List<List<Size>> 
   claim result.size == talliers.size
     and every at, one in talliers { one.has_marks(result[at], decoder) }
 
-  talliers.map(one => one.plan.positions.map(position => decoder.peek(position).size))
+  var marks = List<List<Size>>()
+  for one in talliers { marks.push(one.marks(decoder)) }
+  marks
+}
+
+fn Tallier.marks(self, decoder: Decoder) -> List<Size> {
+  proved require decoder.is_valid() and decoder.has_no_keys() and @plan.is_for(decoder.detectors())
+  claim @has_marks(result, decoder)
+
+  var marks = List<Size>()
+  for position in @plan.positions { marks.push(decoder.peek(position).size) }
+  marks
 }
 
 // Takes in the `bytes` that have been decoded since the marks were made, and counts on to the

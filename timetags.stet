@@ -225,6 +225,9 @@ pub fn Unpacker.push(edit self, chunk: [u8]) fails StreamError {
     proof losses_come_later(old @decoder, @decoder)
     if @state is not :open { @decoder.end() }
     if not @talliers.is_empty() { @decoder.unpack_keys() }
+
+    // The talliers are only missing what this chunk added.
+    prove tallier.follows(@decoder, old @decoder)
     tallier.catch_up(
       edit @talliers,
       @decoder,
