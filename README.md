@@ -66,8 +66,9 @@ A `Tally` names a `herald` detector and any number of `partners`. An offset is a
 minus the herald's, and bin k holds the `width` offsets from `first_offset + k * width` on. There may
 be 1 to 65,536 `bins`, whose offsets may reach 2^60 ticks either way.
 
-A tick is *usable* if it's in the observation window and in no loss, and the same goes for every tick
-out to the farthest offset on either side of it. A tally's totals run from the start of the stream:
+A tick is *observed* if it's in the observation window and in no loss, even one that can't be taken
+yet. A tick t is *usable* if every tick from t + min(0, first offset) to t + max(0, last offset) is
+observed, both included. A tally's totals run from the start of the stream:
 
 - `ticks` is how many ticks are usable.
 - `heralds` is how many of the herald's photons have a usable timestamp.
