@@ -1,10 +1,11 @@
 # Notes
 
 ## Open questions about the spec
-- **Does "a wide bin mustn't cost much more than a narrow one" cover a whole histogram of any width?**
-  We take it to mean that a bin's cost mustn't grow with the photons in it. If there are many bins
-  and each holds about one photon, a herald counts in hundreds of them, scattered, and that does cost
-  more: about 17 times as much for 1,000 bins of 400 ns, at ten million photons a second.
+- **Should the time just after a loss count, in a tally with a hold-off?** The request for hold-offs
+  says that the tally is worked out as before, from the photons that are left. But a dropped photon
+  could have made it ignore one that came just after the loss, which would break rule 8. We keep the
+  rule, so a tally treats each loss as hold-off − 1 ticks longer. That changes nothing without a loss,
+  or with a hold-off of 0 or 1.
 
 ## Rules that must always hold
 1. My timestamps are exact: rollovers times the period, plus the clock reading, minus that detector's
@@ -21,6 +22,8 @@
 9. Tallies don't affect each other or my lists, and they see every photon, taken or not.
 10. If I keep taking my photons and losses, memory doesn't grow with the length of the run, once that's
     longer than my tallies' offsets reach.
+11. With no hold-off, a tally ignores no photon. A hold-off changes only its own tally: my lists still
+    have every photon, and my losses and observation time stay as they are.
 
 ## Other rules
 - A loss marker before the first photon reports a loss from tick 0. One after the last photon reports
@@ -37,4 +40,6 @@
   fails with the same error. After a clean `finish`, a `push` fails with `:already_finished`.
 - A rollover is refused if any tick of the period that it starts would reach 2^62.
 - If several tallies are wrong, the error names the first. It blames that one's detectors first, from
-  the herald on, and then its width, its bins, its first offset and its last.
+  the herald on, and then its width, its bins, its first offset, its last offset and its hold-off.
+- A tally ignores a photon, herald or partner, if the previous one on that detector is less than its
+  hold-off earlier, even if that one was ignored or isn't in observed time. A hold-off is 0 to 2^60.
