@@ -391,12 +391,14 @@ pub spec fn is_valid_tally(tally: Tally, detectors: [Detector]) -> Bool {
     and 1 <= tally.bins <= 65_536
     and tally.first_offset.abs() <= 1 << 60
     and last_offset(tally).abs() <= 1 << 60
+    and 0 <= tally.hold_off <= 1 << 60
     and every at, number in named_in(tally) {
       is_listed(detectors, number) and not named_in(tally)[..at].has(number)
     }
 }
 
-// Whether the problem is something that's really wrong with the tally.
+// Whether the problem is something that's really wrong with the tally. The hold-off is only blamed
+// if nothing else could be.
 pub spec fn is_wrong_with_tally(
   problem: TallyProblem,
   tally: Tally,
@@ -410,6 +412,8 @@ pub spec fn is_wrong_with_tally(
     :bins => not (1 <= tally.bins <= 65_536)
     :first_offset => tally.first_offset.abs() > 1 << 60
     :last_offset => last_offset(tally).abs() > 1 << 60
+    :hold_off => not (0 <= tally.hold_off <= 1 << 60)
+      and is_valid_tally(Tally { ..tally, hold_off: 0 }, detectors)
   }
 }
 

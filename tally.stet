@@ -6,7 +6,16 @@ import ./model { is_listed, is_valid_tally, is_wrong_with_tally, named_in, posit
 
 // An offset is a partner's timestamp minus the herald's. Bin k holds the `width` offsets from
 // `first_offset + k * width` on. `herald` and `partners` are detectors' numbers.
-pub data Tally { herald: Int, partners: List<Int> = [], first_offset: Int, width: Int, bins: Int }
+pub data Tally {
+  herald: Int,
+  partners: List<Int> = [],
+  first_offset: Int,
+  width: Int,
+  bins: Int,
+
+  // It ignores a photon that's less than this many ticks after the previous one on its detector.
+  hold_off: Int = 0,
+}
 
 // `ticks` is how many ticks are usable, and `heralds` is how many of the herald's photons are at
 // one.
@@ -20,6 +29,7 @@ pub type TallyProblem =
   | bins
   | first_offset
   | last_offset
+  | hold_off
 
 // `tally` is its position in the list, counting from 0.
 pub data TallyError { tally: Int, problem: TallyProblem }
@@ -33,6 +43,7 @@ TallyError is Shown {
       :bins => "there must be 1 to 65,536 bins"
       :first_offset => "the first offset is more than 2^60 ticks either way"
       :last_offset => "the last offset is more than 2^60 ticks either way"
+      :hold_off => "the hold-off must be 0 to 2^60 ticks"
     }
 
     "tallies[{@tally}]: {reason}"
@@ -42,6 +53,7 @@ TallyError is Shown {
 type Offset = Int where -(1 << 60) <= it <= 1 << 60
 pub type Width = Int where 1 <= it <= (1 << 61) + 1
 pub type BinCount = Int where 1 <= it <= 1 << 16
+pub type HoldOff = Int where 0 <= it <= 1 << 60
 
 // A tally that has been checked. Its detectors are given by their positions in the list.
 pub type Plan {
@@ -50,11 +62,12 @@ pub type Plan {
   pub readonly last_offset: Offset,
   pub readonly width: Width,
   pub readonly bins: BinCount,
+  pub readonly hold_off: HoldOff,
   pub readonly tally: ProofOnly<Tally>,
 }
   claim @first_offset == @tally.first_offset and @width == @tally.width and @bins == @tally.bins
   claim @last_offset == model.last_offset(@tally) and @first_offset + @width - 1 <= @last_offset
-  claim @positions.size == 1 + @tally.partners.size
+  claim @positions.size == 1 + @tally.partners.size and @hold_off == @tally.hold_off
 
 pub spec fn Plan.is_for(self, detectors: [Detector]) -> Bool {
   every at, position in @positions {
@@ -91,7 +104,16 @@ internal fn Plan.new(tally: Tally, decoder: Decoder) -> Plan fails TallyProblem 
   bins = BinCount.of(tally.bins) else fail :bins
   first_offset = Offset.of(tally.first_offset) else fail :first_offset
   last_offset = Offset.of(first_offset + i128(bins) * tally.width - 1) else fail :last_offset
-  Plan { positions, first_offset, last_offset, width: tally.width, bins, tally: proof_only(tally) }
+  hold_off = HoldOff.of(tally.hold_off) else fail :hold_off
+  Plan {
+    positions,
+    first_offset,
+    last_offset,
+    width: tally.width,
+    bins,
+    hold_off,
+    tally: proof_only(tally),
+  }
 }
 
 // A tick is usable if it's observed, along with this many before it and this many after it.

@@ -57,6 +57,10 @@ test "a wrong tally is refused, and the error says which and why" {
     (Tally { ..pair, first_offset: Int.min_value() }, TallyProblem.first_offset),
     (Tally { ..pair, first_offset: far - 9 }, TallyProblem.last_offset),
     (Tally { ..pair, width: 1 << 62, bins: 65_536 }, TallyProblem.last_offset),
+    (Tally { ..pair, hold_off: -1 }, TallyProblem.hold_off),
+    (Tally { ..pair, hold_off: far + 1 }, TallyProblem.hold_off),
+    (Tally { ..pair, hold_off: -1, width: 0 }, TallyProblem.width),
+    (Tally { ..pair, hold_off: -1, first_offset: far - 9 }, TallyProblem.last_offset),
   )
 
   error = refusal_of([pair, wrong, Tally { ..pair, width: -1 }]) else panic("it was accepted")
@@ -202,4 +206,14 @@ test "offsets of 2^60 are exact, with timestamps near both limits" {
   unpacker.push(bytes)
   only_first = List.filled_by(65_536, bin => Int(bin == 0))
   expect unpacker.tallies() == [totals(far + 1, 1, [1]), totals(far + 2, 1, only_first)]
+}
+
+fn singles_on(herald: Int, hold_off: Int) -> Tally {
+  Tally { herald, first_offset: 0, width: 1, bins: 1, hold_off }
+}
+
+test "a hold-off may be from 0 to 2^60" {
+  expect counting([singles_on(1, 0), singles_on(1, far)]) succeeds
+  error = refusal_of([pair, singles_on(1, each(-1, far + 1))]) else panic("it was accepted")
+  expect "{error}" == "tallies[1]: the hold-off must be 0 to 2^60 ticks"
 }
