@@ -5,6 +5,7 @@
 
 part proofs/tallier
 
+import ./afterpulses { AfterpulseFilter }
 import ./channels { are_times }
 import ./decoder { Decoder }
 import ./histogram { Histogram }
@@ -20,10 +21,12 @@ const min_shared_bytes = 16 * 1024
 
 pub type Tallier {
   pub readonly plan: Plan,
-  heard: Int,  // How far through the window it has got.
-  next: Int,   // The earliest tick that may be usable and hasn't been counted.
+  heard: Int,                       // How far through the window it has got.
+  next: Int,                        // The earliest tick that may be usable and hasn't been counted.
+  filters: List<AfterpulseFilter>,  // There's one for each of the plan's positions.
 
-  // These are the latest of their kinds, and go back at least as far as they can still matter.
+  // These are the latest of their kinds, and go back at least as far as they can still matter. They
+  // leave out the photons that are ignored.
   herald_times: List<Int> = [],
   partner_times: List<List<Int>>,
   matches: List<Interval> = [],
@@ -48,6 +51,7 @@ internal fn Tallier.new(take plan: Plan, decoder: Decoder) -> Tallier {
   Tallier {
     heard: window_start,
     next: window_start + plan.reach_back(),
+    filters: List.filled(plan.positions.size, AfterpulseFilter(plan.hold_off)),
     partner_times: List.filled(plan.positions.size - 1, List<Int>()),
     histogram: Histogram(plan.bins),
     plan,
@@ -156,9 +160,9 @@ fn Tallier.add_photons(edit self, decoder: Decoder, marks: [Size], later: ProofO
 
   proof history.counted_stays(@history, later, @plan.tally, @next)
   proof matches_stay(@matches, @history, later, @plan.tally, @next + @plan.first_top())
-  @herald_times.extend(decoder.peek(@plan.positions[0])[marks[0]..])
+  @filters[0].pass(decoder.peek(@plan.positions[0])[marks[0]..], edit @herald_times)
   for at, edit times in @partner_times {
-    times.extend(decoder.peek(@plan.positions[at + 1])[marks[at + 1]..])
+    @filters[at + 1].pass(decoder.peek(@plan.positions[at + 1])[marks[at + 1]..], edit times)
     prove keeps_latest(@heard, times, later.photons(@plan.tally.partners[at]))
   }
 

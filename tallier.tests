@@ -21,6 +21,8 @@ test "what a tallier holds doesn't grow with the run, even if a detector is dark
     Tally { ..pair, first_offset: 300 },
     Tally { ..pair, first_offset: -300, bins: 4 },
     Tally { ..pair, first_offset: -(1 << 60), width: 1 << 45, bins: 65_536 },
+    Tally { ..pair, hold_off: 20 },
+    Tally { ..pair, hold_off: 1 << 60 },
   )
 
   // These words are repeated, with later and later clock readings in the photons.

@@ -217,3 +217,62 @@ test "a hold-off may be from 0 to 2^60" {
   error = refusal_of([pair, singles_on(1, each(-1, far + 1))]) else panic("it was accepted")
   expect "{error}" == "tallies[1]: the hold-off must be 0 to 2^60 ticks"
 }
+
+test "a photon is ignored if it's less than the hold-off after the one before, but is still listed" {
+  var unpacker = counting([0, 20, 21, far].map(hold_off => singles_on(1, hold_off)))
+  unpacker.push(bytes_of("1@100 1@119 1@200 1@220 R"))
+  unpacker.finish()
+  expect unpacker.tallies() == [4, 3, 2, 1].map(left => totals(4066, left, [left]))
+  expect unpacker.take_by_detector() == [[100, 119, 200, 220], []]
+}
+
+test "an ignored photon starts the hold-off again" {
+  var unpacker = counting([singles_on(1, 20)])
+  unpacker.push(bytes_of("1@100 1@115 1@130 1@145 1@165 R"))
+  expect unpacker.tallies() == [totals(135, 1, [1])]
+  unpacker.finish()
+  expect unpacker.tallies() == [totals(4066, 2, [2])]
+}
+
+const afterpulses_script = "1@100 1@112 2@130 2@145 1@300 2@345 R"
+const three_bins = Tally { ..pair, width: 10, bins: 3 }
+const without_and_with: List<Tally> = [three_bins, Tally { ..three_bins, hold_off: 20 }]
+const afterpulses_final = [totals(4037, 3, [2, 0, 2]), totals(4037, 2, [1, 0, 1])]
+
+test "a hold-off applies to the herald and its partners, in its own tally alone" {
+  var unpacker = counting(without_and_with)
+  unpacker.push(bytes_of(afterpulses_script))
+  unpacker.finish()
+  expect unpacker.tallies() == afterpulses_final
+}
+
+test "a hold-off runs on from a photon that has been taken" {
+  ordered_turn = each(0, 1)
+  var unpacker = counting(without_and_with)
+  for at, byte in bytes_of(afterpulses_script) {
+    unpacker.push([byte])
+    _ = unpacker.tallies()
+    if at % 2 == ordered_turn {
+      _ = unpacker.take_ordered()
+    } else {
+      _ = unpacker.take_by_detector()
+    }
+  }
+
+  unpacker.finish()
+  expect unpacker.tallies() == afterpulses_final
+}
+
+test "a hold-off of 1 ignores only repeats" {
+  var unpacker = counting([singles_on(1, 0), singles_on(1, 1)])
+  unpacker.push(bytes_of("1@100 1@100 1@101 R"))
+  unpacker.finish()
+  expect unpacker.tallies() == [totals(4066, 3, [3]), totals(4066, 2, [2])]
+}
+
+test "a hold-off runs from before the window, and across a rollover" {
+  var unpacker = counting([singles_on(2, 20)])
+  unpacker.push(bytes_of("2@20 2@35 2@4090 R 2@3 2@60 R"))
+  unpacker.finish()
+  expect unpacker.tallies() == [totals(8162, 2, [2])]
+}
