@@ -236,7 +236,7 @@ fn Tallier.observe_until(edit self, tick: Int) {
   @next = limit
 }
 
-// Moves on over lost time, and past every tick that reaches into it.
+// Moves on over lost time, and past every tick that reaches into it or its shadow.
 fn Tallier.skip_until(edit self, tick: Int) {
   proved require @is_under_way(self, @history) and tick <= @history.end
   proved require every one in @heard..tick { not @history.is_observed(one) }
@@ -244,11 +244,13 @@ fn Tallier.skip_until(edit self, tick: Int) {
 
   if tick <= @heard { return }
 
-  // Each of these ticks has a lost one within its reach.
-  prove every time in @next..tick + @plan.reach_back() { not @history.is_usable(@plan.tally, time) }
-  proof history.none_usable(@history, @plan.tally, @next, tick + @plan.reach_back())
+  next = tick + @plan.loss_shadow() + @plan.reach_back()
+
+  // Each of these ticks has a lost one, or its shadow, within its reach.
+  prove every time in @next..next { not @history.is_usable(@plan.tally, time) }
+  proof history.none_usable(@history, @plan.tally, @next, next)
   @heard = tick
-  @next = tick + @plan.reach_back()
+  @next = next
 }
 
 fn Tallier.forget_counted(edit self) {

@@ -120,6 +120,10 @@ internal fn Plan.new(tally: Tally, decoder: Decoder) -> Plan fails TallyProblem 
 pub inline fn Plan.reach_back(self) -> Int { -min(@first_offset, 0) }
 pub inline fn Plan.reach_ahead(self) -> Int { max(@last_offset, 0) }
 
+// A dropped photon could have made it ignore one in this many ticks after a loss. So they're as
+// good as lost too.
+pub inline fn Plan.loss_shadow(self) -> Int { max(@hold_off - 1, 0) }
+
 // The last offset in the first bin.
 pub inline fn Plan.first_top(self) -> Int { @first_offset + @width - 1 }
 

@@ -3,7 +3,7 @@
 import timetags { Detector, Interval, Tally, Totals }
 import ./plain { Decoded }
 
-// `lists` has the photons to count, in ascending order, for each detector.
+// `lists` has the photons, in ascending order, for each detector.
 pub fn totals(
   tally: Tally,
   detectors: [Detector],
@@ -14,8 +14,12 @@ pub fn totals(
   before = min(0, tally.first_offset)
   after = max(0, tally.first_offset + tally.bins * tally.width - 1)
 
+  // A photon that was dropped in a loss's last tick could have held off others after it.
+  doubtful =
+    losses.map(loss => Interval { ..loss, end: max(loss.end, loss.end - 1 + tally.hold_off) })
+
   // The time outside the window is as good as lost.
-  gaps = losses.filter(loss => loss.end > window.start and loss.start < window.end)
+  gaps = doubtful.filter(loss => loss.end > window.start and loss.start < window.end)
     + [Interval { start: window.end, end: Int.max_value() }]
   var ticks = 0, clear_from = window.start
   for gap in gaps {
@@ -23,7 +27,8 @@ pub fn totals(
     clear_from = gap.end
   }
 
-  heralds = lists[position_of(tally.herald, detectors)].filter(time => {
+  left = lists.map(times => without_afterpulses(times, tally.hold_off))
+  heralds = left[position_of(tally.herald, detectors)].filter(time => {
     next_gap = gaps[gaps.partition_point(gap => gap.end <= time + before)]
     window.start <= time + before and time + after < next_gap.start
   })
@@ -31,10 +36,19 @@ pub fn totals(
   partners = tally.partners.map(number => position_of(number, detectors))
   counts = List.filled_by(tally.bins, bin => {
     offset = tally.first_offset + bin * tally.width
-    heralds.count(time => partners.all(at => has_any(lists[at], time + offset, tally.width)))
+    heralds.count(time => partners.all(at => has_any(left[at], time + offset, tally.width)))
   })
 
   Totals { ticks, heralds: heralds.size, counts }
+}
+
+fn without_afterpulses(times: [Int], hold_off: Int) -> List<Int> {
+  var left = List<Int>()
+  for at, time in times {
+    if at == 0 or time - times[at - 1] >= hold_off { left.push(time) }
+  }
+
+  left
 }
 
 fn position_of(number: Int, detectors: [Detector]) -> Int {

@@ -276,3 +276,36 @@ test "a hold-off runs from before the window, and across a rollover" {
   unpacker.finish()
   expect unpacker.tallies() == [totals(8162, 2, [2])]
 }
+
+test "a tick isn't usable if a dropped photon could have held it off" {
+  // The counter may have dropped 1@300, which would hold off 1@319 but not 1@320.
+  (clock, counted) = each((319, 2), (320, 3))
+  var unpacker = counting([0, 1, 20, far].map(hold_off => singles_on(1, hold_off)))
+  for byte in bytes_of("1@100 2@200 L 2@300 1@{clock} 1@400 R") {
+    unpacker.push([byte])
+    _ = unpacker.take_losses()
+  }
+
+  unpacker.finish()
+  as_ever = totals(3935, 3, [3])
+  expect unpacker.tallies()
+    == [as_ever, as_ever, totals(3916, counted, [counted]), totals(170, 1, [1])]
+  expect unpacker.observation().ticks == 3935
+}
+
+test "a herald isn't usable if a dropped photon could have held off its partner" {
+  (clock, counted) = each((324, 0), (325, 1))
+  var unpacker = counting([pair, Tally { ..pair, hold_off: 20 }])
+  unpacker.push(bytes_of("2@200 L 2@300 1@{clock} 2@350 R"))
+  unpacker.finish()
+  expect unpacker.take_losses() == [Interval { start: 170, end: 301 }]
+  expect unpacker.tallies() == [totals(3915, 1, [1]), totals(3896, counted, [counted])]
+}
+
+test "a loss before the first photon holds off the start of the window" {
+  var unpacker = counting([singles_on(2, 20)])
+  unpacker.push(bytes_of("L 1@0 2@49 2@100 R"))
+  unpacker.finish()
+  expect unpacker.take_losses() == [Interval { start: -30, end: 1 }]
+  expect unpacker.tallies() == [totals(4046, 1, [1])]
+}

@@ -6,7 +6,8 @@ import ./plain
 import ./plain_tally
 import ./streams { any_chunks }
 
-// Makes up tallies whose bins are anywhere from one tick to many photons wide.
+// Makes up tallies whose bins are anywhere from one tick to many photons wide. So are the
+// hold-offs, in the half of them that have one.
 pub fn any_tallies(counter: Counter, recording: Recording, edit rng: Rng) -> List<Tally> {
   times = recording.kept.flatten().sorted()
   gap = 1 + ((times.last() else 0) - (times.first() else 0)) / (times.size + 1)
@@ -22,6 +23,7 @@ pub fn any_tallies(counter: Counter, recording: Recording, edit rng: Rng) -> Lis
       first_offset: rng.below(3 * reach + 1) - 2 * reach,
       width,
       bins,
+      hold_off: if rng.chance(0.5) { 0 } else { 1 + rng.below([2, gap, 10 * gap][rng.below(3)]) },
     }
   })
 }
