@@ -17,6 +17,7 @@ data Case {
   width: Int = 100 * nanosecond,
   bins: Int = 1000,
   bin_width: Int = 100,
+  hold_off: Int = 0,
   loss_chance: F64 = 0.000_001,
   chunk_bytes: Int = 256 * 1024 + 3,
 }
@@ -25,6 +26,9 @@ const cases: List<Case> = [
   Case { name: "pairs" },
   Case { name: "three partners", partners: 3 },
   Case { name: "all on two detectors", detectors: 2 },
+  Case { name: "held off, pairs", hold_off: 100 * nanosecond },
+  Case { name: "held off, three partners", hold_off: 100 * nanosecond, partners: 3 },
+  Case { name: "held off, two detectors", hold_off: 100 * nanosecond, detectors: 2 },
   Case { name: "1 ns bins", width: nanosecond },
   Case { name: "1 us bins", width: 1000 * nanosecond },
   Case { name: "1 ms bins", width: millisecond, bin_width: millisecond / 10, loss_chance: 0.0 },
@@ -33,6 +37,7 @@ const cases: List<Case> = [
   Case { name: "1% of photons lost", loss_chance: 0.01 },
   Case { name: "4 KB chunks", chunk_bytes: 4096 },
   Case { name: "256-byte chunks", chunk_bytes: 256 },
+  Case { name: "held off, 256-byte chunks", hold_off: 100 * nanosecond, chunk_bytes: 256 },
   Case { name: "one chunk", chunk_bytes: 1 << 30 },
 ]
 
@@ -44,6 +49,7 @@ fn tally_for(case: Case, at: Int) -> Tally {
     first_offset: at / 4 * nanosecond - bins * width / 2,
     width,
     bins,
+    hold_off: case.hold_off,
   }
 }
 
@@ -80,6 +86,6 @@ fn main() {
     light = Light { photons, longest_gap: 200 * nanosecond, loss_chance: case.loss_chance }
     bytes = counter.record(light, edit rng).bytes
     tallies = List.filled_by(9, at => tally_for(case, at))
-    Console.print("{case.name.pad_end(24)}{timed(counter, tallies, bytes, case.chunk_bytes)}")
+    Console.print("{case.name.pad_end(26)}{timed(counter, tallies, bytes, case.chunk_bytes)}")
   }
 }
