@@ -455,6 +455,28 @@ pub spec fn History.photons(self, number: Int) -> [Int] {
   @timestamps.get(position_in(@detectors, number)) else []
 }
 
+// The photons of that detector that the tally doesn't ignore.
+pub spec fn History.heeded(self, tally: Tally, number: Int) -> [Int] {
+  without_afterpulses(@photons(number), tally.hold_off)
+}
+
+pub spec fn without_afterpulses(times: [Int], hold_off: Int) -> [Int] {
+  opaque
+
+  claim result.size <= times.size and every time in result { times.has(time) }
+  claim if ascends(times) { ascends(result) }
+
+  last = times.last() else return []
+  earlier = times[..times.size - 1]
+  without_afterpulses(earlier, hold_off)
+    + if holds_off(earlier, last, hold_off) { [] } else { [last] }
+}
+
+// Whether one of the earlier photons, ignored or not, is less than the hold-off before this time.
+pub spec fn holds_off(earlier: [Int], time: Int, hold_off: Int) -> Bool {
+  any other in earlier { 0 <= time - other < hold_off }
+}
+
 pub spec fn History.is_observed(self, tick: Int) -> Bool {
   opaque
 
@@ -464,10 +486,11 @@ pub spec fn History.is_observed(self, tick: Int) -> Bool {
     and not is_lost(@gaps, tick, shortest_delay(@detectors), longest_delay(@detectors))
 }
 
+// All the ticks in its reach are observed, and no loss is less than the hold-off before them.
 pub spec fn History.is_usable(self, tally: Tally, time: Int) -> Bool {
-  every tick in time + min(0, tally.first_offset)..time + max(0, last_offset(tally)) + 1 {
-    @is_observed(tick)
-  }
+  (first, last) = (time + min(0, tally.first_offset), time + max(0, last_offset(tally)))
+  (every tick in first..last + 1 { @is_observed(tick) })
+    and every tick in max(first - tally.hold_off + 1, @start)..first { @is_observed(tick) }
 }
 
 pub spec fn is_in_bin(tally: Tally, bin: Int, offset: Int) -> Bool {
@@ -477,7 +500,7 @@ pub spec fn is_in_bin(tally: Tally, bin: Int, offset: Int) -> Bool {
 // Whether a herald at this time has a photon from every partner in the bin.
 pub spec fn History.coincides(self, tally: Tally, bin: Int, time: Int) -> Bool {
   every partner in tally.partners {
-    any other in @photons(partner) { is_in_bin(tally, bin, other - time) }
+    any other in @heeded(tally, partner) { is_in_bin(tally, bin, other - time) }
   }
 }
 
@@ -486,7 +509,7 @@ pub spec fn History.ticks(self, tally: Tally) -> Int {
 }
 
 pub spec fn History.heralds(self, tally: Tally) -> [Int] {
-  @photons(tally.herald).filter(time => @is_usable(tally, time))
+  @heeded(tally, tally.herald).filter(time => @is_usable(tally, time))
 }
 
 pub spec fn History.coincidences(self, tally: Tally, bin: Int) -> Int {

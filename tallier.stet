@@ -159,11 +159,16 @@ fn Tallier.add_photons(edit self, decoder: Decoder, marks: [Size], later: ProofO
   claim @plan == old @plan and @history == later and @heard == old @heard
 
   proof history.counted_stays(@history, later, @plan.tally, @next)
+  proof history.heeded_go_on(@history, later, @plan.tally)
   proof matches_stay(@matches, @history, later, @plan.tally, @next + @plan.first_top())
   @filters[0].pass(decoder.peek(@plan.positions[0])[marks[0]..], edit @herald_times)
   for at, edit times in @partner_times {
+    invariant @filters.size == @plan.positions.size and every i, filter in @filters {
+      is_filter_for(filter, @plan.tally, i, if i <= at { later } else { @history })
+    }
+
     @filters[at + 1].pass(decoder.peek(@plan.positions[at + 1])[marks[at + 1]..], edit times)
-    prove keeps_latest(@heard, times, later.photons(@plan.tally.partners[at]))
+    prove keeps_latest(@heard, times, later.heeded(@plan.tally, @plan.tally.partners[at]))
   }
 
   @history = later
@@ -182,7 +187,7 @@ fn Tallier.match_until(edit self, end: Int) {
     invariant is_in_order(found) and every tick: Int {
       covers(found, tick)
         == (@heard <= tick < end and every partner in partners[..at] {
-          allows(@history.photons(partner), @plan.width, tick)
+          allows(@history.heeded(@plan.tally, partner), @plan.width, tick)
         })
     }
 
@@ -207,7 +212,7 @@ fn latest_before(limit: Int, times: [Int]) -> Int {
 // Moves on over observed time, and counts the ticks and heralds that it makes usable.
 fn Tallier.observe_until(edit self, tick: Int) {
   spec tally = old @plan.tally
-  spec all = old @history.photons(tally.herald)
+  spec all = old @history.heeded(tally, tally.herald)
   proved require @is_under_way(self, @history) and tick <= @history.end
   proved require every one in @heard..tick { @history.is_observed(one) }
   claim @is_under_way(old self, old @history) and @heard == max(old @heard, tick)
@@ -311,7 +316,7 @@ inline fn count_herald(plan: Plan, time: Int, matches: [Interval], edit histogra
 
 // The matches before this one are too early for any herald that's still to be counted.
 fn Tallier.first_match(self) -> Int {
-  proved require is_in_order(@matches) and -(1 << 60) <= @next <= 6 << 60
+  proved require is_in_order(@matches) and -(1 << 60) <= @next < 7 << 60
   claim 0 <= result <= @matches.size
   claim every at in 0..result { @matches[at].end <= @next + @plan.first_top() }
 

@@ -30,6 +30,18 @@ pub spec fn adds_later(earlier: [Int], later: [Int], history: History) -> Bool {
   }
 }
 
+pub proof fn heeded_go_on(earlier: History, later: History, tally: Tally) {
+  require goes_on(earlier, later)
+  claim every number: Int {
+    adds_later(earlier.heeded(tally, number), later.heeded(tally, number), earlier)
+  } by {
+    (known, all) = (earlier.photons(number), later.photons(number))
+    prove all == known + all[known.size..]
+    model.heeded_stay(known, all[known.size..], tally.hold_off)
+  }
+}
+
+pub spec fn shadow(tally: Tally) -> Int { max(0, tally.hold_off - 1) }
 pub spec fn back(tally: Tally) -> Int { -min(0, tally.first_offset) }
 pub spec fn ahead(tally: Tally) -> Int { max(0, last_offset(tally)) }
 
@@ -38,7 +50,7 @@ pub spec fn ticks_before(history: History, tally: Tally, limit: Int) -> Int {
 }
 
 pub spec fn heralds_before(history: History, tally: Tally, limit: Int) -> [Int] {
-  usable_before(history.photons(tally.herald), history, tally, limit)
+  usable_before(history.heeded(tally, tally.herald), history, tally, limit)
 }
 
 pub spec fn usable_before(times: [Int], history: History, tally: Tally, limit: Int) -> [Int] {
@@ -50,15 +62,19 @@ pub spec fn hits(heralds: [Int], history: History, tally: Tally, bin: Int) -> In
 }
 
 pub spec fn is_match(history: History, tally: Tally, tick: Int) -> Bool {
-  every partner in tally.partners { allows(history.photons(partner), tally.width, tick) }
+  every partner in tally.partners { allows(history.heeded(tally, partner), tally.width, tick) }
 }
 
 // Whether `next` is the earliest tick that the time before `heard` doesn't settle.
 pub spec fn is_next(history: History, tally: Tally, heard: Int, next: Int) -> Bool {
-  history.start <= next - back(tally) <= heard <= history.end
+  first = max(next - back(tally) - shadow(tally), history.start)
+  history.start <= next - back(tally)
+    and first <= heard <= history.end
     and heard <= next + ahead(tally)
-    and (every tick in next - back(tally)..heard { history.is_observed(tick) })
-    and (next + ahead(tally) == heard or not history.is_observed(next - back(tally) - 1))
+    and (every tick in first..heard { history.is_observed(tick) })
+    and (next + ahead(tally) == heard
+      or next - back(tally) == history.start
+      or (first > history.start and not history.is_observed(first - 1)))
 }
 
 pub proof fn is_settled(earlier: History, later: History, tally: Tally, next: Int, time: Int) {
@@ -66,10 +82,23 @@ pub proof fn is_settled(earlier: History, later: History, tally: Tally, next: In
   claim later.is_usable(tally, time) == earlier.is_usable(tally, time)
 }
 
+proof fn all_settled(times: [Int], earlier: History, later: History, tally: Tally, next: Int) {
+  require goes_on(earlier, later), is_next(earlier, tally, earlier.end, next)
+  claim usable_before(times, later, tally, next) == usable_before(times, earlier, tally, next)
+  decreases times.size
+
+  if times.last() is some(last) {
+    all_settled(times[..times.size - 1], earlier, later, tally, next)
+    if last < next { is_settled(earlier, later, tally, next, last) }
+  }
+}
+
 pub proof fn still_coincides(earlier: History, later: History, tally: Tally, bin: Int, time: Int) {
   require goes_on(earlier, later), earlier.is_usable(tally, time)
   require 0 <= bin < tally.bins, tally.width >= 1
   claim later.coincides(tally, bin, time) == earlier.coincides(tally, bin, time)
+
+  heeded_go_on(earlier, later, tally)
 }
 
 pub proof fn counted_stays(earlier: History, later: History, tally: Tally, next: Int) {
@@ -84,11 +113,18 @@ pub proof fn counted_stays(earlier: History, later: History, tally: Tally, next:
     hits(heralds, later, tally, bin) == hits(heralds, earlier, tally, bin)
   }
 
-  (known, all) = (earlier.photons(tally.herald), later.photons(tally.herald))
+  heeded_go_on(earlier, later, tally)
+  (known, all) = (earlier.heeded(tally, tally.herald), later.heeded(tally, tally.herald))
 
   prove every time in all[known.size..] { not earlier.is_usable(tally, time) }
 
-  prove usable_before(all, later, tally, next) == usable_before(all, earlier, tally, next)
+  all_settled(all, earlier, later, tally, next)
+  prove every time in earlier.start..next {
+    later.is_usable(tally, time) == earlier.is_usable(tally, time)
+  } by {
+    is_settled(earlier, later, tally, next, time)
+  }
+
   prove every bin in 0..tally.bins {
     hits(heralds, later, tally, bin) == hits(heralds, earlier, tally, bin)
   } by {
@@ -103,6 +139,8 @@ pub proof fn hits_stay(heralds: [Int], earlier: History, later: History, tally: 
 
   prove every time in heralds {
     later.coincides(tally, bin, time) == earlier.coincides(tally, bin, time)
+  } by {
+    still_coincides(earlier, later, tally, bin, time)
   }
 }
 
@@ -113,7 +151,7 @@ pub proof fn none_usable(history: History, tally: Tally, from: Int, to: Int) {
   claim heralds_before(history, tally, to) == heralds_before(history, tally, from)
 
   filter_same(
-    history.photons(tally.herald),
+    history.heeded(tally, tally.herald),
     time => time < to and history.is_usable(tally, time),
     time => time < from and history.is_usable(tally, time),
   )
@@ -121,7 +159,7 @@ pub proof fn none_usable(history: History, tally: Tally, from: Int, to: Int) {
 
 // All of `from..to` is counted if it's all usable. Its heralds are those from `first` to `end`.
 pub proof fn all_usable(history: History, tally: Tally, from: Int, to: Int, first: Int, end: Int) {
-  spec times = history.photons(tally.herald)
+  spec times = history.heeded(tally, tally.herald)
 
   require history.start <= from <= to, every time in from..to { history.is_usable(tally, time) }
   require 0 <= first <= end <= times.size
@@ -145,7 +183,7 @@ pub proof fn all_counted(history: History, tally: Tally, next: Int) {
   claim ticks_before(history, tally, next) == history.ticks(tally)
   claim heralds_before(history, tally, next) == history.heralds(tally)
 
-  prove every time in history.photons(tally.herald) {
+  prove every time in history.heeded(tally, tally.herald) {
     time < next or not history.is_usable(tally, time)
   }
 
@@ -176,7 +214,8 @@ pub proof fn nothing_falls(earlier: History, later: History, tally: Tally) {
   }
 
   prove window.count(time => later.is_usable(tally, time)) >= earlier.ticks(tally)
-  (known, all) = (earlier.photons(tally.herald), later.photons(tally.herald))
+  heeded_go_on(earlier, later, tally)
+  (known, all) = (earlier.heeded(tally, tally.herald), later.heeded(tally, tally.herald))
   prove all == known + all[known.size..]
   prove every time in known {
     if earlier.is_usable(tally, time) { later.is_usable(tally, time) }
@@ -201,24 +240,30 @@ proof fn hits_only_grow(times: [Int], earlier: History, later: History, tally: T
   }
 }
 
-pub spec fn observed(times: [Int], history: History) -> [Int] {
-  times.filter(time => history.is_observed(time))
+// Whether it's observed, and not in the shadow of a loss.
+pub spec fn is_clear(history: History, tally: Tally, time: Int) -> Bool {
+  history.is_observed(time)
+    and every tick in max(time - shadow(tally), history.start)..time { history.is_observed(tick) }
 }
 
-// Photons outside the observed time make no difference.
-pub proof fn only_observed_count(a: History, b: History, tally: Tally) {
+pub spec fn in_clear(times: [Int], history: History, tally: Tally) -> [Int] {
+  times.filter(time => is_clear(history, tally, time))
+}
+
+// Photons outside the clear time make no difference, except by holding others off.
+pub proof fn only_clear_count(a: History, b: History, tally: Tally) {
   require b == History { ..a, timestamps: b.timestamps }, tally.width >= 1
   require every number in named_in(tally) {
-    observed(b.photons(number), a) == observed(a.photons(number), a)
+    in_clear(b.heeded(tally, number), a, tally) == in_clear(a.heeded(tally, number), a, tally)
   }
 
   claim b.ticks(tally) == a.ticks(tally) and b.heralds(tally) == a.heralds(tally)
   claim every bin in 0..tally.bins { b.coincidences(tally, bin) == a.coincidences(tally, bin) }
 
   same_usable(range_list(a.start, a.end), a, b, tally)
-  same_usable(b.photons(tally.herald), a, b, tally)
+  same_usable(b.heeded(tally, tally.herald), a, b, tally)
 
-  usable_are_observed(a.photons(tally.herald), a, tally)
+  usable_are_clear(a.heeded(tally, tally.herald), a, tally)
 
   prove every bin in 0..tally.bins {
     hits(a.heralds(tally), b, tally, bin) == hits(a.heralds(tally), a, tally, bin)
@@ -237,19 +282,19 @@ proof fn same_usable(times: [Int], a: History, b: History, tally: Tally) {
   filter_same(times, time => b.is_usable(tally, time), time => a.is_usable(tally, time))
 }
 
-proof fn usable_are_observed(times: [Int], history: History, tally: Tally) {
+proof fn usable_are_clear(times: [Int], history: History, tally: Tally) {
   claim times.filter(time => history.is_usable(tally, time))
-    == observed(times, history).filter(time => history.is_usable(tally, time))
+    == in_clear(times, history, tally).filter(time => history.is_usable(tally, time))
   decreases times.size
 
-  if times.size > 0 { usable_are_observed(times[..times.size - 1], history, tally) }
+  if times.size > 0 { usable_are_clear(times[..times.size - 1], history, tally) }
 }
 
 proof fn same_hits(heralds: [Int], a: History, b: History, tally: Tally, bin: Int) {
   require 0 <= bin < tally.bins, tally.width >= 1
   require every time in heralds { a.is_usable(tally, time) }
   require every partner in tally.partners {
-    observed(b.photons(partner), a) == observed(a.photons(partner), a)
+    in_clear(b.heeded(tally, partner), a, tally) == in_clear(a.heeded(tally, partner), a, tally)
   }
 
   claim hits(heralds, b, tally, bin) == hits(heralds, a, tally, bin)

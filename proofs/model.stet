@@ -178,3 +178,47 @@ pub proof fn counts_all_timestamps(words: [Word], period: Int, detectors: [Detec
     counts_timestamps(words, period, last)
   }
 }
+
+pub proof fn no_hold_off_ignores_nothing(times: [Int]) {
+  claim without_afterpulses(times, 0) == times
+  decreases times.size
+
+  if times.size > 0 { no_hold_off_ignores_nothing(times[..times.size - 1]) }
+}
+
+// Timestamps ascend, so a photon is ignored just when the previous one is too close.
+pub proof fn only_previous_matters(earlier: [Int], time: Int, hold_off: Int) {
+  spec is_ignored = earlier.last() is some(previous) and time - previous < hold_off
+
+  require ascends(earlier + [time])
+
+  claim without_afterpulses(earlier + [time], hold_off)
+    == without_afterpulses(earlier, hold_off) + if is_ignored { [] } else { [time] }
+
+  prove holds_off(earlier, time, hold_off) == is_ignored
+}
+
+// Later photons don't change which of the earlier ones are ignored.
+pub proof fn heeded_stay(times: [Int], more: [Int], hold_off: Int) {
+  spec (before, after) =
+    (without_afterpulses(times, hold_off), without_afterpulses(times + more, hold_off))
+
+  claim before.is_prefix_of(after) and every at in before.size..after.size { more.has(after[at]) }
+
+  decreases more.size
+
+  if more.size > 0 { heeded_stay(times, more[..more.size - 1], hold_off) }
+}
+
+// No gap ends before the counter's tick 0.
+pub proof fn gaps_end_after_start(words: [Word], period: Int) {
+  spec end = Progress {}.after_all(words, period)
+
+  require period >= 1
+
+  claim end.period_start >= 0 and every gap in end.gaps { gap.last >= 0 }
+
+  decreases words.size
+
+  if words.size > 0 { gaps_end_after_start(words[..words.size - 1], period) }
+}

@@ -44,7 +44,16 @@ spec fn Tallier.has_counted(self) -> Bool {
     and @ticks == ticks_before(@history, tally, @next)
     and @heralds == counted.size
     and has_hits(@histogram.counts, counted, @history, tally)
-    and keeps_from(@next, @herald_times, @history.photons(tally.herald))
+    and keeps_from(@next, @herald_times, @history.heeded(tally, tally.herald))
+    and @filters.size == @plan.positions.size
+    and every at, filter in @filters { is_filter_for(filter, tally, at, @history) }
+}
+
+// Whether it has seen every photon of the detector that the tally names at this position.
+spec fn is_filter_for(filter: AfterpulseFilter, tally: Tally, at: Int, history: History) -> Bool {
+  filter.hold_off == tally.hold_off
+    and named_in(tally).get(at) is some(number)
+    and filter.seen == history.photons(number)
 }
 
 spec fn has_hits(counts: [Int], heralds: [Int], history: History, tally: Tally) -> Bool {
@@ -54,7 +63,7 @@ spec fn has_hits(counts: [Int], heralds: [Int], history: History, tally: Tally) 
 
 spec fn Tallier.has_partners(self, limit: Int) -> Bool {
   @partner_times.size == @plan.tally.partners.size and every at, times in @partner_times {
-    keeps_latest(limit, times, @history.photons(@plan.tally.partners[at]))
+    keeps_latest(limit, times, @history.heeded(@plan.tally, @plan.tally.partners[at]))
   }
 }
 
@@ -130,6 +139,8 @@ proof fn matches_stay(
   require goes_on(earlier, later), earlier.start <= start
   require are_matches(matches, earlier, tally, start, earlier.end)
   claim are_matches(matches, later, tally, start, earlier.end)
+
+  history.heeded_go_on(earlier, later, tally)
 }
 
 // A herald counts in just the bins that end with a match.

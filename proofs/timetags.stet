@@ -80,8 +80,9 @@ proof fn totals_only_grow(
   }
 }
 
-proof fn observed_time_is_safe(stream: Stream, tick: Int) {
-  require stream.history().is_observed(tick), Int.min_value() <= tick <= Int.max_value()
+proof fn heard_time_is_safe(stream: Stream, tick: Int) {
+  require tick < stream.heard_until(), not stream.is_lost(tick)
+  require Int.min_value() <= tick <= Int.max_value()
   claim not stream.may_have_dropped(tick)
 
   prove every more: List<Word> {
@@ -95,37 +96,75 @@ proof fn drops_change_nothing(stream: Stream, truth: History, one: Tally, totals
   spec seen = stream.history()
 
   require stream.could_have_come_from(truth), seen.has_totals(one, totals), one.width >= 1
-  require history.is_sound(seen)
+  require history.is_sound(seen), stream.period() >= 1, one.hold_off <= 1 << 60
 
   claim truth.has_totals(one, totals)
 
-  prove every tick in seen.start..seen.end {
-    if seen.is_observed(tick) { not stream.may_have_dropped(tick) }
+  prove every time in seen.start..seen.end {
+    if history.is_clear(seen, one, time) { is_safe(stream, one, time) }
   } by {
-    observed_time_is_safe(stream, tick)
+    clear_time_is_safe(stream, one, time)
   }
 
   prove every number in model.named_in(one) {
-    history.observed(truth.photons(number), seen) == history.observed(seen.photons(number), seen)
+    history.in_clear(truth.heeded(one, number), seen, one)
+      == history.in_clear(seen.heeded(one, number), seen, one)
   } by {
-    observed_are_kept(stream, truth.photons(number))
+    drops_hold_off_nothing(stream, one, truth.photons(number))
+    drops_hold_off_nothing(stream, one, seen.photons(number))
   }
 
-  history.only_observed_count(seen, truth, one)
+  history.only_clear_count(seen, truth, one)
 }
 
-proof fn observed_are_kept(stream: Stream, times: [Int]) {
+// Whether no photon can have been dropped at this time, or less than the hold-off before it.
+spec fn is_safe(stream: Stream, one: Tally, time: Int) -> Bool {
+  every tick in time - history.shadow(one)..time + 1 { not stream.may_have_dropped(tick) }
+}
+
+proof fn clear_time_is_safe(stream: Stream, one: Tally, time: Int) {
   spec seen = stream.history()
 
-  require every tick in seen.start..seen.end {
-    if seen.is_observed(tick) { not stream.may_have_dropped(tick) }
+  require history.is_clear(seen, one, time), history.is_sound(seen)
+  require stream.period() >= 1, one.hold_off <= 1 << 60
+
+  claim is_safe(stream, one, time)
+
+  model.gaps_end_after_start(stream.good_words(), stream.period())
+  prove every tick in time - history.shadow(one)..time + 1 {
+    not stream.may_have_dropped(tick)
+  } by {
+    // A loss that starts before the window goes on into it.
+    prove seen.is_observed(max(tick, seen.start))
+    prove not stream.is_lost(tick)
+    heard_time_is_safe(stream, tick)
+  }
+}
+
+proof fn drops_hold_off_nothing(stream: Stream, one: Tally, times: [Int]) {
+  spec seen = stream.history()
+
+  require every time in seen.start..seen.end {
+    if history.is_clear(seen, one, time) { is_safe(stream, one, time) }
   }
 
-  claim history.observed(times, seen) == history.observed(stream.surely_kept(times), seen)
+  claim history.in_clear(model.without_afterpulses(times, one.hold_off), seen, one)
+    == history.in_clear(
+      model.without_afterpulses(stream.surely_kept(times), one.hold_off),
+      seen,
+      one,
+    )
 
   decreases times.size
 
-  if times.size > 0 { observed_are_kept(stream, times[..times.size - 1]) }
+  if times.last() is some(last) {
+    earlier = times[..times.size - 1]
+    drops_hold_off_nothing(stream, one, earlier)
+    prove if history.is_clear(seen, one, last) {
+      model.holds_off(earlier, last, one.hold_off)
+        == model.holds_off(stream.surely_kept(earlier), last, one.hold_off)
+    }
+  }
 }
 
 // Whether the events are earlier than every photon that's waiting, or is still to come.
