@@ -522,3 +522,32 @@ pub spec fn History.has_totals(self, tally: Tally, totals: Totals) -> Bool {
     and totals.counts.size == tally.bins
     and every bin, count in totals.counts { count == @coincidences(tally, bin) }
 }
+
+// With no hold-off, no photon is ignored.
+pub proof fn no_hold_off_ignores_nothing(times: [Int]) {
+  claim without_afterpulses(times, 0) == times
+  decreases times.size
+
+  if times.size > 0 { no_hold_off_ignores_nothing(times[..times.size - 1]) }
+}
+
+// A photon and its afterpulse are never both counted.
+pub proof fn heeded_are_apart(times: [Int], hold_off: Int) {
+  spec heeded = without_afterpulses(times, hold_off)
+
+  require ascends(times)
+
+  claim every j, time in heeded {
+    every i in 0..j { time - heeded[i] >= hold_off }
+  }
+
+  decreases times.size
+
+  if times.size > 0 { heeded_are_apart(times[..times.size - 1], hold_off) }
+}
+
+// A hold-off only costs usable time after a loss, and one of 1 costs none.
+pub proof fn only_losses_cost_time(history: History, tally: Tally, time: Int) {
+  require history.gaps.is_empty() or tally.hold_off <= 1
+  claim history.is_usable(tally, time) == history.is_usable(Tally { ..tally, hold_off: 0 }, time)
+}

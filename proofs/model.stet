@@ -179,13 +179,6 @@ pub proof fn counts_all_timestamps(words: [Word], period: Int, detectors: [Detec
   }
 }
 
-pub proof fn no_hold_off_ignores_nothing(times: [Int]) {
-  claim without_afterpulses(times, 0) == times
-  decreases times.size
-
-  if times.size > 0 { no_hold_off_ignores_nothing(times[..times.size - 1]) }
-}
-
 // Timestamps ascend, so a photon is ignored just when the previous one is too close.
 pub proof fn only_previous_matters(earlier: [Int], time: Int, hold_off: Int) {
   spec is_ignored = earlier.last() is some(previous) and time - previous < hold_off
