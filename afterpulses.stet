@@ -30,7 +30,7 @@ internal fn AfterpulseFilter.pass(edit self, times: [Int], edit heeded: List<Int
 
   if @hold_off == 0 {
     proof model.no_hold_off_ignores_nothing(@seen)
-    proof model.no_hold_off_ignores_nothing(@seen + times)
+    proof model.no_hold_off_ignores_nothing(@seen + times)  // So all the new ones are heeded.
     heeded.extend(times)
   } else {
     for done, time in times {
@@ -42,6 +42,7 @@ internal fn AfterpulseFilter.pass(edit self, times: [Int], edit heeded: List<Int
         before,
       )
 
+      // The model looks at all the earlier photons, but the previous one decides.
       proof model.only_previous_matters(@seen + times[..done], time, @hold_off)
       if time >= @ignores_before { heeded.push(time) }
       @ignores_before = time + @hold_off

@@ -36,7 +36,6 @@ pub proof fn heeded_go_on(earlier: History, later: History, tally: Tally) {
     adds_later(earlier.heeded(tally, number), later.heeded(tally, number), earlier)
   } by {
     (known, all) = (earlier.photons(number), later.photons(number))
-    prove all == known + all[known.size..]
     model.heeded_stay(known, all[known.size..], tally.hold_off)
   }
 }

@@ -187,8 +187,6 @@ pub proof fn only_previous_matters(earlier: [Int], time: Int, hold_off: Int) {
 
   claim without_afterpulses(earlier + [time], hold_off)
     == without_afterpulses(earlier, hold_off) + if is_ignored { [] } else { [time] }
-
-  prove holds_off(earlier, time, hold_off) == is_ignored
 }
 
 // Later photons don't change which of the earlier ones are ignored.

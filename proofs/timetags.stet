@@ -136,7 +136,6 @@ proof fn clear_time_is_safe(stream: Stream, one: Tally, time: Int) {
   } by {
     // A loss that starts before the window goes on into it.
     prove seen.is_observed(max(tick, seen.start))
-    prove not stream.is_lost(tick)
     heard_time_is_safe(stream, tick)
   }
 }
