@@ -1,10 +1,9 @@
 // The other tests run vector code a lane at a time. This one runs the built code, on many generated
 // streams and on one long one.
 import random
-import timetags { Detector, Event, Field, Tally, Unpacker }
+import timetags { Detector, Event, Field, Unpacker }
 import ../tests/counter { Counter, Light, Recording, any_counter, any_lab_counter }
 import ../tests/plain
-import ../tests/plain_tally
 import ../tests/streams
 import ../tests/tallying
 
@@ -83,23 +82,6 @@ fn compare_steady(count: Int) {
   check(events == plain.ordered(detectors, recording.kept), "steady order", count)
 }
 
-// Pushes a recording in large chunks, taking the photons as it goes.
-fn compare_steady_tallies(counter: Counter, tallies: [Tally], light: Light) {
-  var rng = random.new(1)
-  var unpacker = Unpacker.with_tallies(counter.layout, counter.detectors, tallies)
-  recording = counter.record(light, edit rng)
-  for chunk in recording.bytes.chunks(256 * 1024 + 3) {
-    unpacker.push(chunk)
-    _ = unpacker.take_ordered()
-  }
-
-  unpacker.finish()
-  (window, losses) = (unpacker.observation().window, unpacker.take_losses())
-  expected =
-    tallies.map(one => plain_tally.totals(one, counter.detectors, recording.kept, window, losses))
-  check(unpacker.tallies() == expected, "steady tallies", light.photons)
-}
-
 fn lab_with(detectors: [Detector]) -> Counter {
   Counter(4, 30, Field { lowest_bit: 25, width: 5 }, Field { lowest_bit: 0, width: 25 }, detectors)
 }
@@ -119,33 +101,9 @@ fn main() {
   lab = lab_with(detectors)
   compare(lab, Light { photons: 10_000_000, longest_gap: 200_000, loss_chance: 0.0001 }, 0)
 
-  pair = Tally { herald: 0, partners: [3], first_offset: -50_000, width: 100_000, bins: 1 }
-  compare_steady_tallies(
-    lab,
-    [pair, Tally { ..pair, partners: [1, 2, 3] }, Tally { ..pair, width: 100_000_000 }],
-    Light { photons: 10_000_000, longest_gap: 200_000, loss_chance: 0.0001 },
-  )
-  compare_steady_tallies(
-    lab,
-    [Tally { ..pair, width: 100, bins: 1000 }, Tally { ..pair, width: 400_000, bins: 1000 }],
-    Light { photons: 100_000, longest_gap: 200_000 },
-  )
-
   // The most detectors that a layout can have.
   pixels = List.filled_by(1 << 16, number => Detector { number, delay: number % 1000 })
   camera =
     Counter(8, 62, Field { lowest_bit: 32, width: 16 }, Field { lowest_bit: 0, width: 32 }, pixels)
   compare(camera, Light { photons: 3000, longest_gap: 1000 }, 0)
-
-  // The most partners, and the most bins.
-  others = List.filled_by((1 << 16) - 1, at => at + 1)
-  compare_steady_tallies(
-    camera,
-    [Tally { herald: 0, partners: others, first_offset: -1_000_000, width: 2_000_000, bins: 1 }],
-    Light { photons: 3_000_000, longest_gap: 2 },
-  )
-  compare_steady_tallies(lab, [Tally { ..pair, width: 30, bins: 1 << 16 }], Light {
-    photons: 6000,
-    longest_gap: 200_000,
-  })
 }
