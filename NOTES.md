@@ -41,5 +41,3 @@
 - A rollover is refused if any tick of the period that it starts would reach 2^62.
 - If several tallies are wrong, the error names the first. It blames that one's detectors first, from
   the herald on, and then its width, its bins, its first offset, its last offset and its hold-off.
-- A tally ignores a photon, herald or partner, if the previous one on that detector is less than its
-  hold-off earlier, even if that one was ignored or isn't in observed time. A hold-off is 0 to 2^60.

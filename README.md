@@ -68,7 +68,8 @@ be 1 to 65,536 `bins`, whose offsets may reach 2^60 ticks either way.
 
 A tick is *observed* if it's in the observation window and in no loss, even one that can't be taken
 yet. A tick t is *usable* if every tick from t + min(0, first offset) to t + max(0, last offset) is
-observed, both included. A tally's totals run from the start of the stream:
+observed, both included, and no lost tick is less than the tally's hold-off before those. A tally's
+totals run from the start of the stream, and leave out the photons that its hold-off ignores:
 
 - `ticks` is how many ticks are usable.
 - `heralds` is how many of the herald's photons have a usable timestamp.
@@ -120,6 +121,24 @@ fn main() {
   Console.print("delay {cable + scan.first_offset + peak * scan.width}")  // delay 33
 }
 ```
+
+### Afterpulses
+
+An avalanche detector sometimes fires again soon after a real photon. To keep those afterpulses out
+of a tally, give it a `hold_off` of up to 2^60 ticks, as in `Tally { ..pairs, hold_off: 20 }`.
+
+On each detector that the tally names, herald or partner, it then ignores a photon if the previous
+one on that detector is less than the hold-off earlier. That's so even if the previous one was
+ignored too, or wasn't in observed time. The default of 0 ignores nothing, and 1 ignores only repeats
+of a timestamp. Your lists, losses, observation time and other tallies stay as they are.
+
+- **It also ignores real photons that come that close together,** and doesn't take that time out of
+  `ticks`. So rates read low in bright light. Of random photons at a rate r on one detector, it keeps
+  about exp(-r × hold-off). With 100 ns, that's 99% at 100,000 a second, but 78% at 2.5 million. Use
+  the shortest hold-off that covers your afterpulses.
+- **Each loss costs the tally hold-off − 1 more ticks.** A photon that the counter dropped could have
+  held off one that came just after the loss, so that time isn't usable. With a hold-off longer than
+  the run, nothing is usable after the first loss.
 
 ## Layouts
 
@@ -197,12 +216,14 @@ measures them.
 | One partner each | 23 | 50 |
 | Three partners each | 28 | 67 |
 | One partner each, with all the photons on two detectors | 39 | 105 |
+| One partner each, with a hold-off of 100 ns | 23 | 50 |
+| Three partners each, with a hold-off of 100 ns | 30 | 70 |
 
 - A bin costs no more for holding many photons. But a herald takes a step for each separate run of
   bins that it counts in. That's worst with many bins that each hold about one photon: 1,000 bins of
   400 ns take 400 ns a photon at that rate, and narrower or wider ones take less.
 - A tally keeps its own copy of the photons that it still needs. Those go back as far as its offsets
-  reach, plus the spread of the delays, however long the run is.
+  reach, plus the spread of the delays, however long the run or the hold-off is.
 - With any tally, photons wait in 8 bytes, and the ordered list is merged as it is for batches.
 
 ## What's proved, and what's tested
@@ -230,10 +251,14 @@ alike, vector code included:
   window never shrinks, and a tick in it never becomes lost later. Nor would it be lost if the
   stream were mended from its first bad word on, whatever the counter really wrote there.
 - Tallies are accepted just when they're valid. Otherwise the `TallyError` names the first wrong one
-  and something that's really wrong with it, unless there's a `SetupError`, which comes first.
+  and something that's really wrong with it, unless there's a `SetupError`, which comes first. Its
+  hold-off is only blamed if nothing else is wrong with it.
 - Each tally's ticks, heralds and counts are just those defined above, for that tally alone and the
   stream so far, whatever was taken. No figure ever goes down. They'd all be the same with every
   dropped photon put back, even one whose loss marker is still to come or was hidden by damage.
+- That holds with any hold-off. A tally with none ignores no photon, and one with a hold-off never
+  uses two from one detector that are closer than that. A hold-off only costs usable time if there's
+  a loss.
 - A bad word, or a stream that ends inside a word, gives an error that names the first such word and
   what's wrong with it. A good stream gives none, unless it's pushed after `finish`.
 - Every call ends, and none panics in a stream's first 2^56 words, which is over 200 years at ten
@@ -250,6 +275,7 @@ The proofs stop there:
   on parallel loops giving a plain loop's result. test/large.stet runs the built vector code and its
   threads, on many streams and on ten million photons. It only runs the widest vectors that the
   machine has, so on one with AVX-512, also build it with `--no-avx512` and run that.
+  test/large_tallies.stet runs the largest tallies, with and without hold-offs.
 
 The tests check the model too. They make up layouts, streams, cuts and damage, and compare the
 results with a simulated counter's true times and with a second plain decoder and plain tallies
