@@ -6,6 +6,9 @@
   could have made it ignore one that came just after the loss, which would break rule 8. We keep the
   rule, so a tally treats each loss as hold-off − 1 ticks longer. That changes nothing without a loss,
   or with a hold-off of 0 or 1.
+- **Does "programs that give no hold-off work unchanged" cover one that matches on every
+  `TallyProblem`?** Saying why a hold-off is refused takes a new case, `:hold_off`. A `match` that
+  lists all the others and has no `else` needs one more arm, which the compiler points out.
 
 ## Rules that must always hold
 1. My timestamps are exact: rollovers times the period, plus the clock reading, minus that detector's
