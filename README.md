@@ -166,6 +166,10 @@ The package takes these for granted, and can't tell you much if your counter dif
   back in time is refused.
 - **Nothing after a bad word can be trusted,** since that word may have been a rollover. So decoding
   stops there.
+- **Damage is only noticed if it makes a bad word.** Words have no checksum, so a damaged one that's
+  still valid is believed. It may give a wrong timestamp, shift every later one, or hide a loss.
+- **The recording starts when the counter's clock reads 0.** If it starts later in a period, the time
+  before that is wrongly observed.
 - **A clean `finish` means that no loss marker is missing.** The time from the last photon to the last
   rollover then counts as darkness. If a recording stops between two words in the middle of a loss,
   that time is wrongly observed.
@@ -228,46 +232,61 @@ measures them.
 
 ## What's proved, and what's tested
 
-model.stet says what the package should do, as a plain decoder that takes one word at a time. The
-claims in timetags.stet compare an `Unpacker` with it. So those two files are the ones to review,
-along with the definitions of `covers`, `is_in_order` and `clear_ticks` in losses.stet. The claims
-are proved for every layout, stream and order of calls, and for keys, batches and single words
-alike, vector code included:
+These are proved for every layout, stream and order of calls, on both paths, vector code included.
 
-- A layout and its detectors are accepted just when they're valid. Otherwise the `SetupError` names
-  something that's really wrong with them. Each word is read as that layout says.
-- Each timestamp is rollovers times the period, plus the clock reading, minus its detector's delay.
-  Every photon before the first bad word is handed out once, in order, under its own detector.
+Setting up:
+
+- A layout, its detectors and its tallies are accepted just when they're valid. Otherwise the error
+  names something that's really wrong.
+- A `SetupError` comes before a `TallyError`, which names the first wrong tally. Its hold-off is only
+  blamed if nothing else is wrong with it.
+
+Photons:
+
+- Each word is read as the layout says. Each timestamp is rollovers times the period, plus the clock
+  reading, minus its detector's delay.
+- Every photon before the first bad word is handed out once, in order, under its own detector.
   Nothing else is handed out.
-- The results depend only on the bytes so far, and on whether `finish` has been called. Cutting the
-  stream elsewhere changes nothing, and taking results at other times only changes which call
-  returns them.
-- The ordered list is in order, ties included, even across takes. Each take has all the waiting
-  events that are earlier than any photon still to come could be, and no others.
-- The losses cover just the timestamps that any delay, from the shortest to the longest, could give
-  a photon that was dropped where a loss marker is. They never touch, so one that has been taken is
-  final. Once the stream has ended, all of them can be taken.
-- The observation time is the number of ticks in the window that no loss covers, taken or not. The
-  window never shrinks, and a tick in it never becomes lost later. Nor would it be lost if the
-  stream were mended from its first bad word on, whatever the counter really wrote there.
-- Tallies are accepted just when they're valid. Otherwise the `TallyError` names the first wrong one
-  and something that's really wrong with it, unless there's a `SetupError`, which comes first. Its
-  hold-off is only blamed if nothing else is wrong with it.
-- Each tally's ticks, heralds and counts are just those defined above, for that tally alone and the
-  stream so far, whatever was taken. No figure ever goes down. They'd all be the same with every
-  dropped photon put back, even one whose loss marker is still to come or was hidden by damage.
-- That holds with any hold-off. A tally with none ignores no photon, and one with a hold-off never
-  uses two from one detector that are closer than that. A hold-off only costs usable time if there's
-  a loss.
+- The ordered list is in order, ties included, even across takes. An event is released just when it's
+  earlier than any photon still to come could be.
+- How you cut the stream into chunks never changes a result. When you take results only changes which
+  call returns them.
+
+Losses and observation time:
+
+- A loss covers the time from the photon before its marker to the photon after it, widened for the
+  delays, and no more. If the stream ends first, the loss runs to the end of the last period.
+- Losses never touch, so one that you've taken is final. Once the stream has ended, you can take all
+  of them.
+- The observation time is the number of ticks in the window that no loss covers, taken or not.
+- The window never shrinks, and an observed tick is never reported as lost later. If a bad word ends
+  the stream, any loss whose marker was that word or a later one lies outside the observed time.
+
+Tallies, with any hold-off:
+
+- Each tally's ticks, heralds and counts are just as defined above. They don't depend on other
+  tallies or on what you've taken, and they never go down.
+- A tally only uses time in which no dropped photon could have changed what it counts. That's so even
+  if the loss marker is still to come, or a bad word ended the stream before it.
+- A tally never uses two photons from one detector that are closer than its hold-off. With no
+  hold-off, it ignores none. A hold-off only costs usable time if there's a loss.
+
+Errors:
+
 - A bad word, or a stream that ends inside a word, gives an error that names the first such word and
-  what's wrong with it. A good stream gives none, unless it's pushed after `finish`.
+  what's wrong with it. A good stream gives none, unless you push after `finish`.
 - Every call ends, and none panics in a stream's first 2^56 words, which is over 200 years at ten
   million a second.
 
+The claims are in timetags.stet. They compare an `Unpacker` with model.stet, a plain decoder that
+takes one word at a time. So those two files are the ones to review, along with `covers`,
+`is_in_order` and `clear_ticks` in losses.stet, and `ascends` in proofs/cuts.stet.
+
 The proofs stop there:
 
-- They take the model's word for what the counter means. The assumptions under Limits
-  can't be proved, and nothing has been tried on a real counter's recordings.
+- They're about the words that you push, and take everything under Limits for granted. So they don't
+  cover a missing rollover, damage that leaves a valid word, or a recording that starts late or stops
+  inside a loss. Nothing has been tried on a real counter's recordings.
 - They say nothing about time or memory, or about running out of it. That ordinary streams take the
   quick paths is only tested, and so is that a tally's memory doesn't grow with the run.
 - They say nothing about the wording of an error's text.
