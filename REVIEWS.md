@@ -64,3 +64,69 @@ wrong times or rates with no warning.
    hold-off, 8,012 with one of 20, and 70 with one of 2^60. I'd keep it, since rule 8 needs it.
 8. **Dropping many detectors by `:ignored` markers is slow,** and README.md advises it without a cost.
    Masking 3,000 of 65,536 pixels that way took 620 ns a word, against 42 with none masked.
+
+## 2027-01-09, a second look, at 346ce3f
+
+One new bug, of memory, and one way for a rate to mislead. I found no wrong timestamp, lost photon or
+panic. The code hasn't changed since the review above, so its bug and its questions are still open.
+
+### What I tried
+- Memory and speed with light that moves, comes in bursts or has frequent losses, and with delays at
+  the limit for keys. Memory stayed level in two runs of 4 billion photons on 16 detectors.
+- Up to 65,536 tallies, a tally with 65,535 partners, every pair of 64 detectors, and offsets of a
+  second either way.
+- Light with a known answer. With 5% afterpulses, a heralding efficiency of 0.500 read 0.476, and
+  0.500 with a hold-off of 100 ns. Also counters whose buffers overflow in different ways.
+- Many unpackers at once, in tasks and in a parallel loop, copies made in mid-stream, and more threads
+  than cores. The answers were the same, and a busy machine caused no stall.
+- The benchmarks against d1032c4, from before hold-offs. With none, the checksums were the same, and
+  the times differed no more than this machine's drift. Both checks in slow/ pass.
+- The demo builds for Wasm and JavaScript, but I ran neither. This toolchain lacks the runtimes for
+  ARM, macOS and Windows.
+
+### Bug: with `take_ordered`, memory grows by gigabytes when a spot moves over a large array
+**Input.** Words have 8 bytes, with the clock in bits 0 to 31, the detector in bits 32 to 47, and a
+`:rollovers` marker. List detectors 0 to 65,535, with no delays or tallies. Photons come 0 to 200,000
+ticks apart, at random, which is ten million a second in picoseconds. Photon i is on detector
+`i / 10_000 % 65_536`, as when a beam is scanned over a 256 × 256 array at 1 ms a pixel. Push 256 KB
+at a time. After every push, call `take_ordered` and `take_losses`, and drop what they return.
+
+**Right answer.** About 14 MB throughout, as for even light, since next to no photons are waiting
+after a take. Rule 10 in NOTES.md says that if I keep taking my photons and losses, memory doesn't grow
+with the length of the run. README.md says that a photon stays in memory until it's handed out.
+
+**What it did.** It handed out the right number of photons, but grew by about 12 bytes for each one
+in the first sweep, which is more than keeping them all would take. This is the resident memory:
+
+| Seconds of light | Photons | Ordered, moving spot | By detector, moving spot | Ordered, even light |
+|-:|-:|-:|-:|-:|
+| 2 | 20 million | 241 MB | 9 MB | 10 MB |
+| 10 | 100 million | 1,180 MB | 10 MB | 11 MB |
+| 66, one sweep | 655 million | 7,695 MB | 13 MB | 14 MB |
+| 131, two sweeps | 1,311 million | 9,005 MB | | |
+
+With half of the light in the spot and the rest anywhere, it was 606 MB after 100 million photons.
+With 1,024 detectors at 10 ms a pixel, it was 375 MB.
+
+### For the owner to decide
+9. **Frequent losses make a tally's rates read low, although the lost time is left out.** Photons are
+   dropped where they come thickest, and the photon at each end of a loss is left out too. So the
+   usable time is dimmer than the rest. The totals follow README.md's definitions, so I don't call it
+   a bug. But README.md says to "measure a rate with a tally", and gives no warning. These are singles
+   rates for two seconds of random photons on one detector, at a true 10 million a second:
+
+   | The counter | Drops | The tally reads |
+   |-|-:|-:|
+   | Loses nothing | 0% | 10.00 million |
+   | Drops photons at random | 5% | 9.50 million |
+   | Buffers 1,024, sends 9 million a second, and takes a photon whenever there's room | 10% | 8.88 million |
+   | The same, but sends 5 million a second | 50% | **3.54 million** |
+   | Sends 5 million a second, and once full, waits until it's half empty | 50% | 9.98 million |
+
+   In the efficiency test above, dropping 5% at random made 0.500 read 0.487. Does your counter drop
+   photons in a few long stretches, or in many short ones? If they're short, a rate can't be trusted
+   while losses are frequent, and README.md should say so.
+10. **Each loss costs time in every tally, so thousands of tallies can't keep up with many losses.**
+    With a singles tally on each of 65,536 detectors, a photon took 126 ns with no losses, and 1,074 ns
+    with a loss marker every 100 photons. Ten million a second allow 100. README.md only times nine
+    tallies, which the same losses don't slow.
