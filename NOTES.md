@@ -1,14 +1,7 @@
 # Notes
 
 ## Open questions about the spec
-- **Should the time just after a loss count, in a tally with a hold-off?** The request for hold-offs
-  says that the tally is worked out as before, from the photons that are left. But a dropped photon
-  could have made it ignore one that came just after the loss, which would break rule 8. We keep the
-  rule, so a tally treats each loss as hold-off − 1 ticks longer. That changes nothing without a loss,
-  or with a hold-off of 0 or 1.
-- **Does "programs that give no hold-off work unchanged" cover one that matches on every
-  `TallyProblem`?** Saying why a hold-off is refused takes a new case, `:hold_off`. A `match` that
-  lists all the others and has no `else` needs one more arm, which the compiler points out.
+None.
 
 ## Rules that must always hold
 1. My timestamps are exact: rollovers times the period, plus the clock reading, minus that detector's
@@ -17,7 +10,8 @@
 3. I get every photon once, under its own detector, and no marker ever turns into a photon.
 4. Once an event is in my ordered list, no earlier one turns up.
 5. Every photon that the counter dropped falls in a reported loss interval, and no tick of such an
-   interval counts as observation time. If damage hides a loss, that loss lies after the window.
+   interval counts as observation time. If damage that makes a bad word hides a loss, that loss lies
+   after the window. Damage that leaves a valid word isn't noticed, so this doesn't cover it.
 6. A bad layout or a bad word gives me an error and not a crash, and I keep what came before it.
 7. My tallies depend only on the stream so far, never on how I cut it or when I take or read anything.
 8. No figure of a tally ever goes down, and a photon that the counter dropped could never have changed
@@ -38,9 +32,9 @@
   `:rollover` marker for that word first.
 - A marker that an earlier one hides completely is refused. A listed detector that a marker hides
   isn't, and just has no photons.
-- Words have no checksum, so damage that leaves a valid word isn't noticed.
 - A bad word releases the last events and losses, as `finish` does, and each later `push` or `finish`
   fails with the same error. After a clean `finish`, a `push` fails with `:already_finished`.
 - A rollover is refused if any tick of the period that it starts would reach 2^62.
 - If several tallies are wrong, the error names the first. It blames that one's detectors first, from
   the herald on, and then its width, its bins, its first offset, its last offset and its hold-off.
+- A hold-off that's out of range is refused with its own case of `TallyProblem`, `:hold_off`.
