@@ -18,7 +18,7 @@ None.
    what was counted in usable time.
 9. Tallies don't affect each other or my lists, and they see every photon, taken or not.
 10. If I keep taking my photons and losses, memory doesn't grow with the length of the run, once that's
-    longer than my tallies' offsets reach.
+    longer than my tallies' offsets reach. That's so wherever the light falls and however it moves.
 11. With no hold-off, a tally ignores no photon. A hold-off changes only its own tally: my lists still
     have every photon, and my losses and observation time stay as they are.
 

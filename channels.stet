@@ -23,11 +23,15 @@ const max_compacted = 12
 // About this many of a detector's times are merged at once, so that the work stays in the cache.
 const run_size = 2048
 
+// A detector may always keep room for this many times, so that dim light needs no allocations.
+const min_room = 8
+
 pub type Channel {
   pub readonly number: u32,
   pub readonly delay: Delay,
   pub times: List<Int> = [],
   released: Size = 0,  // This many of the times have already gone into the ordered list.
+  room: Size = 0,      // The most that the list has had at a take, since it last gave up its room.
 }
 
 // The times that haven't been taken.
@@ -61,6 +65,22 @@ fn Channel.drop_released(edit self) {
 
   @times.remove_range(0, @released)
   @released = 0
+}
+
+// Follows an ordered take. The list keeps its room for the next photons, but only while it's using
+// a fair part of it. Otherwise each detector that a spot had crossed would keep enough for the
+// spot.
+fn Channel.tidy(edit self) {
+  proved require @released <= @times.size
+
+  size = @times.size
+  if 2 * @released >= size { @drop_released() }
+
+  @room = max(@room, size)
+  if @room > max(min_room, 4 * size) {
+    @times.shrink_to_fit()
+    @room = @times.size
+  }
 }
 
 pub type Channels {
@@ -276,6 +296,7 @@ internal fn Channels.take_lists(edit self, reserves: Bool = true) -> List<List<I
     channel.drop_released()
     size = channel.times.size
     lists.push(channel.times.take())
+    channel.room = size
     if reserves { channel.times.reserve(size + size / 8) }
   }
 
@@ -396,10 +417,7 @@ internal fn Channels.take_before(edit self, limit: Int) -> List<Event> {
     spec reached = slice.end
   }
 
-  for at, edit channel in @all {
-    if 2 * channel.released >= channel.times.size { channel.drop_released() }
-  }
-
+  for edit channel in @all { channel.tidy() }
   events
 }
 

@@ -94,6 +94,6 @@ fn main() {
     return
   }
 
-  for seed in 0..25 { move_a_spot(seed) }
   scan_a_beam()
+  for seed in 0..25 { move_a_spot(seed) }
 }
