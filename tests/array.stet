@@ -46,3 +46,9 @@ pub fn stream<E>(count: Int, photon: fn(Int) -> Event, receive: fn([u8]) fails E
 
   receive(bytes)
 }
+
+pub fn recording(count: Int, photon: fn(Int) -> Event) -> List<u8> {
+  var bytes = List<u8>()
+  stream(count, photon, chunk => bytes.extend(chunk))
+  bytes
+}
