@@ -1,8 +1,10 @@
 // Checks that the built code is about as quick on a large array whatever the light, by timing each
 // run against an easy one of the same size.
-import timetags { Event, Unpacker }
+import random { Rng }
+import timetags { Detector, Event, Unpacker }
 import unix { Process }
 import ../tests/array { chunk_bytes, period, pixels, recording, steady }
+import ../tests/plain
 
 const max_ratio = 3.0
 const tries = 3
@@ -57,7 +59,61 @@ fn very_dim_light() {
   )
 }
 
+// Some share of the light is in a spot, which may move. The photons may share ticks, come in
+// bursts, or be as far apart as the clock allows.
+fn any_light(photons: Int, count: Int, edit rng: Rng) -> List<Event> {
+  (share, width) = ([0.0, 0.1, 0.5, 1.0][rng.below(4)], [1, 3, 100][rng.below(3)])
+  dwell = [100, 10_000, photons][rng.below(3)]
+  (burst, gap) = ([1, 1, 50, 20_000][rng.below(4)], [0, 1, 200_000][rng.below(3)])
+  pause = [1_000_000, (1 << 61) / photons * burst][rng.below(2)]
+  var time = 0
+  List.filled_by(photons, i => {
+    time += rng.below(if i % burst == 0 { pause } else { gap + 1 })
+    in_spot = (i / dwell + rng.below(width)) % count
+    Event { time, detector: if rng.chance(share) { in_spot } else { rng.below(count) } }
+  })
+}
+
+// Times a run that takes the ordered list after every so many chunks, and checks all its events.
+fn take_often(detectors: [Detector], light: [Event], chunks_per_take: Int) -> F64 {
+  bytes = recording(light.size, i => light[i])
+  var unpacker = Unpacker(array.layout, detectors), takes = List<List<Event>>()
+  time = milliseconds(() => {
+    for part in bytes.chunks(chunks_per_take * chunk_bytes) {
+      for chunk in part.chunks(chunk_bytes) { unpacker.push(chunk) }
+      takes.push(unpacker.take_ordered())
+    }
+
+    unpacker.finish()
+    takes.push(unpacker.take_ordered())
+  })
+
+  var lists = List.filled(detectors.size, List<Int>())
+  for one in light {
+    lists[one.detector].push(one.time - detectors[one.detector].delay)
+  }
+
+  if takes.flatten() != plain.ordered(detectors, lists) { panic("wrong events") }
+  time
+}
+
+fn drawn_light(seed: Int) {
+  var rng = random.new(u64(seed))
+  (photons, count) = (1_000_000, [pixels, 1024, pixels, 10_000][seed % 4])
+  spread = [0, 0, 1_000_000, 1 << 60][rng.below(4)]
+  detectors = List.filled_by(count, number => Detector { number, delay: rng.below(spread + 1) })
+  chunks_per_take = [1, 8, 1000][rng.below(3)]
+  light = any_light(photons, count, edit rng)
+  even_light = List.filled_by(photons, i => steady(i, i % count))
+  compare(
+    "{count} detectors, with seed {seed}",
+    () => take_often(detectors, even_light, chunks_per_take),
+    () => take_often(detectors, light, chunks_per_take),
+  )
+}
+
 fn main() {
+  for seed in 0..40 { drawn_light(seed) }
   very_dim_light()
   hot_pixel()
 }
