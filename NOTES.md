@@ -21,6 +21,7 @@ None.
     longer than my tallies' offsets reach. That's so wherever the light falls and however it moves.
 11. With no hold-off, a tally ignores no photon. A hold-off changes only its own tally: my lists still
     have every photon, and my losses and observation time stay as they are.
+12. On a large array, no light makes my ordered list much slower than even light does.
 
 ## Other rules
 - A loss marker before the first photon reports a loss from tick 0. One after the last photon reports

@@ -20,6 +20,10 @@ import ./words { Bits, Period }
 // photon.
 const max_compacted = 12
 
+// A merge visits every detector for each slice of time, and uneven or dim light makes many slices.
+// So with more detectors than this, the events are sorted instead, which visits each detector once.
+const max_merged = 256
+
 // About this many of a detector's times are merged at once, so that the work stays in the cache.
 const run_size = 2048
 
@@ -396,6 +400,60 @@ internal fn Channels.take_before(edit self, limit: Int) -> List<Event> {
   claim every channel in @all {
     every time in channel.held() { time >= limit }
   }
+
+  if @all.size > max_merged { @sort_before(limit) } else { @merge_before(limit) }
+}
+
+// Whether `events` is the ordered list of the times before `limit`, and it holds just the others.
+spec fn Channels.have_released(self, earlier: Channels, limit: Int, events: [Event]) -> Bool {
+  @is_valid()
+    and @detectors == earlier.detectors
+    and earlier.is_valid()
+    and is_ordered(events, @detectors)
+    and (every event in events { event.time < limit })
+    and every at, channel in @all {
+      times_of(events, @detectors[at].number) + channel.held() == earlier.all[at].held()
+        and every time in channel.held() { time >= limit }
+    }
+}
+
+fn Channels.sort_before(edit self, limit: Int) -> List<Event> {
+  proved require @is_valid() and @hold_times()
+  claim @have_released(old self, limit, result)
+
+  var events = List<Event>()
+  for position in @positions_in_use() {
+    edit channel = @all[position]
+    ready = channel.waiting_before(limit)
+    for time in ready { events.push(Event { time, detector: channel.number }) }
+    channel.released += ready.size
+    channel.tidy()
+  }
+
+  // The sort is stable, so ties stay in the order of the detectors.
+  events.sort_by_int(event => event.time)
+  events
+}
+
+// Lists the channels that have times, or room that they may have to give up. In random light that's
+// a coin toss for each one, so they're picked out by arithmetic and not by a branch.
+fn Channels.positions_in_use(self) -> List<u16> {
+  proved require @is_valid()
+
+  var positions = List.filled(@all.size, u16(0)), count = 0
+  for at, channel in @all {
+    positions[count] = u16(at)
+    count += Int((channel.times.size > 0) | (channel.room > min_room))
+  }
+
+  positions.truncate(count)
+  positions
+}
+
+fn Channels.merge_before(edit self, limit: Int) -> List<Event> {
+  proved require @is_valid() and @hold_times()
+  claim @have_released(old self, limit, result)
+  claim if (old self).backlog() <= counts.max_size { counts.too_many never called }
 
   ready = @all.sum(channel => i128(channel.waiting_before(limit).size))
   prove ready <= @backlog()

@@ -6,7 +6,6 @@ import unix { Process }
 import ../tests/array { chunk_bytes, period, pixels, recording, steady }
 import ../tests/plain
 
-const max_ratio = 3.0
 const tries = 3
 
 // This is the thread's own time, since other scripts are running too. These runs use no others.
@@ -17,7 +16,8 @@ fn milliseconds<E>(run: fn() fails E) -> F64 fails E {
 }
 
 // Each of the two returns how long it took. Only a run that's too slow on every try is blamed.
-fn compare<E>(name: Str, easy: fn() -> F64 fails E, hard: fn() -> F64 fails E) fails E {
+fn compare<E>(name: Str, easy: fn() -> F64 fails E, hard: fn() -> F64 fails E, max_ratio: F64 = 3.0)
+    fails E {
   for _ in 0..tries {
     (usual, time) = (easy(), hard())
     Console.print("{name}: {time.to_fixed(1)} ms, against {usual.to_fixed(1)}")
@@ -109,6 +109,8 @@ fn drawn_light(seed: Int) {
     "{count} detectors, with seed {seed}",
     () => take_often(detectors, even_light, chunks_per_take),
     () => take_often(detectors, light, chunks_per_take),
+    // Even light goes through memory in order, which alone can gain it over 3 times.
+    max_ratio: 6.0,
   )
 }
 
