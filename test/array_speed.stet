@@ -1,7 +1,7 @@
-// Checks that the built code is about as quick on a large array whatever the light, by timing each
-// run against an easy one of the same size.
+// Checks that the built code is about as quick on a large array whatever the light or the mask, by
+// timing each run against an easy one of the same size.
 import random { Rng }
-import timetags { Detector, Event, Unpacker }
+import timetags { Detector, Event, Marker, Unpacker }
 import unix { Process }
 import ../tests/array { chunk_bytes, period, pixels, recording, steady }
 import ../tests/plain
@@ -114,7 +114,36 @@ fn drawn_light(seed: Int) {
   )
 }
 
+// Times a run of even light that's taken by detector, and checks each detector's count of photons.
+fn take_masked(markers: [Marker], bytes: [u8], expected: [Int]) -> F64 {
+  var counts = List.filled(pixels, 0)
+  time = milliseconds(() => {
+    var unpacker = Unpacker(array.with_markers(markers), array.detectors(pixels))
+    for chunk in bytes.chunks(chunk_bytes) {
+      unpacker.push(chunk)
+      for at, times in unpacker.take_by_detector() { counts[at] += times.size }
+    }
+  })
+
+  if counts != expected { panic("wrong photons") }
+  time
+}
+
+fn noisy_pixels() {
+  photons = 10_000_000
+  bytes = recording(photons, even)
+  all = List.filled_by(pixels, at => (photons - at).ceil_div(pixels))
+  kept = List.filled_by(pixels, at => if at % 21 == 1 and at < 21 * 3000 { 0 } else { all[at] })
+  if kept.sum() != 9_542_165 { panic("the test is wrong") }
+  compare(
+    "3,000 masked pixels",
+    () => take_masked([], bytes, all),
+    () => take_masked(array.noisy_pixels(), bytes, kept),
+  )
+}
+
 fn main() {
+  noisy_pixels()
   for seed in 0..40 { drawn_light(seed) }
   very_dim_light()
   hot_pixel()

@@ -52,3 +52,15 @@ pub fn recording(count: Int, photon: fn(Int) -> Event) -> List<u8> {
   stream(count, photon, chunk => bytes.extend(chunk))
   bytes
 }
+
+// Drops one detector's photons.
+pub fn ignoring(detector: Int) -> Marker {
+  Marker { mask: 0xffff_ffff << 32, value: word(detector, 0), meaning: :ignored }
+}
+
+// Drops 3,000 detectors, which are all over the array.
+pub fn noisy_pixels() -> List<Marker> { List.filled_by(3000, k => ignoring(21 * k + 1)) }
+
+pub fn with_markers(more: [Marker]) -> Layout {
+  Layout { ..layout, markers: layout.markers + more }
+}

@@ -1,6 +1,6 @@
 // Worked examples on the large array. test/array_speed.stet and test/array_memory.stet have the
 // long ones.
-import timetags { Unpacker }
+import timetags { Interval, Observation, Unpacker }
 
 fn bytes_of(words: [u64]) -> List<u8> {
   var bytes = List<u8>()
@@ -18,4 +18,17 @@ test "a tie among all the detectors comes out in the order that they were listed
   expect unpacker.take_ordered()
     == List.filled_by(pixels - 1, at => Event { time: 1000, detector: pixels - 1 - at })
       + List.filled(100_000, Event { time: 1000, detector: 0 })
+}
+
+test "among thousands of markers, a word is still the first that it fits" {
+  odd_loss = Marker { mask: u64.max_value(), value: word(22, 5), meaning: :loss }
+  var unpacker = Unpacker(with_markers([odd_loss] + noisy_pixels()), detectors(pixels))
+  photons = [(2, 100), (1, 50), (2, 200), (22, 5), (22, 6), (3, 300), (43, 900), (2, 400)]
+  unpacker.push(bytes_of(photons.map(((detector, reading)) => word(detector, reading))))
+  unpacker.finish()
+  expect unpacker.take_ordered().map(event => (event.time, event.detector))
+    == [(100, 2), (200, 2), (300, 3), (400, 2)]
+  expect unpacker.take_losses() == [Interval { start: 200, end: 301 }]
+  expect unpacker.observation()
+    == Observation { window: Interval { start: 0, end: 400 }, ticks: 299 }
 }
