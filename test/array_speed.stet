@@ -114,13 +114,18 @@ fn drawn_light(seed: Int) {
   )
 }
 
-// Times a run of even light that's taken by detector, and checks each detector's count of photons.
-fn take_masked(markers: [Marker], bytes: [u8], expected: [Int]) -> F64 {
+// Times the setup and a run that's taken by detector, and checks each detector's count of photons.
+fn take_masked(
+  markers: [Marker],
+  bytes: [u8],
+  expected: [Int],
+  push_bytes: Int = chunk_bytes,
+) -> F64 {
   var counts = List.filled(pixels, 0)
   time = milliseconds(() => {
     var unpacker = Unpacker(array.with_markers(markers), array.detectors(pixels))
     for chunk in bytes.chunks(chunk_bytes) {
-      unpacker.push(chunk)
+      for part in chunk.chunks(push_bytes) { unpacker.push(part) }
       for at, times in unpacker.take_by_detector() { counts[at] += times.size }
     }
   })
@@ -142,7 +147,44 @@ fn noisy_pixels() {
   )
 }
 
+// Masks any number of pixels, singly or in blocks of a few shapes, in any order. The masked pixels
+// may have most of the light, and the pushes may be too short for a batch.
+fn drawn_mask(seed: Int) {
+  var rng = random.new(u64(seed)), markers = List<Marker>(), is_masked = List.filled(pixels, false)
+  shapes = [0, 1, 0x100, 0x101][..1 + rng.below(4)]  // A block has every value of these bits.
+  for pixel in rng.sample(List.filled_by(pixels, at => at), [300, 3000, 60_000][seed % 3]) {
+    if is_masked[pixel] { continue }
+
+    bits = shapes[rng.below(shapes.size)]
+    corner = pixel & ~bits
+    marker = array.ignoring(corner)
+    markers.push(Marker { ..marker, mask: marker.mask & ~array.word(bits, 0) })
+    for step in [0, 1, 0x100, 0x101] { is_masked[corner | (step & bits)] = true }
+  }
+
+  (noise, push_bytes) = ([0.0, 0.5][rng.below(2)], [chunk_bytes, 56][rng.below(2)])
+  var all = List.filled(pixels, 0)
+  bytes = recording(2_000_000, i => {
+    pixel = if rng.chance(noise) {
+      Int(markers[rng.below(markers.size)].value >> 32)
+    } else {
+      i % pixels
+    }
+
+    all[pixel] += 1
+    steady(i, pixel)
+  })
+
+  kept = List.filled_by(pixels, at => if is_masked[at] { 0 } else { all[at] })
+  compare(
+    "{markers.size} markers, with seed {seed}",
+    () => take_masked([], bytes, all, push_bytes),
+    () => take_masked(markers, bytes, kept, push_bytes),
+  )
+}
+
 fn main() {
+  for seed in 0..15 { drawn_mask(seed) }
   noisy_pixels()
   for seed in 0..40 { drawn_light(seed) }
   very_dim_light()

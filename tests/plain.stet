@@ -104,7 +104,7 @@ fn joined(intervals: [Interval]) -> List<Interval> {
   all
 }
 
-fn word_of(part: [u8], layout: Layout) -> u64 {
+pub fn word_of(part: [u8], layout: Layout) -> u64 {
   var word: u64 = 0
   for at, byte in part {
     place = if layout.byte_order is :little_endian { at } else { part.size - 1 - at }
