@@ -4,6 +4,7 @@
 part proofs/batch
 
 import masks
+import ./marker_index { MarkerIndex }
 import ./model { matches, meaning_of, number_at, number_in, words_in }
 import ./outline { Outline, Reading }
 import ./proofs/digest { Photon, are_sound, digest_of, from_detector, one_more_word }
@@ -21,6 +22,10 @@ const too_many_flag: u32 = (1 << 32) / max_items
 
 inline fn rollovers_of(code: u32) -> u32 {
   if code >= marker_flag { code & (too_many_flag - 1) } else { 0 }
+}
+
+inline fn flags_of(pattern: Pattern) -> u32 {
+  marker_flag | (if pattern.is_loss { loss_flag } else { 0 }) | pattern.extra
 }
 
 const blank: Column = [0; max_items + lanes]
@@ -191,13 +196,15 @@ inline fn Batch.assign_codes(edit self, format: Format, count: Count, is_wide: B
     store(@words_at(at, is_wide).field(format.detector), edit @codes, at)
   }
 
+  if format.index is some(index) { return @look_up_markers(format, index, count, is_wide) }
+
   // The patterns go in reverse, so that the first one that matches decides.
   for which, pattern in reverse format.patterns {
     invariant every i in 0..count {
       @codes[i] == code_from(format, which, joined(@low[i], @high[i], is_wide))
     }
 
-    flags = marker_flag | (if pattern.is_loss { loss_flag } else { 0 }) | pattern.extra
+    flags = flags_of(pattern)
     prove is_wide
       or ((pattern.mask | pattern.value) <= u32.max_value() and pattern.count.shift < 32)
     for at in 0..count by lanes {
@@ -221,6 +228,33 @@ inline fn Batch.assign_codes(edit self, format: Format, count: Count, is_wide: B
       }
 
       store(codes, edit @codes, at)
+    }
+  }
+}
+
+// Changes the codes of the words that are markers, without a pass for each pattern.
+fn Batch.look_up_markers(
+  edit self,
+  format: Format,
+  index: MarkerIndex,
+  count: Count,
+  is_wide: Bool,
+) {
+  proved require index.markers == format.layout.markers
+  proved require every at in 0..count {
+    @codes[at] == format.detector.of(joined(@low[at], @high[at], is_wide))
+  }
+
+  claim @low == old @low and @high == old @high
+  claim every at in 0..count {
+    @codes[at] == code_from(format, 0, joined(@low[at], @high[at], is_wide))
+  }
+
+  for at in 0..count {
+    word = u64(@low[at]) | (if is_wide { u64(@high[at]) << 32 } else { 0 })
+    if index.first_match(word) is some(which) {
+      pattern = format.patterns[which]
+      @codes[at] = flags_of(pattern) | min(pattern.count.of(word), too_many_flag)
     }
   }
 }

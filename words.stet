@@ -3,6 +3,7 @@
 part proofs/words
 
 import ./layout { ByteOrder, Field, Layout, Marker, SetupError }
+import ./marker_index { MarkerIndex, hides_by_masks }
 import ./model { matches, meaning_as, meaning_of, number_in, period_of, value_of }
 
 pub type WordSize = Int where 1 <= it <= 8
@@ -27,14 +28,12 @@ pub data Pattern {
   is_loss: Bool = false,
 }
 
-// Whether every word that matches `later` matches this pattern too.
-fn Pattern.hides(self, later: Pattern) -> Bool {
-  (@mask & later.mask) == @mask and (later.value & @mask) == @value
-}
-
 // A photon has a detector number and then a clock reading. An ignored marker reads as zero
 // rollovers.
 pub type Word = photon(u32, u32) | rollovers(u32) | loss
+
+// Looking up one mask takes about as long as trying this many markers in turn.
+const markers_per_lookup = 24
 
 // A layout that has been checked.
 pub type Format {
@@ -44,6 +43,7 @@ pub type Format {
   pub readonly clock: Bits,
   pub readonly period: Period,
   pub readonly patterns: List<Pattern>,
+  pub readonly index: MarkerIndex?,  // This is none if trying each pattern is quicker.
   pub readonly layout: ProofOnly<Layout>,
 }
   claim @word_size == @layout.word_bytes and @byte_order == @layout.byte_order
@@ -53,6 +53,7 @@ pub type Format {
   claim (@detector.in_place() & @clock.in_place()) == 0
   claim @patterns.size == @layout.markers.size
   claim every at, pattern in @patterns { pattern.stands_for(@layout.markers[at], @word_size) }
+  claim if @index is some(index) { index.markers == @layout.markers }
 
 pub fn Format.new(layout: Layout) -> Format fails SetupError {
   claim succeeds == model.is_valid(layout)
@@ -69,9 +70,9 @@ pub fn Format.new(layout: Layout) -> Format fails SetupError {
   period = layout.period else readings
   if not (1 <= period <= readings) { fail :period }
 
-  var patterns = List<Pattern>()
+  var patterns = List<Pattern>(), index = MarkerIndex()
   for at, marker in layout.markers {
-    invariant patterns.size == at
+    invariant patterns.size == at and index.markers == layout.markers[..at]
     invariant every i in 0..at {
       model.is_valid_marker(layout.markers[i], word_size)
         and every earlier in 0..i { not model.hides(layout.markers[earlier], layout.markers[i]) }
@@ -79,14 +80,15 @@ pub fn Format.new(layout: Layout) -> Format fails SetupError {
 
     pattern = checked_pattern(marker, at, word_size)
     prove every i in 0..at {
-      patterns[i].hides(pattern) == model.hides(layout.markers[i], marker)
+      hides_by_masks(layout.markers[i], marker) == model.hides(layout.markers[i], marker)
     } by {
-      hides_by_masks(patterns[i], layout.markers[i], pattern, marker, word_size)
+      masks_show_hiding(layout.markers[i], marker)
     }
 
     // Markers in the wrong order would silently turn rollovers or losses into something else.
-    if patterns.any(earlier => earlier.hides(pattern)) { fail :marker_hidden(at) }
+    if index.hides(marker) { fail :marker_hidden(at) }
     patterns.push(pattern)
+    index.add(marker, at)
   }
 
   Format {
@@ -95,6 +97,7 @@ pub fn Format.new(layout: Layout) -> Format fails SetupError {
     detector,
     clock,
     period,
+    index: if patterns.size > markers_per_lookup * index.masks.size { index } else { none },
     patterns,
     layout: proof_only(layout),
   }
@@ -154,20 +157,17 @@ pub inline fn Format.load(self, bytes: [u8], at: Size) -> u64 {
 pub inline fn Format.read(self, word: u64) -> Word {
   claim result == meaning_of(@layout, word)
 
-  for at, pattern in @patterns {
-    invariant every earlier in 0..at { not matches(@layout.markers[earlier], word) }
+  at = @first_match(word) else return :photon(@detector.of(word), @clock.of(word))
+  pattern = @patterns[at]
+  proof reads_field(pattern.count, count_field(@layout.markers[at]), @word_size, word)
+  if pattern.is_loss { :loss } else { :rollovers(pattern.count.of(word) + pattern.extra) }
+}
 
-    if (word & pattern.mask) == pattern.value {
-      proof reads_field(pattern.count, count_field(@layout.markers[at]), @word_size, word)
-      return if pattern.is_loss {
-        :loss
-      } else {
-        :rollovers(pattern.count.of(word) + pattern.extra)
-      }
-    }
-  }
+inline fn Format.first_match(self, word: u64) -> Int? {
+  claim result == @layout.markers.find_where(marker => matches(marker, word))
 
-  :photon(@detector.of(word), @clock.of(word))
+  if @index is some(index) { return index.first_match(word) }
+  @patterns.find_where(pattern => (word & pattern.mask) == pattern.value)
 }
 
 pub spec fn Bits.stands_for(self, field: Field, word_size: Int) -> Bool {

@@ -18,17 +18,11 @@ proof fn overlap_by_masks(a: Bits, a_field: Field, b: Bits, b_field: Field, word
   claim ((a.in_place() & b.in_place()) != 0) == model.overlap(a_field, b_field)
 }
 
-proof fn hides_by_masks(
-  a: Pattern,
-  earlier: Marker,
-  b: Pattern,
-  later: Marker,
-  word_size: WordSize,
-) {
-  require a.stands_for(earlier, word_size), b.stands_for(later, word_size)
-  claim a.hides(b) == model.hides(earlier, later)
+proof fn masks_show_hiding(earlier: Marker, later: Marker) {
+  require matches(earlier, earlier.value), matches(later, later.value)
+  claim hides_by_masks(earlier, later) == model.hides(earlier, later)
 
-  if a.hides(b) {} else {
+  if hides_by_masks(earlier, later) {} else {
     prove matches(later, later.value) and matches(later, later.value | ~later.mask)
   }
 }

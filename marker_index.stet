@@ -1,0 +1,59 @@
+// Finds a word's marker with one lookup for each different mask, however many markers share it.
+
+import ./layout { Marker }
+import ./model { matches }
+
+pub type MarkerIndex {
+  pub readonly masks: List<u64> = [],
+  positions: Map<(u64, u64), Size> = Map(),  // The first marker with each mask and value.
+  pub readonly markers: ProofOnly<List<Marker>> = proof_only([]),
+}
+  claim every at, marker in @markers {
+    @masks.has(marker.mask)
+      and @positions.get((marker.mask, marker.value)) is some(first)
+      and first <= at
+  }
+
+  claim every key, at in @positions {
+    at < @markers.size and key == (@markers[at].mask, @markers[at].value)
+  }
+
+pub fn MarkerIndex.new() -> MarkerIndex {
+  claim result.markers.is_empty()
+
+  MarkerIndex {}
+}
+
+// Adds the next marker, which has this position in the list.
+internal fn MarkerIndex.add(edit self, marker: Marker, position: Size) {
+  proved require position == @markers.size
+  claim @markers == old @markers + [marker]
+
+  @masks.push_unique(marker.mask)
+  _ = @positions.get_or_insert((marker.mask, marker.value), position)
+  @markers = proof_only(@markers + [marker])
+}
+
+// Returns the position of the first marker that a word matches.
+pub fn MarkerIndex.first_match(self, word: u64) -> Size? {
+  claim if result is some(at) { at < @markers.size and matches(@markers[at], word) }
+  claim every earlier in 0..(result else @markers.size) { not matches(@markers[earlier], word) }
+
+  var first: Size? = none
+  for mask in @masks {
+    if @positions.get((mask, word & mask)) is some(at) { first = min(at, first else at) }
+  }
+
+  first
+}
+
+// Whether some marker matches every word that a later one would.
+pub fn MarkerIndex.hides(self, later: Marker) -> Bool {
+  claim result == any earlier in @markers { hides_by_masks(earlier, later) }
+
+  @masks.any(mask => (mask & later.mask) == mask and @positions.has((mask, later.value & mask)))
+}
+
+pub spec fn hides_by_masks(earlier: Marker, later: Marker) -> Bool {
+  (earlier.mask & later.mask) == earlier.mask and (later.value & earlier.mask) == earlier.value
+}
