@@ -76,6 +76,8 @@ fn Channel.drop_released(edit self) {
 // spot.
 fn Channel.tidy(edit self) {
   proved require @released <= @times.size
+  claim @held() == (old self).held() and @released <= @times.size
+  claim @number == old @number and @delay == old @delay
 
   size = @times.size
   if 2 * @released >= size { @drop_released() }
@@ -422,16 +424,50 @@ fn Channels.sort_before(edit self, limit: Int) -> List<Event> {
   claim @have_released(old self, limit, result)
 
   var events = List<Event>()
-  for position in @positions_in_use() {
+  positions = @positions_in_use()
+  for done, position in positions {
+    spec next = if done < positions.size { Int(positions[done]) } else { @all.size }
+
+    invariant @is_valid() and are_by_position(events, @detectors, next)
+    invariant every event in events { event.time < limit }
+    invariant every at, channel in @all {
+      times_of(events, @detectors[at].number) + channel.held() == (old @all)[at].held()
+    }
+
+    invariant every at, channel in @all {
+      if at < next {
+        every time in channel.held() { time >= limit }
+      } else {
+        channel == (old @all)[at]
+      }
+    }
+
+    spec earlier = events
     edit channel = @all[position]
     ready = channel.waiting_before(limit)
-    for time in ready { events.push(Event { time, detector: channel.number }) }
+    spec run = ready
+    for count, time in ready {
+      invariant events == earlier + events_of(run[..count], channel.number)
+
+      events.push(Event { time, detector: channel.number })
+    }
+
     channel.released += ready.size
     channel.tidy()
+    proof run_is_gathered(earlier, run, position, @detectors)
   }
 
   // The sort is stable, so ties stay in the order of the detectors.
+  spec gathered = events
   events.sort_by_int(event => event.time)
+  proof sorting_orders(gathered, events, @detectors)
+  prove every at, detector in @detectors {
+    times_of(events, detector.number) == times_of(gathered, detector.number)
+  } by {
+    cuts.part_ascends([], times_of(gathered, detector.number), @all[at].held())
+    sorting_keeps_times(gathered, events, @detectors, detector.number)
+  }
+
   events
 }
 
@@ -439,9 +475,13 @@ fn Channels.sort_before(edit self, limit: Int) -> List<Event> {
 // a coin toss for each one, so they're picked out by arithmetic and not by a branch.
 fn Channels.positions_in_use(self) -> List<u16> {
   proved require @is_valid()
+  claim leave_out_empty(result, @all)
 
   var positions = List.filled(@all.size, u16(0)), count = 0
   for at, channel in @all {
+    invariant positions.size == @all.size and 0 <= count <= at
+    invariant leave_out_empty(positions[..count], @all[..at])
+
     positions[count] = u16(at)
     count += Int((channel.times.size > 0) | (channel.room > min_room))
   }
@@ -475,7 +515,13 @@ fn Channels.merge_before(edit self, limit: Int) -> List<Event> {
     spec reached = slice.end
   }
 
-  for edit channel in @all { channel.tidy() }
+  spec merged = @all
+  for edit channel in @all {
+    invariant @is_valid() and every at, one in @all { one.held() == merged[at].held() }
+
+    channel.tidy()
+  }
+
   events
 }
 

@@ -40,7 +40,12 @@ pub fn MarkerIndex.first_match(self, word: u64) -> Size? {
   claim every earlier in 0..(result else @markers.size) { not matches(@markers[earlier], word) }
 
   var first: Size? = none
-  for mask in @masks {
+  for done, mask in @masks {
+    invariant if first is some(at) { at < @markers.size and matches(@markers[at], word) }
+    invariant every earlier in 0..(first else @markers.size) {
+      not (@masks[..done].has(@markers[earlier].mask) and matches(@markers[earlier], word))
+    }
+
     if @positions.get((mask, word & mask)) is some(at) { first = min(at, first else at) }
   }
 

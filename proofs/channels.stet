@@ -181,6 +181,74 @@ proof fn drained_runs(
   }
 }
 
+// Whether the positions ascend, and only pass over channels that have no times.
+spec fn leave_out_empty(positions: [u16], channels: [Channel]) -> Bool {
+  (every i, position in positions {
+    first = if i == 0 { 0 } else { positions[i - 1] + 1 }
+    first <= position < channels.size
+      and every at in first..position { channels[at].times.is_empty() }
+  })
+    and every at, channel in channels {
+      channel.times.is_empty() or (positions.size > 0 and at <= positions[positions.size - 1])
+    }
+}
+
+spec fn events_of(times: [Int], number: u32) -> [Event] {
+  times.map(time => Event { time, detector: number })
+}
+
+// Whether the events are in the order of their detectors, which are all before position `end`.
+spec fn are_by_position(events: [Event], detectors: [Detector], end: Int) -> Bool {
+  every j, event in events {
+    position = position_in(detectors, event.detector)
+    position < end and every i in 0..j { position_in(detectors, events[i].detector) <= position }
+  }
+}
+
+proof fn times_of_events(times: [Int], own: u32, number: Int) {
+  claim times_of(events_of(times, own), number) == if own == number { times } else { [] }
+  decreases times.size
+
+  if times.size > 0 { times_of_events(times[..times.size - 1], own, number) }
+}
+
+proof fn run_is_gathered(earlier: [Event], run: [Int], position: Int, detectors: [Detector]) {
+  spec more = events_of(run, u32(detectors[position].number))
+
+  require are_valid(detectors, 0xffff), 0 <= position < detectors.size
+  require are_by_position(earlier, detectors, position)
+
+  claim are_by_position(earlier + more, detectors, position + 1)
+  claim every at, detector in detectors {
+    times_of(earlier + more, detector.number)
+      == times_of(earlier, detector.number) + if at == position { run } else { [] }
+  } by {
+    times_of_join(earlier, more, detector.number)
+    times_of_events(run, u32(detectors[position].number), detector.number)
+  }
+}
+
+proof fn sorting_orders(gathered: [Event], events: [Event], detectors: [Detector]) {
+  require are_by_position(gathered, detectors, detectors.size)
+  require events.sorted((a, b) => a.time < b.time)
+  require keeps_ties(events, gathered, (a, b) => a.time < b.time)
+  claim is_ordered(events, detectors)
+}
+
+proof fn sorting_keeps_times(
+  gathered: [Event],
+  events: [Event],
+  detectors: [Detector],
+  number: Int,
+) {
+  require is_permutation(events, gathered), is_ordered(events, detectors)
+  require ascends(times_of(gathered, number))
+  claim times_of(events, number) == times_of(gathered, number)
+
+  model.ordered_times_ascend(events, detectors, number)
+  only_one_order(times_of(events, number), times_of(gathered, number))
+}
+
 proof fn counts_events(events: [Event], channels: [Channel], detectors: [Detector]) {
   require channels.size == detectors.size,
     every at, detector in detectors {
