@@ -60,6 +60,29 @@ the window. So measure a rate with a tally, which leaves those out at any time. 
 wait until the stream has ended. Until then, the window may end inside a loss that `take_losses` is
 still holding back, and counting that loss's photons would make the rate too high.
 
+**Don't trust a rate while losses are frequent. It reads low,** even from a tally, and there's no
+error. A counter drops photons where they come thickest, and the photon at each end of a loss is left
+out too, so the time that's left is dimmer than the rest. The stream can't say what was dropped, so
+nothing corrects for that. Here's what a singles tally reads for a second of random photons at a true
+10 million a second, from a counter that buffers 1,024:
+
+| The counter sends | When it's full, it | Losses for each herald | The tally reads |
+|-|-|-:|-:|
+| 9.9 million a second | takes a photon whenever there's room | 0.005 | 9.9 million |
+| 9 million | the same | 0.06 | 8.9 million |
+| 5 million | the same | 0.8 | **3.5 million** |
+| 3 million | the same | 4 | **0.9 million** |
+| 5 million | waits until it's half empty | 0.001 | 10.0 million |
+
+To tell, count the intervals from `take_losses`, and divide by the tally's `heralds` over the same
+time. In steady light, a singles rate may be low by about twice that share. So with one loss for every
+1,000 heralds it's good to about 0.2%, and with one for every 20 it may be 10% low. With more, it can
+be several times too low, so dim the light or read the counter faster. It's the number of losses that
+matters, and not how much time they cover: the third and last rows both drop half of the photons.
+
+That's a rule of thumb, and not a bound. If the light flickers, or comes in bursts or pairs, the
+counter loses the brightest moments first, and a rate can be further off even with few losses.
+
 ## Tallies
 
 A `Tally` names a `herald` detector and any number of `partners`. An offset is a partner's timestamp
@@ -75,9 +98,10 @@ totals run from the start of the stream, and leave out the photons that its hold
 - `heralds` is how many of the herald's photons have a usable timestamp.
 - `counts` says, for each bin, how many of those heralds have a photon from every partner in it.
 
-So a count divided by `ticks` is a rate, and with no partners it's a singles rate. No figure ever
-goes down, so for a recent rate, subtract an earlier reading. Tallies see every photon, taken or not,
-and remove none. Each has its own `ticks`, so compare two by their rates and not by their counts.
+So a count divided by `ticks` is a rate, and with no partners it's a singles rate. It reads low if
+losses are frequent, as the section above explains. No figure ever goes down, so for a recent rate,
+subtract an earlier reading. Tallies see every photon, taken or not, and remove none. Each has its own
+`ticks`, so compare two by their rates and not by their counts.
 
 ```stet
 import lab/timetags { Detector, Field, Layout, Marker, Tally, Totals, Unpacker }
@@ -289,6 +313,8 @@ The proofs stop there:
   inside a loss. Nothing has been tried on a real counter's recordings.
 - They say nothing about time or memory, or about running out of it. That ordinary streams take the
   quick paths is only tested, and so is that a tally's memory doesn't grow with the run.
+- They don't say that a tally's rate is the light's true rate. How low it reads with frequent losses
+  is only tested, on a simulated counter.
 - They say nothing about the wording of an error's text.
 - They're about the source, and rely on the compiler, on std's claims for its vector operations, and
   on parallel loops giving a plain loop's result. test/large.stet runs the built vector code and its

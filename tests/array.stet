@@ -29,15 +29,20 @@ pub fn word(detector: Int, reading: Int) -> u64 { (u64(detector) << 32) | u64(re
 // Photon i, when ten million come in each second of picoseconds.
 pub fn steady(i: Int, detector: Int) -> Event { Event { time: 100_000 * (i + 1), detector } }
 
+// Writes a photon, after any rollovers that `wraps` hasn't counted yet.
+pub fn write(time: Int, detector: Int, edit wraps: Int, edit bytes: List<u8>) {
+  if time / period > wraps { bytes.put_le64(rollovers | u64(time / period - wraps)) }
+  wraps = time / period
+  bytes.put_le64(word(detector, time % period))
+}
+
 // Writes that many photons, and hands over each chunk when it's full, so a long run needs no
 // memory.
 pub fn stream<E>(count: Int, photon: fn(Int) -> Event, receive: fn([u8]) fails E) fails E {
   var bytes = List<u8>(), wraps = 0
   for i in 0..count {
     Event { time, detector } = photon(i)
-    if time / period > wraps { bytes.put_le64(rollovers | u64(time / period - wraps)) }
-    wraps = time / period
-    bytes.put_le64(word(detector, time % period))
+    write(time, detector, edit wraps, edit bytes)
     if bytes.size >= chunk_bytes {
       receive(bytes[..chunk_bytes])
       bytes.remove_range(0, chunk_bytes)

@@ -309,3 +309,13 @@ test "a loss before the first photon holds off the start of the window" {
   expect unpacker.take_losses() == [Interval { start: -30, end: 1 }]
   expect unpacker.tallies() == [totals(4046, 1, [1])]
 }
+
+test "the photon at each end of a loss is left out of a rate" {
+  singles = Tally { herald: 1, first_offset: 0, width: 1, bins: 1 }
+  var unpacker = Unpacker.with_tallies(layout, [Detector { number: 1 }], [singles])
+  unpacker.push(bytes_of("1@100 1@200 1@300 L 1@400 1@500 L 1@600 R"))
+  unpacker.finish()
+  expect unpacker.take_losses()
+    == [Interval { start: 300, end: 401 }, Interval { start: 500, end: 601 }]
+  expect unpacker.tallies() == [totals(3894, 2, [2])]
+}
