@@ -172,7 +172,7 @@ of a timestamp. Your lists, losses, observation time and other tallies stay as t
 - A word is the first of the `markers` for which `word & mask == value`, and otherwise a photon. A
   marker means `:rollover`, `:rollovers(field)` if it holds a count, `:loss` or `:ignored`.
 - A photon from a detector that you didn't list is an error. To drop a detector's photons, give
-  them an `:ignored` marker.
+  them an `:ignored` marker. Thousands of those cost little if they share a few masks (see Speed).
 - A marker's mask must lie inside the word, and its value inside its mask. A count has 1 to 32 bits.
 - The detector and clock fields mustn't overlap, and no detector may be listed twice.
 - The clock may run to 2^62 ticks, which is 53 days of picoseconds. A delay may be up to 2^60 ticks
@@ -231,8 +231,41 @@ cases. Build them in the same way as the demo.
 | Keys, AVX2, one core | 2.1 | 3.1 | 3.0 | 3.2 |
 | Batches, one core | 3.4 | 4.7 | 6.0 | 9.1 |
 
-With keys, a photon that's waiting to be taken usually needs 4 bytes, and otherwise 8. Each take
-visits every detector, so with thousands of them, take less often: with 65,536 it costs up to 2 ms.
+### Large arrays
+
+Each take visits every detector, and then has a cost for each photon. With 65,536 detectors, the visit
+takes up to 0.2 ms, so don't take after every few hundred photons. With more than 256, the ordered
+list is made by one sort, so a hot pixel, a moving spot or very dim light doesn't slow it. With up to
+256 it's merged in slices of time, and each slice visits them all.
+
+These are nanoseconds a photon, decoding included, for 65,536 detectors and 64-bit words in 256 KB
+chunks, on one core of an AMD EPYC. Light that lands at random misses the cache, so it can take two to
+four times as long as light that visits the detectors in turn.
+
+| The light | Lists, after each push | Ordered, after each push | Ordered, once for 40 million |
+|-|-:|-:|-:|
+| Each detector in turn | 24 | 12 | 30 to 55 |
+| Half on one detector | 17 | 14 | 20 |
+| A scanned spot | 9 | 7 | 9 |
+| At random | 48 | 26 | 50 |
+
+A few markers are each tried on every word. If there are more than 24 for each different mask, they're
+looked up instead, which costs a word about 4 ns for each mask, however many markers there are. So
+3,000 masked pixels add about 8 ns. Hundreds of markers that each have their own mask are still slow.
+
+### Memory
+
+With keys, a photon that's waiting to be taken usually needs 4 bytes, and otherwise 8, in a list that
+may have as much again to spare. An ordered list has 16 bytes for each event, and making it can need
+as much again.
+
+After a take, each detector keeps room for about as many photons as it had, and gives that up at a
+later take if the light has moved on. So if you keep taking your photons and losses, memory depends on
+the detectors and on how many photons wait between takes, and not on the length of the run or where the
+light falls. With 65,536 detectors, no delays or tallies, and a take every 256 KB, a process needs
+10 to 14 MB.
+
+### The cost of tallies
 
 Tallies are counted during `push`, and are shared among threads if the chunk has 16 KB or more. On
 four detectors, eight one-bin tallies and one of 1,000 bins, each spanning 100 ns, take these
@@ -252,7 +285,7 @@ measures them.
   400 ns take 400 ns a photon at that rate, and narrower or wider ones take less.
 - A tally keeps its own copy of the photons that it still needs. Those go back as far as its offsets
   reach, plus the spread of the delays, however long the run or the hold-off is.
-- With any tally, photons wait in 8 bytes, and the ordered list is merged as it is for batches.
+- With any tally, photons wait in 8 bytes, and the ordered list is made as it is for batches.
 
 ## What's proved, and what's tested
 
@@ -312,9 +345,10 @@ The proofs stop there:
   cover a missing rollover, damage that leaves a valid word, or a recording that starts late or stops
   inside a loss. Nothing has been tried on a real counter's recordings.
 - They say nothing about time or memory, or about running out of it. That ordinary streams take the
-  quick paths is only tested, and so is that a tally's memory doesn't grow with the run.
+  quick paths is only tested. So is that memory doesn't grow with the run (test/array_memory.stet), and
+  that no light or mask makes a large array much slower (test/array_speed.stet).
 - They don't say that a tally's rate is the light's true rate. How low it reads with frequent losses
-  is only tested, on a simulated counter.
+  is only tested, on a simulated counter (test/overloaded.stet).
 - They say nothing about the wording of an error's text.
 - They're about the source, and rely on the compiler, on std's claims for its vector operations, and
   on parallel loops giving a plain loop's result. test/large.stet runs the built vector code and its

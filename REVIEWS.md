@@ -1,5 +1,9 @@
 # Reviews
 
+Both bugs below have since been fixed, and so has the slow masking of question 8. README.md now warns
+of question 9, and rule 5 in NOTES.md now says which damage it covers. On the other questions, the owner
+has decided that the program stays as it is.
+
 ## 2027-01-09, at db9899a
 
 One bug, of speed. I found no wrong answer, lost photon or panic.
