@@ -429,7 +429,6 @@ fn Channels.sort_before(edit self, limit: Int) -> List<Event> {
     spec next = if done < positions.size { Int(positions[done]) } else { @all.size }
 
     invariant @is_valid() and are_by_position(events, @detectors, next)
-    invariant every event in events { event.time < limit }
     invariant every at, channel in @all {
       times_of(events, @detectors[at].number) + channel.held() == (old @all)[at].held()
     }
@@ -479,7 +478,6 @@ fn Channels.positions_in_use(self) -> List<u16> {
 
   var positions = List.filled(@all.size, u16(0)), count = 0
   for at, channel in @all {
-    invariant positions.size == @all.size and 0 <= count <= at
     invariant leave_out_empty(positions[..count], @all[..at])
 
     positions[count] = u16(at)

@@ -41,7 +41,6 @@ pub fn MarkerIndex.first_match(self, word: u64) -> Size? {
 
   var first: Size? = none
   for done, mask in @masks {
-    invariant if first is some(at) { at < @markers.size and matches(@markers[at], word) }
     invariant every earlier in 0..(first else @markers.size) {
       not (@masks[..done].has(@markers[earlier].mask) and matches(@markers[earlier], word))
     }

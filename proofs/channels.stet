@@ -205,13 +205,6 @@ spec fn are_by_position(events: [Event], detectors: [Detector], end: Int) -> Boo
   }
 }
 
-proof fn times_of_events(times: [Int], own: u32, number: Int) {
-  claim times_of(events_of(times, own), number) == if own == number { times } else { [] }
-  decreases times.size
-
-  if times.size > 0 { times_of_events(times[..times.size - 1], own, number) }
-}
-
 proof fn run_is_gathered(earlier: [Event], run: [Int], position: Int, detectors: [Detector]) {
   spec more = events_of(run, u32(detectors[position].number))
 
@@ -224,7 +217,6 @@ proof fn run_is_gathered(earlier: [Event], run: [Int], position: Int, detectors:
       == times_of(earlier, detector.number) + if at == position { run } else { [] }
   } by {
     times_of_join(earlier, more, detector.number)
-    times_of_events(run, u32(detectors[position].number), detector.number)
   }
 }
 
