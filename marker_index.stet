@@ -5,7 +5,7 @@ import ./model { matches }
 
 pub type MarkerIndex {
   pub readonly masks: List<u64> = [],
-  positions: Map<(u64, u64), Size> = Map(),  // The first marker with each mask and value.
+  positions: Map<(u64, u64), Size>,  // The first marker with each mask and value.
   pub readonly markers: ProofOnly<List<Marker>> = proof_only([]),
 }
   claim every at, marker in @markers {
@@ -18,10 +18,15 @@ pub type MarkerIndex {
     at < @markers.size and key == (@markers[at].mask, @markers[at].value)
   }
 
-pub fn MarkerIndex.new() -> MarkerIndex {
+// Makes an empty index, for that many markers.
+pub fn MarkerIndex.new(count: Size) -> MarkerIndex {
   claim result.markers.is_empty()
 
-  MarkerIndex {}
+  // Most words look up the same missing key for some mask. In a Map that's nearly full, that key
+  // may fall in a long run of others and slow every word, so the Map is kept sparse.
+  var positions = Map<(u64, u64), Size>()
+  positions.reserve(2 * count)
+  MarkerIndex { positions }
 }
 
 // Adds the next marker, which has this position in the list.

@@ -70,7 +70,7 @@ pub fn Format.new(layout: Layout) -> Format fails SetupError {
   period = layout.period else readings
   if not (1 <= period <= readings) { fail :period }
 
-  var patterns = List<Pattern>(), index = MarkerIndex()
+  var patterns = List<Pattern>(), index = MarkerIndex(layout.markers.size)
   for at, marker in layout.markers {
     invariant patterns.size == at and index.markers == layout.markers[..at]
     invariant every i in 0..at {
