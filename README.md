@@ -240,7 +240,7 @@ list is made by one sort, so a hot pixel, a moving spot or very dim light doesn'
 
 These are nanoseconds a photon, decoding included, for 65,536 detectors and 64-bit words in 256 KB
 chunks, on one core of an AMD EPYC. Light that lands at random misses the cache, so it can take two to
-four times as long as light that visits the detectors in turn.
+four times as long as light that visits the detectors in turn, or more on a busy machine.
 
 | The light | Lists, after each push | Ordered, after each push | Ordered, once for 40 million |
 |-|-:|-:|-:|
@@ -250,8 +250,9 @@ four times as long as light that visits the detectors in turn.
 | At random | 48 | 26 | 50 |
 
 A few markers are each tried on every word. If there are more than 24 for each different mask, they're
-looked up instead, which costs a word about 4 ns for each mask, however many markers there are. So
-3,000 masked pixels add about 8 ns. Hundreds of markers that each have their own mask are still slow.
+looked up instead, which costs a word about 4 ns for each mask. So 3,000 masked pixels add about 8 ns.
+Tens of thousands add more, since they miss the cache, and hundreds of markers that each have their
+own mask are slow.
 
 ### Memory
 

@@ -1,5 +1,8 @@
 // Checks that the built code is about as quick on a large array whatever the light or the mask, by
 // timing each run against an easy one of the same size.
+//
+// A run that jumps about in memory slows down many times over when other programs take the cache.
+// So the drawn runs are timed against even light that lands at random, which slows down with them.
 import random { Rng }
 import timetags { Detector, Event, Marker, Unpacker }
 import unix { Process }
@@ -104,13 +107,11 @@ fn drawn_light(seed: Int) {
   detectors = List.filled_by(count, number => Detector { number, delay: rng.below(spread + 1) })
   chunks_per_take = [1, 8, 1000][rng.below(3)]
   light = any_light(photons, count, edit rng)
-  even_light = List.filled_by(photons, i => steady(i, i % count))
+  even_light = List.filled_by(photons, i => steady(i, rng.below(count)))
   compare(
     "{count} detectors, with seed {seed}",
     () => take_often(detectors, even_light, chunks_per_take),
     () => take_often(detectors, light, chunks_per_take),
-    // Even light goes through memory in order, which alone can gain it over 3 times.
-    max_ratio: 6.0,
   )
 }
 
@@ -168,7 +169,7 @@ fn drawn_mask(seed: Int) {
     pixel = if rng.chance(noise) {
       Int(markers[rng.below(markers.size)].value >> 32)
     } else {
-      i % pixels
+      rng.below(pixels)
     }
 
     all[pixel] += 1
@@ -180,6 +181,7 @@ fn drawn_mask(seed: Int) {
     "{markers.size} markers, with seed {seed}",
     () => take_masked([], bytes, all, push_bytes),
     () => take_masked(markers, bytes, kept, push_bytes),
+    max_ratio: 6.0,  // The largest masks miss the cache too.
   )
 }
 
