@@ -171,6 +171,9 @@ of a timestamp. Your lists, losses, observation time and other tallies stay as t
   field is full, give its `period`.
 - A word is the first of the `markers` for which `word & mask == value`, and otherwise a photon. A
   marker means `:rollover`, `:rollovers(field)` if it holds a count, `:loss` or `:ignored`.
+- A word that fits a marker is never a photon, even if its detector is listed.
+- A rollover count of 0 is no rollover. If your counter means 1 by it, list a `:rollover` marker for that
+  word first.
 - A photon from a detector that you didn't list is an error. To drop a detector's photons, give
   them an `:ignored` marker. Thousands of those cost little if they share a few masks (see Speed).
 - A marker's mask must lie inside the word, and its value inside its mask. A count has 1 to 32 bits.
@@ -284,6 +287,8 @@ measures them.
 - A bin costs no more for holding many photons. But a herald takes a step for each separate run of
   bins that it counts in. That's worst with many bins that each hold about one photon: 1,000 bins of
   400 ns take 400 ns a photon at that rate, and narrower or wider ones take less.
+- Each loss costs time in every tally. With 65,536 singles tallies, a loss every 100 photons made a run
+  about seven times slower.
 - A tally keeps its own copy of the photons that it still needs. Those go back as far as its offsets
   reach, plus the spread of the delays, however long the run or the hold-off is.
 - With any tally, photons wait in 8 bytes, and the ordered list is made as it is for batches.
