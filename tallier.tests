@@ -1,14 +1,5 @@
-import ./layout { Detector, Field, Layout, Marker }
-
-const word_layout = Layout {
-  word_bytes: 2,
-  detector: Field { lowest_bit: 12, width: 4 },
-  clock: Field { lowest_bit: 0, width: 12 },
-  markers: [
-    Marker { mask: 0xffff, value: 0xf000, meaning: :rollover },
-    Marker { mask: 0xffff, value: 0xf001, meaning: :loss },
-  ],
-}
+import ./tests/shorthand { encode }
+import ./tests/small
 
 fn Tallier.held(self) -> Int {
   @herald_times.size + @partner_times.sum(times => times.size) + @matches.size
@@ -25,18 +16,12 @@ test "what a tallier holds doesn't grow with the run, even if a detector is dark
     Tally { ..pair, hold_off: 1 << 60 },
   )
 
-  // These words are repeated, with later and later clock readings in the photons.
-  pattern: List<u16> = each([0x1000, 0x2000], [0x1000], [0x2000], [0x1000, 0x2000, 0xf001])
-  var bytes = List<u8>()
-  for clock in 0..4096 by 64 {
-    for word in pattern {
-      bytes.put_le16(if word < 0xf000 { word + u16(clock) } else { word })
-    }
-  }
+  // These words are repeated all through a period, at later and later clock readings.
+  pattern = each("1@t 2@t", "1@t", "2@t", "1@t 2@t L")
+  words = List.filled_by(64, step => pattern.replace("t", "{64 * step}")).join(" ")
+  bytes = encode(small.layout, "{words} R")
 
-  bytes.put_le16(0xf000)
-
-  var decoder = Decoder(word_layout, [Detector { number: 1 }, Detector { number: 2, delay: 30 }])
+  var decoder = Decoder(small.layout, small.detectors)
   var talliers = [Tallier(Plan(given, decoder), decoder)]
   for _ in 0..50 {
     marks = marks_of(talliers, decoder)

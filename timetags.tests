@@ -1,31 +1,9 @@
 // Worked examples. tests/ compares the package with a plain decoder.
+import ./tests/shorthand { encode }
+import ./tests/small { full_layout }
 
-// A 16-bit word, whose first hex digit is the detector and whose other three are the clock. Words
-// that begin with f are markers. The period is 1,000 ticks.
-fn small() -> Layout {
-  Layout {
-    word_bytes: 2,
-    detector: Field { lowest_bit: 12, width: 4 },
-    clock: Field { lowest_bit: 0, width: 12 },
-    period: 1000,
-    markers: [
-      Marker { mask: 0xffff, value: 0xf000, meaning: :rollover },
-      Marker {
-        mask: 0xff00,
-        value: 0xf000,
-        meaning: :rollovers(Field { lowest_bit: 0, width: 8 }),
-      },
-      Marker { mask: 0xff00, value: 0xf100, meaning: :loss },
-      Marker { mask: 0xf000, value: 0xf000, meaning: :ignored },
-    ],
-  }
-}
-
-const rollover: u16 = 0xf000
-const loss: u16 = 0xf100
-const padding: u16 = 0xffff
-
-fn photon(number: u16, clock: u16) -> u16 { number * 0x1000 + clock }
+const short = Layout { ..full_layout, period: 1000 }
+const padding = "15@4095"
 
 fn span(start: Int, end: Int) -> Interval { Interval { start, end } }
 
@@ -33,19 +11,15 @@ fn event(time: Int, detector: Int) -> Event { Event { time, detector } }
 
 // Detector 1 has no delay, and detector 2 has the given one.
 fn pair(delay: Int) -> Unpacker {
-  Unpacker(small(), [Detector { number: 1 }, Detector { number: 2, delay }])
+  Unpacker(short, [Detector { number: 1 }, Detector { number: 2, delay }])
 }
 
-fn Unpacker.push_words(edit self, words: [u16]) {
-  var bytes = List<u8>()
-  for word in words { bytes.put_le16(word) }
-  @push(bytes)
-}
+fn Unpacker.push_words(edit self, words: Str) { @push(encode(short, words)) }
 
 test "times are widened, corrected and filed under their detectors" {
   var unpacker = pair(30)
-  unpacker.push_words([photon(2, 5), photon(1, 999), rollover, padding, photon(2, 0)])
-  unpacker.push_words([0xf003, photon(1, 7), photon(1, 7)])
+  unpacker.push_words("2@5 1@999 R {padding} 2@0")
+  unpacker.push_words("15@3 1@7 1@7")  // The first word counts three rollovers.
   expect unpacker.take_by_detector() == [[999, 4007, 4007], [-25, 970]]
   expect unpacker.take_by_detector() == [[], []]
 }
@@ -63,15 +37,15 @@ test "a word may be split between chunks" {
 
 test "a bad word ends the stream, and what came before it is kept" {
   (word, problem) = each(
-    (photon(3, 600), Problem.unknown_detector(3)),
-    (photon(1, 1000), Problem.clock_out_of_range),
-    (photon(2, 499), Problem.clock_ran_backward),
+    ("3@600", Problem.unknown_detector(3)),
+    ("1@1000", Problem.clock_out_of_range),
+    ("2@499", Problem.clock_ran_backward),
   )
 
   error = StreamError { word: 2, problem }
   var unpacker = pair(0)
-  expect unpacker.push_words([photon(1, 500), padding, word, photon(1, 700)]) fails error
-  expect unpacker.push_words([photon(1, 800)]) fails error
+  expect unpacker.push_words("1@500 {padding} {word} 1@700") fails error
+  expect unpacker.push_words("1@800") fails error
   expect unpacker.finish() fails error
   expect unpacker.take_by_detector() == [[500], []]
   expect "{error}".starts_with("word 2: ")
@@ -87,19 +61,16 @@ test "a stream that ends inside a word is reported" {
 test "nothing can be added to a finished stream" {
   var unpacker = pair(0)
   unpacker.finish()
-  expect unpacker.push_words([photon(1, 1)]) fails StreamError {
-    word: 0,
-    problem: :already_finished,
-  }
+  expect unpacker.push_words("1@1") fails StreamError { word: 0, problem: :already_finished }
 
   expect unpacker.finish() succeeds
 }
 
 test "detectors are checked" {
   one = Detector { number: 1 }
-  expect Unpacker(small(), []) fails :no_detectors
-  expect Unpacker(small(), [one, Detector { number: each(-1, 16) }]) fails :detector_number(1)
-  expect Unpacker(small(), [one, one]) fails :detector_repeated(1)
+  expect Unpacker(short, []) fails :no_detectors
+  expect Unpacker(short, [one, Detector { number: each(-1, 16) }]) fails :detector_number(1)
+  expect Unpacker(short, [one, one]) fails :detector_repeated(1)
   expect pair(each(1, -1) * ((1 << 60) + 1)) fails :delay(1)
 }
 
@@ -132,30 +103,30 @@ test "the last tick before the limit is exact, and the clock can't go past it" {
 
 test "a loss runs from the photon before it to the photon after, across rollovers" {
   var unpacker = pair(0)
-  unpacker.push_words([photon(1, 900), rollover, loss, rollover, photon(2, 99), photon(1, 500)])
+  unpacker.push_words("1@900 R L R 2@99 1@500")
   expect unpacker.take_losses() == [span(900, 2100)]
   expect unpacker.observation() == Observation { window: span(0, 2500), ticks: 1300 }
 }
 
 test "a loss is widened to cover every detector's delay" {
   var unpacker = pair(30)
-  unpacker.push_words([photon(1, 100), loss, photon(1, 199), photon(1, 500)])
+  unpacker.push_words("1@100 L 1@199 1@500")
   expect unpacker.take_losses() == [span(70, 200)]
   expect unpacker.observation() == Observation { window: span(0, 470), ticks: 340 }
 }
 
 test "losses that meet are reported and excluded once" {
   var unpacker = pair(30)
-  unpacker.push_words([photon(1, 100), loss, loss, photon(1, 199), photon(1, 230)])
+  unpacker.push_words("1@100 L L 1@199 1@230")
   expect unpacker.take_losses().is_empty()
-  unpacker.push_words([loss, photon(1, 299), photon(1, 331)])
+  unpacker.push_words("L 1@299 1@331")
   expect unpacker.take_losses() == [span(70, 300)]
   expect unpacker.observation().ticks == 71
 }
 
 test "a loss that's held back is already in the window, and left out of its ticks" {
   var unpacker = pair(30)
-  unpacker.push_words([photon(1, 100), loss, photon(1, 120), photon(1, 140), loss, photon(1, 200)])
+  unpacker.push_words("1@100 L 1@120 1@140 L 1@200")
   expect unpacker.take_losses().is_empty()
   expect unpacker.take_ordered() == [event(100, 1), event(120, 1), event(140, 1)]
   expect unpacker.observation() == Observation { window: span(0, 170), ticks: 70 }
@@ -163,7 +134,7 @@ test "a loss that's held back is already in the window, and left out of its tick
 
 test "losses at both ends of the stream are reported" {
   var unpacker = pair(0)
-  unpacker.push_words([loss, photon(1, 9), photon(1, 50), loss, rollover])
+  unpacker.push_words("L 1@9 1@50 L R")
   unpacker.finish()
   expect unpacker.take_losses() == [span(0, 10), span(50, 2000)]
   expect unpacker.observation() == Observation { window: span(0, 1000), ticks: 40 }
@@ -171,7 +142,7 @@ test "losses at both ends of the stream are reported" {
 
 test "darkness counts as observation once no loss marker can follow it" {
   var unpacker = pair(0)
-  unpacker.push_words([photon(1, 10), rollover, rollover])
+  unpacker.push_words("1@10 R R")
   expect unpacker.observation().ticks == 10
   unpacker.finish()
   expect unpacker.observation().ticks == 2000
@@ -179,7 +150,7 @@ test "darkness counts as observation once no loss marker can follow it" {
 
 test "darkness before damage isn't observation, since the damage may hide a loss marker" {
   var unpacker = pair(0)
-  unpacker.push_words([photon(1, 10), rollover, rollover])
+  unpacker.push_words("1@10 R R")
 
   // The counter dropped photons in that darkness. Its marker is cut off, has a flipped bit, or
   // follows a bad word.
@@ -191,18 +162,18 @@ test "darkness before damage isn't observation, since the damage may hide a loss
 
 test "a stream that's shorter than the spread of the delays observes nothing" {
   var unpacker = pair(-500)
-  unpacker.push_words([photon(1, 10)])
+  unpacker.push_words("1@10")
   unpacker.finish()
   expect unpacker.observation() == Observation { window: span(500, 500), ticks: 0 }
 }
 
 test "an event waits until the slowest cable can't deliver an earlier one" {
   var unpacker = pair(30)
-  unpacker.push_words([photon(1, 100), photon(2, 120)])
+  unpacker.push_words("1@100 2@120")
   expect unpacker.take_ordered().is_empty()
-  unpacker.push_words([photon(2, 129), photon(2, 130)])
+  unpacker.push_words("2@129 2@130")
   expect unpacker.take_ordered() == [event(90, 2), event(99, 2)]
-  unpacker.push_words([photon(1, 131)])
+  unpacker.push_words("1@131")
   expect unpacker.take_ordered() == [event(100, 1), event(100, 2)]
   unpacker.finish()
   expect unpacker.take_ordered() == [event(131, 1)]
@@ -210,29 +181,29 @@ test "an event waits until the slowest cable can't deliver an earlier one" {
 
 test "events at the same time come in the order of the detectors, and not of the stream" {
   var unpacker = pair(0)
-  unpacker.push_words([photon(2, 7)])
+  unpacker.push_words("2@7")
   expect unpacker.take_ordered().is_empty()
-  unpacker.push_words([photon(1, 7), photon(2, 8)])
+  unpacker.push_words("1@7 2@8")
   expect unpacker.take_ordered() == [event(7, 1), event(7, 2)]
 }
 
 test "rollovers release events when no more photons come" {
   var unpacker = pair(1500)
-  unpacker.push_words([photon(1, 10), rollover])
+  unpacker.push_words("1@10 R")
   expect unpacker.take_ordered().is_empty()
-  unpacker.push_words([rollover])
+  unpacker.push_words("R")
   expect unpacker.take_ordered() == [event(10, 1)]
 }
 
 test "a bad word releases the events that were waiting" {
   var unpacker = pair(30)
-  expect unpacker.push_words([photon(1, 10), photon(9, 11)]) fails StreamError { .. }
+  expect unpacker.push_words("1@10 9@11") fails StreamError { .. }
   expect unpacker.take_ordered() == [event(10, 1)]
 }
 
 test "each photon is handed out once, whichever way it's taken" {
   var unpacker = pair(30)
-  unpacker.push_words([photon(1, 10), photon(1, 90), photon(1, 95), photon(1, 100)])
+  unpacker.push_words("1@10 1@90 1@95 1@100")
   expect unpacker.take_ordered() == [event(10, 1)]
   expect unpacker.take_by_detector() == [[90, 95, 100], []]
   unpacker.finish()
@@ -242,7 +213,7 @@ test "each photon is handed out once, whichever way it's taken" {
 test "a long backlog is merged in order, even if thousands of photons share a tick" {
   per_tick = each(7, 5000)
   var unpacker = pair(3)
-  unpacker.push_words(List.filled_by(6000, at => photon(u16(1 + at % 2), u16(at / per_tick))))
+  unpacker.push_words(List.filled_by(6000, at => "{1 + at % 2}@{at / per_tick}").join(" "))
   unpacker.finish()
   expected = List.filled_by(6000, at => event(at / per_tick - 3 * (at % 2), 1 + at % 2))
   expect unpacker.take_ordered() == expected.sorted_by(one => (one.time, one.detector))
@@ -251,7 +222,7 @@ test "a long backlog is merged in order, even if thousands of photons share a ti
 test "events that are too far apart for one merge are still in order" {
   delay = each(merge.max_span - 1, merge.max_span, 1 << 60)
   var unpacker = pair(delay)
-  unpacker.push_words([photon(1, 0), photon(2, 0), photon(1, 1), photon(2, 1)])
+  unpacker.push_words("1@0 2@0 1@1 2@1")
   unpacker.finish()
   expect unpacker.take_ordered()
     == [event(-delay, 2), event(1 - delay, 2), event(0, 1), event(1, 1)]

@@ -1,28 +1,11 @@
-// A 16-bit word, with the detector in its top four bits. Detector 15 stands for the markers.
-fn small() -> Layout {
-  Layout {
-    word_bytes: 2,
-    detector: Field { lowest_bit: 12, width: 4 },
-    clock: Field { lowest_bit: 0, width: 12 },
-    markers: [
-      Marker { mask: 0xffff, value: 0xf000, meaning: :rollover },
-      Marker {
-        mask: 0xff00,
-        value: 0xf000,
-        meaning: :rollovers(Field { lowest_bit: 0, width: 8 }),
-      },
-      Marker { mask: 0xff00, value: 0xf100, meaning: :loss },
-      Marker { mask: 0xf000, value: 0xf000, meaning: :ignored },
-    ],
-  }
-}
+import ./tests/small { full_layout }
 
 fn field(lowest_bit: Int, width: Int) -> Field { Field { lowest_bit, width } }
 
-fn with_markers(markers: [Marker]) -> Layout { Layout { ..small(), markers } }
+fn with_markers(markers: [Marker]) -> Layout { Layout { ..full_layout, markers } }
 
 test "a word is the first marker that it matches, or else a photon" {
-  format = Format(small())
+  format = Format(full_layout)
   expect format.read(0x3abc) == :photon(3, 0xabc)
   expect format.read(0xf000) == :rollovers(1)
   expect format.read(0xf007) == :rollovers(7)
@@ -32,39 +15,44 @@ test "a word is the first marker that it matches, or else a photon" {
 
 test "words are loaded in either byte order, up to the last byte" {
   bytes: List<u8> = [1, 2, 3, 4, 5, 6, 7, 8, 9]
-  little = Format(Layout { ..small(), word_bytes: 3 })
-  big = Format(Layout { ..small(), word_bytes: 3, byte_order: :big_endian })
+  little = Format(Layout { ..full_layout, word_bytes: 3 })
+  big = Format(Layout { ..full_layout, word_bytes: 3, byte_order: :big_endian })
   expect little.load(bytes, 0) == 0x030201 and little.load(bytes, 6) == 0x090807
   expect big.load(bytes, 0) == 0x010203 and big.load(bytes, 6) == 0x070809
-  expect Format(Layout { ..small(), word_bytes: 8 }).load(bytes, 1) == 0x0908_0706_0504_0302
+  expect Format(Layout { ..full_layout, word_bytes: 8 }).load(bytes, 1) == 0x0908_0706_0504_0302
 }
 
 test "the period is the clock field's whole range, unless a shorter one is given" {
-  expect Format(small()).period == 4096
-  expect Format(Layout { ..small(), period: 4000 }).period == 4000
-  expect Format(Layout { ..small(), word_bytes: 8, clock: field(32, 32) }).period == 1 << 32
-  expect Format(Layout { ..small(), period: each(0, 4097) }) fails :period
+  expect Format(full_layout).period == 4096
+  expect Format(Layout { ..full_layout, period: 4000 }).period == 4000
+  expect Format(Layout { ..full_layout, word_bytes: 8, clock: field(32, 32) }).period == 1 << 32
+  expect Format(Layout { ..full_layout, period: each(0, 4097) }) fails :period
 }
 
 test "a counter with one detector needs no detector field" {
-  expect Format(Layout { ..small(), detector: field(0, 0) }).read(0x3abc) == :photon(0, 0xabc)
+  expect Format(Layout { ..full_layout, detector: field(0, 0) }).read(0x3abc) == :photon(0, 0xabc)
 }
 
 test "fields must fit the word, and keep apart" {
-  expect Format(Layout { ..small(), word_bytes: each(0, 9) }) fails :word_size
-  expect Format(Layout { ..small(), detector: field(13, 4) }) fails :detector_field
-  expect Format(Layout { ..small(), word_bytes: 8, detector: field(12, 17) }) fails :detector_field
-  expect Format(Layout { ..small(), clock: field(-1, 12) }) fails :clock_field
-  expect Format(Layout { ..small(), clock: field(0, 0) }) fails :clock_field
-  expect Format(Layout { ..small(), word_bytes: 8, clock: field(16, 33) }) fails :clock_field
-  expect Format(Layout { ..small(), clock: field(0, 13) }) fails :fields_overlap
+  expect Format(Layout { ..full_layout, word_bytes: each(0, 9) }) fails :word_size
+  expect Format(Layout { ..full_layout, detector: field(13, 4) }) fails :detector_field
+  expect Format(Layout {
+    ..full_layout,
+    word_bytes: 8,
+    detector: field(12, 17),
+  }) fails :detector_field
+
+  expect Format(Layout { ..full_layout, clock: field(-1, 12) }) fails :clock_field
+  expect Format(Layout { ..full_layout, clock: field(0, 0) }) fails :clock_field
+  expect Format(Layout { ..full_layout, word_bytes: 8, clock: field(16, 33) }) fails :clock_field
+  expect Format(Layout { ..full_layout, clock: field(0, 13) }) fails :fields_overlap
 }
 
 test "a marker that could never match is refused" {
   too_wide = Marker { mask: 0x1_0000, value: 0, meaning: :loss }
   outside_mask = Marker { mask: 0xf000, value: 0xf001, meaning: :loss }
   expect Format(with_markers([each(too_wide, outside_mask)])) fails :marker_pattern(0)
-  expect Format(with_markers(small().markers.reversed())) fails :marker_hidden(1)
+  expect Format(with_markers(full_layout.markers.reversed())) fails :marker_hidden(1)
 }
 
 test "a rollover count must fit the word" {

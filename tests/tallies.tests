@@ -3,38 +3,13 @@ import timetags {
   Detector, Field, Interval, Layout, Marker, StreamError, Tally, TallyError, TallyProblem, Totals,
   Unpacker,
 }
+import ./shorthand { encode }
+import ./small { detectors, layout }
 
-// This is the layout in README.md, whose period is 4,096 ticks.
-const layout = Layout {
-  word_bytes: 2,
-  detector: Field { lowest_bit: 12, width: 4 },
-  clock: Field { lowest_bit: 0, width: 12 },
-  markers: [
-    Marker { mask: 0xffff, value: 0xf000, meaning: :rollover },
-    Marker { mask: 0xffff, value: 0xf001, meaning: :loss },
-  ],
-}
-
-const detectors: List<Detector> = [Detector { number: 1 }, Detector { number: 2, delay: 30 }]
 const pair = Tally { herald: 1, partners: [2], first_offset: -5, width: 11, bins: 1 }
 const far = 1 << 60
 
 fn counting(tallies: [Tally]) -> Unpacker { Unpacker.with_tallies(layout, detectors, tallies) }
-
-// `2@125` is a photon on detector 2 with clock reading 125, `R` is a rollover, and `L` is a loss.
-fn bytes_of(script: Str) -> List<u8> {
-  var bytes = List<u8>()
-  for word in script.words() {
-    bytes.put_le16(match word.cut('@') {
-      (number, some(clock)) => u16(number_in(number) * 0x1000 + number_in(clock))
-      (marker, none) => if marker == "R" { 0xf000 } else { 0xf001 }
-    })
-  }
-
-  bytes
-}
-
-fn number_in(digits: Str) -> Int { digits.to_int() else panic("not a number") }
 
 fn totals(ticks: Int, heralds: Int, counts: [Int]) -> Totals { Totals { ticks, heralds, counts } }
 
@@ -83,7 +58,7 @@ test "an error in the layout or the detectors comes before one in a tally" {
   expect Unpacker.with_tallies(layout, [], wrong) fails :no_detectors
 }
 
-const pairs_script = "1@100 2@125 1@200 2@235 1@300 2@336 1@400 2@428 2@432 R"
+const pairs_stream = "1@100 2@125 1@200 2@235 1@300 2@336 1@400 2@428 2@432 R"
 
 // A pair tally, a histogram, and a window that's shifted by the time between two heralds.
 const three: List<Tally> = [
@@ -97,7 +72,7 @@ const three_final = [totals(4056, 4, [3]), totals(4051, 4, [1, 1, 2, 1]), totals
 
 test "tallies count while the stream runs, and a herald counts once in a bin" {
   var unpacker = counting(three)
-  unpacker.push(bytes_of(pairs_script))
+  unpacker.push(encode(layout, pairs_stream))
   expect unpacker.tallies() == three_live
   unpacker.finish()
   expect unpacker.tallies() == three_final
@@ -106,7 +81,7 @@ test "tallies count while the stream runs, and a herald counts once in a bin" {
 test "cutting and taking don't change the tallies, and tallies don't change what's taken" {
   ordered_turn = each(0, 1)
   var unpacker = counting(three), without = Unpacker(layout, detectors)
-  for at, byte in bytes_of(pairs_script) {
+  for at, byte in encode(layout, pairs_stream) {
     unpacker.push([byte])
     without.push([byte])
     expect unpacker.tallies() == unpacker.tallies()
@@ -127,7 +102,9 @@ test "a herald needs every partner, and with none it always counts" {
   singles = Tally { herald: 2, first_offset: 0, width: 1, bins: 1 }
   undelayed = [1, 2, 3].map(number => Detector { number })
   var unpacker = Unpacker.with_tallies(layout, undelayed, [triple, singles])
-  unpacker.push(bytes_of("1@2 2@2 3@2 1@100 1@100 2@101 3@103 1@200 2@200 1@4094 R 2@1 3@3 R"))
+  unpacker.push(
+    encode(layout, "1@2 2@2 3@2 1@100 1@100 2@101 3@103 1@200 2@200 1@4094 R 2@1 3@3 R")
+  )
   unpacker.finish()
   expect unpacker.tallies() == [totals(8182, 4, [3]), totals(8192, 4, [4])]
 }
@@ -136,14 +113,14 @@ test "the largest tally is accepted, and has nothing usable in a short stream" {
   var unpacker = counting([Tally { ..pair, first_offset: -far, width: 1 << 45, bins: 65_536 }])
   nothing = totals(0, 0, List.filled(65_536, 0))
   expect unpacker.tallies() == [nothing]
-  unpacker.push(bytes_of(pairs_script))
+  unpacker.push(encode(layout, pairs_stream))
   unpacker.finish()
   expect unpacker.tallies() == [nothing]
 }
 
 test "a herald is only usable if no tick of its offsets is lost" {
   var unpacker = counting([pair])
-  unpacker.push(bytes_of("1@164 1@165 2@194 2@200 L 2@300 1@305 1@306 2@336 R"))
+  unpacker.push(encode(layout, "1@164 1@165 2@194 2@200 L 2@300 1@305 1@306 2@336 R"))
   unpacker.finish()
   expect unpacker.take_losses() == [Interval { start: 170, end: 301 }]
   expect unpacker.tallies() == [totals(3915, 2, [2])]
@@ -151,30 +128,30 @@ test "a herald is only usable if no tick of its offsets is lost" {
 
 test "a loss that's held back is already left out" {
   var unpacker = counting([pair])
-  unpacker.push(bytes_of("1@20 2@50 1@100 L 1@120 1@140 2@170 L 1@200"))
+  unpacker.push(encode(layout, "1@20 2@50 1@100 L 1@120 1@140 2@170 L 1@200"))
   expect unpacker.take_losses() == [Interval { start: 70, end: 121 }]  // The next starts at 140.
   expect unpacker.observation().window.end == 170
   expect unpacker.tallies() == [totals(69, 1, [1])]
-  unpacker.push(bytes_of("1@300 2@330 1@335"))
+  unpacker.push(encode(layout, "1@300 2@330 1@335"))
   expect unpacker.tallies() == [totals(163, 1, [1])]
-  unpacker.push(bytes_of("1@336"))
+  unpacker.push(encode(layout, "1@336"))
   expect unpacker.tallies() == [totals(164, 2, [2])]
 }
 
 test "the darkness at the end is usable after a clean finish" {
   var unpacker = counting([pair])
-  unpacker.push(bytes_of("1@100 2@130 1@200 2@230 R R"))
+  unpacker.push(encode(layout, "1@100 2@130 1@200 2@230 R R"))
   unpacker.finish()
   expect unpacker.tallies() == [totals(8152, 2, [2])]
 }
 
 test "the totals outlast damage, and leave out the darkness before it" {
   var unpacker = counting([pair])
-  damage: List<u8> = each(bytes_of("9@0"), [0x00])
-  unpacker.push(bytes_of("1@100 2@130 1@200 2@230 R R") + damage) catch _ {}
+  damage: List<u8> = each(encode(layout, "9@0"), [0x00])
+  unpacker.push(encode(layout, "1@100 2@130 1@200 2@230 R R") + damage) catch _ {}
   expect unpacker.tallies() == [totals(190, 1, [1])]
   expect unpacker.finish() fails StreamError { word: 6, .. }
-  expect unpacker.push(bytes_of("1@300 1@400")) fails StreamError { word: 6, .. }
+  expect unpacker.push(encode(layout, "1@300 1@400")) fails StreamError { word: 6, .. }
   expect unpacker.tallies() == [totals(190, 1, [1])]
 }
 
@@ -220,7 +197,7 @@ test "a hold-off may be from 0 to 2^60" {
 
 test "a photon is ignored if it's less than the hold-off after the one before, but is still listed" {
   var unpacker = counting([0, 20, 21, far].map(hold_off => singles_on(1, hold_off)))
-  unpacker.push(bytes_of("1@100 1@119 1@200 1@220 R"))
+  unpacker.push(encode(layout, "1@100 1@119 1@200 1@220 R"))
   unpacker.finish()
   expect unpacker.tallies() == [4, 3, 2, 1].map(left => totals(4066, left, [left]))
   expect unpacker.take_by_detector() == [[100, 119, 200, 220], []]
@@ -228,20 +205,20 @@ test "a photon is ignored if it's less than the hold-off after the one before, b
 
 test "an ignored photon starts the hold-off again" {
   var unpacker = counting([singles_on(1, 20)])
-  unpacker.push(bytes_of("1@100 1@115 1@130 1@145 1@165 R"))
+  unpacker.push(encode(layout, "1@100 1@115 1@130 1@145 1@165 R"))
   expect unpacker.tallies() == [totals(135, 1, [1])]
   unpacker.finish()
   expect unpacker.tallies() == [totals(4066, 2, [2])]
 }
 
-const afterpulses_script = "1@100 1@112 2@130 2@145 1@300 2@345 R"
+const afterpulses_stream = "1@100 1@112 2@130 2@145 1@300 2@345 R"
 const three_bins = Tally { ..pair, width: 10, bins: 3 }
 const without_and_with: List<Tally> = [three_bins, Tally { ..three_bins, hold_off: 20 }]
 const afterpulses_final = [totals(4037, 3, [2, 0, 2]), totals(4037, 2, [1, 0, 1])]
 
 test "a hold-off applies to the herald and its partners, in its own tally alone" {
   var unpacker = counting(without_and_with)
-  unpacker.push(bytes_of(afterpulses_script))
+  unpacker.push(encode(layout, afterpulses_stream))
   unpacker.finish()
   expect unpacker.tallies() == afterpulses_final
 }
@@ -249,7 +226,7 @@ test "a hold-off applies to the herald and its partners, in its own tally alone"
 test "a hold-off runs on from a photon that has been taken" {
   ordered_turn = each(0, 1)
   var unpacker = counting(without_and_with)
-  for at, byte in bytes_of(afterpulses_script) {
+  for at, byte in encode(layout, afterpulses_stream) {
     unpacker.push([byte])
     _ = unpacker.tallies()
     if at % 2 == ordered_turn {
@@ -265,14 +242,14 @@ test "a hold-off runs on from a photon that has been taken" {
 
 test "a hold-off of 1 ignores only repeats" {
   var unpacker = counting([singles_on(1, 0), singles_on(1, 1)])
-  unpacker.push(bytes_of("1@100 1@100 1@101 R"))
+  unpacker.push(encode(layout, "1@100 1@100 1@101 R"))
   unpacker.finish()
   expect unpacker.tallies() == [totals(4066, 3, [3]), totals(4066, 2, [2])]
 }
 
 test "a hold-off runs from before the window, and across a rollover" {
   var unpacker = counting([singles_on(2, 20)])
-  unpacker.push(bytes_of("2@20 2@35 2@4090 R 2@3 2@60 R"))
+  unpacker.push(encode(layout, "2@20 2@35 2@4090 R 2@3 2@60 R"))
   unpacker.finish()
   expect unpacker.tallies() == [totals(8162, 2, [2])]
 }
@@ -281,7 +258,7 @@ test "a tick isn't usable if a dropped photon could have held it off" {
   // The counter may have dropped 1@300, which would hold off 1@319 but not 1@320.
   (clock, counted) = each((319, 2), (320, 3))
   var unpacker = counting([0, 1, 20, far].map(hold_off => singles_on(1, hold_off)))
-  for byte in bytes_of("1@100 2@200 L 2@300 1@{clock} 1@400 R") {
+  for byte in encode(layout, "1@100 2@200 L 2@300 1@{clock} 1@400 R") {
     unpacker.push([byte])
     _ = unpacker.take_losses()
   }
@@ -296,7 +273,7 @@ test "a tick isn't usable if a dropped photon could have held it off" {
 test "a herald isn't usable if a dropped photon could have held off its partner" {
   (clock, counted) = each((324, 0), (325, 1))
   var unpacker = counting([pair, Tally { ..pair, hold_off: 20 }])
-  unpacker.push(bytes_of("2@200 L 2@300 1@{clock} 2@350 R"))
+  unpacker.push(encode(layout, "2@200 L 2@300 1@{clock} 2@350 R"))
   unpacker.finish()
   expect unpacker.take_losses() == [Interval { start: 170, end: 301 }]
   expect unpacker.tallies() == [totals(3915, 1, [1]), totals(3896, counted, [counted])]
@@ -304,7 +281,7 @@ test "a herald isn't usable if a dropped photon could have held off its partner"
 
 test "a loss before the first photon holds off the start of the window" {
   var unpacker = counting([singles_on(2, 20)])
-  unpacker.push(bytes_of("L 1@0 2@49 2@100 R"))
+  unpacker.push(encode(layout, "L 1@0 2@49 2@100 R"))
   unpacker.finish()
   expect unpacker.take_losses() == [Interval { start: -30, end: 1 }]
   expect unpacker.tallies() == [totals(4046, 1, [1])]
@@ -313,7 +290,7 @@ test "a loss before the first photon holds off the start of the window" {
 test "the photon at each end of a loss is left out of a rate" {
   singles = Tally { herald: 1, first_offset: 0, width: 1, bins: 1 }
   var unpacker = Unpacker.with_tallies(layout, [Detector { number: 1 }], [singles])
-  unpacker.push(bytes_of("1@100 1@200 1@300 L 1@400 1@500 L 1@600 R"))
+  unpacker.push(encode(layout, "1@100 1@200 1@300 L 1@400 1@500 L 1@600 R"))
   unpacker.finish()
   expect unpacker.take_losses()
     == [Interval { start: 300, end: 401 }, Interval { start: 500, end: 601 }]
