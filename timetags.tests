@@ -51,6 +51,14 @@ test "a bad word ends the stream, and what came before it is kept" {
   expect "{error}".starts_with("word 2: ")
 }
 
+test "a clock reading that's too late is believed, and the next word is blamed" {
+  var unpacker = Unpacker(small.layout, small.detectors)
+  error = StreamError { word: 2, problem: :clock_ran_backward }
+  expect unpacker.push(encode(small.layout, "1@100 1@2248 1@300")) fails error
+  expect unpacker.take_by_detector() == [[100, 2248], []]
+  expect unpacker.observation() == Observation { window: span(0, 2218), ticks: 2218 }
+}
+
 test "a stream that ends inside a word is reported" {
   var unpacker = pair(0)
   unpacker.push([0x05, 0x10, 0x06])

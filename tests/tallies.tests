@@ -1,7 +1,7 @@
 // Worked examples of tallies.
 import timetags {
-  Detector, Field, Interval, Layout, Marker, StreamError, Tally, TallyError, TallyProblem, Totals,
-  Unpacker,
+  Detector, Field, Interval, Layout, Marker, Observation, StreamError, Tally, TallyError,
+  TallyProblem, Totals, Unpacker,
 }
 import ./shorthand { encode }
 import ./small { detectors, layout }
@@ -41,6 +41,31 @@ test "a wrong tally is refused, and the error says which and why" {
   error = refusal_of([pair, wrong, Tally { ..pair, width: -1 }]) else panic("it was accepted")
   expect error == TallyError { tally: 1, problem }
   expect "{error}".starts_with("tallies[1]: ")
+}
+
+test "a tally with many faults is refused for one at a time, in a fixed order" {
+  var tally = Tally {
+    herald: 1,
+    partners: [3, 1],
+    first_offset: 2 * far,
+    width: 0,
+    bins: 0,
+    hold_off: -1,
+  }
+
+  expect refusal_of([tally])?.problem == :unknown_detector(3)
+  tally.partners = [1, 3]
+  expect refusal_of([tally])?.problem == :repeated_detector(1)
+  tally.partners = [2]
+  expect refusal_of([tally])?.problem == :width
+  tally.width = 1
+  expect refusal_of([tally])?.problem == :bins
+  tally.bins = 1
+  expect refusal_of([tally])?.problem == :first_offset
+  (tally.first_offset, tally.width) = (far, 2)
+  expect refusal_of([tally])?.problem == :last_offset
+  tally.width = 1
+  expect refusal_of([tally])?.problem == :hold_off
 }
 
 test "offsets may reach 2^60 either way" {
@@ -153,6 +178,21 @@ test "the totals outlast damage, and leave out the darkness before it" {
   expect unpacker.finish() fails StreamError { word: 6, .. }
   expect unpacker.push(encode(layout, "1@300 1@400")) fails StreamError { word: 6, .. }
   expect unpacker.tallies() == [totals(190, 1, [1])]
+}
+
+test "a bad word releases an open loss and the last events, and no later call changes the totals" {
+  var unpacker = counting([pair])
+  error = StreamError { word: 4, problem: :unknown_detector(9) }
+  expect unpacker.push(encode(layout, "1@100 2@130 1@200 L 9@0")) fails error
+  expect unpacker.take_losses() == [Interval { start: 170, end: 4096 }]
+  expect unpacker.take_ordered().map(event => (event.time, event.detector))
+    == [(100, 1), (100, 2), (200, 1)]
+
+  observation = Observation { window: Interval { start: 0, end: 170 }, ticks: 170 }
+  expect unpacker.observation() == observation and unpacker.tallies() == [totals(160, 1, [1])]
+  expect unpacker.push(encode(layout, "1@300")) fails error
+  expect unpacker.finish() fails error
+  expect unpacker.observation() == observation and unpacker.tallies() == [totals(160, 1, [1])]
 }
 
 test "an Unpacker with no tallies has no totals" {
