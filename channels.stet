@@ -3,6 +3,7 @@
 part proofs/channels
 
 import ./batch { Batch, Sorted }
+import ./channel { Channel }
 import ./counts
 import ./layout { Detector, SetupError }
 import ./losses { Interval }
@@ -26,68 +27,6 @@ const max_merged = 256
 
 // About this many of a detector's times are merged at once, so that the work stays in the cache.
 const run_size = 2048
-
-// A detector may always keep room for this many times, so that dim light needs no allocations.
-const min_room = 8
-
-pub type Channel {
-  pub readonly number: u32,
-  pub readonly delay: Delay,
-  pub times: List<Int> = [],
-  released: Size = 0,  // This many of the times have already gone into the ordered list.
-  room: Size = 0,      // The most that the list has had at a take, since it last gave up its room.
-}
-
-// The times that haven't been taken.
-pub spec fn Channel.held(self) -> [Int] { @times[min(@released, @times.size)..] }
-
-pub spec fn Channel.has_gained(self, earlier: Channel, times: [Int]) -> Bool {
-  @times == earlier.times + times
-    and @number == earlier.number
-    and @delay == earlier.delay
-    and @released == earlier.released
-}
-
-internal fn Channel.peek(self) -> [Int] {
-  proved require @released <= @times.size
-  claim result == @held()
-
-  @times[@released..]
-}
-
-fn Channel.waiting_before(self, limit: Int) -> [Int] {
-  proved require @released <= @times.size and ascends(@held())
-  claim result.is_prefix_of(@held())
-  claim every at, time in @held() { (time < limit) == (at < result.size) }
-
-  waiting = @times[@released..]
-  waiting[..waiting.partition_point(time => time < limit)]
-}
-
-fn Channel.drop_released(edit self) {
-  proved require @released <= @times.size
-
-  @times.remove_range(0, @released)
-  @released = 0
-}
-
-// Follows an ordered take. The list keeps its room for the next photons, but only while it's using
-// a fair part of it. Otherwise each detector that a spot had crossed would keep enough for the
-// spot.
-fn Channel.tidy(edit self) {
-  proved require @released <= @times.size
-  claim @held() == (old self).held() and @released <= @times.size
-  claim @number == old @number and @delay == old @delay
-
-  size = @times.size
-  if 2 * @released >= size { @drop_released() }
-
-  @room = max(@room, size)
-  if @room > max(min_room, 4 * size) {
-    @times.shrink_to_fit()
-    @room = @times.size
-  }
-}
 
 pub type Channels {
   pub all: List<Channel>,  // These are in the order that the caller listed the detectors.
@@ -164,7 +103,7 @@ pub fn Channels.new(detectors: [Detector], field: Bits) -> Channels fails SetupE
     if position_by_number[number] is not none { fail :detector_repeated(at) }
     proof pigeonhole_in_range(detectors[..at + 1], one => one.number, 0, 1 << 16)
     position_by_number[number] = u16(at)
-    all.push(Channel { number: u32(number), delay })
+    all.push(Channel(u32(number), delay))
   }
 
   Channels {
@@ -298,14 +237,7 @@ internal fn Channels.take_lists(edit self, reserves: Bool = true) -> List<List<I
   }
 
   var lists = List<List<Int>>()
-  for edit channel in @all {
-    channel.drop_released()
-    size = channel.times.size
-    lists.push(channel.times.take())
-    channel.room = size
-    if reserves { channel.times.reserve(size + size / 8) }
-  }
-
+  for edit channel in @all { lists.push(channel.take_list(reserves)) }
   lists
 }
 
@@ -452,7 +384,7 @@ fn Channels.sort_before(edit self, limit: Int) -> List<Event> {
     }
 
     channel.released += ready.size
-    channel.tidy()
+    channel.give_up_spare_room()
     proof run_is_gathered(earlier, run, position, @detectors)
   }
 
@@ -470,8 +402,8 @@ fn Channels.sort_before(edit self, limit: Int) -> List<Event> {
   events
 }
 
-// Lists the channels that have times, or room that they may have to give up. In random light that's
-// a coin toss for each one, so they're picked out by arithmetic and not by a branch.
+// In random light, whether a channel is in use is a coin toss. So they're picked out by arithmetic
+// and not by a branch.
 fn Channels.positions_in_use(self) -> List<u16> {
   proved require @is_valid()
   claim leave_out_empty(result, @all)
@@ -481,7 +413,7 @@ fn Channels.positions_in_use(self) -> List<u16> {
     invariant leave_out_empty(positions[..count], @all[..at])
 
     positions[count] = u16(at)
-    count += Int((channel.times.size > 0) | (channel.room > min_room))
+    count += Int(channel.is_in_use())
   }
 
   positions.truncate(count)
@@ -517,7 +449,7 @@ fn Channels.merge_before(edit self, limit: Int) -> List<Event> {
   for edit channel in @all {
     invariant @is_valid() and every at, one in @all { one.held() == merged[at].held() }
 
-    channel.tidy()
+    channel.give_up_spare_room()
   }
 
   events

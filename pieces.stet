@@ -6,7 +6,8 @@
 part slot, proofs/slot, proofs/pieces
 
 import cpu/simd512
-import ./channels { Channel, Channels, are_times, backlog_is_taken }
+import ./channel { Channel }
+import ./channels { Channels, are_times, backlog_is_taken }
 import ./counts
 import ./layout { Detector }
 import ./merge { Event }
