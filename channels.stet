@@ -250,76 +250,6 @@ internal fn Channels.waiting(self) -> Size {
   counts.size_of(@all.sum(channel => i128(channel.times.size - channel.released)))
 }
 
-// Holds ordered events until they're taken again. None may be earlier than a time that's waiting.
-internal fn Channels.put_back(edit self, events: [Event]) {
-  proved require @is_valid() and is_ordered(events, @detectors)
-  claim @is_valid() and @detectors == old @detectors
-  claim every at, channel in @all {
-    channel.held() == (old @all)[at].held() + times_of(events, @detectors[at].number)
-  }
-
-  for done, event in events {
-    invariant @is_valid() and every at, channel in @all {
-      channel.held() == (old @all)[at].held() + times_of(events[..done], @detectors[at].number)
-    }
-
-    @all[@position_for(event)].times.push(event.time)
-  }
-}
-
-fn Channels.position_for(self, event: Event) -> u16 {
-  proved require position_in(@detectors, event.detector) < @detectors.size
-  claim result == position_in(@detectors, event.detector)
-
-  @position_of(u32(event.detector)) else never
-}
-
-inline fn Channels.precedes(self, a: Event, b: Event) -> Bool {
-  proved require max(position_in(@detectors, a.detector), position_in(@detectors, b.detector))
-    < @detectors.size
-  claim result == not can_precede(b, a, @detectors)
-
-  if a.time == b.time { @position_for(a) < @position_for(b) } else { a.time < b.time }
-}
-
-// Merges the ordered events before `seam` with those from there on. It only visits the ones that
-// overlap, so it's quick if those are few.
-internal fn Channels.merge_at(self, seam: Size, edit events: [Event]) {
-  require seam <= events.size
-  proved require is_ordered(events[..seam], @detectors) and is_ordered(events[seam..], @detectors)
-  claim is_ordered(events, @detectors) and is_permutation(events, old events)
-
-  if seam == events.size { return }
-
-  var at = seam
-  while at > 0 and @precedes(events[seam], events[at - 1]) { at -= 1 }
-  displaced = events[at..seam].list()
-  var next = seam
-  spec given = events
-  for done, event in displaced {
-    invariant seam <= next <= events.size and at + displaced.size - done == next
-    invariant every i in next..events.size { events[i] == given[i] }
-    invariant is_merging(events[..at], displaced[done..], given[next..], given, @detectors)
-
-    while next < events.size and @precedes(events[next], event) {
-      invariant every i in next..events.size { events[i] == given[i] }
-
-      spec out = events[..at]
-      proof takes_right(out, displaced[done..], given[next..], given, @detectors)
-      events[at] = events[next]
-      (at, next) = (at + 1, next + 1)
-    }
-
-    spec out = events[..at]
-    proof takes_left(out, displaced[done..], given[next..], given, @detectors)
-    events[at] = event
-    at += 1
-  }
-
-  prove events == events[..at] + given[next..]
-  proof merging_ends(events[..at], given[next..], given, @detectors)
-}
-
 // Takes the times that are earlier than `limit`, as one ordered list.
 internal fn Channels.take_before(edit self, limit: Int) -> List<Event> {
   proved require @is_valid() and @hold_times()

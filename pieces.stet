@@ -7,8 +7,9 @@ part slot, proofs/slot, proofs/pieces
 
 import cpu/simd512
 import ./channel { Channel }
-import ./channels { Channels, are_times, backlog_is_taken }
+import ./channels { Channels, are_times }
 import ./counts
+import ./joining { backlog_is_taken, merge_at, put_back }
 import ./layout { Detector }
 import ./merge { Event }
 import ./model {
@@ -353,7 +354,7 @@ internal fn Pieces.take_before(edit self, limit: Int, edit channels: Channels) -
   @clear()
   ready = events.partition_point(event => event.time < limit)
   proof splits_at_limit(events, channels.detectors, limit, ready)
-  channels.put_back(events[ready..])
+  put_back(events[ready..], edit channels)
   events.truncate(ready)
   events
 }
@@ -397,7 +398,7 @@ inline fn Pieces.join(
 
   proof backlog_is_taken(old channels, waiting)
   events[..backlog].copy_from(waiting)
-  channels.merge_at(backlog, edit events)
+  merge_at(backlog, edit events, channels)
   prove every at, detector in detectors {
     times_of(events, detector.number) == all[at].held() + times_of_all(slots[..1], at)
   } by {
@@ -409,7 +410,7 @@ inline fn Pieces.join(
     spec earlier = events
     @slots[at].append_events(@packing, edit events)
     spec more = events[seam..]
-    channels.merge_at(seam, edit events)
+    merge_at(seam, edit events, channels)
     prove every position, detector in detectors {
       times_of(events, detector.number)
         == all[position].held() + times_of_all(slots[..at + 1], position)
