@@ -2,7 +2,6 @@
 
 part proofs/channels
 
-import ./batch { Batch, Sorted }
 import ./channel { Channel }
 import ./counts
 import ./layout { Detector, SetupError }
@@ -12,14 +11,8 @@ import ./model {
   are_valid, can_precede, is_listed, is_ordered, ordered_join, position_in, times_of, times_of_join,
 }
 import ./proofs/cuts { ascends, only_one_order }
-import ./proofs/digest { Photon, are_listed, from_detector, times_in }
-import ./rows { Count }
-import ./timeline { Delay, Ticks }
-import ./words { Bits, Period }
-
-// Compaction takes a pass for each detector, so with more than this it's quicker to file each
-// photon.
-const max_compacted = 12
+import ./timeline { Delay }
+import ./words { Bits }
 
 // A merge visits every detector for each slice of time, and uneven or dim light makes many slices.
 // So with more detectors than this, the events are sorted instead, which visits each detector once.
@@ -34,9 +27,7 @@ pub type Channels {
   position_by_number: List<u16?>,
   pub readonly detectors: ProofOnly<List<Detector>>,
 
-  // These are only kept to save allocations.
-  sorted: Box<Sorted> = Box.of(Sorted()),
-  ends: List<Count> = [],
+  // This is only kept to save allocations.
   merger: Merger = Merger(),
 }
   claim are_valid(@detectors, 0xffff) and @detectors.size <= 1 << 16
@@ -137,95 +128,6 @@ pub inline fn Channels.position_of(self, number: u32) -> u16? {
   claim if result is some(at) { at == position_in(@detectors, number) }
 
   try @position_by_number.get(number)
-}
-
-// Files a batch's photons under their detectors. Returns false, and files none, if one has no
-// detector.
-internal fn Channels.add_batch(
-  edit self,
-  batch: Batch,
-  period_start: Ticks,
-  period: Period,
-) -> Bool {
-  spec photons = batch.photons()
-  proved require @is_valid() and batch.is_valid()
-  proved require every photon in photons {
-    period_start + photon.ticks(period) < timeline.max_ticks
-  }
-
-  claim result == are_listed(photons, @detectors) and (result or @all == old @all)
-  claim @is_valid() and @detectors == old @detectors
-  claim if result {
-    every at, channel in @all {
-      channel.held()
-        == (old @all)[at].held() + times_in(photons, period_start, period, @detectors[at])
-    }
-  }
-
-  if @all.size > max_compacted { return @add_each(batch, period_start, period) }
-
-  @sorted.clear()
-  @ends.clear()
-  for at, channel in @all {
-    invariant @ends.size == at and @sorted.photons == by_detector(photons, @detectors[..at])
-    invariant every i, end in @ends { end == by_detector(photons, @detectors[..i + 1]).size }
-
-    proof counts_listed(photons, @detectors[..at + 1])
-    @sorted.add_detector(batch, channel.number)
-    @ends.push(@sorted.size)
-  }
-
-  proof counts_listed(photons, @detectors)
-  prove @detectors[..@all.size] == @detectors
-  if @sorted.size < batch.size { return false }
-
-  var start: Count = 0
-  for at, edit channel in @all {
-    invariant start == by_detector(photons, @detectors[..at]).size and @is_valid()
-
-    proof finds_detector(photons, @detectors, at)
-    @sorted.widen(start, @ends[at], period_start - channel.delay, period, edit channel.times)
-    prove channel.times
-      == (old @all)[at].times + times_in(photons, period_start, period, @detectors[at])
-    start = @ends[at]
-  }
-
-  true
-}
-
-fn Channels.add_each(edit self, batch: Batch, period_start: Ticks, period: Period) -> Bool {
-  spec photons = batch.photons()
-  proved require @is_valid() and batch.is_valid()
-  proved require every photon in photons {
-    period_start + photon.ticks(period) < timeline.max_ticks
-  }
-
-  claim result == are_listed(photons, @detectors) and (result or @all == old @all)
-  claim @is_valid() and @detectors == old @detectors
-  claim if result {
-    every at, channel in @all {
-      channel.held()
-        == (old @all)[at].held() + times_in(photons, period_start, period, @detectors[at])
-    }
-  }
-
-  numbers = batch.numbers[..batch.size]
-  prove every at, photon in photons { photon.number == numbers[at] }
-  if numbers.any(number => @position_of(number) is none) { return false }
-  for at, number in numbers {
-    invariant @is_valid() and every i, channel in @all {
-      channel.held()
-        == (old @all)[i].held() + times_in(photons[..at], period_start, period, @detectors[i])
-    }
-
-    prove photons[..at + 1] == photons[..at] + [photons[at]]
-    edit channel = @all[@position_of(number) else never]
-    channel.times.push(
-      period_start + Int(batch.wraps[at]) * period + batch.clocks[at] - channel.delay
-    )
-  }
-
-  true
 }
 
 // With `reserves`, it makes room for the next lists, which are likely to be about as long.

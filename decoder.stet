@@ -6,6 +6,7 @@ part proofs/decoder
 import ./batch { Batch }
 import ./channels { Channels, are_times }
 import ./counts
+import ./filing { Filer }
 import ./layout { Detector, Layout, SetupError }
 import ./losses { Interval }
 import ./merge { Event }
@@ -61,6 +62,7 @@ pub type Decoder {
   channels: Channels,
   pieces: Pieces?,  // This is none if the photons don't fit in keys.
   batch: Box<Batch> = Box.of(Batch()),
+  filer: Filer = Filer(),
   words_read: Int = 0,
   pub readonly words: ProofOnly<List<Word>> = proof_only([]),
 }
@@ -377,7 +379,10 @@ fn Decoder.add_batch(edit self, bytes: [u8]) -> Bool {
     mul_monotonic(photon.wraps, digest_of(more).wraps, @format.period)
   }
 
-  if not @channels.add_batch(@batch, @timeline.period_start, @timeline.period) { return false }
+  if not @filer.file(@batch, @timeline.period_start, @timeline.period, edit @channels) {
+    return false
+  }
+
   @batch.outline.advance(edit @timeline)
   counts.add_to(edit @words_read, bytes.size / @format.word_size)
   @words = proof_only(@words + more)
