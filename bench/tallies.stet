@@ -2,8 +2,8 @@
 // up, that has to be under 100. Given arguments, it runs only the cases that have them in their
 // names.
 import random
-import timetags { Detector, Field, Tally, Unpacker }
-import ../tests/counter { Counter, Light }
+import timetags { Detector, Tally, Unpacker }
+import ../tests/counter { Counter, Light, lab_with }
 
 const photons = 20_000_000
 const nanosecond = 1000
@@ -74,14 +74,9 @@ fn main() {
   for case in cases {
     if not Env.args().all(word => case.name.contains("{word}")) { continue }
 
-    counter = Counter(
-      4,
-      30,
-      Field { lowest_bit: 25, width: 5 },
-      Field { lowest_bit: 0, width: 25 },
-      List.filled_by(case.detectors, number => Detector { number, delay: number * 500_000 }),
-    )
-
+    detectors =
+      List.filled_by(case.detectors, number => Detector { number, delay: number * 500_000 })
+    counter = lab_with(detectors)
     var rng = random.new(1)
     light = Light { photons, longest_gap: 200 * nanosecond, loss_chance: case.loss_chance }
     bytes = counter.record(light, edit rng).bytes

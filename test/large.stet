@@ -1,8 +1,10 @@
 // The other tests run vector code a lane at a time. This one runs the built code, on many generated
 // streams and on one long one.
 import random
-import timetags { Detector, Event, Field, Unpacker }
-import ../tests/counter { Counter, Light, Recording, any_counter, any_lab_counter }
+import timetags { Detector, Event, Unpacker }
+import ../tests/counter {
+  Counter, Light, Recording, any_counter, any_lab_counter, camera, fiber_lab, lab_with,
+}
 import ../tests/plain
 import ../tests/streams
 import ../tests/tallying
@@ -82,10 +84,6 @@ fn compare_steady(count: Int) {
   check(events == plain.ordered(detectors, recording.kept), "steady order", count)
 }
 
-fn lab_with(detectors: [Detector]) -> Counter {
-  Counter(4, 30, Field { lowest_bit: 25, width: 5 }, Field { lowest_bit: 0, width: 25 }, detectors)
-}
-
 fn main() {
   for count in [4, 16] { compare_steady(count) }
   for seed in 0..2000 { compare_bright(seed) }
@@ -95,15 +93,7 @@ fn main() {
     compare(any_counter(edit rng), none, seed)
   }
 
-  // A second of ten million photons, in picoseconds. The last detector is behind 100 km of fiber.
-  delays = [0, 4200, -13_000, 490_000_000]
-  detectors = List.filled_by(4, number => Detector { number, delay: delays[number] })
-  lab = lab_with(detectors)
-  compare(lab, Light { photons: 10_000_000, longest_gap: 200_000, loss_chance: 0.0001 }, 0)
-
-  // The most detectors that a layout can have.
-  pixels = List.filled_by(1 << 16, number => Detector { number, delay: number % 1000 })
-  camera =
-    Counter(8, 62, Field { lowest_bit: 32, width: 16 }, Field { lowest_bit: 0, width: 32 }, pixels)
-  compare(camera, Light { photons: 3000, longest_gap: 1000 }, 0)
+  // This is a second of ten million photons.
+  compare(fiber_lab(), Light { photons: 10_000_000, longest_gap: 200_000, loss_chance: 0.0001 }, 0)
+  compare(camera(), Light { photons: 3000, longest_gap: 1000 }, 0)
 }

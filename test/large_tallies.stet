@@ -1,7 +1,7 @@
 // Runs the largest tallies through the built code, each with and without hold-offs.
 import random
-import timetags { Detector, Field, Tally, Unpacker }
-import ../tests/counter { Counter, Light }
+import timetags { Tally, Unpacker }
+import ../tests/counter { Counter, Light, camera, fiber_lab }
 import ../tests/plain_tally
 
 // Pushes a recording in large chunks, taking the photons as it goes. Each tally is given with each
@@ -24,18 +24,10 @@ fn compare(counter: Counter, given: [Tally], hold_offs: [Int], light: Light) {
 }
 
 fn main() {
-  // A second of ten million photons, in picoseconds. The last detector is behind 100 km of fiber.
-  delays = [0, 4200, -13_000, 490_000_000]
-  detectors = List.filled_by(4, number => Detector { number, delay: delays[number] })
-  lab = Counter(
-    4,
-    30,
-    Field { lowest_bit: 25, width: 5 },
-    Field { lowest_bit: 0, width: 25 },
-    detectors,
-  )
-
+  lab = fiber_lab()
   pair = Tally { herald: 0, partners: [3], first_offset: -50_000, width: 100_000, bins: 1 }
+
+  // This is a second of ten million photons.
   compare(
     lab,
     [pair, Tally { ..pair, partners: [1, 2, 3] }, Tally { ..pair, width: 100_000_000 }],
@@ -50,12 +42,9 @@ fn main() {
   )
 
   // The most partners, and the most bins.
-  pixels = List.filled_by(1 << 16, number => Detector { number, delay: number % 1000 })
-  camera =
-    Counter(8, 62, Field { lowest_bit: 32, width: 16 }, Field { lowest_bit: 0, width: 32 }, pixels)
   others = List.filled_by((1 << 16) - 1, at => at + 1)
   compare(
-    camera,
+    camera(),
     [Tally { herald: 0, partners: others, first_offset: -1_000_000, width: 2_000_000, bins: 1 }],
     [0, 10_000],
     Light { photons: 3_000_000, longest_gap: 2 },

@@ -30,6 +30,24 @@ pub fn Counter.new(
   Counter { layout: Layout { word_bytes, detector, clock, markers }, detectors, tag }
 }
 
+// The large tests and the benchmarks share these three counters. This one's 32-bit word has two
+// bits of tag, then five of detector, then 25 of picoseconds.
+pub fn lab_with(detectors: [Detector]) -> Counter {
+  Counter(4, 30, Field { lowest_bit: 25, width: 5 }, Field { lowest_bit: 0, width: 25 }, detectors)
+}
+
+// The last of this one's four detectors is behind 100 km of fiber.
+pub fn fiber_lab() -> Counter {
+  delays = [0, 4200, -13_000, 490_000_000]
+  lab_with(List.filled_by(4, number => Detector { number, delay: delays[number] }))
+}
+
+// This one has the most detectors that a layout can have.
+pub fn camera() -> Counter {
+  pixels = List.filled_by(1 << 16, number => Detector { number, delay: number % 1000 })
+  Counter(8, 62, Field { lowest_bit: 32, width: 16 }, Field { lowest_bit: 0, width: 32 }, pixels)
+}
+
 // Makes up a counter, with any word size, and with its fields anywhere in the word.
 pub fn any_counter(edit rng: Rng) -> Counter { any_counter_of(1 + rng.below(8), edit rng) }
 
