@@ -1,5 +1,6 @@
-import timetags { Interval, Layout, Marker, Meaning, Unpacker }
+import timetags { Interval, Unpacker }
 import ./counter { any_counter, any_lab_counter }
+import ./crowd { Crowd, any_crowd }
 
 fn is_in_any(losses: [Interval], time: Int) -> Bool {
   losses.get(losses.partition_point(loss => loss.end <= time)) is some(loss) and loss.start <= time
@@ -64,39 +65,16 @@ test "each take has just the photons that are due, however the two ways are mixe
   expect takes_are_exact(counter, any_bright_recording(counter, 3000, edit rng).bytes, edit rng)
 }
 
-// A few masks are shared among hundreds of markers, so most words fit several or none.
 test "however many markers there are, a word is the first that it fits" (seed: u64) {
   var rng = random.new(seed)
   var counter = any_counter(edit rng)
   bytes = counter.record(Light { photons: rng.below(400), longest_gap: 20 }, edit rng).bytes
-  size = counter.layout.word_bytes
-  masks = List.filled_by(1 + rng.below(3), _ => rng.next() >> (64 - 8 * size))
-  var markers = List<Marker>()
-  for _ in 0..400 {
-    mask = masks[rng.below(masks.size)]
-    at = rng.below(bytes.size / size + 1) * size
-    near = if rng.chance(0.3) { bytes.slice(at, at + size) } else { none }
-    value = mask & (near.map(part => plain.word_of(part, counter.layout)) else rng.next())
-    meaning: Meaning = [Meaning.ignored, :loss, :rollover][rng.below(3)]
-    markers.push(Marker { mask, value, meaning })
+  Crowd { layout, hidden } = any_crowd(counter.layout, bytes, edit rng)
+  counter.layout = layout
+  expect unpack(counter, bytes, edit rng) == plain.decode(layout, counter.detectors, bytes)
+
+  // A marker that could never be the first is refused.
+  for wrong in hidden {
+    expect Unpacker(wrong, counter.detectors) fails :marker_hidden(wrong.markers.size - 1)
   }
-
-  // Those that an earlier one hides are refused, and the others are kept.
-  markers = markers + counter.layout.markers.take()
-  var tries = 5
-  for marker in markers {
-    layout = Layout { ..counter.layout, markers: counter.layout.markers + [marker] }
-    is_hidden = counter.layout.markers.any(earlier => {
-      (earlier.mask & ~marker.mask) == 0 and (marker.value & earlier.mask) == earlier.value
-    })
-
-    if not is_hidden {
-      counter.layout = layout
-    } else if tries > 0 and rng.chance(0.1) {
-      tries -= 1
-      expect Unpacker(layout, counter.detectors) fails :marker_hidden(layout.markers.size - 1)
-    }
-  }
-
-  expect unpack(counter, bytes, edit rng) == plain.decode(counter.layout, counter.detectors, bytes)
 }
