@@ -134,16 +134,8 @@ pub spec fn Decoder.stopped_in(self, words: [Word], error: StreamError) -> Bool 
 }
 
 pub fn Decoder.new(layout: Layout, detectors: [Detector]) -> Decoder fails SetupError {
-  claim succeeds
-    == (model.is_valid(layout) and model.are_valid(detectors, (1 << layout.detector.width) - 1))
-  claim if fails error {
-    if model.is_valid(layout) {
-      model.is_wrong_with_detectors(error, detectors, (1 << layout.detector.width) - 1)
-    } else {
-      model.is_wrong_with_layout(error, layout)
-    }
-  }
-
+  claim succeeds == model.is_valid_setup(layout, detectors)
+  claim if fails error { model.is_wrong_with_setup(error, layout, detectors) }
   claim if succeeds {
     result.is_valid()
       and result.format.layout == layout

@@ -10,6 +10,20 @@ import ./proofs/cuts { ascends }
 import ./tally { Tally, TallyProblem, Totals }
 import ./words { Word }
 
+// Whether a layout and its detectors are accepted.
+pub spec fn is_valid_setup(layout: Layout, detectors: [Detector]) -> Bool {
+  is_valid(layout) and are_valid(detectors, (1 << layout.detector.width) - 1)
+}
+
+// Whether the error is a right one. The detectors are only blamed if the layout is valid.
+pub spec fn is_wrong_with_setup(error: SetupError, layout: Layout, detectors: [Detector]) -> Bool {
+  if is_valid(layout) {
+    is_wrong_with_detectors(error, detectors, (1 << layout.detector.width) - 1)
+  } else {
+    is_wrong_with_layout(error, layout)
+  }
+}
+
 // The layouts that README.md allows.
 pub spec fn is_valid(layout: Layout) -> Bool {
   1 <= layout.word_bytes <= 8

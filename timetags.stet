@@ -103,27 +103,26 @@ spec fn Unpacker.taken_losses(self) -> [Interval] { @decoder.timeline.log.taken 
 
 spec fn Unpacker.given_tallies(self) -> [Tally] { @talliers.map(one => one.plan.tally) }
 
+// Whether it has been given just these, and has handed nothing out.
+spec fn Unpacker.is_fresh(
+  self,
+  word_layout: Layout,
+  detectors: [Detector],
+  tallies: [Tally],
+) -> Bool {
+  @stream == Stream { layout: word_layout, detectors }
+    and @given_tallies() == tallies
+    and @released.is_empty()
+    and @taken_losses().is_empty()
+    and every at in 0..detectors.size { @taken(at) == 0 }
+}
+
 pub fn Unpacker.new(word_layout: Layout, detectors: [Detector]) -> Unpacker fails SetupError {
   claim never panics
   claim terminates
-  claim succeeds
-    == (model.is_valid(word_layout)
-      and model.are_valid(detectors, (1 << word_layout.detector.width) - 1))
-  claim if fails error {
-    if model.is_valid(word_layout) {
-      model.is_wrong_with_detectors(error, detectors, (1 << word_layout.detector.width) - 1)
-    } else {
-      model.is_wrong_with_layout(error, word_layout)
-    }
-  }
-
-  claim if succeeds {
-    result.stream == Stream { layout: word_layout, detectors }
-      and result.released.is_empty()
-      and result.given_tallies().is_empty()
-      and result.taken_losses().is_empty()
-      and every at in 0..detectors.size { result.taken(at) == 0 }
-  }
+  claim succeeds == model.is_valid_setup(word_layout, detectors)
+  claim if fails error { model.is_wrong_with_setup(error, word_layout, detectors) }
+  claim if succeeds { result.is_fresh(word_layout, detectors, []) }
 
   decoder = Decoder(word_layout, detectors)
   spec stream = Stream { layout: word_layout, detectors }
@@ -139,34 +138,20 @@ pub fn Unpacker.with_tallies(
   detectors: [Detector],
   tallies: [Tally],
 ) -> Unpacker fails SetupError | TallyError {
-  spec has_valid_counter = model.is_valid(word_layout)
-    and model.are_valid(detectors, (1 << word_layout.detector.width) - 1)
+  spec is_valid_setup = model.is_valid_setup(word_layout, detectors)
   claim never panics
   claim terminates
   claim succeeds
-    == (has_valid_counter and every one in tallies { model.is_valid_tally(one, detectors) })
-  claim (fails SetupError) == not has_valid_counter
-  claim if fails SetupError(error) {
-    if model.is_valid(word_layout) {
-      model.is_wrong_with_detectors(error, detectors, (1 << word_layout.detector.width) - 1)
-    } else {
-      model.is_wrong_with_layout(error, word_layout)
-    }
-  }
-
+    == (is_valid_setup and every one in tallies { model.is_valid_tally(one, detectors) })
+  claim (fails SetupError) == not is_valid_setup
+  claim if fails SetupError(error) { model.is_wrong_with_setup(error, word_layout, detectors) }
   claim if fails TallyError(error) {
     tallies.get(error.tally) is some(wrong)
       and model.is_wrong_with_tally(error.problem, wrong, detectors)
       and every one in tallies[..error.tally] { model.is_valid_tally(one, detectors) }
   }
 
-  claim if succeeds {
-    result.stream == Stream { layout: word_layout, detectors }
-      and result.released.is_empty()
-      and result.given_tallies() == tallies
-      and result.taken_losses().is_empty()
-      and every at in 0..detectors.size { result.taken(at) == 0 }
-  }
+  claim if succeeds { result.is_fresh(word_layout, detectors, tallies) }
 
   decoder = Decoder(word_layout, detectors)
   var talliers = List<Tallier>()
