@@ -7,7 +7,7 @@ import ./decoder { Problem }
 import ./layout { Detector, Field, Layout, Marker, SetupError }
 import ./merge { Event }
 import ./proofs/cuts { ascends }
-import ./tally { Tally, TallyProblem, Totals }
+import ./tally { Tally, TallyError, TallyProblem, Totals }
 import ./words { Word }
 
 // Whether a layout and its detectors are accepted.
@@ -409,6 +409,17 @@ pub spec fn is_valid_tally(tally: Tally, detectors: [Detector]) -> Bool {
     and every at, number in named_in(tally) {
       is_listed(detectors, number) and not named_in(tally)[..at].has(number)
     }
+}
+
+// Whether the error names the first wrong tally, and something that's really wrong with it.
+pub spec fn is_wrong_with_tallies(
+  error: TallyError,
+  tallies: [Tally],
+  detectors: [Detector],
+) -> Bool {
+  tallies.get(error.tally) is some(wrong)
+    and is_wrong_with_tally(error.problem, wrong, detectors)
+    and every one in tallies[..error.tally] { is_valid_tally(one, detectors) }
 }
 
 // Whether the problem is something that's really wrong with the tally. The hold-off is only blamed

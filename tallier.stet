@@ -16,9 +16,6 @@ import ./proofs/cuts { ascends }
 import ./proofs/history { goes_on, heralds_before, hits, is_match, is_next, is_sound, ticks_before }
 import ./tally { Plan, Tally, Totals }
 
-// A chunk that's smaller than this isn't worth sharing between threads.
-const min_shared_bytes = 16 * 1024
-
 pub type Tallier {
   pub readonly plan: Plan,
   heard: Int,                       // How far through the window it has got.
@@ -67,20 +64,8 @@ internal fn Tallier.totals(self) -> Totals {
   Totals { ticks: @ticks, heralds: @heralds, counts: @histogram.totals() }
 }
 
-// Notes how many timestamps the decoder holds for each tally's detectors, so that the talliers can
-// tell later which ones are new.
-internal fn marks_of(talliers: [Tallier], decoder: Decoder) -> List<List<Size>> {
-  proved require decoder.is_valid() and (talliers.is_empty() or decoder.has_no_keys())
-  proved require every one in talliers { one.plan.is_for(decoder.detectors()) }
-  claim result.size == talliers.size
-    and every at, one in talliers { one.has_marks(result[at], decoder) }
-
-  var marks = List<List<Size>>()
-  for one in talliers { marks.push(one.marks(decoder)) }
-  marks
-}
-
-fn Tallier.marks(self, decoder: Decoder) -> List<Size> {
+// How many timestamps the decoder holds for each of its detectors. Any after these will be new.
+internal fn Tallier.marks(self, decoder: Decoder) -> List<Size> {
   proved require decoder.is_valid() and decoder.has_no_keys() and @plan.is_for(decoder.detectors())
   claim @has_marks(result, decoder)
 
@@ -89,45 +74,8 @@ fn Tallier.marks(self, decoder: Decoder) -> List<Size> {
   marks
 }
 
-// Takes in the `bytes` that have been decoded since the marks were made, and counts on to the
-// window's new end.
-internal fn catch_up(
-  edit talliers: [Tallier],
-  decoder: Decoder,
-  marks: [List<Size>],
-  is_complete: Bool,
-  bytes: Size,
-  earlier: ProofOnly<Decoder>,
-) {
-  spec later = history_of(decoder, is_complete)
-  proved require follows(decoder, earlier) and (talliers.is_empty() or decoder.has_no_keys())
-  proved require marks.size == talliers.size and every at, one in talliers {
-    one.is_valid()
-      and one.history == history_of(earlier, false)
-      and one.has_marks(marks[at], earlier)
-  }
-
-  claim every at, one in talliers { one.has_caught_up((old talliers)[at], later) }
-
-  if talliers.is_empty() { return }
-
-  proof history_is_sound(decoder, is_complete)
-  proof history_goes_on(earlier, decoder, is_complete)
-  proof losses_go_on(earlier, decoder, is_complete)
-  prove every at, one in talliers { one.can_catch_up(decoder, marks[at], later) } by {
-    marks_are_enough(one, marks[at], earlier, decoder, is_complete)
-  }
-
-  end = decoder.timeline.observation(is_complete).window.end
-  seen: ProofOnly<History> = proof_only(later)
-  if bytes < min_shared_bytes {
-    for at, edit one in talliers { one.catch_up(decoder, marks[at], end, seen) }
-  } else {
-    talliers.parallel_each((at, edit one) => one.catch_up(decoder, marks[at], end, seen))
-  }
-}
-
-fn Tallier.catch_up(
+// Takes in the photons after the marks, and counts on to the window's new end.
+internal fn Tallier.catch_up(
   edit self,
   decoder: Decoder,
   marks: [Size],
@@ -137,12 +85,29 @@ fn Tallier.catch_up(
   proved require end == later.end and @can_catch_up(decoder, marks, later)
   claim @has_caught_up(old self, later)
 
-  losses = decoder.timeline.log.ending_after(@heard)
   @add_photons(decoder, marks, later)
+  @count_until(end, decoder)
+}
+
+// Counts on to the window's last end, with no new photons.
+internal fn Tallier.finish(edit self, decoder: Decoder, end: Int, later: ProofOnly<History>) {
+  proved require end == later.end and @can_finish(decoder, later)
+  claim @has_caught_up(old self, later)
+
+  proof no_photon_is_missing(self, later)
+  @history = later
+  @count_until(end, decoder)
+}
+
+fn Tallier.count_until(edit self, end: Int, decoder: Decoder) {
+  proved require end == @history.end and @has_photons() and has_losses(decoder, @heard, @history)
+  claim @has_caught_up(old self, old @history)
+
+  losses = decoder.timeline.log.ending_after(@heard)
   @match_until(end)
   for done, loss in losses {
     invariant every tick in @heard..end {
-      later.is_observed(tick) == not covers(losses[done..], tick)
+      @history.is_observed(tick) == not covers(losses[done..], tick)
     }
 
     @observe_until(min(loss.start, end))
@@ -155,8 +120,7 @@ fn Tallier.catch_up(
 
 fn Tallier.add_photons(edit self, decoder: Decoder, marks: [Size], later: ProofOnly<History>) {
   proved require @can_catch_up(decoder, marks, later)
-  claim @has_counted() and @has_partners(@heard) and @has_matches(@heard)
-  claim @plan == old @plan and @history == later and @heard == old @heard
+  claim @has_photons() and @plan == old @plan and @history == later and @heard == old @heard
 
   proof history.counted_stays(@history, later, @plan.tally, @next)
   proof history.heeded_go_on(@history, later, @plan.tally)

@@ -1,3 +1,4 @@
+import ./talliers { Talliers }
 import ./tests/shorthand { encode }
 import ./tests/small
 
@@ -22,19 +23,12 @@ test "what a tallier holds doesn't grow with the run, even if a detector is dark
   bytes = encode(small.layout, "{words} R")
 
   var decoder = Decoder(small.layout, small.detectors)
-  var talliers = [Tallier(Plan(given, decoder), decoder)]
+  var talliers = Talliers.of([given], decoder)
   for _ in 0..50 {
-    marks = marks_of(talliers, decoder)
+    talliers.mark(decoder)
     earlier = copy decoder
     decoder.add([], bytes)
-    catch_up(
-      edit talliers,
-      decoder,
-      marks,
-      is_complete: false,
-      bytes: bytes.size,
-      earlier: proof_only(earlier),
-    )
-    expect talliers[0].held() <= 20
+    talliers.count_new(edit decoder, bytes.size, proof_only(earlier))
+    expect talliers.all[0].held() <= 20
   }
 }

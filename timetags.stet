@@ -18,7 +18,8 @@ import ./model { History, Stream, is_ordered, longest_delay, shortest_delay, tim
 import ./proofs/cuts { ascends }
 import ./proofs/history
 import ./tallier { Tallier, history_of }
-import ./tally { Plan }
+import ./talliers { Talliers }
+import ./tally
 import ./timeline
 import ./words { Word }
 
@@ -45,7 +46,7 @@ pub type Unpacker {
   decoder: Decoder,
   partial_word: List<u8> = [],  // The start of a word that the next chunk will complete.
   state: State = :open,
-  talliers: List<Tallier> = [],
+  talliers: Talliers = Talliers(),
 
   // All that it has been given. The claims compare its results with what model.stet makes of that.
   stream: ProofOnly<Stream>,
@@ -55,7 +56,7 @@ pub type Unpacker {
 }
   claim is_in_step(@decoder, @partial_word, @state, @stream)
   claim come_first(@released, @decoder)
-  claim are_up_to_date(@talliers, @decoder, @stream)
+  claim @talliers.have_counted(@stream.history(), @decoder)
 
   // Once an event is in the ordered list, no earlier one turns up.
   claim is_ordered(@released, @stream.detectors)
@@ -101,7 +102,7 @@ spec fn Unpacker.taken(self, position: Int) -> Int { @decoder.taken(position) }
 spec fn Unpacker.losses(self) -> [Interval] { @decoder.timeline.log.reported() }
 spec fn Unpacker.taken_losses(self) -> [Interval] { @decoder.timeline.log.taken }
 
-spec fn Unpacker.given_tallies(self) -> [Tally] { @talliers.map(one => one.plan.tally) }
+spec fn Unpacker.given_tallies(self) -> [Tally] { @talliers.given() }
 
 // Whether it has been given just these, and has handed nothing out.
 spec fn Unpacker.is_fresh(
@@ -145,33 +146,13 @@ pub fn Unpacker.with_tallies(
     == (is_valid_setup and every one in tallies { model.is_valid_tally(one, detectors) })
   claim (fails SetupError) == not is_valid_setup
   claim if fails SetupError(error) { model.is_wrong_with_setup(error, word_layout, detectors) }
-  claim if fails TallyError(error) {
-    tallies.get(error.tally) is some(wrong)
-      and model.is_wrong_with_tally(error.problem, wrong, detectors)
-      and every one in tallies[..error.tally] { model.is_valid_tally(one, detectors) }
-  }
-
+  claim if fails TallyError(error) { model.is_wrong_with_tallies(error, tallies, detectors) }
   claim if succeeds { result.is_fresh(word_layout, detectors, tallies) }
 
   decoder = Decoder(word_layout, detectors)
-  var talliers = List<Tallier>()
-  for at, one in tallies {
-    invariant talliers.size == at and every i, made in talliers {
-      made.is_valid()
-        and made.plan.tally == tallies[i]
-        and made.history == history_of(decoder, false)
-    }
-
-    invariant every earlier in tallies[..at] { model.is_valid_tally(earlier, detectors) }
-
-    plan = Plan(one, decoder) catch problem { fail TallyError { tally: at, problem } }
-    talliers.push(Tallier(plan, decoder))
-  }
-
   spec stream = Stream { layout: word_layout, detectors }
   proof agrees_with_stream(decoder, [], :open, stream)
-  proof has_its_history(decoder, [], :open, stream)
-  Unpacker { decoder, talliers, stream: proof_only(stream) }
+  Unpacker { talliers: Talliers.of(tallies, decoder), decoder, stream: proof_only(stream) }
 }
 
 // Decodes the next part of the stream, which may start or end inside a word.
@@ -195,37 +176,24 @@ pub fn Unpacker.push(edit self, chunk: [u8]) fails StreamError {
   }
 
   proof agrees_with_stream(@decoder, @partial_word, @state, @stream)
-  proof has_its_history(@decoder, @partial_word, @state, @stream)
   @stream = proof_only(
     if before.is_finished { before } else { Stream { ..before, bytes: before.bytes + chunk } }
   )
   proof model.words_stay(before.layout, before.bytes, chunk)
   if @state is :open {
-    marks = tallier.marks_of(@talliers, @decoder)
+    @talliers.mark(@decoder)
     decode(chunk, proof_only(before.bytes), edit @partial_word, edit @decoder) catch error {
       @state = :failed(error)
+      @decoder.end()
     }
 
+    @talliers.count_new(edit @decoder, chunk.size, proof_only(old @decoder))
     proof stay_first(@released, old @decoder, @decoder)
     proof losses_come_later(old @decoder, @decoder)
-    if @state is not :open { @decoder.end() }
-    if not @talliers.is_empty() { @decoder.unpack_keys() }
-
-    // The talliers are only missing what this chunk added.
-    prove tallier.follows(@decoder, old @decoder)
-    tallier.catch_up(
-      edit @talliers,
-      @decoder,
-      marks,
-      is_complete: false,
-      bytes: chunk.size,
-      earlier: proof_only(old @decoder),
-    )
   }
 
   proof agrees_with_stream(@decoder, @partial_word, @state, @stream)
-  proof has_its_history(@decoder, @partial_word, @state, @stream)
-  proof totals_only_grow(@talliers, old @decoder, @decoder, old @state, @state)
+  proof totals_only_grow(@talliers.all, old @decoder, @decoder, old @state, @state)
   match @state {
     :open => {}
     :finished => fail @decoder.error(:already_finished)
@@ -245,7 +213,6 @@ pub fn Unpacker.finish(edit self) fails StreamError {
   }
 
   proof agrees_with_stream(@decoder, @partial_word, @state, @stream)
-  proof has_its_history(@decoder, @partial_word, @state, @stream)
   @stream = proof_only(Stream { ..@stream, is_finished: true })
   if @state is :open {
     @state = if @partial_word.is_empty() {
@@ -255,20 +222,11 @@ pub fn Unpacker.finish(edit self) fails StreamError {
     }
 
     @decoder.end()
-    marks = tallier.marks_of(@talliers, @decoder)
-    tallier.catch_up(
-      edit @talliers,
-      @decoder,
-      marks,
-      is_complete: @state is :finished,
-      bytes: 0,
-      earlier: proof_only(old @decoder),
-    )
+    @talliers.finish(@decoder, is_complete: @state is :finished, earlier: proof_only(old @decoder))
   }
 
   proof agrees_with_stream(@decoder, @partial_word, @state, @stream)
-  proof has_its_history(@decoder, @partial_word, @state, @stream)
-  proof totals_only_grow(@talliers, old @decoder, @decoder, old @state, @state)
+  proof totals_only_grow(@talliers.all, old @decoder, @decoder, old @state, @state)
   if @state is :failed(error) { fail error }
 }
 
@@ -387,7 +345,7 @@ pub fn Unpacker.tallies(self) -> List<Totals> {
     }
   }
 
-  all = @talliers.map(one => one.totals())
+  all = @talliers.all.map(one => one.totals())
   prove every truth: History {
     every at, one in @given_tallies() {
       if @stream.could_have_come_from(truth) { truth.has_totals(one, all[at]) }

@@ -8,17 +8,30 @@ pub spec fn Tallier.is_valid(self) -> Bool {
 
   claim if result { @plan.is_for(@history.detectors) }
 
-  @has_counted() and @heard == @history.end and @has_partners(@heard) and @has_matches(@heard)
+  @has_photons() and @heard == @history.end
 }
 
-spec fn Tallier.can_catch_up(self, decoder: Decoder, marks: [Size], later: History) -> Bool {
+// Whether it has all of the history's photons, and has matched and counted as far as `heard`.
+spec fn Tallier.has_photons(self) -> Bool {
+  @has_counted() and @has_partners(@heard) and @has_matches(@heard)
+}
+
+spec fn Tallier.can_go_on(self, decoder: Decoder, later: History) -> Bool {
   @is_valid()
-    and decoder.is_valid()
-    and decoder.has_no_keys()
     and is_sound(later)
     and goes_on(@history, later)
-    and @can_add(decoder, marks, later)
     and has_losses(decoder, @heard, later)
+}
+
+pub spec fn Tallier.can_catch_up(self, decoder: Decoder, marks: [Size], later: History) -> Bool {
+  @can_go_on(decoder, later)
+    and decoder.is_valid()
+    and decoder.has_no_keys()
+    and @can_add(decoder, marks, later)
+}
+
+pub spec fn Tallier.can_finish(self, decoder: Decoder, later: History) -> Bool {
+  @can_go_on(decoder, later) and later.timestamps == @history.timestamps
 }
 
 // Whether it has all of the history's photons and matches, and has counted as far as `heard`.
@@ -143,6 +156,18 @@ proof fn matches_stay(
   history.heeded_go_on(earlier, later, tally)
 }
 
+proof fn no_photon_is_missing(one: Tallier, later: History) {
+  spec (earlier, tally) = (one.history, one.plan.tally)
+
+  require one.is_valid(), is_sound(later), goes_on(earlier, later)
+  require later.timestamps == earlier.timestamps
+
+  claim Tallier { ..one, history: proof_only(later) }.has_photons()
+
+  history.counted_stays(earlier, later, tally, one.next)
+  matches_stay(one.matches, earlier, later, tally, one.next + one.plan.first_top())
+}
+
 // A herald counts in just the bins that end with a match.
 proof fn bins_end_with_matches(plan: Plan, matches: [Interval], seen: History, time: Int) {
   require are_matches(matches, seen, plan.tally, time + plan.first_top(), seen.end)
@@ -261,20 +286,24 @@ pub proof fn history_goes_on(earlier: Decoder, decoder: Decoder, is_complete: Bo
   }
 }
 
-proof fn marks_are_enough(
-  one: Tallier,
-  marks: [Size],
-  earlier: Decoder,
-  decoder: Decoder,
-  is_complete: Bool,
-) {
-  spec after = history_of(decoder, is_complete)
+proof fn goes_on_with(one: Tallier, earlier: Decoder, decoder: Decoder, is_complete: Bool) {
+  require follows(decoder, earlier), one.is_valid(), one.history == history_of(earlier, false)
+  claim one.can_go_on(decoder, history_of(decoder, is_complete))
 
-  require follows(decoder, earlier), one.history == history_of(earlier, false)
-  require one.plan.is_for(earlier.detectors()), one.has_marks(marks, earlier)
+  history_is_sound(decoder, is_complete)
+  history_goes_on(earlier, decoder, is_complete)
+  losses_go_on(earlier, decoder, is_complete)
+}
 
-  claim one.can_add(decoder, marks, after)
+pub proof fn marks_are_enough(one: Tallier, marks: [Size], earlier: Decoder, decoder: Decoder) {
+  spec after = history_of(decoder, false)
 
+  require follows(decoder, earlier), one.is_valid(), one.history == history_of(earlier, false)
+  require decoder.has_no_keys(), one.has_marks(marks, earlier)
+
+  claim one.can_catch_up(decoder, marks, after)
+
+  goes_on_with(one, earlier, decoder, false)
   prove every at, position in one.plan.positions {
     marks[at] <= decoder.held(position).size
       and after.photons(named_in(one.plan.tally)[at])
@@ -282,4 +311,17 @@ proof fn marks_are_enough(
   } by {
     times_go_on(earlier, decoder, position)
   }
+}
+
+pub proof fn ending_adds_no_photon(
+  one: Tallier,
+  earlier: Decoder,
+  decoder: Decoder,
+  is_complete: Bool,
+) {
+  require follows(decoder, earlier), one.is_valid(), one.history == history_of(earlier, false)
+  require decoder.words == earlier.words
+  claim one.can_finish(decoder, history_of(decoder, is_complete))
+
+  goes_on_with(one, earlier, decoder, is_complete)
 }

@@ -42,19 +42,9 @@ proof fn agrees_with_stream(decoder: Decoder, partial_word: [u8], state: State, 
     covers(decoder.timeline.log.reported(), tick) == stream.is_lost(tick)
   }
 
-  model.finds_good_start(stream.words(), decoder.words, stream.period(), stream.detectors)
-}
-
-spec fn are_up_to_date(talliers: [Tallier], decoder: Decoder, stream: Stream) -> Bool {
-  (talliers.is_empty() or decoder.has_no_keys())
-    and every one in talliers { one.is_valid() and one.history == stream.history() }
-}
-
-proof fn has_its_history(decoder: Decoder, partial_word: [u8], state: State, stream: Stream) {
-  require is_in_step(decoder, partial_word, state, stream)
   claim stream.history() == history_of(decoder, state is :finished)
 
-  agrees_with_stream(decoder, partial_word, state, stream)
+  model.finds_good_start(stream.words(), decoder.words, stream.period(), stream.detectors)
   prove stream.history().timestamps == history_of(decoder, state is :finished).timestamps
 }
 
@@ -176,10 +166,7 @@ spec fn come_first(events: [Event], decoder: Decoder) -> Bool {
 }
 
 proof fn stay_first(events: [Event], earlier: Decoder, decoder: Decoder) {
-  require earlier.is_valid(),
-    not earlier.timeline.has_ended,
-    come_first(events, earlier),
-    decoder.continues(earlier)
+  require tallier.follows(decoder, earlier), come_first(events, earlier)
   claim come_first(events, decoder)
 
   more = decoder.words[earlier.words.size..]
@@ -206,7 +193,7 @@ proof fn losses_come_later(earlier: Decoder, decoder: Decoder) {
   spec shortest = shortest_delay(earlier.detectors())
   spec longest = longest_delay(earlier.detectors())
 
-  require earlier.is_valid(), not earlier.timeline.has_ended, decoder.continues(earlier)
+  require tallier.follows(decoder, earlier)
 
   claim after.last_photon >= before.last_photon and every tick: Int {
     if tick < before.last_photon - longest {
