@@ -10,6 +10,7 @@ import ./outline { Outline, Reading }
 import ./proofs/digest { Photon, are_sound, digest_of, from_detector, one_more_word }
 import ./proofs/ranks { lanes_before, rank, rank_counts_ones }
 import ./rows { Column, Count, Row, compact, lanes, load, mask_of, max_items, row_of, store }
+import ./timeline { max_ticks, timestamp_limit }
 import ./words { Bits, Format, Pattern, Period, Word }
 
 // Each word gets a code. A photon's is its detector number, and a marker's is made of these flags
@@ -498,9 +499,9 @@ internal simd fn Sorted.widen(
   require start <= end
 
   // So nothing here wraps.
-  proved require end <= @size and origin.abs() <= 5 << 60
+  proved require end <= @size and origin.abs() <= timestamp_limit
   proved require every photon in @photons[start..end] {
-    photon.ticks(period) < 1 << 62 and origin + photon.ticks(period) < 5 << 60
+    photon.ticks(period) < max_ticks and origin + photon.ticks(period) < timestamp_limit
   }
 
   claim times == old times + @photons[start..end].map(photon => origin + photon.ticks(period))

@@ -9,7 +9,7 @@ import ./losses { Interval }
 import ./merge { Event, Merger }
 import ./model { are_valid, is_listed, is_ordered, position_in, times_of, times_of_join }
 import ./proofs/cuts { ascends, only_one_order }
-import ./timeline { Delay }
+import ./timeline { Delay, min_timestamp, timestamp_limit }
 import ./words { Bits }
 
 pub type Channels {
@@ -51,7 +51,7 @@ pub spec fn Channels.backlog(self) -> Int {
 
 // Whether they could be one detector's timestamps.
 pub spec fn are_times(times: [Int]) -> Bool {
-  ascends(times) and every time in times { -(1 << 60) <= time < 5 << 60 }
+  ascends(times) and every time in times { min_timestamp <= time < timestamp_limit }
 }
 
 spec fn belong_to(channels: [Channel], detectors: [Detector]) -> Bool {

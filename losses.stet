@@ -1,5 +1,7 @@
 // Keeps the intervals in which data was lost, and the time that's left outside them.
 
+import ./timeline { max_delay, min_timestamp, timestamp_limit }
+
 // The ticks from `start` up to, but not including, `end`.
 pub data Interval { start: Int, end: Int }
 
@@ -10,9 +12,6 @@ pub fn Interval.has(self, time: Int) -> Bool {
   @start <= time < @end
 }
 
-// The limits on the clock and the delays keep every loss before this.
-const max_end = 5 << 60
-
 // Losses must be added in order. Those that overlap or touch are reported as one.
 pub type LossLog {
   pub readonly origin: Int,  // Where observation begins.
@@ -22,7 +21,7 @@ pub type LossLog {
   waiting: List<Interval> = [],
   pub readonly taken: ProofOnly<List<Interval>> = proof_only([]),
 }
-  claim -(1 << 60) <= @origin <= @latest_end <= max_end
+  claim min_timestamp <= @origin <= @latest_end <= timestamp_limit
   claim 0 <= @observed_before_latest <= @latest_end - @origin
   claim @observed_before_latest == clear_ticks(@taken + @waiting, @origin, @latest_end)
   claim every loss in @taken + @waiting { loss.end <= @latest_end }
@@ -32,7 +31,7 @@ pub type LossLog {
   claim if @waiting.last() is some(last) { last.start <= @latest_start }
 
 pub fn LossLog.new(origin: Int) -> LossLog {
-  require -(1 << 60) <= origin <= 1 << 60
+  require -max_delay <= origin <= max_delay
   claim result.origin == origin and result.reported().is_empty()
   claim result.taken.is_empty() and result.latest_end == origin
 
@@ -40,7 +39,7 @@ pub fn LossLog.new(origin: Int) -> LossLog {
 }
 
 internal fn LossLog.add(edit self, loss: Interval) {
-  require @latest_start <= loss.start < loss.end, @latest_end <= loss.end <= max_end
+  require @latest_start <= loss.start < loss.end, @latest_end <= loss.end <= timestamp_limit
   proved require every earlier in @taken { earlier.end < loss.start }
   claim @origin == old @origin and @latest_start == loss.start and @latest_end == loss.end
   claim @taken == old @taken
@@ -94,7 +93,7 @@ internal fn LossLog.ending_after(self, tick: Int) -> [Interval] {
 // Counts the ticks from the origin to `end` that aren't in any loss, whether or not it has been
 // taken.
 pub fn LossLog.observed_until(self, end: Int) -> Int {
-  require @latest_start <= end <= max_end
+  require @latest_start <= end <= timestamp_limit
   claim result == clear_ticks(@reported(), @origin, end)
 
   if end <= @latest_end { return @observed_before_latest }

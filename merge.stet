@@ -8,6 +8,7 @@ part proofs/merge
 import ./proofs/cuts {
   ascends, between_cuts, cut, cut_is_cut, merged, merging_sorts, one_step, only_cut,
 }
+import ./timeline { timestamp_limit }
 
 pub data Event { time: Int, detector: Int }
 
@@ -42,7 +43,7 @@ pub fn Merger.new() -> Merger {
 
 // Adds one detector's times, which must be ascending.
 internal simd fn Merger.add_run(edit self, times: [Int], origin: Int, position: u16) {
-  proved require ascends(times) and origin.abs() <= 5 << 60
+  proved require ascends(times) and origin.abs() <= timestamp_limit
   proved require every time in times { 0 <= time - origin < max_span }  // So nothing below wraps.
   claim @keys == old @keys + times.map(time => key_of(time, origin, position))
 
@@ -63,7 +64,7 @@ internal simd fn Merger.add_run(edit self, times: [Int], origin: Int, position: 
 // Appends the events of the runs in order, and forgets them. `numbers` has each position's
 // detector.
 internal fn Merger.drain(edit self, origin: Int, numbers: [u32], edit events: List<Event>) {
-  proved require origin.abs() <= 5 << 60
+  proved require origin.abs() <= timestamp_limit
   proved require every key in @keys { position_of(key) < numbers.size }
   claim @keys.is_empty() and events.size == old events.size + old @keys.size
   claim events[..old events.size] == old events

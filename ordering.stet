@@ -141,7 +141,7 @@ fn Channels.merge_before(edit self, limit: Int) -> List<Event> {
 inline fn Channels.take_slice(edit self, slice: Interval, edit events: List<Event>) {
   spec first = old events.size
   proved require @is_valid() and @hold_times()
-  proved require slice.start.abs() <= 5 << 60 and slice.end - slice.start <= merge.max_span
+  proved require slice.start.abs() <= timestamp_limit and slice.end - slice.start <= merge.max_span
   proved require every channel in @all {
     every time in channel.held() { time >= slice.start }
   }
@@ -188,7 +188,7 @@ fn Channels.next_slice(self, limit: Int) -> Interval? {
   claim if result is some(slice) {
     slice.start < slice.end <= limit
       and slice.end - slice.start <= merge.max_span
-      and slice.start.abs() <= 5 << 60
+      and slice.start.abs() <= timestamp_limit
       and any channel in @all { channel.held().first() == slice.start }
   }
 

@@ -8,6 +8,7 @@ part proofs/packing
 
 import ./layout { Detector }
 import ./model { are_valid, matches, meaning_of }
+import ./timeline { max_delay }
 import ./wide { Mask, Row, lanes, look_up, mask_of, row_of }
 import ./words { Bits, Format }
 
@@ -42,7 +43,7 @@ pub type Packing {
   claim @format.word_size == word_size and are_valid(@detectors, @format.detector.mask)
   claim @detectors.size <= 1 << @position_bits
   claim every detector in @detectors { 0 <= @longest_delay - detector.delay <= @spread }
-  claim -(1 << 60) <= @longest_delay <= 1 << 60 and @spread >= 0
+  claim -max_delay <= @longest_delay <= max_delay and @spread >= 0
 
   // No key wraps, or is the end marker.
   claim @max_periods >= 1

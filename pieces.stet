@@ -21,7 +21,7 @@ import ./proofs/cuts { ascends, only_one_order }
 import ./proofs/digest { digest_of, times_in }
 import ./separating { separate }
 import ./sorting { Sorter }
-import ./timeline { Ticks, Timeline }
+import ./timeline { Ticks, Timeline, Timestamp }
 import ./wide { lanes }
 import ./words { Word }
 

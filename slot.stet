@@ -274,9 +274,7 @@ fn Slot.count_of(self, packing: Packing, position: Int) -> Size {
 }
 
 // The timestamp that a key's time is counted from.
-type Origin = Int where -(1 << 60) <= it < 5 << 60
-
-inline fn Slot.origin_of(self, packing: Packing, segment: Segment) -> Origin {
+inline fn Slot.origin_of(self, packing: Packing, segment: Segment) -> Timestamp {
   proved require @is_placed(packing) and segment.wraps <= @piece.outline.total_wraps
   claim result == @period_start + origin_after(packing, segment.wraps)
 

@@ -14,7 +14,8 @@ import ./matches { allowed_by, allows, append_all, lie_in }
 import ./model { History, Progress, named_in }
 import ./proofs/cuts { ascends }
 import ./proofs/history { goes_on, heralds_before, hits, is_match, is_next, is_sound, ticks_before }
-import ./tally { Plan, Tally, Totals }
+import ./tally { Plan, Tally, Totals, max_hold_off, max_offset }
+import ./timeline { min_timestamp, timestamp_limit }
 
 pub type Tallier {
   pub readonly plan: Plan,
@@ -242,7 +243,7 @@ fn count_heralds(
 ) {
   proved require are_times(heralds) and counted.size + heralds.size <= Int.max_value()
   proved require every time in heralds { from <= time < seen.end - plan.last_offset }
-  proved require lie_in(matches, -(1 << 60), 5 << 60)
+  proved require lie_in(matches, min_timestamp, timestamp_limit)
     and are_matches(matches, seen, plan.tally, from + plan.first_top(), seen.end)
   proved require has_hits(histogram.counts, counted, seen, plan.tally)
   claim has_hits(histogram.counts, counted + heralds, seen, plan.tally)
@@ -260,7 +261,8 @@ fn count_heralds(
 
 // Adds a herald to the bins that end with a match.
 inline fn count_herald(plan: Plan, time: Int, matches: [Interval], edit histogram: Histogram) {
-  proved require -(1 << 60) <= time < 5 << 60 and lie_in(matches, -(1 << 60), 5 << 60)
+  proved require min_timestamp <= time < timestamp_limit
+    and lie_in(matches, min_timestamp, timestamp_limit)
   proved require histogram.counts.size == plan.bins
     and every count in histogram.counts { count < Int.max_value() }
   claim histogram.counts.size == plan.bins and every bin, count in histogram.counts {
@@ -280,7 +282,8 @@ inline fn count_herald(plan: Plan, time: Int, matches: [Interval], edit histogra
 
 // The matches before this one are too early for any herald that's still to be counted.
 fn Tallier.first_match(self) -> Int {
-  proved require is_in_order(@matches) and -(1 << 60) <= @next < 7 << 60
+  proved require is_in_order(@matches)
+    and min_timestamp <= @next < timestamp_limit + max_hold_off + max_offset
   claim 0 <= result <= @matches.size
   claim every at in 0..result { @matches[at].end <= @next + @plan.first_top() }
 

@@ -50,10 +50,13 @@ TallyError is Shown {
   }
 }
 
-type Offset = Int where -(1 << 60) <= it <= 1 << 60
-pub type Width = Int where 1 <= it <= (1 << 61) + 1
+pub const max_offset = 1 << 60
+pub const max_hold_off = 1 << 60
+
+type Offset = Int where -max_offset <= it <= max_offset
+pub type Width = Int where 1 <= it <= 2 * max_offset + 1
 pub type BinCount = Int where 1 <= it <= 1 << 16
-pub type HoldOff = Int where 0 <= it <= 1 << 60
+pub type HoldOff = Int where 0 <= it <= max_hold_off
 
 // A tally that has been checked. Its detectors are given by their positions in the list.
 pub type Plan {

@@ -5,10 +5,18 @@ import ./words { Period }
 
 // These two limits keep every timestamp, and the distance between any two, inside an Int.
 pub const max_ticks = 1 << 62
-pub type Delay = Int where -(1 << 60) <= it <= 1 << 60
+pub const max_delay = 1 << 60
+
+pub type Delay = Int where -max_delay <= it <= max_delay
 
 // A time on the counter's own clock, before any delay is taken off.
 pub type Ticks = Int where 0 <= it < max_ticks
+
+// A timestamp is Ticks less a Delay, so it's in this range.
+pub const min_timestamp = -max_delay
+pub const timestamp_limit = max_ticks + max_delay
+
+pub type Timestamp = Int where min_timestamp <= it < timestamp_limit
 
 // `window` is the span of timestamps that every detector has been heard for, and `ticks` is how
 // much of it lies outside all loss intervals.

@@ -4,10 +4,11 @@ import ../channels { are_times }
 import ../matches { allows }
 import ../model { History, last_offset, named_in }
 import ../tally { Tally }
+import ../timeline { max_delay, timestamp_limit }
 
 pub spec fn is_sound(history: History) -> Bool {
-  -(1 << 60) <= history.start <= 1 << 60
-    and history.start <= history.end <= 5 << 60
+  -max_delay <= history.start <= max_delay
+    and history.start <= history.end <= timestamp_limit
     and history.timestamps.size == history.detectors.size
     and every times in history.timestamps { are_times(times) and times.size <= Int.max_value() }
 }
