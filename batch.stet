@@ -432,8 +432,9 @@ simd fn Batch.clocks_are_sound(self, period: Period) -> Bool {
   highest < period and backward == 0
 }
 
-// A batch's photons, with each detector's after those of the one before.
-pub type Sorted {
+// A batch's photons, with each detector's after those of the one before. They aren't sorted by
+// time.
+pub type Grouped {
   pub readonly size: Count = 0,
   clocks: Column = blank,
   wraps: Column = blank,
@@ -442,9 +443,9 @@ pub type Sorted {
   claim @photons.size == @size
   claim every at, photon in @photons { photon.clock == @clocks[at] and photon.wraps == @wraps[at] }
 
-pub fn Sorted.new() -> Sorted { Sorted {} }
+pub fn Grouped.new() -> Grouped { Grouped {} }
 
-pub fn Sorted.clear(edit self) {
+pub fn Grouped.clear(edit self) {
   claim @photons.is_empty()
 
   @size = 0
@@ -452,7 +453,7 @@ pub fn Sorted.clear(edit self) {
 }
 
 // Appends one detector's photons. No detector may be added twice.
-internal simd fn Sorted.add_detector(edit self, batch: Batch, number: u32) {
+internal simd fn Grouped.add_detector(edit self, batch: Batch, number: u32) {
   spec photons = batch.photons()
   proved require batch.is_valid() and number < marker_flag
   proved require @size + from_detector(photons, number).size <= max_items
@@ -488,7 +489,7 @@ internal simd fn Sorted.add_detector(edit self, batch: Batch, number: u32) {
 }
 
 // Appends the timestamps of the photons in `start..end`, given that of the batch's first period.
-internal simd fn Sorted.widen(
+internal simd fn Grouped.widen(
   self,
   start: Count,
   end: Count,

@@ -24,7 +24,7 @@ pub type Channels {
   claim are_valid(@detectors, 0xffff) and @detectors.size <= 1 << 16
   claim @numbers.size == @detectors.size
   claim every at, number in @numbers { number == @detectors[at].number }
-  claim is_index(@position_by_number, @detectors) and @merger.keys.is_empty()
+  claim is_index(@position_by_number, @detectors) and @merger.entries.is_empty()
 
 spec fn is_index(position_by_number: [u16?], detectors: [Detector]) -> Bool {
   (every at, detector in detectors {

@@ -2,7 +2,7 @@
 
 part proofs/filing
 
-import ./batch { Batch, Sorted }
+import ./batch { Batch, Grouped }
 import ./channels { Channels }
 import ./layout { Detector }
 import ./model { is_listed }
@@ -16,7 +16,7 @@ import ./words { Period }
 const max_compacted = 12
 
 // These are only kept to save allocations.
-pub type Filer { sorted: Box<Sorted> = Box.of(Sorted()), ends: List<Count> = [] }
+pub type Filer { grouped: Box<Grouped> = Box.of(Grouped()), ends: List<Count> = [] }
 
 pub fn Filer.new() -> Filer { Filer {} }
 
@@ -68,27 +68,27 @@ internal fn Filer.file(
     return file_each(batch, period_start, period, edit channels)
   }
 
-  @sorted.clear()
+  @grouped.clear()
   @ends.clear()
   for at, channel in channels.all {
-    invariant @ends.size == at and @sorted.photons == by_detector(photons, detectors[..at])
+    invariant @ends.size == at and @grouped.photons == by_detector(photons, detectors[..at])
     invariant every i, end in @ends { end == by_detector(photons, detectors[..i + 1]).size }
 
     proof counts_listed(photons, detectors[..at + 1])
-    @sorted.add_detector(batch, channel.number)
-    @ends.push(@sorted.size)
+    @grouped.add_detector(batch, channel.number)
+    @ends.push(@grouped.size)
   }
 
   proof counts_listed(photons, detectors)
   prove detectors[..channels.all.size] == detectors
-  if @sorted.size < batch.size { return false }
+  if @grouped.size < batch.size { return false }
 
   var start: Count = 0
   for at, edit channel in channels.all {
     invariant start == by_detector(photons, detectors[..at]).size and channels.is_valid()
 
     proof finds_detector(photons, detectors, at)
-    @sorted.widen(start, @ends[at], period_start - channel.delay, period, edit channel.times)
+    @grouped.widen(start, @ends[at], period_start - channel.delay, period, edit channel.times)
     prove channel.times
       == (old channels.all)[at].times + times_in(photons, period_start, period, detectors[at])
     start = @ends[at]

@@ -15,7 +15,7 @@ test "merging runs is a stable sort" (runs: List<List<i8>>) {
   }
 }
 
-test "a key holds the longest span and the last position" {
+test "an entry holds the longest span and the last position" {
   var merger = Merger(), events = List<Event>()
   merger.add_run([max_span - 6], -5, 0xffff)
   merger.add_run([-5], -5, 0)

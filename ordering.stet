@@ -164,7 +164,7 @@ inline fn Channels.take_slice(edit self, slice: Interval, edit events: List<Even
   for position, edit channel in @all {
     invariant belong_to(@all, @detectors)
       and runs.size == position
-      and @merger.keys == keys_of(runs, slice.start)
+      and @merger.entries == entries_of(runs, slice.start)
 
     ready = channel.waiting_before(slice.end)
     spec (run, held) = (ready, channel.held())

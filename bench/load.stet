@@ -1,5 +1,6 @@
-// Times the load in TICKET.md: five seconds of ten million photons a second, unpacked ten times in
-// each of four ways. Given arguments, it runs only the ways that have them in their names.
+// Measures the speeds in README.md's table for keys: five seconds of ten million photons a second,
+// unpacked ten times in each of four ways. Given arguments, it runs only the ways that have them in
+// their names.
 import random { Rng }
 import timetags { Detector, Field, Layout, Marker, Unpacker }
 
@@ -50,9 +51,9 @@ fn record(detectors: Int, edit rng: Rng) -> List<u8> {
 }
 
 // What came out, which is printed so that two builds can be compared.
-data Tally { photons: Int = 0, losses: Int = 0, checksum: Int = 0 }
+data Summary { photons: Int = 0, losses: Int = 0, checksum: Int = 0 }
 
-fn Tally.collect(edit self, edit unpacker: Unpacker, is_ordered: Bool) {
+fn Summary.collect(edit self, edit unpacker: Unpacker, is_ordered: Bool) {
   @losses += unpacker.take_losses().size
   if is_ordered {
     events = unpacker.take_ordered()
@@ -66,16 +67,16 @@ fn Tally.collect(edit self, edit unpacker: Unpacker, is_ordered: Bool) {
   }
 }
 
-fn unpack(detectors: [Detector], bytes: [u8], is_ordered: Bool) -> Tally {
-  var unpacker = Unpacker(layout, detectors), tally = Tally {}
+fn unpack(detectors: [Detector], bytes: [u8], is_ordered: Bool) -> Summary {
+  var unpacker = Unpacker(layout, detectors), summary = Summary {}
   for chunk in bytes.chunks(chunk_bytes) {
     unpacker.push(chunk)
-    tally.collect(edit unpacker, is_ordered)
+    summary.collect(edit unpacker, is_ordered)
   }
 
   unpacker.finish()
-  tally.collect(edit unpacker, is_ordered)
-  tally
+  summary.collect(edit unpacker, is_ordered)
+  summary
 }
 
 fn main() {
@@ -89,13 +90,13 @@ fn main() {
       if not Env.args().all(word => name.contains("{word}")) { continue }
 
       start = Clock.monotonic()
-      var tally = Tally {}
-      for _ in 0..rounds { tally = unpack(detectors, bytes, is_ordered) }
+      var summary = Summary {}
+      for _ in 0..rounds { summary = unpack(detectors, bytes, is_ordered) }
       elapsed = Clock.monotonic() - start
       total += elapsed
       each_word = (elapsed.float_seconds() * 1e9 / F64(rounds * words)).to_fixed(2)
       Log.line("{name.pad_end(22)} {elapsed.ms()} ms, {each_word} ns a word")
-      Console.print("{name.pad_end(22)} {tally}")
+      Console.print("{name.pad_end(22)} {summary}")
     }
   }
 

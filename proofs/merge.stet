@@ -2,28 +2,34 @@ part of merge
 
 spec fn start_of(ends: [Size], run: Int) -> Int { ends.get(run - 1) else 0 }
 
-spec fn is_run(keys: [Int], start: Int, end: Int) -> Bool {
-  0 <= start < end <= keys.size and ascends(keys[start..end])
+spec fn is_run(entries: [Int], start: Int, end: Int) -> Bool {
+  0 <= start < end <= entries.size and ascends(entries[start..end])
 }
 
-// Whether the first `count` of `ends` cut the keys into runs.
-spec fn are_runs(keys: [Int], ends: [Size], count: Int) -> Bool {
+// Whether the first `count` of `ends` cut the entries into runs.
+spec fn are_runs(entries: [Int], ends: [Size], count: Int) -> Bool {
   count <= ends.size and every at in 0..count {
-    ends[at] <= start_of(ends, count) and is_run(keys, start_of(ends, at), ends[at])
+    ends[at] <= start_of(ends, count) and is_run(entries, start_of(ends, at), ends[at])
   }
 }
 
-proof fn one_more_run(old_keys: [Int], keys: [Int], old_ends: [Size], ends: [Size], count: Int) {
+proof fn one_more_run(
+  old_entries: [Int],
+  entries: [Int],
+  old_ends: [Size],
+  ends: [Size],
+  count: Int,
+) {
   spec start = start_of(old_ends, count)
 
   require 0 <= count < ends.size,
-    are_runs(old_keys, old_ends, count),
+    are_runs(old_entries, old_ends, count),
     ends[..count] == old_ends[..count]
-  require is_run(keys, start, ends[count]),
-    start <= old_keys.size,
-    keys[..start] == old_keys[..start]
+  require is_run(entries, start, ends[count]),
+    start <= old_entries.size,
+    entries[..start] == old_entries[..start]
 
-  claim are_runs(keys, ends, count + 1)
+  claim are_runs(entries, ends, count + 1)
 }
 
 spec fn Merge.start(self) -> Int { @a_first + @b_first }

@@ -4,51 +4,53 @@ spec fn is_in_slice(run: [Int], slice: Interval) -> Bool {
   ascends(run) and every time in run { slice.start <= time < slice.end }
 }
 
-// The keys of each detector's run in turn.
-spec fn keys_of(runs: [[Int]], origin: Int) -> [Int] {
+// The entries of each detector's run in turn.
+spec fn entries_of(runs: [[Int]], origin: Int) -> [Int] {
   last = runs.last() else return []
-  keys_of(runs[..runs.size - 1], origin)
-    + last.map(time => merge.key_of(time, origin, runs.size - 1))
+  entries_of(runs[..runs.size - 1], origin)
+    + last.map(time => merge.entry_of(time, origin, runs.size - 1))
 }
 
-spec fn times_at(keys: [Int], origin: Int, position: Int) -> [Int] {
-  keys.filter(key => merge.position_of(key) == position).map(key => merge.time_of(key, origin))
+spec fn times_at(entries: [Int], origin: Int, position: Int) -> [Int] {
+  entries
+    .filter(entry => merge.position_of(entry) == position)
+    .map(entry => merge.time_of(entry, origin))
 }
 
-proof fn keys_are_from_runs(runs: [[Int]], slice: Interval) {
+proof fn entries_are_from_runs(runs: [[Int]], slice: Interval) {
   require runs.size <= 1 << 16, every run in runs { is_in_slice(run, slice) }
-  claim every key in keys_of(runs, slice.start) {
-    merge.position_of(key) < runs.size
-      and slice.start <= merge.time_of(key, slice.start) < slice.end
+  claim every entry in entries_of(runs, slice.start) {
+    merge.position_of(entry) < runs.size
+      and slice.start <= merge.time_of(entry, slice.start) < slice.end
   }
 
   decreases runs.size
 
-  if runs.size > 0 { keys_are_from_runs(runs[..runs.size - 1], slice) }
+  if runs.size > 0 { entries_are_from_runs(runs[..runs.size - 1], slice) }
 }
 
 proof fn times_of_run(run: [Int], origin: Int, own: Int, position: Int) {
   require 0 <= own < 1 << 16
-  claim times_at(run.map(time => merge.key_of(time, origin, own)), origin, position)
+  claim times_at(run.map(time => merge.entry_of(time, origin, own)), origin, position)
     == if own == position { run } else { [] }
   decreases run.size
 
   if run.size > 0 { times_of_run(run[..run.size - 1], origin, own, position) }
 }
 
-proof fn run_is_in_keys(runs: [[Int]], origin: Int, position: Int) {
+proof fn run_is_in_entries(runs: [[Int]], origin: Int, position: Int) {
   require runs.size <= 1 << 16, 0 <= position
-  claim times_at(keys_of(runs, origin), origin, position) == (runs.get(position) else [])
+  claim times_at(entries_of(runs, origin), origin, position) == (runs.get(position) else [])
   decreases runs.size
 
   if runs.last() is some(last) {
-    run_is_in_keys(runs[..runs.size - 1], origin, position)
+    run_is_in_entries(runs[..runs.size - 1], origin, position)
     times_of_run(last, origin, runs.size - 1, position)
   }
 }
 
 proof fn events_have_times(
-  keys: [Int],
+  entries: [Int],
   events: [Event],
   origin: Int,
   numbers: [u32],
@@ -56,21 +58,21 @@ proof fn events_have_times(
 ) {
   require 0 <= position < numbers.size,
     every at, number in numbers { at == position or number != numbers[position] }
-  require events.size == keys.size,
-    every at, key in keys { merge.is_event_of(events[at], key, origin, numbers) }
-  claim times_of(events, numbers[position]) == times_at(keys, origin, position)
-  decreases keys.size
+  require events.size == entries.size,
+    every at, entry in entries { merge.is_event_of(events[at], entry, origin, numbers) }
+  claim times_of(events, numbers[position]) == times_at(entries, origin, position)
+  decreases entries.size
 
-  if keys.size > 0 {
-    last = keys.size - 1
-    events_have_times(keys[..last], events[..last], origin, numbers, position)
+  if entries.size > 0 {
+    last = entries.size - 1
+    events_have_times(entries[..last], events[..last], origin, numbers, position)
   }
 }
 
 proof fn drained_runs(
   runs: [[Int]],
   slice: Interval,
-  keys: [Int],
+  entries: [Int],
   events: [Event],
   numbers: [u32],
   detectors: [Detector],
@@ -80,18 +82,18 @@ proof fn drained_runs(
     runs.size <= 1 << 16
   require every at, number in numbers { number == detectors[at].number }
   require every run in runs { is_in_slice(run, slice) }
-  require ascends(keys), is_permutation(keys, keys_of(runs, slice.start))
-  require events.size == keys.size,
-    every at, key in keys { merge.is_event_of(events[at], key, slice.start, numbers) }
+  require ascends(entries), is_permutation(entries, entries_of(runs, slice.start))
+  require events.size == entries.size,
+    every at, entry in entries { merge.is_event_of(events[at], entry, slice.start, numbers) }
   claim is_ordered(events, detectors)
     and every event in events { slice.start <= event.time < slice.end }
   claim every at, run in runs { times_of(events, detectors[at].number) == run }
 
-  keys_are_from_runs(runs, slice)
+  entries_are_from_runs(runs, slice)
 
   prove every at, run in runs { times_of(events, detectors[at].number) == run } by {
-    events_have_times(keys, events, slice.start, numbers, at)
-    run_is_in_keys(runs, slice.start, at)
+    events_have_times(entries, events, slice.start, numbers, at)
+    run_is_in_entries(runs, slice.start, at)
     model.ordered_times_ascend(events, detectors, numbers[at])
     only_one_order(times_of(events, numbers[at]), run)
   }
