@@ -4,12 +4,12 @@
 part proofs/batch
 
 import masks
+import ./batch_rows { Column, Count, Row, compact, lanes, load, mask_of, max_items, row_of, store }
 import ./marker_index { MarkerIndex }
 import ./model { matches, meaning_of, number_at, number_in, words_in }
 import ./outline { Outline, Reading }
 import ./proofs/digest { Photon, are_sound, digest_of, from_detector, one_more_word }
 import ./proofs/ranks { lanes_before, rank, rank_counts_ones }
-import ./rows { Column, Count, Row, compact, lanes, load, mask_of, max_items, row_of, store }
 import ./timeline { max_ticks, timestamp_limit }
 import ./words { Bits, Format, Pattern, Period, Word }
 
@@ -293,7 +293,7 @@ inline fn Batch.remove_markers(
       flags_stay(earlier_bits[i % lanes], codes[i % lanes], @codes[i])
     }
 
-    wraps = rows.running_sums(row_of(lane => rollovers_of(codes[lane])), wraps)
+    wraps = batch_rows.running_sums(row_of(lane => rollovers_of(codes[lane])), wraps)
     photons = mask_of(lane => codes[lane] < marker_flag)
     clocks = @words_at(at, is_wide).field(clock)
     prove every lane in 0..lanes { is_code_of(codes[lane], clocks[lane], words[at + lane]) }

@@ -4,6 +4,7 @@
 part proofs/decoder
 
 import ./batch { Batch }
+import ./batch_rows { lanes, max_items }
 import ./channels { Channels, are_times }
 import ./counts
 import ./filing { Filer }
@@ -18,7 +19,6 @@ import ./packing { Packing }
 import ./piece
 import ./pieces { Pieces }
 import ./proofs/digest { digest_of }
-import ./rows { lanes, max_items }
 import ./timeline { Timeline }
 import ./words { Format, Word }
 

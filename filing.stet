@@ -3,11 +3,11 @@
 part proofs/filing
 
 import ./batch { Batch, Grouped }
+import ./batch_rows { Count }
 import ./channels { Channels }
 import ./layout { Detector }
 import ./model { is_listed }
 import ./proofs/digest { Photon, are_listed, from_detector, times_in }
-import ./rows { Count }
 import ./timeline { Ticks, max_ticks }
 import ./words { Period }
 

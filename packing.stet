@@ -6,10 +6,10 @@
 
 part proofs/packing
 
+import ./key_rows { Mask, Row, lanes, look_up, mask_of, row_of }
 import ./layout { Detector }
 import ./model { are_valid, matches, meaning_of }
 import ./timeline { max_delay }
-import ./wide { Mask, Row, lanes, look_up, mask_of, row_of }
 import ./words { Bits, Format }
 
 pub const word_size = 4

@@ -8,6 +8,7 @@ part proofs/piece
 
 import masks
 import cpu/simd512
+import ./key_rows { Mask, Row, compact, first_lanes, lanes, mask_of, row_of, shifted, store }
 import ./model {
   is_listed, meaning_of, number_at, position_in, words_in, words_join, words_of_part,
 }
@@ -15,7 +16,6 @@ import ./outline { Outline, Reading }
 import ./packing { Packing, Stamp, key_is_exact, past_all_keys, word_size }
 import ./proofs/digest { Photon, are_listed, are_sound, digest_of }
 import ./proofs/ranks { lanes_in, ranks_in_range }
-import ./wide { Mask, Row, compact, first_lanes, lanes, mask_of, row_of, shifted, store }
 import ./words { Word }
 
 const row_bytes = lanes * word_size

@@ -10,6 +10,7 @@ import ./channel { Channel }
 import ./channels { Channels, are_times }
 import ./counts
 import ./joining { backlog_is_taken, merge_at, put_back }
+import ./key_rows { lanes }
 import ./layout { Detector }
 import ./merge { Event }
 import ./model {
@@ -22,7 +23,6 @@ import ./proofs/digest { digest_of, times_in }
 import ./separating { separate }
 import ./sorting { Sorter }
 import ./timeline { Ticks, Timeline, Timestamp }
-import ./wide { lanes }
 import ./words { Word }
 
 // Words are cut into this many pieces, unless those would be shorter than `min_piece_words`.

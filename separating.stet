@@ -3,8 +3,8 @@
 part proofs/separating
 
 import cpu/simd512
+import ./key_rows { lanes, load, select, store }
 import ./packing { PositionBits }
-import ./wide { lanes, load, select, store }
 
 // Puts the first `count` keys in order of position, keeping the order of those that share one. It
 // sets `ends` to where each position's keys end. Both lists need a spare row.

@@ -1,4 +1,4 @@
-import ./wide { Row }
+import ./key_rows { Row }
 
 test "separating is a stable sort by position" (times: List<u16>, following: Row) {
   detectors = each(1, 2, 3, 4, 7, 11, 16)

@@ -8,6 +8,7 @@ part proofs/bitonic, proofs/exchanges, proofs/groups
 
 import masks
 import cpu/simd512
+import ./key_rows { Row, lanes, load, mask_of, row_of, select, shifted, store }
 import ./packing { Packing, past_all_keys }
 import ./piece
 import ./proofs/cuts {
@@ -15,7 +16,6 @@ import ./proofs/cuts {
 }
 import ./proofs/ranks { lanes_in, rank, rank_counts_ones, ranks_in_range }
 import ./separating { between }
-import ./wide { Row, lanes, load, mask_of, row_of, select, shifted, store }
 
 // A set of detectors. It has a bit for each value of a key's lowest four bits.
 type Group = u32

@@ -1,5 +1,8 @@
-// Operations on a row of 16 numbers. Inside a `simd fn`, that's one vector with AVX-512, and two
-// with AVX2.
+// Operations on a row of 16 numbers, for keys (packing.stet and the modules that use it). Inside a
+// `simd fn`, that's one vector with AVX-512, and two with AVX2.
+//
+// batch_rows.stet has many of the same for batches, at eight lanes. This one is twice as wide, and
+// compacts by std's filters, so that the quick path can use AVX-512.
 import masks
 import cpu/filters
 import ./proofs/ranks { is_compacted, rank, rank_counts_ones }

@@ -1,4 +1,9 @@
-// Operations on a row of eight numbers, which is one vector inside a `simd fn`.
+// Operations on a row of eight numbers, for batches (batch.stet). Inside a `simd fn`, that's one
+// AVX2 vector.
+//
+// key_rows.stet has many of the same for keys, at 16 lanes. The two are apart because they compact
+// in different ways. This one looks a shuffle up in a table with a row for each mask, which would
+// need 65,536 rows at that width.
 import ./proofs/ranks { is_compacted, rank }
 
 pub const lanes = 8
