@@ -18,6 +18,7 @@ pub type Talliers {
   // For each tallier, how long its detectors' lists were before the latest chunk.
   marks: List<List<Size>> = [],
 }
+  claim @marks.size == @all.size
 
 pub spec fn Talliers.given(self) -> [Tally] { @all.map(one => one.plan.tally) }
 
@@ -28,7 +29,7 @@ pub spec fn Talliers.have_counted(self, seen: History, decoder: Decoder) -> Bool
 }
 
 spec fn Talliers.have_marks(self, decoder: Decoder) -> Bool {
-  @marks.size == @all.size and every at, one in @all { one.has_marks(@marks[at], decoder) }
+  every at, one in @all { one.has_marks(@marks[at], decoder) }
 }
 
 pub fn Talliers.new() -> Talliers {
@@ -60,7 +61,7 @@ internal fn Talliers.of(tallies: [Tally], decoder: Decoder) -> Talliers fails Ta
     all.push(Tallier(plan, decoder))
   }
 
-  Talliers { all }
+  Talliers { marks: List.filled(all.size, List<Size>()), all }
 }
 
 // Notes where the decoder's lists end, so that `count_new` can tell which photons are new.
@@ -68,8 +69,7 @@ internal fn Talliers.mark(edit self, decoder: Decoder) {
   proved require decoder.is_valid() and @have_counted(history_of(decoder, false), decoder)
   claim @all == old @all and @have_marks(decoder)
 
-  @marks.clear()
-  for one in @all { @marks.push(one.marks(decoder)) }
+  for at, one in @all { @marks[at] = one.marks(decoder) }
 }
 
 // Takes in the photons of the chunk that has been decoded since `mark`, and counts on to the
@@ -93,17 +93,26 @@ internal fn Talliers.count_new(
   // Photons that are still packed as keys aren't in the lists yet.
   decoder.unpack_keys()
 
-  later: ProofOnly<History> = proof_only(history_of(decoder, false))
+  spec later = history_of(decoder, false)
   prove every at, one in @all { one.can_catch_up(decoder, @marks[at], later) } by {
     tallier.marks_are_enough(one, @marks[at], earlier, decoder)
   }
 
+  @catch_up(decoder, uses_threads: chunk_bytes >= min_shared_bytes)
+}
+
+fn Talliers.catch_up(edit self, decoder: Decoder, uses_threads: Bool) {
+  spec later = history_of(decoder, false)
+  proved require every at, one in @all { one.can_catch_up(decoder, @marks[at], later) }
+  claim @all.size == old @all.size
+    and every at, one in @all { one.has_caught_up((old @all)[at], later) }
+
   end = decoder.timeline.observation(is_complete: false).window.end
-  prove end == later.end
-  if chunk_bytes < min_shared_bytes {
-    for at, edit one in @all { one.catch_up(decoder, @marks[at], end, later) }
+  seen: ProofOnly<History> = proof_only(later)
+  if uses_threads {
+    @all.parallel_each((at, edit one) => one.catch_up(decoder, @marks[at], end, seen))
   } else {
-    @all.parallel_each((at, edit one) => one.catch_up(decoder, @marks[at], end, later))
+    for at, edit one in @all { one.catch_up(decoder, @marks[at], end, seen) }
   }
 }
 

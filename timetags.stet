@@ -181,12 +181,14 @@ pub fn Unpacker.push(edit self, chunk: [u8]) fails StreamError {
   )
   proof model.words_stay(before.layout, before.bytes, chunk)
   if @state is :open {
+    prove @stream.words() == words_in(@decoder.format.layout, before.bytes + chunk)
     @talliers.mark(@decoder)
     decode(chunk, proof_only(before.bytes), edit @partial_word, edit @decoder) catch error {
       @state = :failed(error)
       @decoder.end()
     }
 
+    prove @decoder.words.is_prefix_of(@stream.words())
     @talliers.count_new(edit @decoder, chunk.size, proof_only(old @decoder))
     proof stay_first(@released, old @decoder, @decoder)
     proof losses_come_later(old @decoder, @decoder)
