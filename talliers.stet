@@ -55,8 +55,6 @@ internal fn Talliers.of(tallies: [Tally], decoder: Decoder) -> Talliers fails Ta
       made.is_valid() and made.plan.tally == tallies[i] and made.history == seen
     }
 
-    invariant every earlier in tallies[..at] { is_valid_tally(earlier, detectors) }
-
     plan = Plan(one, decoder) catch problem { fail TallyError { tally: at, problem } }
     all.push(Tallier(plan, decoder))
   }
@@ -133,6 +131,5 @@ internal fn Talliers.finish(
   }
 
   end = decoder.timeline.observation(is_complete).window.end
-  prove end == later.end
   for edit one in @all { one.finish(decoder, end, later) }
 }

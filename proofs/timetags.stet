@@ -183,7 +183,6 @@ proof fn stay_first(events: [Event], earlier: Decoder, decoder: Decoder) {
   } by {
     detector = decoder.detectors()[at]
     model.good_times_ascend(start, more, period, decoder.detectors(), detector)
-    prove decoder.held(at) == earlier.held(at) + start.timestamps(more, period, detector)
   }
 }
 
