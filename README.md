@@ -1,12 +1,21 @@
 # timetags
 
-A Stet package that turns a photon counter's short records and rollover markers into full
-timestamps. Describe the counter's words, and push its stream in chunks of any size. You get
-delay-corrected timestamps, as a list for each detector or as one ordered list, along with the
-intervals where data was lost and the observation time that's left. It can also count coincidences
-while the stream runs.
+A photon counter reports each photon as a short record, which isn't yet a time that you can use. This
+Stet package turns a stream of those records into full timestamps, corrected for each detector's cable
+delay. It also tells you when data was lost, and it can count coincidences while the stream runs.
 
-Add it to a project with `stet add PATH/TO/THIS/FOLDER lab/timetags`.
+- A **tick** is one step of the counter's clock, such as a picosecond. Timestamps count ticks.
+- A **word** is one record of the stream. A photon's word holds a detector number and a short clock
+  reading. The stream's other words are **markers**.
+- A **rollover** is a marker that says that the clock has wrapped back to 0. The ticks from one rollover
+  to the next are the **period**.
+- A **loss marker** says that the counter dropped some photons, usually because its buffer was full.
+
+## Unpack a stream
+
+Add the package to a project with `stet add PATH/TO/THIS/FOLDER lab/timetags`, which takes a minute or
+two the first time. Then put this in src/main.stet, and run `stet run src/main.stet`. It describes the
+counter's words, pushes the stream in chunks of any size, and takes the results.
 
 ```stet
 import lab/timetags { Detector, Field, Layout, Marker, Unpacker }
@@ -34,8 +43,20 @@ fn main() {
 }
 ```
 
-demo/main.stet is a fuller start, which prints a live rate of entangled pairs from a tally.
-Build it with `stet build demo/main.stet -o tmp/demo`, and run `tmp/demo`.
+A timestamp is `rollovers * period + clock reading - delay`, so an early one may be negative. The
+program prints each detector's timestamps, then the interval in which photons may have been lost, and
+then how many ticks were observed outside it.
+
+demo/main.stet is a fuller start, which prints a live rate of entangled pairs. Build it with
+`stet build demo/main.stet -o tmp/demo`, and run `tmp/demo`.
+
+## How far you can trust it
+
+The timestamps, their order, the losses, the observation time, the tallies and the errors are proved to
+be those of a plain decoder that reads one word at a time. That holds for every layout and stream,
+however you cut it into chunks. Speed and memory use are only tested, and so is how close a measured
+rate comes to the light's true one. Nothing has been tried on a real counter's recordings, so check that
+yours keeps to the [Limits](#limits). The [full list](#whats-proved-and-whats-tested) comes later.
 
 ## Calls
 
@@ -51,57 +72,55 @@ Build it with `stet build demo/main.stet -o tmp/demo`, and run `tmp/demo`.
 | `tallies()` | Returns each tally's `Totals { ticks, heralds, counts }` so far, in the order that you listed them. It changes nothing. |
 | `finish()` | Ends the stream, which releases the last events and losses, so take them afterward. It fails if the stream ends inside a word. |
 
-A timestamp is `rollovers * period + clock reading - delay`, in the counter's ticks, so an early one
-may be negative. Each photon is handed out once, by either call, and stays in memory until then.
+Each photon is handed out once, by either of the calls that take photons, and stays in memory until then.
 
-A loss runs from the photon before a loss marker to the photon after it, and is widened to cover
-every detector's delay. Photons that did arrive are always handed out, even inside a loss or outside
-the window. So measure a rate with a tally, which leaves those out at any time. If you count by hand,
-wait until the stream has ended. Until then, the window may end inside a loss that `take_losses` is
-still holding back, and counting that loss's photons would make the rate too high.
+## Layouts
 
-**Don't trust a rate while losses are frequent. It reads low,** even from a tally, and there's no
-error. A counter drops photons where they come thickest, and the photon at each end of a loss is left
-out too, so the time that's left is dimmer than the rest. The stream can't say what was dropped, so
-nothing corrects for that. Here's what a singles tally reads for a second of random photons at a true
-10 million a second, from a counter that buffers 1,024:
+- A word has 1 to 8 bytes, and is little-endian unless you give `byte_order: :big_endian`.
+- The detector field has up to 16 bits, and the clock field up to 32. They mustn't overlap. If the clock
+  wraps before its field is full, give its `period`.
+- A word is the first of the `markers` for which `word & mask == value`. A word that fits a marker is
+  never a photon, even if its detector is listed.
+- A marker's mask must lie inside the word, and its value inside its mask. It means `:rollover`, `:loss`,
+  `:ignored`, or `:rollovers(field)` if it holds a count of 1 to 32 bits.
+- A rollover count of 0 is no rollover. If your counter means 1 by it, list a `:rollover` marker for that
+  word first.
+- No detector may be listed twice, and a photon from one that you didn't list is an error. To drop a
+  detector's photons, give them an `:ignored` marker.
+- The clock may run to 2^62 ticks, which is 53 days of picoseconds. A delay may be up to 2^60 ticks
+  either way.
 
-| The counter sends | When it's full, it | Losses for each herald | The tally reads |
-|-|-|-:|-:|
-| 9.9 million a second | takes a photon whenever there's room | 0.005 | 9.9 million |
-| 9 million | the same | 0.06 | 8.9 million |
-| 5 million | the same | 0.8 | **3.5 million** |
-| 3 million | the same | 4 | **0.9 million** |
-| 5 million | waits until it's half empty | 0.001 | 10.0 million |
+## Losses
 
-To tell, count the intervals from `take_losses`, and divide by the tally's `heralds` over the same
-time. In steady light, a singles rate may be low by about twice that share. So with one loss for every
-1,000 heralds it's good to about 0.2%, and with one for every 20 it may be 10% low. With more, it can
-be several times too low, so dim the light or read the counter faster. It's the number of losses that
-matters, and not how much time they cover: the third and last rows both drop half of the photons.
+A loss marker carries no time. So a loss runs from the photon before the marker to the photon after it,
+whatever rollovers lie between, and is widened to cover every detector's delay. If the stream ends first,
+it runs to the end of the last period. That may exclude too much time, but not too little.
 
-That's a rule of thumb, and not a bound. If the light flickers, or comes in bursts or pairs, the
-counter loses the brightest moments first, and a rate can be further off even with few losses.
+Photons that did arrive are always handed out, even inside a loss or outside the window. So measure a
+rate with a tally, which leaves those out. If you count by hand, wait until the stream has ended. Until
+then, the window may end inside a loss that `take_losses` is still holding back, and counting that loss's
+photons would make the rate too high.
 
 ## Tallies
 
-A `Tally` names a `herald` detector and any number of `partners`. An offset is a partner's timestamp
-minus the herald's, and bin k holds the `width` offsets from `first_offset + k * width` on. There may
-be 1 to 65,536 `bins`, whose offsets may reach 2^60 ticks either way.
+A `Tally` counts coincidences between a `herald` detector and any number of `partners`. An offset is a
+partner's timestamp minus the herald's, and bin k holds the `width` offsets from
+`first_offset + k * width` on. There may be 1 to 65,536 `bins`, whose offsets may reach 2^60 ticks either
+way.
 
 A tick is *observed* if it's in the observation window and in no loss, even one that can't be taken
 yet. A tick t is *usable* if every tick from t + min(0, first offset) to t + max(0, last offset) is
-observed, both included, and no lost tick is less than the tally's hold-off before those. A tally's
-totals run from the start of the stream, and leave out the photons that its hold-off ignores:
+observed, both included, and no lost tick is less than the tally's [hold-off](#afterpulses) before those.
+A tally's totals run from the start of the stream, and leave out the photons that its hold-off ignores:
 
 - `ticks` is how many ticks are usable.
 - `heralds` is how many of the herald's photons have a usable timestamp.
 - `counts` says, for each bin, how many of those heralds have a photon from every partner in it.
 
-So a count divided by `ticks` is a rate, and with no partners it's a singles rate. It reads low if
-losses are frequent, as the section above explains. No figure ever goes down, so for a recent rate,
-subtract an earlier reading. Tallies see every photon, taken or not, and remove none. Each has its own
-`ticks`, so compare two by their rates and not by their counts.
+So a count divided by `ticks` is a rate, and with no partners it's a singles rate. No figure ever goes
+down, so for a recent rate, subtract an earlier reading. Tallies see every photon, taken or not, and
+don't affect each other or your other results. Each has its own `ticks`, so compare two by their rates and
+not by their counts.
 
 ```stet
 import lab/timetags { Detector, Field, Layout, Marker, Tally, Totals, Unpacker }
@@ -146,6 +165,31 @@ fn main() {
 }
 ```
 
+### Frequent losses
+
+**Don't trust a rate while losses are frequent. It reads low,** even from a tally, and there's no
+error. A counter drops photons where they come thickest, and the photon at each end of a loss is left
+out too, so the time that's left is dimmer than the rest. The stream can't say what was dropped, so
+nothing corrects for that. Here's what a singles tally reads for a second of random photons at a true
+10 million a second, from a counter that buffers 1,024:
+
+| The counter sends | When it's full, it | Losses for each herald | The tally reads |
+|-|-|-:|-:|
+| 9.9 million a second | takes a photon whenever there's room | 0.005 | 9.9 million |
+| 9 million | the same | 0.06 | 8.9 million |
+| 5 million | the same | 0.8 | **3.5 million** |
+| 3 million | the same | 4 | **0.9 million** |
+| 5 million | waits until it's half empty | 0.001 | 10.0 million |
+
+To tell, divide the number of intervals from `take_losses` by the tally's `heralds` over the same time. In
+steady light, a singles rate may be low by about twice that share: 0.2% with one loss for every 1,000
+heralds, and 10% with one for every 20. With more, dim the light or read the counter faster. It's the
+number of losses that matters, and not how much time they cover: the third and last rows both drop half
+of the photons.
+
+That's a rule of thumb, and not a bound. If the light flickers, or comes in bursts or pairs, the
+counter loses the brightest moments first, and a rate can be further off even with few losses.
+
 ### Afterpulses
 
 An avalanche detector sometimes fires again soon after a real photon. To keep those afterpulses out
@@ -154,7 +198,7 @@ of a tally, give it a `hold_off` of up to 2^60 ticks, as in `Tally { ..pairs, ho
 On each detector that the tally names, herald or partner, it then ignores a photon if the previous
 one on that detector is less than the hold-off earlier. That's so even if the previous one was
 ignored too, or wasn't in observed time. The default of 0 ignores nothing, and 1 ignores only repeats
-of a timestamp. Your lists, losses, observation time and other tallies stay as they are.
+of a timestamp.
 
 - **It also ignores real photons that come that close together,** and doesn't take that time out of
   `ticks`. So rates read low in bright light. Of random photons at a rate r on one detector, it keeps
@@ -164,29 +208,10 @@ of a timestamp. Your lists, losses, observation time and other tallies stay as t
   held off one that came just after the loss, so that time isn't usable. With a hold-off longer than
   the run, nothing is usable after the first loss.
 
-## Layouts
-
-- A word has 1 to 8 bytes, and is little-endian unless you give `byte_order: :big_endian`.
-- The detector field has up to 16 bits, and the clock field up to 32. If the clock wraps before its
-  field is full, give its `period`.
-- A word is the first of the `markers` for which `word & mask == value`, and otherwise a photon. A
-  marker means `:rollover`, `:rollovers(field)` if it holds a count, `:loss` or `:ignored`.
-- A word that fits a marker is never a photon, even if its detector is listed.
-- A rollover count of 0 is no rollover. If your counter means 1 by it, list a `:rollover` marker for that
-  word first.
-- A photon from a detector that you didn't list is an error. To drop a detector's photons, give
-  them an `:ignored` marker. Thousands of those cost little if they share a few masks (see Speed).
-- A marker's mask must lie inside the word, and its value inside its mask. A count has 1 to 32 bits.
-- The detector and clock fields mustn't overlap, and no detector may be listed twice.
-- The clock may run to 2^62 ticks, which is 53 days of picoseconds. A delay may be up to 2^60 ticks
-  either way.
-
 ## Limits
 
 The package takes these for granted, and can't tell you much if your counter differs.
 
-- **A loss marker carries no time.** So a loss runs from the photon before the marker to the photon
-  after it, whatever rollovers lie between. That may exclude too much time, but not too little.
 - **No rollover is lost,** unless a later marker counts it. A missing one is only noticed if it makes
   the clock run backward. Otherwise it shifts every later timestamp.
 - **The counter writes its words in the order of its clock,** across all detectors. A word that goes
@@ -194,37 +219,25 @@ The package takes these for granted, and can't tell you much if your counter dif
 - **Nothing after a bad word can be trusted,** since that word may have been a rollover. So decoding
   stops there.
 - **Damage is only noticed if it makes a bad word.** Words have no checksum, so a damaged one that's
-  still valid is believed. It may give a wrong timestamp, shift every later one, or hide a loss.
+  still valid is believed. It may give a wrong timestamp, shift every later one, hide a loss, or get the
+  next good word blamed.
 - **The recording starts when the counter's clock reads 0.** If it starts later in a period, the time
   before that is wrongly observed.
 - **A clean `finish` means that no loss marker is missing.** The time from the last photon to the last
   rollover then counts as darkness. If a recording stops between two words in the middle of a loss,
   that time is wrongly observed.
 
-## Speed
+## Speed and memory
 
-Vector shifts extract the fields, mask compaction removes the markers and separates the detectors,
-and only then are the times widened to 64 bits. There are two paths, which give the same answers,
-and the package chooses between them as it goes.
+The package chooses between two paths, which give the same answers. *Batches* can decode any stream.
+*Keys* are quicker, and suit bright light on up to 16 detectors, with 32-bit words, chunks of 1 KB or more
+and short delays. The top of decoder.stet has the exact conditions.
 
-- **Keys** are the quick one. Each photon is packed into 32 bits, and is sorted or separated in that
-  form. It needs all of these:
-  - The words have 32 bits, and each chunk holds at least 256 whole ones.
-  - There are at most 16 detectors, whose numbers differ in their lowest seven bits.
-  - In a photon, the bits that markers look at outside its two fields are all clear, or all set if
-    clear ones could be a marker.
-  - The period plus the spread of the delays is under 2^28 ticks for 16 detectors, 2^29 for 8, and
-    so on. As many periods as fit in that limit with the spread hold about 200 photons or more.
-  - There are about 25 photons or more for each marker.
-- **Batches** of up to 1,024 words take everything else. With more than 12 detectors, they file each
-  photon by itself, which is then quicker than compaction.
-
-With keys, a chunk of 16 KB or more is shared among as many as four threads. That takes less time
-but more CPU, since they spin briefly between calls. `STET_CORES=1` keeps the work on one thread.
+With keys or tallies, a chunk of 16 KB or more is shared among threads. That takes less time but more CPU,
+since they spin briefly between calls. `STET_CORES=1` keeps the work on one thread.
 
 These are nanoseconds a word, for 32-bit words in 256 KB chunks, on a shared four-core Xeon whose
-times drift by a third or more. bench/load.stet measures them, and bench/main.stet has many other
-cases. Build them in the same way as the demo.
+times drift by a third or more.
 
 | | Lists, 4 detectors | Lists, 16 | Ordered, 4 | Ordered, 16 |
 |-|-:|-:|-:|-:|
@@ -234,12 +247,16 @@ cases. Build them in the same way as the demo.
 | Keys, AVX2, one core | 2.1 | 3.1 | 3.0 | 3.2 |
 | Batches, one core | 3.4 | 4.7 | 6.0 | 9.1 |
 
+A few markers are each tried on every word. If there are more than 24 for each different mask, they're
+looked up instead, which costs a word about 4 ns for each mask. So 3,000 masked pixels add about 8 ns.
+Tens of thousands add more, since they miss the cache, and hundreds of markers that each have their
+own mask are slow.
+
 ### Large arrays
 
-Each take visits every detector, and then has a cost for each photon. With 65,536 detectors, the visit
-takes up to 0.2 ms, so don't take after every few hundred photons. With more than 256, the ordered
-list is made by one sort, so a hot pixel, a moving spot or very dim light doesn't slow it. With up to
-256 it's merged in slices of time, and each slice visits them all.
+Each take visits every detector. With 65,536 of them, that takes up to 0.2 ms, so don't take after every
+few hundred photons. With more than 256, a hot pixel, a moving spot or very dim light doesn't slow the
+ordered list. With up to 256, uneven or very dim light can, since it makes a take visit them many times.
 
 These are nanoseconds a photon, decoding included, for 65,536 detectors and 64-bit words in 256 KB
 chunks, on one core of an AMD EPYC. Light that lands at random misses the cache, so it can take two to
@@ -252,123 +269,97 @@ four times as long as light that visits the detectors in turn, or more on a busy
 | A scanned spot | 9 | 7 | 9 |
 | At random | 48 | 26 | 50 |
 
-A few markers are each tried on every word. If there are more than 24 for each different mask, they're
-looked up instead, which costs a word about 4 ns for each mask. So 3,000 masked pixels add about 8 ns.
-Tens of thousands add more, since they miss the cache, and hundreds of markers that each have their
-own mask are slow.
-
-### Memory
-
-With keys, a photon that's waiting to be taken usually needs 4 bytes, and otherwise 8, in a list that
-may have as much again to spare. An ordered list has 16 bytes for each event, and making it can need
-as much again.
-
-After a take, each detector keeps room for about as many photons as it had, and gives that up at a
-later take if the light has moved on. So if you keep taking your photons and losses, memory depends on
-the detectors and on how many photons wait between takes, and not on the length of the run or where the
-light falls. With 65,536 detectors, no delays or tallies, and a take every 256 KB, a process needs
-10 to 14 MB.
-
 ### The cost of tallies
 
-Tallies are counted during `push`, and are shared among threads if the chunk has 16 KB or more. On
-four detectors, eight one-bin tallies and one of 1,000 bins, each spanning 100 ns, take these
-nanoseconds a photon, decoding included. Ten million photons a second allow 100. bench/tallies.stet
-measures them.
+Tallies are counted during `push`. On four detectors, eight one-bin tallies and one of 1,000 bins, each
+spanning 100 ns, take these nanoseconds a photon, decoding included. Ten million photons a second allow
+100 ns. A hold-off of 100 ns adds up to 3 ns.
 
 | | Four cores | One core |
 |-|-:|-:|
 | One partner each | 23 | 50 |
 | Three partners each | 28 | 67 |
 | One partner each, with all the photons on two detectors | 39 | 105 |
-| One partner each, with a hold-off of 100 ns | 23 | 50 |
-| Three partners each, with a hold-off of 100 ns | 30 | 70 |
 
 - A bin costs no more for holding many photons. But a herald takes a step for each separate run of
   bins that it counts in. That's worst with many bins that each hold about one photon: 1,000 bins of
   400 ns take 400 ns a photon at that rate, and narrower or wider ones take less.
 - Each loss costs time in every tally. With 65,536 singles tallies, a loss every 100 photons made a run
   about seven times slower.
-- A tally keeps its own copy of the photons that it still needs. Those go back as far as its offsets
-  reach, plus the spread of the delays, however long the run or the hold-off is.
-- With any tally, photons wait in 8 bytes, and the ordered list is made as it is for batches.
+- With any tally, the ordered list is made at the speed of batches.
+
+### Memory
+
+With keys and no tallies, a photon that's waiting to be taken usually needs 4 bytes. Otherwise it needs
+8, in a list that may have as much again to spare. An ordered list has 16 bytes for each event, and making
+it can need as much again. A tally keeps its own copy of the photons that it still needs, which go back
+as far as its offsets reach, plus the spread of the delays, however long the hold-off is.
+
+If you keep taking your photons and losses, memory depends on the detectors and on how many photons wait
+between takes, and not on the length of the run or where the light falls. With 65,536 detectors, no delays
+or tallies, and a take every 256 KB, a process needs 10 to 14 MB.
 
 ## What's proved, and what's tested
 
-These are proved for every layout, stream and order of calls, on both paths, vector code included.
+These are proved on both paths, vector code included, for any order of calls:
 
-Setting up:
-
-- A layout, its detectors and its tallies are accepted just when they're valid. Otherwise the error
-  names something that's really wrong.
-- A `SetupError` comes before a `TallyError`, which names the first wrong tally. Its hold-off is only
-  blamed if nothing else is wrong with it.
-
-Photons:
-
-- Each word is read as the layout says. Each timestamp is rollovers times the period, plus the clock
-  reading, minus its detector's delay.
-- Every photon before the first bad word is handed out once, in order, under its own detector.
-  Nothing else is handed out.
+- A setup is accepted just when it's valid, and otherwise its error names something that's really wrong.
+  A `TallyError` names the first wrong tally, and only blames a hold-off if nothing else is wrong.
+- Every photon before the first bad word is handed out once, in order, under its own detector and with its
+  exact timestamp. Nothing else is handed out.
 - The ordered list is in order, ties included, even across takes. An event is released just when it's
   earlier than any photon still to come could be.
-- How you cut the stream into chunks never changes a result. When you take results only changes which
-  call returns them.
+- When you take results only changes which call returns them.
+- The losses, the observation time and the tallies are just as defined above.
+- Losses never touch, so one that you've taken is final. Once the stream has ended, you can take them all.
+- The window never shrinks, and no tally goes down. An observed tick is never reported as lost later, and
+  no dropped photon could have changed what a tally counted in usable time. That's so even if a loss
+  marker is still to come, or a bad word ended the stream before it.
+- A tally never uses two photons from one detector that are closer than its hold-off, and with no hold-off
+  it ignores none. A hold-off only costs usable time if there's a loss.
+- A `StreamError` names the first bad or partial word, and what's wrong with it. A good stream gives none,
+  unless you push after `finish`.
+- Every call ends, and none panics in a stream's first 2^56 words, which is over 200 years at ten million
+  a second. `stet add` still lists that one `panic`, and three loops. Your project doesn't have to prove
+  the claims again.
 
-Losses and observation time:
+The proofs take everything under Limits for granted. They rely on the compiler, on std's claims for its
+vector operations, and on parallel loops giving a plain loop's result. They don't cover running out of
+memory, or the wording of an error.
 
-- A loss covers the time from the photon before its marker to the photon after it, widened for the
-  delays, and no more. If the stream ends first, the loss runs to the end of the last period.
-- Losses never touch, so one that you've taken is final. Once the stream has ended, you can take all
-  of them.
-- The observation time is the number of ticks in the window that no loss covers, taken or not.
-- The window never shrinks, and an observed tick is never reported as lost later. If a bad word ends
-  the stream, any loss whose marker was that word or a later one lies outside the observed time.
+These are only tested:
 
-Tallies, with any hold-off:
+- The built vector code and its threads give the right answers. test/large.stet only runs the widest
+  vectors that the machine has, so on one with AVX-512, also build it with `--no-avx512` and run that.
+- Ordinary streams take the quick paths, no light or masking of pixels makes a large array much slower,
+  and memory doesn't grow with the run.
+- Frequent losses lower a rate as the table says, on a simulated counter.
+- The proofs' own plain decoder is right. Made-up layouts, streams, cuts and damage are checked against a
+  simulated counter's true times, and against a second plain decoder and plain tallies.
 
-- Each tally's ticks, heralds and counts are just as defined above. They don't depend on other
-  tallies or on what you've taken, and they never go down.
-- A tally only uses time in which no dropped photon could have changed what it counts. That's so even
-  if the loss marker is still to come, or a bad word ended the stream before it.
-- A tally never uses two photons from one detector that are closer than its hold-off. With no
-  hold-off, it ignores none. A hold-off only costs usable time if there's a loss.
+## The files
 
-Errors:
+Start with timetags.stet, which has the calls and their claims. Those compare an `Unpacker` with
+model.stet, the plain decoder. So a reviewer needs those two files, along with `covers`, `is_in_order` and
+`clear_ticks` in losses.stet, and `ascends` in proofs/cuts.stet. To read a module without its proof steps,
+run `stet doc FILE --code`.
 
-- A bad word, or a stream that ends inside a word, gives an error that names the first such word and
-  what's wrong with it. A good stream gives none, unless you push after `finish`.
-- Every call ends, and none panics in a stream's first 2^56 words, which is over 200 years at ten
-  million a second.
+| Files | What they're for |
+|-|-|
+| layout, words, marker_index | Checking a layout, and reading one word |
+| decoder, counts | Choosing a path for each run of words |
+| packing, piece, pieces, slot, separating, sorting, joining, key_rows | Decoding as keys |
+| batch, filing, batch_rows | Decoding in batches |
+| timeline, outline, losses | The clock, the losses and the observation time |
+| channel, channels, ordering, merge | Holding and ordering timestamps until they're taken |
+| tally, talliers, tallier, afterpulses, matches, histogram | Tallies |
+| proofs/ | Lemmas, and saved proofs |
+| bench/ | The speeds above. Build them in the same way as the demo. |
 
-The claims are in timetags.stet. They compare an `Unpacker` with model.stet, a plain decoder that
-takes one word at a time. So those two files are the ones to review, along with `covers`,
-`is_in_order` and `clear_ticks` in losses.stet, and `ascends` in proofs/cuts.stet.
+`stet test` runs each NAME.tests beside its module, and the whole package's tests in tests/, which also has
+the shared fixtures. test/ is different: it has the scripts that `stet test --scripts` builds and runs, to
+check vector code, speed and memory at full size. slow/ has two longer checks, to run by hand.
 
-The proofs stop there:
-
-- They're about the words that you push, and take everything under Limits for granted. So they don't
-  cover a missing rollover, damage that leaves a valid word, or a recording that starts late or stops
-  inside a loss. Nothing has been tried on a real counter's recordings.
-- They say nothing about time or memory, or about running out of it. That ordinary streams take the
-  quick paths is only tested. So is that memory doesn't grow with the run (test/array_memory.stet), and
-  that no light or mask makes a large array much slower (test/array_speed.stet).
-- They don't say that a tally's rate is the light's true rate. How low it reads with frequent losses
-  is only tested, on a simulated counter (test/overloaded.stet).
-- They say nothing about the wording of an error's text.
-- They're about the source, and rely on the compiler, on std's claims for its vector operations, and
-  on parallel loops giving a plain loop's result. test/large.stet runs the built vector code and its
-  threads, on many streams and on ten million photons. It only runs the widest vectors that the
-  machine has, so on one with AVX-512, also build it with `--no-avx512` and run that.
-  test/large_tallies.stet runs the largest tallies, with and without hold-offs.
-
-The tests check the model too. They make up layouts, streams, cuts and damage, and compare the
-results with a simulated counter's true times and with a second plain decoder and plain tallies
-(tests/), which share no logic with the model. slow/ has two checks that are too slow for the gate, to run by hand.
-
-`stet add` proves the package's guards, which takes a minute or two the first time. It then lists
-one `panic`, which is for streams of more than 2^56 words. It also lists three loops, although the
-claims show that an `Unpacker`'s calls end. A project that adds the package doesn't have to prove
-those claims again.
-
-The lemmas are in proofs/. To read a module without its proof steps, run `stet doc FILE --code`.
+For a worked example, take a layout from tests/small.stet, and write the stream as `1@100 L R` with
+tests/shorthand.stet. model.stet, tests/plain.stet and tests/plain_tally.stet share no logic with the code
+or with each other, and have to stay that way. NOTES.md has the rules that a change must keep.

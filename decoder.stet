@@ -1,5 +1,20 @@
 // Decodes whole words in the quickest way that it can. That's as pieces of keys, or else in
 // batches, or else one by one, which is how a bad word is found.
+//
+// On both quick paths, vector shifts extract the fields, mask compaction removes the markers and
+// separates the detectors, and only then are the times widened to 64 bits.
+//
+// As a key, each photon is packed into 32 bits, and is sorted or separated in that form, on as many
+// as four threads. That needs all of these:
+// - The words have 32 bits, and each chunk holds at least 256 whole ones.
+// - There are at most 16 detectors, whose numbers differ in their lowest seven bits.
+// - In a photon, the bits that markers look at outside its two fields are all clear, or all set if
+//   clear ones could be a marker.
+// - The period plus the spread of the delays is under 2^28 ticks for 16 detectors, 2^29 for 8, and
+//   so on. As many periods as fit in that limit with the spread hold about 200 photons or more.
+// - There are about 25 photons or more for each marker.
+//
+// Batches of up to 1,024 words take everything else.
 
 part proofs/decoder
 
