@@ -361,5 +361,5 @@ the shared fixtures. test/ is different: it has the scripts that `stet test --sc
 check vector code, speed and memory at full size. slow/ has two longer checks, to run by hand.
 
 For a worked example, take a layout from tests/small.stet, and write the stream as `1@100 L R` with
-tests/shorthand.stet. model.stet, tests/plain.stet and tests/plain_tally.stet share no logic with the code
+tests/shorthand.tests. model.stet, tests/plain.stet and tests/plain_tally.stet share no logic with the code
 or with each other, and have to stay that way. NOTES.md has the rules that a change must keep.
